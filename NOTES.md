@@ -1,0 +1,20 @@
+# Notes
+
+## Open questions
+- **Is `+` a door or a corner?** It's a door, as in Rogue, since the spec's maps have only dashes, bars and dots. A map typed as `+--+` keeps its `+` corners, and is still checked for leaks correctly.
+- **Can a leak pass diagonally?** No. A room that only lacks a corner is sealed.
+- **Should two walls that lie side by side be joined at every cell?** No, since that draws a ladder. They're joined only where one of them ends.
+- **Is a blank that's closed in, such as a pit or a courtyard, "the outside"?** No. The outside is what can be reached from beyond the map's edge.
+
+## Rules that must always hold
+1. Every wall gets the piece that a plain cell-by-cell version gives it, even at the map's edges and on rows of uneven length.
+2. Only my walls change. Everything else stays as I typed it, where I typed it.
+3. Each leak that's reported points to a real gap.
+4. A sealed room is never flagged.
+5. No leaking room is missed: once I've closed the reported gaps, the map is sealed.
+6. A level comes out the same alone as it does in a collection of thousands.
+
+## Other rules
+- A wall with one neighbor is a straight piece that points at it. A wall that joins nothing keeps the direction that it was typed in.
+- A tab or any other control character is one blank cell. Tabs aren't expanded.
+- Text with no dot in it or beside it, such as a label, isn't a room, and is never flagged.
