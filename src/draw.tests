@@ -1,0 +1,87 @@
+import ./plain
+import ./random_maps
+
+fn tidy(text: Str, style: Style = :light) -> Text {
+  redraw(Grid.new(text), style).into_text() else panic("the result isn't UTF-8")
+}
+
+test "corners, junctions and doors" {
+  typed = """
+    -------
+    |..|..|
+    |-----|
+    |..+.@/
+    -------
+    """
+
+  expect tidy(typed) == """
+    ┌──┬──┐
+    │..│..│
+    ├──┼──┤
+    │..+.@/
+    └──┴──┘
+    """
+}
+
+test "walls that lie side by side aren't drawn as a ladder" {
+  typed = """
+    --------
+    |..||..|
+    |..||..|
+    --------
+    ----
+    |..|
+    ----
+    """
+
+  expect tidy(typed) == """
+    ┌──┬┬──┐
+    │..││..│
+    │..││..│
+    ├──┼┴──┘
+    ├──┤
+    │..│
+    └──┘
+    """
+}
+
+test "a cave's stepped wall" {
+  expect tidy(" ---\n--.|\n|..|\n----") == " ┌─┐\n┌┘.│\n│..│\n└──┘"
+}
+
+test "a lone wall keeps its direction" { expect tidy("- |") == "─ │" }
+test "a row doesn't join the next one's start" { expect tidy(" |\n|") == " │\n│" }
+test "a comment is left alone, and joins nothing" { expect tidy("; a-b\n   -") == "; a-b\n   ─" }
+test "an empty map" { expect tidy("") == "" }
+
+test "every three by three map matches the plain version" {
+  walls = each(0..512)
+  var text = " ".repeat(30)  // This puts the middle cell at the end of a vector.
+  for cell in 0..9 {
+    text.push(if ((walls >> cell) & 1) == 1 { '|' } else { '.' })
+    if cell % 3 == 2 { text.add("\n" + " ".repeat(30)) }
+  }
+
+  expect tidy(text) == plain.redraw(text, "light")
+}
+
+table Palette | symbols: Str {
+  solid       | "-|"
+  dense       | "---|||+. "
+  sparse      | "-|........    "
+  cluttered   | "--||+/. #@;\t\r"
+}
+
+test "ragged maps match the plain version" (seed: u32, palette: Palette, style: Style) {
+  text = random_maps.scribble(seed, palette.symbols)
+  expect tidy(text, style) == plain.redraw(text, style.name)
+}
+
+test "only walls change, and everything stays where it was typed" (seed: u32, palette: Palette) {
+  text = random_maps.scribble(seed, palette.symbols)
+  (typed, drawn) = (text.char_list(), tidy(text).char_list())
+  expect drawn.size == typed.size
+  for at, symbol in typed {
+    expect drawn[at] == symbol or (symbol is '-' | '|' and drawn[at] is '─'..='┼')
+  }
+}
