@@ -2,7 +2,7 @@ import ./plain
 import ./random_maps
 
 fn tidy(text: Str, style: Style = :light) -> Text {
-  redraw(Grid.new(text), style).into_text() else panic("the result isn't UTF-8")
+  redraw(text, Grid.new(text), style).into_text() else panic("the result isn't UTF-8")
 }
 
 test "corners, junctions and doors" {
@@ -65,11 +65,12 @@ test "every three by three map matches the plain version" {
   expect tidy(text) == plain.redraw(text, "light")
 }
 
-table Palette | symbols: Str {
-  solid       | "-|"
-  dense       | "---|||+. "
-  sparse      | "-|........    "
-  cluttered   | "--||+/. #@;\t\r"
+table Palette  | symbols: Str {
+  solid        | "-|"
+  dense        | "---|||+. "
+  sparse       | "-|........    "
+  cluttered    | "--||+/. #@;\t\r"
+  beyond_ascii | "--||..  é🐉┼║╭━╳"
 }
 
 test "ragged maps match the plain version" (seed: u32, palette: Palette, style: Style) {
@@ -82,6 +83,27 @@ test "only walls change, and everything stays where it was typed" (seed: u32, pa
   (typed, drawn) = (text.char_list(), tidy(text).char_list())
   expect drawn.size == typed.size
   for at, symbol in typed {
-    expect drawn[at] == symbol or (symbol is '-' | '|' and drawn[at] is '─'..='┼')
+    expect drawn[at] == symbol or ("-|┼║╭━".char_list().has(symbol) and drawn[at] is '─'..='┼')
   }
+}
+
+test "columns are counted in characters" { expect tidy("----\n|é🐉|\n----") == "┌──┐\n│é🐉│\n└──┘" }
+
+test "a byte-order mark is kept, and takes up no cell" {
+  expect tidy("\u{FEFF}--\n|") == "\u{FEFF}┌─\n│"
+}
+
+test "a byte that isn't UTF-8 is kept, and takes up one cell" {
+  text = concat([[0xE9], "--\n |"])
+  expect redraw(text, Grid.new(text), :light) == concat([[0xE9], "┌─\n │"])
+}
+
+test "bytes with no walls come out as they went in" (text: List<u8>) {
+  no_walls = text.filter(byte => byte is not '-' | '|' | 0x94 | 0x95)
+  expect redraw(no_walls, Grid.new(no_walls), :light) == no_walls
+}
+
+test "a tidied map can be tidied again, in any style" (seed: u32, first: Style, second: Style) {
+  text = random_maps.scribble(seed, "---|||+. é")
+  expect tidy(tidy(text, first), second) == tidy(text, second)
 }

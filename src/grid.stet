@@ -3,6 +3,7 @@
 // Rows keep their own lengths. Each is padded with `outside` to past the end of both its neighbors,
 // so every cell's eight neighbors can be read with no test for an edge, and yet one long row
 // doesn't make all the others long.
+import ./symbols { add_symbols }
 
 // The number of cells that vector code handles at once.
 pub const lanes = 32
@@ -27,7 +28,7 @@ pub data Row {
 }
 
 pub data Grid {
-  // The map as it was typed, and then `lanes` spare bytes.
+  // The map as it was typed, in ASCII, and then `lanes` spare bytes.
   symbols: List<u8>,
   kinds: List<u8>,
   // The first and the last are empty rows beyond the map, so a row's index is its line number.
@@ -37,10 +38,10 @@ pub data Grid {
 pub fn Grid.new(text: [u8]) -> Grid {
   var symbols = List<u8>()
   symbols.reserve(text.size + lanes)
-  symbols.extend(text)
+  add_symbols(text, edit symbols)
+  var rows = find_rows(symbols)
   symbols.grow_by(lanes, ' ')
 
-  var rows = find_rows(text)
   var kinds = List.filled(place_rows(edit rows), outside)
   classify(symbols, rows, edit kinds)
   Grid { symbols, kinds, rows }

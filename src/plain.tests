@@ -1,6 +1,8 @@
 // The plain cell-by-cell version, which the tests compare the program with. It's slow and obvious,
 // and shares no code with the program.
 
+const walls = "-|─│┌┐└┘├┤┬┴┼╭╮╰╯━┃┏┓┗┛┣┫┳┻╋═║╔╗╚╝╠╣╦╩╬"
+
 pub type Plan { rows: List<List<Char>> }
 
 pub fn Plan.new(text: Str) -> Plan {
@@ -15,7 +17,10 @@ fn Plan.at(self, x: Int, y: Int) -> Char? {
   if 0 <= x < row.size { row[x] } else { none }
 }
 
-fn Plan.is_wall(self, x: Int, y: Int) -> Bool { @at(x, y) is some('-' | '|') }
+fn Plan.is_wall(self, x: Int, y: Int) -> Bool {
+  @at(x, y) is some(symbol) and walls.char_list().has(symbol)
+}
+
 fn Plan.is_solid(self, x: Int, y: Int) -> Bool { @is_wall(x, y) or @at(x, y) is some('+' | '/') }
 
 // Says whether a wall joins the neighbor that's a step of (dx, dy) away.
@@ -46,7 +51,7 @@ table piece_for(up: Bool, down: Bool, left: Bool, right: Bool) -> Str {
 fn Plan.piece(self, x: Int, y: Int, style: Str) -> Char {
   (up, down) = (@joins(x, y, 0, -1), @joins(x, y, 0, 1))
   (left, right) = (@joins(x, y, -1, 0), @joins(x, y, 1, 0))
-  is_lone_bar = not (up or down or left or right) and @at(x, y) is some('|')
+  is_lone_bar = not (up or down or left or right) and @at(x, y) is some('|' | '│' | '┃' | '║')
   column = ["light", "rounded", "heavy", "double"].find(style) else panic("no such style")
   piece_for(up or is_lone_bar, down, left, right).char_list()[column]
 }

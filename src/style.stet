@@ -17,7 +17,7 @@ pub table Style | pieces: Str {
 // Unicode has 128 characters for drawing boxes, so a piece fits in a byte that's not ASCII. That's
 // its *code*: `first_code` plus its place among them.
 pub const first_code: u8 = 0x80
-const first_box_char = 0x2500
+pub const first_box_char = 0x2500
 
 pub fn Style.codes(self) -> [u8; 16] {
   var codes = [first_code; 16]
