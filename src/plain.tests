@@ -3,7 +3,7 @@
 
 const walls = "-|─│┌┐└┘├┤┬┴┼╭╮╰╯━┃┏┓┗┛┣┫┳┻╋═║╔╗╚╝╠╣╦╩╬"
 
-pub type Plan { rows: List<List<Char>> }
+pub data Plan { rows: List<List<Char>> }
 
 pub fn Plan.new(text: Str) -> Plan {
   Plan {
@@ -67,4 +67,90 @@ pub fn redraw(text: Str, style: Str) -> Text {
   }
 
   out
+}
+
+pub const sides: List<(Text, Int, Int)> = [
+  ("north", 0, -1),
+  ("east", 1, 0),
+  ("south", 0, 1),
+  ("west", -1, 0),
+]
+
+// Places off the map count as blank.
+fn Plan.is_blank(self, x: Int, y: Int) -> Bool {
+  symbol = @at(x, y) else return true
+  symbol <= ' ' or symbol == '#'
+}
+
+// Returns the cells that can be walked to from (x, y) by the steps that `may_step` allows. A walk
+// ends where it leaves the map.
+fn Plan.walk(self, x: Int, y: Int, may_step: fn(Int, Int, Str) -> Bool) -> Set<(Int, Int)> {
+  var seen = Set.of([(x, y)]), pending: List<(Int, Int)> = [(x, y)]
+  while pending.pop() is some((from_x, from_y)) {
+    if @at(from_x, from_y) is none { continue }
+    for (side, dx, dy) in sides {
+      to = (from_x + dx, from_y + dy)
+      if not seen.has(to) and not @is_solid(to.0, to.1) and may_step(from_x, from_y, side) {
+        seen.add(to)
+        pending.push(to)
+      }
+    }
+  }
+
+  seen
+}
+
+// Says whether one can walk from (x, y) off the map without crossing a wall or a door, or leaving a
+// cell by a side that's in `closed`.
+pub fn Plan.escapes(self, x: Int, y: Int, closed: Set<(Int, Int, Text)>) -> Bool {
+  reached = @walk(x, y, (from_x, from_y, side) => not closed.has((from_x, from_y, Text(side))))
+  reached.any(((to_x, to_y)) => @at(to_x, to_y) is none)
+}
+
+pub fn Plan.dots(self) -> List<(Int, Int)> {
+  var dots = List<(Int, Int)>()
+  for y, row in @rows {
+    for x, symbol in row {
+      if symbol == '.' { dots.push((x, y)) }
+    }
+  }
+
+  dots
+}
+
+// Says whether (x, y) is off the map, or has nothing but blanks between it and the edge.
+fn Plan.is_outside(self, x: Int, y: Int) -> Bool {
+  if not @is_blank(x, y) { return false }
+  reached = @walk(x, y, (from_x, from_y, _) => @is_blank(from_x, from_y))
+  reached.any(((to_x, to_y)) => @at(to_x, to_y) is none)
+}
+
+// Describes each gap as "ROOM START SIDE WIDTH", with the rooms and their gaps in reading order.
+pub fn leaks(text: Str) -> List<Text> {
+  plan = Plan.new(text)
+  var done = Set<(Int, Int)>(), found = List<Text>()
+  for (dot_x, dot_y) in plan.dots() {
+    if done.has((dot_x, dot_y)) { continue }
+    var room = plan.walk(dot_x, dot_y, (x, y, _) => not plan.is_outside(x, y))
+    room.retain(((x, y)) => not plan.is_outside(x, y))
+    done.add_all(room)
+    for (x, y) in room.keys().sorted_by(cell => (cell.1, cell.0)) {
+      for (side, dx, dy) in sides {
+        (along_x, along_y) = (dy.abs(), dx.abs())
+        if plan.is_open(room, x - along_x, y - along_y, dx, dy) { continue }
+        var width = 0
+        while plan.is_open(room, x + width * along_x, y + width * along_y, dx, dy) { width += 1 }
+        if width > 0 {
+          found.push("{dot_y + 1}:{dot_x + 1} {y + 1}:{x + 1} {side} {width}")
+        }
+      }
+    }
+  }
+
+  found
+}
+
+// Says whether (x, y) is in the room, and a step of (dx, dy) leaves it with nothing in the way.
+fn Plan.is_open(self, room: Set<(Int, Int)>, x: Int, y: Int, dx: Int, dy: Int) -> Bool {
+  room.has((x, y)) and not room.has((x + dx, y + dy)) and not @is_solid(x + dx, y + dy)
 }

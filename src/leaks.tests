@@ -1,0 +1,84 @@
+import ./plain { Plan }
+import ./random_maps
+
+// Describes each gap as "ROOM START SIDE WIDTH".
+fn gaps_in(text: Str) -> List<Text> {
+  find(Grid.new(text)).flat_map(leak => leak.gaps.map(gap => {
+    room = "{leak.room.line}:{leak.room.column}"
+    "{room} {gap.start.line}:{gap.start.column} {gap.side.name} {gap.width}"
+  }))
+}
+
+test "doors seal a room" { expect gaps_in("-+--\n|../\n----") == [] }
+test "a missing corner doesn't leak" { expect gaps_in(" --\n|..|\n --") == [] }
+test "a pit isn't the outside" { expect gaps_in("-----\n|. .|\n-----") == [] }
+test "a label or a corridor isn't a room" { expect gaps_in("Crypt ###\n; Fig. 1") == [] }
+test "a courtyard isn't the outside" { expect gaps_in("-----\n|.  |\n|-| |\n-----") == [] }
+
+test "a blank in a wall" { expect gaps_in("--  -\n|...|\n-----") == ["2:2 2:3 north 2"] }
+
+test "a dot in a wall" {
+  expect gaps_in("----\n...|\n...|\n----") == ["2:1 2:1 west 2"]
+}
+
+test "a short row" { expect gaps_in("----\n|..\r\n----") == ["2:2 2:3 east 1"] }
+test "a missing last row" { expect gaps_in("----\n|..|") == ["2:2 2:2 south 2"] }
+test "a monster in a gap" { expect gaps_in("-D--\n|..|\n----") == ["2:2 1:2 north 1"] }
+test "a corridor with no door" { expect gaps_in("---\n|.##\n---") == ["2:2 2:2 east 1"] }
+
+test "a pit in a leaking room isn't its gap" {
+  expect gaps_in("-----\n|. ..\n-----") == ["2:2 2:5 east 1"]
+}
+
+test "a door keeps a leak from the next room" {
+  expect gaps_in("-----\n|.+. \n-----") == ["2:4 2:4 east 1"]
+}
+
+table Palette   | symbols: Str {
+  mostly_sealed | "---|||+.. "
+  open          | "-|-|...   "
+  cluttered     | "---|||+/...  #@é;\t"
+}
+
+test "ragged maps match the plain version" (seed: u32, palette: Palette) {
+  text = random_maps.scribble(seed, palette.symbols)
+  expect gaps_in(text) == plain.leaks(text)
+}
+
+// The next tests know nothing of rooms or of the outside, but only how to walk off the map.
+
+// The sides of cells that a gap covers, as the plain version names them.
+fn openings(gap: Gap) -> List<(Int, Int, Text)> {
+  (x, y) = (gap.start.column - 1, gap.start.line - 1)
+  is_across = gap.side is :north | :south
+  List.filled_by(gap.width, n => {
+    if is_across { (x + n, y, Text(gap.side.name)) } else { (x, y + n, Text(gap.side.name)) }
+  })
+}
+
+fn all_openings(leaks: [Leak]) -> List<(Int, Int, Text)> {
+  leaks.flat_map(leak => leak.gaps.flat_map(openings))
+}
+
+test "closing the reported gaps seals the map" (seed: u32, palette: Palette) {
+  text = random_maps.scribble(seed, palette.symbols)
+  plan = Plan.new(text)
+  closed = Set.of(all_openings(find(Grid.new(text))))
+  for (x, y) in plan.dots() { expect not plan.escapes(x, y, closed) }
+}
+
+test "a flagged room leaks through each of its gaps, even with the rest closed" (
+  seed: u32,
+  palette: Palette,
+) {
+  text = random_maps.scribble(seed, palette.symbols)
+  plan = Plan.new(text)
+  for leak in find(Grid.new(text)) {
+    (x, y) = (leak.room.column - 1, leak.room.line - 1)
+    expect plan.rows[y][x] == '.' and not leak.gaps.is_empty()
+    room_openings = all_openings([leak])
+    for opening in room_openings {
+      expect plan.escapes(x, y, Set.of(room_openings.filter(other => other != opening)))
+    }
+  }
+}
