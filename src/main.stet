@@ -1,21 +1,31 @@
-// walltidy [--style STYLE] [FILE...]
+// walltidy [--style STYLE] [--check] [FILE...]
 //
-// Prints dungeon maps with their walls neatly joined.
+// Prints dungeon maps with their walls neatly joined, and reports the rooms that leak.
 import cli
 import io
+import printf
 import ./draw
 import ./grid { Grid }
+import ./leaks
+import ./report
 import ./style { Style }
 
+const exit_leaks: u8 = 1
 const exit_trouble: u8 = 2
 
-// Redraws dungeon maps with neatly joined walls.
+// Redraws dungeon maps with neatly joined walls, and reports rooms that leak into the void.
+// Type walls as - and |, floor as dots, and doors as + or /. A line that starts with ; is a
+// comment. Exits with 0 if every room is sealed, 1 if any leaks, and 2 if something went wrong.
 data Options {
-  files: List<cli.FileOrDash>,  // the maps to read, or else standard input
-  style: Style = :light,        // how to draw the walls
+  // the maps to read, or else standard input
+  files: List<cli.FileOrDash>,
+  style: Style = :light,  // how to draw the walls
+  check: Bool,            // print only the report of leaks
 }
 
-Options is cli.Cli { files as "FILE", style as "-s --style" }
+Options is cli.Cli {
+  files as "FILE", style as "-s --style", check as "-c --check"
+}
 
 type OutputLost { cause: io.Error }
 
@@ -23,32 +33,50 @@ fn print(bytes: [u8]) {
   io.write_stdout(bytes) catch cause { fail OutputLost { cause } }
 }
 
-fn tidy_file(path: Path?, options: Options) {
-  text = io.reader_or_stdin(path).read_all()
-  print(draw.redraw(text, Grid.new(text), options.style))
+// The report stays out of standard output if the map is going there.
+fn print_report(text: Str, options: Options) {
+  if options.check {
+    print(text)
+  } else if text.strip_suffix("\n") is some(lines) {
+    io.print_error(lines)
+  }
+}
+
+// Returns the number of rooms that leak.
+fn tidy_file(file: cli.File?, options: Options) -> Int {
+  name = printf.replace_control_chars(file?.text() else "stdin")
+  text = io.reader_or_stdin(file?.path()).read_all()
+  map = Grid.new(text)
+  if not options.check { print(draw.redraw(text, map, options.style)) }
+
+  found = leaks.find(map)
+  print_report(report.describe(name, found), options)
+  found.size
+}
+
+fn run(options: Options) -> u8 {
+  var files = options.files.map(file => file.file())
+  if files.is_empty() { files.push(none) }
+
+  var leaking_rooms = 0, exit_code: u8 = 0
+  for file in files {
+    leaking_rooms += tidy_file(file, options) catch io.Error(cause) {
+      exit_code = io.report(exit_trouble, "walltidy: {cause}")
+      continue  // The other files are still worth doing.
+    }
+  }
+
+  if leaking_rooms == 0 { return exit_code }
+  print_report(report.summary(leaking_rooms), options)
+  max(exit_code, exit_leaks)
 }
 
 fn main() -> u8 {
   options = cli.read<Options>("walltidy") catch e { return cli.report(e) }
-  var paths = options.files.map(file => file.path())
-  if paths.is_empty() { paths.push(none) }
-
-  var exit_code: u8 = 0
-  for path in paths {
-    tidy_file(path, options) catch e {
-      match e {
-        // The other files are still worth doing.
-        io.Error(cause) => exit_code = io.report(exit_trouble, "walltidy: {cause}")
-        OutputLost(lost) => return report_lost_output(lost.cause)
-      }
-    }
+  run(options) catch lost {
+    // A closed pipe, as with `| head`, ends the program quietly, with the code that its signal
+    // would.
+    if lost.cause.reason is :closed { return 141 }
+    io.report(exit_trouble, "walltidy: the output is incomplete: {lost.cause}")
   }
-
-  exit_code
-}
-
-// A closed pipe, as with `| head`, ends the program quietly, with the code that its signal would.
-fn report_lost_output(cause: io.Error) -> u8 {
-  if cause.reason is :closed { return 141 }
-  io.report(exit_trouble, "walltidy: the output is incomplete: {cause}")
 }

@@ -3,9 +3,16 @@ import server/scenarios { CommandResult, run_command, start_command }
 
 const sealed = "---\n|.|\n---\n"
 const sealed_tidy = "┌─┐\n│.│\n└─┘\n"
+const leaky = "--  -\n|...|\n|...\n-----\n"
+const leaky_tidy = "┌─  │\n│...│\n│...\n└────\n"
+const leaky_report = """
+  leaky:2:3: the room at 2:2 is open to the north for 2 cells
+  leaky:3:4: the room at 2:2 is open to the east
+
+  """
 
 fn with_tool(scene: fn()) {
-  scenarios.run(main, autostart: false, files: [("sealed", sealed)], scene)
+  scenarios.run(main, autostart: false, files: [("sealed", sealed), ("leaky", leaky)], scene)
 }
 
 test "it redraws files, or standard input" with scenarios {
@@ -14,6 +21,24 @@ test "it redraws files, or standard input" with scenarios {
     expect run_command("", input: sealed) == CommandResult { stdout: sealed_tidy }
     expect run_command("- sealed", input: "|\n") == CommandResult { stdout: "│\n" + sealed_tidy }
     expect run_command("", input: "") == CommandResult {}
+  })
+}
+
+test "leaks are reported beside the map" with scenarios {
+  with_tool(() => {
+    expect run_command("leaky")
+      == CommandResult { exit_code: 1, stdout: leaky_tidy, stderr: leaky_report + "1 room leaks\n" }
+  })
+}
+
+test "--check prints only the report" with scenarios {
+  with_tool(() => {
+    expect run_command("--check sealed") == CommandResult {}
+    expect run_command("-c leaky sealed leaky")
+      == CommandResult { exit_code: 1, stdout: leaky_report + leaky_report + "2 rooms leak\n" }
+    expect run_command("-c", input: "---\n|.\n---").stdout
+      == "stdin:2:2: the room at 2:2 is open to the east\n1 room leaks\n"
+    expect run_command("-c x leaky").exit_code == 2
   })
 }
 

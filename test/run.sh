@@ -23,6 +23,10 @@ printf '%s\n' '┌─┐' '│.│' '└─┘' > expected
 expect_exit 0 "$PROGRAM" in
 diff expected out
 
+printf '%s\n' '---' '|.' '---' > leaky
+expect_exit 1 "$PROGRAM" leaky
+expect_text err 'leaky:2:2: the room at 2:2 is open to the east'
+
 expect_exit 2 "$PROGRAM" missing
 expect_text err 'no such file or folder'
 
