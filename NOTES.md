@@ -17,5 +17,5 @@
 ## Other rules
 - A wall with one neighbor is a straight piece that points at it. A wall that joins nothing keeps the direction that it was typed in.
 - A tab or any other control character is one blank cell. Tabs aren't expanded.
-- Text with no dot in it or beside it, such as a label, isn't a room, and is never flagged.
+- A word with no dot, wall or door in it and a blank at each end is a label, and counts as blank. Any other unknown symbol stands on the floor. An area with no dot isn't a room, and is never flagged.
 - A cell is one Unicode code point, however wide it's shown, or one byte that isn't UTF-8. A byte-order mark is kept, and takes up no cell.

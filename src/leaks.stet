@@ -27,11 +27,14 @@ pub data Leak { room: Place, gaps: List<Gap> }
 const traced: u8 = 0x40
 
 const blanks = ascii_set_where(kind => kind == blank)
+const spaces = ascii_set_where(kind => kind == blank or kind == outside)
+const things = ascii_set_where(kind => kind == thing)
 const untraced = ascii_set_where(kind => kind == blank or kind == thing or kind == floor)
 
 // Returns the leaking rooms, and each one's gaps, in reading order.
 pub fn find(take map: Grid) -> List<Leak> {
   var pending = List<Place>(), leaks = List<Leak>()
+  erase_labels(edit map.kinds)
   flood_outside(edit map, edit pending)
   for line in 1..=map.line_count() {
     for x in 0..map.rows[line].width by lanes {
@@ -46,6 +49,17 @@ pub fn find(take map: Grid) -> List<Leak> {
 
   leaks.sort_by(leak => leak.room)
   leaks
+}
+
+// Things count as floor, except for a word that has a blank at each end. If a title above a gap
+// were floor, the gap would seem to be around the title.
+fn erase_labels(edit kinds: [u8]) {
+  var end = 0
+  while kinds[end..].find(thing) is some(distance) {
+    start = end + distance
+    end = kinds.skip(start, things)
+    if spaces.has(kinds[start - 1]) and spaces.has(kinds[end]) { kinds[start..end].fill(blank) }
+  }
 }
 
 fn flood_outside(edit map: Grid, edit pending: List<Place>) {

@@ -30,6 +30,15 @@ test "a pit in a leaking room isn't its gap" {
   expect gaps_in("-----\n|. ..\n-----") == ["2:2 2:5 east 1"]
 }
 
+test "a title above a gap isn't part of the room" {
+  expect gaps_in("Crypt\n-- --\n|...|\n-----") == ["3:2 3:3 north 1"]
+  expect gaps_in("Crypt\n--.--\n|...|\n-----") == ["2:3 2:3 north 1"]
+}
+
+test "a monster just inside a gap doesn't move it" {
+  expect gaps_in("-- --\n|.D.|\n|...|\n-----") == ["2:2 2:3 north 1"]
+}
+
 test "a door keeps a leak from the next room" {
   expect gaps_in("-----\n|.+. \n-----") == ["2:4 2:4 east 1"]
 }

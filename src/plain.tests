@@ -76,10 +76,22 @@ pub const sides: List<(Text, Int, Int)> = [
   ("west", -1, 0),
 ]
 
-// Places off the map count as blank.
-fn Plan.is_blank(self, x: Int, y: Int) -> Bool {
+// Places off the map count as spaces.
+fn Plan.is_space(self, x: Int, y: Int) -> Bool {
   symbol = @at(x, y) else return true
   symbol <= ' ' or symbol == '#'
+}
+
+fn Plan.is_thing(self, x: Int, y: Int) -> Bool {
+  not @is_space(x, y) and not @is_solid(x, y) and @at(x, y) is not some('.')
+}
+
+// A word with a space at each end is a label, which counts as blank.
+fn Plan.is_blank(self, x: Int, y: Int) -> Bool {
+  var before = x, after = x
+  while @is_thing(before, y) { before -= 1 }
+  while @is_thing(after, y) { after += 1 }
+  @is_space(before, y) and @is_space(after, y)
 }
 
 // Returns the cells that can be walked to from (x, y) by the steps that `may_step` allows. A walk

@@ -1,0 +1,114 @@
+#!/usr/bin/env python3
+"""Runs a generated collection through the built program, $PROGRAM, and checks all that it prints.
+
+Each level is drawn tidy, with known gaps, and then turned into dashes and bars. So the right answer
+comes from how it was made. Given a file name, this only saves the typed collection there.
+"""
+import os
+import random
+import subprocess
+import sys
+import time
+
+LEVELS = 5000
+PLOTS_ACROSS, PLOTS_DOWN = 7, 7  # Each plot of a level has at most one room.
+PLOT_WIDTH, PLOT_HEIGHT = 22, 11
+FILE_NAME = "levels.txt"
+
+rng = random.Random(1)
+
+
+def make_room():
+    """Returns a room's rows, and its gap as (x, y, side), or None if it's sealed."""
+    width, height = rng.randint(12, PLOT_WIDTH - 3), rng.randint(7, PLOT_HEIGHT - 1)
+    inner = width - 2
+    rows = [list("│" + "." * inner + "│") for _ in range(height)]
+    rows[0], rows[-1] = list("┌" + "─" * inner + "┐"), list("└" + "─" * inner + "┘")
+    if rng.random() < 0.3:  # Wall off a closet on the right.
+        for y, piece in enumerate("┬│+" + "│" * (height - 4) + "┴"):
+            rows[y][-3] = piece
+    if rng.random() < 0.5:
+        rows[2][-1] = "+"
+    if rng.random() < 0.5:
+        rows[2][3] = rng.choice("@$<>kD ")  # A blank is a pit.
+    if rng.random() > 0.01:
+        return rows, None
+
+    # The wall cell to knock out, and the floor cell that's behind it.
+    side, (x, y), behind = rng.choice([
+        ("north", (5, 0), (5, 1)),
+        ("south", (5, height - 1), (5, height - 2)),
+        ("west", (0, 4), (1, 4)),
+    ])
+    rows[y][x] = rng.choice(". ")
+    return rows, (*((x, y) if rows[y][x] == "." else behind), side)
+
+
+def add_band(lines, report):
+    """Adds a row of plots."""
+    band = [""] * PLOT_HEIGHT
+    for plot in range(PLOTS_ACROSS):
+        if rng.random() < 0.15:
+            continue
+        rows, gap = make_room()
+        left = plot * PLOT_WIDTH + rng.randint(0, 2)
+        for y, row in enumerate(rows):
+            corridor = "#" if y == 2 and band[y].endswith("+") else " "
+            band[y] = band[y].ljust(left, corridor) + "".join(row)
+        if gap:
+            x, y, side = gap
+            first_dot = min((y, x) for y in (0, 1) for x in range(9) if rows[y][x] == ".")
+            room = (len(lines) + 1 + first_dot[0], left + 1 + first_dot[1])
+            place = f"{FILE_NAME}:{len(lines) + 1 + y}:{left + 1 + x}"
+            report.append((room, f"{place}: the room at {room[0]}:{room[1]} is open to the {side}\n"))
+
+    lines.extend(row for row in band if row)
+    lines.append("#")  # This keeps bands apart, with no empty line inside a level.
+
+
+def make_collection():
+    """Returns the typed maps, the tidy ones and the report."""
+    lines, report = [], []
+    for level in range(LEVELS):
+        lines.append(f"; Level {level + 1}")
+        for _ in range(PLOTS_DOWN):
+            add_band(lines, report)
+        lines.append("")
+
+    tidy = "\n".join(lines).encode()
+    typed = tidy.replace("│".encode(), b"|")
+    for piece in "─┌┐└┘┬┴":
+        typed = typed.replace(piece.encode(), b"-")
+    text = "".join(line for _, line in sorted(report)) + f"{len(report):,} rooms leak\n"
+    return typed, tidy, text.encode()
+
+
+def check(label, maps, tidy, report):
+    with open(FILE_NAME, "wb") as file:
+        file.write(maps)
+    start = time.monotonic()
+    run = subprocess.run([os.environ["PROGRAM"], FILE_NAME], capture_output=True, timeout=60)
+    print(f"{label}: {time.monotonic() - start:.2f} s")
+    assert run.returncode == 1, f"{label}: exit code {run.returncode}: {run.stderr[-200:]}"
+    assert run.stdout == tidy, f"{label}: the maps differ"
+    assert run.stderr == report, f"{label}: the report differs"
+
+
+def main():
+    typed, tidy, report = make_collection()
+    if len(sys.argv) > 1:
+        with open(sys.argv[1], "wb") as file:
+            file.write(typed)
+        return
+
+    assert len(typed) > 40_000_000
+    check("typed", typed, tidy, report)
+    check("already tidy", tidy, tidy, report)
+
+    def joined(maps):
+        return maps.replace(b"\n\n; ", b"\n#\n# ")  # Each title becomes a label.
+
+    check("as one huge level", joined(typed), joined(tidy), report)
+
+
+main()
