@@ -107,3 +107,9 @@ test "a tidied map can be tidied again, in any style" (seed: u32, first: Style, 
   text = random_maps.scribble(seed, "---|||+. é")
   expect tidy(tidy(text, first), second) == tidy(text, second)
 }
+
+test "every pattern of walls in a group is written out in order" {
+  walls = each(0..256)
+  group = List.filled_by(8, x => if ((walls >> x) & 1) == 1 { "-" } else { "{x}" }).join("")
+  expect tidy(group.repeat(5), :double) == group.repeat(5).replace("-", "═")
+}
