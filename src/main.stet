@@ -2,13 +2,13 @@
 //
 // Prints dungeon maps with their walls neatly joined, and reports the rooms that leak.
 import cli
+import cores
 import io
 import printf
-import ./draw
-import ./grid { Grid }
-import ./leaks
+import ./batches { Batch, Splitter }
 import ./report
 import ./style { Style }
+import ./tidy { tidy }
 
 const exit_leaks: u8 = 1
 const exit_trouble: u8 = 2
@@ -42,16 +42,34 @@ fn print_report(text: Str, options: Options) {
   }
 }
 
-// Returns the number of rooms that leak.
+type Input { reader: io.Reader, splitter: Splitter }
+
+fn Input.next(edit self) -> Batch? {
+  while @reader.next() is some(chunk) {
+    if @splitter.add(chunk) is some(batch) { return batch }
+  }
+
+  @splitter.finish()
+}
+
+// Tidies the file's levels on all cores, prints them in order, and returns how many rooms leak.
 fn tidy_file(file: cli.File?, options: Options) -> Int {
   name = printf.replace_control_chars(file?.text() else "stdin")
-  text = io.reader_or_stdin(file?.path()).read_all()
-  map = Grid.new(text)
-  if not options.check { print(draw.redraw(text, map, options.style)) }
+  style = if options.check { none } else { some(options.style) }
+  (leaking_rooms, _) = cores.fold_stream(
+    Input { reader: io.reader_or_stdin(file?.path()), splitter: Splitter.new(batches.usual_size) },
+    Input.next,
+    :in_order,
+    0,
+    batch => tidy(batch, name, style),
+    (edit total, take tidied) => {
+      print(tidied.maps)
+      print_report(tidied.report, options)
+      total += tidied.leaking_rooms
+    },
+  )
 
-  found = leaks.find(map)
-  print_report(report.describe(name, found), options)
-  found.size
+  leaking_rooms
 }
 
 fn run(options: Options) -> u8 {

@@ -1,12 +1,14 @@
 // Words the report. Each line starts with FILE:LINE:COLUMN, which editors can jump to.
 import ./leaks { Leak }
 
-pub fn describe(file_name: Str, leaks: [Leak]) -> Text {
+// The leaks were found in a part of the file that has `lines_before` lines before it.
+pub fn describe(file_name: Str, lines_before: Int, leaks: [Leak]) -> Text {
   var text = ""
   for leak in leaks {
+    room = "{lines_before + leak.room.line}:{leak.room.column}"
     for gap in leak.gaps {
-      text.add("{file_name}:{gap.start.line}:{gap.start.column}: ")
-      text.add("the room at {leak.room.line}:{leak.room.column} is open to the {gap.side.name}")
+      text.add("{file_name}:{lines_before + gap.start.line}:{gap.start.column}: ")
+      text.add("the room at {room} is open to the {gap.side.name}")
       if gap.width > 1 { text.add(" for {gap.width} cells") }
       text.push('\n')
     }
