@@ -85,6 +85,10 @@ fn place_rows(edit rows: [Row]) -> Size {
 }
 
 inline fn kind_of(symbol: u8) -> u8 {
+  // Dashes and bars are the only walls, and they and doors are all that's solid.
+  claim (result == dash) == (symbol == '-') and (result == bar) == (symbol == '|')
+  claim (result & solid) == if symbol is '-' | '|' | '+' | '/' { solid } else { 0 }
+
   var kind = thing
   kind = if (symbol <= ' ') | (symbol == '#') | (symbol == 0x7F) { blank } else { kind }
   kind = if symbol == '.' { floor } else { kind }
