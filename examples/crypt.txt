@@ -1,0 +1,9 @@
+; The crypt
+-----------      -------
+|....|....|      |.....|
+|.<..+....+######+..$..|
+|....|....|      |.....---
+|----|-+--|      |.......|
+|.........|      ----  ---
+|...@.....|
+-----------
