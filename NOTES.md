@@ -19,4 +19,4 @@
 - A tab, any other ASCII control character or a Unicode space is one blank cell. Tabs aren't expanded.
 - A word with no dot, wall or door in it and a blank at each end is a label, and counts as blank. Any other unknown symbol stands on the floor. An area with no dot isn't a room, and is never flagged.
 - A cell is one Unicode code point, however wide it's shown, or one byte that isn't UTF-8. A byte-order mark is kept, and takes up no cell.
-- Several files are printed one after another, with nothing between them. One that can't be read is reported, and the rest are still done.
+- Several files are printed one after another, each starting on a new line. One that can't be read is reported, and the rest are still done.

@@ -52,24 +52,27 @@ fn Input.next(edit self) -> Batch? {
   @splitter.finish()
 }
 
-// Tidies the file's levels on all cores, prints them in order, and returns how many rooms leak.
-fn tidy_file(file: cli.File?, options: Options) -> Int {
+type Printed { leaking_rooms: Int = 0, ends_mid_line: Bool = false }
+
+// Tidies the file's levels on all cores, and prints them in order.
+fn tidy_file(file: cli.File?, options: Options) -> Printed {
   name = printf.replace_control_chars(file?.text() else "stdin")
   style = if options.check { none } else { some(options.style) }
-  (leaking_rooms, _) = cores.fold_stream(
+  (all_printed, _) = cores.fold_stream(
     Input { reader: io.reader_or_stdin(file?.path()), splitter: Splitter.new(batches.usual_size) },
     Input.next,
     :in_order,
-    0,
+    Printed {},
     batch => tidy(batch, name, style),
-    (edit total, take tidied) => {
+    (edit printed, take tidied) => {
       print(tidied.maps)
       print_report(tidied.report, options)
-      total += tidied.leaking_rooms
+      printed.leaking_rooms += tidied.leaking_rooms
+      printed.ends_mid_line = tidied.maps.last() is some(byte) and byte != '\n'
     },
   )
 
-  leaking_rooms
+  all_printed
 }
 
 fn run(options: Options) -> u8 {
@@ -77,11 +80,16 @@ fn run(options: Options) -> u8 {
   if files.is_empty() { files.push(none) }
 
   var leaking_rooms = 0, exit_code: u8 = 0
-  for file in files {
-    leaking_rooms += tidy_file(file, options) catch io.Error(cause) {
+  for index, file in files {
+    printed = tidy_file(file, options) catch io.Error(cause) {
       exit_code = io.report(exit_trouble, "walltidy: {cause}")
       continue  // The other files are still worth doing.
     }
+
+    leaking_rooms += printed.leaking_rooms
+
+    // Without this, the next file's first row would be pushed to the right.
+    if printed.ends_mid_line and index + 1 < files.size { print("\n") }
   }
 
   if leaking_rooms == 0 { return exit_code }

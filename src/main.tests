@@ -24,6 +24,13 @@ test "it redraws files, or standard input" with scenarios {
   })
 }
 
+test "a file with no last newline doesn't push the next one aside" with scenarios {
+  with_tool(() => {
+    expect run_command("- sealed", input: "|").stdout == "│\n" + sealed_tidy
+    expect run_command("sealed -", input: "|").stdout == sealed_tidy + "│"
+  })
+}
+
 test "leaks are reported beside the map" with scenarios {
   with_tool(() => {
     expect run_command("leaky")
