@@ -1,9 +1,15 @@
 // Finds the rooms whose floor reaches the outside without crossing a wall or a door.
 //
-// The outside is flooded first, inward from the map's edge and through blanks alone. Whatever is
-// still open after that is inside, so a pit in a leaking room isn't mistaken for its gap.
+// A room can only leak where its ground is next to a blank. That's rare, so all tracing starts from
+// those places:
+// 1. Labels are erased, since they aren't ground.
+// 2. Blanks that are closed in are filled, so that a pit in a room isn't mistaken for its gap.
+// 3. Any ground that's still next to a blank is next to the outside, and its room is traced.
+import hint
 import masks
-import ./grid { Grid, blank, floor, lanes, outside, solid, thing }
+import ./board {
+  Board, block_at, lanes, low_bits, span_cells, span_mask, span_words, to_east, to_west,
+}
 
 // Both count from 1.
 pub data Place { line: Int, column: Int }
@@ -23,27 +29,42 @@ pub data Gap { start: Place, side: Side, width: Int }
 // A room is known by its first dot, in reading order.
 pub data Leak { room: Place, gaps: List<Gap> }
 
-// The kind that a cell gets once its room has been traced.
-const traced: u8 = 0x40
+// Some of the cells in one word of a row.
+data Patch { line: Int, word: Int, bits: u64 }
 
-const blanks = ascii_set_where(kind => kind == blank)
-const spaces = ascii_set_where(kind => kind == blank or kind == outside)
-const things = ascii_set_where(kind => kind == thing)
-const untraced = ascii_set_where(kind => kind == blank or kind == thing or kind == floor)
+inline fn Patch.x(self) -> Int { @word * lanes + masks.first_set_bit(@bits) }
+inline fn Patch.first_place(self) -> Place { Place { line: @line, column: @x() + 1 } }
+inline fn Patch.index(self, map: Board) -> Int { map.rows[@line].start + @word }
 
-// Returns the leaking rooms, and each one's gaps, in reading order.
-pub fn find(take map: Grid) -> List<Leak> {
-  var pending = List<Place>(), leaks = List<Leak>()
-  erase_labels(edit map.kinds)
-  flood_outside(edit map, edit pending)
-  for line in 1..=map.line_count() {
-    for x in 0..map.rows[line].width by lanes {
-      var exposed = exposed_cells(map, line, x)
-      while exposed != 0 {
-        start = Place { line, column: x + masks.first_set_bit(exposed) + 1 }
-        if trace_room(edit map, start, edit pending) is some(leak) { leaks.push(leak) }
-        exposed = masks.clear_first_set_bit(exposed)
-      }
+// The lists that tracing needs, which are kept from one batch to the next.
+pub type Tracer {
+  // A bit for each blank that's known to be outside, and for ground that has been traced.
+  marked: List<u64> = [],
+  suspects: List<Patch> = [],
+  pending: List<Patch> = [],
+  visited: List<Patch> = [],
+}
+
+pub fn Tracer.new() -> Tracer { Tracer {} }
+
+// Returns the leaking rooms, and each one's gaps, in reading order. `map` has to have been laid out
+// from `cells`, and is spoiled.
+pub fn Tracer.find(edit self, edit map: Board, cells: [u8]) -> List<Leak> {
+  @marked.clear()
+  @marked.grow_to(map.filled.size, 0)
+  @suspects.clear()
+  find_suspects(map, edit @suspects)
+  for n in 0..@suspects.size { @erase_labels(edit map, cells, @suspects[n]) }
+  for n in 0..@suspects.size { @fill_pits(edit map, @suspects[n]) }
+
+  var leaks = List<Leak>()
+  for n in 0..@suspects.size {
+    var start = exposed(map, @suspects[n])
+    loop {
+      start.bits &= ~@marked[start.index(map)]
+      if start.bits == 0 { break }
+      seed = Patch { ..start, bits: u64(1) << masks.first_set_bit(start.bits) }
+      if @trace_room(map, cells, seed) is some(leak) { leaks.push(leak) }
     }
   }
 
@@ -51,125 +72,211 @@ pub fn find(take map: Grid) -> List<Leak> {
   leaks
 }
 
+// Adds all the ground that's next to a blank, or to the map's edge.
+simd fn find_suspects(map: Board, edit suspects: List<Patch>) {
+  for line in 1..map.rows.size - 1 {
+    (above, row, below) = (map.rows[line - 1], map.rows[line], map.rows[line + 1])
+    for x in 0..row.width by span_cells {
+      word = x / lanes
+      up = map.filled[above.start + word..][..span_words]
+      here = map.filled[row.start + word - 1..][..span_words + 2]
+      down = map.filled[below.start + word..][..span_words]
+      solid = map.solid[row.start + word..][..span_words]
+      on_map = span_mask(row.width - x)
+
+      var open = [u64(0); span_words], any_open: u64 = 0
+      for k in 0..span_words {
+        enclosed =
+          up[k] & down[k] & to_west(here[k], here[k + 1]) & to_east(here[k + 1], here[k + 2])
+        open[k] = here[k + 1] & ~solid[k] & ~enclosed & on_map[k]
+      }
+
+      for k in 0..span_words { any_open |= open[k] }
+      if any_open == 0 { continue }
+      hint.cold_path()
+      for k in 0..span_words {
+        if open[k] != 0 { suspects.push(Patch { line, word: word + k, bits: open[k] }) }
+      }
+    }
+  }
+}
+
+// Returns those of a patch's cells that are ground, and have a blank on `side`.
+inline fn open_to(map: Board, patch: Patch, side: Side) -> u64 {
+  index = patch.index(map)
+  neighbors = match side {
+    :north | :south => map.filled[map.rows[patch.line + side.down].start + patch.word]
+    :east => to_east(map.filled[index], map.filled[index + 1])
+    :west => to_west(map.filled[index - 1], map.filled[index])
+  }
+
+  patch.bits & map.ground(index) & ~neighbors
+}
+
+// Returns those of a patch's cells that are ground, and have a blank on any side.
+inline fn exposed(map: Board, patch: Patch) -> Patch {
+  down = open_to(map, patch, :north) | open_to(map, patch, :south)
+  Patch { ..patch, bits: down | open_to(map, patch, :east) | open_to(map, patch, :west) }
+}
+
+const things = ascii_set_where(symbol => symbol > ' ' and not "#\u{7F}.-|+/".bytes.has(symbol))
+
 // Things count as floor, except for a word that has a blank at each end. If a title above a gap
 // were floor, the gap would seem to be around the title.
-fn erase_labels(edit kinds: [u8]) {
-  var end = 0
-  while kinds[end..].find(thing) is some(distance) {
-    start = end + distance
-    end = kinds.skip(start, things)
-    if spaces.has(kinds[start - 1]) and spaces.has(kinds[end]) { kinds[start..end].fill(blank) }
+fn Tracer.erase_labels(edit self, edit map: Board, cells: [u8], suspect: Patch) {
+  (line, row) = (suspect.line, map.rows[suspect.line])
+  var starts = Patch { ..suspect, bits: open_to(map, suspect, :west) }
+  while starts.bits != 0 {
+    from = starts.x()
+    starts.bits = masks.clear_first_set_bit(starts.bits)
+    end = cells.skip(row.typed_at + from, things) - row.typed_at
+    if map.is_filled(line, end) { continue }
+
+    for word in from / lanes..end.ceil_div(lanes) {
+      bits = low_bits(end - word * lanes) & ~low_bits(from - word * lanes)
+      map.filled[row.start + word] &= ~bits
+
+      // The label may have been all that covered some ground.
+      for near in [line - 1, line + 1] {
+        covered = bits & map.ground(map.rows[near].start + word)
+        if covered != 0 { @suspects.push(Patch { line: near, word, bits: covered }) }
+      }
+    }
   }
 }
 
-fn flood_outside(edit map: Grid, edit pending: List<Place>) {
-  for line in 1..=map.line_count() {
-    row = map.rows[line]
-    if row.width == 0 { continue }
-
-    // A row meets the edge at both ends, and wherever it sticks out past a neighbor.
-    covered = min(row.width - 1, min(map.rows[line - 1].width, map.rows[line + 1].width))
-    add_runs(map, line, 0, 1, blanks, edit pending)
-    add_runs(map, line, covered, row.width, blanks, edit pending)
-    flood(edit map, edit pending, blanks, outside, (_, _, _) => {})
+// Fills each area of blanks that's beside the suspect, unless it's outside.
+fn Tracer.fill_pits(edit self, edit map: Board, suspect: Patch) {
+  for side in Side.all {
+    var open = Patch { ..suspect, bits: open_to(map, suspect, side) }
+    while open.bits != 0 {
+      (line, x) = (open.line + side.down, open.x() + side.right)
+      open.bits = masks.clear_first_set_bit(open.bits)
+      if 0 <= x < map.rows[line].width {
+        @fill_if_closed_in(edit map, Patch { line, word: x / lanes, bits: u64(1) << (x % lanes) })
+      }
+    }
   }
 }
 
-// Returns a bit for each untraced floor or thing that's next to the outside, in a vector of cells.
-simd fn exposed_cells(map: Grid, line: Int, x: Int) -> u64 {
-  above = map.kinds[map.rows[line - 1].start + x..][..lanes]
-  here = map.kinds[map.rows[line].start + x - 1..][..lanes + 2]
-  below = map.kinds[map.rows[line + 1].start + x..][..lanes]
-  masks.bitmask_x32(k => {
-    is_ground = (here[k + 1] == floor) | (here[k + 1] == thing)
-    is_open_across = (here[k] == outside) | (here[k + 2] == outside)
-    is_ground & (is_open_across | (above[k] == outside) | (below[k] == outside))
-  })
-}
+// Fills the area of blanks around one cell. As soon as that turns out to be the outside, it stops,
+// and marks what it had filled instead, so no blank is visited twice.
+fn Tracer.fill_if_closed_in(edit self, edit map: Board, start: Patch) {
+  @visited.clear()
+  @pending.push(start)
+  while @pending.pop() is some(seeds) {
+    index = seeds.index(map)
+    patch = Patch { ..seeds, bits: spread(seeds.bits, ~map.filled[index]) }
+    if patch.bits == 0 { continue }
+    map.filled[index] |= patch.bits
+    @visited.push(patch)
 
-// Returns none if the area around `start` was traced already, or has no floor and so isn't a room.
-fn trace_room(edit map: Grid, start: Place, edit pending: List<Place>) -> Leak? {
-  var first_dot: Place? = none, gaps = List<Gap>()
-  pending.push(start)
-  flood(edit map, edit pending, untraced, traced, (seen, first, width) => {
-    if seen.kinds[seen.rows[first.line].start + first.column - 1..][..width].find(floor)
-        is some(x) {
-      dot = Place { ..first, column: first.column + x }
-      if first_dot is not some(earlier) or dot < earlier { first_dot = dot }
+    off_map = ~low_bits(map.rows[patch.line].width - patch.word * lanes)
+    if (patch.bits & (@marked[index] | off_map)) != 0 or patch.x() == 0 {
+      for part in @visited {
+        map.filled[part.index(map)] &= ~part.bits
+        @marked[part.index(map)] |= part.bits
+      }
+
+      @pending.clear()
+      return
     }
 
-    add_gaps(seen, first, width, edit gaps)
-  })
+    add_neighbors(map, patch, near => ~map.filled[near], edit @pending)
+  }
+}
+
+// Returns none if the area around `start` has no floor, and so isn't a room.
+fn Tracer.trace_room(edit self, map: Board, cells: [u8], start: Patch) -> Leak? {
+  var first_dot: Place? = none, gaps = List<Gap>()
+  @pending.push(start)
+  while @pending.pop() is some(seeds) {
+    index = seeds.index(map)
+    patch = Patch { ..seeds, bits: spread(seeds.bits, map.ground(index) & ~@marked[index]) }
+    if patch.bits == 0 { continue }
+    @marked[index] |= patch.bits
+
+    if first_dot is not some(earlier) or patch.first_place() < earlier {
+      typed_at = map.rows[patch.line].typed_at + patch.word * lanes
+      dots = Patch { ..patch, bits: patch.bits & dots_at(cells, typed_at) }
+      if dots.bits != 0 and (first_dot is not some(dot) or dots.first_place() < dot) {
+        first_dot = dots.first_place()
+      }
+    }
+
+    if exposed(map, patch).bits != 0 { add_gaps(map, patch, edit gaps) }
+    add_neighbors(map, patch, near => map.ground(near) & ~@marked[near], edit @pending)
+  }
 
   gaps.sort_by(gap => (gap.start, Int(gap.side)))
   Leak { room: try first_dot, gaps }
 }
 
-// Adds the gaps that start in a run of a room's cells, which is `width` long from `first`.
-fn add_gaps(map: Grid, first: Place, width: Int, edit gaps: List<Gap>) {
-  for column in first.column..first.column + width {
-    add_gap(map, Place { ..first, column }, :north, edit gaps)
-    add_gap(map, Place { ..first, column }, :south, edit gaps)
+simd fn dots_at(cells: [u8], at: Size) -> u64 {
+  block = block_at(cells, at)
+  masks.bitmask_x64(k => block[k] == '.')
+}
+
+// Adds the gaps that start in a patch of a room.
+fn add_gaps(map: Board, patch: Patch, edit gaps: List<Gap>) {
+  for side in Side.all {
+    var open = Patch { ..patch, bits: open_to(map, patch, side) }
+    while open.bits != 0 {
+      start = open.first_place()
+      open.bits = masks.clear_first_set_bit(open.bits)
+      if is_gap_at(map, start, side, -1) { continue }
+      var width = 1
+      while is_gap_at(map, start, side, width) { width += 1 }
+      gaps.push(Gap { start, side, width })
+    }
   }
-
-  add_gap(map, first, :west, edit gaps)
-  add_gap(map, Place { ..first, column: first.column + width - 1 }, :east, edit gaps)
 }
 
-// Adds the gap on one side of a room's cell, if there's one that starts there.
-inline fn add_gap(map: Grid, start: Place, side: Side, edit gaps: List<Gap>) {
-  if not is_gap_at(map, start, side, 0) or is_gap_at(map, start, side, -1) { return }
-  var width = 1
-  while is_gap_at(map, start, side, width) { width += 1 }
-  gaps.push(Gap { start, side, width })
-}
-
-// Says whether the cell that's `steps` along from `start` is inside, and has the outside on `side`.
-inline fn is_gap_at(map: Grid, start: Place, side: Side, steps: Int) -> Bool {
+// Says whether the cell that's `steps` along from `start` is ground, and has a blank on `side`.
+inline fn is_gap_at(map: Board, start: Place, side: Side, steps: Int) -> Bool {
   line = start.line + steps * side.right.abs()
   x = start.column - 1 + steps * side.down.abs()
-  kind = map.kind(line, x)
-  kind != outside and (kind & solid) == 0 and map.kind(line + side.down, x + side.right) == outside
+  map.is_filled(line, x)
+    and not map.is_solid(line, x)
+    and not map.is_filled(line + side.down, x + side.right)
 }
 
-// Spreads from the pending places through cells of the `open` kinds, and turns those into `mark`.
-// It goes a run of a row at a time, and first shows `visit` the run's first cell and its width.
-inline fn flood(
-  edit map: Grid,
-  edit pending: List<Place>,
-  open: AsciiSet,
-  mark: u8,
-  visit: fn(Grid, Place, Int),
+// Adds the open cells that are next to a patch, in other words. `open_at` takes a word's index.
+inline fn add_neighbors(
+  map: Board,
+  patch: Patch,
+  open_at: fn(Int) -> u64,
+  edit pending: List<Patch>,
 ) {
-  while pending.pop() is some(place) {
-    if not open.has(map.kind(place.line, place.column - 1)) { continue }
-
-    // The padding at each end of a row is never open, so it stops these searches.
-    start = map.rows[place.line].start
-    var from = place.column - 1
-    end = map.kinds.skip(start + from, open) - start
-    while open.has(map.kinds[start + from - 1]) { from -= 1 }
-
-    visit(map, Place { line: place.line, column: from + 1 }, end - from)
-    map.kinds[start + from..start + end].fill(mark)
-    add_runs(map, place.line - 1, from, end, open, edit pending)
-    add_runs(map, place.line + 1, from, end, open, edit pending)
-  }
+  add_open(map, Patch { ..patch, line: patch.line + 1 }, open_at, edit pending)
+  add_open(map, Patch { ..patch, line: patch.line - 1 }, open_at, edit pending)
+  add_open(
+    map,
+    Patch { ..patch, word: patch.word - 1, bits: patch.bits <<% 63 },
+    open_at,
+    edit pending,
+  )
+  add_open(
+    map,
+    Patch { ..patch, word: patch.word + 1, bits: patch.bits >> 63 },
+    open_at,
+    edit pending,
+  )
 }
 
-// Adds a place in each run of `open` cells between `from` and `end`, which count from 0.
-inline fn add_runs(
-  map: Grid,
-  line: Int,
-  from: Int,
-  end: Int,
-  open: AsciiSet,
-  edit pending: List<Place>,
-) {
-  cells = map.kinds[map.rows[line].start..][..end]
-  var x = from
-  while cells[x..].find_in(open) is some(distance) {
-    pending.push(Place { line, column: x + distance + 1 })
-    x = cells.skip(x + distance, open)
+inline fn add_open(map: Board, patch: Patch, open_at: fn(Int) -> u64, edit pending: List<Patch>) {
+  if (patch.bits & open_at(patch.index(map))) != 0 { pending.push(patch) }
+}
+
+// Returns the runs of `open` bits that have a seed in them.
+inline fn spread(seeds: u64, open: u64) -> u64 {
+  // A carry runs up from each seed, and doubling steps then run down.
+  start = seeds & open
+  var reached = (((open +% start) ^ open) & open) | start, passable = open
+  for step in [1, 2, 4, 8, 16, 32] {
+    reached |= (reached >> step) & passable
+    passable &= passable >> step
   }
+
+  reached
 }

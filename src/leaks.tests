@@ -1,9 +1,17 @@
 import ./plain { Plan }
 import ./random_maps
+import ./symbols
+
+fn find(text: Str) -> List<Leak> {
+  var cells = List<u8>()
+  symbols.add_symbols(text, edit cells)
+  var map = Board.new(cells), tracer = Tracer.new()
+  tracer.find(edit map, cells)
+}
 
 // Describes each gap as "ROOM START SIDE WIDTH".
 fn gaps_in(text: Str) -> List<Text> {
-  find(Grid.new(text)).flat_map(leak => leak.gaps.map(gap => {
+  find(text).flat_map(leak => leak.gaps.map(gap => {
     room = "{leak.room.line}:{leak.room.column}"
     "{room} {gap.start.line}:{gap.start.column} {gap.side.name} {gap.width}"
   }))
@@ -72,7 +80,7 @@ fn all_openings(leaks: [Leak]) -> List<(Int, Int, Text)> {
 test "closing the reported gaps seals the map" (seed: u32, palette: Palette) {
   text = random_maps.scribble(seed, palette.symbols)
   plan = Plan.new(text)
-  closed = Set.of(all_openings(find(Grid.new(text))))
+  closed = Set.of(all_openings(find(text)))
   for (x, y) in plan.dots() { expect not plan.escapes(x, y, closed) }
 }
 
@@ -82,7 +90,7 @@ test "a flagged room leaks through each of its gaps, even with the rest closed" 
 ) {
   text = random_maps.scribble(seed, palette.symbols)
   plan = Plan.new(text)
-  for leak in find(Grid.new(text)) {
+  for leak in find(text) {
     (x, y) = (leak.room.column - 1, leak.room.line - 1)
     expect plan.rows[y][x] == '.' and not leak.gaps.is_empty()
     room_openings = all_openings([leak])

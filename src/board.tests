@@ -1,0 +1,43 @@
+type Class = solid | ground | blank
+
+fn Board.class(self, line: Int, x: Int) -> Class {
+  match (@is_solid(line, x), @is_filled(line, x)) {
+    (true, true) => :solid
+    (false, true) => :ground
+    (false, false) => :blank
+    (true, false) => panic("a solid cell isn't filled")
+  }
+}
+
+test "each symbol has its class" {
+  board = Board.new("-|+/.@ #\t\r\n")
+  expect List.filled_by(10, x => board.class(1, x))
+    == [:solid, :solid, :solid, :solid, :ground, :ground, :blank, :blank, :blank, :blank]
+}
+
+test "a comment is an empty row" {
+  board = Board.new("..\n; -.\n.;")
+  expect board.rows.map(row => row.width) == [0, 2, 0, 2, 0]
+  expect board.class(2, 0) == :blank
+}
+
+expect Board.new("").line_count() == 0
+
+test "every neighbor that's off the map is blank, whatever was there before" (drawn: [u16; 4]) {
+  widths = drawn.map(width => Int(width) % 600)
+  var board = Board.new("-".repeat(3000))
+  board.lay_out(widths.map(width => ".".repeat(width) + "\n").join(""))
+  for y, width in widths {
+    if width == 0 { continue }
+    for near_y in y - 1..=y + 1 {
+      for near_x in -1..=width {
+        is_on_map = widths.get(near_y) is some(end) and 0 <= near_x < end
+        expect board.class(near_y + 1, near_x) == if is_on_map { :ground } else { :blank }
+      }
+    }
+  }
+}
+
+test "one long row doesn't pad all the others" {
+  expect Board.new("-".repeat(5000) + "\n|".repeat(5000)).solid.size < 6000
+}
