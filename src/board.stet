@@ -1,8 +1,8 @@
 // A map laid out for vector code, with two bits for each cell: is it solid, and is it filled?
 //
 // A *solid* cell is a wall or a door. A *filled* one is anything but a blank. Each row starts a new
-// word, and is padded with blanks to past the end of both its neighbors. So every cell's eight
-// neighbors can be read with no test for an edge, and yet one long row doesn't make all rows long.
+// word, and is padded with blanks to past the end of both its neighbors, so every cell's eight
+// neighbors can be read with no test for an edge.
 import arrays
 import hint
 import masks
@@ -11,29 +11,40 @@ import masks
 pub const lanes = 64
 pub type Block = [u8; lanes]
 
-// Rows of bits are handled a vector of words at a time.
-pub const span_words = 4
-pub const span_cells = span_words * lanes
-pub type Span = [u64; span_words]
+// The number of words in a vector.
+pub const vector_words = 8
+
+// A row is copied a span at a time. One span is enough for most maps.
+const span_words = 4
+const span_cells = span_words * lanes
+type Span = [u64; span_words]
 
 pub const comment_mark: u8 = ';'
 
-pub data Row {
-  start: Size = 0,     // Its first word in `solid` and `filled`.
-  typed_at: Size = 0,  // Its first cell in the text.
-  width: Size = 0,     // A comment has no cells.
+// Lines that all take the same number of words, so that one loop can run through them with no
+// regard for where each ends. A map is usually one band. It's cut into more if that would waste too
+// much room, so one long row doesn't make all the others long.
+pub data Band {
+  first: Size,
+  end: Size,
+  stride: Size,        // The words in each row.
+  stride_above: Size,  // The words in the row above each.
 }
 
 // One board is laid out again for each batch, so that its lists are only allocated once.
+//
+// Lines count from 1, and there's an empty one beyond each end of the map. A comment is all blank.
 pub type Board {
-  // The first and the last are empty rows beyond the map, so a row's index is its line number.
-  pub rows: List<Row> = [],
   pub solid: List<u64> = [],
   pub filled: List<u64> = [],
-  // The same bits in the order of the text, before they're cut into rows.
+  pub readonly bands: List<Band> = [],
+  // Each line's first word.
+  pub readonly starts: List<Size> = [],
+  // Each line's first cell in the text, as if every line ended with a newline.
+  pub readonly typed_at: List<Size> = [],
+  // The bits in the order of the text, before they're cut into rows.
   typed_solid: List<u64> = [],
   typed_filled: List<u64> = [],
-  line_ends: List<Size> = [],
 }
 
 // `cells` has one symbol for each cell.
@@ -47,15 +58,22 @@ pub fn Board.lay_out(edit self, cells: [u8]) {
   // The last row's span may be read from just beyond the text.
   @typed_solid.grow_to(cells.size / lanes + span_words + 1, 0)
   @typed_filled.grow_to(cells.size / lanes + span_words + 1, 0)
-  newlines = classify(cells, edit @typed_solid, edit @typed_filled, edit @line_ends)
-  @line_ends[newlines] = cells.size
-  lines = newlines + Int(cells.last() is some(symbol) and symbol != '\n')
+  var lines = classify(cells, edit @typed_solid, edit @typed_filled, edit @typed_at)
+  if cells.last() is some(symbol) and symbol != '\n' {
+    lines += 1
+    @typed_at[lines + 1] = cells.size + 1
+  }
 
-  resize(edit @rows, lines + 2, Row {})
-  words = place_rows(cells, @line_ends[..lines], edit @rows)
+  @typed_at[0] = 0
+  @typed_at[1] = 0
+  @typed_at[lines + 2] = @typed_at[lines + 1]
+  @bands.clear()
+  if lines > 0 { @add_bands(1, lines + 1) }
+
+  words = @place_rows(lines)
   resize(edit @solid, words, 0)
   resize(edit @filled, words, 0)
-  cut_into_rows(@rows, @typed_solid, @typed_filled, edit @solid, edit @filled)
+  @cut_into_rows(cells)
 }
 
 fn resize<T: Plain>(edit items: List<T>, size: Size, filler: T) {
@@ -63,18 +81,22 @@ fn resize<T: Plain>(edit items: List<T>, size: Size, filler: T) {
   items.grow_to(size, filler)
 }
 
-pub inline fn Board.line_count(self) -> Int { @rows.size - 2 }
+pub inline fn Board.line_count(self) -> Int { @starts.size - 2 }
+
+pub inline fn Board.width(self, line: Int) -> Int {
+  max(@typed_at[line + 1] - @typed_at[line] - 1, 0)
+}
 
 // *Ground* is the floor and the things on it.
 pub inline fn Board.ground(self, word: Int) -> u64 { @filled[word] & ~@solid[word] }
 
 // `x` counts from 0. The cell can be any on the map, or a neighbor of one.
 pub inline fn Board.is_solid(self, line: Int, x: Int) -> Bool {
-  is_set(@solid, @rows[line].start * lanes + x)
+  is_set(@solid, @starts[line] * lanes + x)
 }
 
 pub inline fn Board.is_filled(self, line: Int, x: Int) -> Bool {
-  is_set(@filled, @rows[line].start * lanes + x)
+  is_set(@filled, @starts[line] * lanes + x)
 }
 
 inline fn is_set(words: [u64], at: Size) -> Bool { ((words[at / lanes] >> (at % lanes)) & 1) == 1 }
@@ -87,14 +109,6 @@ pub inline fn to_east(word: u64, after: u64) -> u64 { (word >> 1) | (after <<% 6
 pub inline fn low_bits(count: Int) -> u64 {
   if count >= lanes { u64.max_value() } else { (u64(1) << max(count, 0)) - 1 }
 }
-
-// For each number of cells up to a whole span, the bits of those cells.
-const span_masks: List<Span> = List.filled_by(span_cells + 1, span_mask_for)
-
-fn span_mask_for(cells: Int) -> Span { arrays.map([0, 1, 2, 3], k => low_bits(cells - k * lanes)) }
-
-// Returns the bits that are on the map, in a span that starts `remaining` cells from its row's end.
-pub inline fn span_mask(remaining: Int) -> Span { span_masks[remaining.clamp(0, span_cells)] }
 
 // Returns the block that starts at `at`, with blanks for whatever is past the end.
 pub inline fn block_at(bytes: [u8], at: Size) -> Block {
@@ -135,70 +149,122 @@ inline fn class_of(symbol: u8) -> u8 { classes[Int(symbol & 63)] ^ symbol }
 inline fn is_solid_class(class: u8) -> Bool { (class & (high_bits | not_solid)) == 0 }
 inline fn is_filled_class(class: u8) -> Bool { (class & (high_bits | not_blank)) != 0 }
 
-// Finds each cell's bits, and each newline. Returns how many newlines there are, and leaves room in
-// `line_ends` for one more.
+// Finds each cell's bits, and where each line from the second on starts. Returns the number of
+// newlines, and leaves spare room in `typed_at`.
 simd fn classify(
   cells: [u8],
   edit solid: [u64],
   edit filled: [u64],
-  edit line_ends: List<Size>,
+  edit typed_at: List<Size>,
 ) -> Size {
-  var count: Size = 0
-  for word in 0..cells.size / lanes + 1 {
-    at = word * lanes
-    block = block_at(cells, at)
-    var class = [u8(0); lanes]
-    for k in 0..lanes { class[k] = class_of(block[k]) }
-    solid[word] = masks.bitmask_x64(k => is_solid_class(class[k]))
-    filled[word] = masks.bitmask_x64(k => is_filled_class(class[k]))
+  var next_line: Size = 2, word: Size = 0
+  while word <= cells.size / lanes {
+    // Room is made here, since a call in the inner loop would keep its values out of registers.
+    typed_at.grow_to(next_line + 16 * lanes, 0)
+    edit starts = typed_at[..]
+    while word <= cells.size / lanes and next_line + lanes + 2 <= starts.size {
+      at = word * lanes
+      block = block_at(cells, at)
+      var class = [u8(0); lanes]
+      for k in 0..lanes { class[k] = class_of(block[k]) }
+      solid[word] = masks.bitmask_x64(k => is_solid_class(class[k]))
+      filled[word] = masks.bitmask_x64(k => is_filled_class(class[k]))
 
-    if count + lanes >= line_ends.size {
-      hint.cold_path()
-      line_ends.grow_by(16 * lanes, 0)
-    }
-
-    // The first two are stored whether they're there or not, as a branch would often guess wrong.
-    var newlines = masks.bitmask_x64(k => block[k] == '\n')
-    edit ends = line_ends[count..][..lanes]
-    found = newlines.count_ones()
-    ends[0] = at + masks.first_set_bit(newlines)
-    newlines = masks.clear_first_set_bit(newlines)
-    ends[1] = at + masks.first_set_bit(newlines)
-    for later in 2..found {
+      // The first two are stored whether they're there or not, as a branch would often guess wrong.
+      var newlines = masks.bitmask_x64(k => block[k] == '\n')
+      found = newlines.count_ones()
+      starts[next_line] = at + masks.first_set_bit(newlines) + 1
       newlines = masks.clear_first_set_bit(newlines)
-      ends[later] = at + masks.first_set_bit(newlines)
+      starts[next_line + 1] = at + masks.first_set_bit(newlines) + 1
+      for later in 2..found {
+        newlines = masks.clear_first_set_bit(newlines)
+        starts[next_line + later] = at + masks.first_set_bit(newlines) + 1
+      }
+
+      next_line += found
+      word += 1
     }
-
-    count += found
   }
 
-  count
+  next_line - 2
 }
 
-// Fills in the rows, and returns the number of words that they need. A row's last bit of padding is
-// also the left neighbor of the next row's first cell.
-simd fn place_rows(cells: [u8], line_ends: [Size], edit rows: [Row]) -> Size {
-  require rows.size == line_ends.size + 2
-
-  // A row's start is only known once the width of the one below it is.
-  var start: Size = 1, at: Size = 0, above: Size = 0, here = Row {}
-  for line, end in line_ends {
-    width = if cells[at] == comment_mark { 0 } else { end - at }
-    rows[line] = Row { ..here, start }
-    start += max(above, max(here.width, width)) / lanes + 1
-    (above, here) = (here.width, Row { typed_at: at, width })
-    at = end + 1
+// Adds a band for some lines, or several if one would be mostly padding.
+fn Board.add_bands(edit self, first: Size, end: Size) {
+  // A line's length counts its newline, which leaves a bit of padding for the next row's left edge.
+  stride = longest_step(@typed_at[first - 1..end + 2]).ceil_div(lanes)
+  words_used = (@typed_at[end] - @typed_at[first]) / lanes + (end - first)
+  if end - first > 1 and stride * (end - first) > 2 * words_used {
+    @add_bands(first, (first + end) / 2)
+    @add_bands((first + end) / 2, end)
+    return
   }
 
-  rows[rows.size - 2] = Row { ..here, start }
-  start += max(above, here.width) / lanes + 1
-  rows[rows.size - 1] = Row { start, typed_at: cells.size }
-  start + here.width / lanes + 1 + span_words
+  stride_above = @bands.last()?.stride else stride
+  if stride_above == stride {
+    @bands.push(Band { first, end, stride, stride_above })
+  } else {
+    @bands.push(Band { first, end: first + 1, stride, stride_above })
+    if first + 1 < end {
+      @bands.push(Band { first: first + 1, end, stride, stride_above: stride })
+    }
+  }
 }
+
+simd fn longest_step(places: [Size]) -> Int {
+  var longest = 0
+  for n in 1..places.size { longest = max(longest, places[n] - places[n - 1]) }
+  longest
+}
+
+// Sets each line's start, and returns the number of words that the board needs.
+simd fn Board.place_rows(edit self, lines: Size) -> Size {
+  resize(edit @starts, lines + 2, 0)
+  @starts[0] = 1
+  var start = 1 + (@bands.first()?.stride else 1)
+  for band in @bands {
+    for edit row_start in @starts[band.first..band.end] {
+      row_start = start
+      start += band.stride
+    }
+  }
+
+  @starts[lines + 1] = start
+  start + (@bands.last()?.stride else 1) + vector_words + 1
+}
+
+fn Board.cut_into_rows(edit self, cells: [u8]) {
+  @solid[..@starts[1]].fill(0)
+  @filled[..@starts[1]].fill(0)
+  for band in @bands {
+    start = @starts[band.first]
+    typed_at = @typed_at[band.first..band.end + 1]
+    cut_band(
+      cells,
+      typed_at,
+      band.stride,
+      @typed_solid,
+      @typed_filled,
+      edit @solid[start..],
+      edit @filled[start..],
+    )
+  }
+
+  end = @starts[@line_count() + 1]
+  @solid[end..].fill(0)
+  @filled[end..].fill(0)
+}
+
+// For each number of cells up to a whole span, the bits of those cells.
+const span_masks: List<Span> = List.filled_by(span_cells + 1, span_mask_for)
+
+fn span_mask_for(cells: Int) -> Span { arrays.map([0, 1, 2, 3], k => low_bits(cells - k * lanes)) }
 
 // A row's last span runs on into the words of later rows, so they're done from the top down.
-simd fn cut_into_rows(
-  rows: [Row],
+simd fn cut_band(
+  cells: [u8],
+  typed_at: [Size],
+  stride: Size,
   typed_solid: [u64],
   typed_filled: [u64],
   edit solid: [u64],
@@ -206,34 +272,39 @@ simd fn cut_into_rows(
 ) {
   require typed_solid.size == typed_filled.size, solid.size == filled.size
 
-  solid[..rows[1].start].fill(0)
-  filled[..rows[1].start].fill(0)
-  for line in 1..rows.size - 1 {
-    row = rows[line]
-    end = rows[line + 1].start
-    var to = row.start, from = row.typed_at, remaining: Int = row.width
-    loop {
-      on_map = span_mask(remaining)
-      copy_span(typed_solid, from, on_map, edit solid[to..][..span_words])
-      copy_span(typed_filled, from, on_map, edit filled[to..][..span_words])
-      to += span_words
-      if to >= end { break }
-
-      // What's left may be only padding, which can be longer than the rest of the text.
-      remaining -= span_cells
-      if remaining > 0 { from += span_cells }
+  // Nearly every map takes the first loop, which is the second with one span to a row.
+  var start: Size = 0
+  if stride <= span_words {
+    for row in 1..typed_at.size {
+      at = typed_at[row - 1]
+      mask = span_masks[if cells[at] == comment_mark { 0 } else { typed_at[row] - at - 1 }]
+      copy_span(typed_solid, at, mask, edit solid[start..start + span_words])
+      copy_span(typed_filled, at, mask, edit filled[start..start + span_words])
+      start += stride
     }
+
+    return
   }
 
-  solid[rows[rows.size - 1].start..].fill(0)
-  filled[rows[rows.size - 1].start..].fill(0)
+  for row in 1..typed_at.size {
+    at = typed_at[row - 1]
+    width = if cells[at] == comment_mark { 0 } else { typed_at[row] - at - 1 }
+    for word in 0..stride by span_words {
+      x = min(word * lanes, width)
+      mask = span_masks[min(width - x, span_cells)]
+      copy_span(typed_solid, at + x, mask, edit solid[start + word..][..span_words])
+      copy_span(typed_filled, at + x, mask, edit filled[start + word..][..span_words])
+    }
+
+    start += stride
+  }
 }
 
 // Copies a span of bits that starts at bit `from`, and keeps those that are in `mask`.
 inline fn copy_span(bits: [u64], from: Size, mask: Span, edit to: [u64]) {
   require to.size == span_words
 
-  words = bits[from / lanes..][..span_words + 1]
+  words = bits[from / lanes..from / lanes + span_words + 1]
   shift = from % lanes
   var span = [u64(0); span_words]
   for k in 0..span_words {

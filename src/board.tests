@@ -15,16 +15,19 @@ test "each symbol has its class" {
     == [:solid, :solid, :solid, :solid, :ground, :ground, :blank, :blank, :blank, :blank]
 }
 
-test "a comment is an empty row" {
+test "a comment is all blank" {
   board = Board.new("..\n; -.\n.;")
-  expect board.rows.map(row => row.width) == [0, 2, 0, 2, 0]
-  expect board.class(2, 0) == :blank
+  expect List.filled_by(5, line => board.width(line)) == [0, 2, 4, 2, 0]
+  for x in 0..4 { expect board.class(2, x) == :blank }
+  expect board.class(3, 1) == :ground
 }
 
 expect Board.new("").line_count() == 0
 
-test "every neighbor that's off the map is blank, whatever was there before" (drawn: [u16; 4]) {
-  widths = drawn.map(width => Int(width) % 600)
+test "every neighbor that's off the map is blank, whatever was there before" (
+  drawn: [(u16, u8); 9],
+) {
+  widths = drawn.map(((width, scale)) => Int(width) % [3, 3, 70, 700][Int(scale % 4)])
   var board = Board.new("-".repeat(3000))
   board.lay_out(widths.map(width => ".".repeat(width) + "\n").join(""))
   for y, width in widths {

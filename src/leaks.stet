@@ -5,11 +5,8 @@
 // 1. Labels are erased, since they aren't ground.
 // 2. Blanks that are closed in are filled, so that a pit in a room isn't mistaken for its gap.
 // 3. Any ground that's still next to a blank is next to the outside, and its room is traced.
-import hint
 import masks
-import ./board {
-  Board, block_at, lanes, low_bits, span_cells, span_mask, span_words, to_east, to_west,
-}
+import ./board { Band, Board, block_at, lanes, low_bits, to_east, to_west, vector_words }
 
 // Both count from 1.
 pub data Place { line: Int, column: Int }
@@ -34,7 +31,7 @@ data Patch { line: Int, word: Int, bits: u64 }
 
 inline fn Patch.x(self) -> Int { @word * lanes + masks.first_set_bit(@bits) }
 inline fn Patch.first_place(self) -> Place { Place { line: @line, column: @x() + 1 } }
-inline fn Patch.index(self, map: Board) -> Int { map.rows[@line].start + @word }
+inline fn Patch.index(self, map: Board) -> Int { map.starts[@line] + @word }
 
 // The lists that tracing needs, which are kept from one batch to the next.
 pub type Tracer {
@@ -53,7 +50,7 @@ pub fn Tracer.find(edit self, edit map: Board, cells: [u8]) -> List<Leak> {
   @marked.clear()
   @marked.grow_to(map.filled.size, 0)
   @suspects.clear()
-  find_suspects(map, edit @suspects)
+  for band in map.bands { find_suspects(map, band, edit @suspects) }
   for n in 0..@suspects.size { @erase_labels(edit map, cells, @suspects[n]) }
   for n in 0..@suspects.size { @fill_pits(edit map, @suspects[n]) }
 
@@ -72,40 +69,54 @@ pub fn Tracer.find(edit self, edit map: Board, cells: [u8]) -> List<Leak> {
   leaks
 }
 
-// Adds all the ground that's next to a blank, or to the map's edge.
-simd fn find_suspects(map: Board, edit suspects: List<Patch>) {
-  for line in 1..map.rows.size - 1 {
-    (above, row, below) = (map.rows[line - 1], map.rows[line], map.rows[line + 1])
-    for x in 0..row.width by span_cells {
-      word = x / lanes
-      up = map.filled[above.start + word..][..span_words]
-      here = map.filled[row.start + word - 1..][..span_words + 2]
-      down = map.filled[below.start + word..][..span_words]
-      solid = map.solid[row.start + word..][..span_words]
-      on_map = span_mask(row.width - x)
-
-      var open = [u64(0); span_words], any_open: u64 = 0
-      for k in 0..span_words {
-        enclosed =
-          up[k] & down[k] & to_west(here[k], here[k + 1]) & to_east(here[k + 1], here[k + 2])
-        open[k] = here[k + 1] & ~solid[k] & ~enclosed & on_map[k]
-      }
-
-      for k in 0..span_words { any_open |= open[k] }
-      if any_open == 0 { continue }
-      hint.cold_path()
-      for k in 0..span_words {
-        if open[k] != 0 { suspects.push(Patch { line, word: word + k, bits: open[k] }) }
-      }
-    }
+// Adds all the ground in a band that's next to a blank, or to the map's edge.
+fn find_suspects(map: Board, band: Band, edit suspects: List<Patch>) {
+  (start, end) = (map.starts[band.first], map.starts[band.end])
+  var at = start
+  while next_exposed(map, band, at, end) is some(found) {
+    (row, word) = ((found - start) / band.stride, (found - start) % band.stride)
+    suspects.push(exposed(map, Patch { line: band.first + row, word, bits: u64.max_value() }))
+    at = found + 1
   }
+}
+
+// Returns the first word from `from` to `end` that has ground next to a blank.
+simd fn next_exposed(map: Board, band: Band, from: Size, end: Size) -> Size? {
+  size = max(end - from, 0) + vector_words
+  above = map.filled[from - band.stride_above..][..size]
+  here = map.filled[from - 1..][..size + 2]
+  below = map.filled[from + band.stride..][..size]
+  solid = map.solid[from..][..size]
+  var at: Size = 0
+  while at + vector_words < size {
+    var open = [u64(0); vector_words]
+    for k in 0..vector_words {
+      filled = here[at + k + 1]
+      beside = to_west(here[at + k], filled) & to_east(filled, here[at + k + 2])
+      open[k] = filled & ~solid[at + k] & ~(above[at + k] & below[at + k] & beside)
+    }
+
+    var found: u8 = 0
+    for k in 0..vector_words {
+      found |= if open[k] != 0 { u8(1) << k } else { 0 }
+    }
+
+    if found != 0 {
+      word = from + at + found.trailing_zeros()
+      return if word < end { word } else { none }
+    }
+
+    at += vector_words
+  }
+
+  none
 }
 
 // Returns those of a patch's cells that are ground, and have a blank on `side`.
 inline fn open_to(map: Board, patch: Patch, side: Side) -> u64 {
   index = patch.index(map)
   neighbors = match side {
-    :north | :south => map.filled[map.rows[patch.line + side.down].start + patch.word]
+    :north | :south => map.filled[map.starts[patch.line + side.down] + patch.word]
     :east => to_east(map.filled[index], map.filled[index + 1])
     :west => to_west(map.filled[index - 1], map.filled[index])
   }
@@ -124,21 +135,21 @@ const things = ascii_set_where(symbol => symbol > ' ' and not "#\u{7F}.-|+/".byt
 // Things count as floor, except for a word that has a blank at each end. If a title above a gap
 // were floor, the gap would seem to be around the title.
 fn Tracer.erase_labels(edit self, edit map: Board, cells: [u8], suspect: Patch) {
-  (line, row) = (suspect.line, map.rows[suspect.line])
+  (line, typed_at) = (suspect.line, map.typed_at[suspect.line])
   var starts = Patch { ..suspect, bits: open_to(map, suspect, :west) }
   while starts.bits != 0 {
     from = starts.x()
     starts.bits = masks.clear_first_set_bit(starts.bits)
-    end = cells.skip(row.typed_at + from, things) - row.typed_at
+    end = cells.skip(typed_at + from, things) - typed_at
     if map.is_filled(line, end) { continue }
 
     for word in from / lanes..end.ceil_div(lanes) {
       bits = low_bits(end - word * lanes) & ~low_bits(from - word * lanes)
-      map.filled[row.start + word] &= ~bits
+      map.filled[map.starts[line] + word] &= ~bits
 
       // The label may have been all that covered some ground.
       for near in [line - 1, line + 1] {
-        covered = bits & map.ground(map.rows[near].start + word)
+        covered = bits & map.ground(map.starts[near] + word)
         if covered != 0 { @suspects.push(Patch { line: near, word, bits: covered }) }
       }
     }
@@ -152,7 +163,7 @@ fn Tracer.fill_pits(edit self, edit map: Board, suspect: Patch) {
     while open.bits != 0 {
       (line, x) = (open.line + side.down, open.x() + side.right)
       open.bits = masks.clear_first_set_bit(open.bits)
-      if 0 <= x < map.rows[line].width {
+      if 0 <= x < map.width(line) {
         @fill_if_closed_in(edit map, Patch { line, word: x / lanes, bits: u64(1) << (x % lanes) })
       }
     }
@@ -171,7 +182,7 @@ fn Tracer.fill_if_closed_in(edit self, edit map: Board, start: Patch) {
     map.filled[index] |= patch.bits
     @visited.push(patch)
 
-    off_map = ~low_bits(map.rows[patch.line].width - patch.word * lanes)
+    off_map = ~low_bits(map.width(patch.line) - patch.word * lanes)
     if (patch.bits & (@marked[index] | off_map)) != 0 or patch.x() == 0 {
       for part in @visited {
         map.filled[part.index(map)] &= ~part.bits
@@ -197,7 +208,7 @@ fn Tracer.trace_room(edit self, map: Board, cells: [u8], start: Patch) -> Leak? 
     @marked[index] |= patch.bits
 
     if first_dot is not some(earlier) or patch.first_place() < earlier {
-      typed_at = map.rows[patch.line].typed_at + patch.word * lanes
+      typed_at = map.typed_at[patch.line] + patch.word * lanes
       dots = Patch { ..patch, bits: patch.bits & dots_at(cells, typed_at) }
       if dots.bits != 0 and (first_dot is not some(dot) or dots.first_place() < dot) {
         first_dot = dots.first_place()
