@@ -2,7 +2,7 @@
 //
 // It cuts only before an empty line or a comment. No wall joins across such a line and all of it is
 // outside, just as beyond the map's edge, so the cuts change nothing in the result.
-import ./grid { comment_mark }
+import ./board { comment_mark }
 
 pub data Batch { text: List<u8> = [], lines_before: Int = 0 }
 

@@ -129,8 +129,8 @@ fn padded(rest: [u8]) -> Block {
   block
 }
 
-// No two symbols that are solid or blank have the same low six bits. So those bits look up the only
-// such symbol that a cell could be, with a bit flipped for the class that it isn't in.
+// No two ASCII symbols that are solid or blank have the same low six bits. So those bits look up
+// the only such symbol that a cell could be, with a bit flipped for the class that it isn't in.
 const not_solid: u8 = 1
 const not_blank: u8 = 2
 const high_bits: u8 = 0xC0
@@ -145,8 +145,16 @@ fn list_classes() -> Block {
   entries
 }
 
-inline fn class_of(symbol: u8) -> u8 { classes[Int(symbol & 63)] ^ symbol }
-inline fn is_solid_class(class: u8) -> Bool { (class & (high_bits | not_solid)) == 0 }
+inline fn class_of(symbol: u8) -> u8 {
+  // Dashes, bars, doors and pieces are all that's solid.
+  tested claim is_solid_class(result) == (symbol is '-' | '|' | '+' | '/' | 0x80..=0xFF)
+  tested claim is_filled_class(result) == (symbol is not 0..=' ' | '#' | 0x7F)
+
+  classes[Int(symbol & 63)] ^ symbol
+}
+
+// A piece's code is solid too. It's the only symbol that leaves the sign bit set.
+inline fn is_solid_class(class: u8) -> Bool { i8.wrap(class & (high_bits | not_solid)) <= 0 }
 inline fn is_filled_class(class: u8) -> Bool { (class & (high_bits | not_blank)) != 0 }
 
 // Finds each cell's bits, and where each line from the second on starts. Returns the number of

@@ -1,8 +1,15 @@
 import ./plain
 import ./random_maps
 
+fn redraw(text: [u8], style: Style) -> List<u8> {
+  var cells = List<u8>(), specials = List<Special>(), out = List<u8>(), painter = Painter.new()
+  symbols.decode(text, edit cells, edit specials)
+  size = painter.redraw(cells, specials, Board.new(cells), style, edit out)
+  copy out[..size]
+}
+
 fn tidy(text: Str, style: Style = :light) -> Text {
-  redraw(text, Grid.new(text), style).into_text() else panic("the result isn't UTF-8")
+  redraw(text, style).into_text() else panic("the result isn't UTF-8")
 }
 
 test "corners, junctions and doors" {
@@ -52,14 +59,17 @@ test "a cave's stepped wall" {
 test "a lone wall keeps its direction" { expect tidy("- |") == "─ │" }
 test "a row doesn't join the next one's start" { expect tidy(" |\n|") == " │\n│" }
 test "a comment is left alone, and joins nothing" { expect tidy("; a-b\n   -") == "; a-b\n   ─" }
+test "a comment keeps its pieces" { expect tidy("; ╔═╳\n═") == "; ╔═╳\n─" }
+test "a byte-order mark alone" { expect tidy("\u{FEFF}") == "\u{FEFF}" }
 test "an empty map" { expect tidy("") == "" }
 
 test "every three by three map matches the plain version" {
   walls = each(0..512)
-  var text = " ".repeat(30)  // This puts the middle cell at the end of a vector.
+  margin = " ".repeat(each(30, 62))  // This puts the middle cell at the end of a vector.
+  var text = copy margin
   for cell in 0..9 {
     text.push(if ((walls >> cell) & 1) == 1 { '|' } else { '.' })
-    if cell % 3 == 2 { text.add("\n" + " ".repeat(30)) }
+    if cell % 3 == 2 { text.add("\n" + margin) }
   }
 
   expect tidy(text) == plain.redraw(text, "light")
@@ -95,12 +105,12 @@ test "a byte-order mark is kept, and takes up no cell" {
 
 test "a byte that isn't UTF-8 is kept, and takes up one cell" {
   text = concat([[0xE9], "--\n |"])
-  expect redraw(text, Grid.new(text), :light) == concat([[0xE9], "┌─\n │"])
+  expect redraw(text, :light) == concat([[0xE9], "┌─\n │"])
 }
 
 test "bytes with no walls come out as they went in" (text: List<u8>) {
   no_walls = text.filter(byte => byte is not '-' | '|' | 0x94 | 0x95)
-  expect redraw(no_walls, Grid.new(no_walls), :light) == no_walls
+  expect redraw(no_walls, :light) == no_walls
 }
 
 test "a tidied map can be tidied again, in any style" (seed: u32, first: Style, second: Style) {
@@ -112,4 +122,9 @@ test "every pattern of walls in a group is written out in order" {
   walls = each(0..256)
   group = List.filled_by(8, x => if ((walls >> x) & 1) == 1 { "-" } else { "{x}" }).join("")
   expect tidy(group.repeat(5), :double) == group.repeat(5).replace("-", "═")
+}
+
+test "a map of several slabs and bands matches the plain version" (seed: u32, palette: Palette) {
+  text = random_maps.sprawl(seed, palette.symbols)
+  expect tidy(text) == plain.redraw(text, "light")
 }

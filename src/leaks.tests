@@ -3,8 +3,8 @@ import ./random_maps
 import ./symbols
 
 fn find(text: Str) -> List<Leak> {
-  var cells = List<u8>()
-  symbols.add_symbols(text, edit cells)
+  var cells = List<u8>(), specials = List<symbols.Special>()
+  symbols.decode(text, edit cells, edit specials)
   var map = Board.new(cells), tracer = Tracer.new()
   tracer.find(edit map, cells)
 }
@@ -59,6 +59,11 @@ table Palette   | symbols: Str {
 
 test "ragged maps match the plain version" (seed: u32, palette: Palette) {
   text = random_maps.scribble(seed, palette.symbols)
+  expect gaps_in(text) == plain.leaks(text)
+}
+
+test "a map of several bands matches the plain version" (seed: u32, palette: Palette) {
+  text = random_maps.sprawl(seed, palette.symbols)
   expect gaps_in(text) == plain.leaks(text)
 }
 
