@@ -1,33 +1,76 @@
-// Cuts a stream of maps into batches of whole levels, which can be tidied separately.
+// Cuts the input into batches of whole levels, which can be tidied separately.
 //
 // It cuts only before an empty line or a comment. No wall joins across such a line and all of it is
 // outside, just as beyond the map's edge, so the cuts change nothing in the result.
 import ./board { comment_mark }
 
-pub data Batch { text: List<u8> = [], lines_before: Int = 0 }
-
 // A batch of about this size is worked on within a core's cache.
 pub const usual_size = 128 * 1024
 
-pub type Splitter { min_size: Size, open: Batch = Batch {} }
+// Reads the batch that starts in one part of a file, with no need to have read those before it.
+// Returns where the batch starts and ends in `buffer`, which grows if it has to. `read` has to fill
+// a slice from an offset in the file.
+//
+// A batch runs from the first break that lies within its part to the first that lies within a later
+// one. So it's empty if its part has no break.
+pub fn read_part<E>(
+  number: Size,
+  part_size: Size,
+  file_size: Size,
+  edit buffer: List<u8>,
+  read: fn(Size, edit [u8]) fails E,
+) -> (Size, Size) {
+  require part_size > 0, number * part_size < file_size
+
+  offset = number * part_size
+  available = file_size - offset
+
+  // The next part's first break is usually near its start, so that part is read in growing steps.
+  var step = part_size.ceil_div(16)
+  var size = min(part_size + step, available)
+  buffer.grow_to(size, 0)
+  read(offset, edit buffer[..size])
+  start = if number == 0 {
+    0
+  } else {
+    find_break(buffer[..min(part_size, size)]) else return (0, 0)
+  }
+
+  for later in part_size..available by part_size {
+    later_end = min(later + part_size, available)
+    loop {
+      if find_break(buffer[later..size]) is some(cut) { return (start, later + cut) }
+      if size == later_end { break }
+      more = min(size + step, later_end)
+      buffer.grow_to(more, 0)
+      read(offset + size, edit buffer[size..more])
+      (size, step) = (more, min(2 * step, part_size))
+    }
+  }
+
+  (start, size)
+}
+
+// Cuts up input that can only be read in order.
+pub type Splitter { min_size: Size, open: List<u8> = [] }
 
 pub fn Splitter.new(min_size: Size) -> Splitter { Splitter { min_size } }
 
 // Takes the next piece of the input, and returns a batch if that completes one.
-pub fn Splitter.add(edit self, chunk: [u8]) -> Batch? {
-  cut = if @open.text.size + chunk.size >= @min_size { find_break(chunk) } else { none }
-  @open.text.extend(chunk[..cut else chunk.size])
+pub fn Splitter.add(edit self, chunk: [u8]) -> List<u8>? {
+  cut = if @open.size + chunk.size >= @min_size { find_break(chunk) } else { none }
+  @open.extend(chunk[..cut else chunk.size])
   rest = chunk[try cut..]
 
-  var next = Batch { lines_before: @open.lines_before + count_lines(@open.text) }
-  next.text.reserve(2 * @min_size)
-  next.text.extend(rest)
+  var next = List<u8>()
+  next.reserve(2 * @min_size)
+  next.extend(rest)
   replace(edit @open, next)
 }
 
 // Returns what's left at the end of the input, if anything is.
-pub fn Splitter.finish(edit self) -> Batch? {
-  if @open.text.is_empty() { none } else { replace(edit @open, Batch {}) }
+pub fn Splitter.finish(edit self) -> List<u8>? {
+  if @open.is_empty() { none } else { @open.take() }
 }
 
 const spaces = ascii_set(" \t\r")
@@ -45,5 +88,3 @@ fn find_break(chunk: [u8]) -> Int? {
 
   none
 }
-
-simd fn count_lines(text: [u8]) -> Int { text.count(byte => byte == '\n') }

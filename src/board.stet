@@ -238,7 +238,9 @@ simd fn Board.place_rows(edit self, lines: Size) -> Size {
   }
 
   @starts[lines + 1] = start
-  start + (@bands.last()?.stride else 1) + vector_words + 1
+
+  // A band's loops read a whole stride below it, however narrow the rows there are.
+  start + (@bands.max_by(band => band.stride)?.stride else 1) + vector_words + 1
 }
 
 fn Board.cut_into_rows(edit self, cells: [u8]) {

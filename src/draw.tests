@@ -61,6 +61,11 @@ test "a row doesn't join the next one's start" { expect tidy(" |\n|") == " │\n
 test "a comment is left alone, and joins nothing" { expect tidy("; a-b\n   -") == "; a-b\n   ─" }
 test "a comment keeps its pieces" { expect tidy("; ╔═╳\n═") == "; ╔═╳\n─" }
 test "a byte-order mark alone" { expect tidy("\u{FEFF}") == "\u{FEFF}" }
+
+test "a long row above a few short ones" {
+  expect tidy(".".repeat(5000) + "\n|".repeat(6)) == ".".repeat(5000) + "\n│".repeat(6)
+}
+
 test "an empty map" { expect tidy("") == "" }
 
 test "every three by three map matches the plain version" {

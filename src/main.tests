@@ -75,3 +75,28 @@ test "a reader that goes away ends the tool with 141" with scenarios {
     expect process.wait_for_exit(1m) == 141
   })
 }
+
+test "a collection that several cores share comes out in order" with scenarios {
+  // The title makes a batch of every few levels.
+  title = "; {"x".repeat(40_000)}\n"
+  var expected = ""
+  for level in 0..12 {
+    (room, line) = ("the room at {5 * level + 3}:2", 5 * level)
+    expected.add("NAME:{line + 3}:3: {room} is open to the north for 2 cells\n")
+    expected.add("NAME:{line + 4}:4: {room} is open to the east\n")
+  }
+
+  typed = (title + leaky).repeat(12)
+  scenarios.run(main, autostart: false, files: [("levels", typed)], () => {
+    for (name, result) in [
+      ("levels", run_command("levels")),
+      ("stdin", run_command("", input: typed)),
+    ] {
+      expect result == CommandResult {
+        exit_code: 1,
+        stdout: (title + leaky_tidy).repeat(12),
+        stderr: expected.replace("NAME", name) + "12 rooms leak\n",
+      }
+    }
+  })
+}

@@ -1,28 +1,40 @@
 // Does all the work on one batch of levels.
-import ./batches { Batch }
 import ./board { Board }
 import ./draw { Painter }
-import ./leaks { Tracer }
-import ./report
+import ./leaks { Leak, Tracer }
 import ./style { Style }
 import ./symbols { Special }
 
-pub data Tidied { maps: List<u8>, report: Text, leaking_rooms: Int }
+// The leaks' lines count from the start of the batch.
+pub data Tidied { maps_size: Size, lines: Size, leaks: List<Leak> }
 
-// With no style, it only checks for leaks.
-pub fn tidy(batch: Batch, file_name: Str, style: Style?) -> Tidied {
-  var cells = List<u8>(), specials = List<Special>(), maps = List<u8>()
-  symbols.decode(batch.text, edit cells, edit specials)
-  var map = Board.new(cells), painter = Painter.new(), tracer = Tracer.new()
+// All the memory that the work needs. Using it for one batch after another saves clearing it.
+pub type Tidier {
+  cells: List<u8> = [],
+  specials: List<Special> = [],
+  map: Board,
+  painter: Painter,
+  tracer: Tracer,
+}
+
+pub fn Tidier.new() -> Tidier {
+  Tidier { map: Board.new(""), painter: Painter.new(), tracer: Tracer.new() }
+}
+
+// Writes the maps to the start of `out`. With no style, it only checks for leaks.
+pub fn Tidier.tidy(edit self, text: [u8], style: Style?, edit out: List<u8>) -> Tidied {
+  @cells.clear()
+  @specials.clear()
+  is_ascii = text.is_ascii()
+  if not is_ascii { symbols.decode(text, edit @cells, edit @specials) }
+  cells = if is_ascii { text } else { @cells[..] }
+  @map.lay_out(cells)
+
+  var maps_size: Size = 0
   if style is some(chosen) {
-    size = painter.redraw(cells, specials, map, chosen, edit maps)
-    maps.truncate(size)
+    maps_size = @painter.redraw(cells, @specials, @map, chosen, edit out)
   }
 
-  found = tracer.find(edit map, cells)
-  Tidied {
-    maps,
-    report: report.describe(file_name, batch.lines_before, found),
-    leaking_rooms: found.size,
-  }
+  leaks = @tracer.find(edit @map, cells)
+  Tidied { maps_size, lines: @map.line_count(), leaks }
 }

@@ -1,11 +1,39 @@
 import ./batches { Splitter }
 import ./random_maps
+import ./report
 
-fn split(text: [u8], chunk_size: Int) -> List<Batch> {
+fn split(text: [u8], chunk_size: Int) -> List<List<u8>> {
   var splitter = Splitter.new(1)
   var found = text.chunks(chunk_size).list().filter_map(chunk => splitter.add(chunk))
   if splitter.finish() is some(last) { found.push(last) }
   found
+}
+
+// Cuts a file into parts, as the cores do.
+fn parts(text: [u8], part_size: Int) -> List<List<u8>> {
+  var buffer = List<u8>(), found = List<List<u8>>()
+  for number in 0..text.size.ceil_div(part_size) {
+    (start, end) = batches.read_part(number, part_size, text.size, edit buffer, (at, edit into) => {
+      into.copy_from(text[at..at + into.size])
+    })
+
+    if start < end { found.push(copy buffer[start..end]) }
+  }
+
+  found
+}
+
+// Returns the maps and the report. One tidier and one buffer are used for all the batches.
+fn tidy_all(texts: [List<u8>]) -> (List<u8>, Text) {
+  var tidier = Tidier.new(), out = List<u8>(), maps = List<u8>(), described = "", lines = 0
+  for text in texts {
+    tidied = tidier.tidy(text, :light, edit out)
+    maps.extend(out[..tidied.maps_size])
+    described.add(report.describe("map", lines, tidied.leaks))
+    lines += tidied.lines
+  }
+
+  (maps, described)
 }
 
 table Separator | text: Str {
@@ -17,11 +45,16 @@ table Separator | text: Str {
 
 test "levels are cut apart at each kind of separator" {
   separator = each(Separator.all)
-  expect split("-{separator.text}|", 100).map(batch => batch.lines_before) == [0, 1]
+  expect split("-{separator.text}|", 100).map(batch => batch.count(byte => byte == '\n')) == [1, 1]
+  expect parts("{"-".repeat(10)}{separator.text}|", 10).size == 2
 }
 
 test "a level isn't cut, wherever its chunks end" {
   expect split("  -;\n  |;\n  -", each(1..12)).size == 1
+}
+
+test "a level isn't cut, wherever a file's parts end" {
+  expect parts("  -;\n  |;\n  -", each(1..12)).size == 1
 }
 
 test "batches give the same result as the whole" (levels: [(u32, Separator); 3], chunk_size: u8) {
@@ -30,13 +63,12 @@ test "batches give the same result as the whole" (levels: [(u32, Separator); 3],
     text.add(random_maps.scribble(seed, "---|||+...   é;") + separator.text)
   }
 
-  var joined = Tidied { maps: [], report: "", leaking_rooms: 0 }
-  for batch in split(text, Int(chunk_size) + 1) {
-    part = tidy(batch, "map", :light)
-    joined.maps.extend(part.maps)
-    joined.report.add(part.report)
-    joined.leaking_rooms += part.leaking_rooms
-  }
+  whole = tidy_all([copy text.bytes])
+  expect tidy_all(split(text, Int(chunk_size) + 1)) == whole
+  expect tidy_all(parts(text, Int(chunk_size) + 1)) == whole
+}
 
-  expect joined == tidy(Batch { text: copy text.bytes }, "map", :light)
+test "a file's parts have each byte once" (picks: List<u8>, part_size: u8) {
+  text = picks.map(pick => "\n\n ;.".bytes[Int(pick % 5)])
+  expect parts(text, Int(part_size % 40) + 1).flatten() == text
 }

@@ -1,0 +1,159 @@
+// Reads a file's levels, tidies them on all cores, and prints them in order.
+import cores
+import io
+import net { ThisCore }
+import ./batches { Splitter }
+import ./report
+import ./style { Style }
+import ./tidy { Tidied, Tidier }
+
+// With no style, it only checks for leaks.
+pub data Job { file_name: Text, style: Style? }
+
+pub data OutputLost { cause: io.Error }
+
+pub fn print(bytes: [u8]) {
+  io.write_stdout(bytes) catch cause { fail OutputLost { cause } }
+}
+
+// The report stays out of standard output if the map is going there.
+pub fn print_report(text: Str, style: Style?) {
+  if style is none {
+    print(text)
+  } else if text.strip_suffix("\n") is some(lines) {
+    io.print_error(lines)
+  }
+}
+
+// The memory that each core has finished with. It goes back to the same core, where it's still in
+// the cache, and doesn't have to be cleared as new memory would.
+pub port Spares {
+  take_kit(core: Int) -> (Box<Desk>, List<u8>)
+  keep_desk(core: Int, take desk: Box<Desk>)
+  keep_output(core: Int, take output: List<u8>)
+}
+
+// A core needs one desk, and an output for each of its batches that's waiting to be printed.
+pub type Desk { input: List<u8>, tidier: Tidier }
+pub locked type Shelf { desks: List<Box<Desk>> = [], outputs: List<List<u8>> = [] }
+
+pub fn shelves() -> List<Shelf> { List.filled_by(cores.count(), _ => Shelf {}) }
+
+pub Shelf is Spares {
+  fn take_kit(edit self, _core: Int) -> (Box<Desk>, List<u8>) {
+    desk = @desks.pop() else Box.of(Desk { input: [], tidier: Tidier.new() })
+    (desk, @outputs.pop() else [])
+  }
+
+  fn keep_desk(edit self, _core: Int, take desk: Box<Desk>) { @desks.push(desk) }
+  fn keep_output(edit self, _core: Int, take output: List<u8>) { @outputs.push(output) }
+}
+
+data Done { core: Int, tidied: Tidied, output: List<u8> }
+
+// Tidies a batch on this core. `fill` puts it in a buffer, and returns where it starts and ends.
+fn work<E>(job: Job, fill: fn(edit List<u8>) -> (Size, Size) fails E) -> Done {
+  core = ThisCore.me()
+  var (desk, output) = Spares.take_kit(core)
+  (start, end) = fill(edit desk.input)
+  tidied = desk.tidier.tidy(desk.input[start..end], job.style, edit output)
+  Spares.keep_desk(core, desk)
+  Done { core, tidied, output }
+}
+
+pub data Printed { lines: Int = 0, leaking_rooms: Int = 0, ends_mid_line: Bool = false }
+
+fn Printed.add(edit self, job: Job, take done: Done) {
+  maps = done.output[..done.tidied.maps_size]
+  if maps.last() is some(byte) {
+    print(maps)
+    @ends_mid_line = byte != '\n'
+  }
+
+  leaks = done.tidied.leaks
+  if not leaks.is_empty() {
+    print_report(report.describe(job.file_name, @lines, leaks), job.style)
+  }
+
+  @lines += done.tidied.lines
+  @leaking_rooms += leaks.size
+  Spares.keep_output(done.core, done.output)
+}
+
+// Reads standard input if there's no path.
+pub fn tidy_file(path: Path?, job: Job) -> Printed {
+  file = if path is some(named) {
+    io.open(named)
+  } else {
+    io.open_stdin() else return tidy_stream(io.stdin(), job)
+  }
+
+  stat = file.stat()
+  if stat.kind is :file and stat.size > batches.usual_size {
+    tidy_parts(file, stat.size, batches.usual_size, job)
+  } else {
+    tidy_stream(file.into_reader(), job)
+  }
+}
+
+// Reading takes about as long as tidying, so each core reads its own parts of a file.
+fn tidy_parts(file: io.File, file_size: Size, part_size: Size, job: Job) -> Printed {
+  require part_size > 0
+
+  (all_printed, _) = cores.fold_stream(
+    0,
+    (edit taken) => {
+      taken += 1
+      if taken <= file_size.ceil_div(part_size) { some(taken - 1) } else { none }
+    },
+    :in_order,
+    Printed {},
+    part => work(job, (edit buffer) => {
+      batches.read_part(part, part_size, file_size, edit buffer, (at, edit into) => {
+        // As with a stream, it's an error for the file to get shorter while it's being read.
+        if file.read_at(at, edit into) < into.size { fail file.error(:busy) }
+      })
+    }),
+    (edit printed, take done) => printed.add(job, done),
+  )
+
+  all_printed
+}
+
+type Stream { reader: io.Reader, splitter: Splitter, has_ended: Bool = false }
+
+fn Stream.next(edit self) -> List<u8>? {
+  while not @has_ended and @reader.fill(1) > 0 {
+    batch = @splitter.add(@reader.buffered())
+    @reader.skip(@reader.buffered().size)
+    if batch is not none { return batch }
+  }
+
+  @has_ended = true
+  @splitter.finish()
+}
+
+fn tidy_stream(take reader: io.Reader, job: Job) -> Printed {
+  var stream = Stream { reader, splitter: Splitter.new(batches.usual_size) }, first = Printed {}
+
+  // Most maps are one batch, which is done before other cores could be started.
+  if stream.next() is some(text) { first.add(job, work_on_text(job, text)) }
+  if stream.has_ended { return first }
+  (all_printed, _) = cores.fold_stream(
+    stream,
+    Stream.next,
+    :in_order,
+    first,
+    (take text) => work_on_text(job, text),
+    (edit printed, take done) => printed.add(job, done),
+  )
+
+  all_printed
+}
+
+fn work_on_text(job: Job, take text: List<u8>) -> Done {
+  work(job, (edit buffer) => {
+    swap(edit buffer, edit text)
+    (0, buffer.size)
+  })
+}
