@@ -110,6 +110,12 @@ pub inline fn low_bits(count: Int) -> u64 {
   if count >= lanes { u64.max_value() } else { (u64(1) << max(count, 0)) - 1 }
 }
 
+pub fn block_of(byte_for: fn(Int) -> u8) -> Block {
+  var block = [u8(0); lanes]
+  for k in 0..lanes { block[k] = byte_for(k) }
+  block
+}
+
 // Returns the block that starts at `at`, with blanks for whatever is past the end.
 pub inline fn block_at(bytes: [u8], at: Size) -> Block {
   var block = [u8(0); lanes]

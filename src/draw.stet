@@ -1,4 +1,5 @@
 // Redraws a map's walls as UTF-8 text.
+import chip { VectorWidth }
 import ./board { Band, Board }
 import ./pieces { Arms }
 import ./style { Style }
@@ -9,9 +10,9 @@ import ./utf8
 const slab_words = 128
 
 // The lists that drawing needs, which are kept from one batch to the next.
-pub type Painter { arms: Arms = Arms {}, picture: List<u8> = [] }
+pub type Painter { width: VectorWidth, arms: Arms = Arms {}, picture: List<u8> = [] }
 
-pub fn Painter.new() -> Painter { Painter {} }
+pub fn Painter.new(width: VectorWidth) -> Painter { Painter { width } }
 
 // Writes the map to the start of `out`, which grows if it has to, and returns its size in bytes.
 // `map` has to have been laid out from `cells`.
@@ -24,7 +25,7 @@ pub fn Painter.redraw(
   edit out: List<u8>,
 ) -> Size {
   codes = pieces.codes_for(style)
-  var progress = Progress {}
+  var progress = Progress { width: @width }
   for band in map.bands {
     slab_lines = slab_words.ceil_div(band.stride)
     for first in band.first..band.end by slab_lines {
@@ -40,7 +41,7 @@ pub fn Painter.redraw(
 }
 
 // How much has been written.
-type Progress { cells: Size = 0, specials: Size = 0, bytes: Size = 0 }
+type Progress { width: VectorWidth, cells: Size = 0, specials: Size = 0, bytes: Size = 0 }
 
 // Writes the next cells, and puts back each special character in place of its stand-in.
 fn Progress.write(edit self, picture: [u8], specials: [Special], edit out: List<u8>) {
@@ -64,7 +65,7 @@ fn Progress.write_run(edit self, run: [u8], edit out: List<u8>) {
   // A cell takes at most three bytes, but most take one, so room is made for a part at a time.
   for part in run.chunks(slab_words * board.lanes) {
     out.grow_to(@bytes + 3 * part.size + utf8.slack, 0)
-    @bytes += utf8.write_cells(part, edit out[@bytes..])
+    @bytes += utf8.write_cells(part, @width, edit out[@bytes..])
   }
 
   @cells += run.size

@@ -1,8 +1,15 @@
 import ./plain
 import ./random_maps
 
+// Every map is drawn with the code for each width of vector, which has to agree.
 fn redraw(text: [u8], style: Style) -> List<u8> {
-  var cells = List<u8>(), specials = List<Special>(), out = List<u8>(), painter = Painter.new()
+  drawn = VectorWidth.all.map(width => redraw_with(text, style, width))
+  expect drawn.all(other => other == drawn[0])
+  drawn[0]
+}
+
+fn redraw_with(text: [u8], style: Style, width: VectorWidth) -> List<u8> {
+  var cells = List<u8>(), specials = List<Special>(), out = List<u8>(), painter = Painter.new(width)
   symbols.decode(text, edit cells, edit specials)
   size = painter.redraw(cells, specials, Board.new(cells), style, edit out)
   copy out[..size]
@@ -126,7 +133,7 @@ test "a tidied map can be tidied again, in any style" (seed: u32, first: Style, 
 test "every pattern of walls in a group is written out in order" {
   walls = each(0..256)
   group = List.filled_by(8, x => if ((walls >> x) & 1) == 1 { "-" } else { "{x}" }).join("")
-  expect tidy(group.repeat(5), :double) == group.repeat(5).replace("-", "═")
+  expect tidy(group.repeat(12), :double) == group.repeat(12).replace("-", "═")
 }
 
 test "a map of several slabs and bands matches the plain version" (seed: u32, palette: Palette) {

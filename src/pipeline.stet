@@ -1,4 +1,5 @@
 // Reads a file's levels, tidies them on all cores, and prints them in order.
+import chip { Chip, VectorWidth }
 import cores
 import io
 import net { ThisCore }
@@ -35,13 +36,20 @@ pub port Spares {
 
 // A core needs one desk, and an output for each of its batches that's waiting to be printed.
 pub type Desk { input: List<u8>, tidier: Tidier }
-pub locked type Shelf { desks: List<Box<Desk>> = [], outputs: List<List<u8>> = [] }
 
-pub fn shelves() -> List<Shelf> { List.filled_by(cores.count(), _ => Shelf {}) }
+pub locked type Shelf {
+  width: VectorWidth,
+  desks: List<Box<Desk>> = [],
+  outputs: List<List<u8>> = [],
+}
+
+pub fn shelves() -> List<Shelf> {
+  List.filled_by(cores.count(), _ => Shelf { width: Chip.vector_width() })
+}
 
 pub Shelf is Spares {
   fn take_kit(edit self, _core: Int) -> (Box<Desk>, List<u8>) {
-    desk = @desks.pop() else Box.of(Desk { input: [], tidier: Tidier.new() })
+    desk = @desks.pop() else Box.of(Desk { input: [], tidier: Tidier.new(@width) })
     (desk, @outputs.pop() else [])
   }
 
