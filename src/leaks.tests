@@ -4,7 +4,8 @@ import ./symbols
 
 fn find(text: Str) -> List<Leak> {
   var cells = List<u8>(), specials = List<symbols.Special>()
-  symbols.decode(text, edit cells, edit specials)
+  count = symbols.decode(text, edit cells, edit specials)
+  cells.truncate(count)
   var map = Board.new(cells), tracer = Tracer.new()
   tracer.find(edit map, cells)
 }

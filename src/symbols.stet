@@ -3,7 +3,9 @@
 // A cell is ASCII, or the code of a piece in any style. Pieces count as walls, so that a tidied map
 // can be edited and tidied again. Any other character has an ASCII stand-in.
 import masks
-import ./style { Style, first_box_char, first_code }
+import cpu/filters
+import ./board { Block, block_at, block_of, lanes, low_bits }
+import ./style { Style, first_code, last_byte, lead_byte, middle_byte }
 
 // A character that's neither ASCII nor a piece, or else a byte that isn't UTF-8.
 pub data Special {
@@ -16,63 +18,104 @@ pub data Special {
 const byte_order_mark = '\u{FEFF}'
 const other_thing: u8 = '?'
 
-// Says which of Unicode's box characters are pieces.
-const is_piece: [Bool; 128] = list_pieces()
+// Writes the cells to the start of `cells`, which grows if it has to, and returns how many there
+// are.
+pub fn decode(text: [u8], edit cells: List<u8>, edit specials: List<Special>) -> Size {
+  specials.clear()
+  var at: Size = 0, count: Size = 0
+  while at < text.size {
+    // There's never more than a cell for each byte, but there may be far fewer.
+    end = min(at + 8192, text.size)
+    cells.grow_to(count + (end - at) + 2 * lanes, 0)
+    (at, count) = decode_usual(text, at, end, count, edit cells)
 
-fn list_pieces() -> [Bool; 128] {
-  var found = [false; 128]
+    while at < end and text[at] >= 0x80 and not is_piece_at(text, at) {
+      (char, size) = text.decode_char(at) else ('\u{FFFD}', 1)
+      var bytes = [u8(0); 4]
+      for k in 0..size { bytes[k] = text[at + k] }
+      has_cell = char != byte_order_mark
+      specials.push(Special { cell: count, width: u8(Int(has_cell)), size: u8(size), bytes })
+      cells[count] = if char.is_space() { ' ' } else { other_thing }
+      count += Int(has_cell)
+      at += size
+    }
+  }
+
+  count
+}
+
+// A piece's last byte looks up the middle bytes that it can follow, as a bit for each.
+const middles: Block = block_of(middles_before)
+
+fn middles_before(low_six: Int) -> u8 {
+  var found: u8 = 0
   for known in Style.all {
-    for code in known.codes() { found[Int(code - first_code)] = true }
+    for code in known.codes() {
+      if Int(code & 63) == low_six { found |= middle_bit(middle_byte(code)) }
+    }
   }
 
   found
 }
 
-// Returns where the run of ASCII that starts at `from` ends.
-simd fn ascii_end(text: [u8], from: Size) -> Size {
-  var at = from
-  while at + 32 <= text.size {
-    block = text[at..][..32]
-    found = masks.bitmask_x32(k => block[k] >= 0x80)
-    if found != 0 { return at + found.trailing_zeros() }
-    at += 32
-  }
+inline fn middle_bit(middle: u8) -> u8 { middle -% 0x93 }
 
-  while at < text.size and text[at] < 0x80 { at += 1 }
-  at
+inline fn is_piece(first: u8, middle: u8, last: u8) -> Bool {
+  is_box = ((first ^ lead_byte) | ((middle ^ 0x94) & 0xFE) | ((last ^ 0x80) & 0xC0)) == 0
+  is_box & ((middles[Int(last & 63)] & middle_bit(middle)) != 0)
 }
 
-pub fn decode(text: [u8], edit cells: List<u8>, edit specials: List<Special>) {
-  var at: Size = 0
-  while at < text.size {
-    if text[at] < 0x80 {
-      end = ascii_end(text, at)
-      cells.extend(text[at..end])
-      at = end
-      continue
-    }
-
-    (char, size) = text.decode_char(at) else ('\u{FFFD}', 1)
-    box = Int(char) - first_box_char
-    if is_piece.get(box) == true {
-      cells.push(first_code + u8(box))
-    } else {
-      var bytes = [u8(0); 4]
-      bytes[..size].copy_from(text[at..at + size])
-      has_cell = char != byte_order_mark
-      specials.push(Special { cell: cells.size, width: u8(Int(has_cell)), size: u8(size), bytes })
-      if has_cell {
-        cells.push(if char.is_space() { ' ' } else { other_thing })
-      }
-    }
-
-    at += size
-  }
+inline fn is_piece_at(text: [u8], at: Size) -> Bool {
+  at + 3 <= text.size and is_piece(text[at], text[at + 1], text[at + 2])
 }
 
-test "each character is one symbol" {
-  var cells = List<u8>(), specials = List<Special>()
-  decode(concat(["\u{FEFF}é☠🐉.┌║╳\u{A0}", [0xFF, 0xE2, 0x94]]), edit cells, edit specials)
-  expect cells == concat(["???.", [0x8C, 0xD1], "? ???"])
-  expect specials.map(special => special.cell) == [0, 0, 1, 2, 6, 7, 8, 9, 10]
+// Decodes ASCII and pieces from `from`, until it's past `end` or comes to any other character.
+// Returns where it stopped, and the new count of cells.
+simd fn decode_usual(
+  text: [u8],
+  from: Size,
+  end: Size,
+  count: Size,
+  edit cells: [u8],
+) -> (Size, Size) {
+  // `spilled` has the bytes of a piece that began in the block before.
+  var at = from, size = count, spilled: u64 = 0
+  while at + lanes + 2 <= text.size and at < end {
+    bytes = text[at..at + lanes + 2]
+    (symbols, pieces, high) =
+      decode_block(block_at(bytes, 0), block_at(bytes, 1), block_at(bytes, 2))
+    later_bytes = (pieces <<% 1) | (pieces <<% 2) | spilled
+    if high != (pieces | later_bytes) { break }
+    size = filters.append_selected_u8(symbols, ~later_bytes, edit cells, size)
+    spilled = (pieces >> 63) | (pieces >> 62)
+    at += lanes
+  }
+
+  at += spilled.count_ones()
+  if at >= end { return (at, size) }
+
+  // This block has the end of the text, or a special character.
+  (symbols, pieces, high) =
+    decode_block(block_at(text, at), block_at(text, at + 1), block_at(text, at + 2))
+  later_bytes = (pieces <<% 1) | (pieces <<% 2)
+  usual = min(masks.first_set_bit(high & ~(pieces | later_bytes)), text.size - at)
+  size = filters.append_selected_u8(symbols, ~later_bytes & low_bits(usual), edit cells, size)
+  spilled = if usual == lanes { (pieces >> 63) | (pieces >> 62) } else { 0 }
+  (at + usual + spilled.count_ones(), size)
+}
+
+// Takes a block, and the same shifted by one byte and by two. Returns it with each piece's code in
+// place of its first byte, along with where the pieces start, and which bytes aren't ASCII.
+inline fn decode_block(first: Block, middle: Block, last: Block) -> (Block, u64, u64) {
+  var symbols = [u8(0); lanes]
+  for k in 0..lanes {
+    code = last[k] | (middle[k] <<% 6)
+    symbols[k] = if first[k] >= 0x80 { code } else { first[k] }
+  }
+
+  (
+    symbols,
+    masks.bitmask_x64(k => is_piece(first[k], middle[k], last[k])),
+    masks.bitmask_x64(k => first[k] >= 0x80),
+  )
 }

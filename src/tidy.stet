@@ -24,11 +24,10 @@ pub fn Tidier.new(width: VectorWidth) -> Tidier {
 
 // Writes the maps to the start of `out`. With no style, it only checks for leaks.
 pub fn Tidier.tidy(edit self, text: [u8], style: Style?, edit out: List<u8>) -> Tidied {
-  @cells.clear()
   @specials.clear()
   is_ascii = text.is_ascii()
-  if not is_ascii { symbols.decode(text, edit @cells, edit @specials) }
-  cells = if is_ascii { text } else { @cells[..] }
+  count = if is_ascii { 0 } else { symbols.decode(text, edit @cells, edit @specials) }
+  cells = if is_ascii { text } else { @cells[..count] }
   @map.lay_out(cells)
 
   var maps_size: Size = 0

@@ -1,0 +1,67 @@
+import random
+
+// Returns the cells, and the cell of each special character.
+fn decoded(text: [u8]) -> (List<u8>, List<Int>) {
+  var cells = List<u8>(), specials = List<Special>()
+  count = decode(text, edit cells, edit specials)
+  (copy cells[..count], specials.map(special => Int(special.cell)))
+}
+
+const all_pieces = "─│┌┐└┘├┤┬┴┼╭╮╰╯━┃┏┓┗┛┣┫┳┻╋═║╔╗╚╝╠╣╦╩╬"
+
+// The same, a character at a time.
+fn plainly_decoded(text: [u8]) -> (List<u8>, List<Int>) {
+  var cells = List<u8>(), specials = List<Int>(), at = 0
+  pieces = all_pieces.char_list()
+  while at < text.size {
+    (char, size) = text.decode_char(at) else ('\u{FFFD}', 1)
+    at += size
+    if Int(char) < 0x80 {
+      cells.push(u8(Int(char)))
+    } else if pieces.has(char) {
+      cells.push(u8(Int(char) - 0x2500 + 0x80))
+    } else {
+      specials.push(cells.size)
+      if char != '\u{FEFF}' {
+        cells.push(if char.is_space() { ' ' } else { '?' })
+      }
+    }
+  }
+
+  (cells, specials)
+}
+
+test "each character is one symbol" {
+  (cells, specials) = decoded(concat(["\u{FEFF}é☠🐉.┌║╳\u{A0}", [0xFF, 0xE2, 0x94]]))
+  expect cells == concat(["???.", [0x8C, 0xD1], "? ???"])
+  expect specials == [0, 0, 1, 2, 6, 7, 8, 9, 10]
+}
+
+test "only the styles' own box characters are pieces" {
+  var text = List<u8>()
+  middle = each(0x92..0x98)
+  for last in 0..256 { text.extend([0xE2, u8(middle), u8(last)]) }
+  expect decoded(text) == plainly_decoded(text)
+}
+
+test "a piece can cross the end of a block, or of what there's room for" {
+  text = ".".repeat(each(0, 8128) + each(60..66)) + each("┼", "┼é", "é┼") + ".".repeat(each(0, 70))
+  expect decoded(text) == plainly_decoded(text)
+}
+
+test "pieces among broken characters match the plain version" (seed: u32) {
+  var rng = random.new(seed), text = List<u8>()
+  oddities = concat(["╳é🐉\u{FEFF}\u{2003}─═", [0xFF]])
+  odds = [0.0, 0.01, 0.5][rng.below(3)]
+  for _ in 0..rng.below(300) {
+    if rng.chance(odds) {
+      text.extend(oddities[rng.below(oddities.size)..].first_items(rng.between(1, 6)))
+    } else if rng.chance(0.5) {
+      text.extend(all_pieces.bytes.chunk(rng.below(all_pieces.size / 3), 3))
+    } else {
+      text.push(u8(rng.below(0x80)))
+    }
+  }
+
+  expect decoded(text) == plainly_decoded(text)
+}
