@@ -15,7 +15,7 @@ pub type Painter { width: VectorWidth, arms: Arms = Arms {}, picture: List<u8> =
 pub fn Painter.new(width: VectorWidth) -> Painter { Painter { width } }
 
 // Writes the map to the start of `out`, which grows if it has to, and returns its size in bytes.
-// `map` has to have been laid out from `cells`.
+// Returns none if the map is tidy already. `map` has to have been laid out from `cells`.
 pub fn Painter.redraw(
   edit self,
   cells: [u8],
@@ -23,21 +23,29 @@ pub fn Painter.redraw(
   map: Board,
   style: Style,
   edit out: List<u8>,
-) -> Size {
+) -> Size? {
   codes = pieces.codes_for(style)
-  var progress = Progress { width: @width }
+
+  // Nothing is written until a wall changes.
+  var progress = Progress { width: @width }, is_tidy = true
   for band in map.bands {
     slab_lines = slab_words.ceil_div(band.stride)
     for first in band.first..band.end by slab_lines {
       slab = Band { ..band, first, end: min(first + slab_lines, band.end) }
       pieces.choose(cells, map, slab, codes, edit @arms, edit @picture)
-      size = min(map.typed_at[slab.end], cells.size) - map.typed_at[first]
-      progress.write(@picture[..size], specials, edit out)
+      (start, end) = (map.typed_at[first], min(map.typed_at[slab.end], cells.size))
+      drawn = @picture[..end - start]
+      if is_tidy {
+        if drawn == cells[start..end] { continue }
+        progress.write(cells[..start], specials, edit out)
+        is_tidy = false
+      }
+
+      progress.write(drawn, specials, edit out)
     }
   }
 
-  progress.write([], specials, edit out)  // A byte-order mark may be all that there is.
-  progress.bytes
+  if is_tidy { none } else { progress.bytes }
 }
 
 // How much has been written.

@@ -12,7 +12,7 @@ fn redraw_with(text: [u8], style: Style, width: VectorWidth) -> List<u8> {
   var cells = List<u8>(), specials = List<Special>(), out = List<u8>(), painter = Painter.new(width)
   count = symbols.decode(text, edit cells, edit specials)
   cells.truncate(count)
-  size = painter.redraw(cells, specials, Board.new(cells), style, edit out)
+  size = painter.redraw(cells, specials, Board.new(cells), style, edit out) else return copy text
   copy out[..size]
 }
 
@@ -140,4 +140,10 @@ test "every pattern of walls in a group is written out in order" {
 test "a map of several slabs and bands matches the plain version" (seed: u32, palette: Palette) {
   text = random_maps.sprawl(seed, palette.symbols)
   expect tidy(text) == plain.redraw(text, "light")
+}
+
+test "an edit far into a tidied map is drawn, with all that came before it" {
+  tidied = "\u{FEFF}" + "│é.│\n".repeat(each(1, 127, 128, 300))
+  expect tidy(tidied) == tidied
+  expect tidy(tidied + "----\u{FEFF}") == tidied + "└──┘\u{FEFF}"
 }

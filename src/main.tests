@@ -20,6 +20,7 @@ test "it redraws files, or standard input" with scenarios {
     expect run_command("sealed") == CommandResult { stdout: sealed_tidy }
     expect run_command("", input: sealed) == CommandResult { stdout: sealed_tidy }
     expect run_command("- sealed", input: "|\n") == CommandResult { stdout: "│\n" + sealed_tidy }
+    expect run_command("- sealed", input: sealed_tidy).stdout == sealed_tidy + sealed_tidy
     expect run_command("", input: "") == CommandResult {}
   })
 }

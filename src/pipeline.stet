@@ -57,7 +57,8 @@ pub Shelf is Spares {
   fn keep_output(edit self, _core: Int, take output: List<u8>) { @outputs.push(output) }
 }
 
-data Done { core: Int, tidied: Tidied, output: List<u8> }
+// The maps to print are `output[start..end]`.
+data Done { core: Int, tidied: Tidied, output: List<u8>, start: Size = 0, end: Size = 0 }
 
 // Tidies a batch on this core. `fill` puts it in a buffer, and returns where it starts and ends.
 fn work<E>(job: Job, fill: fn(edit List<u8>) -> (Size, Size) fails E) -> Done {
@@ -65,14 +66,24 @@ fn work<E>(job: Job, fill: fn(edit List<u8>) -> (Size, Size) fails E) -> Done {
   var (desk, output) = Spares.take_kit(core)
   (start, end) = fill(edit desk.input)
   tidied = desk.tidier.tidy(desk.input[start..end], job.style, edit output)
+  var done = Done { core, tidied, output }
+  match done.tidied.maps {
+    :not_drawn => {}
+    :redrawn(size) => done.end = size
+    :unchanged => {
+      swap(edit done.output, edit desk.input)
+      (done.start, done.end) = (start, end)
+    }
+  }
+
   Spares.keep_desk(core, desk)
-  Done { core, tidied, output }
+  done
 }
 
 pub data Printed { lines: Int = 0, leaking_rooms: Int = 0, ends_mid_line: Bool = false }
 
 fn Printed.add(edit self, job: Job, take done: Done) {
-  maps = done.output[..done.tidied.maps_size]
+  maps = done.output[done.start..done.end]
   if maps.last() is some(byte) {
     print(maps)
     @ends_mid_line = byte != '\n'

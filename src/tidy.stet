@@ -6,8 +6,10 @@ import ./leaks { Leak, Tracer }
 import ./style { Style }
 import ./symbols { Special }
 
+pub type Maps = not_drawn | unchanged | redrawn(size: Size)
+
 // The leaks' lines count from the start of the batch.
-pub data Tidied { maps_size: Size, lines: Size, leaks: List<Leak> }
+pub data Tidied { maps: Maps, lines: Size, leaks: List<Leak> }
 
 // All the memory that the work needs. Using it for one batch after another saves clearing it.
 pub type Tidier {
@@ -22,7 +24,7 @@ pub fn Tidier.new(width: VectorWidth) -> Tidier {
   Tidier { map: Board.new(""), painter: Painter.new(width), tracer: Tracer.new() }
 }
 
-// Writes the maps to the start of `out`. With no style, it only checks for leaks.
+// Writes any redrawn maps to the start of `out`. With no style, it only checks for leaks.
 pub fn Tidier.tidy(edit self, text: [u8], style: Style?, edit out: List<u8>) -> Tidied {
   @specials.clear()
   is_ascii = text.is_ascii()
@@ -30,11 +32,12 @@ pub fn Tidier.tidy(edit self, text: [u8], style: Style?, edit out: List<u8>) -> 
   cells = if is_ascii { text } else { @cells[..count] }
   @map.lay_out(cells)
 
-  var maps_size: Size = 0
+  var maps = Maps.not_drawn
   if style is some(chosen) {
-    maps_size = @painter.redraw(cells, @specials, @map, chosen, edit out)
+    drawn = @painter.redraw(cells, @specials, @map, chosen, edit out)
+    maps = if drawn is some(size) { :redrawn(size) } else { :unchanged }
   }
 
   leaks = @tracer.find(edit @map, cells)
-  Tidied { maps_size, lines: @map.line_count(), leaks }
+  Tidied { maps, lines: @map.line_count(), leaks }
 }

@@ -28,7 +28,7 @@ fn tidy_all(texts: [List<u8>]) -> (List<u8>, Text) {
   var tidier = Tidier.new(:bytes64), out = List<u8>(), maps = List<u8>(), described = "", lines = 0
   for text in texts {
     tidied = tidier.tidy(text, :light, edit out)
-    maps.extend(out[..tidied.maps_size])
+    maps.extend(if tidied.maps is :redrawn(size) { out[..size] } else { text[..] })
     described.add(report.describe("map", lines, tidied.leaks))
     lines += tidied.lines
   }
