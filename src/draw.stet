@@ -1,7 +1,7 @@
 // Redraws a map's walls as UTF-8 text.
 import chip { VectorWidth }
 import ./board { Band, Board }
-import ./pieces { Arms }
+import ./pieces { Chooser }
 import ./style { Style }
 import ./symbols { Special }
 import ./utf8
@@ -10,9 +10,9 @@ import ./utf8
 const slab_words = 128
 
 // The lists that drawing needs, which are kept from one batch to the next.
-pub type Painter { width: VectorWidth, arms: Arms = Arms {}, picture: List<u8> = [] }
+pub type Painter { width: VectorWidth, chooser: Chooser }
 
-pub fn Painter.new(width: VectorWidth) -> Painter { Painter { width } }
+pub fn Painter.new(width: VectorWidth) -> Painter { Painter { width, chooser: Chooser.new() } }
 
 // Writes the map to the start of `out`, which grows if it has to, and returns its size in bytes.
 // Returns none if the map is tidy already. `map` has to have been laid out from `cells`.
@@ -24,24 +24,21 @@ pub fn Painter.redraw(
   style: Style,
   edit out: List<u8>,
 ) -> Size? {
-  codes = pieces.codes_for(style)
-
   // Nothing is written until a wall changes.
   var progress = Progress { width: @width }, is_tidy = true
   for band in map.bands {
     slab_lines = slab_words.ceil_div(band.stride)
     for first in band.first..band.end by slab_lines {
       slab = Band { ..band, first, end: min(first + slab_lines, band.end) }
-      pieces.choose(cells, map, slab, codes, edit @arms, edit @picture)
+      has_changed = @chooser.choose(cells, map, slab, style)
       (start, end) = (map.typed_at[first], min(map.typed_at[slab.end], cells.size))
-      drawn = @picture[..end - start]
       if is_tidy {
-        if drawn == cells[start..end] { continue }
+        if not has_changed { continue }
         progress.write(cells[..start], specials, edit out)
         is_tidy = false
       }
 
-      progress.write(drawn, specials, edit out)
+      progress.write(@chooser.picture[..end - start], specials, edit out)
     }
   }
 

@@ -147,3 +147,9 @@ test "an edit far into a tidied map is drawn, with all that came before it" {
   expect tidy(tidied) == tidied
   expect tidy(tidied + "----\u{FEFF}") == tidied + "└──┘\u{FEFF}"
 }
+
+test "each piece is read back as a wall, and only a bar as a bar" {
+  style = each(Style.all)
+  piece = style.pieces.char_list()[each(0..16)]
+  expect tidy("{piece}") == if piece is '│' | '┃' | '║' { "│" } else { "─" }
+}

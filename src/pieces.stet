@@ -1,41 +1,62 @@
 // Chooses each wall's piece, for many cells at a time.
-import ./board { Band, Block, Board, block_at, lanes, to_east, to_west, vector_words }
+import masks
+import ./board { Band, Block, Board, block_of, lanes, to_east, to_west, vector_words }
 import ./style { Style, east, north, south, west }
 
 // For each word of some rows, the cells that have an arm in each direction.
-pub data Arms {
+data Arms {
   north: List<u64> = [],
   east: List<u64> = [],
   south: List<u64> = [],
   west: List<u64> = [],
 }
 
+// The lists that choosing needs, which are kept from one band to the next.
+pub type Chooser {
+  pub readonly picture: List<u8> = [],
+  arms: Arms = Arms {},
+  padded_cells: List<u8> = [],
+}
+
+pub fn Chooser.new() -> Chooser { Chooser {} }
+
 // Writes the cells of a band to the start of `picture`, with each wall replaced by the code of its
-// piece. `arms` is only scratch space.
-pub fn choose(
-  cells: [u8],
-  map: Board,
-  band: Band,
-  codes: Codes,
-  edit arms: Arms,
-  edit picture: List<u8>,
-) {
-  start = map.starts[band.first]
-  words = (map.starts[band.end] - start).round_up(vector_words)
-  arms.north.grow_to(words, 0)
-  arms.east.grow_to(words, 0)
-  arms.south.grow_to(words, 0)
-  arms.west.grow_to(words, 0)
+// piece. Returns whether that changed any.
+pub fn Chooser.choose(edit self, cells: [u8], map: Board, band: Band, style: Style) -> Bool {
+  (start, end) = (map.starts[band.first], map.starts[band.end])
+  words = (end - start).round_up(vector_words)
+  @arms.north.grow_to(words, 0)
+  @arms.east.grow_to(words, 0)
+  @arms.south.grow_to(words, 0)
+  @arms.west.grow_to(words, 0)
   find_arms(
     map.solid[start - band.stride_above - 1..][..words + 2],
     map.solid[start - 1..][..words + 2],
     map.solid[start + band.stride - 1..][..words + 2],
-    edit arms,
+    edit @arms,
   )
 
+  // Every row is read for a whole stride, which for the last rows goes past the end of the text.
   typed_at = map.typed_at[band.first..band.end]
-  picture.grow_to(map.typed_at[band.end] - typed_at[0] + band.stride * lanes, 0)
-  choose_rows(cells, typed_at, band.stride, map.solid[start..][..words], arms, codes, edit picture)
+  size = typed_at[typed_at.size - 1] - typed_at[0] + band.stride * lanes
+  rest = cells[typed_at[0]..]
+  if rest.size < size {
+    @padded_cells.clear()
+    @padded_cells.extend(rest)
+    @padded_cells.grow_to(size, ' ')
+  }
+
+  typed = if rest.size < size { @padded_cells[..] } else { rest[..size] }
+  @picture.grow_to(size, 0)
+  choose_rows(
+    typed,
+    typed_at,
+    band.stride,
+    map.solid[start..end],
+    @arms,
+    style,
+    edit @picture[..size],
+  )
 }
 
 // Compares whole rows with those above and below them, and with all three shifted left and right.
@@ -110,18 +131,30 @@ spec fn joins(k: Int, neighbor: u64, flanks: [u64; 4]) -> Bool {
   has_bit(neighbor, k) and any flank in flanks { not has_bit(flank, k) }
 }
 
-// A style's code for each set of arms, and then again for a wall that was typed as a bar.
-pub type Codes = [u8; 32]
+// A solid cell is drawn by looking up how it was typed plus its arms, in its style's results.
+const typed_as_dash: u8 = 0
 const typed_as_bar: u8 = 16
+const typed_as_plus: u8 = 32
+const typed_as_slash: u8 = 48
 
-pub fn codes_for(style: Style) -> Codes {
-  codes = style.codes()
-  var both = [u8(0); 32]
-  for n in 0..32 { both[n] = codes[n % 16] }
+// No two solid symbols have the same low six bits, unless they count as typed in the same way.
+const typed_as: Block = block_of(how_typed)
+
+fn how_typed(low_six: Int) -> u8 {
+  if low_six == Int('+') { return typed_as_plus }
+  if low_six == Int('/') { return typed_as_slash }
+  is_piece_of_bar = Style.all.any(known => Int(known.codes()[Int(north | south)] & 63) == low_six)
+  if is_piece_of_bar or low_six == (Int('|') & 63) { typed_as_bar } else { typed_as_dash }
+}
+
+const results: List<Block> = Style.all.map(known => block_of(index => result_for(known, u8(index))))
+
+fn result_for(style: Style, index: u8) -> u8 {
+  if index >= typed_as_slash { return '/' }
+  if index >= typed_as_plus { return '+' }
 
   // A wall that joins nothing keeps its direction.
-  both[Int(typed_as_bar)] = codes[Int(north | south)]
-  both
+  style.codes()[Int(if index == typed_as_bar { north | south } else { index & 15 })]
 }
 
 // A row's last block runs on into the cells of later rows. It leaves them as they were typed, so
@@ -132,51 +165,57 @@ simd fn choose_rows(
   stride: Size,
   solid: [u64],
   arms: Arms,
-  style_codes: Codes,
+  style: Style,
   edit picture: [u8],
-) {
-  codes = style_codes
+) -> Bool {
+  require picture.size == cells.size, typed_at.size > 0
+
+  codes = results[Int(style)]
   (to_north, to_east) = (arms.north[..solid.size], arms.east[..solid.size])
   (to_south, to_west) = (arms.south[..solid.size], arms.west[..solid.size])
-  from = cells[typed_at[0]..]
   first = typed_at[0]
-  var start: Size = 0
+  var word: Size = 0, changes = [u8(0); lanes]
   for row_at in typed_at {
     var at: Size = row_at - first
-    for word in start..start + stride {
+    end = min(word + stride, solid.size)
+    while word < end {
+      var typed = [u8(0); lanes]
+      from = cells[at..at + lanes]
+      for k in 0..lanes { typed[k] = from[k] }
       block = choose_block(
-        block_at(from, at),
+        typed,
         solid[word],
         [to_north[word], to_east[word], to_south[word], to_west[word]],
         codes,
       )
 
-      edit to = picture[at..at + lanes]
-      for k in 0..lanes { to[k] = block[k] }
+      for k in 0..lanes { picture[at + k] = block[k] }
+      for k in 0..lanes { changes[k] |= block[k] ^ typed[k] }
       at += lanes
+      word += 1
     }
-
-    start += stride
   }
+
+  masks.bitmask_x64(k => changes[k] != 0) != 0
 }
 
-inline fn choose_block(typed: Block, solid: u64, arms: [u64; 4], codes: Codes) -> Block {
+inline fn choose_block(typed: Block, solid: u64, arms: [u64; 4], codes: Block) -> Block {
   // Only walls change.
   tested claim every k in 0..lanes {
-    if not has_bit(solid, k) or typed[k] is '+' | '/' { result[k] == typed[k] }
+    if not has_bit(solid, k) or (typed[k] is '+' | '/' and results.has(codes)) {
+      result[k] == typed[k]
+    }
   }
 
   var block = [u8(0); lanes]
   for k in 0..lanes {
-    symbol = typed[k]
-    index = (if is_bar(symbol) { typed_as_bar } else { 0 })
-      | (if is_set(arms[0], k) { north } else { 0 })
-      | (if is_set(arms[1], k) { east } else { 0 })
-      | (if is_set(arms[2], k) { south } else { 0 })
-      | (if is_set(arms[3], k) { west } else { 0 })
-
-    code = codes[Int(index & 31)]
-    block[k] = if is_set(solid, k) & (not is_door(symbol)) { code } else { symbol }
+    var index = typed_as[Int(typed[k] & 63)]
+    index = if is_set(arms[0], k) { index +% north } else { index }
+    index = if is_set(arms[1], k) { index +% east } else { index }
+    index = if is_set(arms[2], k) { index +% south } else { index }
+    index = if is_set(arms[3], k) { index +% west } else { index }
+    code = codes[Int(index & 63)]
+    block[k] = if is_set(solid, k) { code } else { typed[k] }
   }
 
   block
@@ -187,21 +226,3 @@ inline fn is_set(bits: u64, k: Int) -> Bool {
 
   ((bits >> k) & 1) != 0
 }
-
-// `+` and `/` differ in one bit.
-inline fn is_door(symbol: u8) -> Bool { (symbol | 4) == '/' }
-
-// No two bars have the same low six bits, so those look up the only bar that a symbol could be.
-const bars: Block = list_bars()
-
-fn list_bars() -> Block {
-  var entries = [u8('|'); lanes]
-  for known in Style.all {
-    code = known.codes()[Int(north | south)]
-    entries[Int(code & 63)] = code
-  }
-
-  entries
-}
-
-inline fn is_bar(symbol: u8) -> Bool { bars[Int(symbol & 63)] == symbol }

@@ -15,13 +15,19 @@ pub table Style | pieces: Str {
 }
 
 // Unicode has 128 characters for drawing boxes, so a piece fits in a byte that's not ASCII. That's
-// its *code*: `first_code` plus its place among them.
+// its *code*: `first_code` plus its place among them, with the bits of `scramble` flipped. That
+// keeps its low six bits from being a door's or a bar's, so they're enough to tell what's been
+// typed.
 pub const first_code: u8 = 0x80
-pub const first_box_char = 0x2500
+pub const scramble: u8 = 0x0A
+const first_box_char = 0x2500
 
 pub fn Style.codes(self) -> [u8; 16] {
   var codes = [first_code; 16]
-  for arms, piece in @pieces.char_list() { codes[arms] += u8(Int(piece) - first_box_char) }
+  for arms, piece in @pieces.char_list() {
+    codes[arms] += u8(Int(piece) - first_box_char) ^ scramble
+  }
+
   codes
 }
 
@@ -32,7 +38,9 @@ pub inline fn middle_byte(code: u8) -> u8 {
   if (code & 0x40) == 0 { 0x94 } else { 0x95 }
 }
 
-pub inline fn last_byte(code: u8) -> u8 { code & 0xBF }
+pub inline fn last_byte(code: u8) -> u8 { (code & 0xBF) ^ scramble }
+
+pub inline fn code_of(middle: u8, last: u8) -> u8 { (middle <<% 6) ^ last ^ scramble }
 
 test "a code gives its piece's bytes" {
   style = each(Style.all)

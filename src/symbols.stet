@@ -5,7 +5,7 @@
 import masks
 import cpu/filters
 import ./board { Block, block_at, block_of, lanes, low_bits }
-import ./style { Style, first_code, last_byte, lead_byte, middle_byte }
+import ./style { Style, code_of, last_byte, lead_byte, middle_byte }
 
 // A character that's neither ASCII nor a piece, or else a byte that isn't UTF-8.
 pub data Special {
@@ -51,7 +51,7 @@ fn middles_before(low_six: Int) -> u8 {
   var found: u8 = 0
   for known in Style.all {
     for code in known.codes() {
-      if Int(code & 63) == low_six { found |= middle_bit(middle_byte(code)) }
+      if Int(last_byte(code) & 63) == low_six { found |= middle_bit(middle_byte(code)) }
     }
   }
 
@@ -109,7 +109,7 @@ simd fn decode_usual(
 inline fn decode_block(first: Block, middle: Block, last: Block) -> (Block, u64, u64) {
   var symbols = [u8(0); lanes]
   for k in 0..lanes {
-    code = last[k] | (middle[k] <<% 6)
+    code = code_of(middle[k], last[k])
     symbols[k] = if first[k] >= 0x80 { code } else { first[k] }
   }
 

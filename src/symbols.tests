@@ -19,7 +19,7 @@ fn plainly_decoded(text: [u8]) -> (List<u8>, List<Int>) {
     if Int(char) < 0x80 {
       cells.push(u8(Int(char)))
     } else if pieces.has(char) {
-      cells.push(u8(Int(char) - 0x2500 + 0x80))
+      cells.push(u8(Int(char) - 0x2500 + 0x80) ^ style.scramble)
     } else {
       specials.push(cells.size)
       if char != '\u{FEFF}' {
@@ -33,7 +33,7 @@ fn plainly_decoded(text: [u8]) -> (List<u8>, List<Int>) {
 
 test "each character is one symbol" {
   (cells, specials) = decoded(concat(["\u{FEFF}é☠🐉.┌║╳\u{A0}", [0xFF, 0xE2, 0x94]]))
-  expect cells == concat(["???.", [0x8C, 0xD1], "? ???"])
+  expect cells == concat(["???.", [code_of(0x94, 0x8C), code_of(0x95, 0x91)], "? ???"])
   expect specials == [0, 0, 1, 2, 6, 7, 8, 9, 10]
 }
 

@@ -3,7 +3,7 @@ import chip { VectorWidth }
 import masks
 import cpu/simd512
 import ./board { Block, block_at, block_of, lanes, low_bits }
-import ./style { first_code, last_byte, lead_byte, middle_byte }
+import ./style { first_code, last_byte, lead_byte, middle_byte, scramble }
 
 // How far `write_cells` may scribble past the bytes that it writes.
 pub const slack = lanes
@@ -20,12 +20,16 @@ pub fn write_cells(picture: [u8], width: VectorWidth, edit out: [u8]) -> Int {
 // With AVX-512, each cell gets three lanes, and one instruction packs together those that it needs.
 const triples = lanes / 3
 const each_cell_thrice: Block = block_of(k => u8(k / 3))
-const whole_triples: u64 = low_bits(3 * triples)
-const first_lanes: u64 = whole_triples / 7
 
-// A piece's three bytes are all `min((code & kept) | added, limit)`, for these values.
+// A lane is needed if its cell is a piece, or if it's the cell's first. The one left over never is.
+const first_lanes: Block =
+  block_of(k => if k % 3 == 0 and k < 3 * triples { first_code } else { 0 })
+
+const whole_triples: Block = block_of(k => if k < 3 * triples { first_code } else { 0 })
+
+// A piece's three bytes are all `min((code & kept) ^ flipped, limit)`, for these values.
 const kept: Block = repeated([0x00, 0x40, 0xBF])
-const added: Block = repeated([lead_byte, 0x94, 0x00])
+const flipped: Block = repeated([lead_byte, 0x94, scramble])
 const limit: Block = repeated([0xFF, 0x95, 0xFF])
 
 fn repeated(triple: [u8; 3]) -> Block { block_of(k => triple[k % 3]) }
@@ -33,12 +37,12 @@ fn repeated(triple: [u8; 3]) -> Block { block_of(k => triple[k % 3]) }
 simd fn write_by_packing(picture: [u8], edit out: [u8]) -> Int {
   var at: Size = 0, size: Size = 0
   while at + lanes <= picture.size {
-    size += write_triples(block_at(picture, at), whole_triples, edit out[size..size + lanes])
+    size += write_triples(block_at(picture, at), u64.max_value(), edit out[size..size + lanes])
     at += triples
   }
 
   while at < picture.size {
-    wanted = whole_triples & low_bits(3 * (picture.size - at))
+    wanted = low_bits(3 * (picture.size - at))
     size += write_triples(block_at(picture, at), wanted, edit out[size..size + lanes])
     at += triples
   }
@@ -53,11 +57,12 @@ inline fn write_triples(cells: Block, wanted: u64, edit to: [u8]) -> Int {
   codes = simd512.permute_u8x64(cells, each_cell_thrice)
   var bytes = [u8(0); lanes]
   for k in 0..lanes {
-    of_piece = min((codes[k] & kept[k]) | added[k], limit[k])
-    bytes[k] = if codes[k] >= first_code { of_piece } else { codes[k] }
+    of_piece = min((codes[k] & kept[k]) ^ flipped[k], limit[k])
+    bytes[k] = if i8.wrap(codes[k]) < 0 { of_piece } else { codes[k] }
   }
 
-  needed = (masks.bitmask_x64(k => codes[k] >= first_code) | first_lanes) & wanted
+  needed =
+    wanted & masks.bitmask_x64(k => i8.wrap((codes[k] & whole_triples[k]) | first_lanes[k]) < 0)
   packed = simd512.compress_u8x64(bytes, needed)
   for k in 0..lanes { to[k] = packed[k] }
   needed.count_ones()
