@@ -19,6 +19,9 @@ const span_words = 4
 const span_cells = span_words * lanes
 type Span = [u64; span_words]
 
+// A place in the text, or a little past its end.
+pub type Offset = Int where 0 <= it < 1 << 57
+
 pub const comment_mark: u8 = ';'
 
 // Lines that all take the same number of words, so that one loop can run through them with no
@@ -41,7 +44,7 @@ pub type Board {
   // Each line's first word.
   pub readonly starts: List<Size> = [],
   // Each line's first cell in the text, as if every line ended with a newline.
-  pub readonly typed_at: List<Size> = [],
+  pub readonly typed_at: List<Offset> = [],
   // The bits in the order of the text, before they're cut into rows.
   typed_solid: List<u64> = [],
   typed_filled: List<u64> = [],
@@ -54,11 +57,33 @@ pub fn Board.new(cells: [u8]) -> Board {
   board
 }
 
-pub fn Board.lay_out(edit self, cells: [u8]) {
-  // The last row's span may be read from just beyond the text.
-  @typed_solid.grow_to(cells.size / lanes + span_words + 1, 0)
-  @typed_filled.grow_to(cells.size / lanes + span_words + 1, 0)
-  var lines = classify(cells, edit @typed_solid, edit @typed_filled, edit @typed_at)
+pub fn Board.lay_out(edit self, cells: [u8]) { _ = @lay_out_if(cells, only_ascii: false) }
+
+// ASCII text needs no decoding, and it costs nothing to test for that on the way. This returns
+// false soon after it meets any other byte, and then the board has to be laid out again.
+pub fn Board.lay_out_ascii(edit self, text: [u8]) -> Bool { @lay_out_if(text, only_ascii: true) }
+
+fn Board.lay_out_if(edit self, cells: [u8], only_ascii: Bool) -> Bool {
+  var lines: Size = 0
+  for at in 0..cells.size by chunk_size {
+    // The last row's span may be read from just beyond the text.
+    word = at / lanes
+    @typed_solid.grow_to(word + chunk_words + span_words + 1, 0)
+    @typed_filled.grow_to(word + chunk_words + span_words + 1, 0)
+    @typed_at.grow_to(lines + chunk_size + 4, 0)
+    (newlines, is_ascii) = classify(
+      cells[at..].first_items(chunk_size),
+      at,
+      edit @typed_solid[word..word + chunk_words],
+      edit @typed_filled[word..word + chunk_words],
+      edit @typed_at[lines + 2..lines + chunk_size + 4],
+    )
+
+    if only_ascii and not is_ascii { return false }
+    lines += newlines
+  }
+
+  @typed_at.grow_to(lines + 4, 0)
   if cells.last() is some(symbol) and symbol != '\n' {
     lines += 1
     @typed_at[lines + 1] = cells.size + 1
@@ -74,6 +99,7 @@ pub fn Board.lay_out(edit self, cells: [u8]) {
   resize(edit @solid, words, 0)
   resize(edit @filled, words, 0)
   @cut_into_rows(cells)
+  true
 }
 
 fn resize<T: Plain>(edit items: List<T>, size: Size, filler: T) {
@@ -163,44 +189,52 @@ inline fn class_of(symbol: u8) -> u8 {
 inline fn is_solid_class(class: u8) -> Bool { i8.wrap(class & (high_bits | not_solid)) <= 0 }
 inline fn is_filled_class(class: u8) -> Bool { (class & (high_bits | not_blank)) != 0 }
 
-// Finds each cell's bits, and where each line from the second on starts. Returns the number of
-// newlines, and leaves spare room in `typed_at`.
+// Text is classified a chunk at a time, with room made for each first.
+const chunk_words = 32
+const chunk_size = chunk_words * lanes
+
+// Finds the bits of a chunk that starts at `offset` in the text, and the place after each of its
+// newlines. Returns how many newlines there are, and whether it's all ASCII.
 simd fn classify(
-  cells: [u8],
+  chunk: [u8],
+  offset: Size,
   edit solid: [u64],
   edit filled: [u64],
-  edit typed_at: List<Size>,
-) -> Size {
-  var next_line: Size = 2, word: Size = 0
-  while word <= cells.size / lanes {
-    // Room is made here, since a call in the inner loop would keep its values out of registers.
-    typed_at.grow_to(next_line + 16 * lanes, 0)
-    edit starts = typed_at[..]
-    while word <= cells.size / lanes and next_line + lanes + 2 <= starts.size {
-      at = word * lanes
-      block = block_at(cells, at)
-      var class = [u8(0); lanes]
-      for k in 0..lanes { class[k] = class_of(block[k]) }
-      solid[word] = masks.bitmask_x64(k => is_solid_class(class[k]))
-      filled[word] = masks.bitmask_x64(k => is_filled_class(class[k]))
+  edit line_starts: [Offset],
+) -> (Size, Bool) {
+  require chunk.size <= chunk_size, solid.size == chunk_words, filled.size == chunk_words
+  require line_starts.size == chunk_size + 2
 
-      // The first two are stored whether they're there or not, as a branch would often guess wrong.
-      var newlines = masks.bitmask_x64(k => block[k] == '\n')
-      found = newlines.count_ones()
-      starts[next_line] = at + masks.first_set_bit(newlines) + 1
-      newlines = masks.clear_first_set_bit(newlines)
-      starts[next_line + 1] = at + masks.first_set_bit(newlines) + 1
+  var count: Size = 0, seen = [u8(0); lanes]
+  for word in 0..chunk.size.ceil_div(lanes) {
+    invariant count <= word * lanes
+
+    chunk.prefetch((word + 8) * lanes)
+    block = block_at(chunk, word * lanes)
+    var class = [u8(0); lanes]
+    for k in 0..lanes { class[k] = class_of(block[k]) }
+    for k in 0..lanes { seen[k] |= block[k] }
+    solid[word] = masks.bitmask_x64(k => is_solid_class(class[k]))
+    filled[word] = masks.bitmask_x64(k => is_filled_class(class[k]))
+
+    // The first two are stored whether they're there or not, as a branch would often guess wrong.
+    var newlines = masks.bitmask_x64(k => block[k] == '\n')
+    (found, after) = (newlines.count_ones(), offset + word * lanes + 1)
+    line_starts[count] = after + masks.first_set_bit(newlines)
+    newlines = masks.clear_first_set_bit(newlines)
+    line_starts[count + 1] = after + masks.first_set_bit(newlines)
+    if found > 2 {
+      hint.cold_path()
       for later in 2..found {
         newlines = masks.clear_first_set_bit(newlines)
-        starts[next_line + later] = at + masks.first_set_bit(newlines) + 1
+        line_starts[count + later] = after + masks.first_set_bit(newlines)
       }
-
-      next_line += found
-      word += 1
     }
+
+    count += found
   }
 
-  next_line - 2
+  (count, masks.bitmask_x64(k => seen[k] >= 0x80) == 0)
 }
 
 // Adds a band for some lines, or several if one would be mostly padding.
@@ -225,7 +259,7 @@ fn Board.add_bands(edit self, first: Size, end: Size) {
   }
 }
 
-simd fn longest_step(places: [Size]) -> Int {
+simd fn longest_step(places: [Offset]) -> Int {
   var longest = 0
   for n in 1..places.size { longest = max(longest, places[n] - places[n - 1]) }
   longest
@@ -279,7 +313,7 @@ fn span_mask_for(cells: Int) -> Span { arrays.map([0, 1, 2, 3], k => low_bits(ce
 // A row's last span runs on into the words of later rows, so they're done from the top down.
 simd fn cut_band(
   cells: [u8],
-  typed_at: [Size],
+  typed_at: [Offset],
   stride: Size,
   typed_solid: [u64],
   typed_filled: [u64],

@@ -44,3 +44,15 @@ test "every neighbor that's off the map is blank, whatever was there before" (
 test "one long row doesn't pad all the others" {
   expect Board.new("-".repeat(5000) + "\n|".repeat(5000)).solid.size < 6000
 }
+
+test "one byte that isn't ASCII is noticed, wherever it is" {
+  var text = copy "..\n".repeat(1500).bytes, board = Board {}
+  expect board.lay_out_ascii(text) and board.line_count() == 1500
+  text[each(0, 63, 2047, 2048, 4499)] = 0x80
+  expect not board.lay_out_ascii(text)
+}
+
+test "a chunk can be all newlines" {
+  board = Board.new("\n".repeat(each(2047, 2048, 4096)) + ".")
+  expect board.class(board.line_count(), 0) == :ground
+}

@@ -1,6 +1,6 @@
 // Chooses each wall's piece, for many cells at a time.
 import masks
-import ./board { Band, Block, Board, block_of, lanes, to_east, to_west, vector_words }
+import ./board { Band, Block, Board, Offset, block_of, lanes, to_east, to_west, vector_words }
 import ./style { Style, east, north, south, west }
 
 // For each word of some rows, the cells that have an arm in each direction.
@@ -161,7 +161,7 @@ fn result_for(style: Style, index: u8) -> u8 {
 // the rows have to be done from the top down.
 simd fn choose_rows(
   cells: [u8],
-  typed_at: [Size],
+  typed_at: [Offset],
   stride: Size,
   solid: [u64],
   arms: Arms,

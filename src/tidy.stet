@@ -27,10 +27,10 @@ pub fn Tidier.new(width: VectorWidth) -> Tidier {
 // Writes any redrawn maps to the start of `out`. With no style, it only checks for leaks.
 pub fn Tidier.tidy(edit self, text: [u8], style: Style?, edit out: List<u8>) -> Tidied {
   @specials.clear()
-  is_ascii = text.is_ascii()
+  is_ascii = @map.lay_out_ascii(text)
   count = if is_ascii { 0 } else { symbols.decode(text, edit @cells, edit @specials) }
   cells = if is_ascii { text } else { @cells[..count] }
-  @map.lay_out(cells)
+  if not is_ascii { @map.lay_out(cells) }
 
   var maps = Maps.not_drawn
   if style is some(chosen) {
