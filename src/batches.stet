@@ -2,7 +2,8 @@
 //
 // It cuts only before an empty line or a comment. No wall joins across such a line and all of it is
 // outside, just as beyond the map's edge, so the cuts change nothing in the result.
-import ./board { comment_mark }
+import masks
+import ./board { block_at, comment_mark, lanes }
 
 // A batch of about this size is worked on within a core's cache.
 pub const usual_size = 128 * 1024
@@ -77,12 +78,19 @@ const spaces = ascii_set(" \t\r")
 
 // Returns the start of a line that's a comment or has only spaces. The chunk may begin or end in
 // the middle of a line, so a line that it doesn't show enough of is passed over.
-fn find_break(chunk: [u8]) -> Int? {
-  var start = 0
-  while chunk[start..].find('\n') is some(distance) {
-    start += distance + 1
-    if chunk.get(start) == comment_mark or chunk.get(chunk.skip(start, spaces)) == '\n' {
-      return start
+simd fn find_break(chunk: [u8]) -> Int? {
+  for at in 1..chunk.size by lanes {
+    // A break ends with a newline after a space or another newline, or starts with a mark after
+    // one.
+    (before, block) = (block_at(chunk, at - 1), block_at(chunk, at))
+    var suspects = masks.bitmask_x64(k => (block[k] == '\n') & (before[k] <= ' '))
+      | masks.bitmask_x64(k => (block[k] == comment_mark) & (before[k] == '\n'))
+    while suspects != 0 {
+      place = at + masks.first_set_bit(suspects)
+      if chunk[place] == comment_mark { return place }
+      start = chunk[..place].trim_end_chars(spaces).size
+      if start > 0 and chunk[start - 1] == '\n' { return start }
+      suspects = masks.clear_first_set_bit(suspects)
     }
   }
 

@@ -1,0 +1,19 @@
+// The same, a line at a time.
+fn plainly_find_break(chunk: [u8]) -> Int? {
+  var start = 0
+  while chunk[start..].find('\n') is some(distance) {
+    start += distance + 1
+    if chunk.get(start) == ';' or chunk.get(chunk.skip(start, spaces)) == '\n' { return start }
+  }
+
+  none
+}
+
+test "the first break matches the plain version" (runs: List<(u8, u8)>) {
+  chunk = runs.flat_map(((pick, length)) => {
+    symbol = "\n\n\n  \t\r;..\u{1}".bytes[Int(pick % 11)]
+    List.filled(if symbol != '\n' and length > 200 { Int(length) - 180 } else { 1 }, symbol)
+  })
+
+  expect find_break(chunk) == plainly_find_break(chunk)
+}
