@@ -6,7 +6,7 @@ import masks
 import ./board { block_at, comment_mark, lanes }
 
 // A batch of about this size is worked on within a core's cache.
-pub const usual_size = 128 * 1024
+pub const usual_size = 192 * 1024
 
 // Reads the batch that starts in one part of a file, with no need to have read those before it.
 // Returns where the batch starts and ends in `buffer`, which grows if it has to. `read` has to fill

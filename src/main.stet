@@ -4,8 +4,9 @@
 import cli
 import io
 import printf
-import ./pipeline { Job, Spares, print, print_report }
+import ./pipeline { Job, print, print_report }
 import ./report
+import ./spares { Shelf, Spares }
 import ./style { Style }
 
 const exit_leaks: u8 = 1
@@ -51,7 +52,7 @@ fn run(options: Options) -> u8 {
 
 fn main() -> u8 {
   options = cli.read<Options>("walltidy") catch e { return cli.report(e) }
-  with Spares = pipeline.shelves() { run(options) } catch lost {
+  with Spares = Shelf.new() { run(options) } catch lost {
     // A closed pipe, as with `| head`, ends the program quietly, with the code that its signal
     // would.
     if lost.cause.reason is :closed { return 141 }

@@ -78,8 +78,8 @@ test "a reader that goes away ends the tool with 141" with scenarios {
 }
 
 test "a collection that several cores share comes out in order" with scenarios {
-  // The title makes a batch of every few levels.
-  title = "; {"x".repeat(40_000)}\n"
+  // With this title, there are more batches than outputs to hold them.
+  title = "; {"x".repeat(150_000)}\n"
   var expected = ""
   for level in 0..12 {
     (room, line) = ("the room at {5 * level + 3}:2", 5 * level)

@@ -1,12 +1,12 @@
 // Reads a file's levels, tidies them on all cores, and prints them in order.
-import chip { Chip, VectorWidth }
 import cores
 import io
 import net { ThisCore }
 import ./batches { Splitter }
 import ./report
+import ./spares { Output, Spares }
 import ./style { Style }
-import ./tidy { Tidied, Tidier }
+import ./tidy { Tidied }
 
 // With no style, it only checks for leaks.
 pub data Job { file_name: Text, style: Style? }
@@ -26,64 +26,32 @@ pub fn print_report(text: Str, style: Style?) {
   }
 }
 
-// The memory that each core has finished with. It goes back to the same core, where it's still in
-// the cache, and doesn't have to be cleared as new memory would.
-pub port Spares {
-  take_kit(core: Int) -> (Box<Desk>, List<u8>)
-  keep_desk(core: Int, take desk: Box<Desk>)
-  keep_output(core: Int, take output: List<u8>)
-}
-
-// A core needs one desk, and an output for each of its batches that's waiting to be printed.
-pub type Desk { input: List<u8>, tidier: Tidier }
-
-pub locked type Shelf {
-  width: VectorWidth,
-  desks: List<Box<Desk>> = [],
-  outputs: List<List<u8>> = [],
-}
-
-pub fn shelves() -> List<Shelf> {
-  List.filled_by(cores.count(), _ => Shelf { width: Chip.vector_width() })
-}
-
-pub Shelf is Spares {
-  fn take_kit(edit self, _core: Int) -> (Box<Desk>, List<u8>) {
-    desk = @desks.pop() else Box.of(Desk { input: [], tidier: Tidier.new(@width) })
-    (desk, @outputs.pop() else [])
-  }
-
-  fn keep_desk(edit self, _core: Int, take desk: Box<Desk>) { @desks.push(desk) }
-  fn keep_output(edit self, _core: Int, take output: List<u8>) { @outputs.push(output) }
-}
-
-// The maps to print are `output[start..end]`.
-data Done { core: Int, tidied: Tidied, output: List<u8>, start: Size = 0, end: Size = 0 }
+// The maps to print are `output.bytes[start..end]`.
+data Done { tidied: Tidied, output: Output, start: Size = 0, end: Size = 0 }
 
 // Tidies a batch on this core. `fill` puts it in a buffer, and returns where it starts and ends.
-fn work<E>(job: Job, fill: fn(edit List<u8>) -> (Size, Size) fails E) -> Done {
-  core = ThisCore.me()
-  var (desk, output) = Spares.take_kit(core)
+fn work<E>(job: Job, take output: Output, fill: fn(edit List<u8>) -> (Size, Size) fails E) -> Done {
+  var desk = Spares.take_desk(ThisCore.me())
   (start, end) = fill(edit desk.input)
-  tidied = desk.tidier.tidy(desk.input[start..end], job.style, edit output)
-  var done = Done { core, tidied, output }
+  tidied = desk.tidier.tidy(desk.input[start..end], job.style, edit output.bytes)
+  var done = Done { tidied, output }
   match done.tidied.maps {
     :not_drawn => {}
     :redrawn(size) => done.end = size
     :unchanged => {
-      swap(edit done.output, edit desk.input)
+      swap(edit done.output.bytes, edit desk.input)
       (done.start, done.end) = (start, end)
     }
   }
 
-  Spares.keep_desk(core, desk)
+  Spares.keep_desk(desk)
   done
 }
 
 pub data Printed { lines: Int = 0, leaking_rooms: Int = 0, ends_mid_line: Bool = false }
 
 fn Printed.add(edit self, job: Job, take done: Done) {
-  maps = done.output[done.start..done.end]
+  maps = done.output.bytes[done.start..done.end]
   if maps.last() is some(byte) {
     print(maps)
     @ends_mid_line = byte != '\n'
@@ -96,11 +64,12 @@ fn Printed.add(edit self, job: Job, take done: Done) {
 
   @lines += done.tidied.lines
   @leaking_rooms += leaks.size
-  Spares.keep_output(done.core, done.output)
+  Spares.keep_output(done.output)
 }
 
 // Reads standard input if there's no path.
 pub fn tidy_file(path: Path?, job: Job) -> Printed {
+  Spares.forget_loans()
   file = if path is some(named) {
     io.open(named)
   } else {
@@ -122,13 +91,14 @@ fn tidy_parts(file: io.File, file_size: Size, part_size: Size, job: Job) -> Prin
   (all_printed, _) = cores.fold_stream(
     0,
     (edit taken) => {
+      if taken * part_size >= file_size { return none }
       taken += 1
-      if taken <= file_size.ceil_div(part_size) { some(taken - 1) } else { none }
+      some((taken - 1, try spares.wait_for_output(ThisCore.me())))
     },
     :in_order,
     Printed {},
-    part => work(job, (edit buffer) => {
-      batches.read_part(part, part_size, file_size, edit buffer, (at, edit into) => {
+    (take part) => work(job, part.1, (edit buffer) => {
+      batches.read_part(part.0, part_size, file_size, edit buffer, (at, edit into) => {
         // As with a stream, it's an error for the file to get shorter while it's being read.
         if file.read_at(at, edit into) < into.size { fail file.error(:busy) }
       })
@@ -141,7 +111,14 @@ fn tidy_parts(file: io.File, file_size: Size, part_size: Size, job: Job) -> Prin
 
 type Stream { reader: io.Reader, splitter: Splitter, has_ended: Bool = false }
 
-fn Stream.next(edit self) -> List<u8>? {
+data Batch { text: List<u8>, output: Output }
+
+fn Stream.next(edit self) -> Batch? {
+  text = try @next_text()
+  Batch { text, output: try spares.wait_for_output(ThisCore.me()) }
+}
+
+fn Stream.next_text(edit self) -> List<u8>? {
   while not @has_ended and @reader.fill(1) > 0 {
     batch = @splitter.add(@reader.buffered())
     @reader.skip(@reader.buffered().size)
@@ -156,22 +133,23 @@ fn tidy_stream(take reader: io.Reader, job: Job) -> Printed {
   var stream = Stream { reader, splitter: Splitter.new(batches.usual_size) }, first = Printed {}
 
   // Most maps are one batch, which is done before other cores could be started.
-  if stream.next() is some(text) { first.add(job, work_on_text(job, text)) }
+  if stream.next() is some(batch) { first.add(job, work_on_batch(job, batch)) }
   if stream.has_ended { return first }
   (all_printed, _) = cores.fold_stream(
     stream,
     Stream.next,
     :in_order,
     first,
-    (take text) => work_on_text(job, text),
+    (take batch) => work_on_batch(job, batch),
     (edit printed, take done) => printed.add(job, done),
   )
 
   all_printed
 }
 
-fn work_on_text(job: Job, take text: List<u8>) -> Done {
-  work(job, (edit buffer) => {
+fn work_on_batch(job: Job, take batch: Batch) -> Done {
+  var text = take batch.text
+  work(job, take batch.output, (edit buffer) => {
     swap(edit buffer, edit text)
     (0, buffer.size)
   })
