@@ -15,9 +15,11 @@ pub type Painter { width: VectorWidth, chooser: Chooser }
 pub fn Painter.new(width: VectorWidth) -> Painter { Painter { width, chooser: Chooser.new() } }
 
 // Writes the map to the start of `out`, which grows if it has to, and returns its size in bytes.
-// Returns none if the map is tidy already. `map` has to have been laid out from `cells`.
+// Returns none if the map is tidy already. `cells` and `specials` have to have been decoded from
+// `text`, and `map` laid out from `cells`.
 pub fn Painter.redraw(
   edit self,
+  text: [u8],
   cells: [u8],
   specials: [Special],
   map: Board,
@@ -25,7 +27,7 @@ pub fn Painter.redraw(
   edit out: List<u8>,
 ) -> Size? {
   // Nothing is written until a wall changes.
-  var progress = Progress { width: @width }, is_tidy = true
+  var progress = Progress { width: @width, text, specials }, is_tidy = true
   for band in map.bands {
     slab_lines = slab_words.ceil_div(band.stride)
     for first in band.first..band.end by slab_lines {
@@ -34,33 +36,39 @@ pub fn Painter.redraw(
       (start, end) = (map.typed_at[first], min(map.typed_at[slab.end], cells.size))
       if is_tidy {
         if not has_changed { continue }
-        progress.write(cells[..start], specials, edit out)
+        progress.write(cells[..start], edit out)
         is_tidy = false
       }
 
-      progress.write(@chooser.picture[..end - start], specials, edit out)
+      progress.write(@chooser.picture[..end - start], edit out)
     }
   }
 
   if is_tidy { none } else { progress.bytes }
 }
 
-// How much has been written.
-type Progress { width: VectorWidth, cells: Size = 0, specials: Size = 0, bytes: Size = 0 }
+// How much has been written. `specials` has those that are still to come.
+type Progress {
+  width: VectorWidth,
+  text: [u8],
+  specials: [Special],
+  cells: Size = 0,
+  bytes: Size = 0,
+}
 
-// Writes the next cells, and puts back each special character in place of its stand-in.
-fn Progress.write(edit self, picture: [u8], specials: [Special], edit out: List<u8>) {
+// Writes the next cells, and puts back the special characters in place of their stand-ins.
+fn Progress.write(edit self, picture: [u8], edit out: List<u8>) {
   (first, end) = (@cells, @cells + picture.size)
-  while specials.get(@specials) is some(special) and special.cell + special.width <= end {
+  while @specials.first() is some(special) and special.cell + special.width <= end {
     if @cells < special.cell {
       @write_run(picture[@cells - first..special.cell - first], edit out)
     }
 
-    out.grow_to(@bytes + 4, 0)
-    out[@bytes..@bytes + 4].copy_from(special.bytes)
+    out.grow_to(@bytes + special.size, 0)
+    out[@bytes..][..special.size].copy_from(@text[special.at..][..special.size])
     @bytes += special.size
     @cells += special.width
-    @specials += 1
+    @specials = @specials[1..]
   }
 
   @write_run(picture[@cells - first..], edit out)

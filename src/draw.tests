@@ -12,7 +12,8 @@ fn redraw_with(text: [u8], style: Style, width: VectorWidth) -> List<u8> {
   var cells = List<u8>(), specials = List<Special>(), out = List<u8>(), painter = Painter.new(width)
   count = symbols.decode(text, edit cells, edit specials)
   cells.truncate(count)
-  size = painter.redraw(cells, specials, Board.new(cells), style, edit out) else return copy text
+  size =
+    painter.redraw(text, cells, specials, Board.new(cells), style, edit out) else return copy text
   copy out[..size]
 }
 

@@ -137,22 +137,29 @@ const things = ascii_set_where(symbol => symbol > ' ' and not "#\u{7F}.-|+/".byt
 fn Tracer.erase_labels(edit self, edit map: Board, cells: [u8], suspect: Patch) {
   (line, typed_at) = (suspect.line, map.typed_at[suspect.line])
   var starts = Patch { ..suspect, bits: open_to(map, suspect, :west) }
+  var labels = Patch { ..suspect, bits: 0 }
   while starts.bits != 0 {
     from = starts.x()
     starts.bits = masks.clear_first_set_bit(starts.bits)
     end = cells.skip(typed_at + from, things) - typed_at
     if map.is_filled(line, end) { continue }
 
-    for word in from / lanes..end.ceil_div(lanes) {
-      bits = low_bits(end - word * lanes) & ~low_bits(from - word * lanes)
-      map.filled[map.starts[line] + word] &= ~bits
-
-      // The label may have been all that covered some ground.
-      for near in [line - 1, line + 1] {
-        covered = bits & map.ground(map.starts[near] + word)
-        if covered != 0 { @suspects.push(Patch { line: near, word, bits: covered }) }
-      }
+    labels.bits |= low_bits(end - suspect.word * lanes) & ~low_bits(from % lanes)
+    for word in suspect.word + 1..end.ceil_div(lanes) {
+      @erase(edit map, Patch { line, word, bits: low_bits(end - word * lanes) })
     }
+  }
+
+  if labels.bits != 0 { @erase(edit map, labels) }
+}
+
+fn Tracer.erase(edit self, edit map: Board, patch: Patch) {
+  map.filled[patch.index(map)] &= ~patch.bits
+
+  // A label may have been all that covered some ground.
+  for line in [patch.line - 1, patch.line + 1] {
+    covered = Patch { ..patch, line }
+    if (covered.bits & map.ground(covered.index(map))) != 0 { @suspects.push(covered) }
   }
 }
 

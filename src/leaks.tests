@@ -44,6 +44,13 @@ test "a title above a gap isn't part of the room" {
   expect gaps_in("Crypt\n--.--\n|...|\n-----") == ["2:3 2:3 north 1"]
 }
 
+test "a label can run across words of the board" {
+  margin = " ".repeat(each(0, 60))
+  label = "x".repeat(140)
+  text = "{margin}{label} y\n{margin}|{".".repeat(138)}|\n{margin}{"-".repeat(140)}"
+  expect gaps_in(text) == ["2:{margin.size + 2} 2:{margin.size + 2} north 138"]
+}
+
 test "a monster just inside a gap doesn't move it" {
   expect gaps_in("-- --\n|.D.|\n|...|\n-----") == ["2:2 2:3 north 1"]
 }

@@ -48,6 +48,9 @@ fn work<E>(job: Job, take output: Output, fill: fn(edit List<u8>) -> (Size, Size
   done
 }
 
+// A huge level's report would otherwise take more memory than the level.
+const leaks_per_print = 256
+
 pub data Printed { lines: Int = 0, leaking_rooms: Int = 0, ends_mid_line: Bool = false }
 
 fn Printed.add(edit self, job: Job, take done: Done) {
@@ -58,8 +61,8 @@ fn Printed.add(edit self, job: Job, take done: Done) {
   }
 
   leaks = done.tidied.leaks
-  if not leaks.is_empty() {
-    print_report(report.describe(job.file_name, @lines, leaks), job.style)
+  for some_leaks in leaks.chunks(leaks_per_print) {
+    print_report(report.describe(job.file_name, @lines, some_leaks), job.style)
   }
 
   @lines += done.tidied.lines

@@ -7,12 +7,12 @@ import cpu/filters
 import ./board { Block, block_at, block_of, lanes, low_bits }
 import ./style { Style, code_of, last_byte, lead_byte, middle_byte }
 
-// A character that's neither ASCII nor a piece, or else a byte that isn't UTF-8.
+// A run of characters that are neither ASCII nor pieces, or of bytes that aren't UTF-8.
 pub data Special {
-  cell: Size,
-  width: u8,  // in cells, which is 0 for a byte-order mark
-  size: u8,   // in bytes
-  bytes: [u8; 4],
+  cell: Size,   // Where its stand-ins start among the cells.
+  width: Size,  // in cells, of which a byte-order mark has none
+  at: Size,     // Where it starts in the text.
+  size: Size,   // in bytes
 }
 
 const byte_order_mark = '\u{FEFF}'
@@ -29,15 +29,21 @@ pub fn decode(text: [u8], edit cells: List<u8>, edit specials: List<Special>) ->
     cells.grow_to(count + (end - at) + 2 * lanes, 0)
     (at, count) = decode_usual(text, at, end, count, edit cells)
 
+    (first_at, first_cell) = (at, count)
     while at < end and text[at] >= 0x80 and not is_piece_at(text, at) {
       (char, size) = text.decode_char(at) else ('\u{FFFD}', 1)
-      var bytes = [u8(0); 4]
-      for k in 0..size { bytes[k] = text[at + k] }
-      has_cell = char != byte_order_mark
-      specials.push(Special { cell: count, width: u8(Int(has_cell)), size: u8(size), bytes })
       cells[count] = if char.is_space() { ' ' } else { other_thing }
-      count += Int(has_cell)
+      count += Int(char != byte_order_mark)
       at += size
+    }
+
+    if at > first_at {
+      specials.push(Special {
+        cell: first_cell,
+        width: count - first_cell,
+        at: first_at,
+        size: at - first_at,
+      })
     }
   }
 
@@ -66,7 +72,7 @@ inline fn is_piece(first: u8, middle: u8, last: u8) -> Bool {
 }
 
 inline fn is_piece_at(text: [u8], at: Size) -> Bool {
-  at + 3 <= text.size and is_piece(text[at], text[at + 1], text[at + 2])
+  text[at] == lead_byte and at + 3 <= text.size and is_piece(text[at], text[at + 1], text[at + 2])
 }
 
 // Decodes ASCII and pieces from `from`, until it's past `end` or comes to any other character.

@@ -1,10 +1,10 @@
 import random
 
-// Returns the cells, and the cell of each special character.
+// Returns the cells, and the place of each byte that's in a special character.
 fn decoded(text: [u8]) -> (List<u8>, List<Int>) {
   var cells = List<u8>(), specials = List<Special>()
   count = decode(text, edit cells, edit specials)
-  (copy cells[..count], specials.map(special => Int(special.cell)))
+  (copy cells[..count], specials.flat_map(run => List.filled_by(run.size, n => run.at + n)))
 }
 
 const all_pieces = "─│┌┐└┘├┤┬┴┼╭╮╰╯━┃┏┓┗┛┣┫┳┻╋═║╔╗╚╝╠╣╦╩╬"
@@ -21,7 +21,7 @@ fn plainly_decoded(text: [u8]) -> (List<u8>, List<Int>) {
     } else if pieces.has(char) {
       cells.push(u8(Int(char) - 0x2500 + 0x80) ^ style.scramble)
     } else {
-      specials.push(cells.size)
+      for place in at - size..at { specials.push(place) }
       if char != '\u{FEFF}' {
         cells.push(if char.is_space() { ' ' } else { '?' })
       }
@@ -34,7 +34,7 @@ fn plainly_decoded(text: [u8]) -> (List<u8>, List<Int>) {
 test "each character is one symbol" {
   (cells, specials) = decoded(concat(["\u{FEFF}é☠🐉.┌║╳\u{A0}", [0xFF, 0xE2, 0x94]]))
   expect cells == concat(["???.", [code_of(0x94, 0x8C), code_of(0x95, 0x91)], "? ???"])
-  expect specials == [0, 0, 1, 2, 6, 7, 8, 9, 10]
+  expect specials == List.filled_by(12, n => n) + List.filled_by(8, n => 19 + n)
 }
 
 test "only the styles' own box characters are pieces" {

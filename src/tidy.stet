@@ -34,7 +34,7 @@ pub fn Tidier.tidy(edit self, text: [u8], style: Style?, edit out: List<u8>) -> 
 
   var maps = Maps.not_drawn
   if style is some(chosen) {
-    drawn = @painter.redraw(cells, @specials, @map, chosen, edit out)
+    drawn = @painter.redraw(text, cells, @specials, @map, chosen, edit out)
     maps = if drawn is some(size) { :redrawn(size) } else { :unchanged }
   }
 
