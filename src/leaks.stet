@@ -33,6 +33,16 @@ inline fn Patch.x(self) -> Int { @word * lanes + masks.first_set_bit(@bits) }
 inline fn Patch.first_place(self) -> Place { Place { line: @line, column: @x() + 1 } }
 inline fn Patch.index(self, map: Board) -> Int { map.starts[@line] + @word }
 
+inline fn Patch.first_cell(self) -> Patch {
+  Patch { ..self, bits: @bits & ~masks.clear_first_set_bit(@bits) }
+}
+
+// The cells that are next to a patch, in each of the four words around it.
+inline fn Patch.above(self) -> Patch { Patch { ..self, line: @line - 1 } }
+inline fn Patch.below(self) -> Patch { Patch { ..self, line: @line + 1 } }
+inline fn Patch.before(self) -> Patch { Patch { ..self, word: @word - 1, bits: @bits <<% 63 } }
+inline fn Patch.after(self) -> Patch { Patch { ..self, word: @word + 1, bits: @bits >> 63 } }
+
 // The lists that tracing needs, which are kept from one batch to the next.
 pub type Tracer {
   // A bit for each blank that's known to be outside, and for ground that has been traced.
@@ -60,8 +70,7 @@ pub fn Tracer.find(edit self, edit map: Board, cells: [u8]) -> List<Leak> {
     loop {
       start.bits &= ~@marked[start.index(map)]
       if start.bits == 0 { break }
-      seed = Patch { ..start, bits: u64(1) << masks.first_set_bit(start.bits) }
-      if @trace_room(map, cells, seed) is some(leak) { leaks.push(leak) }
+      if @trace_room(map, cells, start.first_cell()) is some(leak) { leaks.push(leak) }
     }
   }
 
@@ -157,24 +166,27 @@ fn Tracer.erase(edit self, edit map: Board, patch: Patch) {
   map.filled[patch.index(map)] &= ~patch.bits
 
   // A label may have been all that covered some ground.
-  for line in [patch.line - 1, patch.line + 1] {
-    covered = Patch { ..patch, line }
+  for covered in [patch.above(), patch.below()] {
     if (covered.bits & map.ground(covered.index(map))) != 0 { @suspects.push(covered) }
   }
 }
 
 // Fills each area of blanks that's beside the suspect, unless it's outside.
 fn Tracer.fill_pits(edit self, edit map: Board, suspect: Patch) {
-  for side in Side.all {
-    var open = Patch { ..suspect, bits: open_to(map, suspect, side) }
-    while open.bits != 0 {
-      (line, x) = (open.line + side.down, open.x() + side.right)
-      open.bits = masks.clear_first_set_bit(open.bits)
-      if 0 <= x < map.width(line) {
-        @fill_if_closed_in(edit map, Patch { line, word: x / lanes, bits: u64(1) << (x % lanes) })
-      }
+  sideways = Patch { ..suspect, bits: (suspect.bits <<% 1) | (suspect.bits >> 1) }
+  for near in [sideways, suspect.below(), suspect.above(), suspect.before(), suspect.after()] {
+    var unknown = Patch { ..near, bits: near.bits & on_map(map, near) }
+    while unknown.bits != 0 {
+      index = near.index(map)
+      unknown.bits &= ~(map.filled[index] | @marked[index])
+      if unknown.bits != 0 { @fill_if_closed_in(edit map, unknown.first_cell()) }
     }
   }
+}
+
+// Returns the bits of a patch's word that aren't beyond either end of its row.
+inline fn on_map(map: Board, patch: Patch) -> u64 {
+  if patch.word < 0 { 0 } else { low_bits(map.width(patch.line) - patch.word * lanes) }
 }
 
 // Fills the area of blanks around one cell. As soon as that turns out to be the outside, it stops,
@@ -189,8 +201,7 @@ fn Tracer.fill_if_closed_in(edit self, edit map: Board, start: Patch) {
     map.filled[index] |= patch.bits
     @visited.push(patch)
 
-    off_map = ~low_bits(map.width(patch.line) - patch.word * lanes)
-    if (patch.bits & (@marked[index] | off_map)) != 0 or patch.x() == 0 {
+    if (patch.bits & (@marked[index] | ~on_map(map, patch))) != 0 or patch.x() == 0 {
       for part in @visited {
         map.filled[part.index(map)] &= ~part.bits
         @marked[part.index(map)] |= part.bits
@@ -239,6 +250,9 @@ simd fn dots_at(cells: [u8], at: Size) -> u64 {
 fn add_gaps(map: Board, patch: Patch, edit gaps: List<Gap>) {
   for side in Side.all {
     var open = Patch { ..patch, bits: open_to(map, patch, side) }
+
+    // Only a gap's left end starts it.
+    if side is :north | :south { open.bits &= ~(open.bits <<% 1) }
     while open.bits != 0 {
       start = open.first_place()
       open.bits = masks.clear_first_set_bit(open.bits)
@@ -266,20 +280,10 @@ inline fn add_neighbors(
   open_at: fn(Int) -> u64,
   edit pending: List<Patch>,
 ) {
-  add_open(map, Patch { ..patch, line: patch.line + 1 }, open_at, edit pending)
-  add_open(map, Patch { ..patch, line: patch.line - 1 }, open_at, edit pending)
-  add_open(
-    map,
-    Patch { ..patch, word: patch.word - 1, bits: patch.bits <<% 63 },
-    open_at,
-    edit pending,
-  )
-  add_open(
-    map,
-    Patch { ..patch, word: patch.word + 1, bits: patch.bits >> 63 },
-    open_at,
-    edit pending,
-  )
+  add_open(map, patch.below(), open_at, edit pending)
+  add_open(map, patch.above(), open_at, edit pending)
+  add_open(map, patch.before(), open_at, edit pending)
+  add_open(map, patch.after(), open_at, edit pending)
 }
 
 inline fn add_open(map: Board, patch: Patch, open_at: fn(Int) -> u64, edit pending: List<Patch>) {
