@@ -39,6 +39,12 @@ test "leaks are reported beside the map" with scenarios {
   })
 }
 
+test "a name that isn't ASCII is reported too" with scenarios {
+  scenarios.run(main, autostart: false, files: [("é", leaky)], () => {
+    expect run_command("é").stderr == leaky_report.replace("leaky", "é") + "1 room leaks\n"
+  })
+}
+
 test "--check prints only the report" with scenarios {
   with_tool(() => {
     expect run_command("--check sealed") == CommandResult {}

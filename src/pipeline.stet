@@ -2,6 +2,7 @@
 import cores
 import io
 import net { ThisCore }
+import unix { Stderr }
 import ./batches { Splitter }
 import ./report
 import ./spares { Output, Spares }
@@ -17,10 +18,14 @@ pub fn print(bytes: [u8]) {
   io.write_stdout(bytes) catch cause { fail OutputLost { cause } }
 }
 
+const printable = ascii_set_where(byte => byte == '\n' or ' ' <= byte <= '~')
+
 // The report stays out of standard output if the map is going there.
 pub fn print_report(text: Str, style: Style?) {
   if style is none {
     print(text)
+  } else if text.bytes.skip(0, printable) == text.size {
+    _ = Stderr.write(text)  // This is what `print_error` would do, after a much slower test.
   } else if text.strip_suffix("\n") is some(lines) {
     io.print_error(lines)
   }
