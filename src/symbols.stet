@@ -86,42 +86,49 @@ simd fn decode_usual(
 ) -> (Size, Size) {
   // `spilled` has the bytes of a piece that began in the block before.
   var at = from, size = count, spilled: u64 = 0
-  while at + lanes + 2 <= text.size and at < end {
-    bytes = text[at..at + lanes + 2]
-    (symbols, pieces, high) =
-      decode_block(block_at(bytes, 0), block_at(bytes, 1), block_at(bytes, 2))
-    later_bytes = (pieces <<% 1) | (pieces <<% 2) | spilled
-    if high != (pieces | later_bytes) { break }
-    size = filters.append_selected_u8(symbols, ~later_bytes, edit cells, size)
-    spilled = (pieces >> 63) | (pieces >> 62)
+  stop = min(end, text.size - lanes - 1)
+  while at < stop {
+    text.prefetch(at + 8 * lanes)
+    block = decode_block(text[at..at + lanes + 2], 0)
+    if block.not_ascii != (block.piece_bytes() | spilled) { break }
+    size = filters.append_selected_u8(block.symbols, block.starts, edit cells, size)
+    spilled = block.spilled()
     at += lanes
   }
 
   at += spilled.count_ones()
   if at >= end { return (at, size) }
 
-  // This block has the end of the text, or a special character.
-  (symbols, pieces, high) =
-    decode_block(block_at(text, at), block_at(text, at + 1), block_at(text, at + 2))
-  later_bytes = (pieces <<% 1) | (pieces <<% 2)
-  usual = min(masks.first_set_bit(high & ~(pieces | later_bytes)), text.size - at)
-  size = filters.append_selected_u8(symbols, ~later_bytes & low_bits(usual), edit cells, size)
-  spilled = if usual == lanes { (pieces >> 63) | (pieces >> 62) } else { 0 }
-  (at + usual + spilled.count_ones(), size)
+  // This block may have the end of the text, or a special character.
+  block = decode_block(text, at)
+  usual = min(masks.first_set_bit(block.not_ascii & ~block.piece_bytes()), text.size - at)
+  size = filters.append_selected_u8(block.symbols, block.starts & low_bits(usual), edit cells, size)
+  (at + usual + if usual == lanes { block.spilled().count_ones() } else { 0 }, size)
 }
 
-// Takes a block, and the same shifted by one byte and by two. Returns it with each piece's code in
-// place of its first byte, along with where the pieces start, and which bytes aren't ASCII.
-inline fn decode_block(first: Block, middle: Block, last: Block) -> (Block, u64, u64) {
+data Decoded {
+  symbols: Block,  // The bytes, with each piece's code in place of its first.
+  starts: u64,     // The bytes that don't continue a character.
+  pieces: u64,     // The first byte of each piece.
+  not_ascii: u64,
+}
+
+// Pieces never overlap, so multiplying by 7 turns the bit of each into three bits.
+inline fn Decoded.piece_bytes(self) -> u64 { @pieces *% 7 }
+inline fn Decoded.spilled(self) -> u64 { @pieces.mul_high(7) }
+
+inline fn decode_block(text: [u8], at: Size) -> Decoded {
+  (first, middle, last) = (block_at(text, at), block_at(text, at + 1), block_at(text, at + 2))
   var symbols = [u8(0); lanes]
   for k in 0..lanes {
     code = code_of(middle[k], last[k])
-    symbols[k] = if first[k] >= 0x80 { code } else { first[k] }
+    symbols[k] = if i8.wrap(first[k]) < 0 { code } else { first[k] }
   }
 
-  (
+  Decoded {
     symbols,
-    masks.bitmask_x64(k => is_piece(first[k], middle[k], last[k])),
-    masks.bitmask_x64(k => first[k] >= 0x80),
-  )
+    starts: masks.bitmask_x64(k => i8.wrap(first[k]) >= i8.wrap(0xC0)),
+    pieces: masks.bitmask_x64(k => is_piece(first[k], middle[k], last[k])),
+    not_ascii: masks.bitmask_x64(k => i8.wrap(first[k]) < 0),
+  }
 }
