@@ -179,8 +179,8 @@ fn list_classes() -> Block {
 
 inline fn class_of(symbol: u8) -> u8 {
   // Dashes, bars, doors and pieces are all that's solid.
-  tested claim is_solid_class(result) == (symbol is '-' | '|' | '+' | '/' | 0x80..=0xFF)
-  tested claim is_filled_class(result) == (symbol is not 0..=' ' | '#' | 0x7F)
+  claim is_solid_class(result) == (symbol is '-' | '|' | '+' | '/' | 0x80..=0xFF)
+  claim is_filled_class(result) == (symbol is not 0..=' ' | '#' | 0x7F)
 
   classes[Int(symbol & 63)] ^ symbol
 }

@@ -100,7 +100,7 @@ inline fn shifts(row: [u64], at: Size) -> Shifts {
 // Returns the cells that have an arm to the north, east, south and west. A cell joins each solid
 // neighbor, unless the two lie side by side in walls that both run straight on.
 inline fn joined_arms(above: Shifts, here: Shifts, below: Shifts) -> (u64, u64, u64, u64) {
-  tested claim every k in 0..64 {
+  claim every k in 0..64 {
     has_bit(result.0, k) == joins(k, above.middle, [here.left, here.right, above.left, above.right])
       and has_bit(result.1, k)
         == joins(k, here.right, [above.middle, below.middle, above.right, below.right])
@@ -111,10 +111,10 @@ inline fn joined_arms(above: Shifts, here: Shifts, below: Shifts) -> (u64, u64, 
   }
 
   // No arm reaches toward a cell that isn't solid.
-  tested claim (result.0 & ~above.middle) == 0
-  tested claim (result.1 & ~here.right) == 0
-  tested claim (result.2 & ~below.middle) == 0
-  tested claim (result.3 & ~here.left) == 0
+  claim (result.0 & ~above.middle) == 0
+  claim (result.1 & ~here.right) == 0
+  claim (result.2 & ~below.middle) == 0
+  claim (result.3 & ~here.left) == 0
 
   runs_across = here.left & here.right
   runs_down = above.middle & below.middle
@@ -201,7 +201,7 @@ simd fn choose_rows(
 
 inline fn choose_block(typed: Block, solid: u64, arms: [u64; 4], codes: Block) -> Block {
   // Only walls change.
-  tested claim every k in 0..lanes {
+  claim every k in 0..lanes {
     if not has_bit(solid, k) or (typed[k] is '+' | '/' and results.has(codes)) {
       result[k] == typed[k]
     }
