@@ -3,8 +3,6 @@
 // A *solid* cell is a wall or a door. A *filled* one is anything but a blank. Each row starts a new
 // word, and is padded with blanks to past the end of both its neighbors, so every cell's eight
 // neighbors can be read with no test for an edge.
-import arrays
-import hint
 import masks
 
 // The number of cells in a word of bits, and in a block of bytes.
@@ -148,7 +146,6 @@ pub inline fn block_at(bytes: [u8], at: Size) -> Block {
   if at + lanes <= bytes.size {
     for k in 0..lanes { block[k] = bytes[at + k] }
   } else {
-    hint.cold_path()
     block = padded(bytes[min(at, bytes.size)..])
   }
 
@@ -224,7 +221,6 @@ simd fn classify(
     newlines = masks.clear_first_set_bit(newlines)
     line_starts[count + 1] = after + masks.first_set_bit(newlines)
     if found > 2 {
-      hint.cold_path()
       for later in 2..found {
         newlines = masks.clear_first_set_bit(newlines)
         line_starts[count + later] = after + masks.first_set_bit(newlines)
@@ -308,7 +304,11 @@ fn Board.cut_into_rows(edit self, cells: [u8]) {
 // For each number of cells up to a whole span, the bits of those cells.
 const span_masks: List<Span> = List.filled_by(span_cells + 1, span_mask_for)
 
-fn span_mask_for(cells: Int) -> Span { arrays.map([0, 1, 2, 3], k => low_bits(cells - k * lanes)) }
+fn span_mask_for(cells: Int) -> Span {
+  var mask = [u64(0); span_words]
+  for k in 0..span_words { mask[k] = low_bits(cells - k * lanes) }
+  mask
+}
 
 // A row's last span runs on into the words of later rows, so they're done from the top down.
 simd fn cut_band(

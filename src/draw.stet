@@ -1,5 +1,4 @@
 // Redraws a map's walls as UTF-8 text.
-import chip { VectorWidth }
 import ./board { Band, Board }
 import ./pieces { Chooser }
 import ./style { Style }
@@ -10,9 +9,9 @@ import ./utf8
 const slab_words = 128
 
 // The lists that drawing needs, which are kept from one batch to the next.
-pub type Painter { width: VectorWidth, chooser: Chooser }
+pub type Painter { chooser: Chooser }
 
-pub fn Painter.new(width: VectorWidth) -> Painter { Painter { width, chooser: Chooser.new() } }
+pub fn Painter.new() -> Painter { Painter { chooser: Chooser.new() } }
 
 // Writes the map to the start of `out`, which grows if it has to, and returns its size in bytes.
 // Returns none if the map is tidy already. `cells` and `specials` have to have been decoded from
@@ -27,7 +26,7 @@ pub fn Painter.redraw(
   edit out: List<u8>,
 ) -> Size? {
   // Nothing is written until a wall changes.
-  var progress = Progress { width: @width, text, specials }, is_tidy = true
+  var progress = Progress { text, specials }, is_tidy = true
   for band in map.bands {
     slab_lines = slab_words.ceil_div(band.stride)
     for first in band.first..band.end by slab_lines {
@@ -48,13 +47,7 @@ pub fn Painter.redraw(
 }
 
 // How much has been written. `specials` has those that are still to come.
-type Progress {
-  width: VectorWidth,
-  text: [u8],
-  specials: [Special],
-  cells: Size = 0,
-  bytes: Size = 0,
-}
+type Progress { text: [u8], specials: [Special], cells: Size = 0, bytes: Size = 0 }
 
 // Writes the next cells, and puts back the special characters in place of their stand-ins.
 fn Progress.write(edit self, picture: [u8], edit out: List<u8>) {
@@ -78,7 +71,7 @@ fn Progress.write_run(edit self, run: [u8], edit out: List<u8>) {
   // A cell takes at most three bytes, but most take one, so room is made for a part at a time.
   for part in run.chunks(slab_words * board.lanes) {
     out.grow_to(@bytes + 3 * part.size + utf8.slack, 0)
-    @bytes += utf8.write_cells(part, @width, edit out[@bytes..])
+    @bytes += utf8.write_cells(part, edit out[@bytes..])
   }
 
   @cells += run.size

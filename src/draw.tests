@@ -1,15 +1,8 @@
 import ./plain
 import ./random_maps
 
-// Every map is drawn with the code for each width of vector, which has to agree.
 fn redraw(text: [u8], style: Style) -> List<u8> {
-  drawn = VectorWidth.all.map(width => redraw_with(text, style, width))
-  expect drawn.all(other => other == drawn[0])
-  drawn[0]
-}
-
-fn redraw_with(text: [u8], style: Style, width: VectorWidth) -> List<u8> {
-  var cells = List<u8>(), specials = List<Special>(), out = List<u8>(), painter = Painter.new(width)
+  var cells = List<u8>(), specials = List<Special>(), out = List<u8>(), painter = Painter.new()
   count = symbols.decode(text, edit cells, edit specials)
   cells.truncate(count)
   size =

@@ -1,6 +1,5 @@
 // Lends memory to the cores, and takes it back. Memory that's used again needn't be cleared, and if
 // it goes back to the same core it's still in the cache.
-import chip { Chip, VectorWidth }
 import cores
 import tasks
 import ./batches { usual_size }
@@ -15,7 +14,6 @@ pub data Output { core: Int, bytes: List<u8> }
 pub locked port Spares = Shelf { take_desk, keep_desk, take_output, keep_output, forget_loans }
 
 pub type Shelf {
-  width: VectorWidth,
   // This limits how far the cores can get ahead of the printing, and so how much memory they use.
   max_loans: Int,
   loans: Int = 0,
@@ -26,13 +24,11 @@ pub type Shelf {
 const output_returned = tasks.Notify.new()
 
 // With only one output each, the cores would often wait for the slowest of them.
-pub fn Shelf.new() -> Shelf {
-  Shelf { width: Chip.vector_width(), max_loans: cores.count() * 3 / 2 + 1 }
-}
+pub fn Shelf.new() -> Shelf { Shelf { max_loans: cores.count() * 3 / 2 + 1 } }
 
 pub fn Shelf.take_desk(edit self, core: Int) -> Box<Desk> {
   if @desks.find_where(desk => desk.core == core) is some(own) { return @desks.swap_remove(own) }
-  Box.of(Desk { core, input: new_buffer(), tidier: Tidier.new(@width) })
+  Box.of(Desk { core, input: new_buffer(), tidier: Tidier.new() })
 }
 
 pub fn Shelf.keep_desk(edit self, take desk: Box<Desk>) { @desks.push(desk) }

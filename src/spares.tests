@@ -1,7 +1,7 @@
 fn Shelf.lend(edit self, core: Int) -> Output { @take_output(core) else panic("none was free") }
 
 test "only so many outputs are lent, until one comes back or the file is given up" {
-  var shelf = Shelf { width: :bytes64, max_loans: 2 }
+  var shelf = Shelf { max_loans: 2 }
   (first, _) = (shelf.lend(0), shelf.lend(1))
   expect shelf.take_output(0) is none
   shelf.keep_output(first)
@@ -12,7 +12,7 @@ test "only so many outputs are lent, until one comes back or the file is given u
 }
 
 test "a core gets its own output back, or else another's" {
-  var shelf = Shelf { width: :bytes64, max_loans: 2 }
+  var shelf = Shelf { max_loans: 2 }
   for output in [shelf.lend(0), shelf.lend(1)] {
     shelf.keep_output(Output { ..output, bytes: [u8(output.core)] })
   }

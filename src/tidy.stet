@@ -1,5 +1,4 @@
 // Does all the work on one batch of levels.
-import chip { VectorWidth }
 import ./board { Board }
 import ./draw { Painter }
 import ./leaks { Leak, Tracer }
@@ -20,8 +19,8 @@ pub type Tidier {
   tracer: Tracer,
 }
 
-pub fn Tidier.new(width: VectorWidth) -> Tidier {
-  Tidier { map: Board.new(""), painter: Painter.new(width), tracer: Tracer.new() }
+pub fn Tidier.new() -> Tidier {
+  Tidier { map: Board.new(""), painter: Painter.new(), tracer: Tracer.new() }
 }
 
 // Writes any redrawn maps to the start of `out`. With no style, it only checks for leaks.

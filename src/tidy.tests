@@ -25,7 +25,7 @@ fn parts(text: [u8], part_size: Int) -> List<List<u8>> {
 
 // Returns the maps and the report. One tidier and one buffer are used for all the batches.
 fn tidy_all(texts: [List<u8>]) -> (List<u8>, Text) {
-  var tidier = Tidier.new(:bytes64), out = List<u8>(), maps = List<u8>(), described = "", lines = 0
+  var tidier = Tidier.new(), out = List<u8>(), maps = List<u8>(), described = "", lines = 0
   for text in texts {
     tidied = tidier.tidy(text, :light, edit out)
     maps.extend(if tidied.maps is :redrawn(size) { out[..size] } else { text[..] })
