@@ -3,7 +3,6 @@
 // A cell is ASCII, or the code of a piece in any style. Pieces count as walls, so that a tidied map
 // can be edited and tidied again. Any other character has an ASCII stand-in.
 import masks
-import cpu/filters
 import ./board { Block, block_at, block_of, lanes, low_bits }
 import ./style { Style, code_of, last_byte, lead_byte, middle_byte }
 
@@ -50,25 +49,28 @@ pub fn decode(text: [u8], edit cells: List<u8>, edit specials: List<Special>) ->
   count
 }
 
-// A piece's last byte looks up the middle bytes that it can follow, as a bit for each.
-const middles: Block = block_of(middles_before)
+// A piece's last byte looks up itself, with a bit flipped for each middle byte that it can't
+// follow.
+const last_bytes: Block =
+  block_of(low_six => 0x80 ^ u8(low_six) ^ middles_not_before(0x80 + u8(low_six)))
 
-fn middles_before(low_six: Int) -> u8 {
-  var found: u8 = 0
+fn middles_not_before(last: u8) -> u8 {
+  var found: u8 = 3
   for known in Style.all {
     for code in known.codes() {
-      if Int(last_byte(code) & 63) == low_six { found |= middle_bit(middle_byte(code)) }
+      if last_byte(code) == last { found &= ~bits_to_test(middle_byte(code)) }
     }
   }
 
   found
 }
 
-inline fn middle_bit(middle: u8) -> u8 { middle -% 0x93 }
+// The middle byte's own bit, and the two high bits, which are the same in every last byte.
+inline fn bits_to_test(middle: u8) -> u8 { middle +% (0xC1 - 0x94) }
 
 inline fn is_piece(first: u8, middle: u8, last: u8) -> Bool {
-  is_box = ((first ^ lead_byte) | ((middle ^ 0x94) & 0xFE) | ((last ^ 0x80) & 0xC0)) == 0
-  is_box & ((middles[Int(last & 63)] & middle_bit(middle)) != 0)
+  differences = last_bytes[Int(last & 63)] ^ last
+  (first == lead_byte) & ((middle | 1) == 0x95) & ((differences & bits_to_test(middle)) == 0)
 }
 
 inline fn is_piece_at(text: [u8], at: Size) -> Bool {
@@ -76,7 +78,7 @@ inline fn is_piece_at(text: [u8], at: Size) -> Bool {
 }
 
 // Decodes ASCII and pieces from `from`, until it's past `end` or comes to any other character.
-// Returns where it stopped, and the new count of cells.
+// It may stop sooner. Returns where it stopped, and the new count of cells.
 simd fn decode_usual(
   text: [u8],
   from: Size,
@@ -86,49 +88,103 @@ simd fn decode_usual(
 ) -> (Size, Size) {
   // `spilled` has the bytes of a piece that began in the block before.
   var at = from, size = count, spilled: u64 = 0
-  stop = min(end, text.size - lanes - 1)
+  stop = if from == 0 { 0 } else { min(end, text.size - lanes - 1) }
   while at < stop {
     text.prefetch(at + 8 * lanes)
-    block = decode_block(text[at..at + lanes + 2], 0)
-    if block.not_ascii != (block.piece_bytes() | spilled) { break }
-    size = filters.append_selected_u8(block.symbols, block.starts, edit cells, size)
-    spilled = block.spilled()
+    bytes = text[at - 1..at + lanes + 2]
+    block = decode_block(block_at(bytes, 0), bytes, 1)
+    piece_bytes = bytes_of(block.pieces) | spilled
+    if block.not_ascii != piece_bytes { break }
+    size += drop_pairs(block.symbols, piece_bytes & ~block.pieces, edit cells[size..size + lanes])
+    spilled = block.pieces.mul_high(7)
     at += lanes
   }
 
-  at += spilled.count_ones()
+  // A piece whose last byte is all that spilled hasn't been written yet.
+  if spilled == 1 { at -= 2 } else { at += spilled.count_ones() }
   if at >= end { return (at, size) }
 
-  // This block may have the end of the text, or a special character.
-  block = decode_block(text, at)
-  usual = min(masks.first_set_bit(block.not_ascii & ~block.piece_bytes()), text.size - at)
-  size = filters.append_selected_u8(block.symbols, block.starts & low_bits(usual), edit cells, size)
-  (at + usual + if usual == lanes { block.spilled().count_ones() } else { 0 }, size)
-}
-
-data Decoded {
-  symbols: Block,  // The bytes, with each piece's code in place of its first.
-  starts: u64,     // The bytes that don't continue a character.
-  pieces: u64,     // The first byte of each piece.
-  not_ascii: u64,
+  // This block has the start or the end of the text, or a special character.
+  first = block_at(text, at)
+  var before = [u8(0); lanes]
+  for k in 0..lanes { before[k] = first[(k + lanes - 1) % lanes] }
+  block = decode_block(before, text, at)
+  whole = block.pieces & low_bits(lanes - 2)
+  usual = min(masks.first_set_bit(block.not_ascii & ~bytes_of(whole)), text.size - at)
+  _ = drop_pairs(block.symbols, bytes_of(whole) & ~whole, edit cells[size..size + lanes])
+  (at + usual, size + usual - 2 * (whole & low_bits(usual)).count_ones())
 }
 
 // Pieces never overlap, so multiplying by 7 turns the bit of each into three bits.
-inline fn Decoded.piece_bytes(self) -> u64 { @pieces *% 7 }
-inline fn Decoded.spilled(self) -> u64 { @pieces.mul_high(7) }
+inline fn bytes_of(pieces: u64) -> u64 { pieces *% 7 }
 
-inline fn decode_block(text: [u8], at: Size) -> Decoded {
-  (first, middle, last) = (block_at(text, at), block_at(text, at + 1), block_at(text, at + 2))
+// If a block is cut into pairs of bytes, each piece has one whole pair, and one byte left over at
+// its start or its end. `symbols` has the piece's code in that byte, so only the pair has to go.
+data Decoded {
+  symbols: Block,
+  pieces: u64,  // The first byte of each piece.
+  not_ascii: u64,
+}
+
+// `before` is the block that starts a byte earlier.
+inline fn decode_block(before: Block, text: [u8], at: Size) -> Decoded {
+  (here, next, after) = (block_at(text, at), block_at(text, at + 1), block_at(text, at + 2))
   var symbols = [u8(0); lanes]
   for k in 0..lanes {
-    code = code_of(middle[k], last[k])
-    symbols[k] = if i8.wrap(first[k]) < 0 { code } else { first[k] }
+    middle = (before[k] & ~odd_lanes[k]) | (next[k] & odd_lanes[k])
+    last = (here[k] & ~odd_lanes[k]) | (after[k] & odd_lanes[k])
+    code = code_of(middle, last)
+    symbols[k] = if i8.wrap(here[k]) < 0 { code } else { here[k] }
   }
 
   Decoded {
     symbols,
-    starts: masks.bitmask_x64(k => i8.wrap(first[k]) >= i8.wrap(0xC0)),
-    pieces: masks.bitmask_x64(k => is_piece(first[k], middle[k], last[k])),
-    not_ascii: masks.bitmask_x64(k => i8.wrap(first[k]) < 0),
+    pieces: masks.bitmask_x64(k => is_piece(here[k], next[k], after[k])),
+    not_ascii: masks.bitmask_x64(k => i8.wrap(here[k]) < 0),
   }
+}
+
+const odd_lanes: Block = block_of(k => if k % 2 == 1 { 0xFF } else { 0 })
+
+// Pairs are dropped from a group of bytes at a time, by a row of picks that's looked up by which
+// pairs stay. Pair n has bit 2n of the row's number, and pair 4 + n has bit 2n + 1.
+const group_size = 16
+const picks: [u8; 256 * group_size] = list_picks()
+
+fn list_picks() -> [u8; 256 * group_size] {
+  var rows = [u8(0); 256 * group_size]
+  for number in 0..256 {
+    var at = number * group_size
+    for byte in 0..group_size {
+      pair = byte / 2
+      if ((number >> (pair % 4 * 2 + pair / 4)) & 1) == 1 {
+        rows[at] = u8(byte)
+        at += 1
+      }
+    }
+  }
+
+  rows
+}
+
+// Writes a block without the pairs whose second byte is in `unwanted`. Returns the bytes it took.
+inline fn drop_pairs(symbols: Block, unwanted: u64, edit to: [u8]) -> Int {
+  require to.size == lanes
+
+  staying = ~unwanted & 0xAAAA_AAAA_AAAA_AAAA
+  numbers = (staying >> 1) | (staying >> 8)
+  var pairs = 0
+  for group in 0..lanes / group_size {
+    invariant 0 <= 2 * pairs <= group * group_size
+
+    // This is the group's number, times the size of a row.
+    row = numbers.rotate_right((group * group_size + 64 - 4) % 64) & (0xFF << 4)
+    var source = [u8(0); group_size], kept = [u8(0); group_size]
+    for k in 0..group_size { source[k] = symbols[group * group_size + k] }
+    for k in 0..group_size { kept[k] = source[Int(picks[Int(row) + k] & 15)] }
+    for k in 0..group_size { to[2 * pairs + k] = kept[k] }
+    pairs += row.count_ones()
+  }
+
+  2 * pairs
 }

@@ -45,7 +45,9 @@ test "only the styles' own box characters are pieces" {
 }
 
 test "a piece can cross the end of a block, or of what there's room for" {
-  text = ".".repeat(each(0, 8128) + each(60..66)) + each("┼", "┼é", "é┼") + ".".repeat(each(0, 70))
+  text = ".".repeat(each(0, 64, 8128) + each(60..66))
+    + each("┼", "┼é", "é┼")
+    + ".".repeat(each(0, 70, 140))
   expect decoded(text) == plainly_decoded(text)
 }
 
