@@ -177,7 +177,8 @@ simd fn choose_rows(
   var word: Size = 0, changes = [u8(0); lanes]
   for row_at in typed_at {
     var at: Size = row_at - first
-    end = min(word + stride, solid.size)
+    end = word + stride
+    if end > solid.size { panic("a band has a stride of words for each row") }
     while word < end {
       var typed = [u8(0); lanes]
       from = cells[at..at + lanes]
@@ -200,20 +201,20 @@ simd fn choose_rows(
 }
 
 inline fn choose_block(typed: Block, solid: u64, arms: [u64; 4], codes: Block) -> Block {
+  proved require results.has(codes)
+
   // Only walls change.
   claim every k in 0..lanes {
-    if not has_bit(solid, k) or (typed[k] is '+' | '/' and results.has(codes)) {
-      result[k] == typed[k]
-    }
+    if not has_bit(solid, k) or typed[k] is '+' | '/' { result[k] == typed[k] }
   }
 
   var block = [u8(0); lanes]
   for k in 0..lanes {
     var index = typed_as[Int(typed[k] & 63)]
-    index = if is_set(arms[0], k) { index +% north } else { index }
-    index = if is_set(arms[1], k) { index +% east } else { index }
-    index = if is_set(arms[2], k) { index +% south } else { index }
-    index = if is_set(arms[3], k) { index +% west } else { index }
+    index = if is_set(arms[0], k) { index + north } else { index }
+    index = if is_set(arms[1], k) { index + east } else { index }
+    index = if is_set(arms[2], k) { index + south } else { index }
+    index = if is_set(arms[3], k) { index + west } else { index }
     code = codes[Int(index & 63)]
     block[k] = if is_set(solid, k) { code } else { typed[k] }
   }

@@ -86,16 +86,15 @@ pub fn tidy_file(path: Path?, job: Job) -> Printed {
 
   stat = file.stat()
   if stat.kind is :file and stat.size > batches.usual_size {
-    tidy_parts(file, stat.size, batches.usual_size, job)
+    tidy_parts(file, stat.size, job)
   } else {
     tidy_stream(file.into_reader(), job)
   }
 }
 
 // Reading takes about as long as tidying, so each core reads its own parts of a file.
-fn tidy_parts(file: io.File, file_size: Size, part_size: Size, job: Job) -> Printed {
-  require part_size > 0
-
+fn tidy_parts(file: io.File, file_size: Size, job: Job) -> Printed {
+  part_size = batches.usual_size
   (all_printed, _) = cores.fold_stream(
     0,
     (edit taken) => {
