@@ -83,15 +83,16 @@ def make_collection():
     return typed, tidy, text.encode()
 
 
-def check(label, maps, tidy, report):
+def check(label, maps, stdout, stderr, options=(), piped=False):
     with open(FILE_NAME, "wb") as file:
         file.write(maps)
     start = time.monotonic()
-    run = subprocess.run([os.environ["PROGRAM"], FILE_NAME], capture_output=True, timeout=60)
+    run = subprocess.run([os.environ["PROGRAM"], *options, "-" if piped else FILE_NAME],
+                         input=maps if piped else b"", capture_output=True, timeout=60)
     print(f"{label}: {time.monotonic() - start:.2f} s")
     assert run.returncode == 1, f"{label}: exit code {run.returncode}: {run.stderr[-200:]}"
-    assert run.stdout == tidy, f"{label}: the maps differ"
-    assert run.stderr == report, f"{label}: the report differs"
+    assert run.stdout == stdout, f"{label}: standard output differs"
+    assert run.stderr == stderr, f"{label}: standard error differs"
 
 
 def main():
@@ -104,6 +105,9 @@ def main():
     assert len(typed) > 40_000_000
     check("typed", typed, tidy, report)
     check("already tidy", tidy, tidy, report)
+    check("only checked", typed, report, b"", options=["--check"])
+    check("from a pipe", typed, tidy, report.replace(FILE_NAME.encode(), b"stdin"), piped=True)
+    check("with one level edited", tidy[:-9999] + tidy[-9999:].replace("│".encode(), b"|"), tidy, report)
 
     def joined(maps):
         return maps.replace(b"\n\n; ", b"\n#\n# ")  # Each title becomes a label.
