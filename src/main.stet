@@ -4,7 +4,7 @@
 import cli
 import io
 import printf
-import ./pipeline { Job, print, print_report }
+import ./pipeline { Job, print_report }
 import ./report
 import ./spares { Shelf, Spares }
 import ./style { Style }
@@ -31,22 +31,15 @@ fn run(options: Options) -> u8 {
   if files.is_empty() { files.push(none) }
 
   style = if options.check { none } else { some(options.style) }
-  var leaking_rooms = 0, exit_code: u8 = 0
-  for index, file in files {
-    job = Job { file_name: printf.replace_control_chars(file?.text() else "stdin"), style }
-    printed = pipeline.tidy_file(file?.path(), job) catch io.Error(cause) {
-      exit_code = io.report(exit_trouble, "walltidy: {cause}")
-      continue  // The other files are still worth doing.
-    }
+  totals = pipeline.tidy_files(files.map(file => Job {
+    path: file?.path(),
+    file_name: printf.replace_control_chars(file?.text() else "stdin"),
+    style,
+  }))
 
-    leaking_rooms += printed.leaking_rooms
-
-    // Without this, the next file's first row would be pushed to the right.
-    if printed.ends_mid_line and index + 1 < files.size { print("\n") }
-  }
-
-  if leaking_rooms == 0 { return exit_code }
-  print_report(report.summary(leaking_rooms), style)
+  exit_code: u8 = if totals.has_unread_file { exit_trouble } else { 0 }
+  if totals.leaking_rooms == 0 { return exit_code }
+  print_report(report.summary(totals.leaking_rooms), style)
   max(exit_code, exit_leaks)
 }
 

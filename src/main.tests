@@ -107,3 +107,20 @@ test "a collection that several cores share comes out in order" with scenarios {
     }
   })
 }
+
+test "large files that are shared out together each start afresh" with scenarios {
+  title = "; {"x".repeat(200_000)}\n"
+  (typed, tidied) = (title + leaky + "\n|", title + leaky_tidy + "\n│")
+  report =
+    leaky_report.replace("leaky:3", "big:4").replace("leaky:2", "big:3").replace("2:2", "3:2")
+  scenarios.run(main, autostart: false, files: [("big", typed), ("sealed", sealed)], () => {
+    expect run_command("big big x big sealed big") == CommandResult {
+      exit_code: 2,
+      stdout: [tidied, tidied, tidied, sealed_tidy + tidied].join("\n"),
+      stderr: report.repeat(2)
+        + "walltidy: \"x\": no such file or folder\n"
+        + report.repeat(2)
+        + "4 rooms leak\n",
+    }
+  })
+}

@@ -1,7 +1,8 @@
-// Reads a file's levels, tidies them on all cores, and prints them in order.
+// Reads the files' levels, tidies them on all cores, and prints them in order.
 import cores
 import io
 import net { ThisCore }
+import system { Stdin }
 import unix { Stderr }
 import ./batches { Splitter }
 import ./report
@@ -9,8 +10,8 @@ import ./spares { Output, Spares }
 import ./style { Style }
 import ./tidy { Tidied }
 
-// With no style, it only checks for leaks.
-pub data Job { file_name: Text, style: Style? }
+// With no path, it reads standard input. With no style, it only checks for leaks.
+pub data Job { path: Path?, file_name: Text, style: Style? }
 
 pub data OutputLost { cause: io.Error }
 
@@ -35,7 +36,7 @@ pub fn print_report(text: Str, style: Style?) {
 data Done { tidied: Tidied, output: Output, start: Size = 0, end: Size = 0 }
 
 // Tidies a batch on this core. `fill` puts it in a buffer, and returns where it starts and ends.
-fn work<E>(job: Job, take output: Output, fill: fn(edit List<u8>) -> (Size, Size) fails E) -> Done {
+fn work(job: Job, take output: Output, fill: fn(edit List<u8>) -> (Size, Size)) -> Done {
   var desk = Spares.take_desk(ThisCore.me())
   (start, end) = fill(edit desk.input)
   tidied = desk.tidier.tidy(desk.input[start..end], job.style, edit output.bytes)
@@ -56,7 +57,8 @@ fn work<E>(job: Job, take output: Output, fill: fn(edit List<u8>) -> (Size, Size
 // A huge level's report would otherwise take more memory than the level.
 const leaks_per_print = 256
 
-pub data Printed { lines: Int = 0, leaking_rooms: Int = 0, ends_mid_line: Bool = false }
+// What has been printed of one file.
+data Printed { lines: Int = 0, leaking_rooms: Int = 0, ends_mid_line: Bool = false }
 
 fn Printed.add(edit self, job: Job, take done: Done) {
   maps = done.output.bytes[done.start..done.end]
@@ -75,45 +77,139 @@ fn Printed.add(edit self, job: Job, take done: Done) {
   Spares.keep_output(done.output)
 }
 
-// Reads standard input if there's no path.
-pub fn tidy_file(path: Path?, job: Job) -> Printed {
-  Spares.forget_loans()
-  file = if path is some(named) {
-    io.open(named)
-  } else {
-    io.open_stdin() else return tidy_stream(io.stdin(), job)
-  }
+// What has been printed of the files that are finished.
+pub data Totals { files_left: Int, leaking_rooms: Int = 0, has_unread_file: Bool = false }
 
-  stat = file.stat()
-  if stat.kind is :file and stat.size > batches.usual_size {
-    tidy_parts(file, stat.size, job)
-  } else {
-    tidy_stream(file.into_reader(), job)
-  }
+fn Totals.add(edit self, printed: Printed) {
+  @files_left -= 1
+  @leaking_rooms += printed.leaking_rooms
+
+  // Without this, the next file's first row would be pushed to the right.
+  if printed.ends_mid_line and @files_left > 0 { print("\n") }
 }
 
-// Reading takes about as long as tidying, so each core reads its own parts of a file.
-fn tidy_parts(file: io.File, file_size: Size, job: Job) -> Printed {
-  part_size = batches.usual_size
-  (all_printed, _) = cores.fold_stream(
-    0,
-    (edit taken) => {
-      if taken * part_size >= file_size { return none }
-      taken += 1
-      some((taken - 1, try spares.wait_for_output(ThisCore.me())))
+// The other files are still worth doing.
+fn Totals.give_up_file(edit self, cause: io.Error) {
+  @files_left -= 1
+  @has_unread_file = true
+  _ = io.report(0, "walltidy: {cause}")
+}
+
+pub fn tidy_files(jobs: [Job]) -> Totals {
+  var totals = Totals { files_left: jobs.size }
+  while totals.files_left > 0 {
+    rest = jobs.last_items(totals.files_left)
+    large = open_large_files(rest)
+    if not large.is_empty() {
+      totals = tidy_parts(large, rest, totals)
+      continue
+    }
+
+    printed = tidy_stream(io.reader_or_stdin(rest[0].path), rest[0]) catch io.Error(cause) {
+      totals.give_up_file(cause)
+      continue
+    }
+
+    totals.add(printed)
+  }
+
+  totals
+}
+
+data LargeFile { file: io.File, size: Size }
+
+// Large files that come together are shared out together, since stopping and starting the cores
+// takes as long as tidying many megabytes. This many are open at once.
+const max_open_files = 32
+
+// Opens the jobs' files, up to the first that isn't a regular file of several parts. That one is
+// left to be read as a stream, which also reports any trouble with it.
+fn open_large_files(jobs: [Job]) -> List<LargeFile> {
+  var found = List<LargeFile>()
+  for job in jobs.first_items(max_open_files) {
+    large = open_if_large(job.path) catch _ { break }
+    found.push(large else break)
+  }
+
+  found
+}
+
+fn open_if_large(path: Path?) -> LargeFile? {
+  stat = if path is some(named) {
+    try io.stat(named)
+  } else {
+    :ok(redirected) = Stdin.stat_file() else return none
+    redirected
+  }
+
+  if stat.kind is not :file or stat.size <= batches.usual_size { return none }
+  file = if path is some(named) { io.open(named) } else { try io.open_stdin() }
+  LargeFile { size: file.size(), file }
+}
+
+// `index` is the file's place among those that are open.
+data Part { index: Size, number: Size, is_last: Bool }
+
+// Reading takes about as long as tidying, so each core reads its own parts of the files.
+fn tidy_parts(files: [LargeFile], jobs: [Job], before: Totals) -> Totals {
+  (progress, _) = cores.fold_stream(
+    (0, 0),
+    (edit next) => {
+      (index, number) = next
+      is_last = (number + 1) * batches.usual_size >= (try files.get(index)).size
+      next = if is_last { (index + 1, 0) } else { (index, number + 1) }
+      some((Part { index, number, is_last }, try spares.wait_for_output(ThisCore.me())))
     },
     :in_order,
-    Printed {},
-    (take part) => work(job, part.1, (edit buffer) => {
-      batches.read_part(part.0, part_size, file_size, edit buffer, (at, edit into) => {
-        // As with a stream, it's an error for the file to get shorter while it's being read.
-        if file.read_at(at, edit into) < into.size { fail file.error(:busy) }
-      })
-    }),
-    (edit printed, take done) => printed.add(job, done),
+    Progress { totals: before },
+    (take lent) => {
+      (part, output) = take lent
+      work_on_part(jobs[part.index], files[part.index], part, output)
+    },
+    (edit progress, take done) => progress.add(jobs[done.part.index], done),
   )
 
-  all_printed
+  progress.totals
+}
+
+// A failure is passed along in its turn, so that it doesn't stop the other files.
+data PartDone { part: Part, done: Done, failure: io.Error? }
+
+fn work_on_part(job: Job, large: LargeFile, part: Part, take output: Output) -> PartDone {
+  var failure: io.Error? = none
+  done = work(job, output, (edit buffer) => {
+    if large.size == 0 { return (0, 0) }  // It was emptied as it was being opened.
+    batches.read_part(part.number, batches.usual_size, large.size, edit buffer, (at, edit into) => {
+      // As with a stream, it's an error for the file to get shorter while it's being read.
+      if large.file.read_at(at, edit into) < into.size { fail large.file.error(:busy) }
+    }) catch cause {
+      failure = cause
+      (0, 0)
+    }
+  })
+
+  PartDone { part, done, failure }
+}
+
+// `current` is none for the rest of a file that has been given up.
+type Progress { totals: Totals, current: Printed? = Printed {} }
+
+fn Progress.add(edit self, job: Job, take finished: PartDone) {
+  PartDone { part, done, failure } = take finished
+  if @current is not none and failure is some(cause) {
+    @totals.give_up_file(cause)
+    @current = none
+  }
+
+  if edit @current is some(printed) {
+    printed.add(job, done)
+  } else {
+    Spares.keep_output(done.output)
+  }
+
+  if not part.is_last { return }
+  if @current is some(printed) { @totals.add(printed) }
+  @current = Printed {}
 }
 
 type Stream { reader: io.Reader, splitter: Splitter, has_ended: Bool = false }

@@ -11,7 +11,7 @@ pub data Desk { core: Int, input: List<u8>, tidier: Tidier }
 // Holds a batch's maps until they've been printed.
 pub data Output { core: Int, bytes: List<u8> }
 
-pub locked port Spares = Shelf { take_desk, keep_desk, take_output, keep_output, forget_loans }
+pub locked port Spares = Shelf { take_desk, keep_desk, take_output, keep_output }
 
 pub type Shelf {
   // This limits how far the cores can get ahead of the printing, and so how much memory they use.
@@ -47,9 +47,6 @@ pub fn Shelf.keep_output(edit self, take output: Output) {
   @outputs.push(output)
   output_returned.wake_all()
 }
-
-// The outputs that were on loan when a file failed never come back.
-pub fn Shelf.forget_loans(edit self) { @loans = 0 }
 
 // Returns none if the task is canceled first.
 pub fn wait_for_output(core: Int) -> Output? {

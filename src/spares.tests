@@ -1,14 +1,12 @@
 fn Shelf.lend(edit self, core: Int) -> Output { @take_output(core) else panic("none was free") }
 
-test "only so many outputs are lent, until one comes back or the file is given up" {
+test "only so many outputs are lent, until one comes back" {
   var shelf = Shelf { max_loans: 2 }
   (first, _) = (shelf.lend(0), shelf.lend(1))
   expect shelf.take_output(0) is none
   shelf.keep_output(first)
   expect shelf.take_output(1) is not none
   expect shelf.take_output(1) is none
-  shelf.forget_loans()
-  expect shelf.take_output(1) is not none
 }
 
 test "a core gets its own output back, or else another's" {

@@ -30,6 +30,19 @@ expect_text err 'leaky:2:2: the room at 2:2 is open to the east'
 expect_exit 2 "$PROGRAM" missing
 expect_text err 'no such file or folder'
 
+# More large files than are open at once, and one of them as standard input.
+yes '; a title that takes up some room' | head -n 7000 | cat - leaky > large
+expect_exit 1 "$PROGRAM" --check $(yes large | head -n 40) - - < large
+expect_text out 'stdin:7002:2: the room at 7002:2'
+expect_text out '41 rooms leak'
+
+# A file that's cut short while it's being read is given up, and the next is still done. The tool
+# can't get far ahead of the pipe, so most of the file hasn't been read yet.
+yes '; a title that takes up some room' | head -n 700000 > shrinking
+STET_CORES=4 "$PROGRAM" shrinking large 2> err | { head -c 1 > /dev/null; : > shrinking; cat > out; }
+printf '%s\n' 'walltidy: "shrinking": it'"'"'s busy' \
+  'large:7002:2: the room at 7002:2 is open to the east' '1 room leaks' | diff - err
+
 expect_exit 0 "$PROGRAM" --help
 expect_text out usage
 
