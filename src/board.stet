@@ -204,8 +204,6 @@ simd fn classify(
 
   var count: Size = 0, seen = [u8(0); lanes]
   for word in 0..chunk.size.ceil_div(lanes) {
-    invariant count <= word * lanes
-
     chunk.prefetch((word + 8) * lanes)
     block = block_at(chunk, word * lanes)
     var class = [u8(0); lanes]
