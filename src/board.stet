@@ -237,6 +237,7 @@ fn Board.add_bands(edit self, first: Size, end: Size) {
   stride = longest_step(@typed_at[first - 1..end + 2]).ceil_div(lanes)
   words_used = (@typed_at[end] - @typed_at[first]) / lanes + (end - first)
   if end - first > 1 and stride * (end - first) > 2 * words_used {
+    // allow(deep-input): each call has half as many lines, so there are at most 57 at once.
     @add_bands(first, (first + end) / 2)
     @add_bands((first + end) / 2, end)
     return
