@@ -88,6 +88,7 @@ table Palette  | symbols: Str {
   sparse       | "-|........    "
   cluttered    | "--||+/. #@;\t\r"
   beyond_ascii | "--||..  é🐉┼║╭━╳"
+  invisible    | "--||.; \u{7F}\u{A0}\u{FEFF}\u{FEFF}"
 }
 
 test "ragged maps match the plain version" (seed: u32, palette: Palette, style: Style) {

@@ -59,10 +59,22 @@ test "a door keeps a leak from the next room" {
   expect gaps_in("-----\n|.+. \n-----") == ["2:4 2:4 east 1"]
 }
 
+test "each kind of blank is a gap in a wall, and nothing else is" {
+  symbol =
+    Char.of(u32(each(0..0x100) + each(0, 0x1600, 0x2000, 0x3000))) else panic("no such symbol")
+  text = "-{symbol}-\n|.|\n---"
+  expect gaps_in(text) == plain.leaks(text)
+}
+
+test "a byte-order mark isn't a gap, and doesn't hide a comment" {
+  expect gaps_in("\u{FEFF}; Fig. 1\n-\u{FEFF}--\n|.\u{FEFF}|\n---") == []
+}
+
 table Palette   | symbols: Str {
   mostly_sealed | "---|||+.. "
   open          | "-|-|...   "
   cluttered     | "---|||+/...  #@é;\t"
+  invisible     | "---|||...@;\u{0}\u{7F}\u{A0}\u{3000}\u{FEFF}\u{200B}"
 }
 
 test "ragged maps match the plain version" (seed: u32, palette: Palette) {

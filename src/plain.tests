@@ -1,14 +1,16 @@
 // The plain cell-by-cell version, which the tests compare the program with. It's slow and obvious,
 // and shares no code with the program.
 
-const walls = "-|─│┌┐└┘├┤┬┴┼╭╮╰╯━┃┏┓┗┛┣┫┳┻╋═║╔╗╚╝╠╣╦╩╬"
+const walls = "-|─│┌┐└┘├┤┬┴┼╭╮╰╯━┃┏┓┗┛┣┫┳┻╋═║╔╗╚╝╠╣╦╩╬".char_list()
+const byte_order_mark = '\u{FEFF}'
 
 pub data Plan { rows: List<List<Char>> }
 
-pub fn Plan.new(text: Str) -> Plan {
-  Plan {
-    rows: text.split('\n').map(line => if line.starts_with(";") { [] } else { line.char_list() }),
-  }
+pub fn Plan.new(text: Str) -> Plan { Plan { rows: text.split('\n').map(cells_of) } }
+
+fn cells_of(line: Str) -> List<Char> {
+  cells = line.char_list().filter(symbol => symbol != byte_order_mark)
+  if cells.first() == ';' { [] } else { cells }
 }
 
 // `x` and `y` count from 0. This is none off the map.
@@ -17,9 +19,7 @@ fn Plan.at(self, x: Int, y: Int) -> Char? {
   if 0 <= x < row.size { row[x] } else { none }
 }
 
-fn Plan.is_wall(self, x: Int, y: Int) -> Bool {
-  @at(x, y) is some(symbol) and walls.char_list().has(symbol)
-}
+fn Plan.is_wall(self, x: Int, y: Int) -> Bool { @at(x, y) is some(symbol) and walls.has(symbol) }
 
 fn Plan.is_solid(self, x: Int, y: Int) -> Bool { @is_wall(x, y) or @at(x, y) is some('+' | '/') }
 
@@ -61,8 +61,11 @@ pub fn redraw(text: Str, style: Str) -> Text {
   var out = ""
   for y, line in text.split('\n').list() {
     if y > 0 { out.push('\n') }
-    for x, symbol in line.char_list() {
-      out.push_char(if plan.is_wall(x, y) { plan.piece(x, y, style) } else { symbol })
+    var x = 0
+    for symbol in line.chars {
+      is_cell = symbol != byte_order_mark
+      out.push_char(if is_cell and plan.is_wall(x, y) { plan.piece(x, y, style) } else { symbol })
+      x += Int(is_cell)
     }
   }
 
@@ -79,7 +82,11 @@ pub const sides: List<(Text, Int, Int)> = [
 // Places off the map count as spaces.
 fn Plan.is_space(self, x: Int, y: Int) -> Bool {
   symbol = @at(x, y) else return true
-  symbol <= ' ' or symbol == '#'
+  symbol <= ' ' or symbol is '#' | '\u{7F}' or is_unicode_space(symbol)
+}
+
+fn is_unicode_space(symbol: Char) -> Bool {
+  Int(symbol) is 0x85 | 0xA0 | 0x1680 | 0x2000..=0x200A | 0x2028 | 0x2029 | 0x202F | 0x205F | 0x3000
 }
 
 fn Plan.is_thing(self, x: Int, y: Int) -> Bool {

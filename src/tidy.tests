@@ -1,4 +1,5 @@
 import ./batches { Splitter }
+import ./plain
 import ./random_maps
 import ./report
 
@@ -36,6 +37,16 @@ fn tidy_all(texts: [List<u8>]) -> (List<u8>, Text) {
   (maps, described)
 }
 
+test "a byte that isn't UTF-8 is drawn around and traced as any other thing is" (seed: u32) {
+  text = random_maps.scribble(seed, "---|||+...  ┼??")
+  stray = u8(each(0x80, 0xE2, 0xFF))
+
+  // The stray bytes can't make a character together, since they're all the same.
+  (maps, described) = tidy_all([text.bytes.replace("?", [stray])])
+  expect maps == plain.redraw(text, "light").bytes.replace("?", [stray])
+  expect described == tidy_all([copy text.bytes]).1
+}
+
 table Separator | text: Str {
   empty_line    | "\n\n"
   windows       | "\r\n\r\n"
@@ -60,7 +71,7 @@ test "a level isn't cut, wherever a file's parts end" {
 test "batches give the same result as the whole" (levels: [(u32, Separator); 3], chunk_size: u8) {
   var text = ""
   for (seed, separator) in levels {
-    text.add(random_maps.scribble(seed, "---|||+...   é;") + separator.text)
+    text.add(random_maps.scribble(seed, "---|||+...   é;\u{FEFF}\u{A0}┼") + separator.text)
   }
 
   whole = tidy_all([copy text.bytes])
