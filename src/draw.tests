@@ -137,6 +137,11 @@ test "a map of several slabs and bands matches the plain version" (seed: u32, pa
   expect tidy(text) == plain.redraw(text, "light")
 }
 
+test "a large dungeon matches the plain version" (seed: u32) {
+  text = random_maps.dungeon(seed)
+  expect tidy(text) == plain.redraw(text, "light")
+}
+
 test "an edit far into a tidied map is drawn, with all that came before it" {
   tidied = "\u{FEFF}" + "│é.│\n".repeat(each(1, 127, 128, 300))
   expect tidy(tidied) == tidied

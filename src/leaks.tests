@@ -1,4 +1,4 @@
-import ./plain { Plan }
+import ./plain { Cell, Plan, Step }
 import ./random_maps
 import ./symbols
 
@@ -87,40 +87,63 @@ test "a map of several bands matches the plain version" (seed: u32, palette: Pal
   expect gaps_in(text) == plain.leaks(text)
 }
 
-// The next tests know nothing of rooms or of the outside, but only how to walk off the map.
+test "a large dungeon matches the plain version" (seed: u32) {
+  text = random_maps.dungeon(seed)
+  expect gaps_in(text) == plain.leaks(text)
+}
 
-// The sides of cells that a gap covers, as the plain version names them.
-fn openings(gap: Gap) -> List<(Int, Int, Text)> {
-  (x, y) = (gap.start.column - 1, gap.start.line - 1)
-  is_across = gap.side is :north | :south
+// The next tests know nothing of rooms, labels or pits, but only how to walk off the map.
+
+type MapKind = scribble(Palette) | sprawl(Palette) | dungeon
+
+fn any_map(kind: MapKind, seed: u32) -> Text {
+  match kind {
+    :scribble(palette) => random_maps.scribble(seed, palette.symbols)
+    :sprawl(palette) => random_maps.sprawl(seed, palette.symbols)
+    :dungeon => random_maps.dungeon(seed)
+  }
+}
+
+fn cell_at(place: Place) -> Cell { (place.column - 1, place.line - 1) }
+
+// The steps out through a gap, by the name that the report gives its side.
+fn openings(gap: Gap) -> List<Step> {
+  (x, y) = cell_at(gap.start)
+  (_, dx, dy) = plain.sides.first_where(side => side.0 == gap.side.name) else panic("no such side")
   List.filled_by(gap.width, n => {
-    if is_across { (x + n, y, Text(gap.side.name)) } else { (x, y + n, Text(gap.side.name)) }
+    from = (x + n * dy.abs(), y + n * dx.abs())
+    (from, (from.0 + dx, from.1 + dy))
   })
 }
 
-fn all_openings(leaks: [Leak]) -> List<(Int, Int, Text)> {
-  leaks.flat_map(leak => leak.gaps.flat_map(openings))
+// Returns where one can walk to from `starts`, if the `closed` steps can't be taken either way.
+fn walk_around(plan: Plan, starts: [Cell], closed: Set<Step>) -> Set<Cell> {
+  plan.walk(starts, (from, to) => not closed.has((from, to)) and not closed.has((to, from)))
 }
 
-test "closing the reported gaps seals the map" (seed: u32, palette: Palette) {
-  text = random_maps.scribble(seed, palette.symbols)
+fn all_openings(leaks: [Leak]) -> Set<Step> {
+  Set.of(leaks.flat_map(leak => leak.gaps.flat_map(openings)))
+}
+
+test "closing the reported gaps seals the map" (seed: u32, kind: MapKind) {
+  text = any_map(kind, seed)
   plan = Plan.new(text)
-  closed = Set.of(all_openings(find(text)))
-  for (x, y) in plan.dots() { expect not plan.escapes(x, y, closed) }
+  reached = walk_around(plan, plan.dots(), all_openings(find(text)))
+  expect not reached.any(cell => plan.is_off_map(cell))
 }
 
 test "a flagged room leaks through each of its gaps, even with the rest closed" (
   seed: u32,
-  palette: Palette,
+  kind: MapKind,
 ) {
-  text = random_maps.scribble(seed, palette.symbols)
-  plan = Plan.new(text)
-  for leak in find(text) {
-    (x, y) = (leak.room.column - 1, leak.room.line - 1)
+  text = any_map(kind, seed)
+  (plan, leaks) = (Plan.new(text), find(text))
+  closed = all_openings(leaks)
+  outside = walk_around(plan, plan.beyond_edge(), closed)
+  for leak in leaks {
+    (x, y) = cell_at(leak.room)
     expect plan.rows[y][x] == '.' and not leak.gaps.is_empty()
-    room_openings = all_openings([leak])
-    for opening in room_openings {
-      expect plan.escapes(x, y, Set.of(room_openings.filter(other => other != opening)))
-    }
+    inside = walk_around(plan, [(x, y)], closed)
+    for (from, to) in all_openings([leak]) { expect inside.has(from) and outside.has(to) }
   }
 }

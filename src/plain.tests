@@ -101,17 +101,21 @@ fn Plan.is_blank(self, x: Int, y: Int) -> Bool {
   @is_space(before, y) and @is_space(after, y)
 }
 
-// Returns the cells that can be walked to from (x, y) by the steps that `may_step` allows. A walk
-// ends where it leaves the map.
-fn Plan.walk(self, x: Int, y: Int, may_step: fn(Int, Int, Str) -> Bool) -> Set<(Int, Int)> {
-  var seen = Set.of([(x, y)]), pending: List<(Int, Int)> = [(x, y)]
-  while pending.pop() is some((from_x, from_y)) {
-    if @at(from_x, from_y) is none { continue }
-    for (side, dx, dy) in sides {
-      to = (from_x + dx, from_y + dy)
-      if not seen.has(to) and not @is_solid(to.0, to.1) and may_step(from_x, from_y, side) {
+pub type Cell = (Int, Int)
+
+// A step from one cell to the next.
+pub type Step = (Cell, Cell)
+
+// Returns the cells that can be walked to from `starts`, by the steps that `may_step` allows. A
+// walk never crosses a wall or a door, and ends where it leaves the map.
+pub fn Plan.walk(self, starts: [Cell], may_step: fn(Cell, Cell) -> Bool) -> Set<Cell> {
+  var seen = Set.of(starts), pending = copy starts
+  while pending.pop() is some(from) {
+    for (_, dx, dy) in sides {
+      to = (from.0 + dx, from.1 + dy)
+      if not seen.has(to) and not @is_solid(to.0, to.1) and may_step(from, to) {
         seen.add(to)
-        pending.push(to)
+        if not @is_off_map(to) { pending.push(to) }
       }
     }
   }
@@ -119,15 +123,24 @@ fn Plan.walk(self, x: Int, y: Int, may_step: fn(Int, Int, Str) -> Bool) -> Set<(
   seen
 }
 
-// Says whether one can walk from (x, y) off the map without crossing a wall or a door, or leaving a
-// cell by a side that's in `closed`.
-pub fn Plan.escapes(self, x: Int, y: Int, closed: Set<(Int, Int, Text)>) -> Bool {
-  reached = @walk(x, y, (from_x, from_y, side) => not closed.has((from_x, from_y, Text(side))))
-  reached.any(((to_x, to_y)) => @at(to_x, to_y) is none)
+pub fn Plan.is_off_map(self, cell: Cell) -> Bool { @at(cell.0, cell.1) is none }
+
+// Returns the places that are just off the map.
+pub fn Plan.beyond_edge(self) -> List<Cell> {
+  var found = Set<Cell>()
+  for y, row in @rows {
+    for x in 0..row.size {
+      for (_, dx, dy) in sides {
+        if @is_off_map((x + dx, y + dy)) { found.add((x + dx, y + dy)) }
+      }
+    }
+  }
+
+  found.keys()
 }
 
-pub fn Plan.dots(self) -> List<(Int, Int)> {
-  var dots = List<(Int, Int)>()
+pub fn Plan.dots(self) -> List<Cell> {
+  var dots = List<Cell>()
   for y, row in @rows {
     for x, symbol in row {
       if symbol == '.' { dots.push((x, y)) }
@@ -137,21 +150,14 @@ pub fn Plan.dots(self) -> List<(Int, Int)> {
   dots
 }
 
-// Says whether (x, y) is off the map, or has nothing but blanks between it and the edge.
-fn Plan.is_outside(self, x: Int, y: Int) -> Bool {
-  if not @is_blank(x, y) { return false }
-  reached = @walk(x, y, (from_x, from_y, _) => @is_blank(from_x, from_y))
-  reached.any(((to_x, to_y)) => @at(to_x, to_y) is none)
-}
-
 // Describes each gap as "ROOM START SIDE WIDTH", with the rooms and their gaps in reading order.
 pub fn leaks(text: Str) -> List<Text> {
   plan = Plan.new(text)
-  var done = Set<(Int, Int)>(), found = List<Text>()
+  outside = plan.walk(plan.beyond_edge(), (_, to) => plan.is_blank(to.0, to.1))
+  var done = Set<Cell>(), found = List<Text>()
   for (dot_x, dot_y) in plan.dots() {
     if done.has((dot_x, dot_y)) { continue }
-    var room = plan.walk(dot_x, dot_y, (x, y, _) => not plan.is_outside(x, y))
-    room.retain(((x, y)) => not plan.is_outside(x, y))
+    room = plan.walk([(dot_x, dot_y)], (_, to) => not outside.has(to))
     done.add_all(room)
     for (x, y) in room.keys().sorted_by(cell => (cell.1, cell.0)) {
       for (side, dx, dy) in sides {
@@ -170,6 +176,6 @@ pub fn leaks(text: Str) -> List<Text> {
 }
 
 // Says whether (x, y) is in the room, and a step of (dx, dy) leaves it with nothing in the way.
-fn Plan.is_open(self, room: Set<(Int, Int)>, x: Int, y: Int, dx: Int, dy: Int) -> Bool {
+fn Plan.is_open(self, room: Set<Cell>, x: Int, y: Int, dx: Int, dy: Int) -> Bool {
   room.has((x, y)) and not room.has((x + dx, y + dy)) and not @is_solid(x + dx, y + dy)
 }

@@ -33,3 +33,67 @@ pub fn sprawl(seed: u32, palette: Str) -> Text {
   if rng.chance(0.3) { _ = text.pop() }
   text
 }
+
+type Canvas = List<List<Char>>
+
+// Returns a level of up to 150 rows and five words across. Scribbles only have tiny rooms, whereas
+// these overlap and nest, and many have long pits that wind to the outside, or just fail to.
+pub fn dungeon(seed: u32) -> Text {
+  var rng = random.new(seed)
+  (width, height) = (rng.between(20, 320), rng.between(9, 150))
+  var rows: Canvas = List.filled(height, List.filled(width, ' '))
+  for _ in 0..rng.between(1, 25) { add_room(edit rng, edit rows) }
+  for _ in 0..rng.below(8) { add_crack(edit rng, edit rows) }
+  for _ in 0..rng.below(30) {
+    edit row = rows[rng.below(height)]
+    symbol = "@@é +".char_list()[rng.below(5)]
+    for edit cell in row[rng.below(width)..].first_items([1, 1, 3, 80][rng.below(4)]) {
+      if cell is not '-' | '|' or rng.chance(0.1) { cell = symbol }
+    }
+  }
+
+  var text = ""
+  for edit row in rows {
+    while row.last() == ' ' and not rng.chance(0.002) { _ = row.pop() }
+    for symbol in row { text.push_char(symbol) }
+    text.push('\n')
+  }
+
+  text
+}
+
+// Some are courtyards, with no floor. Many have a side at the end of a word.
+fn add_room(edit rng: random.Rng, edit rows: Canvas) {
+  (width, height) = (rows[0].size, rows.size)
+  left = min(if rng.chance(0.3) { 62 + rng.below(4) } else { rng.below(width) }, width - 3)
+  right =
+    (if rng.chance(0.3) { 126 + rng.below(4) } else { rng.below(width) }).clamp(left + 2, width - 1)
+  top = rng.below(height - 2)
+  bottom = rng.between(top + 2, height - 1)
+  inside: Char = if rng.chance(0.2) { ' ' } else { '.' }
+  for y in top..=bottom {
+    for x in left..=right {
+      rows[y][x] = if y == top or y == bottom {
+        '-'
+      } else if x == left or x == right {
+        '|'
+      } else {
+        inside
+      }
+    }
+  }
+}
+
+// Blanks a winding path, which seldom goes through a wall.
+fn add_crack(edit rng: random.Rng, edit rows: Canvas) {
+  var x = rng.below(rows[0].size), y = rng.below(rows.size)
+  for _ in 0..rng.below(20) {
+    (dx, dy) = [(1, 0), (-1, 0), (0, 1), (0, -1)][rng.below(4)]
+    for _ in 0..rng.below(70) {
+      if not (0 <= y + dy < rows.size and 0 <= x + dx < rows[0].size) { break }
+      if rows[y + dy][x + dx] is '-' | '|' and not rng.chance(0.15) { break }
+      (x, y) = (x + dx, y + dy)
+      rows[y][x] = ' '
+    }
+  }
+}
