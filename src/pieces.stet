@@ -1,6 +1,7 @@
 // Chooses each wall's piece, for many cells at a time.
 import masks
 import ./board { Band, Block, Board, Offset, block_of, lanes, to_east, to_west, vector_words }
+import ./rules
 import ./style { Style, east, north, south, west }
 
 // For each word of some rows, the cells that have an arm in each direction.
@@ -140,6 +141,18 @@ const typed_as_slash: u8 = 48
 // No two solid symbols have the same low six bits, unless they count as typed in the same way.
 const typed_as: Block = block_of(how_typed)
 
+// Dashes, bars and doors are told apart, and so are the pieces that were drawn for them.
+claim every symbol: u8 {
+  if rules.is_solid(symbol) and rules.is_cell(symbol) {
+    typed_as[Int(symbol & 63)] == match rules.code_point(symbol) {
+      '|' | '│' | '┃' | '║' => typed_as_bar
+      '+' => typed_as_plus
+      '/' => typed_as_slash
+      else => typed_as_dash
+    }
+  }
+}
+
 fn how_typed(low_six: Int) -> u8 {
   if low_six == Int('+') { return typed_as_plus }
   if low_six == Int('/') { return typed_as_slash }
@@ -188,6 +201,7 @@ simd fn choose_rows(
         solid[word],
         [to_north[word], to_east[word], to_south[word], to_west[word]],
         codes,
+        proof_only(style),
       )
 
       for k in 0..lanes { picture[at + k] = block[k] }
@@ -200,26 +214,76 @@ simd fn choose_rows(
   masks.bitmask_x64(k => changes[k] != 0) != 0
 }
 
-inline fn choose_block(typed: Block, solid: u64, arms: [u64; 4], codes: Block) -> Block {
-  proved require results.has(codes)
+inline fn choose_block(
+  typed: Block,
+  solid: u64,
+  arms: [u64; 4],
+  codes: Block,
+  style: ProofOnly<Style>,
+) -> Block {
+  proved require codes == results[Int(style)]
 
   // Only walls change.
   claim every k in 0..lanes {
     if not has_bit(solid, k) or typed[k] is '+' | '/' { result[k] == typed[k] }
   }
 
+  // A wall gets the piece that has its arms.
+  claim every k in 0..lanes {
+    if has_bit(solid, k) and rules.is_wall(typed[k]) and rules.is_cell(typed[k]) {
+      rules.code_point(result[k]) == rules.piece(
+        typed[k],
+        up: has_bit(arms[0], k),
+        down: has_bit(arms[2], k),
+        left: has_bit(arms[3], k),
+        right: has_bit(arms[1], k),
+        style,
+      )
+    }
+  }
+
   var block = [u8(0); lanes]
   for k in 0..lanes {
-    var index = typed_as[Int(typed[k] & 63)]
-    index = if is_set(arms[0], k) { index + north } else { index }
-    index = if is_set(arms[1], k) { index + east } else { index }
-    index = if is_set(arms[2], k) { index + south } else { index }
-    index = if is_set(arms[3], k) { index + west } else { index }
-    code = codes[Int(index & 63)]
+    code = code_for(
+      typed[k],
+      up: is_set(arms[0], k),
+      down: is_set(arms[2], k),
+      left: is_set(arms[3], k),
+      right: is_set(arms[1], k),
+      codes,
+      style,
+    )
+
     block[k] = if is_set(solid, k) { code } else { typed[k] }
   }
 
   block
+}
+
+// Looks up what a solid cell is drawn as.
+inline fn code_for(
+  typed: u8,
+  up: Bool,
+  down: Bool,
+  left: Bool,
+  right: Bool,
+  codes: Block,
+  style: ProofOnly<Style>,
+) -> u8 {
+  proved require codes == results[Int(style)]
+  claim if typed is '+' | '/' { result == typed }
+  claim if rules.is_wall(typed) and rules.is_cell(typed) {
+    rules.code_point(result) == rules.piece(typed, up, down, left, right, style)
+  } by {
+    cases style, up, down, left, right
+  }
+
+  var index = typed_as[Int(typed & 63)]
+  index = if up { index + north } else { index }
+  index = if right { index + east } else { index }
+  index = if down { index + south } else { index }
+  index = if left { index + west } else { index }
+  codes[Int(index & 63)]
 }
 
 inline fn is_set(bits: u64, k: Int) -> Bool {
