@@ -4,6 +4,9 @@
 // word, and is padded with blanks to past the end of both its neighbors, so every cell's eight
 // neighbors can be read with no test for an edge.
 import masks
+import ./rules
+
+part proofs/board
 
 // The number of cells in a word of bits, and in a block of bytes.
 pub const lanes = 64
@@ -62,8 +65,44 @@ pub fn Board.lay_out(edit self, cells: [u8]) { _ = @lay_out_if(cells, only_ascii
 pub fn Board.lay_out_ascii(edit self, text: [u8]) -> Bool { @lay_out_if(text, only_ascii: true) }
 
 fn Board.lay_out_if(edit self, cells: [u8], only_ascii: Bool) -> Bool {
+  lines = @find_lines(cells, only_ascii) else return false
+  @bands.clear()
+  if lines > 0 { @add_bands(1, lines + 1) }
+
+  words = @place_rows(lines)
+  resize(edit @solid, words, 0)
+  resize(edit @filled, words, 0)
+  @cut_into_rows(cells)
+  true
+}
+
+// Finds where each line starts, and each cell's bits. Returns the number of lines.
+fn Board.find_lines(edit self, cells: [u8], only_ascii: Bool) -> Size? {
+  claim only_ascii or result is not none
+  claim if result is some(lines) {
+    lines == rules.line_count(cells)
+      and has_line_starts(cells, @typed_at)
+      and are_classified(cells, cells.size, @typed_solid, @typed_filled)
+  }
+
+  claim if only_ascii and result is not none {
+    every symbol in cells { symbol < 0x80 }
+  }
+
   var lines: Size = 0
+  spec var done = 0
   for at in 0..cells.size by chunk_size {
+    invariant done == min(at, cells.size) and at % chunk_size == 0
+    invariant are_classified(cells, done, @typed_solid, @typed_filled)
+    invariant lines == rules.after_newlines(cells, done).size
+    invariant every n in 0..lines {
+      n + 2 < @typed_at.size and @typed_at[n + 2] == rules.after_newlines(cells, done)[n]
+    }
+
+    invariant if only_ascii {
+      every i in 0..done { cells[i] < 0x80 }
+    }
+
     // The last row's span may be read from just beyond the text.
     word = at / lanes
     @typed_solid.grow_to(word + chunk_words + span_words + 1, 0)
@@ -75,12 +114,15 @@ fn Board.lay_out_if(edit self, cells: [u8], only_ascii: Bool) -> Bool {
       edit @typed_solid[word..word + chunk_words],
       edit @typed_filled[word..word + chunk_words],
       edit @typed_at[lines + 2..lines + chunk_size + 4],
+      proof_only(cells),
     )
 
-    if only_ascii and not is_ascii { return false }
+    if only_ascii and not is_ascii { return none }
     lines += newlines
+    spec done = min(at + chunk_size, cells.size)
   }
 
+  prove done == cells.size
   @typed_at.grow_to(lines + 4, 0)
   if cells.last() is some(symbol) and symbol != '\n' {
     lines += 1
@@ -90,14 +132,13 @@ fn Board.lay_out_if(edit self, cells: [u8], only_ascii: Bool) -> Bool {
   @typed_at[0] = 0
   @typed_at[1] = 0
   @typed_at[lines + 2] = @typed_at[lines + 1]
-  @bands.clear()
-  if lines > 0 { @add_bands(1, lines + 1) }
+  proof rules.last_line_ends(cells)
+  prove lines == rules.line_count(cells) by { unfold rules.line_count(cells) }
+  prove every line in 0..lines + 3 { @typed_at[line] == rules.line_start(cells, line) } by {
+    unfold rules.line_start(cells, line)
+  }
 
-  words = @place_rows(lines)
-  resize(edit @solid, words, 0)
-  resize(edit @filled, words, 0)
-  @cut_into_rows(cells)
-  true
+  lines
 }
 
 fn resize<T: Plain>(edit items: List<T>, size: Size, filler: T) {
@@ -142,6 +183,10 @@ pub fn block_of(byte_for: fn(Int) -> u8) -> Block {
 
 // Returns the block that starts at `at`, with blanks for whatever is past the end.
 pub inline fn block_at(bytes: [u8], at: Size) -> Block {
+  claim every k in 0..lanes {
+    result[k] == if at + k < bytes.size { bytes[at + k] } else { ' ' }
+  }
+
   var block = [u8(0); lanes]
   if at + lanes <= bytes.size {
     for k in 0..lanes { block[k] = bytes[at + k] }
@@ -198,37 +243,107 @@ simd fn classify(
   edit solid: [u64],
   edit filled: [u64],
   edit line_starts: [Offset],
+  text: ProofOnly<List<u8>>,
 ) -> (Size, Bool) {
   require chunk.size <= chunk_size, solid.size == chunk_words, filled.size == chunk_words
   require line_starts.size == chunk_size + 2
+  proved require offset + chunk.size <= text.size and chunk == text[offset..offset + chunk.size]
+  claim every word in 0..chunk.size.ceil_div(lanes) {
+    is_classified(text, offset + word * lanes, offset + chunk.size, solid[word], filled[word])
+  }
+
+  claim result.0 <= chunk.size
+  claim rules.after_newlines(text, offset + chunk.size)
+    == rules.after_newlines(text, offset) + line_starts[..result.0]
+  claim if result.1 {
+    every i in 0..chunk.size { chunk[i] < 0x80 }
+  }
 
   var count: Size = 0, seen = [u8(0); lanes]
   for word in 0..chunk.size.ceil_div(lanes) {
-    chunk.prefetch((word + 8) * lanes)
-    block = block_at(chunk, word * lanes)
-    var class = [u8(0); lanes]
-    for k in 0..lanes { class[k] = class_of(block[k]) }
-    for k in 0..lanes { seen[k] |= block[k] }
-    solid[word] = masks.bitmask_x64(k => is_solid_class(class[k]))
-    filled[word] = masks.bitmask_x64(k => is_filled_class(class[k]))
+    spec done = min(word * lanes, chunk.size)
 
-    // The first two are stored whether they're there or not, as a branch would often guess wrong.
-    var newlines = masks.bitmask_x64(k => block[k] == '\n')
-    (found, after) = (newlines.count_ones(), offset + word * lanes + 1)
-    line_starts[count] = after + masks.first_set_bit(newlines)
-    newlines = masks.clear_first_set_bit(newlines)
-    line_starts[count + 1] = after + masks.first_set_bit(newlines)
-    if found > 2 {
-      for later in 2..found {
-        newlines = masks.clear_first_set_bit(newlines)
-        line_starts[count + later] = after + masks.first_set_bit(newlines)
-      }
+    invariant every earlier in 0..word {
+      is_classified(
+        text,
+        offset + earlier * lanes,
+        offset + chunk.size,
+        solid[earlier],
+        filled[earlier],
+      )
     }
 
-    count += found
+    invariant count <= done
+    invariant rules.after_newlines(text, offset + done)
+      == rules.after_newlines(text, offset) + line_starts[..count]
+    invariant every i in 0..done { chunk[i] < 0x80 or seen[i % lanes] >= 0x80 }
+
+    chunk.prefetch((word + 8) * lanes)
+    block = block_at(chunk, word * lanes)
+    spec seen_before = seen
+    seen = merged(seen, block)
+    (solid[word], filled[word]) = classify_block(block)
+    prove is_classified(text, offset + word * lanes, offset + chunk.size, solid[word], filled[word])
+    newlines = masks.bitmask_x64(k => block[k] == '\n')
+    spec from = offset + word * lanes
+    proof newlines_in_mask(
+      text,
+      from,
+      from,
+      offset + min(word * lanes + lanes, chunk.size),
+      newlines,
+    )
+    count += store_places(newlines, offset + word * lanes + 1, count, edit line_starts)
   }
 
   (count, masks.bitmask_x64(k => seen[k] >= 0x80) == 0)
+}
+
+inline fn merged(seen: Block, block: Block) -> Block {
+  claim every k in 0..lanes { (result[k] >= 0x80) == (seen[k] >= 0x80 or block[k] >= 0x80) }
+
+  var both = [u8(0); lanes]
+  for k in 0..lanes { both[k] = seen[k] | block[k] }
+  both
+}
+
+// Returns the solid cells and the filled ones.
+inline fn classify_block(block: Block) -> (u64, u64) {
+  claim every k in 0..lanes { has_bit(result.0, k) == rules.is_solid(block[k]) }
+  claim every k in 0..lanes { has_bit(result.1, k) == not rules.is_blank(block[k]) }
+
+  var class = [u8(0); lanes]
+  for k in 0..lanes { class[k] = class_of(block[k]) }
+  (
+    masks.bitmask_x64(k => is_solid_class(class[k])),
+    masks.bitmask_x64(k => is_filled_class(class[k])),
+  )
+}
+
+// Stores `base` plus the place of each set bit, after `count` others. Returns how many there are.
+inline fn store_places(bits: u64, base: Int, count: Size, edit places: [Offset]) -> Int {
+  claim result == set_bits(bits, base).size and count + result <= places.size
+  claim places[..count + result] == (old places)[..count] + set_bits(bits, base)
+
+  // The first two are stored whether they're there or not, as a branch would often guess wrong.
+  var rest = bits
+  found = rest.count_ones()
+  places[count] = base + masks.first_set_bit(rest)
+  rest = masks.clear_first_set_bit(rest)
+  places[count + 1] = base + masks.first_set_bit(rest)
+  proof { unfold set_bits(bits, base) 3 }
+  if found > 2 {
+    for later in 2..found {
+      invariant count + later <= places.size
+      invariant places[..count + later] + set_bits(masks.clear_first_set_bit(rest), base)
+        == (old places)[..count] + set_bits(bits, base)
+
+      rest = masks.clear_first_set_bit(rest)
+      places[count + later] = base + masks.first_set_bit(rest)
+    }
+  }
+
+  found
 }
 
 // Adds a band for some lines, or several if one would be mostly padding.

@@ -2,6 +2,8 @@
 // calls none of the program's code, so that one slip can't change both.
 import ./style { Style }
 
+part proofs/rules
+
 // A cell is a byte: ASCII, or a code for one of Unicode's 128 characters for drawing boxes.
 pub spec fn code_point(cell: u8) -> Int {
   if cell < 0x80 { cell } else { 0x2500 + ((cell ^ 0x0A) - 0x80) }
@@ -20,6 +22,50 @@ pub spec fn is_cell(symbol: u8) -> Bool { symbol < 0x80 or is_piece(code_point(s
 pub spec fn is_wall(symbol: u8) -> Bool { symbol is '-' | '|' | 0x80..=0xFF }
 pub spec fn is_solid(symbol: u8) -> Bool { is_wall(symbol) or symbol is '+' | '/' }
 pub spec fn is_blank(symbol: u8) -> Bool { symbol is 0..=' ' | '#' | 0x7F }
+
+// The place after each newline that's before `end`.
+pub spec fn after_newlines(cells: [u8], end: Int) -> [Int] {
+  decreases max(end, 0)
+
+  if end <= 0 { return [] }
+  before = after_newlines(cells, end - 1)
+  if cells.get(end - 1) == '\n' { before + [end] } else { before }
+}
+
+pub spec fn lacks_newline(cells: [u8]) -> Bool { cells.size > 0 and cells[cells.size - 1] != '\n' }
+
+pub spec fn line_count(cells: [u8]) -> Int {
+  opaque
+
+  claim result >= 0
+
+  after_newlines(cells, cells.size).size + Int(lacks_newline(cells))
+}
+
+// Lines count from 1, and the last one counts as having a newline.
+pub spec fn line_start(cells: [u8], line: Int) -> Int {
+  opaque
+
+  if line <= 1 { return 0 }
+  after_newlines(cells, cells.size).get(line - 2) else (cells.size + Int(lacks_newline(cells)))
+}
+
+pub spec fn width(cells: [u8], line: Int) -> Int {
+  max(line_start(cells, line + 1) - line_start(cells, line) - 1, 0)
+}
+
+// `x` counts from 0.
+pub spec fn is_on_map(cells: [u8], line: Int, x: Int) -> Bool { 0 <= x < width(cells, line) }
+
+// A comment is all blank, and so is everything off the map.
+pub spec fn symbol_at(cells: [u8], line: Int, x: Int) -> u8 {
+  start = line_start(cells, line)
+  if is_on_map(cells, line, x) and cells.get(start) != ';' {
+    cells.get(start + x) else ' '
+  } else {
+    ' '
+  }
+}
 
 // A piece in the light, rounded, heavy and double styles.
 spec fn shape(up: Bool, down: Bool, left: Bool, right: Bool) -> (Char, Char, Char, Char) {

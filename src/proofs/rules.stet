@@ -1,0 +1,68 @@
+// What follows from the definition of a line.
+part of rules
+
+pub proof fn no_newline_between(cells: [u8], from: Int, to: Int) {
+  require 0 <= from <= to, every i in from..to { cells.get(i) != '\n' }
+  decreases to - from
+  claim after_newlines(cells, to) == after_newlines(cells, from)
+
+  if from < to { no_newline_between(cells, from, to - 1) }
+}
+
+proof fn newlines_are_in_order(cells: [u8], end: Int) {
+  require 0 <= end <= cells.size
+  decreases end
+
+  spec places = after_newlines(cells, end)
+  claim every n in 0..places.size { 0 < places[n] <= end and cells[places[n] - 1] == '\n' }
+  claim every m in 0..places.size, n in 0..m { places[n] < places[m] }
+  claim every n in 0..places.size {
+    every i in (if n == 0 { 0 } else { places[n - 1] })..places[n] - 1 { cells[i] != '\n' }
+  }
+
+  claim every i in (places.last() else 0)..end { cells[i] != '\n' }
+
+  if end > 0 { newlines_are_in_order(cells, end - 1) }
+}
+
+pub proof fn lines_are_in_order(cells: [u8], a: Int, b: Int) {
+  require a <= b
+  claim 0 <= line_start(cells, a) <= line_start(cells, b) <= cells.size + 1
+  claim if 1 <= a < b and a <= line_count(cells) { line_start(cells, a) < line_start(cells, b) }
+
+  newlines_are_in_order(cells, cells.size)
+  unfold line_start(cells, a)
+  unfold line_start(cells, b)
+  unfold line_count(cells)
+}
+
+// A line runs up to the first newline, or else to the end.
+pub proof fn line_ends_at_newline(cells: [u8], line: Int) {
+  require 1 <= line <= line_count(cells)
+
+  spec start = line_start(cells, line)
+  spec end = line_start(cells, line + 1) - 1
+  claim 0 <= start <= end <= cells.size and start < cells.size
+  claim if end < cells.size { cells[end] == '\n' } else { line == line_count(cells) }
+  claim every i in start..end { cells[i] != '\n' }
+
+  newlines_are_in_order(cells, cells.size)
+  unfold line_start(cells, line)
+  unfold line_start(cells, line + 1)
+  unfold line_count(cells)
+}
+
+pub proof fn line_is_beyond(cells: [u8], line: Int) {
+  claim if line <= 1 { line_start(cells, line) == 0 }
+  claim if line > line_count(cells) {
+    line_start(cells, line) == cells.size + Int(lacks_newline(cells))
+  }
+
+  newlines_are_in_order(cells, cells.size)
+  unfold line_start(cells, line)
+  unfold line_count(cells)
+}
+
+pub proof fn last_line_ends(cells: [u8]) {
+  claim lacks_newline(cells) or (after_newlines(cells, cells.size).last() else 0) == cells.size
+}
