@@ -51,25 +51,115 @@ pub type Board {
   typed_filled: List<u64> = [],
 }
 
+// The board has the rows of these cells, and each bit says what its own cell is.
+pub spec fn Board.shows(self, cells: [u8]) -> Bool {
+  @has_rows_for(cells)
+    and @solid[0] == 0
+    and @filled[0] == 0
+    and every line in 0..@starts.size { is_row_of(cells, line, @starts, @solid, @filled) }
+}
+
+pub spec fn Board.has_rows_for(self, cells: [u8]) -> Bool {
+  has_line_starts(cells, @typed_at)
+    and are_rows(cells, @starts, @solid.size)
+    and @filled.size == @solid.size
+    and are_bands(@bands, rules.line_count(cells) + 1)
+    and every band in @bands { is_band(band, @starts) }
+}
+
+pub spec fn has_line_starts(cells: [u8], typed_at: [Offset]) -> Bool {
+  typed_at.size >= rules.line_count(cells) + 3 and every line in 0..rules.line_count(cells) + 3 {
+    typed_at[line] == rules.line_start(cells, line)
+  }
+}
+
+// The last row has all the words that are left.
+pub spec fn row_end(starts: [Size], size: Int, line: Int) -> Int {
+  if 0 <= line + 1 < starts.size { starts[line + 1] } else { size }
+}
+
+// A row has room for its own line and the two next to it, and a bit to spare.
+spec fn has_room(cells: [u8], line: Int, words: Int) -> Bool {
+  max(rules.width(cells, line - 1), max(rules.width(cells, line), rules.width(cells, line + 1)))
+    < words * lanes
+}
+
+pub spec fn are_rows(cells: [u8], starts: [Size], size: Int) -> Bool {
+  starts.size == rules.line_count(cells) + 2 and starts[0] == 1 and every line in 0..starts.size {
+    has_room(cells, line, row_end(starts, size, line) - starts[line])
+  }
+}
+
+// The bands follow one another from line 1 to `end`.
+pub spec fn are_bands(bands: [Band], end: Int) -> Bool {
+  (bands.last()?.end else 1) == end and every n, band in bands {
+    band.first == (if n == 0 { 1 } else { bands[n - 1].end })
+      and 1 <= band.first < band.end <= end
+      and band.stride_above == bands[max(n - 1, 0)].stride
+      and (band.stride_above == band.stride or band.end == band.first + 1)
+  }
+}
+
+pub spec fn is_band(band: Band, starts: [Size]) -> Bool {
+  1 <= band.first < band.end < starts.size and every line in band.first..band.end {
+    starts[line + 1] == starts[line] + band.stride
+      and starts[line - 1] == starts[line] - band.stride_above
+  }
+}
+
+pub spec fn is_row_of(cells: [u8], line: Int, starts: [Size], solid: [u64], filled: [u64]) -> Bool {
+  0 <= line < starts.size and every index in starts[line]..row_end(starts, solid.size, line) {
+    index < min(solid.size, filled.size)
+      and is_word_of(cells, line, index - starts[line], solid[index], filled[index])
+  }
+}
+
+pub spec fn is_word_of(cells: [u8], line: Int, word: Int, solid: u64, filled: u64) -> Bool {
+  opaque
+
+  every k in 0..lanes {
+    has_bit(solid, k) == rules.is_solid(rules.symbol_at(cells, line, word * lanes + k))
+      and has_bit(filled, k) == not rules.is_blank(rules.symbol_at(cells, line, word * lanes + k))
+  }
+}
+
 // `cells` has one symbol for each cell.
 pub fn Board.new(cells: [u8]) -> Board {
+  claim result.shows(cells)
+
   var board = Board {}
   board.lay_out(cells)
   board
 }
 
-pub fn Board.lay_out(edit self, cells: [u8]) { _ = @lay_out_if(cells, only_ascii: false) }
+pub fn Board.lay_out(edit self, cells: [u8]) {
+  claim @shows(cells)
+
+  _ = @lay_out_if(cells, only_ascii: false)
+}
 
 // ASCII text needs no decoding, and it costs nothing to test for that on the way. This returns
 // false soon after it meets any other byte, and then the board has to be laid out again.
-pub fn Board.lay_out_ascii(edit self, text: [u8]) -> Bool { @lay_out_if(text, only_ascii: true) }
+pub fn Board.lay_out_ascii(edit self, text: [u8]) -> Bool {
+  claim if result {
+    @shows(text) and every byte in text { byte < 0x80 }
+  }
+
+  @lay_out_if(text, only_ascii: true)
+}
 
 fn Board.lay_out_if(edit self, cells: [u8], only_ascii: Bool) -> Bool {
+  claim only_ascii or result
+  claim if result { @shows(cells) }
+  claim if only_ascii and result {
+    every symbol in cells { symbol < 0x80 }
+  }
+
   lines = @find_lines(cells, only_ascii) else return false
   @bands.clear()
-  if lines > 0 { @add_bands(1, lines + 1) }
+  if lines > 0 { @add_bands(1, lines + 1, proof_only(cells)) }
 
-  words = @place_rows(lines)
+  words = @place_rows(lines, proof_only(cells))
   resize(edit @solid, words, 0)
   resize(edit @filled, words, 0)
   @cut_into_rows(cells)
@@ -172,6 +262,8 @@ pub inline fn to_east(word: u64, after: u64) -> u64 { (word >> 1) | (after <<% 6
 
 // Returns a word whose lowest `count` bits are set. Any count is allowed.
 pub inline fn low_bits(count: Int) -> u64 {
+  claim every k in 0..64 { has_bit(result, k) == (k < count) }
+
   if count >= lanes { u64.max_value() } else { (u64(1) << max(count, 0)) - 1 }
 }
 
@@ -347,15 +439,25 @@ inline fn store_places(bits: u64, base: Int, count: Size, edit places: [Offset])
 }
 
 // Adds a band for some lines, or several if one would be mostly padding.
-fn Board.add_bands(edit self, first: Size, end: Size) {
+fn Board.add_bands(edit self, first: Size, end: Size, cells: ProofOnly<List<u8>>) {
+  proved require has_line_starts(cells, @typed_at), 1 <= first < end <= rules.line_count(cells) + 1
+  proved require are_bands(@bands, first), are_wide_enough(cells, @bands)
+  claim are_bands(@bands, end), are_wide_enough(cells, @bands)
+
   // A line's length counts its newline, which leaves a bit of padding for the next row's left edge.
   stride = longest_step(@typed_at[first - 1..end + 2]).ceil_div(lanes)
   words_used = (@typed_at[end] - @typed_at[first]) / lanes + (end - first)
   if end - first > 1 and stride * (end - first) > 2 * words_used {
     // allow(deep-input): each call has half as many lines, so there are at most 57 at once.
-    @add_bands(first, (first + end) / 2)
-    @add_bands((first + end) / 2, end)
+    @add_bands(first, (first + end) / 2, cells)
+    @add_bands((first + end) / 2, end, cells)
     return
+  }
+
+  proof rules.lines_are_in_order(cells, first, first + 1)
+  prove stride >= 1
+  prove every line in first - 1..end + 1 { rules.width(cells, line) < stride * lanes } by {
+    prove @typed_at[first - 1..end + 2][line - first + 2] == @typed_at[line + 1]
   }
 
   stride_above = @bands.last()?.stride else stride
@@ -370,21 +472,54 @@ fn Board.add_bands(edit self, first: Size, end: Size) {
 }
 
 simd fn longest_step(places: [Offset]) -> Int {
+  claim every n in 1..places.size { places[n] - places[n - 1] <= result }
+
   var longest = 0
   for n in 1..places.size { longest = max(longest, places[n] - places[n - 1]) }
   longest
 }
 
 // Sets each line's start, and returns the number of words that the board needs.
-simd fn Board.place_rows(edit self, lines: Size) -> Size {
+simd fn Board.place_rows(edit self, lines: Size, cells: ProofOnly<List<u8>>) -> Size {
+  proved require lines == rules.line_count(cells)
+  proved require are_bands(@bands, lines + 1), are_wide_enough(cells, @bands)
+  claim are_rows(cells, @starts, result)
+  claim every band in @bands { is_band(band, @starts) }
+
   resize(edit @starts, lines + 2, 0)
   @starts[0] = 1
   var start = 1 + (@bands.first()?.stride else 1)
-  for band in @bands {
-    for edit row_start in @starts[band.first..band.end] {
-      row_start = start
-      start += band.stride
+  spec var placed = 1
+  proof {
+    rules.is_empty_beyond(cells, -1)
+    rules.is_empty_beyond(cells, 0)
+    rules.is_empty_beyond(cells, lines + 1)
+    rules.is_empty_beyond(cells, lines + 2)
+  }
+
+  for n, band in @bands {
+    invariant @starts.size == lines + 2 and @starts[0] == 1 and 0 <= start
+    invariant placed == if n == 0 { 1 } else { @bands[n - 1].end }
+    invariant start == @starts[placed - 1] + (@bands.get(max(n - 1, 0))?.stride else 1)
+    invariant every line in 0..placed - 1 {
+      has_room(cells, line, @starts[line + 1] - @starts[line])
     }
+
+    invariant has_room(cells, placed - 1, start - @starts[placed - 1])
+    invariant every earlier in 0..n {
+      @bands[earlier].end <= placed and is_placed(@bands[earlier], @starts, placed, start)
+    }
+
+    spec before = @starts
+    start = place_band(start, band.stride, edit @starts[band.first..band.end])
+    prove every line in 0..band.first { @starts[line] == before[line] }
+    prove every line in band.first..band.end - 1 {
+      @starts[line + 1] == @starts[line] + band.stride
+    } by {
+      prove @starts[band.first..band.end][line - band.first + 1] == @starts[line + 1]
+    }
+
+    spec placed = band.end
   }
 
   @starts[lines + 1] = start
@@ -393,12 +528,43 @@ simd fn Board.place_rows(edit self, lines: Size) -> Size {
   start + (@bands.max_by(band => band.stride)?.stride else 1) + vector_words + 1
 }
 
+// Returns the word after the band.
+inline fn place_band(first_word: Int, stride: Size, edit starts: [Size]) -> Int {
+  claim starts.size == 0 or starts[0] == first_word and result == starts[starts.size - 1] + stride
+  claim every row in 1..starts.size { starts[row] == starts[row - 1] + stride }
+
+  var start = first_word
+  for row in 0..starts.size {
+    invariant start == if row == 0 { first_word } else { starts[row - 1] + stride }
+    invariant row == 0 or starts[0] == first_word
+    invariant every earlier in 1..row { starts[earlier] == starts[earlier - 1] + stride }
+
+    starts[row] = start
+    start += stride
+  }
+
+  start
+}
+
 fn Board.cut_into_rows(edit self, cells: [u8]) {
+  proved require @has_rows_for(cells),
+    are_classified(cells, cells.size, @typed_solid, @typed_filled)
+  claim @shows(cells)
+
   @solid[..@starts[1]].fill(0)
   @filled[..@starts[1]].fill(0)
-  for band in @bands {
+  proof rows_are_in_order(cells, @starts, @solid.size)
+  proof blank_row(cells, 0, @starts, @solid, @filled)
+  for n, band in @bands {
+    invariant @solid.size == (old @solid).size and @filled.size == @solid.size
+    invariant @solid[0] == 0 and @filled[0] == 0
+    invariant every line in 0..(if n == 0 { 1 } else { @bands[n - 1].end }) {
+      is_row_of(cells, line, @starts, @solid, @filled)
+    }
+
     start = @starts[band.first]
     typed_at = @typed_at[band.first..band.end + 1]
+    spec (solid_before, filled_before) = (@solid, @filled)
     cut_band(
       cells,
       typed_at,
@@ -407,12 +573,36 @@ fn Board.cut_into_rows(edit self, cells: [u8]) {
       @typed_filled,
       edit @solid[start..],
       edit @filled[start..],
+      proof_only(band.first),
     )
+
+    prove every line in 0..band.first { is_row_of(cells, line, @starts, @solid, @filled) } by {
+      prove is_row_of(cells, line, @starts, solid_before, filled_before)
+    }
+
+    prove every line in band.first..band.end {
+      is_row_of(cells, line, @starts, @solid, @filled)
+    } by {
+      row_of_band(band, @starts, line)
+      prove is_cut(
+        cells,
+        line,
+        (line - band.first) * band.stride,
+        band.stride,
+        @solid[start..],
+        @filled[start..],
+      )
+    }
   }
 
   end = @starts[@line_count() + 1]
+  spec (solid_before, filled_before) = (@solid, @filled)
   @solid[end..].fill(0)
   @filled[end..].fill(0)
+  proof blank_row(cells, @starts.size - 1, @starts, @solid, @filled)
+  prove every line in 0..@starts.size - 1 { is_row_of(cells, line, @starts, @solid, @filled) } by {
+    prove is_row_of(cells, line, @starts, solid_before, filled_before)
+  }
 }
 
 // For each number of cells up to a whole span, the bits of those cells.
@@ -433,17 +623,42 @@ simd fn cut_band(
   typed_filled: [u64],
   edit solid: [u64],
   edit filled: [u64],
+  first: ProofOnly<Size>,
 ) {
   require typed_solid.size == typed_filled.size, solid.size == filled.size
+  proved require are_classified(cells, cells.size, typed_solid, typed_filled)
+  proved require first >= 1, first + typed_at.size - 1 <= rules.line_count(cells) + 1
+  proved require every row, at in typed_at { at == rules.line_start(cells, first + row) }
+  claim every line in first..first + typed_at.size - 1 {
+    is_cut(cells, line, (line - first) * stride, stride, solid, filled)
+  }
 
   // Nearly every map takes the first loop, which is the second with one span to a row.
   var start: Size = 0
   if stride <= span_words {
     for row in 1..typed_at.size {
+      invariant start == (row - 1) * stride
+      invariant every line in first..first + row - 1 {
+        (line - first) * stride + stride <= start
+          and is_cut(cells, line, (line - first) * stride, stride, solid, filled)
+      }
+
       at = typed_at[row - 1]
       mask = span_masks[if cells[at] == comment_mark { 0 } else { typed_at[row] - at - 1 }]
       copy_span(typed_solid, at, mask, edit solid[start..start + span_words])
       copy_span(typed_filled, at, mask, edit filled[start..start + span_words])
+      proof span_is_cut(
+        cells,
+        first + row - 1,
+        0,
+        typed_solid,
+        typed_filled,
+        at,
+        mask,
+        start,
+        solid,
+        filled,
+      )
       start += stride
     }
 
@@ -451,15 +666,45 @@ simd fn cut_band(
   }
 
   for row in 1..typed_at.size {
+    invariant start == (row - 1) * stride
+    invariant every line in first..first + row - 1 {
+      (line - first) * stride + stride <= start
+        and is_cut(cells, line, (line - first) * stride, stride, solid, filled)
+    }
+
     at = typed_at[row - 1]
     width = if cells[at] == comment_mark { 0 } else { typed_at[row] - at - 1 }
+    spec (solid_before, filled_before) = (solid, filled)
+    spec var cut = 0
+    proof rules.line_ends_at_newline(cells, first + row - 1)
     for word in 0..stride by span_words {
+      invariant cut == word
+      invariant every index in 0..min(start, solid.size) {
+        solid[index] == solid_before[index] and filled[index] == filled_before[index]
+      }
+
+      invariant is_cut(cells, first + row - 1, start, cut, solid, filled)
+
       x = min(word * lanes, width)
       mask = span_masks[min(width - x, span_cells)]
       copy_span(typed_solid, at + x, mask, edit solid[start + word..][..span_words])
       copy_span(typed_filled, at + x, mask, edit filled[start + word..][..span_words])
+      proof span_is_cut(
+        cells,
+        first + row - 1,
+        word,
+        typed_solid,
+        typed_filled,
+        at + x,
+        mask,
+        start,
+        solid,
+        filled,
+      )
+      spec cut = word + span_words
     }
 
+    prove is_cut(cells, first + row - 1, start, stride, solid, filled)
     start += stride
   }
 }
@@ -467,13 +712,23 @@ simd fn cut_band(
 // Copies a span of bits that starts at bit `from`, and keeps those that are in `mask`.
 inline fn copy_span(bits: [u64], from: Size, mask: Span, edit to: [u64]) {
   require to.size == span_words
+  claim is_span_of(bits, from, mask, to)
 
   words = bits[from / lanes..from / lanes + span_words + 1]
   shift = from % lanes
   var span = [u64(0); span_words]
-  for k in 0..span_words {
-    span[k] = ((words[k] >> shift) | ((words[k + 1] <<% 1) <<% (63 - shift))) & mask[k]
-  }
+  for k in 0..span_words { span[k] = word_from(words[k], words[k + 1], shift, mask[k]) }
 
   for k in 0..span_words { to[k] = span[k] }
+}
+
+// Returns the word that starts `shift` bits into `low`, without the bits that aren't in `mask`.
+inline fn word_from(low: u64, high: u64, shift: Int, mask: u64) -> u64 {
+  require 0 <= shift < lanes
+  claim every k in 0..64 {
+    has_bit(result, k)
+      == (has_bit(mask, k) and (has_bit(low, k + shift) or has_bit(high, k + shift - 64)))
+  }
+
+  ((low >> shift) | ((high <<% 1) <<% (63 - shift))) & mask
 }

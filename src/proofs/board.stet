@@ -18,12 +18,6 @@ spec fn are_classified(text: [u8], end: Int, solid: [u64], filled: [u64]) -> Boo
   }
 }
 
-spec fn has_line_starts(cells: [u8], typed_at: [Offset]) -> Bool {
-  typed_at.size >= rules.line_count(cells) + 3 and every line in 0..rules.line_count(cells) + 3 {
-    typed_at[line] == rules.line_start(cells, line)
-  }
-}
-
 // The place of each set bit, plus `base`.
 spec fn set_bits(bits: u64, base: Int) -> [Int] {
   decreases bits
@@ -53,5 +47,141 @@ proof fn newlines_in_mask(text: [u8], start: Int, from: Int, end: Int, bits: u64
   if bits != 0 {
     prove rules.after_newlines(text, first + 1) == rules.after_newlines(text, from) + [first + 1]
     newlines_in_mask(text, start, first + 1, end, masks.clear_first_set_bit(bits))
+  }
+}
+
+spec fn are_wide_enough(cells: [u8], bands: [Band]) -> Bool {
+  every band in bands {
+    every line in band.first - 1..band.end + 1 { rules.width(cells, line) < band.stride * lanes }
+  }
+}
+
+// As `is_band`, while only the lines before `placed` have a start, and `next` will be the next one.
+spec fn is_placed(band: Band, starts: [Size], placed: Int, next: Int) -> Bool {
+  1 <= band.first < band.end < starts.size and every line in band.first..band.end {
+    (if line + 1 == placed { next } else { starts[line + 1] }) == starts[line] + band.stride
+      and starts[line - 1] == starts[line] - band.stride_above
+  }
+}
+
+pub proof fn rows_are_in_order(cells: [u8], starts: [Size], size: Int) {
+  require are_rows(cells, starts, size)
+  claim every b in 0..starts.size, a in 0..b { starts[a] < row_end(starts, size, a) <= starts[b] }
+  claim every line in 0..starts.size { 1 <= starts[line] < row_end(starts, size, line) <= size }
+
+  prove every b in 0..starts.size {
+    every a in 0..b { starts[a] < starts[a + 1] <= starts[b] }
+  }
+}
+
+pub proof fn row_of_band(band: Band, starts: [Size], line: Int) {
+  require is_band(band, starts), band.first <= line <= band.end
+  decreases line
+  claim starts[line] == starts[band.first] + (line - band.first) * band.stride
+
+  if line > band.first { row_of_band(band, starts, line - 1) }
+}
+
+proof fn blank_row(cells: [u8], line: Int, starts: [Size], solid: [u64], filled: [u64]) {
+  require 0 <= line < starts.size, line == 0 or line > rules.line_count(cells)
+  require every index in starts[line]..row_end(starts, solid.size, line) {
+    index < min(solid.size, filled.size) and solid[index] == 0 and filled[index] == 0
+  }
+
+  claim is_row_of(cells, line, starts, solid, filled)
+
+  rules.is_empty_beyond(cells, line)
+  prove every index in starts[line]..row_end(starts, solid.size, line) {
+    is_word_of(cells, line, index - starts[line], solid[index], filled[index])
+  } by {
+    unfold is_word_of(cells, line, index - starts[line], 0, 0)
+  }
+}
+
+// The first words of a line's row are at `start`.
+spec fn is_cut(
+  cells: [u8],
+  line: Int,
+  start: Int,
+  words: Int,
+  solid: [u64],
+  filled: [u64],
+) -> Bool {
+  every index in start..start + words {
+    0 <= index < min(solid.size, filled.size)
+      and is_word_of(cells, line, index - start, solid[index], filled[index])
+  }
+}
+
+spec fn is_span_of(bits: [u64], from: Int, mask: Span, span: [u64]) -> Bool {
+  (word, shift) = (from / lanes, from % lanes)
+  span.size == span_words
+    and 0 <= from
+    and word + span_words < bits.size
+    and every j in 0..span_words, k in 0..lanes {
+      has_bit(span[j], k)
+        == (has_bit(mask[j], k)
+          and (has_bit(bits[word + j], k + shift)
+            or has_bit(bits[word + j + 1], k + shift - lanes)))
+    }
+}
+
+// The cells of a line that count, which for a comment is none.
+spec fn map_width(cells: [u8], line: Int) -> Int {
+  if cells.get(rules.line_start(cells, line)) == ';' { 0 } else { rules.width(cells, line) }
+}
+
+proof fn span_is_cut(
+  cells: [u8],
+  line: Int,
+  word: Int,
+  typed_solid: [u64],
+  typed_filled: [u64],
+  from: Int,
+  mask: Span,
+  start: Int,
+  solid: [u64],
+  filled: [u64],
+) {
+  spec x = min(word * lanes, map_width(cells, line))
+
+  require 1 <= line <= rules.line_count(cells), word >= 0, start >= 0
+  require are_classified(cells, cells.size, typed_solid, typed_filled)
+  require from == rules.line_start(cells, line) + x
+  require mask == span_masks[min(map_width(cells, line) - x, span_cells)]
+  require start + word + span_words <= min(solid.size, filled.size)
+  require is_span_of(typed_solid, from, mask, solid[start + word..start + word + span_words])
+  require is_span_of(typed_filled, from, mask, filled[start + word..start + word + span_words])
+
+  claim every index in start + word..start + word + span_words {
+    is_word_of(cells, line, index - start, solid[index], filled[index])
+  } by {
+    j = index - start - word
+    rules.line_ends_at_newline(cells, line)
+    prove mask[j] == low_bits(min(map_width(cells, line) - x, span_cells) - j * lanes)
+    prove every k in 0..lanes {
+      has_bit(solid[index], k)
+          == rules.is_solid(rules.symbol_at(cells, line, (word + j) * lanes + k))
+        and has_bit(filled[index], k)
+          == not rules.is_blank(rules.symbol_at(cells, line, (word + j) * lanes + k))
+    } by {
+      prove has_bit(mask[j], k) == ((word + j) * lanes + k < map_width(cells, line))
+      prove solid[index] == solid[start + word..start + word + span_words][j]
+      prove filled[index] == filled[start + word..start + word + span_words][j]
+      if has_bit(mask[j], k) {
+        place = from + j * lanes + k
+        prove has_bit(solid[index], k) == has_bit(typed_solid[place / lanes], place % lanes)
+        prove has_bit(filled[index], k) == has_bit(typed_filled[place / lanes], place % lanes)
+        prove is_classified(
+          cells,
+          place / lanes * lanes,
+          cells.size,
+          typed_solid[place / lanes],
+          typed_filled[place / lanes],
+        )
+      }
+    }
+
+    unfold is_word_of(cells, line, index - start, solid[index], filled[index])
   }
 }

@@ -66,3 +66,11 @@ pub proof fn line_is_beyond(cells: [u8], line: Int) {
 pub proof fn last_line_ends(cells: [u8]) {
   claim lacks_newline(cells) or (after_newlines(cells, cells.size).last() else 0) == cells.size
 }
+
+pub proof fn is_empty_beyond(cells: [u8], line: Int) {
+  require line < 1 or line > line_count(cells)
+  claim width(cells, line) == 0
+
+  line_is_beyond(cells, line)
+  line_is_beyond(cells, line + 1)
+}
