@@ -79,7 +79,7 @@ pub spec fn row_end(starts: [Size], size: Int, line: Int) -> Int {
 }
 
 // A row has room for its own line and the two next to it, and a bit to spare.
-spec fn has_room(cells: [u8], line: Int, words: Int) -> Bool {
+pub spec fn has_room(cells: [u8], line: Int, words: Int) -> Bool {
   max(rules.width(cells, line - 1), max(rules.width(cells, line), rules.width(cells, line + 1)))
     < words * lanes
 }
@@ -257,8 +257,21 @@ pub inline fn Board.is_filled(self, line: Int, x: Int) -> Bool {
 inline fn is_set(words: [u64], at: Size) -> Bool { ((words[at / lanes] >> (at % lanes)) & 1) == 1 }
 
 // A word's bits, shifted so that each cell has its neighbor's. The first cell is the lowest bit.
-pub inline fn to_west(before: u64, word: u64) -> u64 { (word <<% 1) | (before >> 63) }
-pub inline fn to_east(word: u64, after: u64) -> u64 { (word >> 1) | (after <<% 63) }
+pub inline fn to_west(before: u64, word: u64) -> u64 {
+  claim every k in 0..64 {
+    has_bit(result, k) == if k == 0 { has_bit(before, 63) } else { has_bit(word, k - 1) }
+  }
+
+  (word <<% 1) | (before >> 63)
+}
+
+pub inline fn to_east(word: u64, after: u64) -> u64 {
+  claim every k in 0..64 {
+    has_bit(result, k) == if k == 63 { has_bit(after, 0) } else { has_bit(word, k + 1) }
+  }
+
+  (word >> 1) | (after <<% 63)
+}
 
 // Returns a word whose lowest `count` bits are set. Any count is allowed.
 pub inline fn low_bits(count: Int) -> u64 {

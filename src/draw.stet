@@ -25,6 +25,8 @@ pub fn Painter.redraw(
   style: Style,
   edit out: List<u8>,
 ) -> Size? {
+  proved require map.shows(cells)
+
   // Nothing is written until a wall changes.
   var progress = Progress { text, specials }, is_tidy = true
   for band in map.bands {

@@ -4,6 +4,8 @@ import ./board { Band, Block, Board, Offset, block_of, lanes, to_east, to_west, 
 import ./rules
 import ./style { Style, east, north, south, west }
 
+part proofs/pieces
+
 // For each word of some rows, the cells that have an arm in each direction.
 data Arms {
   north: List<u64> = [],
@@ -24,6 +26,12 @@ pub fn Chooser.new() -> Chooser { Chooser {} }
 // Writes the cells of a band to the start of `picture`, with each wall replaced by the code of its
 // piece. Returns whether that changed any.
 pub fn Chooser.choose(edit self, cells: [u8], map: Board, band: Band, style: Style) -> Bool {
+  spec from = rules.line_start(cells, band.first)
+  spec to = rules.line_start(cells, band.end)
+  proved require map.shows(cells), board.is_band(band, map.starts)
+  claim rules.is_drawn(cells, from, to, style, @picture)
+  claim result or rules.is_tidy(cells, from, to, style)
+
   (start, end) = (map.starts[band.first], map.starts[band.end])
   words = (end - start).round_up(vector_words)
   @arms.north.grow_to(words, 0)
@@ -37,6 +45,20 @@ pub fn Chooser.choose(edit self, cells: [u8], map: Board, band: Band, style: Sty
     edit @arms,
   )
 
+  proof board.row_of_band(band, map.starts, band.end)
+  prove every line in band.first..band.end {
+    is_row_ready(
+      cells,
+      line,
+      (line - band.first) * band.stride,
+      band.stride,
+      map.solid[start..end],
+      @arms,
+    )
+  } by {
+    row_is_ready(cells, map, band, line, words, @arms)
+  }
+
   // Every row is read for a whole stride, which for the last rows goes past the end of the text.
   typed_at = map.typed_at[band.first..band.end]
   size = typed_at[typed_at.size - 1] - typed_at[0] + band.stride * lanes
@@ -49,6 +71,7 @@ pub fn Chooser.choose(edit self, cells: [u8], map: Board, band: Band, style: Sty
 
   typed = if rest.size < size { @padded_cells[..] } else { rest[..size] }
   @picture.grow_to(size, 0)
+  prove every line in band.first..band.end { rules.width(cells, line) < band.stride * lanes }
   choose_rows(
     typed,
     typed_at,
@@ -57,6 +80,8 @@ pub fn Chooser.choose(edit self, cells: [u8], map: Board, band: Band, style: Sty
     @arms,
     style,
     edit @picture[..size],
+    proof_only(cells),
+    proof_only(band.first),
   )
 }
 
@@ -64,6 +89,8 @@ pub fn Chooser.choose(edit self, cells: [u8], map: Board, band: Band, style: Sty
 // The rows have an extra word at each end.
 simd fn find_arms(above: [u64], here: [u64], below: [u64], edit arms: Arms) {
   require here.size >= 2, above.size == here.size, below.size == here.size
+  proved require (here.size - 2) % vector_words == 0
+  claim every word in 0..here.size - 2 { has_arms_of(above, here, below, word, arms) }
 
   words = here.size - 2
   edit to_north = arms.north[..words]
@@ -72,9 +99,19 @@ simd fn find_arms(above: [u64], here: [u64], below: [u64], edit arms: Arms) {
   edit to_west = arms.west[..words]
   var at: Size = 0
   while at + vector_words <= words {
+    invariant at % vector_words == 0 and at <= words
+    invariant every word in 0..at {
+      (to_north[word], to_east[word], to_south[word], to_west[word])
+        == arms_at(above, here, below, word)
+    }
+
     var n = [u64(0); vector_words], e = [u64(0); vector_words]
     var s = [u64(0); vector_words], w = [u64(0); vector_words]
     for k in 0..vector_words {
+      invariant every j in 0..k {
+        (n[j], e[j], s[j], w[j]) == arms_at(above, here, below, at + j)
+      }
+
       (n[k], e[k], s[k], w[k]) =
         joined_arms(shifts(above, at + k), shifts(here, at + k), shifts(below, at + k))
     }
@@ -142,14 +179,13 @@ const typed_as_slash: u8 = 48
 const typed_as: Block = block_of(how_typed)
 
 // Dashes, bars and doors are told apart, and so are the pieces that were drawn for them.
-claim every symbol: u8 {
-  if rules.is_solid(symbol) and rules.is_cell(symbol) {
-    typed_as[Int(symbol & 63)] == match rules.code_point(symbol) {
-      '|' | '│' | '┃' | '║' => typed_as_bar
-      '+' => typed_as_plus
-      '/' => typed_as_slash
-      else => typed_as_dash
-    }
+pub proof fn typing_is_told_apart(symbol: u8) {
+  require rules.is_solid(symbol), rules.is_cell(symbol)
+  claim typed_as[Int(symbol & 63)] == match rules.code_point(symbol) {
+    '|' | '│' | '┃' | '║' => typed_as_bar
+    '+' => typed_as_plus
+    '/' => typed_as_slash
+    else => typed_as_dash
   }
 }
 
@@ -180,38 +216,77 @@ simd fn choose_rows(
   arms: Arms,
   style: Style,
   edit picture: [u8],
+  map: ProofOnly<List<u8>>,
+  first_line: ProofOnly<Size>,
 ) -> Bool {
+  spec end_line = first_line + typed_at.size
+  spec offset = rules.line_start(map, first_line)
+  spec limit = rules.line_start(map, end_line)
   require picture.size == cells.size, typed_at.size > 0
+  proved require 1 <= first_line, end_line <= rules.line_count(map) + 1
+  proved require every row, at in typed_at { at == rules.line_start(map, first_line + row) }
+  proved require every i in 0..cells.size {
+    map.get(offset + i) is not some(symbol) or cells[i] == symbol
+  }
+
+  proved require every line in first_line..end_line {
+    rules.width(map, line) < stride * lanes
+      and is_row_ready(map, line, (line - first_line) * stride, stride, solid, arms)
+  }
+
+  claim rules.is_drawn(map, offset, limit, style, picture)
+  claim result or rules.is_tidy(map, offset, limit, style)
 
   codes = results[Int(style)]
   (to_north, to_east) = (arms.north[..solid.size], arms.east[..solid.size])
   (to_south, to_west) = (arms.south[..solid.size], arms.west[..solid.size])
   first = typed_at[0]
   var word: Size = 0, changes = [u8(0); lanes]
-  for row_at in typed_at {
+  for row, row_at in typed_at {
+    spec line = first_line + row
+
+    invariant word == row * stride
+    invariant rules.is_drawn(map, offset, rules.line_start(map, line), style, picture)
+    invariant has_any(changes) or rules.is_tidy(map, offset, rules.line_start(map, line), style)
+
     var at: Size = row_at - first
     end = word + stride
     if end > solid.size { panic("a band has a stride of words for each row") }
+    prove is_row_ready(map, line, word, stride, solid, arms)
+    spec row_word = word
     while word < end {
+      spec done = min(offset + at, rules.line_start(map, line + 1))
+
+      invariant row_word <= word <= end and offset + at == row_at + (word - row_word) * lanes
+      invariant rules.is_drawn(map, offset, done, style, picture)
+      invariant has_any(changes) or rules.is_tidy(map, offset, done, style)
+
       var typed = [u8(0); lanes]
       from = cells[at..at + lanes]
       for k in 0..lanes { typed[k] = from[k] }
-      block = choose_block(
-        typed,
-        solid[word],
-        [to_north[word], to_east[word], to_south[word], to_west[word]],
-        codes,
-        proof_only(style),
-      )
-
+      word_arms = [to_north[word], to_east[word], to_south[word], to_west[word]]
+      block = choose_block(typed, solid[word], word_arms, codes, proof_only(style))
+      proof block_is_drawn(map, line, word - row_word, typed, solid[word], word_arms, style, block)
       for k in 0..lanes { picture[at + k] = block[k] }
-      for k in 0..lanes { changes[k] |= block[k] ^ typed[k] }
+      changes = with_changes(changes, block, typed)
       at += lanes
       word += 1
     }
   }
 
   masks.bitmask_x64(k => changes[k] != 0) != 0
+}
+
+inline fn with_changes(changes: Block, block: Block, typed: Block) -> Block {
+  claim every k in 0..lanes {
+    (result[k] != 0) == (changes[k] != 0 or block[k] != typed[k])
+  }
+
+  claim has_any(result) or (not has_any(changes) and every k in 0..lanes { block[k] == typed[k] })
+
+  var more = [u8(0); lanes]
+  for k in 0..lanes { more[k] = changes[k] | (block[k] ^ typed[k]) }
+  more
 }
 
 inline fn choose_block(
@@ -229,18 +304,7 @@ inline fn choose_block(
   }
 
   // A wall gets the piece that has its arms.
-  claim every k in 0..lanes {
-    if has_bit(solid, k) and rules.is_wall(typed[k]) and rules.is_cell(typed[k]) {
-      rules.code_point(result[k]) == rules.piece(
-        typed[k],
-        up: has_bit(arms[0], k),
-        down: has_bit(arms[2], k),
-        left: has_bit(arms[3], k),
-        right: has_bit(arms[1], k),
-        style,
-      )
-    }
-  }
+  claim has_pieces(typed, solid, arms, style, result)
 
   var block = [u8(0); lanes]
   for k in 0..lanes {
@@ -273,8 +337,10 @@ inline fn code_for(
   proved require codes == results[Int(style)]
   claim if typed is '+' | '/' { result == typed }
   claim if rules.is_wall(typed) and rules.is_cell(typed) {
-    rules.code_point(result) == rules.piece(typed, up, down, left, right, style)
+    result == rules.piece(typed, up, down, left, right, style)
   } by {
+    typing_is_told_apart(typed)
+    unfold rules.piece(typed, up, down, left, right, style)
     cases style, up, down, left, right
   }
 

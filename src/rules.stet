@@ -9,6 +9,12 @@ pub spec fn code_point(cell: u8) -> Int {
   if cell < 0x80 { cell } else { 0x2500 + ((cell ^ 0x0A) - 0x80) }
 }
 
+pub spec fn cell_for(point: Int) -> u8 {
+  claim if 0 <= point < 0x80 or is_piece(point) { code_point(result) == point }
+
+  if point < 0x80 { u8(max(point, 0)) } else { u8(0x80 + point % 0x80) ^ 0x0A }
+}
+
 // The pieces of all the styles.
 pub spec fn is_piece(point: Int) -> Bool {
   point is '─' | '│' | '┌' | '┐' | '└' | '┘' | '├' | '┤' | '┬' | '┴' | '┼' | '╭' | '╮' | '╰' | '╯'
@@ -50,6 +56,8 @@ pub spec fn line_start(cells: [u8], line: Int) -> Int {
   after_newlines(cells, cells.size).get(line - 2) else (cells.size + Int(lacks_newline(cells)))
 }
 
+pub spec fn line_of(cells: [u8], at: Int) -> Int { after_newlines(cells, at).size + 1 }
+
 pub spec fn width(cells: [u8], line: Int) -> Int {
   max(line_start(cells, line + 1) - line_start(cells, line) - 1, 0)
 }
@@ -84,16 +92,69 @@ spec fn shape(up: Bool, down: Bool, left: Bool, right: Bool) -> (Char, Char, Cha
   }
 }
 
-// The code point for a wall that has these arms. One that has none keeps its direction.
-pub spec fn piece(typed: u8, up: Bool, down: Bool, left: Bool, right: Bool, style: Style) -> Int {
+// The piece for a wall that has these arms. One that has none keeps its direction.
+pub spec fn piece(typed: u8, up: Bool, down: Bool, left: Bool, right: Bool, style: Style) -> u8 {
   opaque
+
+  claim is_wall(result) and is_piece(code_point(result))
 
   is_lone_bar = not (up or down or left or right) and code_point(typed) is '|' | '│' | '┃' | '║'
   (light, rounded, heavy, double) = shape(up or is_lone_bar, down, left, right)
-  Int(match style {
+  cell_for(Int(match style {
     :light => light
     :rounded => rounded
     :heavy => heavy
     :double => double
-  })
+  }))
+}
+
+pub spec fn is_solid_at(cells: [u8], line: Int, x: Int) -> Bool {
+  is_solid(symbol_at(cells, line, x))
+}
+
+// A wall joins a solid neighbor, unless the two lie side by side in walls that both run straight
+// on.
+pub spec fn joins(cells: [u8], line: Int, x: Int, down: Int, right: Int) -> Bool {
+  is_side_by_side = is_solid_at(cells, line + right, x + down)
+    and is_solid_at(cells, line - right, x - down)
+    and is_solid_at(cells, line + down + right, x + right + down)
+    and is_solid_at(cells, line + down - right, x + right - down)
+
+  is_solid_at(cells, line + down, x + right) and not is_side_by_side
+}
+
+// What the cell at place `at` is drawn as.
+pub spec fn drawn(cells: [u8], at: Int, style: Style) -> u8 {
+  opaque
+
+  require 0 <= at < cells.size
+
+  // Only walls change, and they're still walls.
+  claim result == cells[at] or (is_wall(cells[at]) and is_wall(result) and is_cell(result))
+
+  line = line_of(cells, at)
+  x = at - line_start(cells, line)
+  if not is_wall(symbol_at(cells, line, x)) { return cells[at] }
+  piece(
+    cells[at],
+    up: joins(cells, line, x, -1, 0),
+    down: joins(cells, line, x, 1, 0),
+    left: joins(cells, line, x, 0, -1),
+    right: joins(cells, line, x, 0, 1),
+    style,
+  )
+}
+
+// `picture` starts with the cells from `from` to `to`, as they're drawn.
+pub spec fn is_drawn(cells: [u8], from: Int, to: Int, style: Style, picture: [u8]) -> Bool {
+  every at in max(from, 0)..min(to, cells.size) {
+    at - from < picture.size
+      and if is_cell(cells[at]) { picture[at - from] == drawn(cells, at, style) }
+  }
+}
+
+pub spec fn is_tidy(cells: [u8], from: Int, to: Int, style: Style) -> Bool {
+  every at in max(from, 0)..min(to, cells.size) {
+    if is_cell(cells[at]) { drawn(cells, at, style) == cells[at] }
+  }
 }

@@ -185,3 +185,24 @@ proof fn span_is_cut(
     unfold is_word_of(cells, line, index - start, solid[index], filled[index])
   }
 }
+
+// Each cell of a row has its own bit, and so does the blank before its first.
+pub proof fn cell_is_shown(cells: [u8], map: Board, line: Int, x: Int) {
+  require map.shows(cells), 0 <= line < map.starts.size
+  require -1 <= x < (row_end(map.starts, map.solid.size, line) - map.starts[line]) * lanes
+
+  spec (index, k) = (map.starts[line] + x.floor_div(lanes), x.floor_mod(lanes))
+  claim 0 <= index < map.solid.size
+  claim has_bit(map.solid[index], k) == rules.is_solid_at(cells, line, x)
+  claim has_bit(map.filled[index], k) == not rules.is_blank(rules.symbol_at(cells, line, x))
+
+  rows_are_in_order(cells, map.starts, map.solid.size)
+  if x >= 0 or line > 0 {
+    own = if x >= 0 { line } else { line - 1 }
+    prove is_row_of(cells, own, map.starts, map.solid, map.filled)
+    prove is_word_of(cells, own, index - map.starts[own], map.solid[index], map.filled[index])
+    unfold is_word_of(cells, own, index - map.starts[own], map.solid[index], map.filled[index])
+    prove has_bit(map.solid[index], k)
+      == rules.is_solid_at(cells, own, (index - map.starts[own]) * lanes + k)
+  }
+}

@@ -74,3 +74,29 @@ pub proof fn is_empty_beyond(cells: [u8], line: Int) {
   line_is_beyond(cells, line)
   line_is_beyond(cells, line + 1)
 }
+
+proof fn newlines_grow(cells: [u8], from: Int, to: Int) {
+  require 0 <= from <= to
+  decreases to - from
+
+  spec (fewer, more) = (after_newlines(cells, from), after_newlines(cells, to))
+  claim fewer.size <= more.size
+  claim every n in 0..fewer.size { more[n] == fewer[n] }
+  claim every n in fewer.size..more.size { more[n] > from }
+
+  if from < to { newlines_grow(cells, from, to - 1) }
+}
+
+pub proof fn line_has_cell(cells: [u8], line: Int, at: Int) {
+  require 0 <= at < cells.size, line_start(cells, line) <= at < line_start(cells, line + 1)
+  claim line_of(cells, at) == line
+
+  own = line_of(cells, at)
+  newlines_grow(cells, at, cells.size)
+  newlines_are_in_order(cells, at)
+  unfold line_start(cells, own)
+  unfold line_start(cells, own + 1)
+  prove line_start(cells, own) <= at < line_start(cells, own + 1)
+  if own < line { lines_are_in_order(cells, own + 1, line) }
+  if line < own { lines_are_in_order(cells, line + 1, own) }
+}
