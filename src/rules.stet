@@ -15,6 +15,20 @@ pub spec fn cell_for(point: Int) -> u8 {
   if point < 0x80 { u8(max(point, 0)) } else { u8(0x80 + point % 0x80) ^ 0x0A }
 }
 
+// A cell in UTF-8.
+pub spec fn bytes_of(cell: u8) -> [u8] {
+  point = code_point(cell)
+  if point < 0x80 { return [cell] }
+  [u8(0xE0 + point / 4096), u8(0x80 + point / 64 % 64), u8(0x80 + point % 64)]
+}
+
+pub spec fn encoded(cells: [u8]) -> [u8] {
+  opaque
+
+  last = cells.last() else return []
+  encoded(cells[..cells.size - 1]) + bytes_of(last)
+}
+
 // The pieces of all the styles.
 pub spec fn is_piece(point: Int) -> Bool {
   point is '─' | '│' | '┌' | '┐' | '└' | '┘' | '├' | '┤' | '┬' | '┴' | '┼' | '╭' | '╮' | '╰' | '╯'

@@ -100,3 +100,32 @@ pub proof fn line_has_cell(cells: [u8], line: Int, at: Int) {
   if own < line { lines_are_in_order(cells, own + 1, line) }
   if line < own { lines_are_in_order(cells, line + 1, own) }
 }
+
+pub proof fn encoded_in_parts(cells: [u8], from: Int, middle: Int, to: Int) {
+  require 0 <= from <= middle <= to <= cells.size
+  decreases to - middle
+  claim encoded(cells[from..to]) == encoded(cells[from..middle]) + encoded(cells[middle..to])
+
+  unfold encoded(cells[middle..to])
+  if middle < to {
+    encoded_in_parts(cells, from, middle, to - 1)
+    one_more_encoded(cells, from, to - 1)
+    one_more_encoded(cells, middle, to - 1)
+  }
+}
+
+pub proof fn one_more_encoded(cells: [u8], from: Int, at: Int) {
+  require 0 <= from <= at < cells.size
+  claim encoded(cells[from..at + 1]) == encoded(cells[from..at]) + bytes_of(cells[at])
+
+  unfold encoded(cells[from..at + 1])
+}
+
+pub proof fn ascii_is_itself(cells: [u8]) {
+  require every symbol in cells { symbol < 0x80 }
+  decreases cells.size
+  claim encoded(cells) == cells
+
+  unfold encoded(cells)
+  if cells.size > 0 { ascii_is_itself(cells[..cells.size - 1]) }
+}
