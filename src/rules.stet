@@ -2,7 +2,7 @@
 // calls none of the program's code, so that one slip can't change both.
 import ./style { Style }
 
-part proofs/rules
+part proofs/characters, proofs/rules
 
 // A cell is a byte: ASCII, or a code for one of Unicode's 128 characters for drawing boxes.
 pub spec fn code_point(cell: u8) -> Int {
@@ -42,6 +42,50 @@ pub spec fn is_cell(symbol: u8) -> Bool { symbol < 0x80 or is_piece(code_point(s
 pub spec fn is_wall(symbol: u8) -> Bool { symbol is '-' | '|' | 0x80..=0xFF }
 pub spec fn is_solid(symbol: u8) -> Bool { is_wall(symbol) or symbol is '+' | '/' }
 pub spec fn is_blank(symbol: u8) -> Bool { symbol is 0..=' ' | '#' | 0x7F }
+
+// Says whether a byte is in a character that started before it.
+pub spec fn is_inside_char(text: [u8], at: Int) -> Bool {
+  char_size(text, at - 1) > 1 or char_size(text, at - 2) > 2 or char_size(text, at - 3) > 3
+}
+
+// A byte that isn't UTF-8 counts as a character.
+pub spec fn char_size(text: [u8], at: Int) -> Int {
+  if 0 <= at < text.size and utf8_whole(text, at) { utf8_width(text[at]) } else { 1 }
+}
+
+pub spec fn is_piece_at(text: [u8], at: Int) -> Bool {
+  opaque
+
+  char_size(text, at) == 3 and is_piece(utf8_point(text, at))
+}
+
+spec fn is_unicode_space(point: Int) -> Bool {
+  point is 0x85 | 0xA0 | 0x1680 | 0x2000..=0x200A | 0x2028 | 0x2029 | 0x202F | 0x205F | 0x3000
+}
+
+// The cell for the character that starts at a byte, if one does. A byte-order mark has none.
+pub spec fn cells_at(text: [u8], at: Int) -> [u8] {
+  opaque
+
+  require 0 <= at < text.size
+
+  if is_inside_char(text, at) { return [] }
+  if not utf8_whole(text, at) { return ['?'] }
+  point = utf8_point(text, at)
+  if point < 0x80 or is_piece(point) { return [cell_for(point)] }
+  if point == 0xFEFF { [] } else if is_unicode_space(point) { [' '] } else { ['?'] }
+}
+
+// The cells of the characters that start before `end`.
+pub spec fn cells_before(text: [u8], end: Int) -> [u8] {
+  opaque
+
+  decreases max(end, 0)
+
+  if 0 < end <= text.size { cells_before(text, end - 1) + cells_at(text, end - 1) } else { [] }
+}
+
+pub spec fn cells_of(text: [u8]) -> [u8] { cells_before(text, text.size) }
 
 // The place after each newline that's before `end`.
 pub spec fn after_newlines(cells: [u8], end: Int) -> [Int] {

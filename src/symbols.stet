@@ -4,7 +4,10 @@
 // can be edited and tidied again. Any other character has an ASCII stand-in.
 import masks
 import ./board { Block, block_at, block_of, lanes, low_bits }
+import ./rules
 import ./style { Style, code_of, last_byte, lead_byte, middle_byte }
+
+part proofs/symbols
 
 // A run of characters that are neither ASCII nor pieces, or of bytes that aren't UTF-8.
 pub data Special {
@@ -69,6 +72,8 @@ fn middles_not_before(last: u8) -> u8 {
 inline fn bits_to_test(middle: u8) -> u8 { middle +% (0xC1 - 0x94) }
 
 inline fn is_piece(first: u8, middle: u8, last: u8) -> Bool {
+  claim result == rules.are_piece_bytes(first, middle, last)
+
   differences = last_bytes[Int(last & 63)] ^ last
   (first == lead_byte) & ((middle | 1) == 0x95) & ((differences & bits_to_test(middle)) == 0)
 }
@@ -149,7 +154,11 @@ const odd_lanes: Block = block_of(k => if k % 2 == 1 { 0xFF } else { 0 })
 // Pairs are dropped from a group of bytes at a time, by a row of picks that's looked up by which
 // pairs stay. Pair n has bit 2n of the row's number, and pair 4 + n has bit 2n + 1.
 const group_size = 16
-const picks: [u8; 256 * group_size] = list_picks()
+
+type Picks = [u8; 256 * group_size]
+  where every n in 0..256 { is_row_right(it, u64(n * group_size)) }
+
+const picks: Picks = list_picks()
 
 fn list_picks() -> [u8; 256 * group_size] {
   var rows = [u8(0); 256 * group_size]
@@ -170,19 +179,26 @@ fn list_picks() -> [u8; 256 * group_size] {
 // Writes a block without the pairs whose second byte is in `unwanted`. Returns the bytes it took.
 inline fn drop_pairs(symbols: Block, unwanted: u64, edit to: [u8]) -> Int {
   require to.size == lanes
+  claim 0 <= result <= lanes and to[..result] == staying_bytes(symbols, unwanted, lanes)
 
   staying = ~unwanted & 0xAAAA_AAAA_AAAA_AAAA
   numbers = (staying >> 1) | (staying >> 8)
   var pairs = 0
   for group in 0..lanes / group_size {
     invariant 0 <= 2 * pairs <= group * group_size
+    invariant to[..2 * pairs] == staying_bytes(symbols, unwanted, group * group_size)
 
     // This is the group's number, times the size of a row.
     row = numbers.rotate_right((group * group_size + 64 - 4) % 64) & (0xFF << 4)
+    prove is_row_for(unwanted, group, row) by { cases group }
     var source = [u8(0); group_size], kept = [u8(0); group_size]
     for k in 0..group_size { source[k] = symbols[group * group_size + k] }
     for k in 0..group_size { kept[k] = source[Int(picks[Int(row) + k] & 15)] }
+    spec before = to[..2 * pairs]
+    proof bytes_are_picked(symbols, unwanted, group, row, kept, group_size)
+    proof ranks_add_up(row, 0)
     for k in 0..group_size { to[2 * pairs + k] = kept[k] }
+    prove to[..2 * (pairs + row.count_ones())] == before + kept[..2 * row.count_ones()]
     pairs += row.count_ones()
   }
 
