@@ -17,23 +17,52 @@ pub data Special {
   size: Size,   // in bytes
 }
 
+// These are the special runs before `end`, in order, and all the bytes between them are usual.
+pub spec fn are_specials(text: [u8], specials: [Special], end: Int) -> Bool {
+  rules.is_usual_run(text, end_of(specials, specials.size), end) and every n, special in specials {
+    rules.is_usual_run(text, end_of(specials, n), special.at)
+      and rules.is_unusual_run(text, special.at, special.at + special.size)
+      and special.cell == rules.cells_before(text, special.at).size
+      and special.cell + special.width == rules.cells_before(text, special.at + special.size).size
+  }
+}
+
+// Where the first few specials end in the text.
+pub spec fn end_of(specials: [Special], count: Int) -> Int {
+  if 0 < count <= specials.size { specials[count - 1].at + specials[count - 1].size } else { 0 }
+}
+
 const byte_order_mark = '\u{FEFF}'
 const other_thing: u8 = '?'
 
 // Writes the cells to the start of `cells`, which grows if it has to, and returns how many there
 // are.
 pub fn decode(text: [u8], edit cells: List<u8>, edit specials: List<Special>) -> Size {
+  claim result <= cells.size and cells[..result] == rules.cells_of(text)
+  claim are_specials(text, specials, text.size)
+
   specials.clear()
   var at: Size = 0, count: Size = 0
+  proof rules.text_starts_empty(text)
   while at < text.size {
+    invariant at <= text.size and rules.is_between_chars(text, at)
+    invariant count <= cells.size and cells[..count] == rules.cells_before(text, at)
+    invariant are_specials(text, specials, at)
+
     // There's never more than a cell for each byte, but there may be far fewer.
     end = min(at + 8192, text.size)
     cells.grow_to(count + (end - at) + 2 * lanes, 0)
     (at, count) = decode_usual(text, at, end, count, edit cells)
+    prove are_specials(text, specials, at)
 
     (first_at, first_cell) = (at, count)
     while at < end and text[at] >= 0x80 and not is_piece_at(text, at) {
+      invariant first_at <= at <= text.size and rules.is_between_chars(text, at)
+      invariant count <= cells.size and cells[..count] == rules.cells_before(text, at)
+      invariant rules.is_unusual_run(text, first_at, at)
+
       (char, size) = text.decode_char(at) else ('\u{FFFD}', 1)
+      proof special_char_is_read(text, at, char, size)
       cells[count] = if char.is_space() { ' ' } else { other_thing }
       count += Int(char != byte_order_mark)
       at += size
@@ -79,6 +108,8 @@ inline fn is_piece(first: u8, middle: u8, last: u8) -> Bool {
 }
 
 inline fn is_piece_at(text: [u8], at: Size) -> Bool {
+  claim result == rules.is_piece_at(text, at) by { rules.piece_has_bytes(text, at) }
+
   text[at] == lead_byte and at + 3 <= text.size and is_piece(text[at], text[at + 1], text[at + 2])
 }
 
@@ -91,31 +122,48 @@ simd fn decode_usual(
   count: Size,
   edit cells: [u8],
 ) -> (Size, Size) {
+  proved require from <= text.size and rules.is_between_chars(text, from)
+  proved require count <= cells.size and cells[..count] == rules.cells_before(text, from)
+  claim rules.is_usual_run(text, from, result.0)
+  claim result.1 <= cells.size and cells[..result.1] == rules.cells_before(text, result.0)
+
   // `spilled` has the bytes of a piece that began in the block before.
   var at = from, size = count, spilled: u64 = 0
   stop = if from == 0 { 0 } else { min(end, text.size - lanes - 1) }
+  proof nothing_spills(text, from)
   while at < stop {
+    invariant from <= at <= text.size and spilled == spilled_at(text, at)
+    invariant rules.is_usual_run(text, from, read_up_to(text, at, 0))
+    invariant size <= cells.size
+      and cells[..size] == rules.cells_before(text, read_up_to(text, at, 0))
+
     text.prefetch(at + 8 * lanes)
     bytes = text[at - 1..at + lanes + 2]
-    block = decode_block(block_at(bytes, 0), bytes, 1)
+    block = decode_block(block_at(bytes, 0), bytes, 1, proof_only(text), proof_only(at))
     piece_bytes = bytes_of(block.pieces) | spilled
     if block.not_ascii != piece_bytes { break }
+    proof whole_block_is_read(text, at, block, spilled, piece_bytes)
     size += drop_pairs(block.symbols, piece_bytes & ~block.pieces, edit cells[size..size + lanes])
     spilled = block.pieces.mul_high(7)
     at += lanes
   }
 
   // A piece whose last byte is all that spilled hasn't been written yet.
+  spec resumed = read_up_to(text, at, 0)
+  proof rules.piece_stands_alone(text, at - 2)
   if spilled == 1 { at -= 2 } else { at += spilled.count_ones() }
+  prove at == resumed
   if at >= end { return (at, size) }
 
   // This block has the start or the end of the text, or a special character.
   first = block_at(text, at)
   var before = [u8(0); lanes]
   for k in 0..lanes { before[k] = first[(k + lanes - 1) % lanes] }
-  block = decode_block(before, text, at)
+  proof nothing_spills(text, at)
+  block = decode_block(before, text, at, proof_only(text), proof_only(at))
   whole = block.pieces & low_bits(lanes - 2)
   usual = min(masks.first_set_bit(block.not_ascii & ~bytes_of(whole)), text.size - at)
+  proof start_of_block_is_read(text, at, block, whole, usual)
   _ = drop_pairs(block.symbols, bytes_of(whole) & ~whole, edit cells[size..size + lanes])
   (at + usual, size + usual - 2 * (whole & low_bits(usual)).count_ones())
 }
@@ -132,14 +180,48 @@ data Decoded {
 }
 
 // `before` is the block that starts a byte earlier.
-inline fn decode_block(before: Block, text: [u8], at: Size) -> Decoded {
+inline fn decode_block(
+  before: Block,
+  text: [u8],
+  at: Size,
+  whole_text: ProofOnly<List<u8>>,
+  place: ProofOnly<Size>,
+) -> Decoded {
+  proved require every k in 0..lanes + 2 { byte_at(text, at + k) == byte_at(whole_text, place + k) }
+  proved require every k in 0..lanes {
+    if rules.is_piece_at(whole_text, place + k - 2) {
+      before[k] == byte_at(whole_text, place + k - 1)
+    }
+  }
+
+  claim is_decoded(whole_text, place, result)
+
   (here, next, after) = (block_at(text, at), block_at(text, at + 1), block_at(text, at + 2))
   var symbols = [u8(0); lanes]
   for k in 0..lanes {
+    invariant every j in 0..k { is_symbol_for(whole_text, place, j, symbols[j]) }
+
     middle = (before[k] & ~odd_lanes[k]) | (next[k] & odd_lanes[k])
     last = (here[k] & ~odd_lanes[k]) | (after[k] & odd_lanes[k])
     code = code_of(middle, last)
     symbols[k] = if i8.wrap(here[k]) < 0 { code } else { here[k] }
+    prove is_symbol_for(whole_text, place, k, symbols[k]) by {
+      prove odd_lanes[k] == if k % 2 == 1 { 0xFF } else { 0 }
+      prove here[k] == byte_at(whole_text, place + k)
+      prove next[k] == byte_at(whole_text, place + (k + 1))
+      prove after[k] == byte_at(whole_text, place + (k + 2))
+      rules.piece_has_bytes(whole_text, if k % 2 == 1 { place + k } else { place + k - 2 })
+      code_is_its_cell(middle, last)
+    }
+  }
+
+  prove every k in 0..lanes {
+    rules.are_piece_bytes(here[k], next[k], after[k]) == rules.is_piece_at(whole_text, place + k)
+  } by {
+    prove here[k] == byte_at(whole_text, place + k)
+    prove next[k] == byte_at(whole_text, place + (k + 1))
+    prove after[k] == byte_at(whole_text, place + (k + 2))
+    rules.piece_has_bytes(whole_text, place + k)
   }
 
   Decoded {

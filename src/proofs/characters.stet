@@ -17,6 +17,20 @@ pub spec fn is_between_chars(text: [u8], at: Int) -> Bool {
   0 <= at <= text.size and not is_inside_char(text, at)
 }
 
+pub spec fn is_usual_run(text: [u8], from: Int, to: Int) -> Bool {
+  0 <= from <= to <= text.size
+    and is_between_chars(text, from)
+    and is_between_chars(text, to)
+    and every at in from..to { is_usual(text, at) }
+}
+
+pub spec fn is_unusual_run(text: [u8], from: Int, to: Int) -> Bool {
+  0 <= from <= to <= text.size
+    and is_between_chars(text, from)
+    and is_between_chars(text, to)
+    and every at in from..to { text[at] >= 0x80 and not is_piece_at(text, at) }
+}
+
 pub spec fn are_piece_bytes(first: u8, middle: u8, last: u8) -> Bool {
   first == 0xE2
     and middle is 0x94 | 0x95
@@ -110,4 +124,32 @@ pub proof fn text_starts_empty(text: [u8]) {
 
   unfold is_between_chars(text, 0)
   unfold cells_before(text, 0)
+}
+
+// A run of usual bytes ends with ASCII or with a whole piece, which is one cell.
+pub proof fn last_usual_char(text: [u8], from: Int, to: Int) {
+  require is_usual_run(text, from, to), from < to
+
+  spec start = if text[to - 1] < 0x80 { to - 1 } else { to - 3 }
+  spec cells = cells_before(text, to)
+  claim is_usual_run(text, from, start)
+  claim is_piece_at(text, start) == (text[to - 1] >= 0x80)
+  claim not is_piece_tail(text, start) and every at in start + 1..to { not is_piece_at(text, at) }
+  claim cells.size > 0 and cells[..cells.size - 1] == cells_before(text, start)
+  claim bytes_of(cells[cells.size - 1]) == text[start..to]
+  claim is_wall(cells[cells.size - 1]) == (is_piece_at(text, start) or text[start] is '-' | '|')
+
+  prove is_usual(text, to - 1)
+  piece_stands_alone(text, to - 1)
+  piece_stands_alone(text, to - 2)
+  piece_stands_alone(text, to - 3)
+  piece_stands_alone(text, to - 4)
+  piece_stands_alone(text, to - 5)
+  if text[to - 1] < 0x80 {
+    one_more_ascii(text, to - 1)
+  } else {
+    one_more_piece(text, to - 3)
+    piece_has_bytes(text, to - 3)
+    prove code_point(cells[cells.size - 1]) == box_point(text[to - 2], text[to - 1])
+  }
 }
