@@ -1,12 +1,16 @@
 // Redraws a map's walls as UTF-8 text.
 import ./board { Band, Board }
 import ./pieces { Chooser }
+import ./rules
 import ./style { Style }
 import ./symbols { Special }
 import ./utf8
 
+part proofs/draw
+
 // Rows are drawn and written out about this many words at a time, which fit in the nearest cache.
 const slab_words = 128
+const part_size = slab_words * board.lanes
 
 // The lists that drawing needs, which are kept from one batch to the next.
 pub type Painter { chooser: Chooser }
@@ -25,38 +29,97 @@ pub fn Painter.redraw(
   style: Style,
   edit out: List<u8>,
 ) -> Size? {
+  proved require cells == rules.cells_of(text), symbols.are_specials(text, specials, text.size)
   proved require map.shows(cells)
+  claim if result is some(size) {
+    size <= out.size and out[..size] == rules.tidied(text, style)
+  }
+
+  claim if result is none { text == rules.tidied(text, style) }
 
   // Nothing is written until a wall changes.
-  var progress = Progress { text, specials }, is_tidy = true
-  for band in map.bands {
+  spec picture = rules.picture_of(cells, style)
+  var is_tidy = true
+  var progress = Progress {
+    text,
+    specials,
+    all_specials: proof_only(specials),
+    picture: proof_only(picture),
+  }
+
+  spec fresh = progress
+  spec var line = 1
+  proof nothing_is_written(progress, out)
+  proof rules.line_is_beyond(cells, 1)
+  for n, band in map.bands {
+    invariant line == if n == 0 { 1 } else { map.bands[n - 1].end }
+    invariant is_done(fresh, progress, is_tidy, line, out)
+
     slab_lines = slab_words.ceil_div(band.stride)
     for first in band.first..band.end by slab_lines {
+      invariant line == min(first, band.end)
+      invariant is_done(fresh, progress, is_tidy, line, out)
+
       slab = Band { ..band, first, end: min(first + slab_lines, band.end) }
       has_changed = @chooser.choose(cells, map, slab, style)
       (start, end) = (map.typed_at[first], min(map.typed_at[slab.end], cells.size))
+      proof {
+        rules.line_ends_at_newline(cells, first)
+        rules.lines_are_in_order(cells, first, slab.end)
+        no_special_crosses(text, specials, first)
+        no_special_crosses(text, specials, slab.end)
+      }
+
+      spec line = slab.end
       if is_tidy {
         if not has_changed { continue }
+        proof nothing_is_written(progress, out)
+        prove cells[..start] == picture[..start]
         progress.write(cells[..start], edit out)
         is_tidy = false
       }
 
+      prove end - start <= @chooser.picture.size
+        and @chooser.picture[..end - start] == picture[start..end]
       progress.write(@chooser.picture[..end - start], edit out)
     }
   }
 
+  proof rules.line_is_beyond(cells, line)
+  proof if is_tidy { tidy_text_is_unchanged(text, picture) } else { all_is_written(progress, out) }
   if is_tidy { none } else { progress.bytes }
 }
 
 // How much has been written. `specials` has those that are still to come.
-type Progress { text: [u8], specials: [Special], cells: Size = 0, bytes: Size = 0 }
+type Progress {
+  text: [u8],
+  specials: [Special],
+  cells: Size = 0,
+  bytes: Size = 0,
+  all_specials: ProofOnly<List<Special>>,
+  picture: ProofOnly<List<u8>>,
+}
 
 // Writes the next cells, and puts back the special characters in place of their stand-ins.
 fn Progress.write(edit self, picture: [u8], edit out: List<u8>) {
+  proved require @has_written(out), @cells + picture.size <= @picture.size
+  proved require picture == @picture[@cells..@cells + picture.size]
+  proved require is_outside_specials(@all_specials, @cells + picture.size)
+  claim @is_for_same(old self), @cells == old @cells + picture.size
+  claim @has_written(out), @is_past_specials()
+
   (first, end) = (@cells, @cells + picture.size)
   while @specials.first() is some(special) and special.cell + special.width <= end {
+    invariant @is_for_same(old self) and first <= @cells <= end and @has_written(out)
+
+    spec before = self
+    proof special_is_next(self, out)
     if @cells < special.cell {
       @write_run(picture[@cells - first..special.cell - first], edit out)
+    }
+
+    prove out[..@bytes] == rules.with_walls(@text, @picture, special.at) by {
+      unfold rules.encoded(@picture[before.cells..before.cells])
     }
 
     out.grow_to(@bytes + special.size, 0)
@@ -64,16 +127,33 @@ fn Progress.write(edit self, picture: [u8], edit out: List<u8>) {
     @bytes += special.size
     @cells += special.width
     @specials = @specials[1..]
+    prove out[..@bytes] == rules.with_walls(@text, @picture, special.at + special.size)
+    proof { unfold rules.encoded(@picture[@cells..@cells]) }
   }
 
+  proof rules.encoded_in_parts(@picture, @cells_to_last_special(), @cells, end)
+  prove picture[@cells - first..] == @picture[@cells..end]
   @write_run(picture[@cells - first..], edit out)
 }
 
 fn Progress.write_run(edit self, run: [u8], edit out: List<u8>) {
+  proved require @bytes <= out.size
+  claim @bytes <= out.size and out[..@bytes] == (old out)[..old @bytes] + rules.encoded(run)
+  claim @cells == old @cells + run.size
+
   // A cell takes at most three bytes, but most take one, so room is made for a part at a time.
-  for part in run.chunks(slab_words * board.lanes) {
+  spec var done = 0
+  proof { unfold rules.encoded(run[..0]) }
+  for at in 0..run.size by part_size {
+    invariant done == min(at, run.size)
+    invariant @bytes <= out.size
+      and out[..@bytes] == (old out)[..old @bytes] + rules.encoded(run[..done])
+
+    part = run[at..].first_items(part_size)
+    proof rules.encoded_in_parts(run, 0, at, at + part.size)
     out.grow_to(@bytes + 3 * part.size + utf8.slack, 0)
     @bytes += utf8.write_cells(part, edit out[@bytes..])
+    spec done = at + part.size
   }
 
   @cells += run.size

@@ -68,6 +68,7 @@ pub spec fn cells_at(text: [u8], at: Int) -> [u8] {
   opaque
 
   require 0 <= at < text.size
+  claim every symbol in result { is_cell(symbol) }
 
   if is_inside_char(text, at) { return [] }
   if not utf8_whole(text, at) { return ['?'] }
@@ -81,6 +82,7 @@ pub spec fn cells_before(text: [u8], end: Int) -> [u8] {
   opaque
 
   decreases max(end, 0)
+  claim every symbol in result { is_cell(symbol) }
 
   if 0 < end <= text.size { cells_before(text, end - 1) + cells_at(text, end - 1) } else { [] }
 }
@@ -215,4 +217,33 @@ pub spec fn is_tidy(cells: [u8], from: Int, to: Int, style: Style) -> Bool {
   every at in max(from, 0)..min(to, cells.size) {
     if is_cell(cells[at]) { drawn(cells, at, style) == cells[at] }
   }
+}
+
+pub spec fn picture_of(cells: [u8], style: Style) -> [u8] {
+  opaque
+
+  claim result.size == cells.size
+  claim every at in 0..cells.size { result[at] == drawn(cells, at, style) }
+
+  range_list(0, cells.size)
+    .map(at => if 0 <= at < cells.size { drawn(cells, at, style) } else { 0 })
+}
+
+// The text before `end`, with each wall as it is in the picture. Every other byte is kept.
+pub spec fn with_walls(text: [u8], picture: [u8], end: Int) -> [u8] {
+  opaque
+
+  decreases max(end, 0)
+
+  if not (0 < end <= text.size) { return [] }
+  at = end - 1
+  before = with_walls(text, picture, at)
+  if is_piece_at(text, at - 1) or is_piece_at(text, at - 2) { return before }
+  if not is_piece_at(text, at) and text[at] is not '-' | '|' { return before + [text[at]] }
+  before + bytes_of(picture.get(cells_before(text, at).size) else ' ')
+}
+
+// What's printed for a text.
+pub spec fn tidied(text: [u8], style: Style) -> [u8] {
+  with_walls(text, picture_of(cells_of(text), style), text.size)
 }

@@ -2,6 +2,7 @@
 import ./board { Board }
 import ./draw { Painter }
 import ./leaks { Leak, Tracer }
+import ./rules
 import ./style { Style }
 import ./symbols { Special }
 
@@ -25,11 +26,23 @@ pub fn Tidier.new() -> Tidier {
 
 // Writes any redrawn maps to the start of `out`. With no style, it only checks for leaks.
 pub fn Tidier.tidy(edit self, text: [u8], style: Style?, edit out: List<u8>) -> Tidied {
+  // Each wall gets the piece that the plain rule gives it, and every other byte is kept.
+  claim match (style, result.maps) {
+    (none, :not_drawn) => true
+    (some(chosen), :unchanged) => text == rules.tidied(text, chosen)
+    (some(chosen), :redrawn(size)) => size <= out.size and out[..size] == rules.tidied(text, chosen)
+    else => false
+  }
+
+  claim result.lines == rules.line_count(rules.cells_of(text))
+
   @specials.clear()
   is_ascii = @map.lay_out_ascii(text)
   count = if is_ascii { 0 } else { symbols.decode(text, edit @cells, edit @specials) }
   cells = if is_ascii { text } else { @cells[..count] }
   if not is_ascii { @map.lay_out(cells) }
+  proof if is_ascii { rules.ascii_is_its_cells(text, text.size) }
+  prove cells == rules.cells_of(text)
 
   var maps = Maps.not_drawn
   if style is some(chosen) {

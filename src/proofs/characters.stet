@@ -153,3 +153,114 @@ pub proof fn last_usual_char(text: [u8], from: Int, to: Int) {
     prove code_point(cells[cells.size - 1]) == box_point(text[to - 2], text[to - 1])
   }
 }
+
+pub proof fn cells_grow(text: [u8], from: Int, to: Int) {
+  require 0 <= from <= to <= text.size
+  decreases to
+  claim cells_before(text, from).is_prefix_of(cells_before(text, to))
+
+  if from < to {
+    cells_grow(text, from, to - 1)
+    unfold cells_before(text, to)
+  }
+}
+
+pub proof fn ascii_is_its_cells(text: [u8], end: Int) {
+  require 0 <= end <= text.size, every byte in text { byte < 0x80 }
+  decreases end
+  claim cells_before(text, end) == text[..end] and is_usual_run(text, 0, end)
+
+  text_starts_empty(text)
+  if end > 0 {
+    ascii_is_its_cells(text, end - 1)
+    one_more_ascii(text, end - 1)
+  }
+}
+
+pub spec fn has_only_walls_changed(cells: [u8], picture: [u8]) -> Bool {
+  picture.size == cells.size
+    and every at in 0..cells.size { picture[at] == cells[at] or is_wall(cells[at]) }
+}
+
+// Usual characters are written back from their cells.
+pub proof fn usual_run_is_encoded(text: [u8], picture: [u8], from: Int, to: Int) {
+  require is_usual_run(text, from, to), has_only_walls_changed(cells_of(text), picture)
+  decreases to
+
+  spec first = cells_before(text, from).size
+  spec end = cells_before(text, to).size
+  claim first <= end <= picture.size
+  claim with_walls(text, picture, to)
+    == with_walls(text, picture, from) + encoded(picture[first..end])
+
+  cells_grow(text, to, text.size)
+  if from == to {
+    unfold encoded(picture[first..end])
+    return
+  }
+
+  last_usual_char(text, from, to)
+  start = if text[to - 1] < 0x80 { to - 1 } else { to - 3 }
+  usual_run_is_encoded(text, picture, from, start)
+  one_more_encoded(picture, first, end - 1)
+  prove cells_of(text)[end - 1] == cells_before(text, to)[end - 1]
+  prove with_walls(text, picture, to)
+      == with_walls(text, picture, start) + bytes_of(picture[end - 1]) by {
+    unfold with_walls(text, picture, to)
+    if start < to - 1 {
+      unfold with_walls(text, picture, to - 1)
+      unfold with_walls(text, picture, to - 2)
+    }
+  }
+}
+
+// Other characters are copied from the text, and none of their cells is a newline.
+pub proof fn unusual_run_is_copied(text: [u8], picture: [u8], from: Int, to: Int) {
+  require 0 <= from <= to <= text.size, is_between_chars(text, from)
+  require every at in from..to { text[at] >= 0x80 and not is_piece_at(text, at) }
+  decreases to
+
+  spec cells = cells_before(text, to)
+  claim with_walls(text, picture, to) == with_walls(text, picture, from) + text[from..to]
+  claim cells_before(text, from).size <= cells.size
+  claim every at in cells_before(text, from).size..cells.size { cells[at] != '\n' }
+
+  if from == to { return }
+  unusual_run_is_copied(text, picture, from, to - 1)
+  piece_stands_alone(text, from - 1)
+  piece_stands_alone(text, from - 2)
+  unfold with_walls(text, picture, to)
+  unfold cells_before(text, to)
+  prove every symbol in cells_at(text, to - 1) { symbol != '\n' } by {
+    unfold cells_at(text, to - 1)
+  }
+}
+
+// With its own cells as the picture, a text stays as it is.
+pub proof fn own_walls_change_nothing(text: [u8], end: Int) {
+  require 0 <= end <= text.size, not is_piece_tail(text, end)
+  decreases end
+  claim with_walls(text, cells_of(text), end) == text[..end]
+
+  unfold with_walls(text, cells_of(text), end)
+  if end == 0 { return }
+  cells_grow(text, end, text.size)
+  piece_stands_alone(text, end - 3)
+  piece_stands_alone(text, end - 4)
+  piece_stands_alone(text, end - 5)
+  if is_piece_at(text, end - 3) {
+    own_walls_change_nothing(text, end - 3)
+    last_usual_char(text, end - 3, end)
+    usual_run_is_encoded(text, cells_of(text), end - 3, end)
+    count = cells_before(text, end).size
+    one_more_encoded(cells_of(text), count - 1, count - 1)
+    unfold encoded(cells_of(text)[count - 1..count - 1])
+    prove cells_of(text)[count - 1] == cells_before(text, end)[count - 1]
+  } else {
+    own_walls_change_nothing(text, end - 1)
+    if text[end - 1] < 0x80 {
+      one_more_ascii(text, end - 1)
+      prove cells_of(text)[cells_before(text, end - 1).size] == text[end - 1]
+    }
+  }
+}

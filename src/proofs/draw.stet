@@ -1,0 +1,138 @@
+// The terms and lemmas that show that the whole text is written, a slab at a time.
+part of draw
+
+spec fn Progress.specials_done(self) -> Int { @all_specials.size - @specials.size }
+
+spec fn Progress.cells_to_last_special(self) -> Int {
+  rules.cells_before(@text, symbols.end_of(@all_specials, @specials_done())).size
+}
+
+spec fn Progress.is_for_same(self, other: Progress) -> Bool {
+  @text == other.text and @all_specials == other.all_specials and @picture == other.picture
+}
+
+spec fn Progress.is_for_its_text(self) -> Bool {
+  symbols.are_specials(@text, @all_specials, @text.size)
+    and rules.has_only_walls_changed(rules.cells_of(@text), @picture)
+}
+
+// `out` has the text up to the last special that was put back, and then the cells since.
+spec fn Progress.has_written(self, out: [u8]) -> Bool {
+  @is_for_its_text()
+    and @specials_done() >= 0
+    and @specials == @all_specials[@specials_done()..]
+    and @cells_to_last_special() <= @cells <= @picture.size
+    and (@specials.size == 0 or @cells <= @specials[0].cell)
+    and @bytes <= out.size
+    and out[..@bytes]
+      == rules.with_walls(@text, @picture, symbols.end_of(@all_specials, @specials_done()))
+        + rules.encoded(@picture[@cells_to_last_special()..@cells])
+}
+
+spec fn Progress.is_past_specials(self) -> Bool {
+  @specials.size == 0 or @specials[0].cell + @specials[0].width > @cells
+}
+
+spec fn is_outside_specials(specials: [Special], cell: Int) -> Bool {
+  every special in specials { not (special.cell < cell < special.cell + special.width) }
+}
+
+// The lines before this one have been written, or else they were all tidy.
+spec fn is_done(fresh: Progress, progress: Progress, is_tidy: Bool, line: Int, out: [u8]) -> Bool {
+  cells = rules.cells_of(fresh.text)
+  end = min(rules.line_start(cells, line), cells.size)
+  if is_tidy {
+    progress == fresh and every at in 0..end { fresh.picture.get(at) == cells[at] }
+  } else {
+    progress.is_for_same(fresh)
+      and progress.cells == end
+      and progress.has_written(out)
+      and progress.is_past_specials()
+  }
+}
+
+proof fn nothing_is_written(progress: Progress, out: [u8]) {
+  require progress.is_for_its_text(), progress.specials == progress.all_specials
+  require progress.cells == 0, progress.bytes == 0
+  claim progress.has_written(out)
+
+  rules.text_starts_empty(progress.text)
+  unfold rules.with_walls(progress.text, progress.picture, 0)
+  unfold rules.encoded(progress.picture[..0])
+}
+
+proof fn no_special_crosses(text: [u8], specials: [Special], line: Int) {
+  spec cells = rules.cells_of(text)
+  spec cell = min(rules.line_start(cells, line), cells.size)
+
+  require symbols.are_specials(text, specials, text.size), 1 <= line <= rules.line_count(cells) + 1
+
+  claim every special in specials { not (special.cell < cell < special.cell + special.width) } by {
+    rules.line_is_beyond(cells, line)
+    if line > 1 { rules.line_ends_at_newline(cells, line - 1) }
+    rules.unusual_run_is_copied(text, [], special.at, special.at + special.size)
+    rules.cells_grow(text, special.at + special.size, text.size)
+    prove rules.cells_before(text, special.at + special.size)[cell - 1] == cells[cell - 1]
+  }
+}
+
+proof fn special_is_next(progress: Progress, out: [u8]) {
+  require progress.has_written(out), progress.specials.size > 0
+
+  spec special = progress.specials[0]
+  spec end = special.at + special.size
+  spec so_far = rules.with_walls(progress.text, progress.picture, special.at)
+  claim special == progress.all_specials[progress.specials_done()]
+  claim special.cell + special.width <= progress.picture.size and end <= progress.text.size
+  claim so_far
+    == out[..progress.bytes] + rules.encoded(progress.picture[progress.cells..special.cell])
+  claim rules.with_walls(progress.text, progress.picture, end)
+    == so_far + progress.text[special.at..end]
+  claim progress.specials.size == 1 or special.cell + special.width <= progress.specials[1].cell
+
+  done = progress.specials_done()
+  prove special == progress.all_specials[done]
+  rules.usual_run_is_encoded(
+    progress.text,
+    progress.picture,
+    symbols.end_of(progress.all_specials, done),
+    special.at,
+  )
+  rules.encoded_in_parts(
+    progress.picture,
+    progress.cells_to_last_special(),
+    progress.cells,
+    special.cell,
+  )
+  rules.unusual_run_is_copied(progress.text, progress.picture, special.at, end)
+  rules.cells_grow(progress.text, end, progress.text.size)
+  if progress.specials.size > 1 {
+    prove progress.specials[1] == progress.all_specials[done + 1]
+    rules.cells_grow(progress.text, end, progress.specials[1].at)
+  }
+}
+
+proof fn all_is_written(progress: Progress, out: [u8]) {
+  require progress.has_written(out),
+    progress.is_past_specials(),
+    progress.cells == progress.picture.size
+  claim out[..progress.bytes]
+    == rules.with_walls(progress.text, progress.picture, progress.text.size)
+
+  if progress.specials.size > 0 { special_is_next(progress, out) }
+  from = symbols.end_of(progress.all_specials, progress.all_specials.size)
+  rules.usual_run_is_encoded(progress.text, progress.picture, from, progress.text.size)
+}
+
+proof fn tidy_text_is_unchanged(text: [u8], picture: [u8]) {
+  spec cells = rules.cells_of(text)
+
+  require picture.size == cells.size, every at in 0..cells.size { picture[at] == cells[at] }
+
+  claim rules.with_walls(text, picture, text.size) == text
+
+  prove picture == cells
+  rules.piece_stands_alone(text, text.size - 1)
+  rules.piece_stands_alone(text, text.size - 2)
+  rules.own_walls_change_nothing(text, text.size)
+}
