@@ -7,6 +7,7 @@
 // 3. Any ground that's still next to a blank is next to the outside, and its room is traced.
 import masks
 import ./board { Band, Board, block_at, lanes, low_bits, to_east, to_west, vector_words }
+import ./room_rules
 
 // Both count from 1.
 pub data Place { line: Int, column: Int }
