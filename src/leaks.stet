@@ -7,7 +7,10 @@
 // 3. Any ground that's still next to a blank is next to the outside, and its room is traced.
 import masks
 import ./board { Band, Board, block_at, lanes, low_bits, to_east, to_west, vector_words }
-import ./room_rules
+import ./room_rules { Cell, is_label, is_on_map, is_void }
+import ./rules
+
+part proofs/patches, proofs/labels
 
 // Both count from 1.
 pub data Place { line: Int, column: Int }
@@ -58,16 +61,16 @@ pub fn Tracer.new() -> Tracer { Tracer {} }
 // Returns the leaking rooms, and each one's gaps, in reading order. `map` has to have been laid out
 // from `cells`, and is spoiled.
 pub fn Tracer.find(edit self, edit map: Board, cells: [u8]) -> List<Leak> {
+  proved require map.shows(cells)
+
   @marked.clear()
   @marked.grow_to(map.filled.size, 0)
-  @suspects.clear()
-  for band in map.bands { find_suspects(map, band, edit @suspects) }
-  for n in 0..@suspects.size { @erase_labels(edit map, cells, @suspects[n]) }
+  @list_suspects(edit map, cells)
   for n in 0..@suspects.size { @fill_pits(edit map, @suspects[n]) }
 
   var leaks = List<Leak>()
   for n in 0..@suspects.size {
-    var start = exposed(map, @suspects[n])
+    var start = exposed(map, @suspects[n], proof_only(cells))
     loop {
       start.bits &= ~@marked[start.index(map)]
       if start.bits == 0 { break }
@@ -79,19 +82,112 @@ pub fn Tracer.find(edit self, edit map: Board, cells: [u8]) -> List<Leak> {
   leaks
 }
 
+// Erases the labels, and lists all the ground that's then next to a blank.
+fn Tracer.list_suspects(edit self, edit map: Board, cells: [u8]) {
+  proved require map.shows(cells)
+  claim is_map_of(cells, map), every cell: Cell { is_filled(map, cell) == not is_void(cells, cell) }
+  claim are_on(@suspects, map), are_suspects_for(cells, @suspects)
+
+  @suspects.clear()
+  proof board_is_read(cells, map)
+  for n, band in map.bands {
+    invariant are_on(@suspects, map)
+    invariant every cell: Cell {
+      if cell.line < (if n == 0 { 1 } else { map.bands[n - 1].end })
+          and is_exposed(cells, map, cell) {
+        covers(@suspects, cell)
+      }
+    } by {
+      neighbors_have_places(cells, map.starts, map.solid.size, cell)
+    }
+
+    find_suspects(map, band, edit @suspects, proof_only(cells))
+  }
+
+  spec found = @suspects
+  prove every cell: Cell {
+    if is_exposed(cells, map, cell) { covers(found, cell) }
+  } by {
+    neighbors_have_places(cells, map.starts, map.solid.size, cell)
+  }
+
+  prove every cell: Cell {
+    if is_label(cells, cell) {
+      is_filled(map, label_start(cells, cell)) and covers(found, label_start(cells, cell))
+    }
+  } by {
+    label_has_start(cells, cell)
+    prove is_open(cells, map, label_start(cells, cell), :west)
+  }
+
+  proof { unfold are_all_suspected(cells, map, found) }
+  for n in 0..@suspects.size {
+    invariant is_map_of(cells, map) and has_whole_labels(cells, map)
+    invariant found.is_prefix_of(@suspects) and are_on(@suspects, map)
+    invariant are_all_suspected(cells, map, @suspects)
+    invariant every cell: Cell {
+      if is_label(cells, cell) and is_filled(map, cell) {
+        every earlier in 0..n { not found[earlier].has(label_start(cells, cell)) }
+      }
+    }
+
+    @erase_labels(edit map, cells, @suspects[n])
+  }
+
+  prove every cell: Cell { is_filled(map, cell) == not is_void(cells, cell) }
+  proof { unfold are_all_suspected(cells, map, @suspects) }
+  proof { unfold are_suspects_for(cells, @suspects) }
+}
+
 // Adds all the ground in a band that's next to a blank, or to the map's edge.
-fn find_suspects(map: Board, band: Band, edit suspects: List<Patch>) {
+fn find_suspects(map: Board, band: Band, edit suspects: List<Patch>, cells: ProofOnly<List<u8>>) {
+  proved require is_map_of(cells, map), board.is_band(band, map.starts), are_on(suspects, map)
+  claim are_on(suspects, map)
+  claim every cell: Cell {
+    if covers(old suspects, cell)
+        or (band.first <= cell.line < band.end and is_exposed(cells, map, cell)) {
+      covers(suspects, cell)
+    }
+  }
+
   (start, end) = (map.starts[band.first], map.starts[band.end])
   var at = start
+  proof board.rows_are_in_order(cells, map.starts, map.solid.size)
+  prove every cell: Cell {
+    if band.first <= cell.line < band.end and is_filled(map, cell) {
+      start <= index_of(map, cell) < end
+    }
+  } by {
+    neighbors_have_places(cells, map.starts, map.solid.size, cell)
+  }
+
   while next_exposed(map, band, at, end) is some(found) {
+    invariant start <= at and are_on(suspects, map)
+    invariant every cell: Cell {
+      if covers(old suspects, cell)
+          or (band.first <= cell.line < band.end
+            and index_of(map, cell) < at
+            and is_exposed(cells, map, cell)) {
+        covers(suspects, cell)
+      }
+    }
+
     (row, word) = ((found - start) / band.stride, (found - start) % band.stride)
-    suspects.push(exposed(map, Patch { line: band.first + row, word, bits: u64.max_value() }))
+    whole = Patch { line: band.first + row, word, bits: u64.max_value() }
+    proof covered_words_are_skipped(cells, map, band, at, found)
+    proof word_is_in_row(cells, map, band, found, whole)
+    suspects.push(exposed(map, whole, cells))
     at = found + 1
   }
+
+  proof covered_words_are_skipped(cells, map, band, at, end)
 }
 
 // Returns the first word from `from` to `end` that has ground next to a blank.
 simd fn next_exposed(map: Board, band: Band, from: Size, end: Size) -> Size? {
+  claim if result is some(word) { from <= word < end }
+  claim every index in from..(result else end) { is_covered_word(map, band, index) }
+
   size = max(end - from, 0) + vector_words
   above = map.filled[from - band.stride_above..][..size]
   here = map.filled[from - 1..][..size + 2]
@@ -99,16 +195,30 @@ simd fn next_exposed(map: Board, band: Band, from: Size, end: Size) -> Size? {
   solid = map.solid[from..][..size]
   var at: Size = 0
   while at + vector_words < size {
+    invariant every index in from..min(from + at, end) { is_covered_word(map, band, index) }
+
     var open = [u64(0); vector_words]
     for k in 0..vector_words {
-      filled = here[at + k + 1]
-      beside = to_west(here[at + k], filled) & to_east(filled, here[at + k + 2])
-      open[k] = filled & ~solid[at + k] & ~(above[at + k] & below[at + k] & beside)
+      invariant every j in 0..k {
+        open[j] != 0 or from + at + j >= end or is_covered_word(map, band, from + at + j)
+      }
+
+      n = at + k
+      open[k] = exposed_bits(above[n], here[n], here[n + 1], here[n + 2], below[n], solid[n])
     }
 
     var found: u8 = 0
     for k in 0..vector_words {
+      invariant every j in 0..vector_words { has_bit(found, j) == (j < k and open[j] != 0) }
+
       found |= if open[k] != 0 { u8(1) << k } else { 0 }
+    }
+
+    prove every index in from + at..min(from + at + found.trailing_zeros(), end) {
+      is_covered_word(map, band, index)
+    } by {
+      prove not has_bit(found, index - from - at)
+      prove open[index - from - at] == 0
     }
 
     if found != 0 {
@@ -122,8 +232,27 @@ simd fn next_exposed(map: Board, band: Band, from: Size, end: Size) -> Size? {
   none
 }
 
+// Returns the ground in a word that's next to a blank, given the filled bits of the words around
+// it.
+inline fn exposed_bits(
+  above: u64,
+  before: u64,
+  filled: u64,
+  after: u64,
+  below: u64,
+  solid: u64,
+) -> u64 {
+  filled & ~solid & ~(above & below & to_west(before, filled) & to_east(filled, after))
+}
+
 // Returns those of a patch's cells that are ground, and have a blank on `side`.
-inline fn open_to(map: Board, patch: Patch, side: Side) -> u64 {
+inline fn open_to(map: Board, patch: Patch, side: Side, cells: ProofOnly<List<u8>>) -> u64 {
+  claim if is_map_of(cells, map) and patch.is_on(map) {
+    every cell: Cell {
+      patch.with_bits(result).has(cell) == (patch.has(cell) and is_open(cells, map, cell, side))
+    }
+  }
+
   index = patch.index(map)
   neighbors = match side {
     :north | :south => map.filled[map.starts[patch.line + side.down] + patch.word]
@@ -131,13 +260,28 @@ inline fn open_to(map: Board, patch: Patch, side: Side) -> u64 {
     :west => to_west(map.filled[index - 1], map.filled[index])
   }
 
+  proof if is_map_of(cells, map) and patch.is_on(map) {
+    open_cells_are_found(cells, map, patch, side)
+    prove neighbors == neighbors_in(map, patch, side)
+  }
+
   patch.bits & map.ground(index) & ~neighbors
 }
 
 // Returns those of a patch's cells that are ground, and have a blank on any side.
-inline fn exposed(map: Board, patch: Patch) -> Patch {
-  down = open_to(map, patch, :north) | open_to(map, patch, :south)
-  Patch { ..patch, bits: down | open_to(map, patch, :east) | open_to(map, patch, :west) }
+inline fn exposed(map: Board, patch: Patch, cells: ProofOnly<List<u8>>) -> Patch {
+  claim result.line == patch.line and result.word == patch.word
+  claim if is_map_of(cells, map) and patch.is_on(map) {
+    every cell: Cell {
+      result.has(cell) == (patch.has(cell) and is_exposed(cells, map, cell))
+    }
+  }
+
+  down = open_to(map, patch, :north, cells) | open_to(map, patch, :south, cells)
+  Patch {
+    ..patch,
+    bits: down | open_to(map, patch, :east, cells) | open_to(map, patch, :west, cells),
+  }
 }
 
 const things = ascii_set_where(symbol => symbol > ' ' and not "#\u{7F}.-|+/".bytes.has(symbol))
@@ -145,30 +289,175 @@ const things = ascii_set_where(symbol => symbol > ' ' and not "#\u{7F}.-|+/".byt
 // Things count as floor, except for a word that has a blank at each end. If a title above a gap
 // were floor, the gap would seem to be around the title.
 fn Tracer.erase_labels(edit self, edit map: Board, cells: [u8], suspect: Patch) {
+  proved require is_map_of(cells, map), has_whole_labels(cells, map), suspect.is_on(map)
+  proved require are_on(@suspects, map), are_all_suspected(cells, map, @suspects)
+  claim is_map_of(cells, map), has_whole_labels(cells, map)
+  claim (old @suspects).is_prefix_of(@suspects),
+    are_on(@suspects, map),
+    are_all_suspected(cells, map, @suspects)
+  claim every cell: Cell {
+    is_filled(map, cell)
+      == (is_filled(old map, cell)
+        and not (is_label(cells, cell) and suspect.has(label_start(cells, cell))))
+  }
+
   (line, typed_at) = (suspect.line, map.typed_at[suspect.line])
-  var starts = Patch { ..suspect, bits: open_to(map, suspect, :west) }
+  var starts = Patch { ..suspect, bits: open_to(map, suspect, :west, proof_only(cells)) }
   var labels = Patch { ..suspect, bits: 0 }
+  spec all_starts = starts
   while starts.bits != 0 {
+    invariant starts == suspect.with_bits(starts.bits) and labels == suspect.with_bits(labels.bits)
+    invariant every cell: Cell {
+      if starts.has(cell) { all_starts.has(cell) }
+    }
+
+    invariant every cell: Cell {
+      if labels.has(cell) { is_label(cells, cell) }
+    }
+
+    invariant every cell: Cell {
+      is_erased = is_label(cells, cell)
+        and all_starts.has(label_start(cells, cell))
+        and not starts.has(label_start(cells, cell))
+      (is_filled(map, cell) and not labels.has(cell))
+        == (is_filled(old map, cell) and not is_erased)
+    }
+
+    invariant is_map_of(cells, map) and has_no_pits(cells, map)
+    invariant (old @suspects).is_prefix_of(@suspects)
+      and are_on(@suspects, map)
+      and are_all_suspected(cells, map, @suspects)
+
     from = starts.x()
+    spec start = Cell { line, x: from }
+    spec starts_before = starts
+    prove starts.has(start)
     starts.bits = masks.clear_first_set_bit(starts.bits)
+    prove every cell: Cell {
+      starts.has(cell) == (starts_before.has(cell) and cell != start)
+    }
+
     end = cells.skip(typed_at + from, things) - typed_at
+    proof {
+      word_is_measured(cells, old map, start, end)
+      neighbors_have_places(cells, map.starts, map.solid.size, start)
+      if end > 0 {
+        neighbors_have_places(cells, map.starts, map.solid.size, Cell { line, x: end - 1 })
+      }
+
+      cell_is_read(cells, map, Cell { line, x: end })
+      prove is_filled(map, Cell { line, x: end }) == is_filled(old map, Cell { line, x: end })
+    }
+
     if map.is_filled(line, end) { continue }
 
+    spec (labels_before, before) = (labels, map)
     labels.bits |= low_bits(end - suspect.word * lanes) & ~low_bits(from % lanes)
+    prove every cell: Cell {
+      labels.has(cell)
+        == (labels_before.has(cell) or (suspect.spans(cell) and from <= cell.x < end))
+    }
+
     for word in suspect.word + 1..end.ceil_div(lanes) {
-      @erase(edit map, Patch { line, word, bits: low_bits(end - word * lanes) })
+      invariant every cell: Cell {
+        is_erased =
+          cell.line == line and (suspect.word + 1) * lanes <= cell.x < min(word * lanes, end)
+        is_filled(map, cell) == (is_filled(before, cell) and not is_erased)
+      }
+
+      invariant is_map_of(cells, map) and has_no_pits(cells, map)
+      invariant (old @suspects).is_prefix_of(@suspects)
+        and are_on(@suspects, map)
+        and are_all_suspected(cells, map, @suspects)
+
+      @erase(edit map, Patch { line, word, bits: low_bits(end - word * lanes) }, proof_only(cells))
     }
   }
 
-  if labels.bits != 0 { @erase(edit map, labels) }
+  if labels.bits != 0 { @erase(edit map, labels, proof_only(cells)) }
+  prove every cell: Cell {
+    is_filled(map, cell)
+      == (is_filled(old map, cell)
+        and not (is_label(cells, cell) and suspect.has(label_start(cells, cell))))
+  } by {
+    if is_label(cells, cell) { label_has_start(cells, cell) }
+  }
+
+  prove every cell: Cell {
+    if is_label(cells, cell) {
+      is_filled(map, cell) == is_filled(map, label_start(cells, cell))
+    }
+  } by {
+    label_has_start(cells, cell)
+  }
 }
 
-fn Tracer.erase(edit self, edit map: Board, patch: Patch) {
+fn Tracer.erase(edit self, edit map: Board, patch: Patch, cells: ProofOnly<List<u8>>) {
+  proved require is_map_of(cells, map), has_no_pits(cells, map), patch.is_on(map)
+  proved require every cell: Cell {
+    if patch.has(cell) { is_label(cells, cell) }
+  }
+
+  proved require are_on(@suspects, map), are_all_suspected(cells, map, @suspects)
+  claim is_map_of(cells, map)
+  claim every cell: Cell {
+    is_filled(map, cell) == (is_filled(old map, cell) and not patch.has(cell))
+  }
+
+  claim (old @suspects).is_prefix_of(@suspects),
+    are_on(@suspects, map),
+    are_all_suspected(cells, map, @suspects)
+
   map.filled[patch.index(map)] &= ~patch.bits
+  proof patch_is_cleared(cells, (old map).filled, map.filled, map.starts, patch)
+
+  prove every cell: Cell {
+    if patch.has(cell.step(:north)) or patch.has(cell.step(:south)) {
+      has_place(map.starts, map.solid.size, cell)
+    }
+  } by {
+    neighbors_have_places(
+      cells,
+      map.starts,
+      map.solid.size,
+      cell.step(if patch.has(cell.step(:north)) { :north } else { :south }),
+    )
+  }
 
   // A label may have been all that covered some ground.
-  for covered in [patch.above(), patch.below()] {
-    if (covered.bits & map.ground(covered.index(map))) != 0 { @suspects.push(covered) }
+  @suspect_ground(map, patch.above(), cells)
+  @suspect_ground(map, patch.below(), cells)
+  proof covered_ground_is_suspected(cells, old map, map, patch, old @suspects, @suspects)
+}
+
+inline fn Tracer.suspect_ground(edit self, map: Board, patch: Patch, cells: ProofOnly<List<u8>>) {
+  proved require is_map_of(cells, map), are_on(@suspects, map)
+  proved require every cell: Cell {
+    if patch.has(cell) { has_place(map.starts, map.solid.size, cell) }
+  }
+
+  claim (old @suspects).is_prefix_of(@suspects), are_on(@suspects, map)
+  claim every cell: Cell {
+    if covers(old @suspects, cell) or (patch.has(cell) and is_ground(cells, map, cell)) {
+      covers(@suspects, cell)
+    }
+  }
+
+  ground = patch.bits & map.ground(patch.index(map))
+  prove every cell: Cell {
+    patch.with_bits(ground).has(cell) == (patch.has(cell) and is_ground(cells, map, cell))
+  } by {
+    if patch.has(cell) { cell_is_read(cells, map, cell) }
+  }
+
+  if ground != 0 {
+    proof neighbors_have_places(
+      cells,
+      map.starts,
+      map.solid.size,
+      patch.cell(masks.first_set_bit(ground)),
+    )
+    @suspects.push(patch)
   }
 }
 
@@ -234,7 +523,10 @@ fn Tracer.trace_room(edit self, map: Board, cells: [u8], start: Patch) -> Leak? 
       }
     }
 
-    if exposed(map, patch).bits != 0 { add_gaps(map, patch, edit gaps) }
+    if exposed(map, patch, proof_only(cells)).bits != 0 {
+      add_gaps(map, patch, edit gaps, proof_only(cells))
+    }
+
     add_neighbors(map, patch, near => map.ground(near) & ~@marked[near], edit @pending)
   }
 
@@ -248,9 +540,9 @@ simd fn dots_at(cells: [u8], at: Size) -> u64 {
 }
 
 // Adds the gaps that start in a patch of a room.
-fn add_gaps(map: Board, patch: Patch, edit gaps: List<Gap>) {
+fn add_gaps(map: Board, patch: Patch, edit gaps: List<Gap>, cells: ProofOnly<List<u8>>) {
   for side in Side.all {
-    var open = Patch { ..patch, bits: open_to(map, patch, side) }
+    var open = Patch { ..patch, bits: open_to(map, patch, side, cells) }
 
     // Only a gap's left end starts it.
     if side is :north | :south { open.bits &= ~(open.bits <<% 1) }

@@ -1,4 +1,4 @@
-import ./plain { Cell, Plan, Step }
+import ./plain { Plan, Step }
 import ./random_maps
 import ./symbols
 
@@ -104,11 +104,11 @@ fn any_map(kind: MapKind, seed: u32) -> Text {
   }
 }
 
-fn cell_at(place: Place) -> Cell { (place.column - 1, place.line - 1) }
+fn coordinates(place: Place) -> plain.Cell { (place.column - 1, place.line - 1) }
 
 // The steps out through a gap, by the name that the report gives its side.
 fn openings(gap: Gap) -> List<Step> {
-  (x, y) = cell_at(gap.start)
+  (x, y) = coordinates(gap.start)
   (_, dx, dy) = plain.sides.first_where(side => side.0 == gap.side.name) else panic("no such side")
   List.filled_by(gap.width, n => {
     from = (x + n * dy.abs(), y + n * dx.abs())
@@ -117,7 +117,7 @@ fn openings(gap: Gap) -> List<Step> {
 }
 
 // Returns where one can walk to from `starts`, if the `closed` steps can't be taken either way.
-fn walk_around(plan: Plan, starts: [Cell], closed: Set<Step>) -> Set<Cell> {
+fn walk_around(plan: Plan, starts: [plain.Cell], closed: Set<Step>) -> Set<plain.Cell> {
   plan.walk(starts, (from, to) => not closed.has((from, to)) and not closed.has((to, from)))
 }
 
@@ -141,7 +141,7 @@ test "a flagged room leaks through each of its gaps, even with the rest closed" 
   closed = all_openings(leaks)
   outside = walk_around(plan, plan.beyond_edge(), closed)
   for leak in leaks {
-    (x, y) = cell_at(leak.room)
+    (x, y) = coordinates(leak.room)
     expect plan.rows[y][x] == '.' and not leak.gaps.is_empty()
     inside = walk_around(plan, [(x, y)], closed)
     for (from, to) in all_openings([leak]) { expect inside.has(from) and outside.has(to) }
