@@ -7,10 +7,10 @@
 // 3. Any ground that's still next to a blank is next to the outside, and its room is traced.
 import masks
 import ./board { Band, Board, block_at, lanes, low_bits, to_east, to_west, vector_words }
-import ./room_rules { Cell, is_label, is_on_map, is_void }
+import ./room_rules { Cell, is_label, is_on_map, is_outside, is_void }
 import ./rules
 
-part proofs/patches, proofs/labels
+part proofs/patches, proofs/labels, proofs/flood, proofs/pits
 
 // Both count from 1.
 pub data Place { line: Int, column: Int }
@@ -38,6 +38,9 @@ inline fn Patch.first_place(self) -> Place { Place { line: @line, column: @x() +
 inline fn Patch.index(self, map: Board) -> Int { map.starts[@line] + @word }
 
 inline fn Patch.first_cell(self) -> Patch {
+  claim result == @with_bits(result.bits)
+  claim if @bits != 0 { result.is_one_cell() and result.start() == @start() }
+
   Patch { ..self, bits: @bits & ~masks.clear_first_set_bit(@bits) }
 }
 
@@ -55,6 +58,7 @@ pub type Tracer {
   pending: List<Patch> = [],
   visited: List<Patch> = [],
 }
+  claim @pending.is_empty()
 
 pub fn Tracer.new() -> Tracer { Tracer {} }
 
@@ -66,7 +70,7 @@ pub fn Tracer.find(edit self, edit map: Board, cells: [u8]) -> List<Leak> {
   @marked.clear()
   @marked.grow_to(map.filled.size, 0)
   @list_suspects(edit map, cells)
-  for n in 0..@suspects.size { @fill_pits(edit map, @suspects[n]) }
+  @fill_all_pits(edit map, proof_only(cells))
 
   var leaks = List<Leak>()
   for n in 0..@suspects.size {
@@ -461,47 +465,228 @@ inline fn Tracer.suspect_ground(edit self, map: Board, patch: Patch, cells: Proo
   }
 }
 
-// Fills each area of blanks that's beside the suspect, unless it's outside.
-fn Tracer.fill_pits(edit self, edit map: Board, suspect: Patch) {
-  sideways = Patch { ..suspect, bits: (suspect.bits <<% 1) | (suspect.bits >> 1) }
-  for near in [sideways, suspect.below(), suspect.above(), suspect.before(), suspect.after()] {
-    var unknown = Patch { ..near, bits: near.bits & on_map(map, near) }
-    while unknown.bits != 0 {
-      index = near.index(map)
-      unknown.bits &= ~(map.filled[index] | @marked[index])
-      if unknown.bits != 0 { @fill_if_closed_in(edit map, unknown.first_cell()) }
+fn Tracer.fill_all_pits(edit self, edit map: Board, cells: ProofOnly<List<u8>>) {
+  proved require is_map_of(cells, map),
+    every cell: Cell { is_filled(map, cell) == not is_void(cells, cell) }
+  proved require are_on(@suspects, map),
+    @marked.size == map.solid.size,
+    every word in @marked { word == 0 }
+  claim is_filling(cells, map, @marked)
+  claim every cell: Cell, side: Side {
+    if covers(@suspects, cell) { is_settled(cells, map, cell.step(side)) }
+  }
+
+  proof { unfold has_closed_pits(cells, map) }
+  prove every cell: Cell { not has(@marked, map.starts, cell) } by {
+    unfold has(@marked, map.starts, cell)
+  }
+
+  for n in 0..@suspects.size {
+    invariant is_filling(cells, map, @marked)
+    invariant every earlier in 0..n {
+      every cell: Cell {
+        if @suspects[earlier].touches(cell) { is_settled(cells, map, cell) }
+      }
+    }
+
+    @fill_pits(edit map, @suspects[n], cells)
+  }
+
+  prove every cell: Cell, side: Side {
+    if covers(@suspects, cell) { is_settled(cells, map, cell.step(side)) }
+  } by {
+    prove every suspect in @suspects {
+      if suspect.has(cell) { suspect.touches(cell.step(side)) }
     }
   }
 }
 
+// Fills each area of blanks that's beside the suspect, unless it's outside.
+fn Tracer.fill_pits(edit self, edit map: Board, suspect: Patch, cells: ProofOnly<List<u8>>) {
+  proved require is_filling(cells, map, @marked), suspect.is_on(map)
+  claim is_filling(cells, map, @marked), has_grown(old map, map)
+  claim every cell: Cell {
+    if suspect.touches(cell) { is_settled(cells, map, cell) }
+  }
+
+  sideways = Patch { ..suspect, bits: (suspect.bits <<% 1) | (suspect.bits >> 1) }
+  nearby = [sideways, suspect.below(), suspect.above(), suspect.before(), suspect.after()]
+  for n, near in nearby {
+    invariant is_filling(cells, map, @marked) and has_grown(old map, map)
+    invariant every earlier in 0..n {
+      every cell: Cell {
+        if nearby[earlier].has(cell) { is_settled(cells, map, cell) }
+      }
+    }
+
+    spec before = map
+    var unknown = Patch { ..near, bits: near.bits & on_map(map, near, cells) }
+    prove every cell: Cell { is_on_map(cells, cell) or is_outside(cells, cell) } by {
+      room_rules.outside_is_void(cells, cell)
+    }
+
+    while unknown.bits != 0 {
+      invariant is_filling(cells, map, @marked) and has_grown(before, map)
+      invariant unknown == near.with_bits(unknown.bits)
+      invariant every cell: Cell {
+        if unknown.has(cell) { is_on_map(cells, cell) }
+      }
+
+      invariant every cell: Cell {
+        if near.has(cell) { unknown.has(cell) or is_settled(cells, map, cell) }
+      }
+
+      proof {
+        neighbors_have_places(cells, map.starts, map.solid.size, unknown.start())
+        word_is_read(map.filled, map.starts, near)
+        word_is_read(@marked, map.starts, near)
+      }
+
+      index = near.index(map)
+      unknown.bits &= ~(map.filled[index] | @marked[index])
+      if unknown.bits != 0 { @fill_if_closed_in(edit map, unknown.first_cell(), cells) }
+    }
+  }
+
+  prove every cell: Cell {
+    if suspect.touches(cell) { is_settled(cells, map, cell) }
+  } by {
+    neighbors_are_in_next_words(suspect, cell)
+    prove nearby[0].has(cell)
+      or nearby[1].has(cell)
+      or nearby[2].has(cell)
+      or nearby[3].has(cell)
+      or nearby[4].has(cell)
+  }
+}
+
 // Returns the bits of a patch's word that aren't beyond either end of its row.
-inline fn on_map(map: Board, patch: Patch) -> u64 {
+inline fn on_map(map: Board, patch: Patch, cells: ProofOnly<List<u8>>) -> u64 {
+  proved require map.has_rows_for(cells), 0 <= patch.line < map.starts.size
+  claim every cell: Cell {
+    if patch.spans(cell) { patch.with_bits(result).has(cell) == is_on_map(cells, cell) }
+  }
+
   if patch.word < 0 { 0 } else { low_bits(map.width(patch.line) - patch.word * lanes) }
 }
 
 // Fills the area of blanks around one cell. As soon as that turns out to be the outside, it stops,
 // and marks what it had filled instead, so no blank is visited twice.
-fn Tracer.fill_if_closed_in(edit self, edit map: Board, start: Patch) {
+fn Tracer.fill_if_closed_in(edit self, edit map: Board, start: Patch, cells: ProofOnly<List<u8>>) {
+  proved require is_filling(cells, map, @marked),
+    start.is_one_cell(),
+    start.is_in(map.starts, map.solid.size)
+  claim is_filling(cells, map, @marked), has_grown(old map, map)
+
+  spec flood = flood_of_blanks(cells, map, start)
+  spec var open = flood.open
+  proof {
+    flipped_words_are_read(map.filled, flood.open, map.starts)
+    patch_has_one_cell(start)
+    flood_starts(flood, start)
+  }
+
   @visited.clear()
   @pending.push(start)
+  spec var waiting = @pending
   while @pending.pop() is some(seeds) {
+    invariant waiting == @pending and flood.is_at(open, @pending)
+    invariant map.filled.size == map.solid.size
+      and are_flipped(map.filled, open)
+      and @marked == old @marked
+    invariant every part in @visited { part.is_in(map.starts, map.solid.size) }
+    invariant every cell: Cell { covers(@visited, cell) == flood.took(open, cell) }
+    invariant every cell: Cell {
+      is_filled(map, cell) == (is_filled(old map, cell) or flood.took(open, cell))
+    }
+
+    invariant every cell: Cell {
+      if flood.took(open, cell) {
+        is_on_map(cells, cell) and cell.x > 0 and flood.belongs(cell)
+      }
+    }
+
+    prove waiting == @pending + [seeds]
+    spec waiting = @pending
     index = seeds.index(map)
     patch = Patch { ..seeds, bits: spread(seeds.bits, ~map.filled[index]) }
+    proof patch_is_reached(flood, open, @pending, seeds, patch)
     if patch.bits == 0 { continue }
+    spec filled_before = map.filled
     map.filled[index] |= patch.bits
+    proof patch_is_set(cells, filled_before, map.filled, map.starts, patch)
+    proof one_more_covers(@visited, patch)
     @visited.push(patch)
 
-    if (patch.bits & (@marked[index] | ~on_map(map, patch))) != 0 or patch.x() == 0 {
-      for part in @visited {
-        map.filled[part.index(map)] &= ~part.bits
-        @marked[part.index(map)] |= part.bits
+    inside = on_map(map, patch, cells)
+    proof patch_is_at_edge(cells, map, @marked, patch, inside)
+    if (patch.bits & (@marked[index] | ~inside)) != 0 or patch.x() == 0 {
+      prove is_outside(cells, flood.start)
+      mark_as_outside(@visited, edit map, edit @marked, cells)
+      prove every cell: Cell { is_filled(map, cell) == is_filled(old map, cell) }
+      proof {
+        unfold has_closed_pits(cells, old map)
+        unfold has_closed_pits(cells, map)
       }
 
       @pending.clear()
       return
     }
 
+    proof {
+      neighbors_have_places(cells, map.starts, map.solid.size, patch.start())
+      prove patch.word > 0 or not patch.has(patch.cell(0))
+      flood_goes_on(flood, open, @pending, seeds, patch)
+    }
+
+    proof flipped_word_is_written(filled_before, open, index, patch.bits)
+    spec open = without(open, map.starts, patch)
+    prove are_flipped(map.filled, open)
     add_neighbors(map, patch, near => ~map.filled[near], edit @pending)
+    prove @pending == with_neighbors(waiting, map.starts, open, patch)
+    spec waiting = @pending
+  }
+
+  proof pit_is_closed(cells, old map, map, flood, open)
+}
+
+fn mark_as_outside(
+  parts: [Patch],
+  edit map: Board,
+  edit marked: List<u64>,
+  cells: ProofOnly<List<u8>>,
+) {
+  proved require map.has_rows_for(cells), marked.size == map.solid.size
+  proved require every part in parts { part.is_in(map.starts, map.solid.size) }
+  claim map.filled.size == map.solid.size and marked.size == map.solid.size
+  claim every cell: Cell {
+    is_filled(map, cell) == (is_filled(old map, cell) and not covers(parts, cell))
+  }
+
+  claim every cell: Cell {
+    has(marked, map.starts, cell) == (has(old marked, map.starts, cell) or covers(parts, cell))
+  }
+
+  for n, part in parts {
+    invariant map.filled.size == map.solid.size and marked.size == map.solid.size
+    invariant every cell: Cell {
+      is_filled(map, cell) == (is_filled(old map, cell) and not covers(parts[..n], cell))
+    }
+
+    invariant every cell: Cell {
+      has(marked, map.starts, cell)
+        == (has(old marked, map.starts, cell) or covers(parts[..n], cell))
+    }
+
+    spec (filled_before, marked_before) = (map.filled, marked)
+    map.filled[part.index(map)] &= ~part.bits
+    marked[part.index(map)] |= part.bits
+    proof {
+      patch_is_cleared(cells, filled_before, map.filled, map.starts, part)
+      patch_is_set(cells, marked_before, marked, map.starts, part)
+      one_more_covers(parts[..n], part)
+      prove parts[..n + 1] == parts[..n] + [part]
+    }
   }
 }
 
@@ -585,6 +770,8 @@ inline fn add_open(map: Board, patch: Patch, open_at: fn(Int) -> u64, edit pendi
 
 // Returns the runs of `open` bits that have a seed in them.
 inline fn spread(seeds: u64, open: u64) -> u64 {
+  claim is_spread(seeds, open, result)
+
   // A carry runs up from each seed, and doubling steps then run down.
   start = seeds & open
   var reached = (((open +% start) ^ open) & open) | start, passable = open

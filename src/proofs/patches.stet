@@ -102,6 +102,21 @@ proof fn word_is_written(cells: [u8], before: [u64], after: [u64], starts: [Size
   }
 }
 
+proof fn patch_is_set(cells: [u8], before: [u64], after: [u64], starts: [Size], patch: Patch) {
+  require board.are_rows(cells, starts, before.size), patch.is_in(starts, before.size)
+
+  spec index = starts[patch.line] + patch.word
+
+  require after == before.with_item_at(index, before[index] | patch.bits)
+
+  claim every cell: Cell {
+    has(after, starts, cell) == (has(before, starts, cell) or patch.has(cell))
+  }
+
+  word_is_read(before, starts, patch)
+  word_is_written(cells, before, after, starts, patch)
+}
+
 proof fn patch_is_cleared(cells: [u8], before: [u64], after: [u64], starts: [Size], patch: Patch) {
   require board.are_rows(cells, starts, before.size), patch.is_in(starts, before.size)
 
