@@ -7,10 +7,10 @@
 // 3. Any ground that's still next to a blank is next to the outside, and its room is traced.
 import masks
 import ./board { Band, Board, block_at, lanes, low_bits, to_east, to_west, vector_words }
-import ./room_rules { Cell, is_label, is_on_map, is_outside, is_void }
+import ./room_rules { Cell, cell_at, is_label, is_on_map, is_outside, is_void, share_room }
 import ./rules
 
-part proofs/patches, proofs/labels, proofs/flood, proofs/pits
+part proofs/patches, proofs/labels, proofs/flood, proofs/pits, proofs/rooms
 
 // Both count from 1.
 pub data Place { line: Int, column: Int }
@@ -66,23 +66,45 @@ pub fn Tracer.new() -> Tracer { Tracer {} }
 // from `cells`, and is spoiled.
 pub fn Tracer.find(edit self, edit map: Board, cells: [u8]) -> List<Leak> {
   proved require map.shows(cells)
+  claim every leak in result { room_rules.is_real_leak(cells, leak) }
+  claim room_rules.has_every_gap(cells, result)
 
   @marked.clear()
   @marked.grow_to(map.filled.size, 0)
   @list_suspects(edit map, cells)
   @fill_all_pits(edit map, proof_only(cells))
 
-  var leaks = List<Leak>()
-  for n in 0..@suspects.size {
-    var start = exposed(map, @suspects[n], proof_only(cells))
-    loop {
-      start.bits &= ~@marked[start.index(map)]
-      if start.bits == 0 { break }
-      if @trace_room(map, cells, start.first_cell()) is some(leak) { leaks.push(leak) }
-    }
+  proof pits_are_filled(cells, map, @suspects)
+  prove every cell: Cell { not is_traced(cells, map, @marked, cell) } by {
+    ground_is_indoors(cells, map, cell, :north)
   }
 
+  proof { unfold has_whole_rooms(cells, map, @marked) }
+
+  var leaks = List<Leak>()
+  for n in 0..@suspects.size {
+    invariant @marked.size == map.solid.size and has_whole_rooms(cells, map, @marked)
+    invariant every leak in leaks { room_rules.is_real_leak(cells, leak) }
+    invariant are_all_reported(cells, map, @marked, leaks)
+    invariant every earlier in 0..n {
+      every cell: Cell {
+        if @suspects[earlier].has(cell) and is_exposed(cells, map, cell) {
+          has(@marked, map.starts, cell)
+        }
+      }
+    }
+
+    @trace_rooms(map, cells, @suspects[n], edit leaks)
+  }
+
+  spec unsorted = leaks
   leaks.sort_by(leak => leak.room)
+  prove every leak in unsorted { leaks.has(leak) }
+  prove every cell: Cell, side: Side {
+    if room_rules.is_reported(unsorted, cell, side) { room_rules.is_reported(leaks, cell, side) }
+  }
+
+  proof no_gap_is_missed(cells, map, @marked, leaks)
   leaks
 }
 
@@ -690,62 +712,326 @@ fn mark_as_outside(
   }
 }
 
-// Returns none if the area around `start` has no floor, and so isn't a room.
-fn Tracer.trace_room(edit self, map: Board, cells: [u8], start: Patch) -> Leak? {
-  var first_dot: Place? = none, gaps = List<Gap>()
-  @pending.push(start)
-  while @pending.pop() is some(seeds) {
-    index = seeds.index(map)
-    patch = Patch { ..seeds, bits: spread(seeds.bits, map.ground(index) & ~@marked[index]) }
-    if patch.bits == 0 { continue }
-    @marked[index] |= patch.bits
+// Traces each room that has an exposed cell in the suspect, unless it has been traced already.
+fn Tracer.trace_rooms(edit self, map: Board, cells: [u8], suspect: Patch, edit leaks: List<Leak>) {
+  proved require is_traceable(cells, map), suspect.is_on(map)
+  proved require @marked.size == map.solid.size, has_whole_rooms(cells, map, @marked)
+  proved require are_all_reported(cells, map, @marked, leaks),
+    every leak in leaks { room_rules.is_real_leak(cells, leak) }
+  claim @marked.size == map.solid.size, has_whole_rooms(cells, map, @marked)
+  claim are_all_reported(cells, map, @marked, leaks),
+    every leak in leaks { room_rules.is_real_leak(cells, leak) }
+  claim every cell: Cell {
+    if has(old @marked, map.starts, cell) or (suspect.has(cell) and is_exposed(cells, map, cell)) {
+      has(@marked, map.starts, cell)
+    }
+  }
 
-    if first_dot is not some(earlier) or patch.first_place() < earlier {
-      typed_at = map.typed_at[patch.line] + patch.word * lanes
-      dots = Patch { ..patch, bits: patch.bits & dots_at(cells, typed_at) }
-      if dots.bits != 0 and (first_dot is not some(dot) or dots.first_place() < dot) {
-        first_dot = dots.first_place()
+  var start = exposed(map, suspect, proof_only(cells))
+  loop {
+    invariant @marked.size == map.solid.size and has_whole_rooms(cells, map, @marked)
+    invariant are_all_reported(cells, map, @marked, leaks)
+    invariant every leak in leaks { room_rules.is_real_leak(cells, leak) }
+    invariant start == suspect.with_bits(start.bits)
+    invariant every cell: Cell {
+      if start.has(cell) { is_exposed(cells, map, cell) }
+    }
+
+    invariant every cell: Cell {
+      if has(old @marked, map.starts, cell) { has(@marked, map.starts, cell) }
+    }
+
+    invariant every cell: Cell {
+      if suspect.has(cell) and is_exposed(cells, map, cell) {
+        start.has(cell) or has(@marked, map.starts, cell)
       }
     }
 
-    if exposed(map, patch, proof_only(cells)).bits != 0 {
-      add_gaps(map, patch, edit gaps, proof_only(cells))
+    proof word_is_read(@marked, map.starts, suspect)
+    start.bits &= ~@marked[start.index(map)]
+    if start.bits == 0 { break }
+    prove start.has(start.start())
+    if @trace_room(map, cells, start.first_cell()) is some(leak) {
+      proof one_more_leak(leaks, leak)
+      leaks.push(leak)
     }
+  }
+}
 
-    add_neighbors(map, patch, near => map.ground(near) & ~@marked[near], edit @pending)
+// Returns none if the area around `start` has no floor, and so isn't a room.
+fn Tracer.trace_room(edit self, map: Board, cells: [u8], start: Patch) -> Leak? {
+  proved require is_traceable(cells, map),
+    @marked.size == map.solid.size,
+    has_whole_rooms(cells, map, @marked)
+  proved require start.is_one_cell(), start.is_on(map)
+  proved require is_exposed(cells, map, start.start()), not has(@marked, map.starts, start.start())
+  claim @marked.size == map.solid.size, has_whole_rooms(cells, map, @marked)
+  claim every cell: Cell {
+    if has(old @marked, map.starts, cell) { has(@marked, map.starts, cell) }
   }
 
+  claim if result is some(leak) { room_rules.is_real_leak(cells, leak) }
+  claim every cell: Cell, side: Side {
+    if has(@marked, map.starts, cell)
+        and not has(old @marked, map.starts, cell)
+        and is_open(cells, map, cell, side) {
+      if result is some(leak) {
+        room_rules.has_gap_at(leak.gaps, cell, side)
+      } else {
+        has_no_dot(cells, cell)
+      }
+    }
+  }
+
+  spec flood = flood_of_room(cells, map, @marked, start)
+  spec var open = flood.open
+  proof {
+    untraced_ground_is_read(cells, map, @marked, flood.open)
+    room_rules.shares_own_room(cells, flood.start)
+    patch_has_one_cell(start)
+    flood_starts(flood, start)
+  }
+
+  var first_dot: Place? = none, gaps = List<Gap>()
+  @pending.push(start)
+  spec var waiting = @pending
+  while @pending.pop() is some(seeds) {
+    invariant waiting == @pending
+      and flood.is_at(open, @pending)
+      and is_untraced_ground(map, @marked, open)
+    invariant every cell: Cell {
+      has(@marked, map.starts, cell)
+        == (has(old @marked, map.starts, cell) or flood.took(open, cell))
+    }
+
+    invariant are_runs_of(cells, map, flood.start, gaps) and flood.has_gaps(map, open, gaps)
+    invariant if first_dot is some(dot) {
+      is_dot(cells, cell_at(dot)) and share_room(cells, flood.start, cell_at(dot))
+    } else {
+      every cell: Cell {
+        if flood.took(open, cell) { not is_dot(cells, cell) }
+      }
+    }
+
+    prove waiting == @pending + [seeds]
+    spec waiting = @pending
+    index = seeds.index(map)
+    patch = Patch { ..seeds, bits: spread(seeds.bits, map.ground(index) & ~@marked[index]) }
+    proof patch_is_reached(flood, open, @pending, seeds, patch)
+    if patch.bits == 0 { continue }
+    spec marked_before = @marked
+    @marked[index] |= patch.bits
+    proof {
+      patch_is_set(cells, marked_before, @marked, map.starts, patch)
+      untraced_word_is_written(map, marked_before, open, index, patch.bits)
+      prove patch.has(patch.start())
+      neighbors_have_places(cells, map.starts, map.solid.size, patch.start())
+      room_stops_at_left_edge(cells, map, @marked, without(open, map.starts, patch), patch)
+      flood_goes_on(flood, open, @pending, seeds, patch)
+    }
+
+    spec open = without(open, map.starts, patch)
+    first_dot = earlier_dot(first_dot, map, cells, patch)
+    if exposed(map, patch, proof_only(cells)).bits != 0 {
+      add_gaps(map, patch, edit gaps, proof_only(cells), proof_only(flood.start))
+    }
+
+    prove flood.has_gaps(map, open, gaps)
+    add_neighbors(map, patch, near => map.ground(near) & ~@marked[near], edit @pending)
+    prove @pending == with_neighbors(waiting, map.starts, open, patch)
+    spec waiting = @pending
+  }
+
+  proof room_is_traced(flood, map, open, old @marked, @marked)
+  spec unsorted = gaps
   gaps.sort_by(gap => (gap.start, Int(gap.side)))
+  prove every gap in unsorted { gaps.has(gap) }
+  prove every gap in gaps { unsorted.has(gap) }
+  prove every cell: Cell, side: Side {
+    if flood.took(open, cell) and is_open(cells, map, cell, side) {
+      room_rules.has_gap_at(gaps, cell, side)
+    }
+  } by {
+    opening_is_in_gap(flood, map, open, unsorted, cell, side)
+  }
+
+  proof if first_dot is some(room) {
+    prove flood.took(open, flood.start)
+    leak_is_real(cells, map, flood.start, Leak { room, gaps })
+  } else {
+    prove every cell: Cell {
+      if flood.took(open, cell) { has_no_dot(cells, cell) }
+    } by {
+      prove every dot: Cell {
+        if share_room(cells, dot, cell) { flood.took(open, dot) }
+      } by {
+        room_has_no_other_cell(flood, map, open, dot, cell)
+      }
+
+      unfold has_no_dot(cells, cell)
+    }
+  }
+
   Leak { room: try first_dot, gaps }
 }
 
+// Returns the first dot in a patch of a room, unless the one that's `known` comes before it.
+inline fn earlier_dot(known: Place?, map: Board, cells: [u8], patch: Patch) -> Place? {
+  proved require map.has_rows_for(cells), patch.is_on(map)
+  proved require every cell: Cell {
+    if patch.has(cell) { room_rules.is_indoors(cells, cell) }
+  }
+
+  claim if result is some(dot) {
+    known == dot or (patch.has(cell_at(dot)) and is_dot(cells, cell_at(dot)))
+  } else {
+    known is none and every cell: Cell {
+      if patch.has(cell) { not is_dot(cells, cell) }
+    }
+  }
+
+  if known is some(earlier) and earlier <= patch.first_place() { return known }
+  typed_at = map.typed_at[patch.line] + patch.word * lanes
+  dots = Patch { ..patch, bits: patch.bits & dots_at(cells, typed_at) }
+  prove every cell: Cell { dots.has(cell) == (patch.has(cell) and is_dot(cells, cell)) } by {
+    if patch.has(cell) { dot_is_typed(cells, cell) }
+  }
+
+  if dots.bits == 0 or (known is some(dot) and dot <= dots.first_place()) { return known }
+  prove dots.has(dots.start())
+  dots.first_place()
+}
+
 simd fn dots_at(cells: [u8], at: Size) -> u64 {
+  claim every k in 0..lanes { has_bit(result, k) == (cells.get(at + k) == '.') }
+
   block = block_at(cells, at)
   masks.bitmask_x64(k => block[k] == '.')
 }
 
 // Adds the gaps that start in a patch of a room.
-fn add_gaps(map: Board, patch: Patch, edit gaps: List<Gap>, cells: ProofOnly<List<u8>>) {
-  for side in Side.all {
+fn add_gaps(
+  map: Board,
+  patch: Patch,
+  edit gaps: List<Gap>,
+  cells: ProofOnly<List<u8>>,
+  room: ProofOnly<Cell>,
+) {
+  proved require is_map_of(cells, map), patch.is_on(map), are_runs_of(cells, map, room, gaps)
+  proved require every cell: Cell {
+    if patch.has(cell) { share_room(cells, room, cell) }
+  }
+
+  claim are_runs_of(cells, map, room, gaps)
+  claim every cell: Cell, side: Side {
+    if starts_gap(old gaps, cell, side) or (patch.has(cell) and needs_gap(cells, map, cell, side)) {
+      starts_gap(gaps, cell, side)
+    }
+  }
+
+  for n, side in Side.all {
+    invariant are_runs_of(cells, map, room, gaps)
+    invariant every cell: Cell, other: Side {
+      if starts_gap(old gaps, cell, other)
+          or (Int(other) < n and patch.has(cell) and needs_gap(cells, map, cell, other)) {
+        starts_gap(gaps, cell, other)
+      }
+    }
+
     var open = Patch { ..patch, bits: open_to(map, patch, side, cells) }
+    spec (all_open, before) = (open, gaps)
 
     // Only a gap's left end starts it.
     if side is :north | :south { open.bits &= ~(open.bits <<% 1) }
+    prove every cell: Cell {
+      if all_open.has(cell) and needs_gap(cells, map, cell, side) { open.has(cell) }
+    } by {
+      prove not all_open.has(along(cell, side, -1))
+    }
+
     while open.bits != 0 {
+      invariant are_runs_of(cells, map, room, gaps) and open == patch.with_bits(open.bits)
+      invariant every cell: Cell {
+        if open.has(cell) { all_open.has(cell) }
+      }
+
+      invariant every cell: Cell, other: Side {
+        if starts_gap(before, cell, other) { starts_gap(gaps, cell, other) }
+      }
+
+      invariant every cell: Cell {
+        if all_open.has(cell) and needs_gap(cells, map, cell, side) {
+          open.has(cell) or starts_gap(gaps, cell, side)
+        }
+      }
+
       start = open.first_place()
+      spec open_before = open
+      prove open.has(cell_at(start))
       open.bits = masks.clear_first_set_bit(open.bits)
-      if is_gap_at(map, start, side, -1) { continue }
-      var width = 1
-      while is_gap_at(map, start, side, width) { width += 1 }
-      gaps.push(Gap { start, side, width })
+      prove every cell: Cell {
+        open.has(cell) == (open_before.has(cell) and cell != cell_at(start))
+      }
+
+      if is_gap_at(map, start, side, -1, cells) { continue }
+      gap = measure_gap(map, start, side, cells)
+      proof one_more_gap(gaps, gap)
+      gaps.push(gap)
     }
   }
 }
 
+inline fn measure_gap(map: Board, start: Place, side: Side, cells: ProofOnly<List<u8>>) -> Gap {
+  proved require is_map_of(cells, map), is_open(cells, map, cell_at(start), side)
+  claim result.start == start and result.side == side and is_run(cells, map, result)
+
+  var width = 1
+  while is_gap_at(map, start, side, width, cells) {
+    invariant width >= 1 and is_open(cells, map, along(cell_at(start), side, width - 1), side)
+    invariant every cell: Cell {
+      if room_rules.is_in_gap(Gap { start, side, width }, cell) { is_open(cells, map, cell, side) }
+    }
+
+    width += 1
+  }
+
+  Gap { start, side, width }
+}
+
 // Says whether the cell that's `steps` along from `start` is ground, and has a blank on `side`.
-inline fn is_gap_at(map: Board, start: Place, side: Side, steps: Int) -> Bool {
+inline fn is_gap_at(
+  map: Board,
+  start: Place,
+  side: Side,
+  steps: Int,
+  cells: ProofOnly<List<u8>>,
+) -> Bool {
+  spec cell = along(cell_at(start), side, steps)
+  proved require is_map_of(cells, map)
+  proved require is_filled(map, along(cell, side, -1)) or is_filled(map, along(cell, side, 1))
+  claim result == is_open(cells, map, cell, side)
+
+  proof {
+    neighbors_have_places(
+      cells,
+      map.starts,
+      map.solid.size,
+      along(cell, side, if is_filled(map, along(cell, side, 1)) { 1 } else { -1 }),
+    )
+    cell_is_read(cells, map, cell)
+    if is_filled(map, cell) {
+      neighbors_have_places(cells, map.starts, map.solid.size, cell)
+      cell_is_read(cells, map, cell.step(side))
+    }
+  }
+
   line = start.line + steps * side.right.abs()
   x = start.column - 1 + steps * side.down.abs()
+  prove Cell { line, x } == cell
+      and Cell { line: line + side.down, x: x + side.right } == cell.step(side) by {
+    cases side
+  }
+
   map.is_filled(line, x)
     and not map.is_solid(line, x)
     and not map.is_filled(line + side.down, x + side.right)

@@ -2,6 +2,7 @@
 import ./board { Board }
 import ./draw { Painter }
 import ./leaks { Leak, Tracer }
+import ./room_rules
 import ./rules
 import ./style { Style }
 import ./symbols { Special }
@@ -32,6 +33,25 @@ pub fn Tidier.tidy(edit self, text: [u8], style: Style?, edit out: List<u8>) -> 
     (some(chosen), :unchanged) => text == rules.tidied(text, chosen)
     (some(chosen), :redrawn(size)) => size <= out.size and out[..size] == rules.tidied(text, chosen)
     else => false
+  }
+
+  // Each leak that's reported points to real gaps, and no gap is missed.
+  claim every leak in result.leaks { room_rules.is_real_leak(rules.cells_of(text), leak) }
+  claim room_rules.has_every_gap(rules.cells_of(text), result.leaks)
+
+  // A sealed room is never flagged, and closing the reported gaps seals the map.
+  claim every leak in result.leaks {
+    room_rules.can_escape(rules.cells_of(text), [], room_rules.cell_at(leak.room))
+  } by {
+    room_rules.sealed_room_is_never_flagged(rules.cells_of(text), leak)
+  }
+
+  claim every dot: room_rules.Cell {
+    if room_rules.symbol(rules.cells_of(text), dot) == '.' {
+      not room_rules.can_escape(rules.cells_of(text), result.leaks, dot)
+    }
+  } by {
+    room_rules.closing_the_gaps_seals_the_map(rules.cells_of(text), result.leaks, dot)
   }
 
   claim result.lines == rules.line_count(rules.cells_of(text))
