@@ -4,6 +4,7 @@
 // outside, just as beyond the map's edge, so the cuts change nothing in the result.
 import masks
 import ./board { block_at, comment_mark, lanes }
+import ./level_rules
 
 // A batch of about this size is worked on within a core's cache.
 pub const usual_size = 192 * 1024

@@ -264,3 +264,53 @@ pub proof fn own_walls_change_nothing(text: [u8], end: Int) {
     }
   }
 }
+
+pub proof fn usual_char_has_cell(text: [u8], at: Int) {
+  require 0 <= at < text.size, text[at] < 0x80 or is_piece_at(text, at)
+
+  spec place = cells_before(text, at).size
+  claim place < cells_of(text).size and (text[at] >= 0x80 or cells_of(text)[place] == text[at])
+
+  piece_stands_alone(text, at)
+  end = if text[at] < 0x80 { at + 1 } else { at + 3 }
+  if text[at] < 0x80 { one_more_ascii(text, at) } else { one_more_piece(text, at) }
+  cells_grow(text, end, text.size)
+  prove cells_of(text)[place] == cells_before(text, end)[place]
+}
+
+pub proof fn ascii_run_is_its_cells(text: [u8], from: Int, to: Int) {
+  require 0 <= from <= to <= text.size, every at in from..to { text[at] < 0x80 }
+  decreases to
+  claim cells_before(text, to) == cells_before(text, from) + text[from..to]
+
+  if from < to {
+    ascii_run_is_its_cells(text, from, to - 1)
+    one_more_ascii(text, to - 1)
+  }
+}
+
+// Each newline in the text is one among its cells, and there are no others.
+pub proof fn cells_have_same_lines(text: [u8], at: Int) {
+  require 0 <= at <= text.size
+  decreases at
+
+  spec cells = cells_of(text)
+  spec place = cells_before(text, at).size
+  claim place <= cells.size and line_of(cells, place) == line_of(text, at)
+  claim if at == 0 {
+    place == 0
+  } else if text[at - 1] == '\n' {
+    place > 0 and cells[place - 1] == '\n'
+  }
+
+  cells_grow(text, at, text.size)
+  unfold cells_before(text, at)
+  if at == 0 { return }
+  cells_have_same_lines(text, at - 1)
+  added = cells_at(text, at - 1)
+  prove added.size <= 1 and (added == ['\n']) == (text[at - 1] == '\n') by {
+    unfold cells_at(text, at - 1)
+  }
+
+  if added.size == 1 { prove cells[place - 1] == added[0] }
+}

@@ -75,7 +75,7 @@ pub proof fn is_empty_beyond(cells: [u8], line: Int) {
   line_is_beyond(cells, line + 1)
 }
 
-proof fn newlines_grow(cells: [u8], from: Int, to: Int) {
+pub proof fn newlines_grow(cells: [u8], from: Int, to: Int) {
   require 0 <= from <= to
   decreases to - from
 
@@ -92,11 +92,7 @@ pub proof fn line_has_cell(cells: [u8], line: Int, at: Int) {
   claim line_of(cells, at) == line
 
   own = line_of(cells, at)
-  newlines_grow(cells, at, cells.size)
-  newlines_are_in_order(cells, at)
-  unfold line_start(cells, own)
-  unfold line_start(cells, own + 1)
-  prove line_start(cells, own) <= at < line_start(cells, own + 1)
+  cell_has_line(cells, at)
   if own < line { lines_are_in_order(cells, own + 1, line) }
   if line < own { lines_are_in_order(cells, line + 1, own) }
 }
@@ -128,4 +124,27 @@ pub proof fn ascii_is_itself(cells: [u8]) {
 
   unfold encoded(cells)
   if cells.size > 0 { ascii_is_itself(cells[..cells.size - 1]) }
+}
+
+pub proof fn cell_has_line(cells: [u8], at: Int) {
+  require 0 <= at < cells.size
+
+  spec line = line_of(cells, at)
+  claim 1 <= line <= line_count(cells)
+    and 0 <= line_start(cells, line) <= at < line_start(cells, line + 1)
+
+  newlines_grow(cells, at, cells.size)
+  newlines_are_in_order(cells, at)
+  last_line_ends(cells)
+  unfold line_count(cells)
+  unfold line_start(cells, line)
+  unfold line_start(cells, line + 1)
+}
+
+pub proof fn line_starts_after_newline(cells: [u8], at: Int) {
+  require 0 <= at <= cells.size, at == 0 or cells[at - 1] == '\n'
+  claim line_start(cells, line_of(cells, at)) == at
+
+  newlines_grow(cells, at, cells.size)
+  unfold line_start(cells, line_of(cells, at))
 }
