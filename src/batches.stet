@@ -6,8 +6,71 @@ import masks
 import ./board { block_at, comment_mark, lanes }
 import ./level_rules
 
+part proofs/batches
+
 // A batch of about this size is worked on within a core's cache.
 pub const usual_size = 192 * 1024
+
+// Where the batch of the part at `offset` starts: at the first break that lies within that part, or
+// else within a later one. It ends where the next part's starts, so each byte is in just one batch.
+pub spec fn batch_start(file: [u8], part_size: Int, offset: Int) -> Int {
+  opaque
+
+  require part_size > 0, offset >= 0
+  decreases max(file.size - offset, 0)
+  claim min(offset, file.size) <= result <= file.size
+
+  if offset == 0 or offset >= file.size { return min(offset, file.size) }
+  found = first_break(file[offset..min(offset + part_size, file.size)])
+  if found is some(at) { offset + at } else { batch_start(file, part_size, offset + part_size) }
+}
+
+// A chunk may start in the middle of a line, so its first line doesn't count.
+spec fn first_break(chunk: [u8]) -> Int? {
+  opaque
+
+  claim is_first_break(chunk, result)
+
+  for at in 1..chunk.size {
+    invariant every earlier in 1..at { not level_rules.is_break(chunk, earlier) }
+
+    if level_rules.is_break(chunk, at) { return at }
+  }
+
+  none
+}
+
+spec fn is_first_break(chunk: [u8], found: Int?) -> Bool {
+  (found is not some(at) or (at >= 1 and level_rules.is_break(chunk, at)))
+    and every earlier in 1..(found else chunk.size) { not level_rules.is_break(chunk, earlier) }
+}
+
+// A file is only cut between levels, and its batches are in order.
+pub proof fn batches_are_whole_levels(file: [u8], part_size: Int, offset: Int) {
+  require part_size > 0, offset >= 0
+  decreases max(file.size - offset, 0)
+
+  spec start = batch_start(file, part_size, offset)
+  claim level_rules.is_between_levels(file, start)
+  claim start <= batch_start(file, part_size, offset + part_size) and (offset > 0 or start == 0)
+
+  unfold batch_start(file, part_size, offset)
+  if offset == 0 or offset >= file.size { return }
+  batches_are_whole_levels(file, part_size, offset + part_size)
+  end = min(offset + part_size, file.size)
+  if first_break(file[offset..end]) is some(at) { break_is_in_whole(file, offset, end, at) }
+}
+
+// Each read so far has given the file's own bytes.
+spec fn is_read_from(file: [u8]) -> Bool {
+  every read_into(at, into) returned _ {
+    at + into.size <= file.size and into == file[at..at + into.size]
+  }
+}
+
+fn read_into<E>(at: Size, edit into: [u8], read: fn(Size, edit [u8]) fails E) {
+  read(at, edit into)
+}
 
 // Reads the batch that starts in one part of a file, with no need to have read those before it.
 // Returns where the batch starts and ends in `buffer`, which grows if it has to. `read` has to fill
@@ -23,6 +86,13 @@ pub fn read_part<E>(
   read: fn(Size, edit [u8]) fails E,
 ) -> (Size, Size) {
   require part_size > 0, number * part_size < file_size
+  claim if succeeds {
+    every file: List<u8> {
+      if file.size == file_size and is_read_from(file) {
+        is_batch(file, part_size, number * part_size, buffer, result)
+      }
+    }
+  }
 
   offset = number * part_size
   available = file_size - offset
@@ -31,23 +101,45 @@ pub fn read_part<E>(
   var step = part_size.ceil_div(16)
   var size = min(part_size + step, available)
   buffer.grow_to(size, 0)
-  read(offset, edit buffer[..size])
+  read_into(offset, edit buffer[..size], read)
+  spec first_part = buffer[..min(part_size, size)]
+  proof first_part_is_searched(first_part, part_size, offset, file_size)
   start = if number == 0 {
     0
   } else {
     find_break(buffer[..min(part_size, size)]) else return (0, 0)
   }
 
+  spec var searched = part_size
   for later in part_size..available by part_size {
+    invariant searched == later
+      and min(later, available) <= size <= min(min(later + part_size, available), buffer.size)
+    invariant step <= part_size
+    invariant every file: List<u8> {
+      if file.size == file_size and is_read_from(file) {
+        is_searched(file, part_size, offset, buffer[..size], start, searched)
+      }
+    }
+
     later_end = min(later + part_size, available)
     loop {
+      invariant later <= size <= min(later_end, buffer.size) and step <= part_size
+      invariant every file: List<u8> {
+        if file.size == file_size and is_read_from(file) {
+          is_searched(file, part_size, offset, buffer[..size], start, later)
+        }
+      }
+
+      proof later_part_is_searched(buffer[..size], part_size, offset, file_size, start, later)
       if find_break(buffer[later..size]) is some(cut) { return (start, later + cut) }
       if size == later_end { break }
       more = min(size + step, later_end)
       buffer.grow_to(more, 0)
-      read(offset + size, edit buffer[size..more])
+      read_into(offset + size, edit buffer[size..more], read)
       (size, step) = (more, min(2 * step, part_size))
     }
+
+    spec searched = later + part_size
   }
 
   (start, size)
@@ -60,6 +152,14 @@ pub fn Splitter.new(min_size: Size) -> Splitter { Splitter { min_size } }
 
 // Takes the next piece of the input, and returns a batch if that completes one.
 pub fn Splitter.add(edit self, chunk: [u8]) -> List<u8>? {
+  // Nothing is lost, and the input is only cut before a break.
+  claim (result else []) + @open == old @open + chunk
+  claim if result is some(batch) { level_rules.is_break(batch + @open, batch.size) }
+
+  proof if first_break(chunk) is some(at) {
+    break_is_in_whole(@open + chunk, @open.size, @open.size + chunk.size, at)
+  }
+
   cut = if @open.size + chunk.size >= @min_size { find_break(chunk) } else { none }
   @open.extend(chunk[..cut else chunk.size])
   rest = chunk[try cut..]
@@ -72,6 +172,8 @@ pub fn Splitter.add(edit self, chunk: [u8]) -> List<u8>? {
 
 // Returns what's left at the end of the input, if anything is.
 pub fn Splitter.finish(edit self) -> List<u8>? {
+  claim (result else []) == old @open and @open.is_empty()
+
   if @open.is_empty() { none } else { @open.take() }
 }
 
@@ -80,20 +182,37 @@ const spaces = ascii_set(" \t\r")
 // Returns the start of a line that's a comment or has only spaces. The chunk may begin or end in
 // the middle of a line, so a line that it doesn't show enough of is passed over.
 simd fn find_break(chunk: [u8]) -> Int? {
+  claim result == first_break(chunk)
+
+  spec var searched = 1
   for at in 1..chunk.size by lanes {
+    invariant searched == at and has_no_break_before(chunk, searched)
+
     // A break ends with a newline after a space or another newline, or starts with a mark after
     // one.
     (before, block) = (block_at(chunk, at - 1), block_at(chunk, at))
     var suspects = masks.bitmask_x64(k => (block[k] == '\n') & (before[k] <= ' '))
       | masks.bitmask_x64(k => (block[k] == comment_mark) & (before[k] == '\n'))
     while suspects != 0 {
+      invariant at <= searched <= at + lanes and has_no_break_before(chunk, searched)
+      invariant every k in 0..lanes {
+        has_bit(suspects, k) == (at + k >= searched and is_suspect(chunk, at + k))
+      }
+
       place = at + masks.first_set_bit(suspects)
+      proof others_are_skipped(chunk, at, suspects, searched, place)
+      proof suspect_is_tested(chunk, place)
       if chunk[place] == comment_mark { return place }
       start = chunk[..place].trim_end_chars(spaces).size
       if start > 0 and chunk[start - 1] == '\n' { return start }
       suspects = masks.clear_first_set_bit(suspects)
+      spec searched = place + 1
     }
+
+    proof others_are_skipped(chunk, at, suspects, searched, at + lanes)
+    spec searched = at + lanes
   }
 
+  proof no_break_before(chunk, searched, chunk.size)
   none
 }
