@@ -6,6 +6,8 @@ import masks
 import ./board { block_at, comment_mark, lanes }
 import ./level_rules
 
+must only panic explicitly
+
 part proofs/batches
 
 // A batch of about this size is worked on within a core's cache.

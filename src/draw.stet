@@ -6,6 +6,8 @@ import ./style { Style }
 import ./symbols { Special }
 import ./utf8
 
+must only panic explicitly
+
 part proofs/draw
 
 // Rows are drawn and written out about this many words at a time, which fit in the nearest cache.
@@ -48,6 +50,8 @@ pub fn Painter.redraw(
   }
 
   spec fresh = progress
+  proof rules.cells_grow(text, 0, text.size)
+  proof rules.text_starts_empty(text)
   spec var line = 1
   proof nothing_is_written(progress, out)
   proof rules.line_is_beyond(cells, 1)
@@ -137,7 +141,7 @@ fn Progress.write(edit self, picture: [u8], edit out: List<u8>) {
 }
 
 fn Progress.write_run(edit self, run: [u8], edit out: List<u8>) {
-  proved require @bytes <= out.size
+  proved require @bytes <= out.size, @cells + run.size <= @text.size
   claim @bytes <= out.size and out[..@bytes] == (old out)[..old @bytes] + rules.encoded(run)
   claim @cells == old @cells + run.size
 

@@ -68,7 +68,7 @@ pub spec fn cells_at(text: [u8], at: Int) -> [u8] {
   opaque
 
   require 0 <= at < text.size
-  claim every symbol in result { is_cell(symbol) }
+  claim result.size <= 1 and every symbol in result { is_cell(symbol) }
 
   if is_inside_char(text, at) { return [] }
   if not utf8_whole(text, at) { return ['?'] }

@@ -7,6 +7,8 @@ import ./board { Block, block_at, block_of, lanes, low_bits }
 import ./rules
 import ./style { Style, code_of, last_byte, lead_byte, middle_byte }
 
+must only panic explicitly
+
 part proofs/symbols
 
 // A run of characters that are neither ASCII nor pieces, or of bytes that aren't UTF-8.
@@ -59,7 +61,7 @@ pub fn decode(text: [u8], edit cells: List<u8>, edit specials: List<Special>) ->
     while at < end and text[at] >= 0x80 and not is_piece_at(text, at) {
       invariant first_at <= at <= text.size and rules.is_between_chars(text, at)
       invariant count <= cells.size and cells[..count] == rules.cells_before(text, at)
-      invariant rules.is_unusual_run(text, first_at, at)
+      invariant rules.is_unusual_run(text, first_at, at) and count + (end - at) <= cells.size
 
       (char, size) = text.decode_char(at) else ('\u{FFFD}', 1)
       proof special_char_is_read(text, at, char, size)
@@ -124,7 +126,11 @@ simd fn decode_usual(
 ) -> (Size, Size) {
   proved require from <= text.size and rules.is_between_chars(text, from)
   proved require count <= cells.size and cells[..count] == rules.cells_before(text, from)
-  claim rules.is_usual_run(text, from, result.0)
+  proved require from <= end <= text.size and cells.size >= count + (end - from) + 2 * lanes
+  claim rules.is_usual_run(text, from, result.0) and result.1 - count <= result.0 - from by {
+    rules.cells_grow(text, from, result.0)
+  }
+
   claim result.1 <= cells.size and cells[..result.1] == rules.cells_before(text, result.0)
 
   // `spilled` has the bytes of a piece that began in the block before.
@@ -137,6 +143,7 @@ simd fn decode_usual(
     invariant size <= cells.size
       and cells[..size] == rules.cells_before(text, read_up_to(text, at, 0))
 
+    proof rules.cells_grow(text, from, read_up_to(text, at, 0))
     text.prefetch(at + 8 * lanes)
     bytes = text[at - 1..at + lanes + 2]
     block = decode_block(block_at(bytes, 0), bytes, 1, proof_only(text), proof_only(at))
@@ -153,6 +160,7 @@ simd fn decode_usual(
   proof rules.piece_stands_alone(text, at - 2)
   if spilled == 1 { at -= 2 } else { at += spilled.count_ones() }
   prove at == resumed
+  proof rules.cells_grow(text, from, at)
   if at >= end { return (at, size) }
 
   // This block has the start or the end of the text, or a special character.
@@ -187,6 +195,7 @@ inline fn decode_block(
   whole_text: ProofOnly<List<u8>>,
   place: ProofOnly<Size>,
 ) -> Decoded {
+  proved require at <= text.size
   proved require every k in 0..lanes + 2 { byte_at(text, at + k) == byte_at(whole_text, place + k) }
   proved require every k in 0..lanes {
     if rules.is_piece_at(whole_text, place + k - 2) {

@@ -7,6 +7,8 @@ import ./rules
 import ./style { Style }
 import ./symbols { Special }
 
+must only panic explicitly
+
 pub type Maps = not_drawn | unchanged | redrawn(size: Size)
 
 // The leaks' lines count from the start of the batch.

@@ -4,6 +4,8 @@ import ./board { Block, block_at, block_of, lanes }
 import ./rules
 import ./style { lead_byte, scramble }
 
+must only panic explicitly
+
 part proofs/utf8
 
 // The room that `write_cells` needs, beyond three bytes for each cell.
@@ -33,12 +35,18 @@ const first_picks: FirstPicks = list_picks(0, 0)
 const second_picks: SecondPicks = list_picks(half_size, margin)
 
 fn list_picks(first_cell: Int, zeros: Int) -> Picks {
+  require 0 <= first_cell <= half_size, 0 <= zeros <= margin
+
   var picks = [u8(0); 257 * lanes]
   for piece_bits in 0..256 {
     var at = piece_bits * lanes + zeros
     for cell in 0..half_size {
+      invariant 0 <= at <= piece_bits * lanes + zeros + 4 * cell
+
       is_piece = ((piece_bits >> cell) & 1) == 1
       for quarter in Int(is_piece)..if is_piece { 4 } else { 1 } {
+        invariant 0 <= at <= piece_bits * lanes + zeros + 4 * cell + quarter
+
         picks[at] = u8(quarter * group_size + first_cell + cell)
         at += 1
       }
@@ -50,13 +58,12 @@ fn list_picks(first_cell: Int, zeros: Int) -> Picks {
 
 // Returns the number of bytes that the cells took.
 pub simd fn write_cells(picture: [u8], edit out: [u8]) -> Int {
+  proved require out.size >= 3 * picture.size + slack
   claim 0 <= result <= out.size and out[..result] == rules.encoded(picture)
 
   var at: Size = 0, size: Size = 0
   while at + lanes <= picture.size {
-    invariant at <= picture.size
-      and size <= out.size
-      and out[..size] == rules.encoded(picture[..at])
+    invariant at <= picture.size and size <= 3 * at and out[..size] == rules.encoded(picture[..at])
 
     proof rules.encoded_in_parts(picture, 0, at, at + lanes)
     size += write_block(picture[at..at + lanes], edit out[size..size + slack])

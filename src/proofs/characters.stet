@@ -158,6 +158,7 @@ pub proof fn cells_grow(text: [u8], from: Int, to: Int) {
   require 0 <= from <= to <= text.size
   decreases to
   claim cells_before(text, from).is_prefix_of(cells_before(text, to))
+  claim cells_before(text, to).size <= cells_before(text, from).size + to - from
 
   if from < to {
     cells_grow(text, from, to - 1)
