@@ -6,6 +6,8 @@
 import masks
 import ./rules
 
+must only panic explicitly
+
 part proofs/board
 
 // The number of cells in a word of bits, and in a block of bytes.
@@ -50,6 +52,7 @@ pub type Board {
   typed_solid: List<u64> = [],
   typed_filled: List<u64> = [],
 }
+  claim @typed_solid.size == @typed_filled.size
 
 // The board has the rows of these cells, and each bit says what its own cell is.
 pub spec fn Board.shows(self, cells: [u8]) -> Bool {
@@ -62,6 +65,7 @@ pub spec fn Board.shows(self, cells: [u8]) -> Bool {
 pub spec fn Board.has_rows_for(self, cells: [u8]) -> Bool {
   has_line_starts(cells, @typed_at)
     and are_rows(cells, @starts, @solid.size)
+    and has_margin(@starts, @solid.size)
     and @filled.size == @solid.size
     and are_bands(@bands, rules.line_count(cells) + 1)
     and every band in @bands { is_band(band, @starts) }
@@ -87,6 +91,13 @@ pub spec fn has_room(cells: [u8], line: Int, words: Int) -> Bool {
 pub spec fn are_rows(cells: [u8], starts: [Size], size: Int) -> Bool {
   starts.size == rules.line_count(cells) + 2 and starts[0] == 1 and every line in 0..starts.size {
     has_room(cells, line, row_end(starts, size, line) - starts[line])
+  }
+}
+
+// After the map, there's room to read any row and a vector more.
+pub spec fn has_margin(starts: [Size], size: Int) -> Bool {
+  every line in 1..starts.size {
+    starts[starts.size - 1] + (starts[line] - starts[line - 1]) + vector_words < size
   }
 }
 
@@ -173,6 +184,7 @@ fn Board.find_lines(edit self, cells: [u8], only_ascii: Bool) -> Size? {
     lines == rules.line_count(cells)
       and has_line_starts(cells, @typed_at)
       and are_classified(cells, cells.size, @typed_solid, @typed_filled)
+      and has_span_after(cells.size, @typed_solid)
   }
 
   claim if only_ascii and result is not none {
@@ -184,6 +196,7 @@ fn Board.find_lines(edit self, cells: [u8], only_ascii: Bool) -> Size? {
   for at in 0..cells.size by chunk_size {
     invariant done == min(at, cells.size) and at % chunk_size == 0
     invariant are_classified(cells, done, @typed_solid, @typed_filled)
+    invariant has_span_after(done, @typed_solid) and @typed_solid.size == @typed_filled.size
     invariant lines == rules.after_newlines(cells, done).size
     invariant every n in 0..lines {
       n + 2 < @typed_at.size and @typed_at[n + 2] == rules.after_newlines(cells, done)[n]
@@ -303,6 +316,8 @@ pub inline fn block_at(bytes: [u8], at: Size) -> Block {
 }
 
 fn padded(rest: [u8]) -> Block {
+  require rest.size <= lanes
+
   var block = [u8(' '); lanes]
   block[..rest.size].copy_from(rest)
   block
@@ -460,7 +475,7 @@ fn Board.add_bands(edit self, first: Size, end: Size, cells: ProofOnly<List<u8>>
   // A line's length counts its newline, which leaves a bit of padding for the next row's left edge.
   stride = longest_step(@typed_at[first - 1..end + 2]).ceil_div(lanes)
   words_used = (@typed_at[end] - @typed_at[first]) / lanes + (end - first)
-  if end - first > 1 and stride * (end - first) > 2 * words_used {
+  if end - first > 1 and stride > 2 * words_used / (end - first) {
     // allow(deep-input): each call has half as many lines, so there are at most 57 at once.
     @add_bands(first, (first + end) / 2, cells)
     @add_bands((first + end) / 2, end, cells)
@@ -494,14 +509,15 @@ simd fn longest_step(places: [Offset]) -> Int {
 
 // Sets each line's start, and returns the number of words that the board needs.
 simd fn Board.place_rows(edit self, lines: Size, cells: ProofOnly<List<u8>>) -> Size {
-  proved require lines == rules.line_count(cells)
+  proved require lines == rules.line_count(cells), lines + 3 <= @typed_at.size
   proved require are_bands(@bands, lines + 1), are_wide_enough(cells, @bands)
-  claim are_rows(cells, @starts, result)
+  claim are_rows(cells, @starts, result), has_margin(@starts, result)
   claim every band in @bands { is_band(band, @starts) }
 
   resize(edit @starts, lines + 2, 0)
   @starts[0] = 1
-  var start = 1 + (@bands.first()?.stride else 1)
+  var start = fitting(1 + (@bands.first()?.stride else 1))
+  widest = @bands.max_by(band => band.stride)?.stride else 1
   spec var placed = 1
   proof {
     rules.is_empty_beyond(cells, -1)
@@ -518,6 +534,8 @@ simd fn Board.place_rows(edit self, lines: Size, cells: ProofOnly<List<u8>>) -> 
       has_room(cells, line, @starts[line + 1] - @starts[line])
     }
 
+    invariant every line in 1..placed { @starts[line] - @starts[line - 1] <= widest }
+    invariant start - @starts[placed - 1] <= widest
     invariant has_room(cells, placed - 1, start - @starts[placed - 1])
     invariant every earlier in 0..n {
       @bands[earlier].end <= placed and is_placed(@bands[earlier], @starts, placed, start)
@@ -538,11 +556,13 @@ simd fn Board.place_rows(edit self, lines: Size, cells: ProofOnly<List<u8>>) -> 
   @starts[lines + 1] = start
 
   // A band's loops read a whole stride below it, however narrow the rows there are.
-  start + (@bands.max_by(band => band.stride)?.stride else 1) + vector_words + 1
+  fitting(start + widest + vector_words + 1)
 }
 
+inline fn fitting(words: Int) -> Size { Size.of(words) else panic("a board fits in memory") }
+
 // Returns the word after the band.
-inline fn place_band(first_word: Int, stride: Size, edit starts: [Size]) -> Int {
+inline fn place_band(first_word: Size, stride: Size, edit starts: [Size]) -> Size {
   claim starts.size == 0 or starts[0] == first_word and result == starts[starts.size - 1] + stride
   claim every row in 1..starts.size { starts[row] == starts[row - 1] + stride }
 
@@ -553,7 +573,7 @@ inline fn place_band(first_word: Int, stride: Size, edit starts: [Size]) -> Int 
     invariant every earlier in 1..row { starts[earlier] == starts[earlier - 1] + stride }
 
     starts[row] = start
-    start += stride
+    start = fitting(start + stride)
   }
 
   start
@@ -562,11 +582,12 @@ inline fn place_band(first_word: Int, stride: Size, edit starts: [Size]) -> Int 
 fn Board.cut_into_rows(edit self, cells: [u8]) {
   proved require @has_rows_for(cells),
     are_classified(cells, cells.size, @typed_solid, @typed_filled)
+  proved require has_span_after(cells.size, @typed_solid)
   claim @shows(cells)
 
+  proof rows_are_in_order(cells, @starts, @solid.size)
   @solid[..@starts[1]].fill(0)
   @filled[..@starts[1]].fill(0)
-  proof rows_are_in_order(cells, @starts, @solid.size)
   proof blank_row(cells, 0, @starts, @solid, @filled)
   for n, band in @bands {
     invariant @solid.size == (old @solid).size and @filled.size == @solid.size
@@ -578,6 +599,8 @@ fn Board.cut_into_rows(edit self, cells: [u8]) {
     start = @starts[band.first]
     typed_at = @typed_at[band.first..band.end + 1]
     spec (solid_before, filled_before) = (@solid, @filled)
+    proof row_of_band(band, @starts, band.end)
+    prove every line in band.first..band.end { rules.width(cells, line) < band.stride * lanes }
     cut_band(
       cells,
       typed_at,
@@ -621,7 +644,7 @@ fn Board.cut_into_rows(edit self, cells: [u8]) {
 // For each number of cells up to a whole span, the bits of those cells.
 const span_masks: List<Span> = List.filled_by(span_cells + 1, span_mask_for)
 
-fn span_mask_for(cells: Int) -> Span {
+fn span_mask_for(cells: Size) -> Span {
   var mask = [u64(0); span_words]
   for k in 0..span_words { mask[k] = low_bits(cells - k * lanes) }
   mask
@@ -640,6 +663,12 @@ simd fn cut_band(
 ) {
   require typed_solid.size == typed_filled.size, solid.size == filled.size
   proved require are_classified(cells, cells.size, typed_solid, typed_filled)
+  proved require has_span_after(cells.size, typed_solid)
+  proved require (typed_at.size - 1) * stride + span_words <= solid.size
+  proved require every line in first..first + typed_at.size - 1 {
+    rules.width(cells, line) < stride * lanes
+  }
+
   proved require first >= 1, first + typed_at.size - 1 <= rules.line_count(cells) + 1
   proved require every row, at in typed_at { at == rules.line_start(cells, first + row) }
   claim every line in first..first + typed_at.size - 1 {
@@ -656,6 +685,7 @@ simd fn cut_band(
           and is_cut(cells, line, (line - first) * stride, stride, solid, filled)
       }
 
+      proof rules.line_ends_at_newline(cells, first + row - 1)
       at = typed_at[row - 1]
       mask = span_masks[if cells[at] == comment_mark { 0 } else { typed_at[row] - at - 1 }]
       copy_span(typed_solid, at, mask, edit solid[start..start + span_words])
@@ -725,6 +755,7 @@ simd fn cut_band(
 // Copies a span of bits that starts at bit `from`, and keeps those that are in `mask`.
 inline fn copy_span(bits: [u64], from: Size, mask: Span, edit to: [u64]) {
   require to.size == span_words
+  proved require from / lanes + span_words < bits.size
   claim is_span_of(bits, from, mask, to)
 
   words = bits[from / lanes..from / lanes + span_words + 1]

@@ -10,6 +10,8 @@ import ./board { Band, Board, block_at, lanes, low_bits, to_east, to_west, vecto
 import ./room_rules { Cell, cell_at, is_label, is_on_map, is_outside, is_void, share_room }
 import ./rules
 
+must only panic explicitly
+
 part proofs/patches, proofs/labels, proofs/flood, proofs/pits, proofs/rooms
 
 // Both count from 1.
@@ -178,6 +180,7 @@ fn find_suspects(map: Board, band: Band, edit suspects: List<Patch>, cells: Proo
 
   (start, end) = (map.starts[band.first], map.starts[band.end])
   var at = start
+  proof board.band_has_margin(cells, map, band)
   proof board.rows_are_in_order(cells, map.starts, map.solid.size)
   prove every cell: Cell {
     if band.first <= cell.line < band.end and is_filled(map, cell) {
@@ -188,7 +191,7 @@ fn find_suspects(map: Board, band: Band, edit suspects: List<Patch>, cells: Proo
   }
 
   while next_exposed(map, band, at, end) is some(found) {
-    invariant start <= at and are_on(suspects, map)
+    invariant start <= at <= end and are_on(suspects, map)
     invariant every cell: Cell {
       if covers(old suspects, cell)
           or (band.first <= cell.line < band.end
@@ -211,6 +214,9 @@ fn find_suspects(map: Board, band: Band, edit suspects: List<Patch>, cells: Proo
 
 // Returns the first word from `from` to `end` that has ground next to a blank.
 simd fn next_exposed(map: Board, band: Band, from: Size, end: Size) -> Size? {
+  proved require max(band.stride_above, 1) <= from <= end, band.stride > 0
+  proved require end + band.stride + vector_words < map.solid.size,
+    map.filled.size == map.solid.size
   claim if result is some(word) { from <= word < end }
   claim every index in from..(result else end) { is_covered_word(map, band, index) }
 
@@ -273,12 +279,12 @@ inline fn exposed_bits(
 
 // Returns those of a patch's cells that are ground, and have a blank on `side`.
 inline fn open_to(map: Board, patch: Patch, side: Side, cells: ProofOnly<List<u8>>) -> u64 {
-  claim if is_map_of(cells, map) and patch.is_on(map) {
-    every cell: Cell {
-      patch.with_bits(result).has(cell) == (patch.has(cell) and is_open(cells, map, cell, side))
-    }
+  proved require is_map_of(cells, map), patch.is_on(map)
+  claim every cell: Cell {
+    patch.with_bits(result).has(cell) == (patch.has(cell) and is_open(cells, map, cell, side))
   }
 
+  proof patch_has_margin(cells, map, patch)
   index = patch.index(map)
   neighbors = match side {
     :north | :south => map.filled[map.starts[patch.line + side.down] + patch.word]
@@ -286,21 +292,17 @@ inline fn open_to(map: Board, patch: Patch, side: Side, cells: ProofOnly<List<u8
     :west => to_west(map.filled[index - 1], map.filled[index])
   }
 
-  proof if is_map_of(cells, map) and patch.is_on(map) {
-    open_cells_are_found(cells, map, patch, side)
-    prove neighbors == neighbors_in(map, patch, side)
-  }
-
+  proof open_cells_are_found(cells, map, patch, side)
+  prove neighbors == neighbors_in(map, patch, side)
   patch.bits & map.ground(index) & ~neighbors
 }
 
 // Returns those of a patch's cells that are ground, and have a blank on any side.
 inline fn exposed(map: Board, patch: Patch, cells: ProofOnly<List<u8>>) -> Patch {
+  proved require is_map_of(cells, map), patch.is_on(map)
   claim result.line == patch.line and result.word == patch.word
-  claim if is_map_of(cells, map) and patch.is_on(map) {
-    every cell: Cell {
-      result.has(cell) == (patch.has(cell) and is_exposed(cells, map, cell))
-    }
+  claim every cell: Cell {
+    result.has(cell) == (patch.has(cell) and is_exposed(cells, map, cell))
   }
 
   down = open_to(map, patch, :north, cells) | open_to(map, patch, :south, cells)
@@ -363,6 +365,8 @@ fn Tracer.erase_labels(edit self, edit map: Board, cells: [u8], suspect: Patch) 
       starts.has(cell) == (starts_before.has(cell) and cell != start)
     }
 
+    prove all_starts.has(start) and is_open(cells, old map, start, :west)
+    prove 0 <= typed_at + from < cells.size
     end = cells.skip(typed_at + from, things) - typed_at
     proof {
       word_is_measured(cells, old map, start, end)
@@ -450,6 +454,8 @@ fn Tracer.erase(edit self, edit map: Board, patch: Patch, cells: ProofOnly<List<
     )
   }
 
+  proof patch_has_margin(cells, map, patch)
+
   // A label may have been all that covered some ground.
   @suspect_ground(map, patch.above(), cells)
   @suspect_ground(map, patch.below(), cells)
@@ -458,6 +464,8 @@ fn Tracer.erase(edit self, edit map: Board, patch: Patch, cells: ProofOnly<List<
 
 inline fn Tracer.suspect_ground(edit self, map: Board, patch: Patch, cells: ProofOnly<List<u8>>) {
   proved require is_map_of(cells, map), are_on(@suspects, map)
+  proved require 0 <= patch.line < map.starts.size,
+    0 <= map.starts[patch.line] + patch.word < map.solid.size
   proved require every cell: Cell {
     if patch.has(cell) { has_place(map.starts, map.solid.size, cell) }
   }
@@ -584,7 +592,9 @@ fn Tracer.fill_pits(edit self, edit map: Board, suspect: Patch, cells: ProofOnly
 
 // Returns the bits of a patch's word that aren't beyond either end of its row.
 inline fn on_map(map: Board, patch: Patch, cells: ProofOnly<List<u8>>) -> u64 {
-  proved require map.has_rows_for(cells), 0 <= patch.line < map.starts.size
+  proved require map.has_rows_for(cells),
+    0 <= patch.line < map.starts.size,
+    patch.word <= map.solid.size
   claim every cell: Cell {
     if patch.spans(cell) { patch.with_bits(result).has(cell) == is_on_map(cells, cell) }
   }
@@ -630,6 +640,7 @@ fn Tracer.fill_if_closed_in(edit self, edit map: Board, start: Patch, cells: Pro
 
     prove waiting == @pending + [seeds]
     spec waiting = @pending
+    proof seeds_are_in_rows(flood, open, @pending, seeds)
     index = seeds.index(map)
     patch = Patch { ..seeds, bits: spread(seeds.bits, ~map.filled[index]) }
     proof patch_is_reached(flood, open, @pending, seeds, patch)
@@ -664,6 +675,7 @@ fn Tracer.fill_if_closed_in(edit self, edit map: Board, start: Patch, cells: Pro
     proof flipped_word_is_written(filled_before, open, index, patch.bits)
     spec open = without(open, map.starts, patch)
     prove are_flipped(map.filled, open)
+    proof patch_has_margin(cells, map, patch)
     add_neighbors(map, patch, near => ~map.filled[near], edit @pending)
     prove @pending == with_neighbors(waiting, map.starts, open, patch)
     spec waiting = @pending
@@ -815,6 +827,7 @@ fn Tracer.trace_room(edit self, map: Board, cells: [u8], start: Patch) -> Leak? 
 
     prove waiting == @pending + [seeds]
     spec waiting = @pending
+    proof seeds_are_in_rows(flood, open, @pending, seeds)
     index = seeds.index(map)
     patch = Patch { ..seeds, bits: spread(seeds.bits, map.ground(index) & ~@marked[index]) }
     proof patch_is_reached(flood, open, @pending, seeds, patch)
@@ -837,6 +850,7 @@ fn Tracer.trace_room(edit self, map: Board, cells: [u8], start: Patch) -> Leak? 
     }
 
     prove flood.has_gaps(map, open, gaps)
+    proof patch_has_margin(cells, map, patch)
     add_neighbors(map, patch, near => map.ground(near) & ~@marked[near], edit @pending)
     prove @pending == with_neighbors(waiting, map.starts, open, patch)
     spec waiting = @pending
@@ -877,7 +891,7 @@ fn Tracer.trace_room(edit self, map: Board, cells: [u8], start: Patch) -> Leak? 
 
 // Returns the first dot in a patch of a room, unless the one that's `known` comes before it.
 inline fn earlier_dot(known: Place?, map: Board, cells: [u8], patch: Patch) -> Place? {
-  proved require map.has_rows_for(cells), patch.is_on(map)
+  proved require map.has_rows_for(cells), patch.is_on(map), patch.bits != 0
   proved require every cell: Cell {
     if patch.has(cell) { room_rules.is_indoors(cells, cell) }
   }
@@ -891,6 +905,12 @@ inline fn earlier_dot(known: Place?, map: Board, cells: [u8], patch: Patch) -> P
   }
 
   if known is some(earlier) and earlier <= patch.first_place() { return known }
+  prove patch.has(patch.start())
+  proof {
+    room_rules.outside_is_void(cells, patch.start())
+    rules.line_ends_at_newline(cells, patch.line)
+  }
+
   typed_at = map.typed_at[patch.line] + patch.word * lanes
   dots = Patch { ..patch, bits: patch.bits & dots_at(cells, typed_at) }
   prove every cell: Cell { dots.has(cell) == (patch.has(cell) and is_dot(cells, cell)) } by {

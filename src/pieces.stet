@@ -4,6 +4,8 @@ import ./board { Band, Block, Board, Offset, block_of, lanes, to_east, to_west, 
 import ./rules
 import ./style { Style, east, north, south, west }
 
+must only panic explicitly
+
 part proofs/pieces
 
 // For each word of some rows, the cells that have an arm in each direction.
@@ -31,6 +33,12 @@ pub fn Chooser.choose(edit self, cells: [u8], map: Board, band: Band, style: Sty
   proved require map.shows(cells), board.is_band(band, map.starts)
   claim rules.is_drawn(cells, from, to, style, @picture)
   claim result or rules.is_tidy(cells, from, to, style)
+
+  proof {
+    board.band_has_margin(cells, map, band)
+    rules.line_ends_at_newline(cells, band.first)
+    rules.lines_are_in_order(cells, band.first, band.end - 1)
+  }
 
   (start, end) = (map.starts[band.first], map.starts[band.end])
   words = (end - start).round_up(vector_words)
@@ -89,7 +97,7 @@ pub fn Chooser.choose(edit self, cells: [u8], map: Board, band: Band, style: Sty
 // The rows have an extra word at each end.
 simd fn find_arms(above: [u64], here: [u64], below: [u64], edit arms: Arms) {
   require here.size >= 2, above.size == here.size, below.size == here.size
-  proved require (here.size - 2) % vector_words == 0
+  proved require (here.size - 2) % vector_words == 0, has_room_for(arms, here.size - 2)
   claim every word in 0..here.size - 2 { has_arms_of(above, here, below, word, arms) }
 
   words = here.size - 2
@@ -224,6 +232,8 @@ simd fn choose_rows(
   spec limit = rules.line_start(map, end_line)
   require picture.size == cells.size, typed_at.size > 0
   proved require 1 <= first_line, end_line <= rules.line_count(map) + 1
+  proved require has_room_for(arms, solid.size)
+  proved require cells.size == typed_at[typed_at.size - 1] - offset + stride * lanes
   proved require every row, at in typed_at { at == rules.line_start(map, first_line + row) }
   proved require every i in 0..cells.size {
     map.get(offset + i) is not some(symbol) or cells[i] == symbol
@@ -249,10 +259,15 @@ simd fn choose_rows(
     invariant rules.is_drawn(map, offset, rules.line_start(map, line), style, picture)
     invariant has_any(changes) or rules.is_tidy(map, offset, rules.line_start(map, line), style)
 
+    proof rules.lines_are_in_order(map, first_line, line)
+    proof rules.lines_are_in_order(map, line, end_line - 1)
     var at: Size = row_at - first
     end = word + stride
-    if end > solid.size { panic("a band has a stride of words for each row") }
     prove is_row_ready(map, line, word, stride, solid, arms)
+
+    // This never fails, but it takes the guards out of the loop below.
+    prove end <= solid.size
+    if end > solid.size { panic("a band has a stride of words for each row") }
     spec row_word = word
     while word < end {
       spec done = min(offset + at, rules.line_start(map, line + 1))

@@ -18,6 +18,10 @@ spec fn are_classified(text: [u8], end: Int, solid: [u64], filled: [u64]) -> Boo
   }
 }
 
+spec fn has_span_after(cells: Int, bits: [u64]) -> Bool {
+  cells == 0 or cells / lanes + span_words < bits.size
+}
+
 // The place of each set bit, plus `base`.
 spec fn set_bits(bits: u64, base: Int) -> [Int] {
   decreases bits
@@ -205,4 +209,13 @@ pub proof fn cell_is_shown(cells: [u8], map: Board, line: Int, x: Int) {
     prove has_bit(map.solid[index], k)
       == rules.is_solid_at(cells, own, (index - map.starts[own]) * lanes + k)
   }
+}
+
+pub proof fn band_has_margin(cells: [u8], map: Board, band: Band) {
+  require map.has_rows_for(cells), is_band(band, map.starts)
+  claim band.stride > 0 and band.stride_above < map.starts[band.first] < map.starts[band.end]
+  claim map.starts[band.end] + band.stride + vector_words < map.solid.size
+
+  rows_are_in_order(cells, map.starts, map.solid.size)
+  prove band.stride == map.starts[band.first + 1] - map.starts[band.first]
 }

@@ -149,6 +149,14 @@ spec fn Flood.is_next(self, open: [u64], pending: [Patch], seeds: Patch, patch: 
     and is_spread(seeds.bits, word_at(open, @starts, seeds), patch.bits)
 }
 
+proof fn seeds_are_in_rows(flood: Flood, open: [u64], pending: [Patch], seeds: Patch) {
+  require flood.is_at(open, pending + [seeds])
+  claim seeds.is_in(flood.starts, open.size)
+
+  unfold flood.is_at(open, pending + [seeds])
+  prove (pending + [seeds])[pending.size] == seeds
+}
+
 proof fn patch_is_reached(flood: Flood, open: [u64], pending: [Patch], seeds: Patch, patch: Patch) {
   require flood.is_next(open, pending, seeds, patch)
   claim patch.is_in(flood.starts, open.size) and open.size == flood.open.size

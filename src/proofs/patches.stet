@@ -322,3 +322,13 @@ proof fn word_is_in_row(cells: [u8], map: Board, band: Band, index: Int, patch: 
 spec fn are_on(patches: [Patch], map: Board) -> Bool {
   every patch in patches { patch.is_on(map) }
 }
+
+// The words on all four sides of a patch can be read.
+proof fn patch_has_margin(cells: [u8], map: Board, patch: Patch) {
+  require map.has_rows_for(cells), patch.is_on(map)
+  claim map.starts[patch.line] > 0
+  claim map.starts[patch.line - 1] < map.starts[patch.line] < map.starts[patch.line + 1]
+  claim map.starts[patch.line + 1] + patch.word < map.solid.size
+
+  board.rows_are_in_order(cells, map.starts, map.solid.size)
+}

@@ -5,6 +5,10 @@ spec fn has_any(changes: Block) -> Bool {
   any k in 0..lanes { changes[k] != 0 }
 }
 
+spec fn has_room_for(arms: Arms, words: Int) -> Bool {
+  words <= min(min(arms.north.size, arms.east.size), min(arms.south.size, arms.west.size))
+}
+
 spec fn has_pieces(typed: Block, solid: u64, arms: [u64; 4], style: Style, block: Block) -> Bool {
   every k in 0..lanes {
     if has_bit(solid, k) and rules.is_wall(typed[k]) and rules.is_cell(typed[k]) {
@@ -37,7 +41,7 @@ spec fn shifts_of(before: u64, middle: u64, after: u64) -> Shifts {
 spec fn has_arms_of(above: [u64], here: [u64], below: [u64], word: Int, arms: Arms) -> Bool {
   0 <= word
     and word + 3 <= min(here.size, min(above.size, below.size))
-    and word < min(min(arms.north.size, arms.east.size), min(arms.south.size, arms.west.size))
+    and has_room_for(arms, word + 1)
     and (arms.north[word], arms.east[word], arms.south[word], arms.west[word])
       == arms_at(above, here, below, word)
 }
@@ -68,7 +72,7 @@ spec fn is_row_ready(
 ) -> Bool {
   every at in start..start + words {
     0 <= at < solid.size
-      and at < min(min(arms.north.size, arms.east.size), min(arms.south.size, arms.west.size))
+      and has_room_for(arms, at + 1)
       and is_word_ready(cells, line, at - start, solid[at], [
         arms.north[at],
         arms.east[at],
