@@ -1,5 +1,7 @@
 // These tests run the real main on a simulated machine.
 import server/scenarios { CommandResult, run_command, start_command }
+import ./plain
+import ./random_maps
 
 const sealed = "---\n|.|\n---\n"
 const sealed_tidy = "┌─┐\n│.│\n└─┘\n"
@@ -121,6 +123,56 @@ test "large files that are shared out together each start afresh" with scenarios
         + "walltidy: \"x\": no such file or folder\n"
         + report.repeat(2)
         + "4 rooms leak\n",
+    }
+  })
+}
+
+// Words one of the plain version's gaps as the tool would, if its level came after some lines.
+fn report_line(name: Str, lines_before: Int, gap: Str) -> Text {
+  [room, start, side, width] = gap.words().list() else panic("a gap has four parts")
+  (room_at, start_at) = (moved_down(room, lines_before), moved_down(start, lines_before))
+  length = if width == "1" { "" } else { " for {width} cells" }
+  "{name}:{start_at}: the room at {room_at} is open to the {side}{length}\n"
+}
+
+fn moved_down(place: Str, lines: Int) -> Text {
+  (line, some(column)) = place.cut(':') else panic("a place has a column")
+  "{lines + (line.to_int() else panic("a line is a number"))}:{column}"
+}
+
+test "each level of a collection comes out as the plain version has it alone" (
+  seeds: [u32; 5],
+  is_piped: Bool,
+) with scenarios {
+  set_time_limit(120s)
+  name = if is_piped { "stdin" } else { "levels" }
+  var typed = "", maps = "", gaps = List<Text>(), rooms = Set<Text>()
+  for n, seed in seeds {
+    // The long titles put the levels in different batches, and the ends of batches anywhere.
+    long_title = "; é{"x".repeat(100_000 + Int(seed % 100_000))}\n"
+    title = if n % 2 == 0 { long_title } else if n == 1 { "\r\n" } else { " \t\n" }
+    level = random_maps.scribble(seed, "---|||+...  @é┼\u{FEFF}\u{A0}") + "\n"
+    lines_before = typed.count("\n") + 1
+    for gap in plain.leaks(level) {
+      gaps.push(report_line(name, lines_before, gap))
+      rooms.add("{n} {gap.cut(' ').0}")
+    }
+
+    typed.add(title + level)
+    maps.add(title + plain.redraw(level, "heavy"))
+  }
+
+  scenarios.run(main, autostart: false, files: [("levels", typed)], () => {
+    result = if is_piped {
+      run_command("-s heavy", input: typed)
+    } else {
+      run_command("-s heavy levels")
+    }
+
+    expect result == CommandResult {
+      exit_code: u8(Int(not rooms.is_empty())),
+      stdout: maps,
+      stderr: gaps.join("") + if rooms.is_empty() { "" } else { report.summary(rooms.size) },
     }
   })
 }
