@@ -56,11 +56,8 @@ pub proof fn batches_are_whole_levels(file: [u8], part_size: Int, offset: Int) {
   claim level_rules.is_between_levels(file, start)
   claim start <= batch_start(file, part_size, offset + part_size) and (offset > 0 or start == 0)
 
-  unfold batch_start(file, part_size, offset)
   if offset == 0 or offset >= file.size { return }
   batches_are_whole_levels(file, part_size, offset + part_size)
-  end = min(offset + part_size, file.size)
-  if first_break(file[offset..end]) is some(at) { break_is_in_whole(file, offset, end, at) }
 }
 
 // Each read so far has given the file's own bytes.
@@ -104,8 +101,6 @@ pub fn read_part<E>(
   var size = min(part_size + step, available)
   buffer.grow_to(size, 0)
   read_into(offset, edit buffer[..size], read)
-  spec first_part = buffer[..min(part_size, size)]
-  proof first_part_is_searched(first_part, part_size, offset, file_size)
   start = if number == 0 {
     0
   } else {
@@ -116,7 +111,6 @@ pub fn read_part<E>(
   for later in part_size..available by part_size {
     invariant searched == later
       and min(later, available) <= size <= min(min(later + part_size, available), buffer.size)
-    invariant step <= part_size
     invariant every file: List<u8> {
       if file.size == file_size and is_read_from(file) {
         is_searched(file, part_size, offset, buffer[..size], start, searched)
@@ -125,7 +119,6 @@ pub fn read_part<E>(
 
     later_end = min(later + part_size, available)
     loop {
-      invariant later <= size <= min(later_end, buffer.size) and step <= part_size
       invariant every file: List<u8> {
         if file.size == file_size and is_read_from(file) {
           is_searched(file, part_size, offset, buffer[..size], start, later)
@@ -157,10 +150,6 @@ pub fn Splitter.add(edit self, chunk: [u8]) -> List<u8>? {
   // Nothing is lost, and the input is only cut before a break.
   claim (result else []) + @open == old @open + chunk
   claim if result is some(batch) { level_rules.is_break(batch + @open, batch.size) }
-
-  proof if first_break(chunk) is some(at) {
-    break_is_in_whole(@open + chunk, @open.size, @open.size + chunk.size, at)
-  }
 
   cut = if @open.size + chunk.size >= @min_size { find_break(chunk) } else { none }
   @open.extend(chunk[..cut else chunk.size])
@@ -196,10 +185,8 @@ simd fn find_break(chunk: [u8]) -> Int? {
     var suspects = masks.bitmask_x64(k => (block[k] == '\n') & (before[k] <= ' '))
       | masks.bitmask_x64(k => (block[k] == comment_mark) & (before[k] == '\n'))
     while suspects != 0 {
-      invariant at <= searched <= at + lanes and has_no_break_before(chunk, searched)
-      invariant every k in 0..lanes {
-        has_bit(suspects, k) == (at + k >= searched and is_suspect(chunk, at + k))
-      }
+      // No break ends before the suspects that are left.
+      invariant has_no_break_before(chunk, searched)
 
       place = at + masks.first_set_bit(suspects)
       proof others_are_skipped(chunk, at, suspects, searched, place)
@@ -215,6 +202,5 @@ simd fn find_break(chunk: [u8]) -> Int? {
     spec searched = at + lanes
   }
 
-  proof no_break_before(chunk, searched, chunk.size)
   none
 }

@@ -195,8 +195,6 @@ fn Board.find_lines(edit self, cells: [u8], only_ascii: Bool) -> Size? {
   spec var done = 0
   for at in 0..cells.size by chunk_size {
     invariant done == min(at, cells.size) and at % chunk_size == 0
-    invariant are_classified(cells, done, @typed_solid, @typed_filled)
-    invariant has_span_after(done, @typed_solid) and @typed_solid.size == @typed_filled.size
     invariant lines == rules.after_newlines(cells, done).size
     invariant every n in 0..lines {
       n + 2 < @typed_at.size and @typed_at[n + 2] == rules.after_newlines(cells, done)[n]
@@ -225,7 +223,6 @@ fn Board.find_lines(edit self, cells: [u8], only_ascii: Bool) -> Size? {
     spec done = min(at + chunk_size, cells.size)
   }
 
-  prove done == cells.size
   @typed_at.grow_to(lines + 4, 0)
   if cells.last() is some(symbol) and symbol != '\n' {
     lines += 1
@@ -236,10 +233,8 @@ fn Board.find_lines(edit self, cells: [u8], only_ascii: Bool) -> Size? {
   @typed_at[1] = 0
   @typed_at[lines + 2] = @typed_at[lines + 1]
   proof rules.last_line_ends(cells)
-  prove lines == rules.line_count(cells) by { unfold rules.line_count(cells) }
-  prove every line in 0..lines + 3 { @typed_at[line] == rules.line_start(cells, line) } by {
-    unfold rules.line_start(cells, line)
-  }
+  prove lines == rules.line_count(cells)
+  prove every line in 0..lines + 3 { @typed_at[line] == rules.line_start(cells, line) }
 
   lines
 }
@@ -383,16 +378,6 @@ simd fn classify(
   for word in 0..chunk.size.ceil_div(lanes) {
     spec done = min(word * lanes, chunk.size)
 
-    invariant every earlier in 0..word {
-      is_classified(
-        text,
-        offset + earlier * lanes,
-        offset + chunk.size,
-        solid[earlier],
-        filled[earlier],
-      )
-    }
-
     invariant count <= done
     invariant rules.after_newlines(text, offset + done)
       == rules.after_newlines(text, offset) + line_starts[..count]
@@ -454,7 +439,6 @@ inline fn store_places(bits: u64, base: Int, count: Size, edit places: [Offset])
   proof { unfold set_bits(bits, base) 3 }
   if found > 2 {
     for later in 2..found {
-      invariant count + later <= places.size
       invariant places[..count + later] + set_bits(masks.clear_first_set_bit(rest), base)
         == (old places)[..count] + set_bits(bits, base)
 
@@ -483,10 +467,6 @@ fn Board.add_bands(edit self, first: Size, end: Size, cells: ProofOnly<List<u8>>
   }
 
   proof rules.lines_are_in_order(cells, first, first + 1)
-  prove stride >= 1
-  prove every line in first - 1..end + 1 { rules.width(cells, line) < stride * lanes } by {
-    prove @typed_at[first - 1..end + 2][line - first + 2] == @typed_at[line + 1]
-  }
 
   stride_above = @bands.last()?.stride else stride
   if stride_above == stride {
@@ -519,12 +499,7 @@ simd fn Board.place_rows(edit self, lines: Size, cells: ProofOnly<List<u8>>) -> 
   var start = fitting(1 + (@bands.first()?.stride else 1))
   widest = @bands.max_by(band => band.stride)?.stride else 1
   spec var placed = 1
-  proof {
-    rules.is_empty_beyond(cells, -1)
-    rules.is_empty_beyond(cells, 0)
-    rules.is_empty_beyond(cells, lines + 1)
-    rules.is_empty_beyond(cells, lines + 2)
-  }
+  proof { rules.is_empty_beyond(cells, -1) }
 
   for n, band in @bands {
     invariant @starts.size == lines + 2 and @starts[0] == 1 and 0 <= start
@@ -535,20 +510,12 @@ simd fn Board.place_rows(edit self, lines: Size, cells: ProofOnly<List<u8>>) -> 
     }
 
     invariant every line in 1..placed { @starts[line] - @starts[line - 1] <= widest }
-    invariant start - @starts[placed - 1] <= widest
     invariant has_room(cells, placed - 1, start - @starts[placed - 1])
     invariant every earlier in 0..n {
       @bands[earlier].end <= placed and is_placed(@bands[earlier], @starts, placed, start)
     }
 
-    spec before = @starts
     start = place_band(start, band.stride, edit @starts[band.first..band.end])
-    prove every line in 0..band.first { @starts[line] == before[line] }
-    prove every line in band.first..band.end - 1 {
-      @starts[line + 1] == @starts[line] + band.stride
-    } by {
-      prove @starts[band.first..band.end][line - band.first + 1] == @starts[line + 1]
-    }
 
     spec placed = band.end
   }
@@ -569,8 +536,6 @@ inline fn place_band(first_word: Size, stride: Size, edit starts: [Size]) -> Siz
   var start = first_word
   for row in 0..starts.size {
     invariant start == if row == 0 { first_word } else { starts[row - 1] + stride }
-    invariant row == 0 or starts[0] == first_word
-    invariant every earlier in 1..row { starts[earlier] == starts[earlier - 1] + stride }
 
     starts[row] = start
     start = fitting(start + stride)
@@ -590,7 +555,6 @@ fn Board.cut_into_rows(edit self, cells: [u8]) {
   @filled[..@starts[1]].fill(0)
   proof blank_row(cells, 0, @starts, @solid, @filled)
   for n, band in @bands {
-    invariant @solid.size == (old @solid).size and @filled.size == @solid.size
     invariant @solid[0] == 0 and @filled[0] == 0
     invariant every line in 0..(if n == 0 { 1 } else { @bands[n - 1].end }) {
       is_row_of(cells, line, @starts, @solid, @filled)
@@ -598,9 +562,7 @@ fn Board.cut_into_rows(edit self, cells: [u8]) {
 
     start = @starts[band.first]
     typed_at = @typed_at[band.first..band.end + 1]
-    spec (solid_before, filled_before) = (@solid, @filled)
     proof row_of_band(band, @starts, band.end)
-    prove every line in band.first..band.end { rules.width(cells, line) < band.stride * lanes }
     cut_band(
       cells,
       typed_at,
@@ -611,34 +573,11 @@ fn Board.cut_into_rows(edit self, cells: [u8]) {
       edit @filled[start..],
       proof_only(band.first),
     )
-
-    prove every line in 0..band.first { is_row_of(cells, line, @starts, @solid, @filled) } by {
-      prove is_row_of(cells, line, @starts, solid_before, filled_before)
-    }
-
-    prove every line in band.first..band.end {
-      is_row_of(cells, line, @starts, @solid, @filled)
-    } by {
-      row_of_band(band, @starts, line)
-      prove is_cut(
-        cells,
-        line,
-        (line - band.first) * band.stride,
-        band.stride,
-        @solid[start..],
-        @filled[start..],
-      )
-    }
   }
 
   end = @starts[@line_count() + 1]
-  spec (solid_before, filled_before) = (@solid, @filled)
   @solid[end..].fill(0)
   @filled[end..].fill(0)
-  proof blank_row(cells, @starts.size - 1, @starts, @solid, @filled)
-  prove every line in 0..@starts.size - 1 { is_row_of(cells, line, @starts, @solid, @filled) } by {
-    prove is_row_of(cells, line, @starts, solid_before, filled_before)
-  }
 }
 
 // For each number of cells up to a whole span, the bits of those cells.

@@ -51,9 +51,7 @@ pub fn Painter.redraw(
 
   spec fresh = progress
   proof rules.cells_grow(text, 0, text.size)
-  proof rules.text_starts_empty(text)
   spec var line = 1
-  proof nothing_is_written(progress, out)
   proof rules.line_is_beyond(cells, 1)
   for n, band in map.bands {
     invariant line == if n == 0 { 1 } else { map.bands[n - 1].end }
@@ -89,7 +87,6 @@ pub fn Painter.redraw(
     }
   }
 
-  proof rules.line_is_beyond(cells, line)
   proof if is_tidy { tidy_text_is_unchanged(text, picture) } else { all_is_written(progress, out) }
   if is_tidy { none } else { progress.bytes }
 }
@@ -116,14 +113,9 @@ fn Progress.write(edit self, picture: [u8], edit out: List<u8>) {
   while @specials.first() is some(special) and special.cell + special.width <= end {
     invariant @is_for_same(old self) and first <= @cells <= end and @has_written(out)
 
-    spec before = self
     proof special_is_next(self, out)
     if @cells < special.cell {
       @write_run(picture[@cells - first..special.cell - first], edit out)
-    }
-
-    prove out[..@bytes] == rules.with_walls(@text, @picture, special.at) by {
-      unfold rules.encoded(@picture[before.cells..before.cells])
     }
 
     out.grow_to(@bytes + special.size, 0)
@@ -131,8 +123,6 @@ fn Progress.write(edit self, picture: [u8], edit out: List<u8>) {
     @bytes += special.size
     @cells += special.width
     @specials = @specials[1..]
-    prove out[..@bytes] == rules.with_walls(@text, @picture, special.at + special.size)
-    proof { unfold rules.encoded(@picture[@cells..@cells]) }
   }
 
   proof rules.encoded_in_parts(@picture, @cells_to_last_special(), @cells, end)
@@ -147,14 +137,12 @@ fn Progress.write_run(edit self, run: [u8], edit out: List<u8>) {
 
   // A cell takes at most three bytes, but most take one, so room is made for a part at a time.
   spec var done = 0
-  proof { unfold rules.encoded(run[..0]) }
   for at in 0..run.size by part_size {
     invariant done == min(at, run.size)
     invariant @bytes <= out.size
       and out[..@bytes] == (old out)[..old @bytes] + rules.encoded(run[..done])
 
     part = run[at..].first_items(part_size)
-    proof rules.encoded_in_parts(run, 0, at, at + part.size)
     out.grow_to(@bytes + 3 * part.size + utf8.slack, 0)
     @bytes += utf8.write_cells(part, edit out[@bytes..])
     spec done = at + part.size

@@ -77,17 +77,11 @@ pub fn Tracer.find(edit self, edit map: Board, cells: [u8]) -> List<Leak> {
   @fill_all_pits(edit map, proof_only(cells))
 
   proof pits_are_filled(cells, map, @suspects)
-  prove every cell: Cell { not is_traced(cells, map, @marked, cell) } by {
-    ground_is_indoors(cells, map, cell, :north)
-  }
-
-  proof { unfold has_whole_rooms(cells, map, @marked) }
 
   var leaks = List<Leak>()
   for n in 0..@suspects.size {
-    invariant @marked.size == map.solid.size and has_whole_rooms(cells, map, @marked)
-    invariant every leak in leaks { room_rules.is_real_leak(cells, leak) }
-    invariant are_all_reported(cells, map, @marked, leaks)
+    // A room is traced whole or not at all, and then all its gaps are reported.
+    invariant has_whole_rooms(cells, map, @marked) and are_all_reported(cells, map, @marked, leaks)
     invariant every earlier in 0..n {
       every cell: Cell {
         if @suspects[earlier].has(cell) and is_exposed(cells, map, cell) {
@@ -101,7 +95,6 @@ pub fn Tracer.find(edit self, edit map: Board, cells: [u8]) -> List<Leak> {
 
   spec unsorted = leaks
   leaks.sort_by(leak => leak.room)
-  prove every leak in unsorted { leaks.has(leak) }
   prove every cell: Cell, side: Side {
     if room_rules.is_reported(unsorted, cell, side) { room_rules.is_reported(leaks, cell, side) }
   }
@@ -119,7 +112,6 @@ fn Tracer.list_suspects(edit self, edit map: Board, cells: [u8]) {
   @suspects.clear()
   proof board_is_read(cells, map)
   for n, band in map.bands {
-    invariant are_on(@suspects, map)
     invariant every cell: Cell {
       if cell.line < (if n == 0 { 1 } else { map.bands[n - 1].end })
           and is_exposed(cells, map, cell) {
@@ -135,8 +127,6 @@ fn Tracer.list_suspects(edit self, edit map: Board, cells: [u8]) {
   spec found = @suspects
   prove every cell: Cell {
     if is_exposed(cells, map, cell) { covers(found, cell) }
-  } by {
-    neighbors_have_places(cells, map.starts, map.solid.size, cell)
   }
 
   prove every cell: Cell {
@@ -148,10 +138,7 @@ fn Tracer.list_suspects(edit self, edit map: Board, cells: [u8]) {
     prove is_open(cells, map, label_start(cells, cell), :west)
   }
 
-  proof { unfold are_all_suspected(cells, map, found) }
   for n in 0..@suspects.size {
-    invariant is_map_of(cells, map) and has_whole_labels(cells, map)
-    invariant found.is_prefix_of(@suspects) and are_on(@suspects, map)
     invariant are_all_suspected(cells, map, @suspects)
     invariant every cell: Cell {
       if is_label(cells, cell) and is_filled(map, cell) {
@@ -161,10 +148,6 @@ fn Tracer.list_suspects(edit self, edit map: Board, cells: [u8]) {
 
     @erase_labels(edit map, cells, @suspects[n])
   }
-
-  prove every cell: Cell { is_filled(map, cell) == not is_void(cells, cell) }
-  proof { unfold are_all_suspected(cells, map, @suspects) }
-  proof { unfold are_suspects_for(cells, @suspects) }
 }
 
 // Adds all the ground in a band that's next to a blank, or to the map's edge.
@@ -180,18 +163,9 @@ fn find_suspects(map: Board, band: Band, edit suspects: List<Patch>, cells: Proo
 
   (start, end) = (map.starts[band.first], map.starts[band.end])
   var at = start
-  proof board.band_has_margin(cells, map, band)
   proof board.rows_are_in_order(cells, map.starts, map.solid.size)
-  prove every cell: Cell {
-    if band.first <= cell.line < band.end and is_filled(map, cell) {
-      start <= index_of(map, cell) < end
-    }
-  } by {
-    neighbors_have_places(cells, map.starts, map.solid.size, cell)
-  }
 
   while next_exposed(map, band, at, end) is some(found) {
-    invariant start <= at <= end and are_on(suspects, map)
     invariant every cell: Cell {
       if covers(old suspects, cell)
           or (band.first <= cell.line < band.end
@@ -244,13 +218,6 @@ simd fn next_exposed(map: Board, band: Band, from: Size, end: Size) -> Size? {
       invariant every j in 0..vector_words { has_bit(found, j) == (j < k and open[j] != 0) }
 
       found |= if open[k] != 0 { u8(1) << k } else { 0 }
-    }
-
-    prove every index in from + at..min(from + at + found.trailing_zeros(), end) {
-      is_covered_word(map, band, index)
-    } by {
-      prove not has_bit(found, index - from - at)
-      prove open[index - from - at] == 0
     }
 
     if found != 0 {
@@ -334,7 +301,6 @@ fn Tracer.erase_labels(edit self, edit map: Board, cells: [u8], suspect: Patch) 
   var labels = Patch { ..suspect, bits: 0 }
   spec all_starts = starts
   while starts.bits != 0 {
-    invariant starts == suspect.with_bits(starts.bits) and labels == suspect.with_bits(labels.bits)
     invariant every cell: Cell {
       if starts.has(cell) { all_starts.has(cell) }
     }
@@ -352,21 +318,16 @@ fn Tracer.erase_labels(edit self, edit map: Board, cells: [u8], suspect: Patch) 
     }
 
     invariant is_map_of(cells, map) and has_no_pits(cells, map)
-    invariant (old @suspects).is_prefix_of(@suspects)
-      and are_on(@suspects, map)
-      and are_all_suspected(cells, map, @suspects)
 
     from = starts.x()
     spec start = Cell { line, x: from }
     spec starts_before = starts
-    prove starts.has(start)
     starts.bits = masks.clear_first_set_bit(starts.bits)
     prove every cell: Cell {
       starts.has(cell) == (starts_before.has(cell) and cell != start)
     }
 
     prove all_starts.has(start) and is_open(cells, old map, start, :west)
-    prove 0 <= typed_at + from < cells.size
     end = cells.skip(typed_at + from, things) - typed_at
     proof {
       word_is_measured(cells, old map, start, end)
@@ -417,8 +378,6 @@ fn Tracer.erase_labels(edit self, edit map: Board, cells: [u8], suspect: Patch) 
     if is_label(cells, cell) {
       is_filled(map, cell) == is_filled(map, label_start(cells, cell))
     }
-  } by {
-    label_has_start(cells, cell)
   }
 }
 
@@ -478,11 +437,6 @@ inline fn Tracer.suspect_ground(edit self, map: Board, patch: Patch, cells: Proo
   }
 
   ground = patch.bits & map.ground(patch.index(map))
-  prove every cell: Cell {
-    patch.with_bits(ground).has(cell) == (patch.has(cell) and is_ground(cells, map, cell))
-  } by {
-    if patch.has(cell) { cell_is_read(cells, map, cell) }
-  }
 
   if ground != 0 {
     proof neighbors_have_places(
@@ -506,13 +460,10 @@ fn Tracer.fill_all_pits(edit self, edit map: Board, cells: ProofOnly<List<u8>>) 
     if covers(@suspects, cell) { is_settled(cells, map, cell.step(side)) }
   }
 
-  proof { unfold has_closed_pits(cells, map) }
-  prove every cell: Cell { not has(@marked, map.starts, cell) } by {
-    unfold has(@marked, map.starts, cell)
-  }
+  prove every cell: Cell { not has(@marked, map.starts, cell) }
 
   for n in 0..@suspects.size {
-    invariant is_filling(cells, map, @marked)
+    // Each cell next to an earlier suspect is filled, or else it's outside.
     invariant every earlier in 0..n {
       every cell: Cell {
         if @suspects[earlier].touches(cell) { is_settled(cells, map, cell) }
@@ -542,7 +493,6 @@ fn Tracer.fill_pits(edit self, edit map: Board, suspect: Patch, cells: ProofOnly
   sideways = Patch { ..suspect, bits: (suspect.bits <<% 1) | (suspect.bits >> 1) }
   nearby = [sideways, suspect.below(), suspect.above(), suspect.before(), suspect.after()]
   for n, near in nearby {
-    invariant is_filling(cells, map, @marked) and has_grown(old map, map)
     invariant every earlier in 0..n {
       every cell: Cell {
         if nearby[earlier].has(cell) { is_settled(cells, map, cell) }
@@ -626,11 +576,7 @@ fn Tracer.fill_if_closed_in(edit self, edit map: Board, start: Patch, cells: Pro
     invariant map.filled.size == map.solid.size
       and are_flipped(map.filled, open)
       and @marked == old @marked
-    invariant every part in @visited { part.is_in(map.starts, map.solid.size) }
     invariant every cell: Cell { covers(@visited, cell) == flood.took(open, cell) }
-    invariant every cell: Cell {
-      is_filled(map, cell) == (is_filled(old map, cell) or flood.took(open, cell))
-    }
 
     invariant every cell: Cell {
       if flood.took(open, cell) {
@@ -638,9 +584,7 @@ fn Tracer.fill_if_closed_in(edit self, edit map: Board, start: Patch, cells: Pro
       }
     }
 
-    prove waiting == @pending + [seeds]
     spec waiting = @pending
-    proof seeds_are_in_rows(flood, open, @pending, seeds)
     index = seeds.index(map)
     patch = Patch { ..seeds, bits: spread(seeds.bits, ~map.filled[index]) }
     proof patch_is_reached(flood, open, @pending, seeds, patch)
@@ -657,10 +601,6 @@ fn Tracer.fill_if_closed_in(edit self, edit map: Board, start: Patch, cells: Pro
       prove is_outside(cells, flood.start)
       mark_as_outside(@visited, edit map, edit @marked, cells)
       prove every cell: Cell { is_filled(map, cell) == is_filled(old map, cell) }
-      proof {
-        unfold has_closed_pits(cells, old map)
-        unfold has_closed_pits(cells, map)
-      }
 
       @pending.clear()
       return
@@ -674,10 +614,7 @@ fn Tracer.fill_if_closed_in(edit self, edit map: Board, start: Patch, cells: Pro
 
     proof flipped_word_is_written(filled_before, open, index, patch.bits)
     spec open = without(open, map.starts, patch)
-    prove are_flipped(map.filled, open)
-    proof patch_has_margin(cells, map, patch)
     add_neighbors(map, patch, near => ~map.filled[near], edit @pending)
-    prove @pending == with_neighbors(waiting, map.starts, open, patch)
     spec waiting = @pending
   }
 
@@ -701,25 +638,13 @@ fn mark_as_outside(
     has(marked, map.starts, cell) == (has(old marked, map.starts, cell) or covers(parts, cell))
   }
 
-  for n, part in parts {
-    invariant map.filled.size == map.solid.size and marked.size == map.solid.size
-    invariant every cell: Cell {
-      is_filled(map, cell) == (is_filled(old map, cell) and not covers(parts[..n], cell))
-    }
-
-    invariant every cell: Cell {
-      has(marked, map.starts, cell)
-        == (has(old marked, map.starts, cell) or covers(parts[..n], cell))
-    }
-
+  for part in parts {
     spec (filled_before, marked_before) = (map.filled, marked)
     map.filled[part.index(map)] &= ~part.bits
     marked[part.index(map)] |= part.bits
     proof {
       patch_is_cleared(cells, filled_before, map.filled, map.starts, part)
       patch_is_set(cells, marked_before, marked, map.starts, part)
-      one_more_covers(parts[..n], part)
-      prove parts[..n + 1] == parts[..n] + [part]
     }
   }
 }
@@ -741,10 +666,6 @@ fn Tracer.trace_rooms(edit self, map: Board, cells: [u8], suspect: Patch, edit l
 
   var start = exposed(map, suspect, proof_only(cells))
   loop {
-    invariant @marked.size == map.solid.size and has_whole_rooms(cells, map, @marked)
-    invariant are_all_reported(cells, map, @marked, leaks)
-    invariant every leak in leaks { room_rules.is_real_leak(cells, leak) }
-    invariant start == suspect.with_bits(start.bits)
     invariant every cell: Cell {
       if start.has(cell) { is_exposed(cells, map, cell) }
     }
@@ -762,11 +683,7 @@ fn Tracer.trace_rooms(edit self, map: Board, cells: [u8], suspect: Patch, edit l
     proof word_is_read(@marked, map.starts, suspect)
     start.bits &= ~@marked[start.index(map)]
     if start.bits == 0 { break }
-    prove start.has(start.start())
-    if @trace_room(map, cells, start.first_cell()) is some(leak) {
-      proof one_more_leak(leaks, leak)
-      leaks.push(leak)
-    }
+    if @trace_room(map, cells, start.first_cell()) is some(leak) { leaks.push(leak) }
   }
 }
 
@@ -1006,14 +923,7 @@ inline fn measure_gap(map: Board, start: Place, side: Side, cells: ProofOnly<Lis
   claim result.start == start and result.side == side and is_run(cells, map, result)
 
   var width = 1
-  while is_gap_at(map, start, side, width, cells) {
-    invariant width >= 1 and is_open(cells, map, along(cell_at(start), side, width - 1), side)
-    invariant every cell: Cell {
-      if room_rules.is_in_gap(Gap { start, side, width }, cell) { is_open(cells, map, cell, side) }
-    }
-
-    width += 1
-  }
+  while is_gap_at(map, start, side, width, cells) { width += 1 }
 
   Gap { start, side, width }
 }
@@ -1047,10 +957,6 @@ inline fn is_gap_at(
 
   line = start.line + steps * side.right.abs()
   x = start.column - 1 + steps * side.down.abs()
-  prove Cell { line, x } == cell
-      and Cell { line: line + side.down, x: x + side.right } == cell.step(side) by {
-    cases side
-  }
 
   map.is_filled(line, x)
     and not map.is_solid(line, x)

@@ -116,10 +116,6 @@ simd fn find_arms(above: [u64], here: [u64], below: [u64], edit arms: Arms) {
     var n = [u64(0); vector_words], e = [u64(0); vector_words]
     var s = [u64(0); vector_words], w = [u64(0); vector_words]
     for k in 0..vector_words {
-      invariant every j in 0..k {
-        (n[j], e[j], s[j], w[j]) == arms_at(above, here, below, at + j)
-      }
-
       (n[k], e[k], s[k], w[k]) =
         joined_arms(shifts(above, at + k), shifts(here, at + k), shifts(below, at + k))
     }
@@ -356,7 +352,6 @@ inline fn code_for(
   } by {
     typing_is_told_apart(typed)
     unfold rules.piece(typed, up, down, left, right, style)
-    cases style, up, down, left, right
   }
 
   var index = typed_as[Int(typed & 63)]

@@ -171,12 +171,9 @@ pub proof fn sealed_room_is_never_flagged(cells: [u8], leak: Leak) {
   require is_real_leak(cells, leak)
   claim can_escape(cells, [], cell_at(leak.room))
 
-  unfold is_real_leak(cells, leak)
   gap = leak.gaps[0]
   start = cell_at(gap.start)
-  prove is_real_gap(cells, cell_at(leak.room), gap) and is_in_gap(gap, start)
   outside_escapes(cells, start.step(gap.side))
-  room_is_indoors(cells, cell_at(leak.room), start)
   neighbor_escapes(cells, start, gap.side)
   whole_room_escapes(cells, cell_at(leak.room), start)
 }
@@ -186,11 +183,7 @@ pub proof fn closing_the_gaps_seals_the_map(cells: [u8], leaks: [Leak], dot: Cel
   require has_every_gap(cells, leaks), symbol(cells, dot) == '.'
   claim not can_escape(cells, leaks, dot)
 
-  outside_is_void(cells, dot)
-  shares_own_room(cells, dot)
   prove every steps: Steps { not escapes(cells, leaks, dot, steps.count) } by {
     room_is_sealed(cells, leaks, dot, dot, steps.count)
   }
-
-  unfold can_escape(cells, leaks, dot)
 }

@@ -45,9 +45,8 @@ pub fn decode(text: [u8], edit cells: List<u8>, edit specials: List<Special>) ->
 
   specials.clear()
   var at: Size = 0, count: Size = 0
-  proof rules.text_starts_empty(text)
   while at < text.size {
-    invariant at <= text.size and rules.is_between_chars(text, at)
+    // The text before `at` has been decoded, and its special runs listed.
     invariant count <= cells.size and cells[..count] == rules.cells_before(text, at)
     invariant are_specials(text, specials, at)
 
@@ -55,11 +54,9 @@ pub fn decode(text: [u8], edit cells: List<u8>, edit specials: List<Special>) ->
     end = min(at + 8192, text.size)
     cells.grow_to(count + (end - at) + 2 * lanes, 0)
     (at, count) = decode_usual(text, at, end, count, edit cells)
-    prove are_specials(text, specials, at)
 
     (first_at, first_cell) = (at, count)
     while at < end and text[at] >= 0x80 and not is_piece_at(text, at) {
-      invariant first_at <= at <= text.size and rules.is_between_chars(text, at)
       invariant count <= cells.size and cells[..count] == rules.cells_before(text, at)
       invariant rules.is_unusual_run(text, first_at, at) and count + (end - at) <= cells.size
 
@@ -110,7 +107,7 @@ inline fn is_piece(first: u8, middle: u8, last: u8) -> Bool {
 }
 
 inline fn is_piece_at(text: [u8], at: Size) -> Bool {
-  claim result == rules.is_piece_at(text, at) by { rules.piece_has_bytes(text, at) }
+  claim result == rules.is_piece_at(text, at)
 
   text[at] == lead_byte and at + 3 <= text.size and is_piece(text[at], text[at + 1], text[at + 2])
 }
@@ -143,7 +140,6 @@ simd fn decode_usual(
     invariant size <= cells.size
       and cells[..size] == rules.cells_before(text, read_up_to(text, at, 0))
 
-    proof rules.cells_grow(text, from, read_up_to(text, at, 0))
     text.prefetch(at + 8 * lanes)
     bytes = text[at - 1..at + lanes + 2]
     block = decode_block(block_at(bytes, 0), bytes, 1, proof_only(text), proof_only(at))
@@ -160,14 +156,12 @@ simd fn decode_usual(
   proof rules.piece_stands_alone(text, at - 2)
   if spilled == 1 { at -= 2 } else { at += spilled.count_ones() }
   prove at == resumed
-  proof rules.cells_grow(text, from, at)
   if at >= end { return (at, size) }
 
   // This block has the start or the end of the text, or a special character.
   first = block_at(text, at)
   var before = [u8(0); lanes]
   for k in 0..lanes { before[k] = first[(k + lanes - 1) % lanes] }
-  proof nothing_spills(text, at)
   block = decode_block(before, text, at, proof_only(text), proof_only(at))
   whole = block.pieces & low_bits(lanes - 2)
   usual = min(masks.first_set_bit(block.not_ascii & ~bytes_of(whole)), text.size - at)
@@ -285,11 +279,9 @@ inline fn drop_pairs(symbols: Block, unwanted: u64, edit to: [u8]) -> Int {
     var source = [u8(0); group_size], kept = [u8(0); group_size]
     for k in 0..group_size { source[k] = symbols[group * group_size + k] }
     for k in 0..group_size { kept[k] = source[Int(picks[Int(row) + k] & 15)] }
-    spec before = to[..2 * pairs]
     proof bytes_are_picked(symbols, unwanted, group, row, kept, group_size)
     proof ranks_add_up(row, 0)
     for k in 0..group_size { to[2 * pairs + k] = kept[k] }
-    prove to[..2 * (pairs + row.count_ones())] == before + kept[..2 * row.count_ones()]
     pairs += row.count_ones()
   }
 

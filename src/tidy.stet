@@ -64,7 +64,6 @@ pub fn Tidier.tidy(edit self, text: [u8], style: Style?, edit out: List<u8>) -> 
   cells = if is_ascii { text } else { @cells[..count] }
   if not is_ascii { @map.lay_out(cells) }
   proof if is_ascii { rules.ascii_is_its_cells(text, text.size) }
-  prove cells == rules.cells_of(text)
 
   var maps = Maps.not_drawn
   if style is some(chosen) {

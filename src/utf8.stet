@@ -41,12 +41,8 @@ fn list_picks(first_cell: Int, zeros: Int) -> Picks {
   for piece_bits in 0..256 {
     var at = piece_bits * lanes + zeros
     for cell in 0..half_size {
-      invariant 0 <= at <= piece_bits * lanes + zeros + 4 * cell
-
       is_piece = ((piece_bits >> cell) & 1) == 1
       for quarter in Int(is_piece)..if is_piece { 4 } else { 1 } {
-        invariant 0 <= at <= piece_bits * lanes + zeros + 4 * cell + quarter
-
         picks[at] = u8(quarter * group_size + first_cell + cell)
         at += 1
       }
@@ -79,7 +75,6 @@ pub simd fn write_cells(picture: [u8], edit out: [u8]) -> Int {
     rules.encoded_in_parts(picture, 0, at, picture.size)
     rules.encoded_in_parts(last, 0, lanes - padding, lanes)
     rules.ascii_is_itself(last[lanes - padding..])
-    prove last[..lanes - padding] == picture[at..]
   }
 
   size + write_block(last, edit out[size..size + slack]) - padding
@@ -99,12 +94,9 @@ inline fn write_block(cells: [u8], edit out: [u8]) -> Int {
     second = row_for(piece_bits, group * group_size + half_size)
     source = possible_bytes(cells[group * group_size..][..group_size])
     bytes = pick_bytes(source, first, second)
-    spec before = out[..size]
-    spec written = group_size + 2 * (first.count_ones() + second.count_ones())
     proof group_is_written(cells[group * group_size..][..group_size], source, first, second, bytes)
     proof rules.encoded_in_parts(cells, 0, group * group_size, (group + 1) * group_size)
     for k in 0..lanes { out[size + k] = bytes[k] }
-    prove out[..size + written] == before + bytes[..written]
     size += group_size + 2 * (first.count_ones() + second.count_ones())
   }
 

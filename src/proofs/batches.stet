@@ -1,19 +1,6 @@
 // The terms and lemmas that show that every core cuts a file in the same places.
 part of batches
 
-proof fn break_is_in_whole(text: [u8], from: Int, to: Int, at: Int) {
-  require 0 <= from <= to <= text.size, at >= 1, level_rules.is_break(text[from..to], at)
-  claim level_rules.is_break(text, from + at)
-
-  prove every end in at..to - from {
-    if level_rules.are_spaces(text[from..to], at, end) {
-      level_rules.are_spaces(text, from + at, from + end)
-    }
-  } by {
-    prove every i in from + at..from + end { text[i] == text[from..to][i - from] }
-  }
-}
-
 // A break starts at `at`, and the byte at `end` shows that it's one.
 spec fn is_break_to(chunk: [u8], at: Int, end: Int) -> Bool {
   1 <= at <= end < chunk.size
@@ -41,26 +28,6 @@ proof fn others_are_skipped(chunk: [u8], base: Int, suspects: u64, from: Int, to
   }
 
   claim has_no_break_before(chunk, to)
-
-  prove every end in from..to { not is_suspect(chunk, end) } by {
-    prove not has_bit(suspects, end - base)
-  }
-
-  prove every end in from..to {
-    every at in 1..end + 1 { not is_break_to(chunk, at, end) }
-  } by {
-    prove not is_suspect(chunk, end)
-  }
-}
-
-// A line that starts before `start` ends before it too.
-proof fn no_break_before(chunk: [u8], searched: Int, start: Int) {
-  require has_no_break_before(chunk, searched), 0 <= start <= min(searched, chunk.size)
-  require start == chunk.size or (start > 0 and chunk[start - 1] == '\n')
-  claim every at in 1..start { not level_rules.is_break(chunk, at) } by {
-    prove not is_break_to(chunk, at, at)
-    prove every end in at..chunk.size { not is_break_to(chunk, at, end) }
-  }
 }
 
 proof fn suspect_is_tested(chunk: [u8], place: Int) {
@@ -71,32 +38,6 @@ proof fn suspect_is_tested(chunk: [u8], place: Int) {
     first_break(chunk) == start
   } else {
     has_no_break_before(chunk, place + 1)
-  }
-
-  prove every byte: u8 { spaces.has(byte) == (byte is ' ' | '\t' | '\r') }
-  prove level_rules.are_spaces(chunk, start, place)
-  prove chunk[place] == ';' or start == 0 or not spaces.has(chunk[start - 1])
-  if start > 0 and chunk[start - 1] == '\n' {
-    prove level_rules.is_break(chunk, start)
-    no_break_before(chunk, place, start)
-  } else {
-    prove every at in 1..place + 1 { not is_break_to(chunk, at, place) }
-  }
-}
-
-// Reading more of a chunk doesn't change its first break.
-proof fn first_break_stays(chunk: [u8], end: Int) {
-  require 0 <= end <= chunk.size
-  claim if first_break(chunk[..end]) is some(at) { first_break(chunk) == at }
-
-  if first_break(chunk[..end]) is some(at) {
-    break_is_in_whole(chunk, 0, end, at)
-    prove every earlier in 1..at { not level_rules.is_break(chunk, earlier) } by {
-      prove not level_rules.is_break(chunk[..end], earlier)
-      prove every last in earlier..chunk.size {
-        if is_break_to(chunk, earlier, last) { is_break_to(chunk[..end], earlier, last) }
-      }
-    }
   }
 }
 
@@ -135,24 +76,6 @@ spec fn is_searched(
       == batch_start(file, part_size, offset + later)
 }
 
-proof fn first_part_is_searched(bytes: [u8], part_size: Int, offset: Int, file_size: Int) {
-  require part_size > 0, 0 <= offset < file_size, bytes.size == min(part_size, file_size - offset)
-  claim every file: List<u8> {
-    if file.size == file_size and bytes == file[offset..offset + bytes.size] {
-      batch_start(file, part_size, offset)
-        == if offset == 0 {
-          0
-        } else if first_break(bytes) is some(at) {
-          offset + at
-        } else {
-          batch_start(file, part_size, offset + part_size)
-        }
-    }
-  } by {
-    unfold batch_start(file, part_size, offset)
-  }
-}
-
 proof fn later_part_is_searched(
   bytes: [u8],
   part_size: Int,
@@ -177,7 +100,5 @@ proof fn later_part_is_searched(
   } by {
     whole_part = file[offset + later..offset + later_end]
     prove bytes[later..] == whole_part[..bytes.size - later]
-    first_break_stays(whole_part, bytes.size - later)
-    unfold batch_start(file, part_size, offset + later)
   }
 }

@@ -43,9 +43,6 @@ proof fn newlines_in_mask(text: [u8], start: Int, from: Int, end: Int, bits: u64
   claim set_bits(bits, start + 1).size <= end - from
 
   first = start + masks.first_set_bit(bits)
-  prove every i in from..min(first, end) { text[i] != '\n' } by {
-    prove not has_bit(bits, i - start)
-  }
 
   rules.no_newline_between(text, from, min(first, end))
   if bits != 0 {
@@ -72,10 +69,6 @@ pub proof fn rows_are_in_order(cells: [u8], starts: [Size], size: Int) {
   require are_rows(cells, starts, size)
   claim every b in 0..starts.size, a in 0..b { starts[a] < row_end(starts, size, a) <= starts[b] }
   claim every line in 0..starts.size { 1 <= starts[line] < row_end(starts, size, line) <= size }
-
-  prove every b in 0..starts.size {
-    every a in 0..b { starts[a] < starts[a + 1] <= starts[b] }
-  }
 }
 
 pub proof fn row_of_band(band: Band, starts: [Size], line: Int) {
@@ -93,13 +86,6 @@ proof fn blank_row(cells: [u8], line: Int, starts: [Size], solid: [u64], filled:
   }
 
   claim is_row_of(cells, line, starts, solid, filled)
-
-  rules.is_empty_beyond(cells, line)
-  prove every index in starts[line]..row_end(starts, solid.size, line) {
-    is_word_of(cells, line, index - starts[line], solid[index], filled[index])
-  } by {
-    unfold is_word_of(cells, line, index - starts[line], 0, 0)
-  }
 }
 
 // The first words of a line's row are at `start`.
@@ -203,11 +189,7 @@ pub proof fn cell_is_shown(cells: [u8], map: Board, line: Int, x: Int) {
   rows_are_in_order(cells, map.starts, map.solid.size)
   if x >= 0 or line > 0 {
     own = if x >= 0 { line } else { line - 1 }
-    prove is_row_of(cells, own, map.starts, map.solid, map.filled)
     prove is_word_of(cells, own, index - map.starts[own], map.solid[index], map.filled[index])
-    unfold is_word_of(cells, own, index - map.starts[own], map.solid[index], map.filled[index])
-    prove has_bit(map.solid[index], k)
-      == rules.is_solid_at(cells, own, (index - map.starts[own]) * lanes + k)
   }
 }
 
@@ -217,5 +199,4 @@ pub proof fn band_has_margin(cells: [u8], map: Board, band: Band) {
   claim map.starts[band.end] + band.stride + vector_words < map.solid.size
 
   rows_are_in_order(cells, map.starts, map.solid.size)
-  prove band.stride == map.starts[band.first + 1] - map.starts[band.first]
 }

@@ -48,8 +48,6 @@ pub proof fn piece_has_bytes(text: [u8], at: Int) {
   claim if is_piece_at(text, at) {
     utf8_point(text, at) == box_point(text[at + 1], text[at + 2])
   }
-
-  unfold is_piece_at(text, at)
 }
 
 // Pieces never overlap, and only their first bytes start a character.
@@ -66,14 +64,6 @@ pub proof fn piece_stands_alone(text: [u8], at: Int) {
       and not is_between_chars(text, at + 2)
       and is_between_chars(text, at + 3)
   }
-
-  piece_has_bytes(text, at)
-  piece_has_bytes(text, at + 1)
-  piece_has_bytes(text, at + 2)
-  unfold is_between_chars(text, at)
-  unfold is_between_chars(text, at + 1)
-  unfold is_between_chars(text, at + 2)
-  unfold is_between_chars(text, at + 3)
 }
 
 pub proof fn one_more_char(text: [u8], at: Int) {
@@ -84,46 +74,23 @@ pub proof fn one_more_char(text: [u8], at: Int) {
   claim cells_before(text, end) == cells_before(text, at) + cells_at(text, at)
   claim every later in at + 1..end { 0x80 <= text[later] < 0xC0 }
 
-  unfold is_between_chars(text, at)
-  unfold is_between_chars(text, end)
-  prove end <= text.size
-  prove every later in at + 1..end { cells_at(text, later) == [] } by {
-    unfold cells_at(text, later)
-  }
-
-  unfold cells_before(text, at + 1)
-  if end >= at + 2 { unfold cells_before(text, at + 2) }
-  if end >= at + 3 { unfold cells_before(text, at + 3) }
-  if end >= at + 4 { unfold cells_before(text, at + 4) }
+  prove every later in at + 1..end { cells_at(text, later) == [] }
 }
 
 pub proof fn one_more_ascii(text: [u8], at: Int) {
   require 0 <= at < text.size, text[at] < 0x80
   claim is_between_chars(text, at) and is_between_chars(text, at + 1)
   claim cells_before(text, at + 1) == cells_before(text, at) + [text[at]]
-
-  unfold is_between_chars(text, at)
-  one_more_char(text, at)
-  unfold cells_at(text, at)
 }
 
 pub proof fn one_more_piece(text: [u8], at: Int) {
   require is_piece_at(text, at), 0 <= at < text.size - 2
   claim cells_before(text, at + 3)
     == cells_before(text, at) + [cell_for(box_point(text[at + 1], text[at + 2]))]
-
-  piece_stands_alone(text, at)
-  piece_has_bytes(text, at)
-  one_more_char(text, at)
-  unfold is_between_chars(text, at)
-  unfold cells_at(text, at)
 }
 
 pub proof fn text_starts_empty(text: [u8]) {
   claim is_between_chars(text, 0) and cells_before(text, 0) == []
-
-  unfold is_between_chars(text, 0)
-  unfold cells_before(text, 0)
 }
 
 // A run of usual bytes ends with ASCII or with a whole piece, which is one cell.
@@ -139,18 +106,9 @@ pub proof fn last_usual_char(text: [u8], from: Int, to: Int) {
   claim bytes_of(cells[cells.size - 1]) == text[start..to]
   claim is_wall(cells[cells.size - 1]) == (is_piece_at(text, start) or text[start] is '-' | '|')
 
-  prove is_usual(text, to - 1)
-  piece_stands_alone(text, to - 1)
-  piece_stands_alone(text, to - 2)
-  piece_stands_alone(text, to - 3)
-  piece_stands_alone(text, to - 4)
-  piece_stands_alone(text, to - 5)
-  if text[to - 1] < 0x80 {
-    one_more_ascii(text, to - 1)
-  } else {
+  if text[to - 1] < 0x80 {} else {
     one_more_piece(text, to - 3)
     piece_has_bytes(text, to - 3)
-    prove code_point(cells[cells.size - 1]) == box_point(text[to - 2], text[to - 1])
   }
 }
 
@@ -160,10 +118,7 @@ pub proof fn cells_grow(text: [u8], from: Int, to: Int) {
   claim cells_before(text, from).is_prefix_of(cells_before(text, to))
   claim cells_before(text, to).size <= cells_before(text, from).size + to - from
 
-  if from < to {
-    cells_grow(text, from, to - 1)
-    unfold cells_before(text, to)
-  }
+  if from < to { cells_grow(text, from, to - 1) }
 }
 
 pub proof fn ascii_is_its_cells(text: [u8], end: Int) {
@@ -171,11 +126,7 @@ pub proof fn ascii_is_its_cells(text: [u8], end: Int) {
   decreases end
   claim cells_before(text, end) == text[..end] and is_usual_run(text, 0, end)
 
-  text_starts_empty(text)
-  if end > 0 {
-    ascii_is_its_cells(text, end - 1)
-    one_more_ascii(text, end - 1)
-  }
+  if end > 0 { ascii_is_its_cells(text, end - 1) }
 }
 
 pub spec fn has_only_walls_changed(cells: [u8], picture: [u8]) -> Bool {
@@ -195,10 +146,7 @@ pub proof fn usual_run_is_encoded(text: [u8], picture: [u8], from: Int, to: Int)
     == with_walls(text, picture, from) + encoded(picture[first..end])
 
   cells_grow(text, to, text.size)
-  if from == to {
-    unfold encoded(picture[first..end])
-    return
-  }
+  if from == to { return }
 
   last_usual_char(text, from, to)
   start = if text[to - 1] < 0x80 { to - 1 } else { to - 3 }
@@ -208,10 +156,6 @@ pub proof fn usual_run_is_encoded(text: [u8], picture: [u8], from: Int, to: Int)
   prove with_walls(text, picture, to)
       == with_walls(text, picture, start) + bytes_of(picture[end - 1]) by {
     unfold with_walls(text, picture, to)
-    if start < to - 1 {
-      unfold with_walls(text, picture, to - 1)
-      unfold with_walls(text, picture, to - 2)
-    }
   }
 }
 
@@ -228,13 +172,6 @@ pub proof fn unusual_run_is_copied(text: [u8], picture: [u8], from: Int, to: Int
 
   if from == to { return }
   unusual_run_is_copied(text, picture, from, to - 1)
-  piece_stands_alone(text, from - 1)
-  piece_stands_alone(text, from - 2)
-  unfold with_walls(text, picture, to)
-  unfold cells_before(text, to)
-  prove every symbol in cells_at(text, to - 1) { symbol != '\n' } by {
-    unfold cells_at(text, to - 1)
-  }
 }
 
 // With its own cells as the picture, a text stays as it is.
@@ -248,21 +185,12 @@ pub proof fn own_walls_change_nothing(text: [u8], end: Int) {
   cells_grow(text, end, text.size)
   piece_stands_alone(text, end - 3)
   piece_stands_alone(text, end - 4)
-  piece_stands_alone(text, end - 5)
   if is_piece_at(text, end - 3) {
     own_walls_change_nothing(text, end - 3)
     last_usual_char(text, end - 3, end)
     usual_run_is_encoded(text, cells_of(text), end - 3, end)
-    count = cells_before(text, end).size
-    one_more_encoded(cells_of(text), count - 1, count - 1)
-    unfold encoded(cells_of(text)[count - 1..count - 1])
-    prove cells_of(text)[count - 1] == cells_before(text, end)[count - 1]
   } else {
     own_walls_change_nothing(text, end - 1)
-    if text[end - 1] < 0x80 {
-      one_more_ascii(text, end - 1)
-      prove cells_of(text)[cells_before(text, end - 1).size] == text[end - 1]
-    }
   }
 }
 
@@ -272,11 +200,7 @@ pub proof fn usual_char_has_cell(text: [u8], at: Int) {
   spec place = cells_before(text, at).size
   claim place < cells_of(text).size and (text[at] >= 0x80 or cells_of(text)[place] == text[at])
 
-  piece_stands_alone(text, at)
-  end = if text[at] < 0x80 { at + 1 } else { at + 3 }
   if text[at] < 0x80 { one_more_ascii(text, at) } else { one_more_piece(text, at) }
-  cells_grow(text, end, text.size)
-  prove cells_of(text)[place] == cells_before(text, end)[place]
 }
 
 pub proof fn ascii_run_is_its_cells(text: [u8], from: Int, to: Int) {
@@ -284,10 +208,7 @@ pub proof fn ascii_run_is_its_cells(text: [u8], from: Int, to: Int) {
   decreases to
   claim cells_before(text, to) == cells_before(text, from) + text[from..to]
 
-  if from < to {
-    ascii_run_is_its_cells(text, from, to - 1)
-    one_more_ascii(text, to - 1)
-  }
+  if from < to { ascii_run_is_its_cells(text, from, to - 1) }
 }
 
 // Each newline in the text is one among its cells, and there are no others.
@@ -305,13 +226,6 @@ pub proof fn cells_have_same_lines(text: [u8], at: Int) {
   }
 
   cells_grow(text, at, text.size)
-  unfold cells_before(text, at)
   if at == 0 { return }
   cells_have_same_lines(text, at - 1)
-  added = cells_at(text, at - 1)
-  prove added.size <= 1 and (added == ['\n']) == (text[at - 1] == '\n') by {
-    unfold cells_at(text, at - 1)
-  }
-
-  if added.size == 1 { prove cells[place - 1] == added[0] }
 }

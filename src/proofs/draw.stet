@@ -56,10 +56,6 @@ proof fn nothing_is_written(progress: Progress, out: [u8]) {
   require progress.is_for_its_text(), progress.specials == progress.all_specials
   require progress.cells == 0, progress.bytes == 0
   claim progress.has_written(out)
-
-  rules.text_starts_empty(progress.text)
-  unfold rules.with_walls(progress.text, progress.picture, 0)
-  unfold rules.encoded(progress.picture[..0])
 }
 
 proof fn no_special_crosses(text: [u8], specials: [Special], line: Int) {
@@ -69,11 +65,9 @@ proof fn no_special_crosses(text: [u8], specials: [Special], line: Int) {
   require symbols.are_specials(text, specials, text.size), 1 <= line <= rules.line_count(cells) + 1
 
   claim every special in specials { not (special.cell < cell < special.cell + special.width) } by {
-    rules.line_is_beyond(cells, line)
     if line > 1 { rules.line_ends_at_newline(cells, line - 1) }
     rules.unusual_run_is_copied(text, [], special.at, special.at + special.size)
     rules.cells_grow(text, special.at + special.size, text.size)
-    prove rules.cells_before(text, special.at + special.size)[cell - 1] == cells[cell - 1]
   }
 }
 
@@ -92,7 +86,6 @@ proof fn special_is_next(progress: Progress, out: [u8]) {
   claim progress.specials.size == 1 or special.cell + special.width <= progress.specials[1].cell
 
   done = progress.specials_done()
-  prove special == progress.all_specials[done]
   rules.usual_run_is_encoded(
     progress.text,
     progress.picture,
@@ -108,7 +101,6 @@ proof fn special_is_next(progress: Progress, out: [u8]) {
   rules.unusual_run_is_copied(progress.text, progress.picture, special.at, end)
   rules.cells_grow(progress.text, end, progress.text.size)
   if progress.specials.size > 1 {
-    prove progress.specials[1] == progress.all_specials[done + 1]
     rules.cells_grow(progress.text, end, progress.specials[1].at)
   }
 }
@@ -132,8 +124,5 @@ proof fn tidy_text_is_unchanged(text: [u8], picture: [u8]) {
 
   claim rules.with_walls(text, picture, text.size) == text
 
-  prove picture == cells
-  rules.piece_stands_alone(text, text.size - 1)
-  rules.piece_stands_alone(text, text.size - 2)
   rules.own_walls_change_nothing(text, text.size)
 }

@@ -60,11 +60,9 @@ proof fn neighbor_belongs(flood: Flood, cell: Cell, side: Side) {
   claim flood.belongs(cell.step(side))
 
   (next, back) = (cell.step(side), room_rules.opposite(side))
-  prove next.step(back) == cell
   if flood.terrain is :room {
     room_rules.room_spreads(flood.cells, flood.start, next, back)
   } else {
-    if is_outside(flood.cells, next) { room_rules.outside_spreads(flood.cells, cell, side) }
     if is_outside(flood.cells, cell) { room_rules.outside_spreads(flood.cells, next, back) }
   }
 }
@@ -77,10 +75,6 @@ proof fn flood_starts(flood: Flood, start: Patch) {
     }
 
   claim flood.is_at(flood.open, [start])
-
-  prove covers([start], flood.start)
-
-  unfold flood.is_at(flood.open, [start])
 }
 
 // The first step of `spread`, which only goes up.
@@ -119,10 +113,7 @@ proof fn run_belongs_upward(flood: Flood, seeds: Patch, open: u64, bits: u64, k:
   decreases k
   claim flood.belongs(seeds.cell(k))
 
-  prove has_bit(open, k)
-
   if not has_bit(seeds.bits, k) {
-    prove has_bit(spread_up(seeds.bits, open), k - 1) and has_bit(open, k - 1)
     run_belongs_upward(flood, seeds, open, bits, k - 1)
     neighbor_belongs(flood, seeds.cell(k - 1), :east)
   }
@@ -152,9 +143,6 @@ spec fn Flood.is_next(self, open: [u64], pending: [Patch], seeds: Patch, patch: 
 proof fn seeds_are_in_rows(flood: Flood, open: [u64], pending: [Patch], seeds: Patch) {
   require flood.is_at(open, pending + [seeds])
   claim seeds.is_in(flood.starts, open.size)
-
-  unfold flood.is_at(open, pending + [seeds])
-  prove (pending + [seeds])[pending.size] == seeds
 }
 
 proof fn patch_is_reached(flood: Flood, open: [u64], pending: [Patch], seeds: Patch, patch: Patch) {
@@ -173,16 +161,11 @@ proof fn patch_is_reached(flood: Flood, open: [u64], pending: [Patch], seeds: Pa
   claim if patch.bits == 0 { flood.is_at(open, pending) }
 
   unfold flood.is_at(open, pending + [seeds])
-  prove (pending + [seeds])[pending.size] == seeds
   word_is_read(open, flood.starts, seeds)
   word = word_at(open, flood.starts, seeds)
   prove do_seeds_belong(flood, seeds, word) by {
     prove every k in 0..lanes {
       if has_bit(word, k) { has(open, flood.starts, seeds.cell(k)) }
-    }
-
-    prove every k in 0..lanes {
-      if has_bit(seeds.bits, k) { covers(pending + [seeds], seeds.cell(k)) }
     }
   }
 
@@ -193,16 +176,12 @@ proof fn patch_is_reached(flood: Flood, open: [u64], pending: [Patch], seeds: Pa
   }
 
   one_more_covers(pending, seeds)
-  unfold flood.is_at(open, pending)
 }
 
 proof fn one_more_covers(patches: [Patch], patch: Patch) {
   claim every cell: Cell {
     covers(patches + [patch], cell) == (covers(patches, cell) or patch.has(cell))
   }
-
-  prove (patches + [patch])[patches.size] == patch
-  prove every n in 0..patches.size { (patches + [patch])[n] == patches[n] }
 }
 
 spec fn with_open(pending: [Patch], starts: [Size], open: [u64], near: Patch) -> [Patch] {
@@ -225,15 +204,11 @@ proof fn open_patch_is_added(pending: [Patch], starts: [Size], open: [u64], near
     if has(open, starts, cell) {
       covers(more, cell) == (covers(pending, cell) or near.has(cell))
     }
-  } by {
-    unfold has(open, starts, cell)
   }
 
   claim every cell: Cell {
     if covers(more, cell) { covers(pending, cell) or near.has(cell) }
   }
-
-  one_more_covers(pending, near)
 }
 
 spec fn Patch.touches(self, cell: Cell) -> Bool {
@@ -278,17 +253,12 @@ proof fn neighbors_are_added(
       covers(more, cell)
         == (covers(pending, cell) or (patch.touches(cell) and not patch.spans(cell)))
     }
-  } by {
-    neighbors_are_in_next_words(patch, cell)
   }
 
   claim every cell: Cell {
     if covers(more, cell) { covers(pending, cell) or patch.touches(cell) }
-  } by {
-    neighbors_are_in_next_words(patch, cell)
   }
 
-  prove patch.has(patch.cell(masks.first_set_bit(patch.bits)))
   neighbors_have_places(cells, starts, open.size, patch.cell(masks.first_set_bit(patch.bits)))
   if has_bit(patch.bits, 63) {
     neighbors_have_places(cells, starts, open.size, patch.cell(63))
@@ -330,9 +300,7 @@ proof fn flood_goes_on(flood: Flood, open: [u64], pending: [Patch], seeds: Patch
   }
 
   patch_is_reached(flood, open, pending, seeds, patch)
-  unfold flood.is_at(open, pending + [seeds])
   one_more_covers(pending, seeds)
-  prove every n in 0..pending.size { pending[n] == (pending + [seeds])[n] }
   patch_is_cleared(flood.cells, open, rest, flood.starts, patch)
   neighbors_are_added(flood.cells, pending, flood.starts, rest, patch)
   word_is_read(open, flood.starts, patch)
@@ -345,16 +313,6 @@ proof fn flood_goes_on(flood: Flood, open: [u64], pending: [Patch], seeds: Patch
   } by {
     neighbor_belongs(flood, cell.step(side), room_rules.opposite(side))
   }
-
-  prove every cell: Cell, side: Side {
-    if flood.took(rest, cell) and has(rest, flood.starts, cell.step(side)) {
-      covers(more, cell.step(side))
-    }
-  } by {
-    cases side
-  }
-
-  unfold flood.is_at(rest, more)
 }
 
 proof fn flood_is_over(flood: Flood, open: [u64]) {
@@ -367,6 +325,4 @@ proof fn flood_is_over(flood: Flood, open: [u64]) {
   claim every cell: Cell, side: Side {
     if flood.took(open, cell) { not has(open, flood.starts, cell.step(side)) }
   }
-
-  unfold flood.is_at(open, [])
 }

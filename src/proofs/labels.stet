@@ -32,7 +32,6 @@ proof fn word_has_things(cells: [u8], line: Int, x: Int) {
   claim start <= x and not room_rules.is_thing(cells, line, start - 1)
   claim every other in start..x { room_rules.is_thing(cells, line, other) }
 
-  unfold room_rules.word_start(cells, line, x)
   if room_rules.is_thing(cells, line, x - 1) { word_has_things(cells, line, x - 1) }
 }
 
@@ -42,17 +41,7 @@ proof fn word_ends_at(cells: [u8], line: Int, x: Int, end: Int) {
   decreases end - x
   claim room_rules.word_end(cells, line, x) == end
 
-  unfold room_rules.word_end(cells, line, x)
   if x < end { word_ends_at(cells, line, x + 1, end) }
-}
-
-proof fn word_has_one_end(cells: [u8], line: Int, start: Int, x: Int) {
-  require start <= x, every other in start..x { room_rules.is_thing(cells, line, other) }
-  decreases x - start
-  claim room_rules.word_end(cells, line, start) == room_rules.word_end(cells, line, x)
-
-  unfold room_rules.word_end(cells, line, start)
-  if start < x { word_has_one_end(cells, line, start + 1, x) }
 }
 
 proof fn label_has_start(cells: [u8], cell: Cell) {
@@ -63,8 +52,6 @@ proof fn label_has_start(cells: [u8], cell: Cell) {
   claim rules.is_blank(room_rules.symbol(cells, start.step(:west)))
 
   word_has_things(cells, cell.line, cell.x)
-  word_has_one_end(cells, cell.line, start.x, cell.x)
-  unfold room_rules.word_start(cells, cell.line, start.x)
 }
 
 // Beside a label there's only more of it, or a blank.
@@ -74,10 +61,6 @@ proof fn label_has_no_floor_beside_it(cells: [u8], cell: Cell, side: Side) {
   spec next = cell.step(side)
   claim rules.is_blank(room_rules.symbol(cells, next))
     or (is_label(cells, next) and label_start(cells, next) == label_start(cells, cell))
-
-  unfold room_rules.word_start(cells, cell.line, max(cell.x, next.x))
-  unfold room_rules.word_end(cells, cell.line, min(cell.x, next.x))
-  unfold room_rules.word_end(cells, cell.line, cell.x + 1)
 }
 
 // A word that starts after a blank is a label, unless something follows it.
@@ -104,23 +87,7 @@ proof fn word_is_measured(cells: [u8], map: Board, start: Cell, end: Int) {
     label_has_no_floor_beside_it(cells, start.step(:west), :east)
   }
 
-  prove rules.is_blank(room_rules.symbol(cells, start.step(:west))) and is_on_map(cells, start)
-  if start.line < 1 or start.line > rules.line_count(cells) {
-    rules.is_empty_beyond(cells, start.line)
-  }
-
   rules.line_ends_at_newline(cells, start.line)
-  prove every byte: u8 {
-    things.has(byte) == not (rules.is_solid(byte) or rules.is_blank(byte) or byte == '.')
-  }
-
-  prove end <= rules.width(cells, start.line)
-  prove every x in start.x..end { room_rules.is_thing(cells, start.line, x) } by {
-    prove things.has(cells[typed_at + x])
-  }
-
-  prove not room_rules.is_thing(cells, start.line, end)
-  prove is_erased == rules.is_blank(rules.symbol_at(cells, start.line, end))
 }
 
 proof fn covered_ground_is_suspected(
@@ -153,16 +120,12 @@ proof fn covered_ground_is_suspected(
 
   claim are_all_suspected(cells, after, more)
 
-  unfold are_all_suspected(cells, before, suspects)
   prove every cell: Cell {
     if is_exposed(cells, after, cell) and not is_label(cells, cell) { covers(more, cell) }
   } by {
     if patch.has(cell.step(:east)) { label_has_no_floor_beside_it(cells, cell.step(:east), :west) }
     if patch.has(cell.step(:west)) { label_has_no_floor_beside_it(cells, cell.step(:west), :east) }
-    prove if covers(suspects, cell) { covers(more, cell) }
   }
-
-  unfold are_all_suspected(cells, after, more)
 }
 
 // No blank has been filled yet.

@@ -60,9 +60,6 @@ proof fn line_starts_alike(whole: [u8], first: Int, own: [u8], line: Int) {
   newlines_are_alike(whole, first, own, own.size)
   rules.newlines_grow(whole, first + own.size, whole.size)
   rules.line_starts_after_newline(whole, first)
-  unfold rules.line_count(own)
-  unfold rules.line_start(own, line)
-  unfold rules.line_start(whole, skipped + line)
 }
 
 proof fn lines_are_alike(whole: [u8], first: Int, own: [u8]) {
@@ -76,10 +73,7 @@ proof fn lines_are_alike(whole: [u8], first: Int, own: [u8]) {
   } by {
     rules.line_ends_at_newline(own, line)
     line_starts_alike(whole, first, own, line)
-    line_starts_alike(whole, first, own, line + 1)
   }
-
-  unfold has_same_lines(whole, own, skipped)
 }
 
 proof fn line_is_alike(whole: [u8], own: [u8], skipped: Int, line: Int, x: Int) {
@@ -89,13 +83,6 @@ proof fn line_is_alike(whole: [u8], own: [u8], skipped: Int, line: Int, x: Int) 
       and rules.is_on_map(whole, skipped + line, x) == rules.is_on_map(own, line, x)
   } else {
     not rules.is_on_map(own, line, x)
-  }
-
-  unfold has_same_lines(whole, own, skipped)
-  if 1 <= line <= rules.line_count(own) {
-    prove is_same_line(whole, skipped + line, own, line)
-  } else {
-    rules.is_empty_beyond(own, line)
   }
 }
 
@@ -113,10 +100,6 @@ proof fn neighbor_is_alike(
     rules.is_solid_at(own, line, x),
     line - 1 <= near <= line + 1
   claim rules.is_solid_at(whole, skipped + near, near_x) == rules.is_solid_at(own, near, near_x)
-
-  line_is_alike(whole, own, skipped, line, x)
-  line_is_alike(whole, own, skipped, near, near_x)
-  prove not is_blank_line(whole, skipped + line)
 }
 
 proof fn cell_is_drawn_alike(whole: [u8], own: [u8], first: Int, at: Int, style: Style) {
@@ -133,18 +116,13 @@ proof fn cell_is_drawn_alike(whole: [u8], own: [u8], first: Int, at: Int, style:
   line_starts_alike(whole, first, own, line)
   line_is_alike(whole, own, skipped, line, x)
   if rules.is_solid_at(own, line, x) {
-    neighbor_is_alike(whole, own, skipped, line, x, line - 1, x - 1)
     neighbor_is_alike(whole, own, skipped, line, x, line - 1, x)
     neighbor_is_alike(whole, own, skipped, line, x, line - 1, x + 1)
     neighbor_is_alike(whole, own, skipped, line, x, line, x - 1)
     neighbor_is_alike(whole, own, skipped, line, x, line, x + 1)
-    neighbor_is_alike(whole, own, skipped, line, x, line + 1, x - 1)
     neighbor_is_alike(whole, own, skipped, line, x, line + 1, x)
     neighbor_is_alike(whole, own, skipped, line, x, line + 1, x + 1)
   }
-
-  unfold rules.drawn(whole, first + at, style)
-  unfold rules.drawn(own, at, style)
 }
 
 // No character has a newline in it, so none crosses either end of some lines.
@@ -164,9 +142,6 @@ proof fn char_is_alike(text: [u8], from: Int, own: [u8], at: Int) {
   claim if at >= -2 {
     rules.is_piece_at(text, from + at) == rules.is_piece_at(own, at)
   }
-
-  unfold rules.is_piece_at(text, from + at)
-  unfold rules.is_piece_at(own, at)
 }
 
 proof fn cells_are_alike(text: [u8], from: Int, own: [u8], end: Int) {
@@ -175,17 +150,10 @@ proof fn cells_are_alike(text: [u8], from: Int, own: [u8], end: Int) {
   claim rules.cells_before(text, from + end)
     == rules.cells_before(text, from) + rules.cells_before(own, end)
 
-  unfold rules.cells_before(own, end)
   if end == 0 { return }
   cells_are_alike(text, from, own, end - 1)
-  unfold rules.cells_before(text, from + end)
   prove rules.cells_at(text, from + end - 1) == rules.cells_at(own, end - 1) by {
     char_is_alike(text, from, own, end - 1)
-    char_is_alike(text, from, own, end - 2)
-    char_is_alike(text, from, own, end - 3)
-    char_is_alike(text, from, own, end - 4)
-    unfold rules.cells_at(text, from + end - 1)
-    unfold rules.cells_at(own, end - 1)
   }
 }
 
@@ -210,7 +178,6 @@ proof fn walls_are_alike(
   claim rules.with_walls(text, picture, end)
     == rules.with_walls(text, picture, from) + rules.with_walls(own, own_picture, end - from)
 
-  unfold rules.with_walls(own, own_picture, end - from)
   if end == from { return }
   walls_are_alike(text, from, to, picture, own_picture, end - 1)
   at = end - 1 - from
@@ -219,7 +186,6 @@ proof fn walls_are_alike(
   char_is_alike(text, from, own, at - 1)
   char_is_alike(text, from, own, at - 2)
   if own[at] < 0x80 or rules.is_piece_at(own, at) { rules.usual_char_has_cell(own, at) }
-  unfold rules.with_walls(text, picture, end)
 }
 
 proof fn break_is_blank(text: [u8], at: Int) {
@@ -240,12 +206,7 @@ proof fn break_is_blank(text: [u8], at: Int) {
   } by {
     rules.ascii_run_is_its_cells(text, at, end + 1)
     rules.cells_grow(text, end + 1, text.size)
-    prove every x in 0..end + 1 - at { cells[first + x] == text[at + x] } by {
-      prove rules.cells_before(text, end + 1)[first + x] == text[at + x]
-    }
 
-    prove cells[first + (end - at)] == '\n'
-    rules.cell_has_line(cells, first)
     rules.line_ends_at_newline(cells, line)
   }
 }
@@ -254,15 +215,12 @@ proof fn has_blank_line_between(text: [u8], at: Int) {
   require is_between_levels(text, at), 0 <= at < text.size
   claim has_blank_line_at(rules.cells_of(text), rules.line_of(text, at) - 1)
 
-  if at == 0 {
-    rules.is_empty_beyond(rules.cells_of(text), 0)
-  } else if is_break(text, at) {
+  if at == 0 {} else if is_break(text, at) {
     break_is_blank(text, at)
   } else {
     line = rules.line_of(text, at - 1)
     rules.cell_has_line(text, at - 1)
     rules.line_has_cell(text, line, rules.line_start(text, line))
-    break_is_blank(text, rules.line_start(text, line))
   }
 }
 
@@ -280,17 +238,10 @@ proof fn levels_stand_apart(text: [u8], from: Int, to: Int) {
   rules.cells_grow(text, to, text.size)
   rules.cells_have_same_lines(text, from)
   rules.cells_have_same_lines(text, to)
-  if to < text.size { rules.cells_have_same_lines(text[from..to], to - from) }
-  prove own == cells[first..first + own.size]
-  prove are_lines_of(cells, first, own)
   lines_are_alike(cells, first, own)
   has_blank_line_between(text, from)
   newlines_are_alike(cells, first, own, own.size)
-  unfold rules.line_count(own)
-  unfold rules.line_count(cells)
-  if to < text.size {
-    has_blank_line_between(text, to)
-  } else {
+  if to < text.size {} else {
     rules.is_empty_beyond(cells, skipped + rules.line_count(own) + 1)
   }
 }
@@ -303,9 +254,6 @@ proof fn word_starts_alike(whole: [u8], own: [u8], skipped: Int, line: Int, x: I
   decreases max(x, 0)
   claim room_rules.word_start(whole, skipped + line, x) == room_rules.word_start(own, line, x)
 
-  line_is_alike(whole, own, skipped, line, x - 1)
-  unfold room_rules.word_start(whole, skipped + line, x)
-  unfold room_rules.word_start(own, line, x)
   if room_rules.is_thing(own, line, x - 1) { word_starts_alike(whole, own, skipped, line, x - 1) }
 }
 
@@ -314,9 +262,6 @@ proof fn word_ends_alike(whole: [u8], own: [u8], skipped: Int, line: Int, x: Int
   decreases max(rules.width(own, line) - x, 0)
   claim room_rules.word_end(whole, skipped + line, x) == room_rules.word_end(own, line, x)
 
-  line_is_alike(whole, own, skipped, line, x)
-  unfold room_rules.word_end(whole, skipped + line, x)
-  unfold room_rules.word_end(own, line, x)
   if room_rules.is_thing(own, line, x) { word_ends_alike(whole, own, skipped, line, x + 1) }
 }
 
@@ -327,9 +272,6 @@ proof fn void_is_alike(whole: [u8], own: [u8], skipped: Int, cell: Cell) {
 
   word_starts_alike(whole, own, skipped, cell.line, cell.x)
   word_ends_alike(whole, own, skipped, cell.line, cell.x)
-  line_is_alike(whole, own, skipped, cell.line, cell.x)
-  line_is_alike(whole, own, skipped, cell.line, room_rules.word_start(own, cell.line, cell.x) - 1)
-  line_is_alike(whole, own, skipped, cell.line, room_rules.word_end(own, cell.line, cell.x))
 }
 
 proof fn blank_line_is_outside(cells: [u8], cell: Cell) {
@@ -337,7 +279,6 @@ proof fn blank_line_is_outside(cells: [u8], cell: Cell) {
   decreases max(cell.x + 1, 0)
   claim room_rules.is_outside(cells, cell)
 
-  room_rules.outside_is_void(cells, cell)
   if cell.x >= 0 {
     blank_line_is_outside(cells, cell.step(:west))
     room_rules.outside_spreads(cells, cell, :west)
@@ -353,18 +294,11 @@ proof fn levels_end_outside(whole: [u8], own: [u8], skipped: Int, cell: Cell, si
   spec here = moved(cell, skipped)
   claim room_rules.is_outside(whole, here) or room_rules.is_outside(whole, here.step(side))
 
-  if is_blank_line(whole, here.line) {
-    blank_line_is_outside(whole, here)
-  } else {
-    blank_line_is_outside(whole, here.step(side))
-  }
+  if is_blank_line(whole, here.line) { blank_line_is_outside(whole, here) }
 }
 
 proof fn beyond_is_outside(own: [u8], cell: Cell) {
   claim is_in_lines(own, cell) or room_rules.is_outside(own, cell)
-
-  if not is_in_lines(own, cell) { rules.is_empty_beyond(own, cell.line) }
-  room_rules.outside_is_void(own, cell)
 }
 
 proof fn inside_alone_is_inside(whole: [u8], own: [u8], skipped: Int, cell: Cell) {
@@ -374,8 +308,6 @@ proof fn inside_alone_is_inside(whole: [u8], own: [u8], skipped: Int, cell: Cell
   prove every other: Cell {
     room_rules.is_outside(own, moved(other, -skipped)) or room_rules.is_on_map(whole, other)
   } by {
-    beyond_is_outside(own, moved(other, -skipped))
-    room_rules.outside_is_void(own, moved(other, -skipped))
     void_is_alike(whole, own, skipped, moved(other, -skipped))
   }
 
@@ -385,8 +317,6 @@ proof fn inside_alone_is_inside(whole: [u8], own: [u8], skipped: Int, cell: Cell
       room_rules.is_outside(own, moved(other, -skipped))
     }
   } by {
-    beyond_is_outside(own, moved(other, -skipped))
-    void_is_alike(whole, own, skipped, moved(other, -skipped))
     room_rules.outside_spreads(own, moved(other, -skipped), side)
   }
 
@@ -405,7 +335,6 @@ proof fn outside_is_alike(whole: [u8], own: [u8], skipped: Int, cell: Cell) {
   require stands_apart(whole, own, skipped)
   claim is_inside_whole(whole, own, skipped, cell) == not room_rules.is_outside(own, cell)
 
-  beyond_is_outside(own, cell)
   if not room_rules.is_outside(own, cell) { inside_alone_is_inside(whole, own, skipped, cell) }
   if not is_inside_whole(whole, own, skipped, cell) { return }
   prove every other: Cell {
@@ -420,7 +349,6 @@ proof fn outside_is_alike(whole: [u8], own: [u8], skipped: Int, cell: Cell) {
       is_inside_whole(whole, own, skipped, other.step(side))
     }
   } by {
-    void_is_alike(whole, own, skipped, other)
     if not is_in_lines(own, other.step(side)) {
       levels_end_outside(whole, own, skipped, other, side)
     }
@@ -441,7 +369,6 @@ proof fn indoors_is_alike(whole: [u8], own: [u8], skipped: Int, cell: Cell) {
     == (is_in_lines(own, cell) and room_rules.is_indoors(whole, moved(cell, skipped)))
 
   outside_is_alike(whole, own, skipped, cell)
-  line_is_alike(whole, own, skipped, cell.line, cell.x)
 }
 
 proof fn step_is_alike(whole: [u8], own: [u8], skipped: Int, cell: Cell, side: Side) {
@@ -453,8 +380,6 @@ proof fn step_is_alike(whole: [u8], own: [u8], skipped: Int, cell: Cell, side: S
 
   prove next == moved(cell.step(side), skipped)
   indoors_is_alike(whole, own, skipped, cell)
-  indoors_is_alike(whole, own, skipped, cell.step(side))
-  outside_is_alike(whole, own, skipped, cell.step(side))
   if not is_in_lines(own, cell.step(side)) { levels_end_outside(whole, own, skipped, cell, side) }
 }
 
@@ -463,16 +388,13 @@ proof fn room_is_in_whole(whole: [u8], own: [u8], skipped: Int, dot: Cell, cell:
   claim room_rules.share_room(whole, moved(dot, skipped), moved(cell, skipped))
 
   start = moved(dot, skipped)
-  room_rules.room_is_indoors(own, dot, cell)
   indoors_is_alike(whole, own, skipped, dot)
-  room_rules.shares_own_room(whole, start)
   prove every other: Cell, side: Side {
     if room_rules.share_room(whole, start, moved(other, skipped))
         and room_rules.is_indoors(own, other.step(side)) {
       room_rules.share_room(whole, start, moved(other.step(side), skipped))
     }
   } by {
-    indoors_is_alike(whole, own, skipped, other.step(side))
     room_rules.room_spreads(
       whole,
       start,
@@ -495,18 +417,14 @@ proof fn room_is_in_levels(whole: [u8], own: [u8], skipped: Int, dot: Cell, cell
     room_rules.share_room(whole, dot, moved(cell, skipped))
   claim room_rules.share_room(own, moved(dot, -skipped), cell)
 
-  room_rules.room_is_indoors(whole, dot, moved(cell, skipped))
   indoors_is_alike(whole, own, skipped, cell)
-  room_rules.shares_own_room(own, cell)
   prove every other: Cell, side: Side {
     if room_rules.share_room(own, cell, moved(other, -skipped))
         and room_rules.is_indoors(whole, other.step(side)) {
       room_rules.share_room(own, cell, moved(other.step(side), -skipped))
     }
   } by {
-    room_rules.room_is_indoors(own, cell, moved(other, -skipped))
     step_is_alike(whole, own, skipped, moved(other, -skipped), side)
-    prove moved(other, -skipped).step(side) == moved(other.step(side), -skipped)
     room_rules.room_spreads(own, cell, moved(other.step(side), -skipped), room_rules.opposite(side))
   }
 
@@ -541,26 +459,18 @@ proof fn reports_are_alike(
   } by {
     dot = room_rules.cell_at(leak.room)
     unfold room_rules.is_real_leak(own, leak)
-    prove room_rules.share_room(own, dot, cell) and room_rules.is_outside(own, cell.step(side))
     room_is_in_whole(whole, own, skipped, dot, cell)
-    room_rules.room_is_indoors(own, dot, cell)
     step_is_alike(whole, own, skipped, cell, side)
     line_is_alike(whole, own, skipped, dot.line, dot.x)
-    unfold room_rules.has_every_gap(whole, all)
   }
 
   prove every leak in all {
     if room_rules.has_gap_at(leak.gaps, there, side) { room_rules.is_reported(found, cell, side) }
   } by {
     dot = moved(room_rules.cell_at(leak.room), -skipped)
-    unfold room_rules.is_real_leak(whole, leak)
-    prove room_rules.share_room(whole, room_rules.cell_at(leak.room), there)
-      and room_rules.is_outside(whole, there.step(side))
     room_is_in_levels(whole, own, skipped, room_rules.cell_at(leak.room), cell)
     room_rules.room_is_indoors(own, dot, cell)
     beyond_is_outside(own, dot)
     step_is_alike(whole, own, skipped, cell, side)
-    line_is_alike(whole, own, skipped, dot.line, dot.x)
-    unfold room_rules.has_every_gap(own, found)
   }
 }

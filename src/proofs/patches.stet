@@ -75,8 +75,6 @@ proof fn word_is_read(words: [u64], starts: [Size], patch: Patch) {
       has(words, starts, cell)
         == has_bit(words[starts[patch.line] + patch.word], cell.x - patch.word * lanes)
     }
-  } by {
-    unfold has(words, starts, cell)
   }
 }
 
@@ -97,8 +95,6 @@ proof fn word_is_written(cells: [u8], before: [u64], after: [u64], starts: [Size
       }
   } by {
     board.rows_are_in_order(cells, starts, before.size)
-    unfold has(before, starts, cell)
-    unfold has(after, starts, cell)
   }
 }
 
@@ -113,7 +109,6 @@ proof fn patch_is_set(cells: [u8], before: [u64], after: [u64], starts: [Size], 
     has(after, starts, cell) == (has(before, starts, cell) or patch.has(cell))
   }
 
-  word_is_read(before, starts, patch)
   word_is_written(cells, before, after, starts, patch)
 }
 
@@ -128,7 +123,6 @@ proof fn patch_is_cleared(cells: [u8], before: [u64], after: [u64], starts: [Siz
     has(after, starts, cell) == (has(before, starts, cell) and not patch.has(cell))
   }
 
-  word_is_read(before, starts, patch)
   word_is_written(cells, before, after, starts, patch)
 }
 
@@ -144,14 +138,7 @@ proof fn neighbors_have_places(cells: [u8], starts: [Size], size: Int, cell: Cel
   claim has_place(starts, size, cell.step(:east))
     and (cell.x == 0 or has_place(starts, size, cell.step(:west)))
 
-  if cell.line < 1 or cell.line > rules.line_count(cells) {
-    rules.is_empty_beyond(cells, cell.line)
-  }
-
   board.rows_are_in_order(cells, starts, size)
-  prove every line in cell.line - 1..=cell.line + 1 {
-    board.has_room(cells, line, board.row_end(starts, size, line) - starts[line])
-  }
 }
 
 proof fn cell_is_read(cells: [u8], map: Board, cell: Cell) {
@@ -175,8 +162,6 @@ proof fn cell_is_read(cells: [u8], map: Board, cell: Cell) {
     board.row_end(map.starts, map.solid.size, own.line) - map.starts[own.line],
   )
   prove cell.x >= 0 or not (is_on_map(cells, own) or is_on_map(cells, cell))
-  unfold has(map.filled, map.starts, own)
-  unfold has(map.solid, map.starts, own)
 }
 
 proof fn board_is_read(cells: [u8], map: Board) {
@@ -190,14 +175,9 @@ proof fn board_is_read(cells: [u8], map: Board) {
     has(map.solid, map.starts, cell) == room_rules.is_solid(cells, cell)
       and is_filled(map, cell) == not rules.is_blank(room_rules.symbol(cells, cell))
   } by {
-    unfold has(map.solid, map.starts, cell)
     unfold has(map.filled, map.starts, cell)
     if is_on_map(cells, cell) {
       neighbors_have_places(cells, map.starts, map.solid.size, cell)
-    }
-
-    if has_place(map.starts, map.solid.size, cell) {
-      board.cell_is_shown(cells, map, cell.line, cell.x)
     }
   }
 }
@@ -279,7 +259,6 @@ proof fn covered_words_are_skipped(cells: [u8], map: Board, band: Band, from: In
     cell_is_read(cells, map, cell)
     cell_is_read(cells, map, cell.step(:north))
     cell_is_read(cells, map, cell.step(:east))
-    cell_is_read(cells, map, cell.step(:south))
     cell_is_read(cells, map, cell.step(:west))
     index = index_of(map, cell)
     prove not has_bit(

@@ -101,11 +101,6 @@ proof fn shifts_are_neighbors(cells: [u8], map: Board, line: Int, near: Int, wor
   claim has_bit(row.middle, k) == rules.is_solid_at(cells, near, x)
   claim has_bit(row.right, k) == rules.is_solid_at(cells, near, x + 1)
 
-  prove board.has_room(
-    cells,
-    near,
-    board.row_end(map.starts, map.solid.size, near) - map.starts[near],
-  )
   board.cell_is_shown(cells, map, near, x - 1)
   board.cell_is_shown(cells, map, near, x)
   board.cell_is_shown(cells, map, near, x + 1)
@@ -189,8 +184,6 @@ proof fn word_is_ready(cells: [u8], map: Board, line: Int, word: Int, arms: [u64
     shifts_are_neighbors(cells, map, line, line, word, k)
     shifts_are_neighbors(cells, map, line, line + 1, word, k)
   }
-
-  unfold is_word_ready(cells, line, word, map.solid[here], arms)
 }
 
 proof fn block_is_drawn(
@@ -217,9 +210,5 @@ proof fn block_is_drawn(
     if rules.is_cell(cells[at]) { block[at - from] == rules.drawn(cells, at, style) }
   } by {
     rules.line_has_cell(cells, line, at)
-    unfold is_word_ready(cells, line, word, solid, arms)
-    prove has_bit(solid, at - from)
-      == rules.is_solid_at(cells, line, at - rules.line_start(cells, line))
-    unfold rules.drawn(cells, at, style)
   }
 }

@@ -35,9 +35,7 @@ spec fn Patch.start(self) -> Cell { @cell(masks.first_set_bit(@bits)) }
 
 proof fn patch_has_one_cell(patch: Patch) {
   require patch.is_one_cell()
-  claim every cell: Cell { patch.has(cell) == (cell == patch.start()) } by {
-    prove not has_bit(masks.clear_first_set_bit(patch.bits), cell.x - patch.word * lanes)
-  }
+  claim every cell: Cell { patch.has(cell) == (cell == patch.start()) }
 }
 
 spec fn are_flipped(words: [u64], flipped: [u64]) -> Bool {
@@ -49,9 +47,6 @@ proof fn flipped_words_are_read(words: [u64], flipped: [u64], starts: [Size]) {
   claim every cell: Cell {
     has(flipped, starts, cell)
       == (has_place(starts, words.size, cell) and not has(words, starts, cell))
-  } by {
-    unfold has(words, starts, cell)
-    unfold has(flipped, starts, cell)
   }
 }
 
@@ -61,8 +56,6 @@ proof fn flipped_word_is_written(words: [u64], flipped: [u64], index: Int, bits:
     words.with_item_at(index, words[index] | bits),
     flipped.with_item_at(index, flipped[index] & ~bits),
   )
-
-  prove ~(words[index] | bits) == (~words[index] & ~bits) by bits
 }
 
 spec fn flood_of_blanks(cells: [u8], map: Board, start: Patch) -> Flood {
@@ -104,13 +97,6 @@ proof fn patch_is_at_edge(cells: [u8], map: Board, marked: [u64], patch: Patch, 
   } else if patch.start().x == 0 {
     room_rules.outside_is_void(cells, patch.start().step(:west))
     room_rules.outside_spreads(cells, patch.start(), :west)
-    prove patch.has(patch.start())
-  } else {
-    prove every cell: Cell {
-      if patch.has(cell) { is_on_map(cells, cell) and cell.x > 0 }
-    } by {
-      prove not has_bit(known, cell.x - patch.word * lanes)
-    }
   }
 }
 
@@ -130,15 +116,10 @@ proof fn pit_is_closed(cells: [u8], before: Board, after: Board, flood: Flood, o
 
   claim has_closed_pits(cells, after)
 
-  flood_is_over(flood, open)
   flipped_words_are_read(after.filled, open, after.starts)
-  unfold has_closed_pits(cells, before)
   prove every cell: Cell, side: Side {
     if flood.took(open, cell) { is_filled(after, cell.step(side)) }
   } by {
     neighbors_have_places(cells, before.starts, before.solid.size, cell)
-    prove not has(open, after.starts, cell.step(side))
   }
-
-  unfold has_closed_pits(cells, after)
 }

@@ -13,23 +13,11 @@ pub spec fn opposite(side: Side) -> Side {
 proof fn reaches_outside(cells: [u8], cell: Cell, steps: Steps) {
   require is_outside_within(cells, cell, steps.count)
   claim is_outside(cells, cell)
-
-  unfold is_outside(cells, cell)
 }
 
 pub proof fn outside_is_void(cells: [u8], cell: Cell) {
   claim if is_outside(cells, cell) { is_void(cells, cell) }
   claim is_on_map(cells, cell) or is_outside(cells, cell)
-
-  unfold is_outside(cells, cell)
-  prove every steps: Steps {
-    if is_outside_within(cells, cell, steps.count) { is_void(cells, cell) }
-  } by {
-    unfold is_outside_within(cells, cell, steps.count)
-  }
-
-  unfold is_outside_within(cells, cell, 0)
-  if not is_on_map(cells, cell) { reaches_outside(cells, cell, Steps { count: 0 }) }
 }
 
 pub proof fn outside_spreads(cells: [u8], cell: Cell, side: Side) {
@@ -60,8 +48,6 @@ pub proof fn closed_set_isnt_outside(cells: [u8], is_in: fn(Cell) -> Bool, cell:
   prove every steps: Steps { not is_outside_within(cells, cell, steps.count) } by {
     stays_closed_in(cells, is_in, cell, steps.count)
   }
-
-  unfold is_outside(cells, cell)
 }
 
 pub spec fn is_closed_in(cells: [u8], is_in: fn(Cell) -> Bool) -> Bool {
@@ -78,7 +64,6 @@ proof fn stays_closed_in(cells: [u8], is_in: fn(Cell) -> Bool, cell: Cell, steps
   decreases max(steps, 0)
   claim not is_outside_within(cells, cell, steps)
 
-  unfold is_outside_within(cells, cell, steps)
   if steps > 0 and is_void(cells, cell) {
     prove every side: Side { not is_outside_within(cells, cell.step(side), steps - 1) } by {
       stays_closed_in(cells, is_in, cell.step(side), steps - 1)
@@ -91,7 +76,6 @@ pub proof fn comment_is_outside(cells: [u8], cell: Cell) {
   decreases max(cell.x + 1, 0)
   claim is_outside(cells, cell)
 
-  outside_is_void(cells, cell)
   if cell.x >= 0 {
     comment_is_outside(cells, cell.step(:west))
     outside_spreads(cells, cell, :west)
@@ -101,16 +85,11 @@ pub proof fn comment_is_outside(cells: [u8], cell: Cell) {
 proof fn reaches_room(cells: [u8], from: Cell, to: Cell, steps: Steps) {
   require share_room_within(cells, from, to, steps.count)
   claim share_room(cells, from, to)
-
-  unfold share_room(cells, from, to)
 }
 
 pub proof fn shares_own_room(cells: [u8], cell: Cell) {
   require is_indoors(cells, cell)
   claim share_room(cells, cell, cell)
-
-  unfold share_room_within(cells, cell, cell, 0)
-  reaches_room(cells, cell, cell, Steps { count: 0 })
 }
 
 pub proof fn room_spreads(cells: [u8], from: Cell, cell: Cell, side: Side) {
@@ -148,7 +127,6 @@ pub proof fn holds_in_whole_room(cells: [u8], holds: fn(Cell) -> Bool, from: Cel
   require is_same_in_rooms(cells, holds), share_room(cells, from, to)
   claim holds(from) == holds(to) and is_indoors(cells, from) and is_indoors(cells, to)
 
-  unfold share_room(cells, from, to)
   prove every steps: Steps {
     if share_room_within(cells, from, to, steps.count) {
       holds(from) == holds(to) and is_indoors(cells, from) and is_indoors(cells, to)
@@ -163,7 +141,6 @@ proof fn holds_along_walk(cells: [u8], holds: fn(Cell) -> Bool, from: Cell, to: 
   decreases max(steps, 0)
   claim holds(from) == holds(to) and is_indoors(cells, from) and is_indoors(cells, to)
 
-  unfold share_room_within(cells, from, to, steps)
   if to == from { return }
   prove every side: Side {
     if share_room_within(cells, from, to.step(side), steps - 1) {
@@ -196,15 +173,11 @@ pub proof fn room_is_shared(cells: [u8], third: Cell, from: Cell, to: Cell) {
   }
 
   holds_in_whole_room(cells, cell => share_room(cells, from, cell), third, from)
-  holds_in_whole_room(cells, cell => share_room(cells, from, cell), third, to)
-  shares_own_room(cells, from)
 }
 
 proof fn has_escaped(cells: [u8], cell: Cell, steps: Steps) {
   require escapes(cells, [], cell, steps.count)
   claim can_escape(cells, [], cell)
-
-  unfold can_escape(cells, [], cell)
 }
 
 proof fn neighbor_escapes(cells: [u8], cell: Cell, side: Side) {
@@ -230,11 +203,6 @@ proof fn neighbor_escapes(cells: [u8], cell: Cell, side: Side) {
 proof fn outside_escapes(cells: [u8], cell: Cell) {
   require is_outside(cells, cell)
   claim can_escape(cells, [], cell)
-
-  prove every other: Cell { is_on_map(cells, other) or can_escape(cells, [], other) } by {
-    unfold escapes(cells, [], other, 0)
-    has_escaped(cells, other, Steps { count: 0 })
-  }
 
   prove every other: Cell, side: Side {
     if is_void(cells, other) and can_escape(cells, [], other.step(side)) {
@@ -270,14 +238,10 @@ proof fn room_is_sealed(cells: [u8], leaks: [Leak], dot: Cell, cell: Cell, steps
   claim not escapes(cells, leaks, cell, steps)
 
   room_is_indoors(cells, dot, cell)
-  outside_is_void(cells, cell)
-  unfold escapes(cells, leaks, cell, steps)
   if steps <= 0 { return }
   prove every side: Side {
     is_reported(leaks, cell, side) or not escapes(cells, leaks, cell.step(side), steps - 1)
   } by {
-    unfold has_every_gap(cells, leaks)
-    unfold escapes(cells, leaks, cell.step(side), steps - 1)
     if is_indoors(cells, cell.step(side)) {
       room_spreads(cells, dot, cell.step(side), opposite(side))
       room_is_sealed(cells, leaks, dot, cell.step(side), steps - 1)

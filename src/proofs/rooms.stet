@@ -28,28 +28,11 @@ proof fn pits_are_filled(cells: [u8], map: Board, suspects: [Patch]) {
     if is_exposed(cells, map, cell) { covers(suspects, cell) }
   }
 
-  unfold has_closed_pits(cells, map)
-  unfold are_suspects_for(cells, suspects)
   prove every cell: Cell {
     if is_filled(map, cell) { not is_outside(cells, cell) }
   } by {
     room_rules.closed_set_isnt_outside(cells, other => is_filled(map, other), cell)
   }
-
-  prove every cell: Cell, side: Side {
-    if is_open(cells, map, cell, side) { covers(suspects, cell) }
-  }
-
-  unfold has_rooms_as_ground(cells, map)
-}
-
-proof fn ground_is_indoors(cells: [u8], map: Board, cell: Cell, side: Side) {
-  require is_traceable(cells, map), is_ground(cells, map, cell)
-  claim room_rules.is_indoors(cells, cell)
-  claim is_ground(cells, map, cell.step(side)) == room_rules.is_indoors(cells, cell.step(side))
-  claim is_open(cells, map, cell, side) == is_outside(cells, cell.step(side))
-
-  unfold has_rooms_as_ground(cells, map)
 }
 
 spec fn is_traced(cells: [u8], map: Board, marked: [u64], cell: Cell) -> Bool {
@@ -88,17 +71,10 @@ proof fn untraced_ground_is_read(cells: [u8], map: Board, marked: [u64], open: [
   claim every cell: Cell {
     has(open, map.starts, cell)
       == (is_ground(cells, map, cell) and not has(marked, map.starts, cell))
-  } by {
-    unfold has(open, map.starts, cell)
-    unfold has(marked, map.starts, cell)
-    unfold has(map.filled, map.starts, cell)
-    unfold has(map.solid, map.starts, cell)
   }
 
   claim every cell: Cell {
     if is_ground(cells, map, cell) { room_rules.is_indoors(cells, cell) }
-  } by {
-    ground_is_indoors(cells, map, cell, :north)
   }
 }
 
@@ -109,9 +85,6 @@ proof fn untraced_word_is_written(map: Board, marked: [u64], open: [u64], index:
     marked.with_item_at(index, marked[index] | bits),
     open.with_item_at(index, open[index] & ~bits),
   )
-
-  ground = map.filled[index] & ~map.solid[index]
-  prove (ground & ~(marked[index] | bits)) == (ground & ~marked[index] & ~bits) by bits
 }
 
 // The bit before a row's first is padding, so a room can't run on into the row above.
@@ -136,7 +109,6 @@ proof fn dot_is_typed(cells: [u8], cell: Cell) {
   require room_rules.is_indoors(cells, cell)
   claim is_dot(cells, cell) == (cells.get(rules.line_start(cells, cell.line) + cell.x) == '.')
 
-  room_rules.outside_is_void(cells, cell)
   if cells.get(rules.line_start(cells, cell.line)) == ';' {
     room_rules.comment_is_outside(cells, cell)
   }
@@ -183,9 +155,6 @@ proof fn one_more_gap(gaps: [Gap], gap: Gap) {
     starts_gap(gaps + [gap], cell, side)
       == (starts_gap(gaps, cell, side) or (gap.side == side and cell_at(gap.start) == cell))
   }
-
-  prove (gaps + [gap])[gaps.size] == gap
-  prove every n in 0..gaps.size { (gaps + [gap])[n] == gaps[n] }
 }
 
 proof fn run_is_in_room(cells: [u8], map: Board, room: Cell, gap: Gap, steps: Int) {
@@ -198,8 +167,6 @@ proof fn run_is_in_room(cells: [u8], map: Board, room: Cell, gap: Gap, steps: In
   spec cell = along(cell_at(gap.start), gap.side, steps)
   claim share_room(cells, room, cell) and is_outside(cells, cell.step(gap.side))
 
-  prove room_rules.is_in_gap(gap, cell)
-  ground_is_indoors(cells, map, cell, gap.side)
   if steps > 0 {
     run_is_in_room(cells, map, room, gap, steps - 1)
     room_rules.room_spreads(cells, room, cell, room_rules.opposite(forward(gap.side)))
@@ -256,13 +223,7 @@ proof fn opening_is_in_gap(
   neighbors_have_places(flood.cells, map.starts, map.solid.size, cell)
   before = along(cell, side, -1)
   if is_open(flood.cells, map, before, side) {
-    prove before == cell.step(room_rules.opposite(forward(side)))
     opening_is_in_gap(flood, map, open, gaps, before, side)
-    prove every gap in gaps {
-      if gap.side == side and room_rules.is_in_gap(gap, before) { room_rules.is_in_gap(gap, cell) }
-    }
-  } else {
-    prove starts_gap(gaps, cell, side)
   }
 }
 
@@ -290,7 +251,6 @@ proof fn room_is_traced(flood: Flood, map: Board, open: [u64], before: [u64], ma
 
   flood_is_over(flood, open)
   untraced_ground_is_read(flood.cells, map, before, flood.open)
-  untraced_ground_is_read(flood.cells, map, marked, open)
   unfold has_whole_rooms(flood.cells, map, before)
   prove every cell: Cell, side: Side {
     if flood.took(open, cell) and is_ground(flood.cells, map, cell.step(side)) {
@@ -298,10 +258,7 @@ proof fn room_is_traced(flood: Flood, map: Board, open: [u64], before: [u64], ma
     }
   } by {
     prove cell.step(side).step(room_rules.opposite(side)) == cell
-    prove not is_traced(flood.cells, map, before, cell.step(side))
   }
-
-  unfold has_whole_rooms(flood.cells, map, marked)
 }
 
 proof fn room_has_no_other_cell(flood: Flood, map: Board, open: [u64], dot: Cell, cell: Cell) {
@@ -312,14 +269,6 @@ proof fn room_has_no_other_cell(flood: Flood, map: Board, open: [u64], dot: Cell
 
   require flood.took(open, cell), share_room(flood.cells, dot, cell)
   claim flood.took(open, dot)
-
-  prove every other: Cell, side: Side {
-    if flood.took(open, other) and room_rules.is_indoors(flood.cells, other.step(side)) {
-      flood.took(open, other.step(side))
-    }
-  } by {
-    ground_is_indoors(flood.cells, map, other, side)
-  }
 
   room_rules.holds_in_whole_room(flood.cells, other => flood.took(open, other), dot, cell)
 }
@@ -336,8 +285,6 @@ proof fn leak_is_real(cells: [u8], map: Board, start: Cell, leak: Leak) {
     room_rules.room_is_shared(cells, start, room, cell_at(gap.start))
     run_is_real(cells, map, room, gap)
   }
-
-  unfold room_rules.is_real_leak(cells, leak)
 }
 
 spec fn has_no_dot(cells: [u8], cell: Cell) -> Bool {
@@ -357,16 +304,6 @@ spec fn are_all_reported(cells: [u8], map: Board, marked: [u64], leaks: [Leak]) 
   }
 }
 
-proof fn one_more_leak(leaks: [Leak], leak: Leak) {
-  claim every cell: Cell, side: Side {
-    room_rules.is_reported(leaks + [leak], cell, side)
-      == (room_rules.is_reported(leaks, cell, side) or room_rules.has_gap_at(leak.gaps, cell, side))
-  }
-
-  prove (leaks + [leak])[leaks.size] == leak
-  prove every n in 0..leaks.size { (leaks + [leak])[n] == leaks[n] }
-}
-
 proof fn no_gap_is_missed(cells: [u8], map: Board, marked: [u64], leaks: [Leak]) {
   require is_traceable(cells, map), are_all_reported(cells, map, marked, leaks)
   require every cell: Cell {
@@ -375,24 +312,11 @@ proof fn no_gap_is_missed(cells: [u8], map: Board, marked: [u64], leaks: [Leak])
 
   claim room_rules.has_every_gap(cells, leaks)
 
-  prove every cell: Cell, side: Side {
-    if is_ground(cells, map, cell) and room_rules.is_indoors(cells, cell.step(side)) {
-      is_ground(cells, map, cell.step(side))
-    }
-  } by {
-    ground_is_indoors(cells, map, cell, side)
-  }
-
   prove every dot: Cell, cell: Cell, side: Side {
     if is_dot(cells, dot) and share_room(cells, dot, cell) and is_outside(cells, cell.step(side)) {
       room_rules.is_reported(leaks, cell, side)
     }
   } by {
     room_rules.holds_in_whole_room(cells, other => is_ground(cells, map, other), dot, cell)
-    ground_is_indoors(cells, map, cell, side)
-    prove is_exposed(cells, map, cell) by { cases side }
-    unfold has_no_dot(cells, cell)
   }
-
-  unfold room_rules.has_every_gap(cells, leaks)
 }

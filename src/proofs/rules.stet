@@ -31,9 +31,6 @@ pub proof fn lines_are_in_order(cells: [u8], a: Int, b: Int) {
   claim if 1 <= a < b and a <= line_count(cells) { line_start(cells, a) < line_start(cells, b) }
 
   newlines_are_in_order(cells, cells.size)
-  unfold line_start(cells, a)
-  unfold line_start(cells, b)
-  unfold line_count(cells)
 }
 
 // A line runs up to the first newline, or else to the end.
@@ -47,9 +44,6 @@ pub proof fn line_ends_at_newline(cells: [u8], line: Int) {
   claim every i in start..end { cells[i] != '\n' }
 
   newlines_are_in_order(cells, cells.size)
-  unfold line_start(cells, line)
-  unfold line_start(cells, line + 1)
-  unfold line_count(cells)
 }
 
 pub proof fn line_is_beyond(cells: [u8], line: Int) {
@@ -57,10 +51,6 @@ pub proof fn line_is_beyond(cells: [u8], line: Int) {
   claim if line > line_count(cells) {
     line_start(cells, line) == cells.size + Int(lacks_newline(cells))
   }
-
-  newlines_are_in_order(cells, cells.size)
-  unfold line_start(cells, line)
-  unfold line_count(cells)
 }
 
 pub proof fn last_line_ends(cells: [u8]) {
@@ -70,9 +60,6 @@ pub proof fn last_line_ends(cells: [u8]) {
 pub proof fn is_empty_beyond(cells: [u8], line: Int) {
   require line < 1 or line > line_count(cells)
   claim width(cells, line) == 0
-
-  line_is_beyond(cells, line)
-  line_is_beyond(cells, line + 1)
 }
 
 pub proof fn newlines_grow(cells: [u8], from: Int, to: Int) {
@@ -90,11 +77,6 @@ pub proof fn newlines_grow(cells: [u8], from: Int, to: Int) {
 pub proof fn line_has_cell(cells: [u8], line: Int, at: Int) {
   require 0 <= at < cells.size, line_start(cells, line) <= at < line_start(cells, line + 1)
   claim line_of(cells, at) == line
-
-  own = line_of(cells, at)
-  cell_has_line(cells, at)
-  if own < line { lines_are_in_order(cells, own + 1, line) }
-  if line < own { lines_are_in_order(cells, line + 1, own) }
 }
 
 pub proof fn encoded_in_parts(cells: [u8], from: Int, middle: Int, to: Int) {
@@ -102,19 +84,12 @@ pub proof fn encoded_in_parts(cells: [u8], from: Int, middle: Int, to: Int) {
   decreases to - middle
   claim encoded(cells[from..to]) == encoded(cells[from..middle]) + encoded(cells[middle..to])
 
-  unfold encoded(cells[middle..to])
-  if middle < to {
-    encoded_in_parts(cells, from, middle, to - 1)
-    one_more_encoded(cells, from, to - 1)
-    one_more_encoded(cells, middle, to - 1)
-  }
+  if middle < to { encoded_in_parts(cells, from, middle, to - 1) }
 }
 
 pub proof fn one_more_encoded(cells: [u8], from: Int, at: Int) {
   require 0 <= from <= at < cells.size
   claim encoded(cells[from..at + 1]) == encoded(cells[from..at]) + bytes_of(cells[at])
-
-  unfold encoded(cells[from..at + 1])
 }
 
 pub proof fn ascii_is_itself(cells: [u8]) {
@@ -122,7 +97,6 @@ pub proof fn ascii_is_itself(cells: [u8]) {
   decreases cells.size
   claim encoded(cells) == cells
 
-  unfold encoded(cells)
   if cells.size > 0 { ascii_is_itself(cells[..cells.size - 1]) }
 }
 
@@ -134,17 +108,9 @@ pub proof fn cell_has_line(cells: [u8], at: Int) {
     and 0 <= line_start(cells, line) <= at < line_start(cells, line + 1)
 
   newlines_grow(cells, at, cells.size)
-  newlines_are_in_order(cells, at)
-  last_line_ends(cells)
-  unfold line_count(cells)
-  unfold line_start(cells, line)
-  unfold line_start(cells, line + 1)
 }
 
 pub proof fn line_starts_after_newline(cells: [u8], at: Int) {
   require 0 <= at <= cells.size, at == 0 or cells[at - 1] == '\n'
   claim line_start(cells, line_of(cells, at)) == at
-
-  newlines_grow(cells, at, cells.size)
-  unfold line_start(cells, line_of(cells, at))
 }

@@ -49,8 +49,8 @@ spec fn is_row_for(unwanted: u64, group: Int, row: u64) -> Bool {
 proof fn ranks_add_up(row: u64, byte: Int) {
   require is_row(row), 0 <= byte < group_size
   claim rank(row, 0) == 0 and rank(row, group_size) == 2 * row.count_ones()
-  claim rank(row, byte + 1) == rank(row, byte) + Int(is_in_row(row, byte)) by { cases byte }
-  claim 0 <= rank(row, byte) and rank(row, byte + 1) <= group_size by { cases byte }
+  claim rank(row, byte + 1) == rank(row, byte) + Int(is_in_row(row, byte))
+  claim 0 <= rank(row, byte) and rank(row, byte + 1) <= group_size
 }
 
 proof fn bytes_are_picked(
@@ -129,9 +129,6 @@ spec fn read_up_to(text: [u8], at: Int, bytes: Int) -> Int {
 proof fn nothing_spills(text: [u8], at: Int) {
   require rules.is_between_chars(text, at)
   claim not rules.is_piece_tail(text, at)
-
-  rules.piece_stands_alone(text, at - 1)
-  rules.piece_stands_alone(text, at - 2)
 }
 
 // The first bytes of a block are usual, and the ones to drop are those that hold no symbol.
@@ -162,10 +159,7 @@ proof fn byte_is_read(text: [u8], at: Int, k: Int, symbol: u8) {
   rules.piece_stands_alone(text, here - 2)
   rules.piece_stands_alone(text, here - 1)
   rules.piece_stands_alone(text, here)
-  if text[here] < 0x80 { rules.one_more_ascii(text, here) }
   if rules.is_piece_at(text, here) { rules.one_more_piece(text, here) }
-  if rules.is_piece_at(text, here - 2) { rules.one_more_piece(text, here - 2) }
-  cases k % 2 == 0
 }
 
 proof fn bytes_are_read(text: [u8], at: Int, symbols: Block, unwanted: u64, bytes: Int) {
@@ -192,13 +186,6 @@ proof fn pieces_are_apart(text: [u8], at: Int, pieces: u64) {
   }
 
   claim are_apart(pieces)
-
-  overlaps = pieces & ((pieces >> 1) | (pieces >> 2))
-  if overlaps != 0 {
-    k = masks.first_set_bit(overlaps)
-    prove has_bit(pieces, k) and (has_bit(pieces, k + 1) or has_bit(pieces, k + 2))
-    rules.piece_stands_alone(text, at + k)
-  }
 }
 
 proof fn times_seven(pieces: u64) {
@@ -210,8 +197,6 @@ proof fn times_seven(pieces: u64) {
 
   claim pieces.mul_high(7)
     == if has_bit(pieces, 63) { 3 } else if has_bit(pieces, 62) { 1 } else { 0 }
-
-  prove bytes_of(pieces) == (pieces | (pieces <<% 1) | (pieces <<% 2)) by bits
 }
 
 proof fn whole_block_is_read(text: [u8], at: Int, block: Decoded, spilled: u64, piece_bytes: u64) {
@@ -234,14 +219,11 @@ proof fn whole_block_is_read(text: [u8], at: Int, block: Decoded, spilled: u64, 
   prove every k in 0..lanes {
     has_bit(piece_bytes, k)
       == (rules.is_piece_at(text, at + k) or rules.is_piece_tail(text, at + k))
-  } by {
-    prove has_bit(piece_bytes, k) == (has_bit(bytes_of(block.pieces), k) or has_bit(spilled, k))
   }
 
   prove every k in 0..lanes {
     has_bit(piece_bytes & ~block.pieces, k) == rules.is_piece_tail(text, at + k)
   } by {
-    rules.piece_stands_alone(text, at + k - 1)
     rules.piece_stands_alone(text, at + k - 2)
   }
 
@@ -251,9 +233,7 @@ proof fn whole_block_is_read(text: [u8], at: Int, block: Decoded, spilled: u64, 
 proof fn one_more_bit(bits: u64, k: Int) {
   require 0 <= k < 64
   claim (bits & low_bits(k + 1)).count_ones()
-      == (bits & low_bits(k)).count_ones() + Int(has_bit(bits, k)) by {
-    cases k
-  }
+    == (bits & low_bits(k)).count_ones() + Int(has_bit(bits, k))
 }
 
 // Each piece takes three bytes, and makes one cell.
@@ -297,29 +277,19 @@ proof fn start_of_block_is_read(text: [u8], at: Int, block: Decoded, whole: u64,
   claim rules.cells_before(text, at + usual) == rules.cells_before(text, at) + written[..cells]
 
   nothing_spills(text, at)
-  prove every k in 0..lanes {
-    has_bit(whole, k) == (k < lanes - 2 and rules.is_piece_at(text, at + k))
-  }
 
   pieces_are_apart(text, at, whole)
   times_seven(whole)
-  unusual = block.not_ascii & ~bytes_of(whole)
-  prove every k in 0..usual { text[at + k] < 0x80 or has_bit(bytes_of(whole), k) } by {
-    prove not has_bit(unusual, k)
-  }
+  prove every k in 0..usual { text[at + k] < 0x80 or has_bit(bytes_of(whole), k) }
 
   prove every k in 0..usual { has_bit(whole, k) == rules.is_piece_at(text, at + k) } by {
     rules.piece_stands_alone(text, at + k - 2)
     rules.piece_stands_alone(text, at + k - 1)
-    rules.piece_stands_alone(text, at + k)
   }
 
   prove not rules.is_piece_tail(text, at + usual) by {
     rules.piece_stands_alone(text, at + usual - 2)
     rules.piece_stands_alone(text, at + usual - 1)
-    prove usual == text.size - at or usual == lanes or has_bit(unusual, usual)
-    prove usual < 1 or has_bit(whole, usual - 1) == rules.is_piece_at(text, at + usual - 1)
-    prove usual < 2 or has_bit(whole, usual - 2) == rules.is_piece_at(text, at + usual - 2)
   }
 
   unwanted = bytes_of(whole) & ~whole
@@ -327,12 +297,8 @@ proof fn start_of_block_is_read(text: [u8], at: Int, block: Decoded, whole: u64,
     has_bit(unwanted, k) == rules.is_piece_tail(text, at + k)
   } by {
     rules.piece_stands_alone(text, at + k - 2)
-    rules.piece_stands_alone(text, at + k - 1)
-    prove has_bit(whole, k - 1) == rules.is_piece_at(text, at + k - 1)
-    prove has_bit(whole, k - 2) == rules.is_piece_at(text, at + k - 2)
   }
 
-  prove every k in 0..usual { rules.is_usual(text, at + k) }
   bytes_are_read(text, at, block.symbols, unwanted, usual)
   cells_are_counted(text, at, whole, usual)
   staying_bytes_grow(block.symbols, unwanted, usual, lanes)
@@ -353,13 +319,5 @@ proof fn special_char_is_read(text: [u8], at: Size, char: Char, size: Int) {
     }
 
   rules.one_more_char(text, at)
-  prove size == rules.char_size(text, at)
   prove if utf8_whole(text, at) { Int(char) == utf8_point(text, at) }
-  prove every later in at + 1..at + size { not rules.is_piece_at(text, later) } by {
-    rules.piece_has_bytes(text, later)
-  }
-
-  unfold rules.is_between_chars(text, at)
-  unfold rules.is_piece_at(text, at)
-  unfold rules.cells_at(text, at)
 }

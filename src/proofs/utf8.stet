@@ -56,9 +56,6 @@ fn has_picks_for(picks: [u8], row: u64, zeros: Int, first_cell: Int, cell: Int) 
 proof fn row_is_right(row: u64) {
   require is_row(row)
   claim is_row_right(first_picks, row, 0, 0) and is_row_right(second_picks, row, margin, half_size)
-
-  prove is_row_right(first_picks, u64(Int(row) / lanes * lanes), 0, 0)
-  prove is_row_right(second_picks, u64(Int(row) / lanes * lanes), margin, half_size)
 }
 
 proof fn picks_are_right(row: u64, cell: Int) {
@@ -161,12 +158,9 @@ proof fn cells_are_written(
   spec end = group_size_of(first, second, cells)
   claim 0 <= end <= lanes and bytes[..end] == rules.encoded(group[..cells])
 
-  if cells == 0 {
-    unfold rules.encoded(group[..0])
-  } else {
+  if cells == 0 {} else {
     cells_are_written(group, source, first, second, bytes, cells - 1)
     cell_is_written(group, source, first, second, bytes, cells - 1)
-    rules.one_more_encoded(group, 0, cells - 1)
   }
 }
 
@@ -176,5 +170,4 @@ proof fn group_is_written(group: [u8], source: Block, first: u64, second: u64, b
 
   cells_are_written(group, source, first, second, bytes, group_size)
   sizes_add_up(first, 0)
-  sizes_add_up(second, 0)
 }
