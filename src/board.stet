@@ -526,22 +526,24 @@ simd fn Board.place_rows(edit self, lines: Size, cells: ProofOnly<List<u8>>) -> 
   fitting(start + widest + vector_words + 1)
 }
 
-inline fn fitting(words: Int) -> Size { Size.of(words) else panic("a board fits in memory") }
+inline fn fitting(words: i128) -> Size { Size.of(words) else panic("a board fits in memory") }
 
 // Returns the word after the band.
 inline fn place_band(first_word: Size, stride: Size, edit starts: [Size]) -> Size {
   claim starts.size == 0 or starts[0] == first_word and result == starts[starts.size - 1] + stride
   claim every row in 1..starts.size { starts[row] == starts[row - 1] + stride }
 
+  end = fitting(i128(stride) * starts.size + first_word)
   var start = first_word
   for row in 0..starts.size {
-    invariant start == if row == 0 { first_word } else { starts[row - 1] + stride }
+    invariant start == first_word + row * stride
+    invariant row == 0 or start == starts[row - 1] + stride
 
     starts[row] = start
-    start = fitting(start + stride)
+    start += stride
   }
 
-  start
+  end
 }
 
 fn Board.cut_into_rows(edit self, cells: [u8]) {

@@ -204,17 +204,13 @@ inline fn decode_block(
   for k in 0..lanes {
     invariant every j in 0..k { is_symbol_for(whole_text, place, j, symbols[j]) }
 
-    middle = (before[k] & ~odd_lanes[k]) | (next[k] & odd_lanes[k])
-    last = (here[k] & ~odd_lanes[k]) | (after[k] & odd_lanes[k])
-    code = code_of(middle, last)
-    symbols[k] = if i8.wrap(here[k]) < 0 { code } else { here[k] }
+    symbols[k] = symbol_for(odd_lanes[k], before[k], here[k], next[k], after[k])
     prove is_symbol_for(whole_text, place, k, symbols[k]) by {
       prove odd_lanes[k] == if k % 2 == 1 { 0xFF } else { 0 }
       prove here[k] == byte_at(whole_text, place + k)
       prove next[k] == byte_at(whole_text, place + (k + 1))
       prove after[k] == byte_at(whole_text, place + (k + 2))
-      rules.piece_has_bytes(whole_text, if k % 2 == 1 { place + k } else { place + k - 2 })
-      code_is_its_cell(middle, last)
+      lane_is_decoded(whole_text, place, k, before[k], symbols[k])
     }
   }
 
@@ -232,6 +228,14 @@ inline fn decode_block(
     pieces: masks.bitmask_x64(k => is_piece(here[k], next[k], after[k])),
     not_ascii: masks.bitmask_x64(k => i8.wrap(here[k]) < 0),
   }
+}
+
+// `is_odd` has all its bits set in an odd lane, and none in an even one.
+inline fn symbol_for(is_odd: u8, before: u8, here: u8, next: u8, after: u8) -> u8 {
+  middle = (before & ~is_odd) | (next & is_odd)
+  last = (here & ~is_odd) | (after & is_odd)
+  code = code_of(middle, last)
+  if i8.wrap(here) < 0 { code } else { here }
 }
 
 const odd_lanes: Block = block_of(k => if k % 2 == 1 { 0xFF } else { 0 })

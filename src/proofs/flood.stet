@@ -82,7 +82,7 @@ spec fn spread_up(seeds: u64, open: u64) -> u64 {
   (((open +% (seeds & open)) ^ open) & open) | (seeds & open)
 }
 
-// These are the runs of open bits that have a seed. Each bit was reached from the one below it, and
+// These are the runs of open bits that have a seed. Each bit was reached from the one below it,
 // or else from the one above.
 spec fn is_spread(seeds: u64, open: u64, bits: u64) -> Bool {
   up = spread_up(seeds, open)

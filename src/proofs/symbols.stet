@@ -103,6 +103,29 @@ spec fn is_symbol_for(text: [u8], at: Int, k: Int, symbol: u8) -> Bool {
     and if rules.is_piece_at(text, start) { symbol == cell_of_piece(text, start) }
 }
 
+proof fn lane_is_decoded(text: [u8], at: Int, k: Int, before: u8, symbol: u8) {
+  spec here = at + k
+
+  require k >= 0, not rules.is_piece_at(text, here - 2) or before == byte_at(text, here - 1)
+  require symbol == symbol_for(
+    if k % 2 == 1 { 0xFF } else { 0 },
+    before,
+    byte_at(text, here),
+    byte_at(text, here + 1),
+    byte_at(text, here + 2),
+  )
+
+  claim is_symbol_for(text, at, k, symbol)
+
+  if k % 2 == 1 {
+    rules.piece_has_bytes(text, here)
+    code_is_its_cell(byte_at(text, here + 1), byte_at(text, here + 2))
+  } else {
+    rules.piece_has_bytes(text, here - 2)
+    code_is_its_cell(before, byte_at(text, here))
+  }
+}
+
 spec fn is_decoded(text: [u8], at: Int, block: Decoded) -> Bool {
   (every k in 0..lanes { is_symbol_for(text, at, k, block.symbols[k]) })
     and (every k in 0..lanes { has_bit(block.pieces, k) == rules.is_piece_at(text, at + k) })
