@@ -64,15 +64,24 @@ Through a pipe, the pipe sets the pace. To try it:
 Levels are streamed, but each is held whole, at about 3.5 bytes a cell and 35 a row.
 
 ## What's proved, and what's tested
-Three steps of the vector code are proved for every input:
-- Among ASCII symbols, only dashes, bars and doors can be joined to, and only spaces, `#` and control characters are classed as blank.
-- Given which of its eight neighbors are walls or doors, a wall gets an arm toward each one beside it, unless the two lie side by side in parallel walls, and gets no other.
-- Given which cells of a vector are walls or doors, choosing pieces leaves the doors and all the other cells as they were.
+The claims are about a *batch*, which is some whole levels that one core works on. `Tidier.tidy` in src/tidy.stet states most of them. The words that they use are defined a cell at a time, apart from the program's code, in src/rules.stet, src/room_rules.stet and src/level_rules.stet. The lemmas in src/proofs/ can be skipped.
 
-The rest is only tested, including reading and writing UTF-8, laying out and shifting the rows, drawing those arms as a piece, and all leak tracing:
-- Pieces and leaks match a plain cell-by-cell version (src/plain.tests), on generated maps with ragged rows.
-- Only walls change, and everything stays where it was typed.
-- Closing the reported gaps seals the map, and a flagged room leaks through each one of its gaps.
-- Cutting a collection into batches changes nothing, and the built program gives exactly the right maps and report for another 5,000 levels (test/collection.py).
+These are proved for any bytes, from the text that a batch is given to the text and the leaks that it gives back:
+1. Every wall gets the piece that the cell-by-cell rule gives it, in each style, even at the map's edges and on rows of uneven length. A wall that joins nothing keeps its direction.
+2. Only walls change. Every other byte is kept in its place, even one that isn't UTF-8.
+3. Each leak names a dot and at least one gap. Every cell of a gap is in that dot's room, and has the outside on the side that's named.
+4. A sealed room is never flagged: one can walk off the map from a flagged room's dot, without crossing a wall or a door.
+5. No leak is missed: with the reported gaps closed, one can't walk off the map from any dot.
+6. Levels are drawn the same alone as in a collection, and the same sides of the same cells are reported as open.
 
-Indexes and arithmetic that the compiler couldn't prove safe are checked at run time.
+It's also proved that input is only cut at an empty line or a comment, and that the batches have each of its bytes once, given that each read returns the file's bytes. In the code that cuts up input and tidies a batch, no index or slice is out of range. The build checks every row of the three large shuffle tables, and the proofs rely on that.
+
+The proofs stop at the batch, and don't say that a call ends or how long it takes. These are only tested:
+- Reading the files, sharing batches among the cores, and printing them in order. Several generated levels go through the whole tool, and are compared with a plain cell-by-cell version (src/plain.tests). The built program gives exactly the right maps and report for 5,000 more (test/collection.py).
+- That a stream is cut into batches at all, which keeps its memory small.
+- The report's wording, its line numbers after the first batch, the count of rooms, the options and the exit codes.
+- That a room is reported once and named by its *first* dot, that a straight run of open cells is one gap, and that the report is in reading order. These are compared with the plain version.
+
+The tests also try the six rules themselves, with code that shares nothing with the claims. They use ragged maps, Unicode spaces, byte-order marks, bytes that aren't UTF-8, and dungeons of up to 150 rows.
+
+A few things are checked at run time, and stop the tool if they fail: that a batch's rows fit in memory, that counts don't overflow, and the indexes and arithmetic outside the code above, as in src/pipeline.stet.
