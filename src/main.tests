@@ -1,4 +1,5 @@
 // These tests run the real main on a simulated machine.
+import tasks
 import server/scenarios { CommandResult, run_command, start_command }
 import ./plain
 import ./random_maps
@@ -107,6 +108,22 @@ test "a collection that several cores share comes out in order" with scenarios {
         stderr: expected.replace("NAME", name) + "12 rooms leak\n",
       }
     }
+  })
+}
+
+test "levels that come one at a time are printed before the input ends" with scenarios {
+  title = "; {"x".repeat(1000)}\n"
+  with_tool(() => {
+    process = start_command("")
+    for _ in 0..300 {
+      process.type_text(title + sealed)
+      _ = tasks.sleep(1s)
+    }
+
+    expect process.stdout().starts_with(title + sealed_tidy)
+    process.close_input()
+    expect process.wait_for_exit(1m) == 0
+    expect process.stdout() == (title + sealed_tidy).repeat(300)
   })
 }
 

@@ -60,6 +60,11 @@ test "levels are cut apart at each kind of separator" {
   expect parts("{"-".repeat(10)}{separator.text}|", 10).size == 2
 }
 
+test "levels that each fill a part of a file are cut apart" {
+  level = each("; a\n|.|\n", "   \n|.|\n", "|....|\n\n")
+  expect parts(level.repeat(5), level.size).count(batch => batch.has('.')) == 5
+}
+
 test "a level isn't cut, wherever its chunks end" {
   expect split("  -;\n  |;\n  -", each(1..12)).size == 1
 }
