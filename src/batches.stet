@@ -60,6 +60,19 @@ pub proof fn batches_are_whole_levels(file: [u8], part_size: Int, offset: Int) {
   batches_are_whole_levels(file, part_size, offset + part_size)
 }
 
+// A batch ends by the first break after its part, unless that's an empty line so wide that it would
+// fill a sixteenth of a part. So it has at most one level more than its part does.
+pub proof fn no_break_is_passed_over(file: [u8], part_size: Int, offset: Int, at: Int) {
+  require part_size > 0, 0 <= offset < at
+  require level_rules.is_break(file[..min(at + part_size.ceil_div(16), file.size)], at)
+  decreases at - offset
+  claim batch_start(file, part_size, offset) <= at
+
+  if offset + part_size < at {
+    no_break_is_passed_over(file, part_size, offset + part_size, at)
+  }
+}
+
 // Each read so far has given the file's own bytes.
 spec fn is_read_from(file: [u8]) -> Bool {
   every read_into(at, into) returned _ {
@@ -141,7 +154,7 @@ pub fn read_part<E>(
 }
 
 // Cuts up input that can only be read in order.
-pub type Splitter { min_size: Size, open: List<u8> = [] }
+pub type Splitter { min_size: Size, open: List<u8> = [] } where min_size > 0
 
 pub fn Splitter.new(min_size: Size) -> Splitter { Splitter { min_size } }
 
@@ -150,6 +163,13 @@ pub fn Splitter.add(edit self, chunk: [u8]) -> List<u8>? {
   // Nothing is lost, and the input is only cut before a break.
   claim (result else []) + @open == old @open + chunk
   claim if result is some(batch) { level_rules.is_break(batch + @open, batch.size) }
+
+  // Once a line has ended, a batch that's large enough doesn't run on past a break.
+  claim if chunk.has('\n') {
+    every at in @min_size..(result else @open).size {
+      not level_rules.is_break(old @open + chunk, at)
+    }
+  }
 
   cut = if @open.size + chunk.size >= @min_size { find_break(chunk) } else { none }
   @open.extend(chunk[..cut else chunk.size])
