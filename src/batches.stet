@@ -13,9 +13,12 @@ part proofs/batches
 // A batch of about this size is worked on within a core's cache.
 pub const usual_size = 192 * 1024
 
-// Where the batch of the part at `offset` starts: at the first break that lies within that part, or
-// else within a later one. It ends where the next part's starts, so each byte is in just one batch.
-pub spec fn batch_start(file: [u8], part_size: Int, offset: Int) -> Int {
+// A part's *window* runs this far into the next part, so that a break where the two meet is seen.
+inline fn overlap(part_size: Size) -> Size { part_size.ceil_div(16) }
+
+// Where the batch of the part at `offset` starts: at the first break within its window, or else
+// within a later one. It ends where the next part's starts, so each byte is in just one batch.
+pub spec fn batch_start(file: [u8], part_size: Size, offset: Int) -> Int {
   opaque
 
   require part_size > 0, offset >= 0
@@ -23,7 +26,7 @@ pub spec fn batch_start(file: [u8], part_size: Int, offset: Int) -> Int {
   claim min(offset, file.size) <= result <= file.size
 
   if offset == 0 or offset >= file.size { return min(offset, file.size) }
-  found = first_break(file[offset..min(offset + part_size, file.size)])
+  found = first_break(file[offset..min(offset + part_size + overlap(part_size), file.size)])
   if found is some(at) { offset + at } else { batch_start(file, part_size, offset + part_size) }
 }
 
@@ -48,7 +51,7 @@ spec fn is_first_break(chunk: [u8], found: Int?) -> Bool {
 }
 
 // A file is only cut between levels, and its batches are in order.
-pub proof fn batches_are_whole_levels(file: [u8], part_size: Int, offset: Int) {
+pub proof fn batches_are_whole_levels(file: [u8], part_size: Size, offset: Int) {
   require part_size > 0, offset >= 0
   decreases max(file.size - offset, 0)
 
@@ -58,11 +61,12 @@ pub proof fn batches_are_whole_levels(file: [u8], part_size: Int, offset: Int) {
 
   if offset == 0 or offset >= file.size { return }
   batches_are_whole_levels(file, part_size, offset + part_size)
+  overlap_is_cut_alike(file, part_size, offset)
 }
 
 // A batch ends by the first break after its part, unless that's an empty line so wide that it would
 // fill a sixteenth of a part. So it has at most one level more than its part does.
-pub proof fn no_break_is_passed_over(file: [u8], part_size: Int, offset: Int, at: Int) {
+pub proof fn no_break_is_passed_over(file: [u8], part_size: Size, offset: Int, at: Int) {
   require part_size > 0, 0 <= offset < at
   require level_rules.is_break(file[..min(at + part_size.ceil_div(16), file.size)], at)
   decreases at - offset
@@ -88,8 +92,8 @@ fn read_into<E>(at: Size, edit into: [u8], read: fn(Size, edit [u8]) fails E) {
 // Returns where the batch starts and ends in `buffer`, which grows if it has to. `read` has to fill
 // a slice from an offset in the file.
 //
-// A batch runs from the first break that lies within its part to the first that lies within a later
-// one. So it's empty if its part has no break.
+// A batch runs from the first break that lies within its window to the first that lies within a
+// later one. So it's empty if its part has no break.
 pub fn read_part<E>(
   number: Size,
   part_size: Size,
@@ -108,29 +112,31 @@ pub fn read_part<E>(
 
   offset = number * part_size
   available = file_size - offset
+  window = part_size + overlap(part_size)
 
   // The next part's first break is usually near its start, so that part is read in growing steps.
-  var step = part_size.ceil_div(16)
-  var size = min(part_size + step, available)
+  var step = overlap(part_size)
+  var size = min(window, available)
   buffer.grow_to(size, 0)
   read_into(offset, edit buffer[..size], read)
-  start = if number == 0 {
-    0
-  } else {
-    find_break(buffer[..min(part_size, size)]) else return (0, 0)
+  start = if number == 0 { 0 } else { find_break(buffer[..size]) else return (0, 0) }
+  prove every file: List<u8> {
+    batch_start(file, part_size, offset) <= batch_start(file, part_size, offset + part_size)
+  } by {
+    batches_are_whole_levels(file, part_size, offset)
   }
 
   spec var searched = part_size
   for later in part_size..available by part_size {
     invariant searched == later
-      and min(later, available) <= size <= min(min(later + part_size, available), buffer.size)
+      and min(later, available) <= size <= min(min(later + window, available), buffer.size)
     invariant every file: List<u8> {
       if file.size == file_size and is_read_from(file) {
         is_searched(file, part_size, offset, buffer[..size], start, searched)
       }
     }
 
-    later_end = min(later + part_size, available)
+    later_end = min(later + window, available)
     loop {
       invariant every file: List<u8> {
         if file.size == file_size and is_read_from(file) {
@@ -154,9 +160,20 @@ pub fn read_part<E>(
 }
 
 // Cuts up input that can only be read in order.
-pub type Splitter { min_size: Size, open: List<u8> = [] } where min_size > 0
+pub type Splitter {
+  min_size: Size,
+  open: List<u8> = [],
+  // The newline that the next search starts from, since a break may begin in an earlier chunk.
+  searched: Size = 0,
+} where min_size > 0
+  claim @searched == 0 or @open.get(@searched) == '\n'
+  claim every at in @min_size..@searched + 1 { not level_rules.is_break(@open, at) }
 
-pub fn Splitter.new(min_size: Size) -> Splitter { Splitter { min_size } }
+pub fn Splitter.new(min_size: Size) -> Splitter {
+  require min_size > 0
+
+  Splitter { min_size }
+}
 
 // Takes the next piece of the input, and returns a batch if that completes one.
 pub fn Splitter.add(edit self, chunk: [u8]) -> List<u8>? {
@@ -171,13 +188,25 @@ pub fn Splitter.add(edit self, chunk: [u8]) -> List<u8>? {
     }
   }
 
-  cut = if @open.size + chunk.size >= @min_size { find_break(chunk) } else { none }
-  @open.extend(chunk[..cut else chunk.size])
-  rest = chunk[try cut..]
+  chunk_start = @open.size
+  @open.extend(chunk)
+  proof breaks_are_settled(old @open, @open, @searched)
+  if @open.size < @min_size { return none }
+
+  // Waiting for a newline keeps a long line from being searched over and over.
+  last_newline = chunk_start + (try chunk.find_last('\n'))
+  from = max(@searched, @min_size - 1)
+  proof breaks_are_shifted(@open, from)
+  distance = find_break(@open[from..]) else {
+    @searched = last_newline
+    return none
+  }
 
   var next = List<u8>()
   next.reserve(2 * @min_size)
-  next.extend(rest)
+  next.extend(@open[from + distance..])
+  @open.truncate(from + distance)
+  @searched = 0
   replace(edit @open, next)
 }
 
@@ -185,6 +214,7 @@ pub fn Splitter.add(edit self, chunk: [u8]) -> List<u8>? {
 pub fn Splitter.finish(edit self) -> List<u8>? {
   claim (result else []) == old @open and @open.is_empty()
 
+  @searched = 0
   if @open.is_empty() { none } else { @open.take() }
 }
 

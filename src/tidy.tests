@@ -61,8 +61,11 @@ test "levels are cut apart at each kind of separator" {
 }
 
 test "levels that each fill a part of a file are cut apart" {
-  level = each("; a\n|.|\n", "   \n|.|\n", "|....|\n\n")
-  expect parts(level.repeat(5), level.size).count(batch => batch.has('.')) == 5
+  rows = "|.|\n".repeat(16)
+  level = each("; a\n" + rows, "   \n" + rows, rows + "\n")
+
+  // The first batch has two, since it runs to the first break after the second part starts.
+  expect parts(level.repeat(5), level.size).count(batch => batch.has('.')) == 4
 }
 
 test "a level isn't cut, wherever its chunks end" {

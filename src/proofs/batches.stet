@@ -41,9 +41,44 @@ proof fn suspect_is_tested(chunk: [u8], place: Int) {
   }
 }
 
+// More text doesn't change which of the lines up to a newline are breaks.
+proof fn breaks_are_settled(text: [u8], longer: [u8], newline: Int) {
+  require text.size <= longer.size, longer[..text.size] == text
+  claim if text.get(newline) == '\n' {
+    every at in 0..newline + 1 {
+      level_rules.is_break(longer, at) == level_rules.is_break(text, at)
+    }
+  }
+}
+
+proof fn breaks_are_shifted(text: [u8], from: Int) {
+  require 0 <= from <= text.size
+  claim every at in from + 1..text.size {
+    level_rules.is_break(text, at) == level_rules.is_break(text[from..], at - from)
+  }
+}
+
+// If a window's first break is in the next part, it's the next window's first too.
+proof fn overlap_is_cut_alike(file: [u8], part_size: Size, offset: Int) {
+  require part_size > 0, 0 < offset < file.size
+
+  spec next = offset + part_size
+  spec window = file[offset..min(next + overlap(part_size), file.size)]
+  claim if first_break(window) is some(at) and at > part_size {
+    batch_start(file, part_size, next) == offset + at
+  }
+
+  if first_break(window) is some(at) and at > part_size {
+    next_window = file[next..min(next + part_size + overlap(part_size), file.size)]
+    breaks_are_shifted(window, part_size)
+    breaks_are_settled(window[part_size..], next_window, at - part_size - 1)
+    prove first_break(next_window) == at - part_size
+  }
+}
+
 spec fn is_batch(
   file: [u8],
-  part_size: Int,
+  part_size: Size,
   offset: Int,
   buffer: [u8],
   found: (Size, Size),
@@ -60,7 +95,7 @@ spec fn is_batch(
 // `bytes` have been read from `offset`, and the batch runs from `start` to `later` or beyond.
 spec fn is_searched(
   file: [u8],
-  part_size: Int,
+  part_size: Size,
   offset: Int,
   bytes: [u8],
   start: Int,
@@ -68,7 +103,7 @@ spec fn is_searched(
 ) -> Bool {
   part_size > 0
     and offset >= 0
-    and 0 <= start <= min(later, bytes.size)
+    and 0 <= start <= bytes.size
     and offset + bytes.size <= file.size
     and bytes == file[offset..offset + bytes.size]
     and batch_start(file, part_size, offset) == offset + start
@@ -78,13 +113,13 @@ spec fn is_searched(
 
 proof fn later_part_is_searched(
   bytes: [u8],
-  part_size: Int,
+  part_size: Size,
   offset: Int,
   file_size: Int,
   start: Int,
   later: Int,
 ) {
-  spec later_end = min(later + part_size, file_size - offset)
+  spec later_end = min(later + part_size + overlap(part_size), file_size - offset)
 
   require part_size > 0, offset >= 0, 0 < later < later_end, later <= bytes.size <= later_end
 
