@@ -43,6 +43,11 @@ STET_CORES=4 "$PROGRAM" shrinking large 2> err | { head -c 1 > /dev/null; : > sh
 printf '%s\n' 'walltidy: "shrinking": it'"'"'s busy' \
   'large:7002:2: the room at 7002:2 is open to the east' '1 room leaks' | diff - err
 
+# The rooms that were reported before a file was given up are counted.
+yes '; a title that takes up some room' | head -n 700000 | cat leaky - > shrinking
+STET_CORES=4 "$PROGRAM" shrinking leaky 2> err | { head -c 1 > /dev/null; : > shrinking; cat > out; }
+expect_text err '2 rooms leak'
+
 expect_exit 0 "$PROGRAM" --help
 expect_text out usage
 
