@@ -1,6 +1,6 @@
 // These tests run the real main on a simulated machine.
 import tasks
-import server/scenarios { CommandResult, run_command, start_command }
+import server/scenarios { CommandResult, main_host, run_command, start_command }
 import ./plain
 import ./random_maps
 
@@ -141,6 +141,20 @@ test "large files that are shared out together each start afresh" with scenarios
         + report.repeat(2)
         + "4 rooms leak\n",
     }
+  })
+}
+
+test "whichever file call fails, the report covers just the maps that are printed" with scenarios {
+  set_time_limit(120s)
+  level = "; {"x".repeat(100_000)}\n" + leaky
+  calls_that_work = each(0..14)
+  scenarios.run(main, autostart: false, files: [("big", level.repeat(5)), ("leaky", leaky)], () => {
+    main_host().edit_disk(disk => { disk.failing_calls = [calls_that_work] })
+    result = run_command("big leaky")
+    rooms = result.stdout.count(leaky_tidy)
+    expect result.stderr.count("open to the east") == rooms
+    expect result.stderr.ends_with("\n" + report.summary(rooms))
+    expect result.exit_code == if rooms == 6 { 1 } else { 2 }
   })
 }
 

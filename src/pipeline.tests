@@ -1,0 +1,35 @@
+import system { FakeLog, FakeStdout, Stdout }
+import ./spares { Shelf }
+
+// A pipe that fails where it should have ended.
+shared type BrokenPipe { input: List<u8> }
+
+BrokenPipe is Stdin {
+  fn read(edit self, max_bytes: Int) -> Stdin.read {
+    if @input.is_empty() { return :failed(:other) }
+    rest = @input.split_off(min(max_bytes, @input.size))
+    :ok(replace(edit @input, rest))
+  }
+
+  fn read_into(edit self, edit into: [u8]) -> Stdin.read_into {
+    :ok(bytes) = @read(into.size) else return :failed(:other)
+    into[..bytes.size].copy_from(bytes)
+    :ok(bytes.size)
+  }
+
+  fn open_file(self) -> Stdin.open_file { :stream }
+  fn stat_file(self) -> Stdin.stat_file { :stream }
+}
+
+with Spares = Shelf.new(), Stdout = FakeStdout.new(), Log = FakeLog.new()
+
+test "wherever a pipe fails, each room that was reported is counted"
+    with Stdin = BrokenPipe { input: [] } {
+  // Each level has one gap, and two make a batch.
+  levels = each(0..10)
+  Stdin.input = "; {"x".repeat(100_000)}\n---\n|.\n---\n".repeat(levels).into_bytes()
+  totals = tidy_files([Job { path: none, file_name: "stdin", style: none }])
+  reported = Stdout.out.count(byte => byte == '\n')
+  expect totals.leaking_rooms == reported and reported >= levels - 2
+  expect totals.has_unread_file and Log.lines.size == 1
+}
