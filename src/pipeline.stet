@@ -57,8 +57,13 @@ fn work(job: Job, take output: Output, fill: fn(edit List<u8>) -> (Size, Size)) 
 // A huge level's report would otherwise take more memory than the level.
 const leaks_per_print = 256
 
-// What has been printed of one file.
-data Printed { lines: Int = 0, leaking_rooms: Int = 0, ends_mid_line: Bool = false }
+// What has been printed of one file. `failure` says why the rest of it couldn't be read.
+data Printed {
+  lines: Int = 0,
+  leaking_rooms: Int = 0,
+  ends_mid_line: Bool = false,
+  failure: io.Error? = none,
+}
 
 fn Printed.add(edit self, job: Job, take done: Done) {
   maps = done.output.bytes[done.start..done.end]
@@ -84,15 +89,14 @@ fn Totals.add(edit self, printed: Printed) {
   @files_left -= 1
   @leaking_rooms += printed.leaking_rooms
 
+  // The other files are still worth doing.
+  if printed.failure is some(cause) {
+    @has_unread_file = true
+    _ = io.report(0, "walltidy: {cause}")
+  }
+
   // Without this, the next file's first row would be pushed to the right.
   if printed.ends_mid_line and @files_left > 0 { print("\n") }
-}
-
-// The other files are still worth doing.
-fn Totals.give_up_file(edit self, cause: io.Error) {
-  @files_left -= 1
-  @has_unread_file = true
-  _ = io.report(0, "walltidy: {cause}")
 }
 
 pub fn tidy_files(jobs: [Job]) -> Totals {
@@ -100,17 +104,11 @@ pub fn tidy_files(jobs: [Job]) -> Totals {
   while totals.files_left > 0 {
     rest = jobs.last_items(totals.files_left)
     large = open_large_files(rest)
-    if not large.is_empty() {
+    if large.is_empty() {
+      totals.add(tidy_stream(rest[0]))
+    } else {
       totals = tidy_parts(large, rest, totals)
-      continue
     }
-
-    printed = tidy_stream(io.reader_or_stdin(rest[0].path), rest[0]) catch io.Error(cause) {
-      totals.give_up_file(cause)
-      continue
-    }
-
-    totals.add(printed)
   }
 
   totals
@@ -191,34 +189,33 @@ fn work_on_part(job: Job, large: LargeFile, part: Part, take output: Output) -> 
   PartDone { part, done, failure }
 }
 
-// `current` is none for the rest of a file that has been given up.
-type Progress { totals: Totals, current: Printed? = Printed {} }
+type Progress { totals: Totals, current: Printed = Printed {} }
 
 fn Progress.add(edit self, job: Job, take finished: PartDone) {
   PartDone { part, done, failure } = take finished
-  if @current is not none and failure is some(cause) {
-    @totals.give_up_file(cause)
-    @current = none
-  }
-
-  if edit @current is some(printed) {
-    printed.add(job, done)
-  } else {
-    Spares.keep_output(done.output)
-  }
-
-  if not part.is_last { return }
-  if @current is some(printed) { @totals.add(printed) }
-  @current = Printed {}
+  if @current.failure is none { @current.failure = failure }
+  if @current.failure is none { @current.add(job, done) } else { Spares.keep_output(done.output) }
+  if part.is_last { @totals.add(replace(edit @current, Printed {})) }
 }
 
-type Stream { reader: io.Reader, splitter: Splitter, has_ended: Bool = false }
+// A failure just ends the stream, since a fold that fails would drop the count of what it printed.
+type Stream {
+  reader: io.Reader,
+  splitter: Splitter,
+  has_ended: Bool = false,
+  failure: io.Error? = none,
+}
 
 data Batch { text: List<u8>, output: Output }
 
 fn Stream.next(edit self) -> Batch? {
-  text = try @next_text()
-  Batch { text, output: try spares.wait_for_output(ThisCore.me()) }
+  text = @next_text() catch cause {
+    @has_ended = true
+    @failure = cause
+    return none
+  }
+
+  Batch { text: try text, output: try spares.wait_for_output(ThisCore.me()) }
 }
 
 fn Stream.next_text(edit self) -> List<u8>? {
@@ -232,13 +229,14 @@ fn Stream.next_text(edit self) -> List<u8>? {
   @splitter.finish()
 }
 
-fn tidy_stream(take reader: io.Reader, job: Job) -> Printed {
+fn tidy_stream(job: Job) -> Printed {
+  reader = io.reader_or_stdin(job.path) catch cause { return Printed { failure: cause } }
   var stream = Stream { reader, splitter: Splitter.new(batches.usual_size) }, first = Printed {}
 
   // Most maps are one batch, which is done before other cores could be started.
   if stream.next() is some(batch) { first.add(job, work_on_batch(job, batch)) }
-  if stream.has_ended { return first }
-  (all_printed, _) = cores.fold_stream(
+  if stream.has_ended { return Printed { ..first, failure: stream.failure } }
+  (all_printed, ended) = cores.fold_stream(
     stream,
     Stream.next,
     :in_order,
@@ -247,7 +245,7 @@ fn tidy_stream(take reader: io.Reader, job: Job) -> Printed {
     (edit printed, take done) => printed.add(job, done),
   )
 
-  all_printed
+  Printed { ..all_printed, failure: ended.failure }
 }
 
 fn work_on_batch(job: Job, take batch: Batch) -> Done {
