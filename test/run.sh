@@ -54,4 +54,11 @@ expect_text out usage
 if [ -w /dev/full ]; then
   expect_exit 2 sh -c '"$PROGRAM" in > /dev/full'
   expect_text err 'the output is incomplete'
+
+  # A report that can't be saved is trouble too, but the maps are still finished.
+  cp leaky é
+  for name in leaky é; do
+    expect_exit 2 sh -c '"$PROGRAM" "$0" in 2> /dev/full' "$name"
+    tail -n 3 out | diff expected -
+  done
 fi
