@@ -1,5 +1,7 @@
 // These tests run the real main on a simulated machine.
+import system { FakeLog, FakeStdin, FakeStdout, FsError, Stdin, Stdout }
 import tasks
+import unix { FakeStderr, Stderr }
 import server/scenarios { CommandResult, main_host, run_command, start_command }
 import ./plain
 import ./random_maps
@@ -156,6 +158,24 @@ test "whichever file call fails, the report covers just the maps that are printe
     expect result.stderr.ends_with("\n" + report.summary(rooms))
     expect result.exit_code == if rooms == 6 { 1 } else { 2 }
   })
+}
+
+test "whichever write of the report fails, the maps are finished and the exit code says so"
+    with Stdin = FakeStdin.new(""),
+      Stdout = FakeStdout.new(),
+      Stderr = FakeStderr.new(),
+      Log = FakeLog.new(),
+      Spares = Shelf.new() {
+  // There's a write for each of the three batches, and one for the count.
+  title = "; {"x".repeat(200_000)}\n"
+  Stdin.input = (title + leaky).repeat(3).into_bytes()
+  for _ in 0..each(0..4) { Stderr.write.answer_next(:done) }
+  reason = each(FsError.full, FsError.other, FsError.closed)
+  Stderr.write.answer_next(:failed(reason))
+
+  // A reader that went away, as with `| head`, didn't want the rest.
+  expect run(Options { files: [], check: false }) == if reason is :closed { 1 } else { 2 }
+  expect Stdout.out == (title + leaky_tidy).repeat(3).bytes
 }
 
 // Words one of the plain version's gaps as the tool would, if its level came after some lines.
