@@ -37,10 +37,13 @@ fn run(options: Options) -> u8 {
     style,
   }))
 
-  exit_code: u8 = if totals.has_unread_file { exit_trouble } else { 0 }
-  if totals.leaking_rooms == 0 { return exit_code }
-  print_report(report.summary(totals.leaking_rooms), style)
-  max(exit_code, exit_leaks)
+  has_leaks = totals.leaking_rooms > 0
+  has_lost_summary = has_leaks and not print_report(report.summary(totals.leaking_rooms), style)
+  if totals.has_lost_report or has_lost_summary {
+    return io.report(exit_trouble, "walltidy: the report is incomplete")
+  }
+
+  if totals.has_unread_file { exit_trouble } else if has_leaks { exit_leaks } else { 0 }
 }
 
 fn main() -> u8 {

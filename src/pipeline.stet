@@ -19,17 +19,12 @@ pub fn print(bytes: [u8]) {
   io.write_stdout(bytes) catch cause { fail OutputLost { cause } }
 }
 
-const printable = ascii_set_where(byte => byte == '\n' or ' ' <= byte <= '~')
-
-// The report stays out of standard output if the map is going there.
-pub fn print_report(text: Str, style: Style?) {
-  if style is none {
-    print(text)
-  } else if text.bytes.skip(0, printable) == text.size {
-    _ = Stderr.write(text)  // This is what `print_error` would do, after a much slower test.
-  } else if text.strip_suffix("\n") is some(lines) {
-    io.print_error(lines)
-  }
+// The report stays out of standard output if the map is going there. Returns false if standard
+// error lost it, since the maps are still worth finishing. A reader that went away didn't want it.
+pub fn print_report(text: Str, style: Style?) -> Bool {
+  if style is not none { return Stderr.write(text) is :done | :failed(:closed) }
+  print(text)
+  true
 }
 
 // The maps to print are `output.bytes[start..end]`.
@@ -62,6 +57,7 @@ data Printed {
   lines: Int = 0,
   leaking_rooms: Int = 0,
   ends_mid_line: Bool = false,
+  has_lost_report: Bool = false,
   failure: io.Error? = none,
 }
 
@@ -74,7 +70,8 @@ fn Printed.add(edit self, job: Job, take done: Done) {
 
   leaks = done.tidied.leaks
   for some_leaks in leaks.chunks(leaks_per_print) {
-    print_report(report.describe(job.file_name, @lines, some_leaks), job.style)
+    text = report.describe(job.file_name, @lines, some_leaks)
+    if not print_report(text, job.style) { @has_lost_report = true }
   }
 
   @lines += done.tidied.lines
@@ -83,11 +80,17 @@ fn Printed.add(edit self, job: Job, take done: Done) {
 }
 
 // What has been printed of the files that are finished.
-pub data Totals { files_left: Int, leaking_rooms: Int = 0, has_unread_file: Bool = false }
+pub data Totals {
+  files_left: Int,
+  leaking_rooms: Int = 0,
+  has_unread_file: Bool = false,
+  has_lost_report: Bool = false,
+}
 
 fn Totals.add(edit self, printed: Printed) {
   @files_left -= 1
   @leaking_rooms += printed.leaking_rooms
+  if printed.has_lost_report { @has_lost_report = true }
 
   // The other files are still worth doing.
   if printed.failure is some(cause) {
