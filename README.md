@@ -41,6 +41,8 @@ The maps go to standard output and the report to standard error, or with `--chec
 | `;` at the start of a line | A comment. Use it for a title that has a dash or a dot |
 | anything else | Something that stands on the floor, or a label |
 
+Each character is one cell, even a tab or a wide one, so line maps up with spaces.
+
 The report has a line for each gap. It starts with the place of the floor cell that's open to the outside, which is the top or left one if the gap is wide, and it names the room by its first dot.
 
 ## Speed
@@ -71,15 +73,15 @@ These are proved for any bytes, from the text that a batch is given to the text 
 2. Only walls change. Every other byte is kept in its place, even one that isn't UTF-8.
 3. Each leak names a dot and at least one gap. Every cell of a gap is in that dot's room, and has the outside on the side that's named.
 4. A sealed room is never flagged: one can walk off the map from a flagged room's dot, without crossing a wall or a door.
-5. No leak is missed: with the reported gaps closed, one can't walk off the map from any dot.
+5. No leak is missed: with the reported gaps closed, one can't walk off the map from any dot. A gap into space that's closed in, as by a frame around the level, isn't a leak.
 6. Levels are drawn the same alone as in a collection, and the same sides of the same cells are reported as open.
 
-It's also proved that input is only cut at an empty line or a comment, and that the batches have each of its bytes once, given that each read returns the file's bytes. In the code that cuts up input and tidies a batch, no index or slice is out of range. The build checks every row of the three large shuffle tables, and the proofs rely on that.
+It's also proved that input is only cut at an empty line or a comment, and that the batches have each of its bytes once, given that each read returns the file's bytes. A batch that's large enough ends at the next such line, however the input arrives, unless that's a row of over 12 KB of spaces in a file. In the code that cuts up input and tidies a batch, no index or slice is out of range. The build checks every row of the three large shuffle tables, and the proofs rely on that.
 
 The proofs stop at the batch, and don't say that a call ends or how long it takes. These are only tested:
 - Reading the files, sharing batches among the cores, and printing them in order. Several generated levels go through the whole tool, and are compared with a plain cell-by-cell version (src/plain.tests). The built program gives exactly the right maps and report for 5,000 more (test/collection.py).
-- That a stream is cut into batches at all, which keeps its memory small.
-- The report's wording, its line numbers after the first batch, the count of rooms, the options and the exit codes.
+- That only a few batches are held at once, and that a stream's are printed before it ends.
+- The report's wording, its line numbers after the first batch, the count of rooms, the options and the exit codes. These are also tried with reads and writes that fail.
 - That a room is reported once and named by its *first* dot, that a straight run of open cells is one gap, and that the report is in reading order. These are compared with the plain version.
 
 The tests also try the six rules themselves, with code that shares nothing with the claims. They use ragged maps, Unicode spaces, byte-order marks, bytes that aren't UTF-8, and dungeons of up to 150 rows.
