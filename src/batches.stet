@@ -61,7 +61,6 @@ pub proof fn batches_are_whole_levels(file: [u8], part_size: Size, offset: Int) 
 
   if offset == 0 or offset >= file.size { return }
   batches_are_whole_levels(file, part_size, offset + part_size)
-  overlap_is_cut_alike(file, part_size, offset)
 }
 
 // A batch ends by the first break after its part, unless that's an empty line so wide that it would
@@ -122,8 +121,6 @@ pub fn read_part<E>(
   start = if number == 0 { 0 } else { find_break(buffer[..size]) else return (0, 0) }
   prove every file: List<u8> {
     batch_start(file, part_size, offset) <= batch_start(file, part_size, offset + part_size)
-  } by {
-    batches_are_whole_levels(file, part_size, offset)
   }
 
   spec var searched = part_size
@@ -190,13 +187,11 @@ pub fn Splitter.add(edit self, chunk: [u8]) -> List<u8>? {
 
   chunk_start = @open.size
   @open.extend(chunk)
-  proof breaks_are_settled(old @open, @open, @searched)
   if @open.size < @min_size { return none }
 
   // Waiting for a newline keeps a long line from being searched over and over.
   last_newline = chunk_start + (try chunk.find_last('\n'))
   from = max(@searched, @min_size - 1)
-  proof breaks_are_shifted(@open, from)
   distance = find_break(@open[from..]) else {
     @searched = last_newline
     return none

@@ -41,41 +41,6 @@ proof fn suspect_is_tested(chunk: [u8], place: Int) {
   }
 }
 
-// More text doesn't change which of the lines up to a newline are breaks.
-proof fn breaks_are_settled(text: [u8], longer: [u8], newline: Int) {
-  require text.size <= longer.size, longer[..text.size] == text
-  claim if text.get(newline) == '\n' {
-    every at in 0..newline + 1 {
-      level_rules.is_break(longer, at) == level_rules.is_break(text, at)
-    }
-  }
-}
-
-proof fn breaks_are_shifted(text: [u8], from: Int) {
-  require 0 <= from <= text.size
-  claim every at in from + 1..text.size {
-    level_rules.is_break(text, at) == level_rules.is_break(text[from..], at - from)
-  }
-}
-
-// If a window's first break is in the next part, it's the next window's first too.
-proof fn overlap_is_cut_alike(file: [u8], part_size: Size, offset: Int) {
-  require part_size > 0, 0 < offset < file.size
-
-  spec next = offset + part_size
-  spec window = file[offset..min(next + overlap(part_size), file.size)]
-  claim if first_break(window) is some(at) and at > part_size {
-    batch_start(file, part_size, next) == offset + at
-  }
-
-  if first_break(window) is some(at) and at > part_size {
-    next_window = file[next..min(next + part_size + overlap(part_size), file.size)]
-    breaks_are_shifted(window, part_size)
-    breaks_are_settled(window[part_size..], next_window, at - part_size - 1)
-    prove first_break(next_window) == at - part_size
-  }
-}
-
 spec fn is_batch(
   file: [u8],
   part_size: Size,
@@ -132,8 +97,5 @@ proof fn later_part_is_searched(
           or is_searched(file, part_size, offset, bytes, start, later + part_size)
       }
     }
-  } by {
-    whole_part = file[offset + later..offset + later_end]
-    prove bytes[later..] == whole_part[..bytes.size - later]
   }
 }
