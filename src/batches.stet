@@ -178,7 +178,8 @@ pub fn Splitter.add(edit self, chunk: [u8]) -> List<u8>? {
   claim (result else []) + @open == old @open + chunk
   claim if result is some(batch) { level_rules.is_break(batch + @open, batch.size) }
 
-  // Once a line has ended, a batch that's large enough doesn't run on past a break.
+  // A batch is large enough, and once a line has ended, it doesn't then run on past a break.
+  claim if result is some(batch) { batch.size >= @min_size }
   claim if chunk.has('\n') {
     every at in @min_size..(result else @open).size {
       not level_rules.is_break(old @open + chunk, at)
