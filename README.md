@@ -41,9 +41,17 @@ The maps go to standard output and the report to standard error, or with `--chec
 | `;` at the start of a line | A comment. Use it for a title that has a dash or a dot |
 | anything else | Something that stands on the floor, or a label |
 
-Each character is one cell, even a tab or a wide one, so line maps up with spaces.
-
 The report has a line for each gap. It starts with the place of the floor cell that's open to the outside, which is the top or left one if the gap is wide, and it names the room by its first dot.
+
+## Limits
+- A tab is one cell, so line maps up with spaces.
+- A wide character or a combining accent is one cell, however it's shown. So a room with an emoji in it can look sealed, and yet be flagged or get the wrong corners.
+- `+` is always a door, so a room typed as `+--+` keeps its `+` corners.
+- Leaks don't pass diagonally, so a room that only lacks a corner is sealed.
+- Walls that lie side by side join only where one of them ends.
+- Blank space that's closed in isn't the outside. So a pit is no leak, and a level with a frame of walls around it never leaks, however many walls its rooms lack.
+- Text that isn't a comment is part of the map. Without a `;`, the title `Level 1. Orc-hold` has its dot flagged and its dash redrawn.
+- Box characters outside the four styles, such as `╤` and `╌`, aren't walls, so a room with one in its outer wall is flagged.
 
 ## Speed
 A map is laid out as rows of bits (src/board.stet). Walls' arms are found 512 cells at a time, by comparing each row with those above and below, shifted left and right, and their pieces are looked up 64 at a time (src/pieces.stet). Vector shuffles read and write the UTF-8 (src/symbols.stet, src/utf8.stet). Leaks are traced by a flood fill that starts only where floor touches a blank (src/leaks.stet). Each core reads its own part of a file (src/pipeline.stet).
