@@ -61,6 +61,29 @@ test "--check prints only the report" with scenarios {
   })
 }
 
+test "a tab reaches to the next tab stop, and is printed as typed" with scenarios {
+  with_tool(() => {
+    expect run_command("", input: "        ----\n\t|..|\n        ----\n")
+      == CommandResult { stdout: "        ┌──┐\n\t│..│\n        └──┘\n" }
+
+    typed = "┌──┐    ----\n│é.│ \t|..|\n└──┘\t----\n\n"
+      + "--------\t---\n|......|        |.|\n--------\t---\n"
+    tidied = "╔══╗    ╔══╗\n║é.║ \t║..║\n╚══╝\t╚══╝\n\n"
+      + "╔══════╗\t╔═╗\n║......║        ║.║\n╚══════╝\t╚═╝\n"
+    expect run_command("--style double", input: typed) == CommandResult { stdout: tidied }
+  })
+}
+
+test "the report counts a tab's cells" with scenarios {
+  with_tool(() => {
+    expect run_command("--check", input: "\t--\t--\n\t|........|\n        ----------\n")
+      == CommandResult {
+        exit_code: 1,
+        stdout: "stdin:2:11: the room at 2:10 is open to the north for 6 cells\n1 room leaks\n",
+      }
+  })
+}
+
 test "styles" with scenarios {
   with_tool(() => {
     expect run_command("--style double sealed").stdout == "╔═╗\n║.║\n╚═╝\n"
