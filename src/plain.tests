@@ -8,8 +8,24 @@ pub data Plan { rows: List<List<Char>> }
 
 pub fn Plan.new(text: Str) -> Plan { Plan { rows: text.split('\n').map(cells_of) } }
 
+// Where the next character goes, after one at `x`.
+fn next_x(x: Int, symbol: Char) -> Int {
+  if symbol == '\t' { (x / 8 + 1) * 8 } else if symbol == byte_order_mark { x } else { x + 1 }
+}
+
+// Returns the text with each tab typed out as spaces.
+pub fn without_tabs(text: Str) -> Text {
+  var out = "", x = 0
+  for symbol in text.chars {
+    if symbol == '\t' { out.add(" ".repeat(next_x(x, symbol) - x)) } else { out.push_char(symbol) }
+    x = if symbol == '\n' { 0 } else { next_x(x, symbol) }
+  }
+
+  out
+}
+
 fn cells_of(line: Str) -> List<Char> {
-  cells = line.char_list().filter(symbol => symbol != byte_order_mark)
+  cells = without_tabs(line).char_list().filter(symbol => symbol != byte_order_mark)
   if cells.first() == ';' { [] } else { cells }
 }
 
@@ -65,7 +81,7 @@ pub fn redraw(text: Str, style: Str) -> Text {
     for symbol in line.chars {
       is_cell = symbol != byte_order_mark
       out.push_char(if is_cell and plan.is_wall(x, y) { plan.piece(x, y, style) } else { symbol })
-      x += Int(is_cell)
+      x = next_x(x, symbol)
     }
   }
 

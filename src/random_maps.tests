@@ -34,6 +34,23 @@ pub fn sprawl(seed: u32, palette: Str) -> Text {
   text
 }
 
+// Swaps spaces for tabs, as an editor would, at about half of the places where that looks the same.
+pub fn with_tabs(seed: u32, text: Str) -> Text {
+  var rng = random.new(seed), out = ""
+  for y, line in text.split('\n').list() {
+    if y > 0 { out.push('\n') }
+    symbols = line.char_list()
+    for group in symbols.chunks(8) {
+      kept = (group.find_last_where(symbol => symbol != ' ') else -1) + 1
+      has_tab = kept < 8 and group.size == 8 and rng.chance(0.5)
+      for symbol in group.first_items(if has_tab { kept } else { 8 }) { out.push_char(symbol) }
+      if has_tab { out.push('\t') }
+    }
+  }
+
+  out
+}
+
 type Canvas = List<List<Char>>
 
 // Returns a level of up to 150 rows and five words across. Scribbles only have tiny rooms, whereas

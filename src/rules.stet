@@ -77,6 +77,26 @@ pub spec fn cells_at(text: [u8], at: Int) -> [u8] {
   if point == 0xFEFF { [] } else if is_unicode_space(point) { [' '] } else { ['?'] }
 }
 
+// How many of the cells before `end` come after the last newline.
+pub spec fn cells_in_row(cells: [u8], end: Int) -> Int {
+  opaque
+
+  decreases max(end, 0)
+  claim result >= 0
+
+  if end <= 0 or cells.get(end - 1) == '\n' { 0 } else { cells_in_row(cells, end - 1) + 1 }
+}
+
+// The spaces that a tab stands for after some cells. The next is in column 9, 17, 25 and so on.
+pub spec fn tab_after(cells: [u8]) -> [u8] {
+  opaque
+
+  claim result.size == 8 - cells_in_row(cells, cells.size) % 8
+  claim every symbol in result { symbol == ' ' }
+
+  range_list(cells_in_row(cells, cells.size) % 8, 8).map(_ => u8(' '))
+}
+
 // The cells of the characters that start before `end`.
 pub spec fn cells_before(text: [u8], end: Int) -> [u8] {
   opaque
@@ -84,7 +104,9 @@ pub spec fn cells_before(text: [u8], end: Int) -> [u8] {
   decreases max(end, 0)
   claim every symbol in result { is_cell(symbol) }
 
-  if 0 < end <= text.size { cells_before(text, end - 1) + cells_at(text, end - 1) } else { [] }
+  if not (0 < end <= text.size) { return [] }
+  before = cells_before(text, end - 1)
+  before + if text[end - 1] == '\t' { tab_after(before) } else { cells_at(text, end - 1) }
 }
 
 pub spec fn cells_of(text: [u8]) -> [u8] { cells_before(text, text.size) }

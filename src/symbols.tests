@@ -16,7 +16,12 @@ fn plainly_decoded(text: [u8]) -> (List<u8>, List<Int>) {
   while at < text.size {
     (char, size) = text.decode_char(at) else ('\u{FFFD}', 1)
     at += size
-    if Int(char) < 0x80 {
+    if char == '\t' {
+      specials.push(at - 1)
+      row_start = (cells.find_last('\n') else -1) + 1
+      cells.push(' ')
+      while (cells.size - row_start) % 8 != 0 { cells.push(' ') }
+    } else if Int(char) < 0x80 {
       cells.push(u8(Int(char)))
     } else if pieces.has(char) {
       cells.push(u8(Int(char) - 0x2500 + 0x80) ^ style.scramble)

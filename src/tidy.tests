@@ -47,6 +47,19 @@ test "a byte that isn't UTF-8 is drawn around and traced as any other thing is" 
   expect described == tidy_all([copy text.bytes]).1
 }
 
+test "swapping spaces for tabs changes no piece and no report, and the tabs are kept" (seed: u32) {
+  spaced = each(
+    random_maps.dungeon(seed),
+    random_maps.sprawl(seed, "--||+...     "),
+    random_maps.scribble(seed, "--||..     é🐉┼"),
+  )
+
+  tabbed = random_maps.with_tabs(seed, spaced)
+  (maps, described) = tidy_all([copy spaced.bytes])
+  expected = random_maps.with_tabs(seed, maps.utf8_lossy())
+  expect tidy_all([copy tabbed.bytes]) == (copy expected.bytes, described)
+}
+
 table Separator | text: Str {
   empty_line    | "\n\n"
   windows       | "\r\n\r\n"
