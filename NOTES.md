@@ -1,17 +1,17 @@
 # Notes
 
 ## Open questions
-- **Should a tab line up as it's shown?** It's one cell, so a room that looks sealed is flagged if one row is indented with a tab and the rest with spaces.
 - **Should a comment be allowed an indent?** After an indented `;`, the title `Level 1. Orc-hold` is flagged as a room and has its dash redrawn.
 - **Should UTF-16, or lines that end in CR alone, be read or refused?** They're taken for UTF-8 with LF or CR LF, and there's no warning. UTF-16 comes out garbled. A file with only CRs is one row, so if it starts with a comment it passes unchecked.
 
 ## Rules that must always hold
 1. Every wall gets the piece that a plain cell-by-cell version gives it, even at the map's edges and on rows of uneven length.
-2. Only my walls change. Everything else stays as I typed it, where I typed it.
+2. Only my walls change. Everything else, including every tab and every comment, stays as I typed it, where I typed it.
 3. Each leak that's reported points to a real gap.
 4. A sealed room is never flagged.
 5. No leaking room is missed: once I've closed the reported gaps, the map is sealed.
 6. A level comes out the same alone as it does in a collection of thousands.
+7. A map with tabs gets the same pieces and the same report as that map with each tab typed out as spaces.
 
 ## Other rules
 - `+` is a door, and never a corner.
@@ -21,8 +21,8 @@
 - Text that isn't a comment is part of the map.
 - Box characters outside the four styles aren't walls.
 - A wall with one neighbor is a straight piece that points at it. A wall that joins nothing keeps the direction that it was typed in.
-- A tab, any other ASCII control character or a Unicode space is one blank cell. Tabs aren't expanded.
+- A Unicode space, or any ASCII control character but a tab, is one blank cell.
 - A word with no dot, wall or door in it and a blank at each end is a label, and counts as blank. Any other unknown symbol stands on the floor. An area with no dot isn't a room, and is never flagged.
-- A cell is one Unicode code point, even a wide character or a combining accent, or one byte that isn't UTF-8. A byte-order mark is kept, and takes up no cell.
+- Apart from a tab's, a cell is one Unicode code point, even a wide character or a combining accent, or one byte that isn't UTF-8. A byte-order mark is kept, and takes up no cell.
 - Several files are printed one after another, each starting on a new line. One that can't be read is reported, and the rest are still done. If it fails partway, the rooms that were reported from it are counted.
 - If the report can't be written to standard error, the maps are still finished, and the exit code is 2. It isn't trouble if the report's reader just went away.

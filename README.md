@@ -38,13 +38,14 @@ The maps go to standard output and the report to standard error, or with `--chec
 | `.` | Floor |
 | `+` and `/` | A door. It seals a room, and walls line up with it |
 | a space, or `#` for a corridor | Nothing. A room that opens onto a corridor with no walls needs a door |
+| a tab | One to eight blank cells, so that the next character is in column 9, 17, 25 and so on. It's printed as the tab that you typed |
 | `;` at the start of a line | A comment. Use it for a title that has a dash or a dot |
 | anything else | Something that stands on the floor, or a label |
 
-The report has a line for each gap. It starts with the place of the floor cell that's open to the outside, which is the top or left one if the gap is wide, and it names the room by its first dot.
+The report has a line for each gap. It starts with the place of the floor cell that's open to the outside, which is the top or left one if the gap is wide, and it names the room by its first dot. Columns and the widths of gaps are in cells, so they count all of a tab's.
 
 ## Limits
-- A tab is one cell, so line maps up with spaces.
+- Tab stops are eight columns apart, and there's no option for another width.
 - A wide character or a combining accent is one cell, however it's shown. So a room with an emoji in it can look sealed, and yet be flagged or get the wrong corners.
 - `+` is always a door, so a room typed as `+--+` keeps its `+` corners.
 - Leaks don't pass diagonally, so a room that only lacks a corner is sealed.

@@ -146,27 +146,28 @@ pub fn Board.new(cells: [u8]) -> Board {
 pub fn Board.lay_out(edit self, cells: [u8]) {
   claim @shows(cells)
 
-  _ = @lay_out_if(cells, only_ascii: false)
+  _ = @lay_out_if(cells, only_raw: false)
 }
 
-// ASCII text needs no decoding, and it costs nothing to test for that on the way. This returns
-// false soon after it meets any other byte, and then the board has to be laid out again.
-pub fn Board.lay_out_ascii(edit self, text: [u8]) -> Bool {
+// *Raw* text, which is ASCII with no tabs, needs no decoding, and it costs nothing to test for that
+// on the way. This returns false soon after it meets any other byte, and then the board has to be
+// laid out again.
+pub fn Board.lay_out_raw(edit self, text: [u8]) -> Bool {
   claim if result {
-    @shows(text) and every byte in text { byte < 0x80 }
+    @shows(text) and every byte in text { rules.is_raw(byte) }
   }
 
-  @lay_out_if(text, only_ascii: true)
+  @lay_out_if(text, only_raw: true)
 }
 
-fn Board.lay_out_if(edit self, cells: [u8], only_ascii: Bool) -> Bool {
-  claim only_ascii or result
+fn Board.lay_out_if(edit self, cells: [u8], only_raw: Bool) -> Bool {
+  claim only_raw or result
   claim if result { @shows(cells) }
-  claim if only_ascii and result {
-    every symbol in cells { symbol < 0x80 }
+  claim if only_raw and result {
+    every symbol in cells { rules.is_raw(symbol) }
   }
 
-  lines = @find_lines(cells, only_ascii) else return false
+  lines = @find_lines(cells, only_raw) else return false
   @bands.clear()
   if lines > 0 { @add_bands(1, lines + 1, proof_only(cells)) }
 
@@ -178,8 +179,8 @@ fn Board.lay_out_if(edit self, cells: [u8], only_ascii: Bool) -> Bool {
 }
 
 // Finds where each line starts, and each cell's bits. Returns the number of lines.
-fn Board.find_lines(edit self, cells: [u8], only_ascii: Bool) -> Size? {
-  claim only_ascii or result is not none
+fn Board.find_lines(edit self, cells: [u8], only_raw: Bool) -> Size? {
+  claim only_raw or result is not none
   claim if result is some(lines) {
     lines == rules.line_count(cells)
       and has_line_starts(cells, @typed_at)
@@ -187,8 +188,8 @@ fn Board.find_lines(edit self, cells: [u8], only_ascii: Bool) -> Size? {
       and has_span_after(cells.size, @typed_solid)
   }
 
-  claim if only_ascii and result is not none {
-    every symbol in cells { symbol < 0x80 }
+  claim if only_raw and result is not none {
+    every symbol in cells { rules.is_raw(symbol) }
   }
 
   var lines: Size = 0
@@ -200,8 +201,8 @@ fn Board.find_lines(edit self, cells: [u8], only_ascii: Bool) -> Size? {
       n + 2 < @typed_at.size and @typed_at[n + 2] == rules.after_newlines(cells, done)[n]
     }
 
-    invariant if only_ascii {
-      every i in 0..done { cells[i] < 0x80 }
+    invariant if only_raw {
+      every i in 0..done { rules.is_raw(cells[i]) }
     }
 
     // The last row's span may be read from just beyond the text.
@@ -209,7 +210,7 @@ fn Board.find_lines(edit self, cells: [u8], only_ascii: Bool) -> Size? {
     @typed_solid.grow_to(word + chunk_words + span_words + 1, 0)
     @typed_filled.grow_to(word + chunk_words + span_words + 1, 0)
     @typed_at.grow_to(lines + chunk_size + 4, 0)
-    (newlines, is_ascii) = classify(
+    (newlines, is_raw) = classify(
       cells[at..].first_items(chunk_size),
       at,
       edit @typed_solid[word..word + chunk_words],
@@ -218,7 +219,7 @@ fn Board.find_lines(edit self, cells: [u8], only_ascii: Bool) -> Size? {
       proof_only(cells),
     )
 
-    if only_ascii and not is_ascii { return none }
+    if only_raw and not is_raw { return none }
     lines += newlines
     spec done = min(at + chunk_size, cells.size)
   }
@@ -319,9 +320,10 @@ fn padded(rest: [u8]) -> Block {
 }
 
 // No two ASCII symbols that are solid or blank have the same low six bits. So those bits look up
-// the only such symbol that a cell could be, with a bit flipped for the class that it isn't in.
+// the only such symbol that a cell could be, with a bit flipped for each class that it isn't in.
 const not_solid: u8 = 1
 const not_blank: u8 = 2
+const not_tab: u8 = 4
 const high_bits: u8 = 0xC0
 const classes: Block = list_classes()
 
@@ -331,6 +333,8 @@ fn list_classes() -> Block {
   for symbol in 0..=Int(' ') { entries[symbol] = u8(symbol) ^ not_solid }
   for symbol in "#\u{7F}".bytes { entries[Int(symbol & 63)] = symbol ^ not_solid }
   for symbol in "-|+/".bytes { entries[Int(symbol & 63)] = symbol ^ not_blank }
+  for edit entry in entries { entry ^= not_tab }
+  entries[Int('\t')] ^= not_tab
   entries
 }
 
@@ -338,6 +342,7 @@ inline fn class_of(symbol: u8) -> u8 {
   // Dashes, bars, doors and pieces are all that's solid.
   claim is_solid_class(result) == (symbol is '-' | '|' | '+' | '/' | 0x80..=0xFF)
   claim is_filled_class(result) == (symbol is not 0..=' ' | '#' | 0x7F)
+  claim is_raw_class(result) == rules.is_raw(symbol)
 
   classes[Int(symbol & 63)] ^ symbol
 }
@@ -345,13 +350,14 @@ inline fn class_of(symbol: u8) -> u8 {
 // A piece's code is solid too. It's the only symbol that leaves the sign bit set.
 inline fn is_solid_class(class: u8) -> Bool { i8.wrap(class & (high_bits | not_solid)) <= 0 }
 inline fn is_filled_class(class: u8) -> Bool { (class & (high_bits | not_blank)) != 0 }
+inline fn is_raw_class(class: u8) -> Bool { i8.wrap(class) >= i8(not_tab) }
 
 // Text is classified a chunk at a time, with room made for each first.
 const chunk_words = 32
 const chunk_size = chunk_words * lanes
 
 // Finds the bits of a chunk that starts at `offset` in the text, and the place after each of its
-// newlines. Returns how many newlines there are, and whether it's all ASCII.
+// newlines. Returns how many newlines there are, and whether it's all raw.
 simd fn classify(
   chunk: [u8],
   offset: Size,
@@ -371,17 +377,17 @@ simd fn classify(
   claim rules.after_newlines(text, offset + chunk.size)
     == rules.after_newlines(text, offset) + line_starts[..result.0]
   claim if result.1 {
-    every i in 0..chunk.size { chunk[i] < 0x80 }
+    every i in 0..chunk.size { rules.is_raw(chunk[i]) }
   }
 
-  var count: Size = 0, seen = [u8(0); lanes]
+  var count: Size = 0, seen = [not_tab; lanes]
   for word in 0..chunk.size.ceil_div(lanes) {
     spec done = min(word * lanes, chunk.size)
 
     invariant count <= done
     invariant rules.after_newlines(text, offset + done)
       == rules.after_newlines(text, offset) + line_starts[..count]
-    invariant every i in 0..done { chunk[i] < 0x80 or seen[i % lanes] >= 0x80 }
+    invariant every i in 0..done { rules.is_raw(chunk[i]) or not is_raw_class(seen[i % lanes]) }
 
     chunk.prefetch((word + 8) * lanes)
     block = block_at(chunk, word * lanes)
@@ -401,14 +407,20 @@ simd fn classify(
     count += store_places(newlines, offset + word * lanes + 1, count, edit line_starts)
   }
 
-  (count, masks.bitmask_x64(k => seen[k] >= 0x80) == 0)
+  (count, masks.bitmask_x64(k => not is_raw_class(seen[k])) == 0)
 }
 
+// Keeps each lane's lowest class, which is raw only if all its bytes were.
 inline fn merged(seen: Block, block: Block) -> Block {
-  claim every k in 0..lanes { (result[k] >= 0x80) == (seen[k] >= 0x80 or block[k] >= 0x80) }
+  claim every k in 0..lanes {
+    is_raw_class(result[k]) == (is_raw_class(seen[k]) and rules.is_raw(block[k]))
+  }
 
   var both = [u8(0); lanes]
-  for k in 0..lanes { both[k] = seen[k] | block[k] }
+  for k in 0..lanes {
+    both[k] = u8.wrap(min(i8.wrap(seen[k]), i8.wrap(class_of(block[k]))))
+  }
+
   both
 }
 

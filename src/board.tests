@@ -45,11 +45,11 @@ test "one long row doesn't pad all the others" {
   expect Board.new("-".repeat(5000) + "\n|".repeat(5000)).solid.size < 6000
 }
 
-test "one byte that isn't ASCII is noticed, wherever it is" {
+test "one tab, or one byte that isn't ASCII, is noticed, wherever it is" {
   var text = copy "..\n".repeat(1500).bytes, board = Board {}
-  expect board.lay_out_ascii(text) and board.line_count() == 1500
-  text[each(0, 63, 2047, 2048, 4499)] = 0x80
-  expect not board.lay_out_ascii(text)
+  expect board.lay_out_raw(text) and board.line_count() == 1500
+  text[each(0, 63, 2047, 2048, 4499)] = each(0x80, '\t')
+  expect not board.lay_out_raw(text)
 }
 
 test "a chunk can be all newlines" {

@@ -131,7 +131,7 @@ fn Progress.write(edit self, picture: [u8], edit out: List<u8>) {
 }
 
 fn Progress.write_run(edit self, run: [u8], edit out: List<u8>) {
-  proved require @bytes <= out.size, @cells + run.size <= @text.size
+  proved require @bytes <= out.size, @cells + run.size <= symbols.tab_width * @text.size
   claim @bytes <= out.size and out[..@bytes] == (old out)[..old @bytes] + rules.encoded(run)
   claim @cells == old @cells + run.size
 

@@ -1,7 +1,8 @@
 // Turns UTF-8 text into one byte for each cell, so that columns line up by character.
 //
 // A cell is ASCII, or the code of a piece in any style. Pieces count as walls, so that a tidied map
-// can be edited and tidied again. Any other character has an ASCII stand-in.
+// can be edited and tidied again. A tab becomes spaces, and any other character has an ASCII
+// stand-in.
 import masks
 import ./board { Block, block_at, block_of, lanes, low_bits }
 import ./rules
@@ -11,10 +12,10 @@ must only panic explicitly
 
 part proofs/symbols
 
-// A run of characters that are neither ASCII nor pieces, or of bytes that aren't UTF-8.
+// A run of tabs, of characters that are neither ASCII nor pieces, and of bytes that aren't UTF-8.
 pub data Special {
   cell: Size,   // Where its stand-ins start among the cells.
-  width: Size,  // in cells, of which a byte-order mark has none
+  width: Size,  // in cells, of which a tab has one to eight, and a byte-order mark none
   at: Size,     // Where it starts in the text.
   size: Size,   // in bytes
 }
@@ -36,6 +37,7 @@ pub spec fn end_of(specials: [Special], count: Int) -> Int {
 
 const byte_order_mark = '\u{FEFF}'
 const other_thing: u8 = '?'
+pub const tab_width = 8
 
 // Writes the cells to the start of `cells`, which grows if it has to, and returns how many there
 // are.
@@ -44,21 +46,33 @@ pub fn decode(text: [u8], edit cells: List<u8>, edit specials: List<Special>) ->
   claim are_specials(text, specials, text.size)
 
   specials.clear()
-  var at: Size = 0, count: Size = 0
+  var at: Size = 0, count: Size = 0, last_tab_end: Size = 0
   while at < text.size {
     // The text before `at` has been decoded, and its special runs listed.
     invariant count <= cells.size and cells[..count] == rules.cells_before(text, at)
     invariant are_specials(text, specials, at)
+    invariant last_tab_end <= count and is_tab_stop(rules.cells_of(text), last_tab_end)
 
-    // There's never more than a cell for each byte, but there may be far fewer.
+    // No byte has more cells than a tab, and most have far fewer.
     end = min(at + 8192, text.size)
-    cells.grow_to(count + (end - at) + 2 * lanes, 0)
+    cells.grow_to(count + tab_width * (end - at) + 2 * lanes, 0)
     (at, count) = decode_usual(text, at, end, count, edit cells)
 
     (first_at, first_cell) = (at, count)
-    while at < end and text[at] >= 0x80 and not is_piece_at(text, at) {
+    while at < end and needs_decoding(text[at]) and not is_piece_at(text, at) {
       invariant count <= cells.size and cells[..count] == rules.cells_before(text, at)
-      invariant rules.is_unusual_run(text, first_at, at) and count + (end - at) <= cells.size
+      invariant rules.is_unusual_run(text, first_at, at)
+      invariant count + tab_width * (end - at) <= cells.size
+      invariant last_tab_end <= count and is_tab_stop(rules.cells_of(text), last_tab_end)
+
+      if text[at] == '\t' {
+        proof tab_is_read(text, at, last_tab_end)
+        cells[count..count + tab_width].fill(' ')
+        count = next_tab_stop(cells[..count], last_tab_end)
+        last_tab_end = count
+        at += 1
+        continue
+      }
 
       (char, size) = text.decode_char(at) else ('\u{FFFD}', 1)
       proof special_char_is_read(text, at, char, size)
@@ -78,6 +92,23 @@ pub fn decode(text: [u8], edit cells: List<u8>, edit specials: List<Special>) ->
   }
 
   count
+}
+
+inline fn needs_decoding(byte: u8) -> Bool {
+  claim result == (byte is '\t' | 0x80..=0xFF)
+
+  i8.wrap(byte ^ '\t') <= 0
+}
+
+// Returns where a tab ends, if it comes after `cells`. Counting from an earlier stop keeps a long
+// row from being searched again for each of its tabs.
+inline fn next_tab_stop(cells: [u8], earlier_stop: Size) -> Size {
+  proved require is_tab_stop(cells, earlier_stop)
+  claim result == cells.size + rules.tab_after(cells).size
+
+  stop = earlier_stop + (cells[earlier_stop..].find_last('\n') else -1) + 1
+  proof rules.row_grows(cells, stop, cells.size)
+  cells.size + tab_width - (cells.size - stop) % tab_width
 }
 
 // A piece's last byte looks up itself, with a bit flipped for each middle byte that it can't
@@ -112,7 +143,7 @@ inline fn is_piece_at(text: [u8], at: Size) -> Bool {
   text[at] == lead_byte and at + 3 <= text.size and is_piece(text[at], text[at + 1], text[at + 2])
 }
 
-// Decodes ASCII and pieces from `from`, until it's past `end` or comes to any other character.
+// Decodes ASCII and pieces from `from`, until it's past `end` or comes to a special character.
 // It may stop sooner. Returns where it stopped, and the new count of cells.
 simd fn decode_usual(
   text: [u8],
@@ -144,7 +175,7 @@ simd fn decode_usual(
     bytes = text[at - 1..at + lanes + 2]
     block = decode_block(block_at(bytes, 0), bytes, 1, proof_only(text), proof_only(at))
     piece_bytes = bytes_of(block.pieces) | spilled
-    if block.not_ascii != piece_bytes { break }
+    if block.to_decode != piece_bytes { break }
     proof whole_block_is_read(text, at, block, spilled, piece_bytes)
     size += drop_pairs(block.symbols, piece_bytes & ~block.pieces, edit cells[size..size + lanes])
     spilled = block.pieces.mul_high(7)
@@ -164,7 +195,7 @@ simd fn decode_usual(
   for k in 0..lanes { before[k] = first[(k + lanes - 1) % lanes] }
   block = decode_block(before, text, at, proof_only(text), proof_only(at))
   whole = block.pieces & low_bits(lanes - 2)
-  usual = min(masks.first_set_bit(block.not_ascii & ~bytes_of(whole)), text.size - at)
+  usual = min(masks.first_set_bit(block.to_decode & ~bytes_of(whole)), text.size - at)
   proof start_of_block_is_read(text, at, block, whole, usual)
   _ = drop_pairs(block.symbols, bytes_of(whole) & ~whole, edit cells[size..size + lanes])
   (at + usual, size + usual - 2 * (whole & low_bits(usual)).count_ones())
@@ -177,8 +208,8 @@ inline fn bytes_of(pieces: u64) -> u64 { pieces *% 7 }
 // its start or its end. `symbols` has the piece's code in that byte, so only the pair has to go.
 data Decoded {
   symbols: Block,
-  pieces: u64,  // The first byte of each piece.
-  not_ascii: u64,
+  pieces: u64,     // The first byte of each piece.
+  to_decode: u64,  // Each tab, and each byte that isn't ASCII.
 }
 
 // `before` is the block that starts a byte earlier.
@@ -226,7 +257,7 @@ inline fn decode_block(
   Decoded {
     symbols,
     pieces: masks.bitmask_x64(k => is_piece(here[k], next[k], after[k])),
-    not_ascii: masks.bitmask_x64(k => i8.wrap(here[k]) < 0),
+    to_decode: masks.bitmask_x64(k => needs_decoding(here[k])),
   }
 }
 

@@ -56,6 +56,18 @@ test "a piece can cross the end of a block, or of what there's room for" {
   expect decoded(text) == plainly_decoded(text)
 }
 
+test "a tab's column is counted from its own row's start, however far back that is" {
+  text = each("", "\t.\n", "é\t")
+    + ".".repeat(each(0, 60, 8185) + each(0..9))
+    + each("\t", "┼\t", "\u{FEFF}\t\t", "\n.\t")
+    + "."
+  expect decoded(text) == plainly_decoded(text)
+}
+
+test "there's room for a row that's all tabs" {
+  expect decoded("\t".repeat(20_000)).0 == " ".repeat(160_000).bytes
+}
+
 test "pieces among broken characters match the plain version" (seed: u32) {
   var rng = random.new(seed), text = List<u8>()
   oddities = concat(["╳é🐉\u{FEFF}\u{2003}─═", [0xFF]])

@@ -59,11 +59,11 @@ pub fn Tidier.tidy(edit self, text: [u8], style: Style?, edit out: List<u8>) -> 
   claim result.lines == rules.line_count(rules.cells_of(text))
 
   @specials.clear()
-  is_ascii = @map.lay_out_ascii(text)
-  count = if is_ascii { 0 } else { symbols.decode(text, edit @cells, edit @specials) }
-  cells = if is_ascii { text } else { @cells[..count] }
-  if not is_ascii { @map.lay_out(cells) }
-  proof if is_ascii { rules.ascii_is_its_cells(text, text.size) }
+  is_raw = @map.lay_out_raw(text)
+  count = if is_raw { 0 } else { symbols.decode(text, edit @cells, edit @specials) }
+  cells = if is_raw { text } else { @cells[..count] }
+  if not is_raw { @map.lay_out(cells) }
+  proof if is_raw { rules.raw_text_is_its_cells(text, text.size) }
 
   var maps = Maps.not_drawn
   if style is some(chosen) {

@@ -6,9 +6,12 @@ pub spec fn is_piece_tail(text: [u8], at: Int) -> Bool {
   is_piece_at(text, at - 1) or is_piece_at(text, at - 2)
 }
 
-// A *usual* byte is ASCII, or part of a piece.
+// A *raw* byte is a cell as it is.
+pub spec fn is_raw(byte: u8) -> Bool { byte < 0x80 and byte != '\t' }
+
+// A *usual* byte is raw, or part of a piece.
 pub spec fn is_usual(text: [u8], at: Int) -> Bool {
-  0 <= at < text.size and (text[at] < 0x80 or is_piece_at(text, at) or is_piece_tail(text, at))
+  0 <= at < text.size and (is_raw(text[at]) or is_piece_at(text, at) or is_piece_tail(text, at))
 }
 
 pub spec fn is_between_chars(text: [u8], at: Int) -> Bool {
@@ -28,7 +31,7 @@ pub spec fn is_unusual_run(text: [u8], from: Int, to: Int) -> Bool {
   0 <= from <= to <= text.size
     and is_between_chars(text, from)
     and is_between_chars(text, to)
-    and every at in from..to { text[at] >= 0x80 and not is_piece_at(text, at) }
+    and every at in from..to { not is_raw(text[at]) and not is_piece_at(text, at) }
 }
 
 pub spec fn are_piece_bytes(first: u8, middle: u8, last: u8) -> Bool {
@@ -67,7 +70,7 @@ pub proof fn piece_stands_alone(text: [u8], at: Int) {
 }
 
 pub proof fn one_more_char(text: [u8], at: Int) {
-  require is_between_chars(text, at), 0 <= at < text.size
+  require is_between_chars(text, at), 0 <= at < text.size, text[at] != '\t'
 
   spec end = at + char_size(text, at)
   claim end <= text.size and is_between_chars(text, end)
@@ -80,7 +83,10 @@ pub proof fn one_more_char(text: [u8], at: Int) {
 pub proof fn one_more_ascii(text: [u8], at: Int) {
   require 0 <= at < text.size, text[at] < 0x80
   claim is_between_chars(text, at) and is_between_chars(text, at + 1)
-  claim cells_before(text, at + 1) == cells_before(text, at) + [text[at]]
+
+  spec before = cells_before(text, at)
+  claim cells_before(text, at + 1)
+    == before + if text[at] == '\t' { tab_after(before) } else { [text[at]] }
 }
 
 pub proof fn one_more_piece(text: [u8], at: Int) {
@@ -116,17 +122,23 @@ pub proof fn cells_grow(text: [u8], from: Int, to: Int) {
   require 0 <= from <= to <= text.size
   decreases to
   claim cells_before(text, from).is_prefix_of(cells_before(text, to))
-  claim cells_before(text, to).size <= cells_before(text, from).size + to - from
+  claim cells_before(text, to).size <= cells_before(text, from).size + 8 * (to - from)
+  claim if every at in from..to { is_usual(text, at) } {
+    cells_before(text, to).size <= cells_before(text, from).size + to - from
+  }
 
+  piece_stands_alone(text, to - 3)
+  piece_stands_alone(text, to - 2)
+  piece_stands_alone(text, to - 1)
   if from < to { cells_grow(text, from, to - 1) }
 }
 
-pub proof fn ascii_is_its_cells(text: [u8], end: Int) {
-  require 0 <= end <= text.size, every byte in text { byte < 0x80 }
+pub proof fn raw_text_is_its_cells(text: [u8], end: Int) {
+  require 0 <= end <= text.size, every byte in text { is_raw(byte) }
   decreases end
   claim cells_before(text, end) == text[..end] and is_usual_run(text, 0, end)
 
-  if end > 0 { ascii_is_its_cells(text, end - 1) }
+  if end > 0 { raw_text_is_its_cells(text, end - 1) }
 }
 
 pub spec fn has_only_walls_changed(cells: [u8], picture: [u8]) -> Bool {
@@ -162,7 +174,7 @@ pub proof fn usual_run_is_encoded(text: [u8], picture: [u8], from: Int, to: Int)
 // Other characters are copied from the text, and none of their cells is a newline.
 pub proof fn unusual_run_is_copied(text: [u8], picture: [u8], from: Int, to: Int) {
   require 0 <= from <= to <= text.size, is_between_chars(text, from)
-  require every at in from..to { text[at] >= 0x80 and not is_piece_at(text, at) }
+  require every at in from..to { not is_raw(text[at]) and not is_piece_at(text, at) }
   decreases to
 
   spec cells = cells_before(text, to)
@@ -195,7 +207,7 @@ pub proof fn own_walls_change_nothing(text: [u8], end: Int) {
 }
 
 pub proof fn usual_char_has_cell(text: [u8], at: Int) {
-  require 0 <= at < text.size, text[at] < 0x80 or is_piece_at(text, at)
+  require 0 <= at < text.size, is_raw(text[at]) or is_piece_at(text, at)
 
   spec place = cells_before(text, at).size
   claim place < cells_of(text).size and (text[at] >= 0x80 or cells_of(text)[place] == text[at])
@@ -203,12 +215,20 @@ pub proof fn usual_char_has_cell(text: [u8], at: Int) {
   if text[at] < 0x80 { one_more_ascii(text, at) } else { one_more_piece(text, at) }
 }
 
-pub proof fn ascii_run_is_its_cells(text: [u8], from: Int, to: Int) {
-  require 0 <= from <= to <= text.size, every at in from..to { text[at] < 0x80 }
+// If some bytes are all spaces, tabs or `other`, then their cells are all spaces or `other`.
+pub proof fn spaces_stay_spaces(text: [u8], from: Int, to: Int, other: u8) {
+  require 0 <= from <= to <= text.size, is_raw(other)
+  require every at in from..to { text[at] is ' ' | '\t' or text[at] == other }
   decreases to
-  claim cells_before(text, to) == cells_before(text, from) + text[from..to]
 
-  if from < to { ascii_run_is_its_cells(text, from, to - 1) }
+  spec (first, cells) = (cells_before(text, from).size, cells_before(text, to))
+  claim first <= cells.size
+  claim every at in first..cells.size { cells[at] == ' ' or cells[at] == other }
+
+  if from < to {
+    spaces_stay_spaces(text, from, to - 1, other)
+    one_more_ascii(text, to - 1)
+  }
 }
 
 // Each newline in the text is one among its cells, and there are no others.
@@ -228,4 +248,8 @@ pub proof fn cells_have_same_lines(text: [u8], at: Int) {
   cells_grow(text, at, text.size)
   if at == 0 { return }
   cells_have_same_lines(text, at - 1)
+  if text[at - 1] == '\t' {
+    one_more_ascii(text, at - 1)
+    no_newline_between(cells, cells_before(text, at - 1).size, place)
+  }
 }

@@ -13,7 +13,7 @@ spec fn Progress.is_for_same(self, other: Progress) -> Bool {
 
 spec fn Progress.is_for_its_text(self) -> Bool {
   symbols.are_specials(@text, @all_specials, @text.size)
-    and @picture.size <= @text.size
+    and @picture.size <= symbols.tab_width * @text.size
     and rules.has_only_walls_changed(rules.cells_of(@text), @picture)
 }
 

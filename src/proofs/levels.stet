@@ -152,6 +152,13 @@ proof fn cells_are_alike(text: [u8], from: Int, own: [u8], end: Int) {
 
   if end == 0 { return }
   cells_are_alike(text, from, own, end - 1)
+  (before, own_before) =
+    (rules.cells_before(text, from + end - 1), rules.cells_before(own, end - 1))
+  prove rules.tab_after(before) == rules.tab_after(own_before) by {
+    if from > 0 { rules.one_more_ascii(text, from - 1) }
+    rules.row_counts_alike(before, rules.cells_before(text, from).size, own_before, own_before.size)
+  }
+
   prove rules.cells_at(text, from + end - 1) == rules.cells_at(own, end - 1) by {
     char_is_alike(text, from, own, end - 1)
   }
@@ -185,7 +192,7 @@ proof fn walls_are_alike(
   char_is_alike(text, from, own, at)
   char_is_alike(text, from, own, at - 1)
   char_is_alike(text, from, own, at - 2)
-  if own[at] < 0x80 or rules.is_piece_at(own, at) { rules.usual_char_has_cell(own, at) }
+  if rules.is_raw(own[at]) or rules.is_piece_at(own, at) { rules.usual_char_has_cell(own, at) }
 }
 
 proof fn break_is_blank(text: [u8], at: Int) {
@@ -204,7 +211,8 @@ proof fn break_is_blank(text: [u8], at: Int) {
   prove every end in at..text.size {
     if text[end] == '\n' and are_spaces(text, at, end) { is_blank_line(cells, line) }
   } by {
-    rules.ascii_run_is_its_cells(text, at, end + 1)
+    rules.spaces_stay_spaces(text, at, end, '\r')
+    rules.one_more_ascii(text, end)
     rules.cells_grow(text, end + 1, text.size)
 
     rules.line_ends_at_newline(cells, line)

@@ -114,3 +114,22 @@ pub proof fn line_starts_after_newline(cells: [u8], at: Int) {
   require 0 <= at <= cells.size, at == 0 or cells[at - 1] == '\n'
   claim line_start(cells, line_of(cells, at)) == at
 }
+
+pub proof fn row_grows(cells: [u8], from: Int, to: Int) {
+  require 0 <= from <= to <= cells.size, every at in from..to { cells[at] != '\n' }
+  decreases to
+  claim cells_in_row(cells, to) == cells_in_row(cells, from) + to - from
+
+  if from < to { row_grows(cells, from, to - 1) }
+}
+
+// A row's count doesn't depend on the rows before it, or the cells after it.
+pub proof fn row_counts_alike(whole: [u8], first: Int, own: [u8], end: Int) {
+  require 0 <= first, 0 <= end <= own.size, first + end <= whole.size
+  require first == 0 or whole[first - 1] == '\n',
+    every at in 0..end { own[at] == whole[first + at] }
+  decreases end
+  claim cells_in_row(whole, first + end) == cells_in_row(own, end)
+
+  if end > 0 { row_counts_alike(whole, first, own, end - 1) }
+}

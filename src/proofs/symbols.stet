@@ -130,7 +130,7 @@ spec fn is_decoded(text: [u8], at: Int, block: Decoded) -> Bool {
   (every k in 0..lanes { is_symbol_for(text, at, k, block.symbols[k]) })
     and (every k in 0..lanes { has_bit(block.pieces, k) == rules.is_piece_at(text, at + k) })
     and (every k in 0..lanes {
-      has_bit(block.not_ascii, k) == (byte_at(text, at + k) >= 0x80)
+      has_bit(block.to_decode, k) == not rules.is_raw(byte_at(text, at + k))
     })
 }
 
@@ -228,7 +228,7 @@ proof fn whole_block_is_read(text: [u8], at: Int, block: Decoded, spilled: u64, 
   require 0 <= at <= text.size - lanes, is_decoded(text, at, block)
   require 0 <= from <= text.size, rules.is_between_chars(text, from)
   require spilled == spilled_at(text, at), piece_bytes == (bytes_of(block.pieces) | spilled)
-  require block.not_ascii == piece_bytes
+  require block.to_decode == piece_bytes
 
   spec to = read_up_to(text, at + lanes, 0)
   claim rules.is_usual_run(text, from, to)
@@ -291,7 +291,7 @@ proof fn staying_bytes_grow(symbols: Block, unwanted: u64, fewer: Int, more: Int
 proof fn start_of_block_is_read(text: [u8], at: Int, block: Decoded, whole: u64, usual: Int) {
   require 0 <= at <= text.size, rules.is_between_chars(text, at), is_decoded(text, at, block)
   require whole == (block.pieces & low_bits(lanes - 2))
-  require usual == min(masks.first_set_bit(block.not_ascii & ~bytes_of(whole)), text.size - at)
+  require usual == min(masks.first_set_bit(block.to_decode & ~bytes_of(whole)), text.size - at)
 
   spec cells = usual - 2 * (whole & low_bits(usual)).count_ones()
   spec written = staying_bytes(block.symbols, bytes_of(whole) & ~whole, lanes)
@@ -303,7 +303,7 @@ proof fn start_of_block_is_read(text: [u8], at: Int, block: Decoded, whole: u64,
 
   pieces_are_apart(text, at, whole)
   times_seven(whole)
-  prove every k in 0..usual { text[at + k] < 0x80 or has_bit(bytes_of(whole), k) }
+  prove every k in 0..usual { rules.is_raw(text[at + k]) or has_bit(bytes_of(whole), k) }
 
   prove every k in 0..usual { has_bit(whole, k) == rules.is_piece_at(text, at + k) } by {
     rules.piece_stands_alone(text, at + k - 2)
@@ -343,4 +343,24 @@ proof fn special_char_is_read(text: [u8], at: Size, char: Char, size: Int) {
 
   rules.one_more_char(text, at)
   prove if utf8_whole(text, at) { Int(char) == utf8_point(text, at) }
+}
+
+spec fn is_tab_stop(cells: [u8], at: Int) -> Bool {
+  0 <= at <= cells.size and rules.cells_in_row(cells, at) % tab_width == 0
+}
+
+proof fn tab_is_read(text: [u8], at: Int, earlier_stop: Int) {
+  spec (before, after) = (rules.cells_before(text, at), rules.cells_before(text, at + 1))
+
+  require 0 <= at < text.size, text[at] == '\t'
+  require earlier_stop <= before.size, is_tab_stop(rules.cells_of(text), earlier_stop)
+
+  claim rules.is_unusual_run(text, at, at + 1) and after == before + rules.tab_after(before)
+  claim is_tab_stop(before, earlier_stop) and is_tab_stop(rules.cells_of(text), after.size)
+
+  rules.one_more_ascii(text, at)
+  rules.cells_grow(text, at + 1, text.size)
+  rules.row_counts_alike(rules.cells_of(text), 0, before, earlier_stop)
+  rules.row_counts_alike(rules.cells_of(text), 0, before, before.size)
+  rules.row_grows(rules.cells_of(text), before.size, after.size)
 }
