@@ -84,6 +84,7 @@ These are proved for any bytes, from the text that a batch is given to the text 
 4. A sealed room is never flagged: one can walk off the map from a flagged room's dot, without crossing a wall or a door.
 5. No leak is missed: with the reported gaps closed, one can't walk off the map from any dot. A gap into space that's closed in, as by a frame around the level, isn't a leak.
 6. Levels are drawn the same alone as in a collection, and the same sides of the same cells are reported as open.
+7. A map with tabs has the same cells as that map with each tab typed out as spaces, and the rules for pieces and leaks go by the cells alone.
 
 It's also proved that input is only cut at an empty line or a comment, and that the batches have each of its bytes once, given that each read returns the file's bytes. A batch that's large enough ends at the next such line, however the input arrives, unless that's a row of over 12 KB of spaces in a file. In the code that cuts up input and tidies a batch, no index or slice is out of range. The build checks every row of the three large shuffle tables, and the proofs rely on that.
 
@@ -93,6 +94,6 @@ The proofs stop at the batch, and don't say that a call ends or how long it take
 - The report's wording, its line numbers after the first batch, the count of rooms, the options and the exit codes. These are also tried with reads and writes that fail.
 - That a room is reported once and named by its *first* dot, that a straight run of open cells is one gap, and that the report is in reading order. These are compared with the plain version.
 
-The tests also try the six rules themselves, with code that shares nothing with the claims. They use ragged maps, Unicode spaces, byte-order marks, bytes that aren't UTF-8, and dungeons of up to 150 rows.
+The tests also try the seven rules themselves, with code that shares nothing with the claims. They use ragged maps, tabs, Unicode spaces, byte-order marks, bytes that aren't UTF-8, and dungeons of up to 150 rows.
 
 A few things are checked at run time, and stop the tool if they fail: that a batch's rows fit in memory, that counts don't overflow, and the indexes and arithmetic outside the code above, as in src/pipeline.stet.

@@ -2,7 +2,7 @@
 // calls none of the program's code, so that one slip can't change both.
 import ./style { Style }
 
-part proofs/characters, proofs/rules
+part proofs/characters, proofs/rules, proofs/tabs
 
 // A cell is a byte: ASCII, or a code for one of Unicode's 128 characters for drawing boxes.
 pub spec fn code_point(cell: u8) -> Int {
@@ -110,6 +110,31 @@ pub spec fn cells_before(text: [u8], end: Int) -> [u8] {
 }
 
 pub spec fn cells_of(text: [u8]) -> [u8] { cells_before(text, text.size) }
+
+// The text with each tab that's before `end` typed out as spaces.
+pub spec fn typed_out(text: [u8], end: Int) -> [u8] {
+  opaque
+
+  decreases max(end, 0)
+
+  if not (0 < end <= text.size) { return text }
+  typed_out(if text[end - 1] == '\t' { with_spaces_at(text, end - 1) } else { text }, end - 1)
+}
+
+spec fn with_spaces_at(text: [u8], at: Int) -> [u8] {
+  require 0 <= at < text.size
+
+  text[..at] + tab_after(cells_before(text, at)) + text[at + 1..]
+}
+
+// Rule 7. The pieces and the leaks are defined by the cells alone.
+pub proof fn tabs_are_read_as_spaces(text: [u8]) {
+  spec spaced = typed_out(text, text.size)
+  claim cells_of(spaced) == cells_of(text)
+  claim every byte in spaced { byte != '\t' }
+
+  earlier_tabs_are_spaces(text, text.size)
+}
 
 // The place after each newline that's before `end`.
 pub spec fn after_newlines(cells: [u8], end: Int) -> [Int] {
