@@ -84,6 +84,15 @@ test "the report counts a tab's cells" with scenarios {
   })
 }
 
+test "an indented comment is kept as typed, and separates levels" with scenarios {
+  (first, second) = ("  ; Level 1. Orc-hold\n", " \t; Level 2. Rat-run\n")
+  typed = "{first}  -----\n  |.;.|\n  -----\n{second}  ---\n  |.|\n  ---\n"
+  tidied = "{first}  ┌───┐\n  │.;.│\n  └───┘\n{second}  ┌─┐\n  │.│\n  └─┘\n"
+  with_tool(() => {
+    expect run_command("", input: typed) == CommandResult { stdout: tidied }
+  })
+}
+
 test "styles" with scenarios {
   with_tool(() => {
     expect run_command("--style double sealed").stdout == "╔═╗\n║.║\n╚═╝\n"
