@@ -3,7 +3,8 @@ fn plainly_find_break(chunk: [u8]) -> Int? {
   var start = 0
   while chunk[start..].find('\n') is some(distance) {
     start += distance + 1
-    if chunk.get(start) == ';' or chunk.get(chunk.skip(start, spaces)) == '\n' { return start }
+    is_comment = chunk[start..].first_where(byte => byte is not ' ' | '\t') is some(';')
+    if is_comment or chunk.get(chunk.skip(start, spaces)) == '\n' { return start }
   }
 
   none

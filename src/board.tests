@@ -22,6 +22,13 @@ test "a comment is all blank" {
   expect board.class(3, 1) == :ground
 }
 
+test "a comment's indent can end anywhere in a word or a span" {
+  indent = " ".repeat(each(0, 62, 126, 254) + each(0..4))
+  board = Board.new("{indent};.\n{indent}\n{indent}.;\n{indent}")
+  expect board.class(1, indent.size + 1) == :blank
+  expect board.class(3, indent.size) == :ground
+}
+
 expect Board.new("").line_count() == 0
 
 test "every neighbor that's off the map is blank, whatever was there before" (

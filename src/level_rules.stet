@@ -11,7 +11,7 @@ part proofs/levels
 pub spec fn is_break(text: [u8], at: Int) -> Bool {
   0 <= at < text.size
     and (at == 0 or text[at - 1] == '\n')
-    and (text[at] == ';'
+    and (rules.is_comment_from(text, at)
       or any end in at..text.size { text[end] == '\n' and are_spaces(text, at, end) })
 }
 

@@ -26,7 +26,7 @@ pub fn without_tabs(text: Str) -> Text {
 
 fn cells_of(line: Str) -> List<Char> {
   cells = without_tabs(line).char_list().filter(symbol => symbol != byte_order_mark)
-  if cells.first() == ';' { [] } else { cells }
+  if cells.first_where(symbol => symbol != ' ') is some(';') { [] } else { cells }
 }
 
 // `x` and `y` count from 0. This is none off the map.

@@ -63,7 +63,8 @@ spec fn is_unicode_space(point: Int) -> Bool {
   point is 0x85 | 0xA0 | 0x1680 | 0x2000..=0x200A | 0x2028 | 0x2029 | 0x202F | 0x205F | 0x3000
 }
 
-// The cell for the character that starts at a byte, if one does. A byte-order mark has none.
+// The cell for the character that starts at a byte, if one does. A byte-order mark has none. A
+// Unicode space is blank, but can't indent a comment.
 pub spec fn cells_at(text: [u8], at: Int) -> [u8] {
   opaque
 
@@ -74,7 +75,7 @@ pub spec fn cells_at(text: [u8], at: Int) -> [u8] {
   if not utf8_whole(text, at) { return ['?'] }
   point = utf8_point(text, at)
   if point < 0x80 or is_piece(point) { return [cell_for(point)] }
-  if point == 0xFEFF { [] } else if is_unicode_space(point) { [' '] } else { ['?'] }
+  if point == 0xFEFF { [] } else if is_unicode_space(point) { ['#'] } else { ['?'] }
 }
 
 // How many of the cells before `end` come after the last newline.
@@ -172,10 +173,25 @@ pub spec fn width(cells: [u8], line: Int) -> Int {
 // `x` counts from 0.
 pub spec fn is_on_map(cells: [u8], line: Int, x: Int) -> Bool { 0 <= x < width(cells, line) }
 
+// Only spaces and tabs come between `start` and a `;`.
+pub spec fn is_comment_from(text: [u8], start: Int) -> Bool {
+  any mark in max(start, 0)..text.size { text[mark] == ';' and is_indent(text, start, mark) }
+}
+
+pub spec fn is_indent(text: [u8], from: Int, to: Int) -> Bool {
+  every at in from..to { 0 <= at < text.size and text[at] is ' ' | '\t' }
+}
+
+pub spec fn is_comment(cells: [u8], line: Int) -> Bool {
+  opaque
+
+  is_comment_from(cells, line_start(cells, line))
+}
+
 // A comment is all blank, and so is everything off the map.
 pub spec fn symbol_at(cells: [u8], line: Int, x: Int) -> u8 {
   start = line_start(cells, line)
-  if is_on_map(cells, line, x) and cells.get(start) != ';' {
+  if is_on_map(cells, line, x) and not is_comment(cells, line) {
     cells.get(start + x) else ' '
   } else {
     ' '

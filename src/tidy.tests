@@ -60,11 +60,25 @@ test "swapping spaces for tabs changes no piece and no report, and the tabs are 
   expect tidy_all([copy tabbed.bytes]) == (copy expected.bytes, described)
 }
 
+test "a comment is left alone after any indent, and after nothing else" (runs: List<(u8, u8)>) {
+  indent = runs.first_items(4)
+    .map(((pick, length)) => { [" ", "\t", "\u{FEFF}"][Int(pick % 3)].repeat(Int(length)) })
+    .join("")
+
+  (maps, described) = tidy_all([concat(["|\n{indent}; a-b.\n|"])])
+  expect maps == "│\n{indent}; a-b.\n│".bytes and described == ""
+
+  other = each("\r", "\u{0}", "#", "\u{A0}", "\u{3000}", "x")
+  (as_map, as_room) = tidy_all([concat(["{indent}{other} ; a-b."])])
+  expect as_map == "{indent}{other} ; a─b.".bytes and as_room != ""
+}
+
 table Separator | text: Str {
   empty_line    | "\n\n"
   windows       | "\r\n\r\n"
   spaces        | "\n  \t  \n"
   comment       | "\n; -|.\n"
+  indented      | "\n \t; -|.\n"
 }
 
 test "levels are cut apart at each kind of separator" {
@@ -75,7 +89,7 @@ test "levels are cut apart at each kind of separator" {
 
 test "levels that each fill a part of a file are cut apart" {
   rows = "|.|\n".repeat(16)
-  level = each("; a\n" + rows, "   \n" + rows, rows + "\n")
+  level = each("; a\n" + rows, " \t; a\n" + rows, "   \n" + rows, rows + "\n")
 
   // The first batch has two, since it runs to the first break after the second part starts.
   expect parts(level.repeat(5), level.size).count(batch => batch.has('.')) == 4
