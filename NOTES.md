@@ -1,7 +1,6 @@
 # Notes
 
 ## Open questions
-- **Should a comment be allowed an indent?** After an indented `;`, the title `Level 1. Orc-hold` is flagged as a room and has its dash redrawn.
 - **Should UTF-16, or lines that end in CR alone, be read or refused?** They're taken for UTF-8 with LF or CR LF, and there's no warning. UTF-16 comes out garbled. A file with only CRs is one row, so if it starts with a comment it passes unchecked.
 
 ## Rules that must always hold
@@ -21,7 +20,7 @@
 - Text that isn't a comment is part of the map.
 - Box characters outside the four styles aren't walls.
 - A wall with one neighbor is a straight piece that points at it. A wall that joins nothing keeps the direction that it was typed in.
-- A Unicode space, or any ASCII control character but a tab, is one blank cell.
+- A Unicode space, or any ASCII control character but a tab, is one blank cell. It can't indent a comment, and nor can `#`.
 - A word with no dot, wall or door in it and a blank at each end is a label, and counts as blank. Any other unknown symbol stands on the floor. An area with no dot isn't a room, and is never flagged.
 - Apart from a tab's, a cell is one Unicode code point, even a wide character or a combining accent, or one byte that isn't UTF-8. A byte-order mark is kept, and takes up no cell.
 - Several files are printed one after another, each starting on a new line. One that can't be read is reported, and the rest are still done. If it fails partway, the rooms that were reported from it are counted.

@@ -39,7 +39,7 @@ The maps go to standard output and the report to standard error, or with `--chec
 | `+` and `/` | A door. It seals a room, and walls line up with it |
 | a space, or `#` for a corridor | Nothing. A room that opens onto a corridor with no walls needs a door |
 | a tab | One to eight blank cells, so that the next character is in column 9, 17, 25 and so on. It's printed as the tab that you typed |
-| `;` at the start of a line | A comment. Use it for a title that has a dash or a dot |
+| `;` with only spaces and tabs before it | A comment. Use it for a title that has a dash or a dot |
 | anything else | Something that stands on the floor, or a label |
 
 The report has a line for each gap. It starts with the place of the floor cell that's open to the outside, which is the top or left one if the gap is wide, and it names the room by its first dot. Columns and the widths of gaps are in cells, so they count all of a tab's.

@@ -3,8 +3,9 @@
 // It cuts only before an empty line or a comment. No wall joins across such a line and all of it is
 // outside, just as beyond the map's edge, so the cuts change nothing in the result.
 import masks
-import ./board { block_at, comment_mark, lanes }
+import ./board { block_at, comment_mark, indent, lanes }
 import ./level_rules
+import ./rules
 
 must only panic explicitly
 
@@ -225,11 +226,10 @@ simd fn find_break(chunk: [u8]) -> Int? {
   for at in 1..chunk.size by lanes {
     invariant searched == at and has_no_break_before(chunk, searched)
 
-    // A break ends with a newline after a space or another newline, or starts with a mark after
-    // one.
+    // A break shows itself by a newline or a mark that comes after a space or a newline.
     (before, block) = (block_at(chunk, at - 1), block_at(chunk, at))
     var suspects = masks.bitmask_x64(k => (block[k] == '\n') & (before[k] <= ' '))
-      | masks.bitmask_x64(k => (block[k] == comment_mark) & (before[k] == '\n'))
+      | masks.bitmask_x64(k => (block[k] == comment_mark) & (before[k] <= ' '))
     while suspects != 0 {
       // No break ends before the suspects that are left.
       invariant has_no_break_before(chunk, searched)
@@ -237,8 +237,7 @@ simd fn find_break(chunk: [u8]) -> Int? {
       place = at + masks.first_set_bit(suspects)
       proof others_are_skipped(chunk, at, suspects, searched, place)
       proof suspect_is_tested(chunk, place)
-      if chunk[place] == comment_mark { return place }
-      start = chunk[..place].trim_end_chars(spaces).size
+      start = chunk[..place].trim_end_chars(if chunk[place] == '\n' { spaces } else { indent }).size
       if start > 0 and chunk[start - 1] == '\n' { return start }
       suspects = masks.clear_first_set_bit(suspects)
       spec searched = place + 1

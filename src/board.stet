@@ -26,6 +26,7 @@ type Span = [u64; span_words]
 pub type Offset = Int where 0 <= it < 1 << 57
 
 pub const comment_mark: u8 = ';'
+pub const indent = ascii_set(" \t")
 
 // Lines that all take the same number of words, so that one loop can run through them with no
 // regard for where each ends. A map is usually one band. It's cut into more if that would waste too
@@ -640,7 +641,7 @@ simd fn cut_band(
 
       proof rules.line_ends_at_newline(cells, first + row - 1)
       at = typed_at[row - 1]
-      mask = span_masks[if cells[at] == comment_mark { 0 } else { typed_at[row] - at - 1 }]
+      mask = span_masks[typed_at[row] - at - 1]
       copy_span(typed_solid, at, mask, edit solid[start..start + span_words])
       copy_span(typed_filled, at, mask, edit filled[start..start + span_words])
       proof span_is_cut(
@@ -654,6 +655,14 @@ simd fn cut_band(
         start,
         solid,
         filled,
+      )
+      end = start + span_words
+      erase_if_comment(
+        cells,
+        at,
+        edit solid[start..end],
+        edit filled[start..end],
+        proof_only(first + row - 1),
       )
       start += stride
     }
@@ -669,7 +678,7 @@ simd fn cut_band(
     }
 
     at = typed_at[row - 1]
-    width = if cells[at] == comment_mark { 0 } else { typed_at[row] - at - 1 }
+    width = typed_at[row] - at - 1
     spec (solid_before, filled_before) = (solid, filled)
     spec var cut = 0
     proof rules.line_ends_at_newline(cells, first + row - 1)
@@ -679,7 +688,7 @@ simd fn cut_band(
         solid[index] == solid_before[index] and filled[index] == filled_before[index]
       }
 
-      invariant is_cut(cells, first + row - 1, start, cut, solid, filled)
+      invariant is_copied(cells, first + row - 1, start, cut, solid, filled)
 
       x = min(word * lanes, width)
       mask = span_masks[min(width - x, span_cells)]
@@ -700,9 +709,49 @@ simd fn cut_band(
       spec cut = word + span_words
     }
 
+    end = start + stride
+    erase_if_comment(
+      cells,
+      at,
+      edit solid[start..end],
+      edit filled[start..end],
+      proof_only(first + row - 1),
+    )
     prove is_cut(cells, first + row - 1, start, stride, solid, filled)
     start += stride
   }
+}
+
+// `solid` and `filled` are the row of the line that starts at `at`.
+inline fn erase_if_comment(
+  cells: [u8],
+  at: Offset,
+  edit solid: [u64],
+  edit filled: [u64],
+  line: ProofOnly<Int>,
+) {
+  proved require 1 <= line <= rules.line_count(cells), at == rules.line_start(cells, line)
+  proved require solid.size > 0, solid.size == filled.size
+  proved require is_copied(cells, line, 0, solid.size, solid, filled)
+  claim is_cut(cells, line, 0, solid.size, solid, filled)
+
+  // Nearly every row's first filled cell is solid, which saves reading its indent.
+  proof comment_starts_with_mark(cells, line, solid[0], filled[0])
+  if not starts_solid(solid[0], filled[0]) and is_comment(cells, at) {
+    solid.fill(0)
+    filled.fill(0)
+  }
+}
+
+inline fn starts_solid(solid: u64, filled: u64) -> Bool {
+  (solid & filled & ~masks.clear_first_set_bit(filled)) != 0
+}
+
+fn is_comment(cells: [u8], line_start: Offset) -> Bool {
+  proved require line_start <= cells.size
+  claim result == rules.is_comment_from(cells, line_start)
+
+  cells.get(cells.skip(line_start, indent)) == comment_mark
 }
 
 // Copies a span of bits that starts at bit `from`, and keeps those that are in `mask`.

@@ -13,8 +13,9 @@ const exit_leaks: u8 = 1
 const exit_trouble: u8 = 2
 
 // Redraws dungeon maps with neatly joined walls, and reports rooms that leak into the void.
-// Type walls as - and |, floor as dots, and doors as + or /. A line that starts with ; is a
-// comment. Exits with 0 if every room is sealed, 1 if any leaks, and 2 if something went wrong.
+// Type walls as - and |, floor as dots, and doors as + or /. A line that starts with ;, after any
+// spaces and tabs, is a comment. Exits with 0 if every room is sealed, 1 if any leaks, and 2 if
+// something went wrong.
 data Options {
   // the maps to read, or else standard input
   files: List<cli.FileOrDash>,

@@ -37,6 +37,7 @@ pub spec fn end_of(specials: [Special], count: Int) -> Int {
 
 const byte_order_mark = '\u{FEFF}'
 const other_thing: u8 = '?'
+const other_space: u8 = '#'  // It's blank, but can't indent a comment.
 pub const tab_width = 8
 
 // Writes the cells to the start of `cells`, which grows if it has to, and returns how many there
@@ -76,7 +77,7 @@ pub fn decode(text: [u8], edit cells: List<u8>, edit specials: List<Special>) ->
 
       (char, size) = text.decode_char(at) else ('\u{FFFD}', 1)
       proof special_char_is_read(text, at, char, size)
-      cells[count] = if char.is_space() { ' ' } else { other_thing }
+      cells[count] = if char.is_space() { other_space } else { other_thing }
       count += Int(char != byte_order_mark)
       at += size
     }

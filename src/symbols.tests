@@ -28,7 +28,7 @@ fn plainly_decoded(text: [u8]) -> (List<u8>, List<Int>) {
     } else {
       for place in at - size..at { specials.push(place) }
       if char != '\u{FEFF}' {
-        cells.push(if char.is_space() { ' ' } else { '?' })
+        cells.push(if char.is_space() { '#' } else { '?' })
       }
     }
   }
@@ -38,7 +38,7 @@ fn plainly_decoded(text: [u8]) -> (List<u8>, List<Int>) {
 
 test "each character is one symbol" {
   (cells, specials) = decoded(concat(["\u{FEFF}é☠🐉.┌║╳\u{A0}", [0xFF, 0xE2, 0x94]]))
-  expect cells == concat(["???.", [code_of(0x94, 0x8C), code_of(0x95, 0x91)], "? ???"])
+  expect cells == concat(["???.", [code_of(0x94, 0x8C), code_of(0x95, 0x91)], "?#???"])
   expect specials == List.filled_by(12, n => n) + List.filled_by(8, n => 19 + n)
 }
 

@@ -5,7 +5,7 @@ part of batches
 spec fn is_break_to(chunk: [u8], at: Int, end: Int) -> Bool {
   1 <= at <= end < chunk.size
     and chunk[at - 1] == '\n'
-    and ((end == at and chunk[at] == ';')
+    and ((chunk[end] == ';' and rules.is_indent(chunk, at, end))
       or (chunk[end] == '\n' and level_rules.are_spaces(chunk, at, end)))
 }
 
@@ -16,9 +16,7 @@ spec fn has_no_break_before(chunk: [u8], limit: Int) -> Bool {
 }
 
 spec fn is_suspect(chunk: [u8], at: Int) -> Bool {
-  1 <= at < chunk.size
-    and ((chunk[at] == '\n' and chunk[at - 1] <= ' ')
-      or (chunk[at] == ';' and chunk[at - 1] == '\n'))
+  1 <= at < chunk.size and chunk[at] is '\n' | ';' and chunk[at - 1] <= ' '
 }
 
 proof fn others_are_skipped(chunk: [u8], base: Int, suspects: u64, from: Int, to: Int) {
@@ -33,7 +31,8 @@ proof fn others_are_skipped(chunk: [u8], base: Int, suspects: u64, from: Int, to
 proof fn suspect_is_tested(chunk: [u8], place: Int) {
   require is_suspect(chunk, place), has_no_break_before(chunk, place)
 
-  spec start = if chunk[place] == ';' { place } else { chunk[..place].trim_end_chars(spaces).size }
+  spec start =
+    chunk[..place].trim_end_chars(if chunk[place] == '\n' { spaces } else { indent }).size
   claim if start > 0 and chunk[start - 1] == '\n' {
     first_break(chunk) == start
   } else {

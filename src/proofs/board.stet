@@ -116,9 +116,51 @@ spec fn is_span_of(bits: [u64], from: Int, mask: Span, span: [u64]) -> Bool {
     }
 }
 
-// The cells of a line that count, which for a comment is none.
-spec fn map_width(cells: [u8], line: Int) -> Int {
-  if cells.get(rules.line_start(cells, line)) == ';' { 0 } else { rules.width(cells, line) }
+// These three are like `rules.symbol_at`, `is_word_of` and `is_cut`, before comments are erased.
+spec fn typed_symbol(cells: [u8], line: Int, x: Int) -> u8 {
+  if rules.is_on_map(cells, line, x) {
+    cells.get(rules.line_start(cells, line) + x) else ' '
+  } else {
+    ' '
+  }
+}
+
+spec fn is_typed_word(cells: [u8], line: Int, word: Int, solid: u64, filled: u64) -> Bool {
+  opaque
+
+  every k in 0..lanes {
+    has_bit(solid, k) == rules.is_solid(typed_symbol(cells, line, word * lanes + k))
+      and has_bit(filled, k) == not rules.is_blank(typed_symbol(cells, line, word * lanes + k))
+  }
+}
+
+spec fn is_copied(
+  cells: [u8],
+  line: Int,
+  start: Int,
+  words: Int,
+  solid: [u64],
+  filled: [u64],
+) -> Bool {
+  every index in start..start + words {
+    0 <= index < min(solid.size, filled.size)
+      and is_typed_word(cells, line, index - start, solid[index], filled[index])
+  }
+}
+
+proof fn comment_starts_with_mark(cells: [u8], line: Int, solid: u64, filled: u64) {
+  require 1 <= line <= rules.line_count(cells), is_typed_word(cells, line, 0, solid, filled)
+  claim not (rules.is_comment(cells, line) and starts_solid(solid, filled))
+
+  if not starts_solid(solid, filled) { return }
+  (start, x) = (rules.line_start(cells, line), masks.first_set_bit(filled))
+  rules.line_ends_at_newline(cells, line)
+  unfold is_typed_word(cells, line, 0, solid, filled)
+  prove x < lanes and has_bit(solid, x)
+  prove start + x < cells.size and rules.is_solid(cells[start + x])
+  prove every at in start..start + x { cells[at] != ';' } by {
+    prove not has_bit(filled, at - start)
+  }
 }
 
 proof fn span_is_cut(
@@ -133,29 +175,28 @@ proof fn span_is_cut(
   solid: [u64],
   filled: [u64],
 ) {
-  spec x = min(word * lanes, map_width(cells, line))
+  spec x = min(word * lanes, rules.width(cells, line))
 
   require 1 <= line <= rules.line_count(cells), word >= 0, start >= 0
   require are_classified(cells, cells.size, typed_solid, typed_filled)
   require from == rules.line_start(cells, line) + x
-  require mask == span_masks[min(map_width(cells, line) - x, span_cells)]
+  require mask == span_masks[min(rules.width(cells, line) - x, span_cells)]
   require start + word + span_words <= min(solid.size, filled.size)
   require is_span_of(typed_solid, from, mask, solid[start + word..start + word + span_words])
   require is_span_of(typed_filled, from, mask, filled[start + word..start + word + span_words])
 
   claim every index in start + word..start + word + span_words {
-    is_word_of(cells, line, index - start, solid[index], filled[index])
+    is_typed_word(cells, line, index - start, solid[index], filled[index])
   } by {
     j = index - start - word
     rules.line_ends_at_newline(cells, line)
-    prove mask[j] == low_bits(min(map_width(cells, line) - x, span_cells) - j * lanes)
+    prove mask[j] == low_bits(min(rules.width(cells, line) - x, span_cells) - j * lanes)
     prove every k in 0..lanes {
-      has_bit(solid[index], k)
-          == rules.is_solid(rules.symbol_at(cells, line, (word + j) * lanes + k))
+      has_bit(solid[index], k) == rules.is_solid(typed_symbol(cells, line, (word + j) * lanes + k))
         and has_bit(filled[index], k)
-          == not rules.is_blank(rules.symbol_at(cells, line, (word + j) * lanes + k))
+          == not rules.is_blank(typed_symbol(cells, line, (word + j) * lanes + k))
     } by {
-      prove has_bit(mask[j], k) == ((word + j) * lanes + k < map_width(cells, line))
+      prove has_bit(mask[j], k) == ((word + j) * lanes + k < rules.width(cells, line))
       prove solid[index] == solid[start + word..start + word + span_words][j]
       prove filled[index] == filled[start + word..start + word + span_words][j]
       if has_bit(mask[j], k) {
@@ -172,7 +213,7 @@ proof fn span_is_cut(
       }
     }
 
-    unfold is_word_of(cells, line, index - start, solid[index], filled[index])
+    unfold is_typed_word(cells, line, index - start, solid[index], filled[index])
   }
 }
 

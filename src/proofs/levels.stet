@@ -203,9 +203,13 @@ proof fn break_is_blank(text: [u8], at: Int) {
   first = rules.cells_before(text, at).size
   rules.cells_have_same_lines(text, at)
   rules.line_starts_after_newline(cells, first)
-  if text[at] == ';' {
-    rules.usual_char_has_cell(text, at)
-    return
+  prove every mark in at..text.size {
+    if text[mark] == ';' and rules.is_indent(text, at, mark) { rules.is_comment(cells, line) }
+  } by {
+    rules.spaces_stay_spaces(text, at, mark, ' ')
+    rules.cells_grow(text, mark, text.size)
+    rules.usual_char_has_cell(text, mark)
+    prove rules.is_indent(cells, first, rules.cells_before(text, mark).size)
   }
 
   prove every end in at..text.size {

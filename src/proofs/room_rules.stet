@@ -72,7 +72,7 @@ proof fn stays_closed_in(cells: [u8], is_in: fn(Cell) -> Bool, cell: Cell, steps
 }
 
 pub proof fn comment_is_outside(cells: [u8], cell: Cell) {
-  require cells.get(rules.line_start(cells, cell.line)) == ';'
+  require rules.is_comment(cells, cell.line)
   decreases max(cell.x + 1, 0)
   claim is_outside(cells, cell)
 

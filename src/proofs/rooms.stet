@@ -109,9 +109,7 @@ proof fn dot_is_typed(cells: [u8], cell: Cell) {
   require room_rules.is_indoors(cells, cell)
   claim is_dot(cells, cell) == (cells.get(rules.line_start(cells, cell.line) + cell.x) == '.')
 
-  if cells.get(rules.line_start(cells, cell.line)) == ';' {
-    room_rules.comment_is_outside(cells, cell)
-  }
+  if rules.is_comment(cells, cell.line) { room_rules.comment_is_outside(cells, cell) }
 }
 
 // The cell that's some steps further along a gap on this side.

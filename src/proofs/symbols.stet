@@ -338,7 +338,7 @@ proof fn special_char_is_read(text: [u8], at: Size, char: Char, size: Int) {
     == if char == byte_order_mark {
       before
     } else {
-      before + [if char.is_space() { ' ' } else { other_thing }]
+      before + [if char.is_space() { other_space } else { other_thing }]
     }
 
   rules.one_more_char(text, at)
