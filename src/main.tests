@@ -112,6 +112,34 @@ test "a file that can't be read is reported, and the others are still done" with
   })
 }
 
+const not_utf8 = "it looks like UTF-16 or binary data, so save it as UTF-8"
+const lone_cr = "lines can't end in CR alone, so save it with LF or CR LF"
+
+test "a file whose lines end in CR alone is refused" with scenarios {
+  with_tool(() => {
+    expect run_command("--check", input: "; Crypt\r----\r|.. \r----\r")
+      == CommandResult { exit_code: 2, stderr: "walltidy: stdin: {lone_cr}\n" }
+  })
+}
+
+test "UTF-16 is refused, and the other files are still done" with scenarios {
+  wide = "----\r\n|..|\r\n----\r\n".char_list().map(symbol => "{symbol}\u{0}").join("")
+  scenarios.run(main, autostart: false, files: [("wide.txt", wide), ("good.txt", sealed)], () => {
+    expect run_command("wide.txt good.txt") == CommandResult {
+      exit_code: 2,
+      stdout: sealed_tidy,
+      stderr: "walltidy: wide.txt: {not_utf8}\n",
+    }
+  })
+}
+
+test "after the first line, a CR or a zero byte is a blank" with scenarios {
+  with_tool(() => {
+    expect run_command("", input: " ----\r\r\n\r|..|\r\n\u{0}----\r\n")
+      == CommandResult { stdout: " ┌──┐\r\r\n\r│..│\r\n\u{0}└──┘\r\n" }
+  })
+}
+
 test "a reader that goes away ends the tool with 141" with scenarios {
   with_tool(() => {
     process = start_command("sealed")
