@@ -140,6 +140,46 @@ test "after the first line, a CR or a zero byte is a blank" with scenarios {
   })
 }
 
+test "a file is refused whole or read whole, by its first line alone" with scenarios {
+  set_time_limit(120s)
+  heads: List<List<u8>> = [[], [0xFF, 0xFE], [0xFE, 0xFF], ['\r']]
+  tails: List<List<u8>> = [[0], ['\r', 'x'], ['\r', '\r'], ['\n', 0, '\r', 'x']]
+
+  // The filler puts the tail across the end of a read, or beyond the first part of a file.
+  start = concat([heads[each(0..4)], "x".repeat(each(0, 4095, 250_000)), tails[each(0..4)], "\n\n"])
+  typed = concat([start, sealed])
+  with_tool(() => {
+    scenarios.write_file("odd", typed)
+    for (name, is_drawn, result) in [
+      ("odd", true, run_command("sealed odd sealed")),
+      ("odd", false, run_command("--check odd")),
+      ("stdin", true, run_command("sealed - sealed", input: typed)),
+      ("stdin", false, run_command("--check", input: typed)),
+    ] {
+      if plain.refusal(typed) is some(word) {
+        expect result == CommandResult {
+          exit_code: 2,
+          stdout: if is_drawn { sealed_tidy + sealed_tidy } else { "" },
+          stderr: "walltidy: {name}: {if word == "CR" { lone_cr } else { not_utf8 }}\n",
+        }
+      } else {
+        tidied = concat([sealed_tidy, start, sealed_tidy, sealed_tidy]).utf8_lossy()
+        expect result == CommandResult { stdout: if is_drawn { tidied } else { "" } }
+      }
+    }
+  })
+}
+
+test "naming refused input again doesn't print the rest of it" with scenarios {
+  with_tool(() => {
+    expect run_command("- sealed -", input: "\u{0}\n" + sealed.repeat(30_000)) == CommandResult {
+      exit_code: 2,
+      stdout: sealed_tidy,
+      stderr: "walltidy: stdin: {not_utf8}\n",
+    }
+  })
+}
+
 test "a reader that goes away ends the tool with 141" with scenarios {
   with_tool(() => {
     process = start_command("sealed")

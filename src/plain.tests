@@ -195,3 +195,14 @@ pub fn leaks(text: Str) -> List<Text> {
 fn Plan.is_open(self, room: Set<Cell>, x: Int, y: Int, dx: Int, dy: Int) -> Bool {
   room.has((x, y)) and not room.has((x + dx, y + dy)) and not @is_solid(x + dx, y + dy)
 }
+
+// Returns what a file's refusal has to mention, or none if the file is read.
+pub fn refusal(file: [u8]) -> Text? {
+  (line, _) = file.cut('\n')
+  if line.starts_with([0xFF, 0xFE]) or line.starts_with([0xFE, 0xFF]) or line.has(0) {
+    return "UTF-8"
+  }
+
+  after_cr = try line.cut('\r').1
+  if after_cr.any(byte => byte != '\r') { "CR" } else { none }
+}

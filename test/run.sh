@@ -48,6 +48,28 @@ yes '; a title that takes up some room' | head -n 700000 | cat leaky - > shrinki
 STET_CORES=4 "$PROGRAM" shrinking leaky 2> err | { head -c 1 > /dev/null; : > shrinking; cat > out; }
 expect_text err '2 rooms leak'
 
+# None of a refused file is printed, however large it is and however it's given.
+yes "$(cat leaky)" | head -n 3000000 > many
+tr '\n' '\r' < many > only_cr
+printf '\000\n\n' | cat only_cr - large large > late_zero
+printf '\377\376\n\n' | cat - large large > marked
+for case in only_cr:CR late_zero:UTF-8 marked:UTF-8; do
+  for command in '"$PROGRAM" "$0" in' '"$PROGRAM" - in - < "$0"' \
+      'cat "$0" | "$PROGRAM" - in /dev/stdin'; do
+    expect_exit 2 sh -c "$command" "${case%:*}"
+    diff expected out
+    expect_text err "${case#*:}"
+    [ "$(wc -l < err)" -eq 1 ]
+  done
+done
+
+expect_exit 2 "$PROGRAM" --check large marked large
+expect_text out '2 rooms leak'
+
+# Input that never ends is refused as soon as that's certain.
+expect_exit 2 timeout 20 "$PROGRAM" - in < /dev/zero
+diff expected out
+
 expect_exit 0 "$PROGRAM" --help
 expect_text out usage
 
