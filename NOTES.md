@@ -1,7 +1,7 @@
 # Notes
 
 ## Open questions
-- **Should UTF-16, or lines that end in CR alone, be read or refused?** They're taken for UTF-8 with LF or CR LF, and there's no warning. UTF-16 comes out garbled. A file with only CRs is one row, so if it starts with a comment it passes unchecked.
+None.
 
 ## Rules that must always hold
 1. Every wall gets the piece that a plain cell-by-cell version gives it, even at the map's edges and on rows of uneven length.
@@ -9,8 +9,9 @@
 3. Each leak that's reported points to a real gap.
 4. A sealed room is never flagged.
 5. No leaking room is missed: once I've closed the reported gaps, the map is sealed.
-6. A level comes out the same alone as it does in a collection of thousands.
+6. A level comes out the same alone as it does in a collection of thousands, if neither file is refused.
 7. A map with tabs gets the same pieces and the same report as that map with each tab typed out as spaces.
+8. A refused file is never printed, even in part, and never passes as sealed.
 
 ## Other rules
 - `+` is a door, and never a corner.
@@ -24,4 +25,5 @@
 - A word with no dot, wall or door in it and a blank at each end is a label, and counts as blank. Any other unknown symbol stands on the floor. An area with no dot isn't a room, and is never flagged.
 - Apart from a tab's, a cell is one Unicode code point, even a wide character or a combining accent, or one byte that isn't UTF-8. A byte-order mark is kept, and takes up no cell.
 - Several files are printed one after another, each starting on a new line. One that can't be read is reported, and the rest are still done. If it fails partway, the rooms that were reported from it are counted.
+- A refused pipe is read no further, unless a later operand could be the same pipe, as in `walltidy - -`. Then the rest of it is read and discarded.
 - If the report can't be written to standard error, the maps are still finished, and the exit code is 2. It isn't trouble if the report's reader just went away.

@@ -44,6 +44,12 @@ The maps go to standard output and the report to standard error, or with `--chec
 
 The report has a line for each gap. It starts with the place of the floor cell that's open to the outside, which is the top or left one if the gap is wide, and it names the room by its first dot. Columns and the widths of gaps are in cells, so they count all of a tab's.
 
+A file that would be misread is refused, going by its first line, which is all that comes before its first LF:
+- If that starts with the bytes FF FE or FE FF, or holds a zero byte, as UTF-16 does, you're told to save the file as UTF-8.
+- Otherwise, if it has a CR that's followed by anything but another CR, you're told that lines can't end in CR alone.
+
+None of a refused file is printed or reported. The other files are still done, and the exit code is 2.
+
 ## Limits
 - Tab stops are eight columns apart, and there's no option for another width.
 - A wide character or a combining accent is one cell, however it's shown. So a room with an emoji in it can look sealed, and yet be flagged or get the wrong corners.
@@ -53,6 +59,7 @@ The report has a line for each gap. It starts with the place of the floor cell t
 - Blank space that's closed in isn't the outside. So a pit is no leak, and a level with a frame of walls around it never leaks, however many walls its rooms lack.
 - Text that isn't a comment is part of the map. Without a `;`, the title `Level 1. Orc-hold` has its dot flagged and its dash redrawn.
 - Box characters outside the four styles, such as `╤` and `╌`, aren't walls, so a room with one in its outer wall is flagged.
+- Only the first line can get a file refused. On later lines, a CR or a zero byte is a blank cell.
 
 ## Speed
 A map is laid out as rows of bits (src/board.stet). Walls' arms are found 512 cells at a time, by comparing each row with those above and below, shifted left and right, and their pieces are looked up 64 at a time (src/pieces.stet). Vector shuffles read and write the UTF-8 (src/symbols.stet, src/utf8.stet). Leaks are traced by a flood fill that starts only where floor touches a blank (src/leaks.stet). Each core reads its own part of a file (src/pipeline.stet).
@@ -86,10 +93,13 @@ These are proved for any bytes, from the text that a batch is given to the text 
 6. Levels are drawn the same alone as in a collection, and the same sides of the same cells are reported as open.
 7. A map with tabs has the same cells as that map with each tab typed out as spaces, and the rules for pieces and leaks go by the cells alone.
 
-It's also proved that input is only cut at an empty line or a comment, and that the batches have each of its bytes once, given that each read returns the file's bytes. A batch that's large enough ends at the next such line, however the input arrives, unless that's a row of over 12 KB of spaces in a file. In the code that cuts up input and tidies a batch, no index or slice is out of range. The build checks every row of the three large shuffle tables, and the proofs rely on that.
+It's also proved that input is only cut at an empty line or a comment, and that the batches have each of its bytes once, given that each read returns the file's bytes. A batch that's large enough ends at the next such line, however the input arrives, unless that line's indent has a byte-order mark in it, or in a file, is over 12 KB. In the code that cuts up input and tidies a batch, no index or slice is out of range. The build checks every row of the three large shuffle tables, and the proofs rely on that.
 
-The proofs stop at the batch, and don't say that a call ends or how long it takes. These are only tested:
+Whether a file is to be refused, and why, is proved to follow the rule above, however its bytes are split into reads (src/first_line.stet, src/file_rules.stet).
+
+The proofs stop at the batch and at that decision, and don't say that a call ends or how long it takes. These are only tested:
 - Reading the files, sharing batches among the cores, and printing them in order. Several generated levels go through the whole tool, and are compared with a plain cell-by-cell version (src/plain.tests). The built program gives exactly the right maps and report for 5,000 more (test/collection.py).
+- That each file's first line is checked, and that a refused file is never printed and never passes as sealed. That's tried with small and large files, pipes and redirected input.
 - That only a few batches are held at once, and that a stream's are printed before it ends.
 - The report's wording, its line numbers after the first batch, the count of rooms, the options and the exit codes. These are also tried with reads and writes that fail.
 - That a room is reported once and named by its *first* dot, that a straight run of open cells is one gap, and that the report is in reading order. These are compared with the plain version.

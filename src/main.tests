@@ -249,7 +249,7 @@ test "large files that are shared out together each start afresh" with scenarios
 test "whichever file call fails, the report covers just the maps that are printed" with scenarios {
   set_time_limit(120s)
   level = "; {"x".repeat(100_000)}\n" + leaky
-  calls_that_work = each(0..14)
+  calls_that_work = each(0..16)
   scenarios.run(main, autostart: false, files: [("big", level.repeat(5)), ("leaky", leaky)], () => {
     main_host().edit_disk(disk => { disk.failing_calls = [calls_that_work] })
     result = run_command("big leaky")

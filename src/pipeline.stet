@@ -5,6 +5,7 @@ import net { ThisCore }
 import system { Stdin }
 import unix { Stderr }
 import ./batches { Splitter }
+import ./first_line { FirstLine, Refusal }
 import ./report
 import ./spares { Output, Spares }
 import ./style { Style }
@@ -52,13 +53,15 @@ fn work(job: Job, take output: Output, fill: fn(edit List<u8>) -> (Size, Size)) 
 // A huge level's report would otherwise take more memory than the level.
 const leaks_per_print = 256
 
+type Failure = unreadable(io.Error) | refused(Refusal)
+
 // What has been printed of one file. `failure` says why the rest of it couldn't be read.
 data Printed {
   lines: Int = 0,
   leaking_rooms: Int = 0,
   ends_mid_line: Bool = false,
   has_lost_report: Bool = false,
-  failure: io.Error? = none,
+  failure: Failure? = none,
 }
 
 fn Printed.add(edit self, job: Job, take done: Done) {
@@ -87,15 +90,18 @@ pub data Totals {
   has_lost_report: Bool = false,
 }
 
-fn Totals.add(edit self, printed: Printed) {
+fn Totals.add(edit self, job: Job, printed: Printed) {
   @files_left -= 1
   @leaking_rooms += printed.leaking_rooms
   if printed.has_lost_report { @has_lost_report = true }
 
   // The other files are still worth doing.
-  if printed.failure is some(cause) {
+  if printed.failure is some(failure) {
     @has_unread_file = true
-    _ = io.report(0, "walltidy: {cause}")
+    _ = io.report(0, match failure {
+      :unreadable(cause) => "walltidy: {cause}"
+      :refused(refusal) => "walltidy: {system.unquoted_line(job.file_name)}: {refusal.message}"
+    })
   }
 
   // Without this, the next file's first row would be pushed to the right.
@@ -108,7 +114,7 @@ pub fn tidy_files(jobs: [Job]) -> Totals {
     rest = jobs.last_items(totals.files_left)
     large = open_large_files(rest)
     if large.is_empty() {
-      totals.add(tidy_stream(rest[0]))
+      totals.add(rest[0], tidy_stream(rest[0], rest[1..]))
     } else {
       totals = tidy_parts(large, rest, totals)
     }
@@ -117,7 +123,8 @@ pub fn tidy_files(jobs: [Job]) -> Totals {
   totals
 }
 
-data LargeFile { file: io.File, size: Size }
+// With a failure, none of it is to be read, and its size counts as 0.
+data LargeFile { file: io.File, size: Size, failure: Failure? }
 
 // Large files that come together are shared out together, since stopping and starting the cores
 // takes as long as tidying many megabytes. This many are open at once.
@@ -135,7 +142,8 @@ fn open_large_files(jobs: [Job]) -> List<LargeFile> {
   found
 }
 
-fn open_if_large(path: Path?) -> LargeFile? {
+// Returns none for a pipe, or anything else that isn't a regular file.
+fn regular_size(path: Path?) -> Int? {
   stat = if path is some(named) {
     try io.stat(named)
   } else {
@@ -143,9 +151,25 @@ fn open_if_large(path: Path?) -> LargeFile? {
     redirected
   }
 
-  if stat.kind is not :file or stat.size <= batches.usual_size { return none }
+  if stat.kind is :file { stat.size } else { none }
+}
+
+fn open_if_large(path: Path?) -> LargeFile? {
+  if (try regular_size(path)) <= batches.usual_size { return none }
   file = if path is some(named) { io.open(named) } else { try io.open_stdin() }
-  LargeFile { size: file.size(), file }
+
+  // This trouble can't be left to a stream, since opening standard input has used it up.
+  failure = refusal_of(file).map(refusal => Failure.refused(refusal)) catch cause {
+    Failure.unreadable(cause)
+  }
+
+  LargeFile { size: if failure is none { file.size() } else { 0 }, file, failure }
+}
+
+fn refusal_of(file: io.File) -> Refusal? {
+  var line = FirstLine.new(), at: Size = 0
+  while not line.is_decided() and file.next_at(edit at) is some(chunk) { line.add(chunk) }
+  line.refusal
 }
 
 // `index` is the file's place among those that are open.
@@ -174,17 +198,17 @@ fn tidy_parts(files: [LargeFile], jobs: [Job], before: Totals) -> Totals {
 }
 
 // A failure is passed along in its turn, so that it doesn't stop the other files.
-data PartDone { part: Part, done: Done, failure: io.Error? }
+data PartDone { part: Part, done: Done, failure: Failure? }
 
 fn work_on_part(job: Job, large: LargeFile, part: Part, take output: Output) -> PartDone {
-  var failure: io.Error? = none
+  var failure = copy large.failure
   done = work(job, output, (edit buffer) => {
-    if large.size == 0 { return (0, 0) }  // It was emptied as it was being opened.
+    if large.size == 0 { return (0, 0) }  // It failed, or was emptied as it was being opened.
     batches.read_part(part.number, batches.usual_size, large.size, edit buffer, (at, edit into) => {
       // As with a stream, it's an error for the file to get shorter while it's being read.
       if large.file.read_at(at, edit into) < into.size { fail large.file.error(:busy) }
     }) catch cause {
-      failure = cause
+      failure = :unreadable(cause)
       (0, 0)
     }
   })
@@ -198,15 +222,16 @@ fn Progress.add(edit self, job: Job, take finished: PartDone) {
   PartDone { part, done, failure } = take finished
   if @current.failure is none { @current.failure = failure }
   if @current.failure is none { @current.add(job, done) } else { Spares.keep_output(done.output) }
-  if part.is_last { @totals.add(replace(edit @current, Printed {})) }
+  if part.is_last { @totals.add(job, replace(edit @current, Printed {})) }
 }
 
 // A failure just ends the stream, since a fold that fails would drop the count of what it printed.
 type Stream {
   reader: io.Reader,
+  first_line: FirstLine,
   splitter: Splitter,
   has_ended: Bool = false,
-  failure: io.Error? = none,
+  failure: Failure? = none,
 }
 
 data Batch { text: List<u8>, output: Output }
@@ -214,7 +239,7 @@ data Batch { text: List<u8>, output: Output }
 fn Stream.next(edit self) -> Batch? {
   text = @next_text() catch cause {
     @has_ended = true
-    @failure = cause
+    @failure = :unreadable(cause)
     return none
   }
 
@@ -223,21 +248,44 @@ fn Stream.next(edit self) -> Batch? {
 
 fn Stream.next_text(edit self) -> List<u8>? {
   while not @has_ended and @reader.fill(1) > 0 {
-    batch = @splitter.add(@reader.buffered())
+    @first_line.add(@reader.buffered())
+    is_refused = @first_line.refusal is not none
+    if is_refused and @first_line.is_decided() { break }
+    batch = if is_refused { none } else { @splitter.add(@reader.buffered()) }
     @reader.skip(@reader.buffered().size)
+
+    // No batch is complete before the first line is.
     if batch is not none { return batch }
   }
 
   @has_ended = true
-  @splitter.finish()
+  refusal = @first_line.refusal else return @splitter.finish()
+  @failure = :refused(refusal)
+  none
 }
 
-fn tidy_stream(job: Job) -> Printed {
-  reader = io.reader_or_stdin(job.path) catch cause { return Printed { failure: cause } }
-  var stream = Stream { reader, splitter: Splitter.new(batches.usual_size) }, first = Printed {}
+// If a refused pipe were named again, as in `walltidy - -`, what's left of it would pass for a new
+// file. Otherwise it's left unread, since it may never end.
+fn Stream.discard_rest(edit self, later: [Job]) {
+  if @reader.size() is not none { return }
+  if later.all(job => (regular_size(job.path) catch _ { none }) is not none) { return }
+  while @reader.fill(1) > 0 { @reader.skip(@reader.buffered().size) }
+}
+
+fn tidy_stream(job: Job, later: [Job]) -> Printed {
+  reader = io.reader_or_stdin(job.path) catch cause {
+    return Printed { failure: :unreadable(cause) }
+  }
+
+  splitter = Splitter.new(batches.usual_size)
+  var stream = Stream { reader, first_line: FirstLine.new(), splitter }, first = Printed {}
 
   // Most maps are one batch, which is done before other cores could be started.
   if stream.next() is some(batch) { first.add(job, work_on_batch(job, batch)) }
+  if stream.failure is some(:refused(_)) {
+    stream.discard_rest(later) catch _ {}  // The refusal is the trouble to report.
+  }
+
   if stream.has_ended { return Printed { ..first, failure: stream.failure } }
   (all_printed, ended) = cores.fold_stream(
     stream,

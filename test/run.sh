@@ -49,7 +49,7 @@ STET_CORES=4 "$PROGRAM" shrinking leaky 2> err | { head -c 1 > /dev/null; : > sh
 expect_text err '2 rooms leak'
 
 # None of a refused file is printed, however large it is and however it's given.
-yes "$(cat leaky)" | head -n 3000000 > many
+yes -- "$(cat leaky)" | head -n 3000000 > many
 tr '\n' '\r' < many > only_cr
 printf '\000\n\n' | cat only_cr - large large > late_zero
 printf '\377\376\n\n' | cat - large large > marked
