@@ -6,6 +6,7 @@ comes from how it was made. Given a file name, this only saves the typed collect
 """
 import os
 import random
+import re
 import subprocess
 import sys
 import time
@@ -113,6 +114,14 @@ def main():
         return maps.replace(b"\n\n; ", b"\n#\n# ")  # Each title becomes a label.
 
     check("as one huge level", joined(typed), joined(tidy), report)
+
+    def indented(maps):
+        """Moves every line eight columns to the right, in several ways."""
+        indents = [b"\t", b" " * 8, b"   \t"]
+        return b"\n".join(indents[n % 3] + line for n, line in enumerate(maps.split(b"\n")))
+
+    moved = re.sub(rb"(\d+):(\d+)", lambda place: b"%s:%d" % (place[1], int(place[2]) + 8), report)
+    check("indented with tabs and spaces", indented(typed), indented(tidy), moved)
 
 
 main()
