@@ -38,13 +38,9 @@ pub fn FirstLine.add(edit self, chunk: [u8]) {
   claim @file == old @file + chunk
   claim if (old self).is_decided() { @is_decided() and @refusal == old @refusal }
 
-  spec before = file_rules.first_line(@file)
   @file = proof_only(@file + chunk)
-  prove if @has_ended { file_rules.first_line(@file) == before }
   if @has_ended { return }
   more = chunk[..chunk.find_or_end('\n')]
-  prove file_rules.first_line(@file) == before + more
-  proof line_grows(before, more)
   @has_ended = more.size < chunk.size
   if more.is_empty() { return }
 
@@ -65,11 +61,4 @@ fn has_lone_cr(line: [u8]) -> Bool {
   claim result == file_rules.has_lone_cr(line)
 
   line.skip(line.find_or_end('\r'), "\r") < line.size
-}
-
-proof fn line_grows(line: [u8], more: [u8]) {
-  claim file_rules.has_lone_cr(line + more)
-    == (file_rules.has_lone_cr(line)
-      or file_rules.has_lone_cr(more)
-      or (line.last() == '\r' and more.size > 0 and more[0] != '\r'))
 }

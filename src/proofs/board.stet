@@ -158,9 +158,7 @@ proof fn comment_starts_with_mark(cells: [u8], line: Int, solid: u64, filled: u6
   unfold is_typed_word(cells, line, 0, solid, filled)
   prove x < lanes and has_bit(solid, x)
   prove start + x < cells.size and rules.is_solid(cells[start + x])
-  prove every at in start..start + x { cells[at] != ';' } by {
-    prove not has_bit(filled, at - start)
-  }
+  prove every at in start..start + x { cells[at] != ';' }
 }
 
 proof fn span_is_cut(
@@ -212,8 +210,6 @@ proof fn span_is_cut(
         )
       }
     }
-
-    unfold is_typed_word(cells, line, index - start, solid[index], filled[index])
   }
 }
 

@@ -127,9 +127,6 @@ pub proof fn cells_grow(text: [u8], from: Int, to: Int) {
     cells_before(text, to).size <= cells_before(text, from).size + to - from
   }
 
-  piece_stands_alone(text, to - 3)
-  piece_stands_alone(text, to - 2)
-  piece_stands_alone(text, to - 1)
   if from < to { cells_grow(text, from, to - 1) }
 }
 
@@ -225,10 +222,7 @@ pub proof fn spaces_stay_spaces(text: [u8], from: Int, to: Int, other: u8) {
   claim first <= cells.size
   claim every at in first..cells.size { cells[at] == ' ' or cells[at] == other }
 
-  if from < to {
-    spaces_stay_spaces(text, from, to - 1, other)
-    one_more_ascii(text, to - 1)
-  }
+  if from < to { spaces_stay_spaces(text, from, to - 1, other) }
 }
 
 // Each newline in the text is one among its cells, and there are no others.

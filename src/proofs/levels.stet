@@ -209,14 +209,12 @@ proof fn break_is_blank(text: [u8], at: Int) {
     rules.spaces_stay_spaces(text, at, mark, ' ')
     rules.cells_grow(text, mark, text.size)
     rules.usual_char_has_cell(text, mark)
-    prove rules.is_indent(cells, first, rules.cells_before(text, mark).size)
   }
 
   prove every end in at..text.size {
     if text[end] == '\n' and are_spaces(text, at, end) { is_blank_line(cells, line) }
   } by {
     rules.spaces_stay_spaces(text, at, end, '\r')
-    rules.one_more_ascii(text, end)
     rules.cells_grow(text, end + 1, text.size)
 
     rules.line_ends_at_newline(cells, line)

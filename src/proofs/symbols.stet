@@ -358,9 +358,7 @@ proof fn tab_is_read(text: [u8], at: Int, earlier_stop: Int) {
   claim rules.is_unusual_run(text, at, at + 1) and after == before + rules.tab_after(before)
   claim is_tab_stop(before, earlier_stop) and is_tab_stop(rules.cells_of(text), after.size)
 
-  rules.one_more_ascii(text, at)
   rules.cells_grow(text, at + 1, text.size)
   rules.row_counts_alike(rules.cells_of(text), 0, before, earlier_stop)
-  rules.row_counts_alike(rules.cells_of(text), 0, before, before.size)
   rules.row_grows(rules.cells_of(text), before.size, after.size)
 }

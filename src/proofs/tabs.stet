@@ -26,9 +26,6 @@ proof fn fenced_cell_is_alike(text: [u8], from: Int, own: [u8], at: Int) {
   claim cells_at(text, from + at) == cells_at(own, at)
 
   fenced_char_is_alike(text, from, own, at)
-  fenced_char_is_alike(text, from, own, at - 1)
-  fenced_char_is_alike(text, from, own, at - 2)
-  fenced_char_is_alike(text, from, own, at - 3)
 }
 
 // If two texts have had the same cells so far, and go on with the same run, they still have.
@@ -52,7 +49,6 @@ proof fn one_tab_is_spaces(text: [u8], at: Int) {
   spaced = with_spaces_at(text, at)
   end = at + tab_after(cells_before(text, at)).size
   cells_stay_alike(text, 0, spaced, 0, text[..at], at)
-  one_more_ascii(text, at)
   raw_run_is_its_cells(spaced, at, end)
   cells_stay_alike(text, at + 1, spaced, end, text[at + 1..], text.size - at - 1)
 }
