@@ -79,10 +79,10 @@ Through a pipe, the pipe sets the pace. To try it:
     tmp/walltidy tmp/typed.txt > tmp/tidy.txt 2> /dev/null
     bench/time.py tmp/typed.txt tmp/tidy.txt tmp/walltidy
 
-Levels are streamed, but each is held whole, at about 3.5 bytes a cell and 35 a row.
+Levels are streamed, but each is held whole, at about 3.5 bytes a cell, 35 a row and 32 for each run of tabs. Maps with a tab wherever one fits take about three times as long.
 
 ## What's proved, and what's tested
-The claims are about a *batch*, which is some whole levels that one core works on. `Tidier.tidy` in src/tidy.stet states most of them. The words that they use are defined a cell at a time, apart from the program's code, in src/rules.stet, src/room_rules.stet and src/level_rules.stet. The lemmas in src/proofs/ can be skipped.
+Most claims are about a *batch*, which is some whole levels that one core works on. `Tidier.tidy` in src/tidy.stet states the main ones. The words that they use are defined a cell at a time, apart from the program's code, in src/rules.stet, src/room_rules.stet and src/level_rules.stet. The lemmas in src/proofs/ can be skipped.
 
 These are proved for any bytes, from the text that a batch is given to the text and the leaks that it gives back:
 1. Every wall gets the piece that the cell-by-cell rule gives it, in each style, even at the map's edges and on rows of uneven length. A wall that joins nothing keeps its direction.
