@@ -12,17 +12,22 @@ None.
 6. A level comes out the same alone as it does in a collection of thousands, if neither file is refused.
 7. A map with tabs gets the same pieces and the same report as that map with each tab typed out as spaces.
 8. A refused file is never printed, even in part, and never passes as sealed.
+9. With any key, I get the same report as for that map retyped in the usual symbols, and every wall that joins something gets the same piece.
+10. My doors, floors, blanks and things come out as the very symbols that I typed.
+11. Tidying a file's result again, with the same key and style, changes nothing.
 
 ## Other rules
-- `+` is a door, and never a corner.
+- A symbol that the key names has that meaning in place of its usual one. Every other character keeps its own, and so does all that's beyond ASCII.
+- A key is refused, before any map is read, if it gives a symbol two meanings, has an empty value, or names `;` or anything that isn't ASCII from space to `~`. So is one that changes the meaning of `-`, `|`, `.` or a space.
+- `+` is a door, and never a corner, unless the key says otherwise.
 - Leaks don't pass diagonally.
 - Walls that lie side by side join only where one of them ends.
 - The outside is what can be reached from beyond the map's edge. Blank space that's closed in, even by a frame around the level, isn't the outside.
 - Text that isn't a comment is part of the map.
 - Box characters outside the four styles aren't walls.
-- A wall with one neighbor is a straight piece that points at it. A wall that joins nothing keeps the direction that it was typed in.
-- A Unicode space, or any ASCII control character but a tab, is one blank cell. It can't indent a comment, and nor can `#`.
-- A word with no dot, wall or door in it and a blank at each end is a label, and counts as blank. Any other unknown symbol stands on the floor. An area with no dot isn't a room, and is never flagged.
+- A wall with one neighbor is a straight piece that points at it. A wall that joins nothing keeps the direction that it was typed in. If it was typed as a symbol of my own, it has none, and stays as it is.
+- A Unicode space, or any ASCII control character but a tab, is one blank cell. It can't indent a comment, and nor can `#` or a symbol that the key makes blank.
+- A word with no floor, wall or door in it and a blank at each end is a label, and counts as blank. Any other unknown symbol stands on the floor. An area with no floor symbol isn't a room, and is never flagged.
 - Apart from a tab's, a cell is one Unicode code point, even a wide character or a combining accent, or one byte that isn't UTF-8. A byte-order mark is kept, and takes up no cell.
 - Several files are printed one after another, each starting on a new line. One that can't be read is reported, and the rest are still done. If it fails partway, the rooms that were reported from it are counted.
 - A refused pipe is read no further, unless a later operand could be the same pipe, as in `walltidy - -`. Then the rest of it is read and discarded.
