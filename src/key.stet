@@ -1,5 +1,6 @@
 // A map's *key* says what its own symbols mean. The map is read as if it had been retyped in the
 // usual ones.
+import ./board { Block, block_at, lanes }
 import ./key_rules
 
 must only panic explicitly
@@ -107,4 +108,36 @@ table fixed_meaning(symbol: u8) -> Meaning? {
   '.'        => :floor
   ' '        => :blank
   else       => none
+}
+
+// Writes the text in the usual symbols to the start of `buffer`, which grows if it has to.
+pub fn Key.retype(self, text: [u8], edit buffer: List<u8>) {
+  claim text.size <= buffer.size and buffer[..text.size] == key_rules.retyped(text, self)
+
+  buffer.grow_to(text.size + lanes, 0)
+  retype_blocks(self, text, edit buffer)
+}
+
+simd fn retype_blocks(key: Key, text: [u8], edit out: [u8]) {
+  require out.size >= text.size + lanes
+  claim every at in 0..text.size { out[at] == key_rules.usual(key, text[at]) }
+
+  // A shuffle reads a table of at most one block.
+  (low, high) = (block_at(key.usual, 0), block_at(key.usual, lanes))
+  for at in 0..text.size by lanes {
+    invariant every done in 0..min(at, text.size) { out[done] == key_rules.usual(key, text[done]) }
+
+    block = retype_block(block_at(text, at), low, high)
+    for k in 0..lanes { out[at + k] = block[k] }
+  }
+}
+
+inline fn retype_block(typed: Block, low: Block, high: Block) -> Block {
+  var block = [u8(0); lanes]
+  for k in 0..lanes {
+    (if_low, if_high) = (low[Int(typed[k] & 63)], high[Int(typed[k] & 63)])
+    block[k] = if typed[k] < 64 { if_low } else if typed[k] < 128 { if_high } else { typed[k] }
+  }
+
+  block
 }

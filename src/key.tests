@@ -42,3 +42,22 @@ test "which bytes each option can name" {
       == (fixed.bytes.has(symbol) or (32 <= byte <= 126 and not ";-|. ".bytes.has(symbol)))
   }
 }
+
+fn retyped(key: Key, text: [u8]) -> List<u8> {
+  var buffer = List<u8>()
+  key.retype(text, edit buffer)
+  copy buffer[..text.size]
+}
+
+test "only the named symbols are retyped, wherever they are in a block" {
+  key = key_of([(:wall, "!|+"), (:door, "?S"), (:floor, "@"), (:blank, "~ "), (:thing, "#/")])
+  all = List.filled_by(256, byte => u8(byte)).repeat(2)[each(0, 1, 63, 500, 512)..]
+  expect retyped(key, all) == all.map(byte => match byte {
+    '!' | '+' => '-'
+    '?' | 'S' => '/'
+    '@' => '.'
+    '~' => '#'
+    '#' | '/' => '@'
+    else => byte
+  })
+}

@@ -66,3 +66,13 @@ pub spec fn is_usual_for(namings: [Naming], symbol: u8, retyped: u8) -> Bool {
 pub spec fn is_key_for(namings: [Naming], key: Key) -> Bool {
   every byte: u8 { is_usual_for(namings, byte, usual(key, byte)) }
 }
+
+// The text in the usual symbols.
+pub spec fn retyped(text: [u8], key: Key) -> [u8] {
+  opaque
+
+  claim result.size == text.size
+  claim every at in 0..text.size { result[at] == usual(key, text[at]) }
+
+  text.map(byte => usual(key, byte))
+}
