@@ -1,5 +1,6 @@
 // Redraws a map's walls as UTF-8 text.
 import ./board { Band, Board }
+import ./key { Key }
 import ./pieces { Chooser }
 import ./rules
 import ./style { Style }
@@ -20,31 +21,36 @@ pub type Painter { chooser: Chooser }
 pub fn Painter.new() -> Painter { Painter { chooser: Chooser.new() } }
 
 // Writes the map to the start of `out`, which grows if it has to, and returns its size in bytes.
-// Returns none if the map is tidy already. `cells` and `specials` have to have been decoded from
-// `text`, and `map` laid out from `cells`.
+// Returns none if the map is tidy already. `typed` and `specials` have to have been decoded from
+// `text`, and `cells` from the text in the usual symbols. `map` has to be laid out from `cells`.
 pub fn Painter.redraw(
   edit self,
   text: [u8],
-  cells: [u8],
+  key: Key,
+  typed: [u8],
   specials: [Special],
+  cells: [u8],
   map: Board,
   style: Style,
   edit out: List<u8>,
 ) -> Size? {
-  proved require cells == rules.cells_of(text), symbols.are_specials(text, specials, text.size)
-  proved require map.shows(cells)
+  proved require typed == rules.cells_of(text), symbols.are_specials(text, specials, text.size)
+  proved require cells == rules.read_as(text, key), map.shows(cells)
   claim if result is some(size) {
-    size <= out.size and out[..size] == rules.tidied(text, style)
+    size <= out.size and out[..size] == rules.tidied(text, key, style)
   }
 
-  claim if result is none { text == rules.tidied(text, style) }
+  claim if result is none { text == rules.tidied(text, key, style) }
+
+  has_key = not key.changes_nothing()
 
   // Nothing is written until a wall changes.
-  spec picture = rules.picture_of(cells, style)
+  spec picture = rules.picture_of(typed, cells, style)
   var is_tidy = true
   var progress = Progress {
     text,
     specials,
+    key: proof_only(key),
     all_specials: proof_only(specials),
     picture: proof_only(picture),
   }
@@ -63,21 +69,26 @@ pub fn Painter.redraw(
       invariant is_done(fresh, progress, is_tidy, line, out)
 
       slab = Band { ..band, first, end: min(first + slab_lines, band.end) }
-      has_changed = @chooser.choose(cells, map, slab, style)
+      has_changed = if has_key {
+        @chooser.choose<1>(typed, cells, map, slab, style)
+      } else {
+        @chooser.choose<0>(typed, cells, map, slab, style)
+      }
+
       (start, end) = (map.typed_at[first], min(map.typed_at[slab.end], cells.size))
       proof {
         rules.line_ends_at_newline(cells, first)
         rules.lines_are_in_order(cells, first, slab.end)
-        no_special_crosses(text, specials, first)
-        no_special_crosses(text, specials, slab.end)
+        no_special_crosses(text, key, specials, first)
+        no_special_crosses(text, key, specials, slab.end)
       }
 
       spec line = slab.end
       if is_tidy {
         if not has_changed { continue }
         proof nothing_is_written(progress, out)
-        prove cells[..start] == picture[..start]
-        progress.write(cells[..start], edit out)
+        prove typed[..start] == picture[..start]
+        progress.write(typed[..start], edit out)
         is_tidy = false
       }
 
@@ -87,7 +98,12 @@ pub fn Painter.redraw(
     }
   }
 
-  proof if is_tidy { tidy_text_is_unchanged(text, picture) } else { all_is_written(progress, out) }
+  proof if is_tidy {
+    tidy_text_is_unchanged(text, key, picture)
+  } else {
+    all_is_written(progress, out)
+  }
+
   if is_tidy { none } else { progress.bytes }
 }
 
@@ -97,6 +113,7 @@ type Progress {
   specials: [Special],
   cells: Size = 0,
   bytes: Size = 0,
+  key: ProofOnly<Key>,
   all_specials: ProofOnly<List<Special>>,
   picture: ProofOnly<List<u8>>,
 }

@@ -5,8 +5,16 @@ fn redraw(text: [u8], style: Style) -> List<u8> {
   var cells = List<u8>(), specials = List<Special>(), out = List<u8>(), painter = Painter.new()
   count = symbols.decode(text, edit cells, edit specials)
   cells.truncate(count)
-  size =
-    painter.redraw(text, cells, specials, Board.new(cells), style, edit out) else return copy text
+  size = painter.redraw(
+    text,
+    Key.empty(),
+    cells,
+    specials,
+    cells,
+    Board.new(cells),
+    style,
+    edit out,
+  ) else return copy text
   copy out[..size]
 }
 

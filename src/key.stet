@@ -52,6 +52,14 @@ pub fn Key.empty() -> Key {
   Key { usual: unchanged }
 }
 
+pub fn Key.changes_nothing(self) -> Bool {
+  claim if result {
+    every byte: u8 { key_rules.usual(self, byte) == byte }
+  }
+
+  @usual == unchanged
+}
+
 pub fn Key.new(namings: [Naming]) -> Key {
   claim succeeds == key_rules.are_allowed(namings)
   claim if succeeds { key_rules.is_key_for(namings, result) }

@@ -1,5 +1,7 @@
 // What the claims mean by a level, and where a collection may be cut. As with src/rules.stet, none
 // of this is compiled.
+import ./key { Key }
+import ./key_rules { retyped }
 import ./leaks { Leak, Side }
 import ./room_rules { Cell }
 import ./rules
@@ -35,21 +37,23 @@ pub spec fn are_levels(text: [u8], from: Int, to: Int) -> Bool {
 
 // Rule 6, for the maps: what's printed for some levels alone is their share of what's printed for
 // the whole text.
-pub proof fn levels_are_drawn_alike(text: [u8], from: Int, to: Int, style: Style) {
+pub proof fn levels_are_drawn_alike(text: [u8], key: Key, from: Int, to: Int, style: Style) {
   require are_levels(text, from, to)
 
-  spec picture = rules.picture_of(rules.cells_of(text), style)
-  claim rules.with_walls(text, picture, to)
-    == rules.with_walls(text, picture, from) + rules.tidied(text[from..to], style)
+  spec picture = rules.picture_of(rules.cells_of(text), rules.read_as(text, key), style)
+  claim rules.with_walls(text, key, picture, to)
+    == rules.with_walls(text, key, picture, from) + rules.tidied(text[from..to], key, style)
 
-  (cells, own) = (rules.cells_of(text), rules.cells_of(text[from..to]))
+  (cells, own) = (rules.read_as(text, key), rules.read_as(text[from..to], key))
+  own_picture = rules.picture_of(rules.cells_of(text[from..to]), own, style)
   first = rules.cells_before(text, from).size
   levels_stand_apart(text, from, to)
-  prove every at in 0..own.size { rules.picture_of(own, style)[at] == picture[first + at] } by {
-    cell_is_drawn_alike(cells, own, first, at, style)
+  levels_stand_apart(retyped(text, key), from, to)
+  prove every at in 0..own.size { own_picture[at] == picture[first + at] } by {
+    cell_is_drawn_alike(rules.cells_of(text)[first + at], cells, own, first, at, style)
   }
 
-  walls_are_alike(text, from, to, picture, rules.picture_of(own, style), to)
+  walls_are_alike(text, key, from, to, picture, own_picture, to)
 }
 
 pub spec fn is_right_report(cells: [u8], leaks: [Leak]) -> Bool {

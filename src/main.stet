@@ -4,6 +4,7 @@
 import cli
 import io
 import printf
+import ./key { Key }
 import ./pipeline { Job, print_report }
 import ./report
 import ./spares { Shelf, Spares }
@@ -35,6 +36,7 @@ fn run(options: Options) -> u8 {
   totals = pipeline.tidy_files(files.map(file => Job {
     path: file?.path(),
     file_name: printf.replace_control_chars(file?.text() else "stdin"),
+    key: Key.empty(),
     style,
   }))
 

@@ -1,6 +1,8 @@
 // Chooses each wall's piece, for many cells at a time.
 import masks
-import ./board { Band, Block, Board, Offset, block_of, lanes, to_east, to_west, vector_words }
+import ./board {
+  Band, Block, Board, Offset, block_at, block_of, lanes, to_east, to_west, vector_words,
+}
 import ./rules
 import ./style { Style, east, north, south, west }
 
@@ -26,13 +28,24 @@ pub type Chooser {
 pub fn Chooser.new() -> Chooser { Chooser {} }
 
 // Writes the cells of a band to the start of `picture`, with each wall replaced by the code of its
-// piece. Returns whether that changed any.
-pub fn Chooser.choose(edit self, cells: [u8], map: Board, band: Band, style: Style) -> Bool {
+// piece. Returns whether that changed any. `original` has the cells as they were before a key
+// retyped them, and the picture keeps those that aren't replaced.
+//
+// `keys` is 0 or 1. It's a size, so that a map with no key gets a loop of its own, with no test.
+pub fn Chooser.choose<keys>(
+  edit self,
+  original: [u8],
+  cells: [u8],
+  map: Board,
+  band: Band,
+  style: Style,
+) -> Bool {
   spec from = rules.line_start(cells, band.first)
   spec to = rules.line_start(cells, band.end)
   proved require map.shows(cells), board.is_band(band, map.starts)
-  claim rules.is_drawn(cells, from, to, style, @picture)
-  claim result or rules.is_tidy(cells, from, to, style)
+  proved require rules.are_retyped(original, cells), keys > 0 or original == cells
+  claim rules.is_drawn(original, cells, from, to, style, @picture)
+  claim result or rules.is_tidy(original, cells, from, to, style)
 
   proof {
     board.band_has_margin(cells, map, band)
@@ -80,7 +93,8 @@ pub fn Chooser.choose(edit self, cells: [u8], map: Board, band: Band, style: Sty
   typed = if rest.size < size { @padded_cells[..] } else { rest[..size] }
   @picture.grow_to(size, 0)
   prove every line in band.first..band.end { rules.width(cells, line) < band.stride * lanes }
-  choose_rows(
+  choose_rows<keys>(
+    original,
     typed,
     typed_at,
     band.stride,
@@ -212,7 +226,8 @@ fn result_for(style: Style, index: u8) -> u8 {
 
 // A row's last block runs on into the cells of later rows. It leaves them as they were typed, so
 // the rows have to be done from the top down.
-simd fn choose_rows(
+simd fn choose_rows<keys>(
+  original: [u8],
   cells: [u8],
   typed_at: [Offset],
   stride: Size,
@@ -227,6 +242,7 @@ simd fn choose_rows(
   spec offset = rules.line_start(map, first_line)
   spec limit = rules.line_start(map, end_line)
   require picture.size == cells.size, typed_at.size > 0
+  proved require rules.are_retyped(original, map), keys > 0 or original == map
   proved require 1 <= first_line, end_line <= rules.line_count(map) + 1
   proved require has_room_for(arms, solid.size)
   proved require cells.size == typed_at[typed_at.size - 1] - offset + stride * lanes
@@ -240,8 +256,8 @@ simd fn choose_rows(
       and is_row_ready(map, line, (line - first_line) * stride, stride, solid, arms)
   }
 
-  claim rules.is_drawn(map, offset, limit, style, picture)
-  claim result or rules.is_tidy(map, offset, limit, style)
+  claim rules.is_drawn(original, map, offset, limit, style, picture)
+  claim result or rules.is_tidy(original, map, offset, limit, style)
 
   codes = results[Int(style)]
   (to_north, to_east) = (arms.north[..solid.size], arms.east[..solid.size])
@@ -252,8 +268,9 @@ simd fn choose_rows(
     spec line = first_line + row
 
     invariant word == row * stride
-    invariant rules.is_drawn(map, offset, rules.line_start(map, line), style, picture)
-    invariant has_any(changes) or rules.is_tidy(map, offset, rules.line_start(map, line), style)
+    invariant rules.is_drawn(original, map, offset, rules.line_start(map, line), style, picture)
+    invariant has_any(changes)
+      or rules.is_tidy(original, map, offset, rules.line_start(map, line), style)
 
     proof rules.lines_are_in_order(map, first_line, line)
     proof rules.lines_are_in_order(map, line, end_line - 1)
@@ -269,15 +286,33 @@ simd fn choose_rows(
       spec done = min(offset + at, rules.line_start(map, line + 1))
 
       invariant row_word <= word <= end and offset + at == row_at + (word - row_word) * lanes
-      invariant rules.is_drawn(map, offset, done, style, picture)
-      invariant has_any(changes) or rules.is_tidy(map, offset, done, style)
+      invariant rules.is_drawn(original, map, offset, done, style, picture)
+      invariant has_any(changes) or rules.is_tidy(original, map, offset, done, style)
 
       var typed = [u8(0); lanes]
       from = cells[at..at + lanes]
       for k in 0..lanes { typed[k] = from[k] }
       word_arms = [to_north[word], to_east[word], to_south[word], to_west[word]]
-      block = choose_block(typed, solid[word], word_arms, codes, proof_only(style))
-      proof block_is_drawn(map, line, word - row_word, typed, solid[word], word_arms, style, block)
+      var block = choose_block(typed, solid[word], word_arms, codes, proof_only(style))
+      spec (usual, chosen) = (typed, block)
+      if keys > 0 {
+        own = block_at(original, first + at)
+        block = with_own_symbols(block, typed, own, solid[word], word_arms)
+        typed = copy own
+      }
+
+      proof block_is_drawn(
+        original,
+        map,
+        line,
+        word - row_word,
+        usual,
+        solid[word],
+        word_arms,
+        style,
+        chosen,
+        block,
+      )
       for k in 0..lanes { picture[at + k] = block[k] }
       changes = with_changes(changes, block, typed)
       at += lanes
@@ -286,6 +321,28 @@ simd fn choose_rows(
   }
 
   masks.bitmask_x64(k => changes[k] != 0) != 0
+}
+
+// Puts back each symbol that was retyped, unless it's a wall that joins something.
+inline fn with_own_symbols(
+  chosen: Block,
+  usual: Block,
+  own: Block,
+  solid: u64,
+  arms: [u64; 4],
+) -> Block {
+  claim every k in 0..lanes {
+    result[k] == if stays_own(own[k], usual[k], solid, arms, k) { own[k] } else { chosen[k] }
+  }
+
+  joined = solid & (arms[0] | arms[1] | arms[2] | arms[3])
+  var block = [u8(0); lanes]
+  for k in 0..lanes {
+    is_chosen = (own[k] == usual[k]) | ((usual[k] == '-') & is_set(joined, k))
+    block[k] = if is_chosen { chosen[k] } else { own[k] }
+  }
+
+  block
 }
 
 inline fn with_changes(changes: Block, block: Block, typed: Block) -> Block {

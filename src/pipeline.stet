@@ -6,13 +6,14 @@ import system { Stdin }
 import unix { Stderr }
 import ./batches { Splitter }
 import ./first_line { FirstLine, Refusal }
+import ./key { Key }
 import ./report
 import ./spares { Output, Spares }
 import ./style { Style }
 import ./tidy { Tidied }
 
 // With no path, it reads standard input. With no style, it only checks for leaks.
-pub data Job { path: Path?, file_name: Text, style: Style? }
+pub data Job { path: Path?, file_name: Text, key: Key, style: Style? }
 
 pub data OutputLost { cause: io.Error }
 
@@ -35,7 +36,7 @@ data Done { tidied: Tidied, output: Output, start: Size = 0, end: Size = 0 }
 fn work(job: Job, take output: Output, fill: fn(edit List<u8>) -> (Size, Size)) -> Done {
   var desk = Spares.take_desk(ThisCore.me())
   (start, end) = fill(edit desk.input)
-  tidied = desk.tidier.tidy(desk.input[start..end], job.style, edit output.bytes)
+  tidied = desk.tidier.tidy(desk.input[start..end], job.key, job.style, edit output.bytes)
   var done = Done { tidied, output }
   match done.tidied.maps {
     :not_drawn => {}

@@ -28,7 +28,7 @@ test "wherever a pipe fails, each room that was reported is counted"
   // Each level has one gap, and two make a batch.
   levels = each(0..10)
   Stdin.input = "; {"x".repeat(100_000)}\n---\n|.\n---\n".repeat(levels).into_bytes()
-  totals = tidy_files([Job { path: none, file_name: "stdin", style: none }])
+  totals = tidy_files([Job { path: none, file_name: "stdin", key: Key.empty(), style: none }])
   reported = Stdout.out.count(byte => byte == '\n')
   expect totals.leaking_rooms == reported and reported >= levels - 2
   expect totals.has_unread_file and Log.lines.size == 1

@@ -4,9 +4,24 @@
 const walls = "-|─│┌┐└┘├┤┬┴┼╭╮╰╯━┃┏┓┗┛┣┫┳┻╋═║╔╗╚╝╠╣╦╩╬".char_list()
 const byte_order_mark = '\u{FEFF}'
 
-pub data Plan { rows: List<List<Char>> }
+pub type Meaning = wall | door | floor | blank | thing
 
-pub fn Plan.new(text: Str) -> Plan { Plan { rows: text.split('\n').map(cells_of) } }
+// The symbols that the key names.
+pub type Legend = Map<Char, Meaning>
+
+pub fn meaning_of(symbol: Char, legend: Legend) -> Meaning {
+  if legend.get(symbol) is some(named) { return named }
+  if walls.has(symbol) { return :wall }
+  if symbol <= ' ' or symbol is '#' | '\u{7F}' or is_unicode_space(symbol) { return :blank }
+  if symbol is '+' | '/' { :door } else if symbol == '.' { :floor } else { :thing }
+}
+
+pub data Plan { rows: List<List<Char>>, meanings: List<List<Meaning>> }
+
+pub fn Plan.new(text: Str, legend: Legend = Map()) -> Plan {
+  rows = text.split('\n').map(cells_of)
+  Plan { meanings: rows.map(row => row.map(symbol => meaning_of(symbol, legend))), rows }
+}
 
 // Where the next character goes, after one at `x`.
 fn next_x(x: Int, symbol: Char) -> Int {
@@ -35,9 +50,13 @@ fn Plan.at(self, x: Int, y: Int) -> Char? {
   if 0 <= x < row.size { row[x] } else { none }
 }
 
-fn Plan.is_wall(self, x: Int, y: Int) -> Bool { @at(x, y) is some(symbol) and walls.has(symbol) }
+// Places off the map count as spaces.
+fn Plan.meaning(self, x: Int, y: Int) -> Meaning {
+  if @at(x, y) is none { :blank } else { @meanings[y][x] }
+}
 
-fn Plan.is_solid(self, x: Int, y: Int) -> Bool { @is_wall(x, y) or @at(x, y) is some('+' | '/') }
+fn Plan.is_wall(self, x: Int, y: Int) -> Bool { @meaning(x, y) is :wall }
+fn Plan.is_solid(self, x: Int, y: Int) -> Bool { @meaning(x, y) is :wall | :door }
 
 // Says whether a wall joins the neighbor that's a step of (dx, dy) away.
 fn Plan.joins(self, x: Int, y: Int, dx: Int, dy: Int) -> Bool {
@@ -67,13 +86,15 @@ table piece_for(up: Bool, down: Bool, left: Bool, right: Bool) -> Str {
 fn Plan.piece(self, x: Int, y: Int, style: Str) -> Char {
   (up, down) = (@joins(x, y, 0, -1), @joins(x, y, 0, 1))
   (left, right) = (@joins(x, y, -1, 0), @joins(x, y, 1, 0))
-  is_lone_bar = not (up or down or left or right) and @at(x, y) is some('|' | '│' | '┃' | '║')
+  (typed, is_lone) = (@rows[y][x], not (up or down or left or right))
+  if is_lone and not walls.has(typed) { return typed }
+  is_lone_bar = is_lone and typed is '|' | '│' | '┃' | '║'
   column = ["light", "rounded", "heavy", "double"].find(style) else panic("no such style")
   piece_for(up or is_lone_bar, down, left, right).char_list()[column]
 }
 
-pub fn redraw(text: Str, style: Str) -> Text {
-  plan = Plan.new(text)
+pub fn redraw(text: Str, style: Str, legend: Legend = Map()) -> Text {
+  plan = Plan.new(text, legend)
   var out = ""
   for y, line in text.split('\n').list() {
     if y > 0 { out.push('\n') }
@@ -95,19 +116,13 @@ pub const sides: List<(Text, Int, Int)> = [
   ("west", -1, 0),
 ]
 
-// Places off the map count as spaces.
-fn Plan.is_space(self, x: Int, y: Int) -> Bool {
-  symbol = @at(x, y) else return true
-  symbol <= ' ' or symbol is '#' | '\u{7F}' or is_unicode_space(symbol)
-}
+fn Plan.is_space(self, x: Int, y: Int) -> Bool { @meaning(x, y) is :blank }
 
 fn is_unicode_space(symbol: Char) -> Bool {
   Int(symbol) is 0x85 | 0xA0 | 0x1680 | 0x2000..=0x200A | 0x2028 | 0x2029 | 0x202F | 0x205F | 0x3000
 }
 
-fn Plan.is_thing(self, x: Int, y: Int) -> Bool {
-  not @is_space(x, y) and not @is_solid(x, y) and @at(x, y) is not some('.')
-}
+fn Plan.is_thing(self, x: Int, y: Int) -> Bool { @meaning(x, y) is :thing }
 
 // A word with a space at each end is a label, which counts as blank.
 fn Plan.is_blank(self, x: Int, y: Int) -> Bool {
@@ -158,8 +173,8 @@ pub fn Plan.beyond_edge(self) -> List<Cell> {
 pub fn Plan.dots(self) -> List<Cell> {
   var dots = List<Cell>()
   for y, row in @rows {
-    for x, symbol in row {
-      if symbol == '.' { dots.push((x, y)) }
+    for x in 0..row.size {
+      if @meaning(x, y) is :floor { dots.push((x, y)) }
     }
   }
 
@@ -167,8 +182,8 @@ pub fn Plan.dots(self) -> List<Cell> {
 }
 
 // Describes each gap as "ROOM START SIDE WIDTH", with the rooms and their gaps in reading order.
-pub fn leaks(text: Str) -> List<Text> {
-  plan = Plan.new(text)
+pub fn leaks(text: Str, legend: Legend = Map()) -> List<Text> {
+  plan = Plan.new(text, legend)
   outside = plan.walk(plan.beyond_edge(), (_, to) => plan.is_blank(to.0, to.1))
   var done = Set<Cell>(), found = List<Text>()
   for (dot_x, dot_y) in plan.dots() {

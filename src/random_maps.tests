@@ -1,5 +1,6 @@
 // Makes maps for the tests.
 import random
+import ./plain { Legend, Meaning }
 
 // Returns ragged rows of symbols from a palette. Many rows end at or near the end of a vector.
 pub fn scribble(seed: u32, palette: Str) -> Text {
@@ -113,4 +114,37 @@ fn add_crack(edit rng: random.Rng, edit rows: Canvas) {
       rows[y][x] = ' '
     }
   }
+}
+
+// Returns a key that names a few symbols, or nearly all. It often has those that are usually doors
+// or blank, and those that stand in for what isn't ASCII.
+pub fn legend(seed: u32) -> Legend {
+  var rng = random.new(seed), named: Legend = Map()
+  odds = [0.0, 0.1, 0.95][rng.below(3)]
+  for byte in Int('!')..=Int('~') {
+    symbol = Char(u8(byte))
+    if symbol is not ';' | '-' | '|' | '.'
+        and rng.chance(if symbol is '#' | '?' | '+' | '/' | '@' { 0.6 } else { odds }) {
+      named[symbol] = Meaning.all[rng.below(5)]
+    }
+  }
+
+  for (symbol, meaning) in [('-', Meaning.wall), ('|', :wall), ('.', :floor), (' ', :blank)] {
+    if rng.chance(0.3) { named[symbol] = meaning }
+  }
+
+  named
+}
+
+// Swaps most of a map's symbols for others that the key gives the same meaning.
+pub fn in_own_symbols(seed: u32, text: Str, named: Legend) -> Text {
+  var rng = random.new(seed), out = ""
+  choices = Meaning.all.map(meaning => named.keys().filter(symbol => named[symbol] == meaning))
+  for symbol in text.chars {
+    own = choices[Int(plain.meaning_of(symbol, Map()))]
+    is_swapped = symbol >= ' ' and symbol != ';' and not own.is_empty() and rng.chance(0.8)
+    out.push_char(if is_swapped { own[rng.below(own.size)] } else { symbol })
+  }
+
+  out
 }

@@ -1,5 +1,7 @@
 // The rules that the claims hold the program to, a cell at a time. None of this is compiled, and it
 // calls none of the program's code, so that one slip can't change both.
+import ./key { Key }
+import ./key_rules { retyped }
 import ./style { Style }
 
 part proofs/characters, proofs/rules, proofs/tabs
@@ -111,6 +113,15 @@ pub spec fn cells_before(text: [u8], end: Int) -> [u8] {
 }
 
 pub spec fn cells_of(text: [u8]) -> [u8] { cells_before(text, text.size) }
+
+// The cells that the pieces and the leaks go by, which are those of the text in the usual symbols.
+pub spec fn read_as(text: [u8], key: Key) -> [u8] { cells_of(retyped(text, key)) }
+
+// Each cell is the one that was typed, or a usual symbol in place of one of the map's own.
+pub spec fn are_retyped(typed: [u8], cells: [u8]) -> Bool {
+  typed.size == cells.size
+    and every at in 0..cells.size { key_rules.may_retype(typed[at], cells[at]) }
+}
 
 // The text with each tab that's before `end` typed out as spaces.
 pub spec fn typed_out(text: [u8], end: Int) -> [u8] {
@@ -246,67 +257,76 @@ pub spec fn joins(cells: [u8], line: Int, x: Int, down: Int, right: Int) -> Bool
   is_solid_at(cells, line + down, x + right) and not is_side_by_side
 }
 
-// What the cell at place `at` is drawn as.
-pub spec fn drawn(cells: [u8], at: Int, style: Style) -> u8 {
+// What the cell at place `at` is drawn as, if it was typed as `typed`.
+pub spec fn drawn(typed: u8, cells: [u8], at: Int, style: Style) -> u8 {
   opaque
 
   require 0 <= at < cells.size
 
   // Only walls change, and they're still walls.
-  claim result == cells[at] or (is_wall(cells[at]) and is_wall(result) and is_cell(result))
+  claim result == typed or (is_wall(cells[at]) and is_wall(result) and is_cell(result))
 
   line = line_of(cells, at)
   x = at - line_start(cells, line)
-  if not is_wall(symbol_at(cells, line, x)) { return cells[at] }
-  piece(
-    cells[at],
-    up: joins(cells, line, x, -1, 0),
-    down: joins(cells, line, x, 1, 0),
-    left: joins(cells, line, x, 0, -1),
-    right: joins(cells, line, x, 0, 1),
-    style,
-  )
+  if not is_wall(symbol_at(cells, line, x)) { return typed }
+  (up, down) = (joins(cells, line, x, -1, 0), joins(cells, line, x, 1, 0))
+  (left, right) = (joins(cells, line, x, 0, -1), joins(cells, line, x, 0, 1))
+
+  // One of the map's own symbols has no direction, so it stays if it joins nothing.
+  if not (up or down or left or right or is_wall(typed)) { return typed }
+  piece(cells[at], up, down, left, right, style)
 }
 
 // `picture` starts with the cells from `from` to `to`, as they're drawn.
-pub spec fn is_drawn(cells: [u8], from: Int, to: Int, style: Style, picture: [u8]) -> Bool {
+pub spec fn is_drawn(
+  typed: [u8],
+  cells: [u8],
+  from: Int,
+  to: Int,
+  style: Style,
+  picture: [u8],
+) -> Bool {
   every at in max(from, 0)..min(to, cells.size) {
     at - from < picture.size
-      and if is_cell(cells[at]) { picture[at - from] == drawn(cells, at, style) }
+      and at < typed.size
+      and if is_cell(cells[at]) { picture[at - from] == drawn(typed[at], cells, at, style) }
   }
 }
 
-pub spec fn is_tidy(cells: [u8], from: Int, to: Int, style: Style) -> Bool {
+pub spec fn is_tidy(typed: [u8], cells: [u8], from: Int, to: Int, style: Style) -> Bool {
   every at in max(from, 0)..min(to, cells.size) {
-    if is_cell(cells[at]) { drawn(cells, at, style) == cells[at] }
+    at < typed.size and if is_cell(cells[at]) { drawn(typed[at], cells, at, style) == typed[at] }
   }
 }
 
-pub spec fn picture_of(cells: [u8], style: Style) -> [u8] {
+pub spec fn picture_of(typed: [u8], cells: [u8], style: Style) -> [u8] {
   opaque
 
-  claim result.size == cells.size
-  claim every at in 0..cells.size { result[at] == drawn(cells, at, style) }
+  claim result.size == min(typed.size, cells.size)
+  claim every at in 0..result.size { result[at] == drawn(typed[at], cells, at, style) }
 
-  range_list(0, cells.size)
-    .map(at => if 0 <= at < cells.size { drawn(cells, at, style) } else { 0 })
+  size = min(typed.size, cells.size)
+  range_list(0, size).map(at => if 0 <= at < size { drawn(typed[at], cells, at, style) } else { 0 })
 }
 
 // The text before `end`, with each wall as it is in the picture. Every other byte is kept.
-pub spec fn with_walls(text: [u8], picture: [u8], end: Int) -> [u8] {
+pub spec fn with_walls(text: [u8], key: Key, picture: [u8], end: Int) -> [u8] {
   opaque
 
   decreases max(end, 0)
 
   if not (0 < end <= text.size) { return [] }
   at = end - 1
-  before = with_walls(text, picture, at)
+  before = with_walls(text, key, picture, at)
   if is_piece_at(text, at - 1) or is_piece_at(text, at - 2) { return before }
-  if not is_piece_at(text, at) and text[at] is not '-' | '|' { return before + [text[at]] }
+  if not is_piece_at(text, at) and key_rules.usual(key, text[at]) is not '-' | '|' {
+    return before + [text[at]]
+  }
+
   before + bytes_of(picture.get(cells_before(text, at).size) else ' ')
 }
 
 // What's printed for a text.
-pub spec fn tidied(text: [u8], style: Style) -> [u8] {
-  with_walls(text, picture_of(cells_of(text), style), text.size)
+pub spec fn tidied(text: [u8], key: Key, style: Style) -> [u8] {
+  with_walls(text, key, picture_of(cells_of(text), read_as(text, key), style), text.size)
 }

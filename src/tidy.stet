@@ -1,6 +1,7 @@
 // Does all the work on one batch of levels.
 import ./board { Board }
 import ./draw { Painter }
+import ./key { Key }
 import ./leaks { Leak, Tracer }
 import ./room_rules
 import ./rules
@@ -16,7 +17,9 @@ pub data Tidied { maps: Maps, lines: Size, leaks: List<Leak> }
 
 // All the memory that the work needs. Using it for one batch after another saves clearing it.
 pub type Tidier {
+  retyped: List<u8> = [],
   cells: List<u8> = [],
+  typed_cells: List<u8> = [],
   specials: List<Special> = [],
   map: Board,
   painter: Painter,
@@ -28,46 +31,54 @@ pub fn Tidier.new() -> Tidier {
 }
 
 // Writes any redrawn maps to the start of `out`. With no style, it only checks for leaks.
-pub fn Tidier.tidy(edit self, text: [u8], style: Style?, edit out: List<u8>) -> Tidied {
+pub fn Tidier.tidy(edit self, text: [u8], key: Key, style: Style?, edit out: List<u8>) -> Tidied {
+  spec map = rules.read_as(text, key)
+
   // Each wall gets the piece that the plain rule gives it, and every other byte is kept.
   claim match (style, result.maps) {
     (none, :not_drawn) => true
-    (some(chosen), :unchanged) => text == rules.tidied(text, chosen)
-    (some(chosen), :redrawn(size)) => size <= out.size and out[..size] == rules.tidied(text, chosen)
+    (some(chosen), :unchanged) => text == rules.tidied(text, key, chosen)
+    (some(chosen), :redrawn(size)) =>
+      size <= out.size and out[..size] == rules.tidied(text, key, chosen)
     else => false
   }
 
   // Each leak that's reported points to real gaps, and no gap is missed.
-  claim every leak in result.leaks { room_rules.is_real_leak(rules.cells_of(text), leak) }
-  claim room_rules.has_every_gap(rules.cells_of(text), result.leaks)
+  claim every leak in result.leaks { room_rules.is_real_leak(map, leak) }
+  claim room_rules.has_every_gap(map, result.leaks)
 
   // A sealed room is never flagged, and closing the reported gaps seals the map.
   claim every leak in result.leaks {
-    room_rules.can_escape(rules.cells_of(text), [], room_rules.cell_at(leak.room))
+    room_rules.can_escape(map, [], room_rules.cell_at(leak.room))
   } by {
-    room_rules.sealed_room_is_never_flagged(rules.cells_of(text), leak)
+    room_rules.sealed_room_is_never_flagged(map, leak)
   }
 
   claim every dot: room_rules.Cell {
-    if room_rules.symbol(rules.cells_of(text), dot) == '.' {
-      not room_rules.can_escape(rules.cells_of(text), result.leaks, dot)
-    }
+    if room_rules.symbol(map, dot) == '.' { not room_rules.can_escape(map, result.leaks, dot) }
   } by {
-    room_rules.closing_the_gaps_seals_the_map(rules.cells_of(text), result.leaks, dot)
+    room_rules.closing_the_gaps_seals_the_map(map, result.leaks, dot)
   }
 
-  claim result.lines == rules.line_count(rules.cells_of(text))
+  claim result.lines == rules.line_count(map)
+
+  // The text is retyped before it's decoded, so that the key can't change a stand-in's meaning.
+  has_key = not key.changes_nothing()
+  if has_key { key.retype(text, edit @retyped) }
+  usual = if has_key { @retyped[..text.size] } else { text }
 
   @specials.clear()
-  is_raw = @map.lay_out_raw(text)
-  count = if is_raw { 0 } else { symbols.decode(text, edit @cells, edit @specials) }
-  cells = if is_raw { text } else { @cells[..count] }
+  is_raw = @map.lay_out_raw(usual)
+  count = if is_raw { 0 } else { symbols.decode(usual, edit @cells, edit @specials) }
+  cells = if is_raw { usual } else { @cells[..count] }
   if not is_raw { @map.lay_out(cells) }
-  proof if is_raw { rules.raw_text_is_its_cells(text, text.size) }
+  proof if is_raw { rules.raw_text_is_its_cells(usual, text.size) }
 
   var maps = Maps.not_drawn
   if style is some(chosen) {
-    drawn = @painter.redraw(text, cells, @specials, @map, chosen, edit out)
+    if has_key and not is_raw { _ = symbols.decode(text, edit @typed_cells, edit @specials) }
+    typed = if is_raw { text } else if has_key { @typed_cells[..count] } else { cells }
+    drawn = @painter.redraw(text, key, typed, @specials, cells, @map, chosen, edit out)
     maps = if drawn is some(size) { :redrawn(size) } else { :unchanged }
   }
 

@@ -1,5 +1,6 @@
 import ./batches { Splitter }
-import ./plain
+import ./key { Meaning, Naming }
+import ./plain { Legend }
 import ./random_maps
 import ./report
 
@@ -25,10 +26,10 @@ fn parts(text: [u8], part_size: Int) -> List<List<u8>> {
 }
 
 // Returns the maps and the report. One tidier and one buffer are used for all the batches.
-fn tidy_all(texts: [List<u8>]) -> (List<u8>, Text) {
+fn tidy_all(texts: [List<u8>], key: Key = Key.empty(), style: Style = :light) -> (List<u8>, Text) {
   var tidier = Tidier.new(), out = List<u8>(), maps = List<u8>(), described = "", lines = 0
   for text in texts {
-    tidied = tidier.tidy(text, :light, edit out)
+    tidied = tidier.tidy(text, key, style, edit out)
     maps.extend(if tidied.maps is :redrawn(size) { out[..size] } else { text[..] })
     described.add(report.describe("map", lines, tidied.leaks))
     lines += tidied.lines
@@ -117,4 +118,111 @@ test "batches give the same result as the whole" (levels: [(u32, Separator); 3],
 test "a file's parts have each byte once" (picks: List<u8>, part_size: u8) {
   text = picks.map(pick => "\n\n ;.".bytes[Int(pick % 5)])
   expect parts(text, Int(part_size % 40) + 1).flatten() == text
+}
+
+fn key_for(legend: Legend) -> Key {
+  Key.new(legend.map((symbol, named) => Naming {
+    meaning: Meaning.from_name(named.name) else panic("no such meaning"),
+    symbols: [u8(Int(symbol))],
+  }))
+}
+
+// Returns the maps and the report.
+fn tidy_with(legend: Legend, text: Str, style: Style = :light) -> (Text, Text) {
+  (maps, described) = tidy_all([copy text.bytes], key_for(legend), style)
+  (maps.into_text() else panic("the result isn't UTF-8"), described)
+}
+
+// Returns maps of each kind in a key's symbols. Some need no decoding.
+fn own_map(seed: u32, legend: Legend) -> Text {
+  random_maps.in_own_symbols(
+    seed,
+    match seed % 5 {
+      0 => random_maps.scribble(seed, "-----|||+.")
+      1 => random_maps.scribble(seed, "--||+/...   #?@kS;")
+      2 => random_maps.scribble(seed, "--||+...  #?;;\t\r\u{A0}\u{FEFF}é🐉┼║")
+      3 => random_maps.sprawl(seed, "---||+...   @")
+      else => random_maps.dungeon(seed)
+    },
+    legend,
+  )
+}
+
+test "with any key, the maps and the gaps match the plain version" (
+  seeds: (u32, u32),
+  style: Style,
+) {
+  legend = random_maps.legend(seeds.0)
+  text = own_map(seeds.1, legend)
+  expect tidy_with(legend, text, style).0 == plain.redraw(text, style.name, legend)
+
+  var tidier = Tidier.new(), out = List<u8>()
+  found = tidier.tidy(text, key_for(legend), each(none, some(style)), edit out).leaks
+  expect plain.leaks(text, legend) == found.flat_map(leak => leak.gaps.map(gap => {
+    room = "{leak.room.line}:{leak.room.column}"
+    "{room} {gap.start.line}:{gap.start.column} {gap.side.name} {gap.width}"
+  }))
+}
+
+test "a map gets the report and the pieces that it would in the usual symbols, and keeps the rest" (
+  seeds: (u32, u32),
+) {
+  legend = random_maps.legend(seeds.0)
+  text = own_map(seeds.1, legend)
+  typed = text.char_list()
+
+  // These aren't the usual symbols that the program retypes a map in.
+  var usual = ""
+  for symbol in typed {
+    usual.push_char(match legend.get(symbol) {
+      some(:wall) if symbol != '-' => '|'
+      some(:door) => '+'
+      some(:floor) => '.'
+      some(:blank) if symbol != ' ' => '\u{7F}'
+      some(:thing) => 'k'
+      else => symbol
+    })
+  }
+
+  (maps, described) = tidy_with(legend, text)
+  (usual_maps, usual_described) = tidy_with(Map(), usual)
+  expect described == usual_described
+
+  // In the usual symbols, a wall that joins nothing is the only one whose direction matters.
+  (drawn, as_bars) = (maps.char_list(), usual_maps.char_list())
+  as_dashes = tidy_with(Map(), usual.replace("|", "-")).0.char_list()
+  expect drawn.size == typed.size
+  for at, symbol in typed {
+    is_own_wall = legend.get(symbol) == :wall and symbol is not '-' | '|'
+    is_piece = as_bars[at] is '─'..='╬' and not (is_own_wall and as_bars[at] != as_dashes[at])
+    expect drawn[at] == if is_piece { as_bars[at] } else { symbol }
+  }
+}
+
+test "tidying again with the same key and style changes nothing" (seeds: (u32, u32), style: Style) {
+  legend = random_maps.legend(seeds.0)
+  stray: List<u8> = each([0xC3, 0xA9], [0x80], [0xE2, 0x94])
+  text = own_map(seeds.1, legend).bytes.replace("é", stray)
+  once = tidy_all([text], key_for(legend), style)
+  expect tidy_all([copy once.0], key_for(legend), style) == once
+}
+
+test "with any key, batches give the same result as the whole" (seeds: [u32; 4], size: u8) {
+  legend = random_maps.legend(seeds[0])
+  text = seeds.map(seed => own_map(seed, legend) + Separator.all[Int(seed / 5 % 5)].text).join("")
+  key = key_for(legend)
+  expect tidy_all(split(text, Int(size) + 1), key) == tidy_all([copy text.bytes], key)
+}
+
+test "naming # or ? doesn't change what's beyond ASCII" {
+  meaning = each(plain.Meaning.all)
+  text = "-\u{A0}-é-\n|...|\n-----"
+  expect tidy_with(Map.of_pairs([('#', meaning), ('?', meaning)]), text) == tidy_with(Map(), text)
+}
+
+test "an edit far into a tidied map is drawn, and the symbols before it are kept" {
+  legend: Legend = Map.of_pairs([('#', :wall), ('S', :door), (',', :floor)])
+  tidied = each("│,#,S\n│,,,│\n", "│é#,S\t~\n│,,,│\n").repeat(each(1, 64, 150))
+  expect tidy_with(legend, "│,,,│\n" + tidied).0 == "│,,,│\n" + tidied
+  expect tidy_with(legend, "│,,,│\n" + tidied + "#####").0 == "│,,,│\n" + tidied + "└───┘"
 }

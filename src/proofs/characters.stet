@@ -138,68 +138,69 @@ pub proof fn raw_text_is_its_cells(text: [u8], end: Int) {
   if end > 0 { raw_text_is_its_cells(text, end - 1) }
 }
 
-pub spec fn has_only_walls_changed(cells: [u8], picture: [u8]) -> Bool {
-  picture.size == cells.size
-    and every at in 0..cells.size { picture[at] == cells[at] or is_wall(cells[at]) }
+pub spec fn has_only_walls_changed(cells: [u8], key: Key, picture: [u8]) -> Bool {
+  picture.size == cells.size and every at in 0..cells.size {
+    picture[at] == cells[at] or is_wall(key_rules.usual(key, cells[at]))
+  }
 }
 
 // Usual characters are written back from their cells.
-pub proof fn usual_run_is_encoded(text: [u8], picture: [u8], from: Int, to: Int) {
-  require is_usual_run(text, from, to), has_only_walls_changed(cells_of(text), picture)
+pub proof fn usual_run_is_encoded(text: [u8], key: Key, picture: [u8], from: Int, to: Int) {
+  require is_usual_run(text, from, to), has_only_walls_changed(cells_of(text), key, picture)
   decreases to
 
   spec first = cells_before(text, from).size
   spec end = cells_before(text, to).size
   claim first <= end <= picture.size
-  claim with_walls(text, picture, to)
-    == with_walls(text, picture, from) + encoded(picture[first..end])
+  claim with_walls(text, key, picture, to)
+    == with_walls(text, key, picture, from) + encoded(picture[first..end])
 
   cells_grow(text, to, text.size)
   if from == to { return }
 
   last_usual_char(text, from, to)
   start = if text[to - 1] < 0x80 { to - 1 } else { to - 3 }
-  usual_run_is_encoded(text, picture, from, start)
+  usual_run_is_encoded(text, key, picture, from, start)
   one_more_encoded(picture, first, end - 1)
   prove cells_of(text)[end - 1] == cells_before(text, to)[end - 1]
-  prove with_walls(text, picture, to)
-      == with_walls(text, picture, start) + bytes_of(picture[end - 1]) by {
-    unfold with_walls(text, picture, to)
+  prove with_walls(text, key, picture, to)
+      == with_walls(text, key, picture, start) + bytes_of(picture[end - 1]) by {
+    unfold with_walls(text, key, picture, to)
   }
 }
 
 // Other characters are copied from the text, and none of their cells is a newline.
-pub proof fn unusual_run_is_copied(text: [u8], picture: [u8], from: Int, to: Int) {
+pub proof fn unusual_run_is_copied(text: [u8], key: Key, picture: [u8], from: Int, to: Int) {
   require 0 <= from <= to <= text.size, is_between_chars(text, from)
   require every at in from..to { not is_raw(text[at]) and not is_piece_at(text, at) }
   decreases to
 
   spec cells = cells_before(text, to)
-  claim with_walls(text, picture, to) == with_walls(text, picture, from) + text[from..to]
+  claim with_walls(text, key, picture, to) == with_walls(text, key, picture, from) + text[from..to]
   claim cells_before(text, from).size <= cells.size
   claim every at in cells_before(text, from).size..cells.size { cells[at] != '\n' }
 
   if from == to { return }
-  unusual_run_is_copied(text, picture, from, to - 1)
+  unusual_run_is_copied(text, key, picture, from, to - 1)
 }
 
 // With its own cells as the picture, a text stays as it is.
-pub proof fn own_walls_change_nothing(text: [u8], end: Int) {
+pub proof fn own_walls_change_nothing(text: [u8], key: Key, end: Int) {
   require 0 <= end <= text.size, not is_piece_tail(text, end)
   decreases end
-  claim with_walls(text, cells_of(text), end) == text[..end]
+  claim with_walls(text, key, cells_of(text), end) == text[..end]
 
-  unfold with_walls(text, cells_of(text), end)
+  unfold with_walls(text, key, cells_of(text), end)
   if end == 0 { return }
   cells_grow(text, end, text.size)
   piece_stands_alone(text, end - 3)
   piece_stands_alone(text, end - 4)
   if is_piece_at(text, end - 3) {
-    own_walls_change_nothing(text, end - 3)
+    own_walls_change_nothing(text, key, end - 3)
     last_usual_char(text, end - 3, end)
-    usual_run_is_encoded(text, cells_of(text), end - 3, end)
+    usual_run_is_encoded(text, key, cells_of(text), end - 3, end)
   } else {
-    own_walls_change_nothing(text, end - 1)
+    own_walls_change_nothing(text, key, end - 1)
   }
 }
 

@@ -8,13 +8,16 @@ spec fn Progress.cells_to_last_special(self) -> Int {
 }
 
 spec fn Progress.is_for_same(self, other: Progress) -> Bool {
-  @text == other.text and @all_specials == other.all_specials and @picture == other.picture
+  @text == other.text
+    and @key == other.key
+    and @all_specials == other.all_specials
+    and @picture == other.picture
 }
 
 spec fn Progress.is_for_its_text(self) -> Bool {
   symbols.are_specials(@text, @all_specials, @text.size)
     and @picture.size <= symbols.tab_width * @text.size
-    and rules.has_only_walls_changed(rules.cells_of(@text), @picture)
+    and rules.has_only_walls_changed(rules.cells_of(@text), @key, @picture)
 }
 
 // `out` has the text up to the last special that was put back, and then the cells since.
@@ -26,7 +29,7 @@ spec fn Progress.has_written(self, out: [u8]) -> Bool {
     and (@specials.size == 0 or @cells <= @specials[0].cell)
     and @bytes <= out.size
     and out[..@bytes]
-      == rules.with_walls(@text, @picture, symbols.end_of(@all_specials, @specials_done()))
+      == rules.with_walls(@text, @key, @picture, symbols.end_of(@all_specials, @specials_done()))
         + rules.encoded(@picture[@cells_to_last_special()..@cells])
 }
 
@@ -58,7 +61,7 @@ proof fn nothing_is_written(progress: Progress, out: [u8]) {
   claim progress.has_written(out)
 }
 
-proof fn no_special_crosses(text: [u8], specials: [Special], line: Int) {
+proof fn no_special_crosses(text: [u8], key: Key, specials: [Special], line: Int) {
   spec cells = rules.cells_of(text)
   spec cell = min(rules.line_start(cells, line), cells.size)
 
@@ -66,7 +69,7 @@ proof fn no_special_crosses(text: [u8], specials: [Special], line: Int) {
 
   claim every special in specials { not (special.cell < cell < special.cell + special.width) } by {
     if line > 1 { rules.line_ends_at_newline(cells, line - 1) }
-    rules.unusual_run_is_copied(text, [], special.at, special.at + special.size)
+    rules.unusual_run_is_copied(text, key, [], special.at, special.at + special.size)
     rules.cells_grow(text, special.at + special.size, text.size)
   }
 }
@@ -76,18 +79,19 @@ proof fn special_is_next(progress: Progress, out: [u8]) {
 
   spec special = progress.specials[0]
   spec end = special.at + special.size
-  spec so_far = rules.with_walls(progress.text, progress.picture, special.at)
+  spec so_far = rules.with_walls(progress.text, progress.key, progress.picture, special.at)
   claim special == progress.all_specials[progress.specials_done()]
   claim special.cell + special.width <= progress.picture.size and end <= progress.text.size
   claim so_far
     == out[..progress.bytes] + rules.encoded(progress.picture[progress.cells..special.cell])
-  claim rules.with_walls(progress.text, progress.picture, end)
+  claim rules.with_walls(progress.text, progress.key, progress.picture, end)
     == so_far + progress.text[special.at..end]
   claim progress.specials.size == 1 or special.cell + special.width <= progress.specials[1].cell
 
   done = progress.specials_done()
   rules.usual_run_is_encoded(
     progress.text,
+    progress.key,
     progress.picture,
     symbols.end_of(progress.all_specials, done),
     special.at,
@@ -98,7 +102,7 @@ proof fn special_is_next(progress: Progress, out: [u8]) {
     progress.cells,
     special.cell,
   )
-  rules.unusual_run_is_copied(progress.text, progress.picture, special.at, end)
+  rules.unusual_run_is_copied(progress.text, progress.key, progress.picture, special.at, end)
   rules.cells_grow(progress.text, end, progress.text.size)
   if progress.specials.size > 1 {
     rules.cells_grow(progress.text, end, progress.specials[1].at)
@@ -110,19 +114,21 @@ proof fn all_is_written(progress: Progress, out: [u8]) {
     progress.is_past_specials(),
     progress.cells == progress.picture.size
   claim out[..progress.bytes]
-    == rules.with_walls(progress.text, progress.picture, progress.text.size)
+    == rules.with_walls(progress.text, progress.key, progress.picture, progress.text.size)
 
   if progress.specials.size > 0 { special_is_next(progress, out) }
   from = symbols.end_of(progress.all_specials, progress.all_specials.size)
-  rules.usual_run_is_encoded(progress.text, progress.picture, from, progress.text.size)
+  rules.usual_run_is_encoded(
+    progress.text, progress.key, progress.picture, from, progress.text.size,
+  )
 }
 
-proof fn tidy_text_is_unchanged(text: [u8], picture: [u8]) {
+proof fn tidy_text_is_unchanged(text: [u8], key: Key, picture: [u8]) {
   spec cells = rules.cells_of(text)
 
   require picture.size == cells.size, every at in 0..cells.size { picture[at] == cells[at] }
 
-  claim rules.with_walls(text, picture, text.size) == text
+  claim rules.with_walls(text, key, picture, text.size) == text
 
-  rules.own_walls_change_nothing(text, text.size)
+  rules.own_walls_change_nothing(text, key, text.size)
 }

@@ -102,12 +102,12 @@ proof fn neighbor_is_alike(
   claim rules.is_solid_at(whole, skipped + near, near_x) == rules.is_solid_at(own, near, near_x)
 }
 
-proof fn cell_is_drawn_alike(whole: [u8], own: [u8], first: Int, at: Int, style: Style) {
+proof fn cell_is_drawn_alike(typed: u8, whole: [u8], own: [u8], first: Int, at: Int, style: Style) {
   spec skipped = rules.line_of(whole, first) - 1
 
   require are_lines_of(whole, first, own), stands_apart(whole, own, skipped), 0 <= at < own.size
 
-  claim rules.drawn(whole, first + at, style) == rules.drawn(own, at, style)
+  claim rules.drawn(typed, whole, first + at, style) == rules.drawn(typed, own, at, style)
 
   line = rules.line_of(own, at)
   x = at - rules.line_start(own, line)
@@ -166,6 +166,7 @@ proof fn cells_are_alike(text: [u8], from: Int, own: [u8], end: Int) {
 
 proof fn walls_are_alike(
   text: [u8],
+  key: Key,
   from: Int,
   to: Int,
   picture: [u8],
@@ -182,11 +183,12 @@ proof fn walls_are_alike(
     every at in 0..own_picture.size { own_picture[at] == picture[first + at] }
   decreases end
 
-  claim rules.with_walls(text, picture, end)
-    == rules.with_walls(text, picture, from) + rules.with_walls(own, own_picture, end - from)
+  claim rules.with_walls(text, key, picture, end)
+    == rules.with_walls(text, key, picture, from)
+      + rules.with_walls(own, key, own_picture, end - from)
 
   if end == from { return }
-  walls_are_alike(text, from, to, picture, own_picture, end - 1)
+  walls_are_alike(text, key, from, to, picture, own_picture, end - 1)
   at = end - 1 - from
   cells_are_alike(text, from, own, at)
   char_is_alike(text, from, own, at)

@@ -186,7 +186,14 @@ proof fn word_is_ready(cells: [u8], map: Board, line: Int, word: Int, arms: [u64
   }
 }
 
+// Cell k was retyped, and isn't a wall that has an arm.
+spec fn stays_own(own: u8, usual: u8, solid: u64, arms: [u64; 4], k: Int) -> Bool {
+  has_arm = has_bit(arms[0], k) or has_bit(arms[1], k) or has_bit(arms[2], k) or has_bit(arms[3], k)
+  own != usual and not (usual == '-' and has_bit(solid, k) and has_arm)
+}
+
 proof fn block_is_drawn(
+  original: [u8],
   cells: [u8],
   line: Int,
   word: Int,
@@ -194,6 +201,7 @@ proof fn block_is_drawn(
   solid: u64,
   arms: [u64; 4],
   style: Style,
+  chosen: Block,
   block: Block,
 ) {
   spec from = rules.line_start(cells, line) + word * lanes
@@ -201,13 +209,21 @@ proof fn block_is_drawn(
 
   require word >= 0, from >= 0, is_word_ready(cells, line, word, solid, arms)
   require every at in from..to { typed[at - from] == cells[at] }
-  require has_pieces(typed, solid, arms, style, block)
+  require has_pieces(typed, solid, arms, style, chosen)
   require every k in 0..lanes {
-    if not has_bit(solid, k) or typed[k] is '+' | '/' { block[k] == typed[k] }
+    if not has_bit(solid, k) or typed[k] is '+' | '/' { chosen[k] == typed[k] }
+  }
+
+  require rules.are_retyped(original, cells)
+  require every at in from..to {
+    is_own = stays_own(original[at], cells[at], solid, arms, at - from)
+    block[at - from] == if is_own { original[at] } else { chosen[at - from] }
   }
 
   claim every at in from..to {
-    if rules.is_cell(cells[at]) { block[at - from] == rules.drawn(cells, at, style) }
+    if rules.is_cell(cells[at]) {
+      block[at - from] == rules.drawn(original[at], cells, at, style)
+    }
   } by {
     rules.line_has_cell(cells, line, at)
   }
