@@ -19,6 +19,7 @@ None.
 ## Other rules
 - A symbol that the key names has that meaning in place of its usual one. Every other character keeps its own, and so does all that's beyond ASCII.
 - A key is refused, before any map is read, if it gives a symbol two meanings, has an empty value, or names `;` or anything that isn't ASCII from space to `~`. So is one that changes the meaning of `-`, `|`, `.` or a space.
+- A key's option takes the next argument as its symbols, even one that starts with a dash. So `--wall '-+'` works, and `--wall --check` names five walls.
 - `+` is a door, and never a corner, unless the key says otherwise.
 - Leaks don't pass diagonally.
 - Walls that lie side by side join only where one of them ends.

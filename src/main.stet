@@ -1,10 +1,11 @@
-// walltidy [--style STYLE] [--check] [FILE...]
+// walltidy [--style STYLE] [--check] [--wall|--door|--floor|--blank|--thing SYMBOLS]... [FILE...]
 //
 // Prints dungeon maps with their walls neatly joined, and reports the rooms that leak.
 import cli
 import io
 import printf
-import ./key { Key }
+import system
+import ./key { Key, Meaning, Naming }
 import ./pipeline { Job, print_report }
 import ./report
 import ./spares { Shelf, Spares }
@@ -14,21 +15,56 @@ const exit_leaks: u8 = 1
 const exit_trouble: u8 = 2
 
 // Redraws dungeon maps with neatly joined walls, and reports rooms that leak into the void.
-// Type walls as - and |, floor as dots, and doors as + or /. A line that starts with ;, after any
-// spaces and tabs, is a comment. Exits with 0 if every room is sealed, 1 if any leaks, and 2 if
-// something went wrong.
+// Type walls as - and |, floor as dots, and doors as + or /, or name your own symbols, as in
+// --wall '#+' --door SD. A line that starts with ;, after any spaces and tabs, is a comment.
+// Exits with 0 if every room is sealed, 1 if any leaks, and 2 if something went wrong.
 data Options {
   // the maps to read, or else standard input
   files: List<cli.FileOrDash>,
   style: Style = :light,  // how to draw the walls
   check: Bool,            // print only the report of leaks
+  wall: Symbols = [],     // walls, which are redrawn unless they join nothing
+  door: Symbols = [],     // doors, like /
+  floor: Symbols = [],    // floor, like a dot
+  blank: Symbols = [],    // nothing, like #
+  thing: Symbols = [],    // things on the floor, or parts of labels, like @
 }
 
+// Each use of an option. Its value may start with a dash, as in `--wall '-+'`.
+type Symbols = List<cli.AnyText>
+
 Options is cli.Cli {
-  files as "FILE", style as "-s --style", check as "-c --check"
+  files as "FILE",
+  style as "-s --style",
+  check as "-c --check",
+  wall as "--wall SYMBOLS",
+  door as "--door SYMBOLS",
+  floor as "--floor SYMBOLS",
+  blank as "--blank SYMBOLS",
+  thing as "--thing SYMBOLS"
+}
+
+fn Options.symbols_for(self, meaning: Meaning) -> Symbols {
+  match meaning {
+    :wall => @wall
+    :door => @door
+    :floor => @floor
+    :blank => @blank
+    :thing => @thing
+  }
+}
+
+fn Options.namings(self) -> List<Naming> {
+  Meaning.all.flat_map(meaning => {
+    @symbols_for(meaning).map(value => Naming { meaning, symbols: value.text().into_bytes() })
+  })
 }
 
 fn run(options: Options) -> u8 {
+  key = Key.new(options.namings()) catch refusal {
+    return io.report(exit_trouble, "walltidy: {system.unquoted_line(refusal.message())}")
+  }
+
   var files = options.files.map(file => file.file())
   if files.is_empty() { files.push(none) }
 
@@ -36,7 +72,7 @@ fn run(options: Options) -> u8 {
   totals = pipeline.tidy_files(files.map(file => Job {
     path: file?.path(),
     file_name: printf.replace_control_chars(file?.text() else "stdin"),
-    key: Key.empty(),
+    key,
     style,
   }))
 
