@@ -123,5 +123,17 @@ def main():
     moved = re.sub(rb"(\d+):(\d+)", lambda place: b"%s:%d" % (place[1], int(place[2]) + 8), report)
     check("indented with tabs and spaces", indented(typed), indented(tidy), moved)
 
+    def own(maps):
+        """Retypes the maps in the symbols of `key`. Every wall here joins something."""
+        return maps.translate(bytes.maketrans(b"-|+.#@", b"##S,~+"))
+
+    key = ["--wall", "#", "--door", "S", "--floor", ",", "--blank", "~", "--thing", "+"]
+    check("in its own symbols", own(typed), own(tidy), report, options=key)
+    check("tidied again with the key", own(tidy), own(tidy), report, options=key)
+    check("only checked with the key", own(typed), report, b"", options=["--check", *key])
+    check("from a pipe with the key", own(indented(typed)), own(indented(tidy)),
+          moved.replace(FILE_NAME.encode(), b"stdin"), options=key, piped=True)
+    check("as one huge level with the key", own(joined(typed)), own(joined(tidy)), report, options=key)
+
 
 main()
