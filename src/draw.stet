@@ -43,6 +43,8 @@ pub fn Painter.redraw(
   claim if result is none { text == rules.tidied(text, key, style) }
 
   has_key = not key.changes_nothing()
+  proof rules.no_key_retypes_nothing(text, key)
+  proof rules.picture_has_only_walls_changed(text, key, style)
 
   // Nothing is written until a wall changes.
   spec picture = rules.picture_of(typed, cells, style)

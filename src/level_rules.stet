@@ -48,7 +48,11 @@ pub proof fn levels_are_drawn_alike(text: [u8], key: Key, from: Int, to: Int, st
   own_picture = rules.picture_of(rules.cells_of(text[from..to]), own, style)
   first = rules.cells_before(text, from).size
   levels_stand_apart(text, from, to)
+  levels_are_retyped_alike(text, key, from, to)
   levels_stand_apart(retyped(text, key), from, to)
+  rules.cells_stay_in_place(text, key, text.size)
+  rules.cells_stay_in_place(text, key, from)
+  rules.cells_stay_in_place(text[from..to], key, to - from)
   prove every at in 0..own.size { own_picture[at] == picture[first + at] } by {
     cell_is_drawn_alike(rules.cells_of(text)[first + at], cells, own, first, at, style)
   }
@@ -64,6 +68,7 @@ pub spec fn is_right_report(cells: [u8], leaks: [Leak]) -> Bool {
 // Rule 6, for the report: the same openings are reported in those levels, some lines further down.
 pub proof fn levels_leak_alike(
   text: [u8],
+  key: Key,
   from: Int,
   to: Int,
   all: [Leak],
@@ -72,18 +77,19 @@ pub proof fn levels_leak_alike(
   side: Side,
 ) {
   require are_levels(text, from, to)
-  require is_right_report(rules.cells_of(text), all),
-    is_right_report(rules.cells_of(text[from..to]), own)
-  require 1 <= cell.line <= rules.line_count(rules.cells_of(text[from..to]))
+  require is_right_report(rules.read_as(text, key), all),
+    is_right_report(rules.read_as(text[from..to], key), own)
+  require 1 <= cell.line <= rules.line_count(rules.read_as(text[from..to], key))
 
   spec lines_before = rules.line_of(text, from) - 1
   claim room_rules.is_reported(own, cell, side)
     == room_rules.is_reported(all, Cell { line: lines_before + cell.line, x: cell.x }, side)
 
-  levels_stand_apart(text, from, to)
+  levels_are_retyped_alike(text, key, from, to)
+  levels_stand_apart(retyped(text, key), from, to)
   reports_are_alike(
-    rules.cells_of(text),
-    rules.cells_of(text[from..to]),
+    rules.read_as(text, key),
+    rules.read_as(text[from..to], key),
     lines_before,
     all,
     own,

@@ -4,7 +4,7 @@ import ./key { Key }
 import ./key_rules { retyped }
 import ./style { Style }
 
-part proofs/characters, proofs/rules, proofs/tabs
+part proofs/characters, proofs/keys, proofs/rules, proofs/tabs
 
 // A cell is a byte: ASCII, or a code for one of Unicode's 128 characters for drawing boxes.
 pub spec fn code_point(cell: u8) -> Int {
@@ -140,12 +140,14 @@ spec fn with_spaces_at(text: [u8], at: Int) -> [u8] {
 }
 
 // Rule 7. The pieces and the leaks are defined by the cells alone.
-pub proof fn tabs_are_read_as_spaces(text: [u8]) {
+pub proof fn tabs_are_read_as_spaces(text: [u8], key: Key) {
   spec spaced = typed_out(text, text.size)
-  claim cells_of(spaced) == cells_of(text)
+  claim cells_of(spaced) == cells_of(text) and read_as(spaced, key) == read_as(text, key)
   claim every byte in spaced { byte != '\t' }
 
   earlier_tabs_are_spaces(text, text.size)
+  earlier_tabs_are_spaces(retyped(text, key), text.size)
+  tabs_are_retyped_alike(text, key, text.size)
 }
 
 // The place after each newline that's before `end`.

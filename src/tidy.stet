@@ -2,6 +2,7 @@
 import ./board { Board }
 import ./draw { Painter }
 import ./key { Key }
+import ./key_rules
 import ./leaks { Leak, Tracer }
 import ./room_rules
 import ./rules
@@ -66,6 +67,8 @@ pub fn Tidier.tidy(edit self, text: [u8], key: Key, style: Style?, edit out: Lis
   has_key = not key.changes_nothing()
   if has_key { key.retype(text, edit @retyped) }
   usual = if has_key { @retyped[..text.size] } else { text }
+  proof rules.no_key_retypes_nothing(text, key)
+  prove usual == key_rules.retyped(text, key)
 
   @specials.clear()
   is_raw = @map.lay_out_raw(usual)
@@ -77,6 +80,8 @@ pub fn Tidier.tidy(edit self, text: [u8], key: Key, style: Style?, edit out: Lis
   var maps = Maps.not_drawn
   if style is some(chosen) {
     if has_key and not is_raw { _ = symbols.decode(text, edit @typed_cells, edit @specials) }
+    proof rules.cells_stay_in_place(text, key, text.size)
+    proof if is_raw { rules.raw_text_is_its_cells(text, text.size) }
     typed = if is_raw { text } else if has_key { @typed_cells[..count] } else { cells }
     drawn = @painter.redraw(text, key, typed, @specials, cells, @map, chosen, edit out)
     maps = if drawn is some(size) { :redrawn(size) } else { :unchanged }

@@ -43,10 +43,10 @@ spec fn is_outside_specials(specials: [Special], cell: Int) -> Bool {
 
 // The lines before this one have been written, or else they were all tidy.
 spec fn is_done(fresh: Progress, progress: Progress, is_tidy: Bool, line: Int, out: [u8]) -> Bool {
-  cells = rules.cells_of(fresh.text)
-  end = min(rules.line_start(cells, line), cells.size)
+  typed = rules.cells_of(fresh.text)
+  end = min(rules.line_start(rules.read_as(fresh.text, fresh.key), line), typed.size)
   if is_tidy {
-    progress == fresh and every at in 0..end { fresh.picture.get(at) == cells[at] }
+    progress == fresh and every at in 0..end { fresh.picture.get(at) == typed[at] }
   } else {
     progress.is_for_same(fresh)
       and progress.cells == end
@@ -62,12 +62,13 @@ proof fn nothing_is_written(progress: Progress, out: [u8]) {
 }
 
 proof fn no_special_crosses(text: [u8], key: Key, specials: [Special], line: Int) {
-  spec cells = rules.cells_of(text)
+  spec cells = rules.read_as(text, key)
   spec cell = min(rules.line_start(cells, line), cells.size)
 
   require symbols.are_specials(text, specials, text.size), 1 <= line <= rules.line_count(cells) + 1
 
   claim every special in specials { not (special.cell < cell < special.cell + special.width) } by {
+    rules.cells_stay_in_place(text, key, text.size)
     if line > 1 { rules.line_ends_at_newline(cells, line - 1) }
     rules.unusual_run_is_copied(text, key, [], special.at, special.at + special.size)
     rules.cells_grow(text, special.at + special.size, text.size)

@@ -258,6 +258,35 @@ proof fn levels_stand_apart(text: [u8], from: Int, to: Int) {
   }
 }
 
+proof fn break_is_retyped_alike(text: [u8], key: Key, at: Int) {
+  claim if is_break(text, at) { is_break(retyped(text, key), at) }
+}
+
+// A key can't name anything that a break is made of.
+proof fn cut_is_retyped_alike(text: [u8], key: Key, at: Int) {
+  require is_between_levels(text, at), 0 <= at <= text.size
+
+  spec usual = retyped(text, key)
+  claim is_between_levels(usual, at) and rules.line_of(usual, at) == rules.line_of(text, at)
+
+  rules.newlines_are_retyped_alike(text, usual, at)
+  rules.newlines_are_retyped_alike(text, usual, max(at - 1, 0))
+  rules.newlines_are_retyped_alike(text, usual, text.size)
+  break_is_retyped_alike(text, key, at)
+  break_is_retyped_alike(text, key, rules.line_start(text, rules.line_of(text, at - 1)))
+}
+
+proof fn levels_are_retyped_alike(text: [u8], key: Key, from: Int, to: Int) {
+  require are_levels(text, from, to)
+
+  spec usual = retyped(text, key)
+  claim are_levels(usual, from, to) and rules.line_of(usual, from) == rules.line_of(text, from)
+  claim retyped(text[from..to], key) == usual[from..to]
+
+  cut_is_retyped_alike(text, key, from)
+  cut_is_retyped_alike(text, key, to)
+}
+
 spec fn moved(cell: Cell, lines: Int) -> Cell { Cell { line: cell.line + lines, x: cell.x } }
 spec fn is_in_lines(own: [u8], cell: Cell) -> Bool { 1 <= cell.line <= rules.line_count(own) }
 
