@@ -4,7 +4,7 @@ import ./key { Key }
 import ./key_rules { retyped }
 import ./style { Style }
 
-part proofs/characters, proofs/keys, proofs/rules, proofs/tabs
+part proofs/again, proofs/characters, proofs/keys, proofs/rules, proofs/tabs
 
 // A cell is a byte: ASCII, or a code for one of Unicode's 128 characters for drawing boxes.
 pub spec fn code_point(cell: u8) -> Int {
@@ -331,4 +331,23 @@ pub spec fn with_walls(text: [u8], key: Key, picture: [u8], end: Int) -> [u8] {
 // What's printed for a text.
 pub spec fn tidied(text: [u8], key: Key, style: Style) -> [u8] {
   with_walls(text, key, picture_of(cells_of(text), read_as(text, key), style), text.size)
+}
+
+// Rule 11.
+pub proof fn tidying_again_changes_nothing(text: [u8], key: Key, style: Style) {
+  spec once = tidied(text, key, style)
+  claim tidied(once, key, style) == once
+
+  (typed, cells) = (cells_of(text), read_as(text, key))
+  (picture, again) = (picture_of(typed, cells, style), read_as(once, key))
+  cells_stay_in_place(text, key, text.size)
+  text_starts_empty(text)
+  text_starts_empty(once)
+  rest_is_read_back(text, key, picture, 0)
+  prove every at in 0..picture.size { picture_of(picture, again, style)[at] == picture[at] } by {
+    cell_is_drawn_again(typed[at], cells, again, at, style)
+  }
+
+  prove picture_of(cells_of(once), again, style) == cells_of(once)
+  own_walls_change_nothing(once, key, once.size)
 }

@@ -21,20 +21,24 @@ proof fn cell_is_retyped_alike(text: [u8], key: Key, at: Int) {
   char_is_retyped_alike(text, key, at - 3)
 }
 
-proof fn rows_are_retyped_alike(typed: [u8], cells: [u8], end: Int) {
-  require are_retyped(typed, cells), 0 <= end <= cells.size
+pub spec fn have_same_newlines(a: [u8], b: [u8]) -> Bool {
+  a.size == b.size and every at in 0..a.size { (a[at] == '\n') == (b[at] == '\n') }
+}
+
+proof fn rows_are_alike(typed: [u8], cells: [u8], end: Int) {
+  require have_same_newlines(typed, cells), 0 <= end <= cells.size
   decreases end
   claim cells_in_row(cells, end) == cells_in_row(typed, end)
 
-  if end > 0 { rows_are_retyped_alike(typed, cells, end - 1) }
+  if end > 0 { rows_are_alike(typed, cells, end - 1) }
 }
 
-pub proof fn newlines_are_retyped_alike(typed: [u8], cells: [u8], end: Int) {
-  require are_retyped(typed, cells), 0 <= end <= cells.size
+pub proof fn newlines_are_alike(typed: [u8], cells: [u8], end: Int) {
+  require have_same_newlines(typed, cells), 0 <= end <= cells.size
   decreases end
   claim after_newlines(cells, end) == after_newlines(typed, end)
 
-  if end > 0 { newlines_are_retyped_alike(typed, cells, end - 1) }
+  if end > 0 { newlines_are_alike(typed, cells, end - 1) }
 }
 
 pub proof fn cells_stay_in_place(text: [u8], key: Key, end: Int) {
@@ -52,7 +56,7 @@ pub proof fn cells_stay_in_place(text: [u8], key: Key, end: Int) {
   if end == 0 { return }
   cells_stay_in_place(text, key, end - 1)
   before = cells_before(text, end - 1)
-  rows_are_retyped_alike(before, cells_before(retyped(text, key), end - 1), before.size)
+  rows_are_alike(before, cells_before(retyped(text, key), end - 1), before.size)
   if text[end - 1] < 0x80 {
     one_more_ascii(text, end - 1)
     one_more_ascii(retyped(text, key), end - 1)
@@ -83,7 +87,7 @@ proof fn tabs_are_retyped_alike(text: [u8], key: Key, end: Int) {
   if text[end - 1] == '\t' {
     before = cells_before(text, end - 1)
     cells_stay_in_place(text, key, end - 1)
-    rows_are_retyped_alike(before, cells_before(retyped(text, key), end - 1), before.size)
+    rows_are_alike(before, cells_before(retyped(text, key), end - 1), before.size)
     prove retyped(with_spaces_at(text, end - 1), key) == with_spaces_at(retyped(text, key), end - 1)
     tabs_are_retyped_alike(with_spaces_at(text, end - 1), key, end - 1)
   } else {
