@@ -333,6 +333,33 @@ pub spec fn tidied(text: [u8], key: Key, style: Style) -> [u8] {
   with_walls(text, key, picture_of(cells_of(text), read_as(text, key), style), text.size)
 }
 
+// Rule 9. The leaks are defined by the cells that a text is read as.
+pub proof fn own_symbols_are_read_as_usual(
+  text: [u8],
+  key: Key,
+  no_key: Key,
+  at: Int,
+  style: Style,
+) {
+  spec (usual, cells) = (retyped(text, key), read_as(text, key))
+
+  require key_rules.is_key_for([], no_key), 0 <= at < cells.size
+
+  spec line = line_of(cells, at)
+  spec x = at - line_start(cells, line)
+  spec is_joined = joins(cells, line, x, -1, 0)
+    or joins(cells, line, x, 1, 0)
+    or joins(cells, line, x, 0, -1)
+    or joins(cells, line, x, 0, 1)
+  claim read_as(usual, no_key) == cells
+  claim if is_wall(symbol_at(cells, line, x)) and is_joined {
+    picture_of(cells_of(text), cells, style)[at] == picture_of(cells_of(usual), cells, style)[at]
+  }
+
+  no_key_retypes_nothing(retyped(text, key), no_key)
+  cells_stay_in_place(text, key, text.size)
+}
+
 // Rule 11.
 pub proof fn tidying_again_changes_nothing(text: [u8], key: Key, style: Style) {
   spec once = tidied(text, key, style)
