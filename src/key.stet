@@ -70,6 +70,7 @@ pub fn Key.new(namings: [Naming]) -> Key {
 
   var usual = unchanged
   for byte in 0..256 {
+    // The bytes so far are allowed and have their usual symbols, and the rest are untouched.
     invariant every symbol: u8 {
       if symbol < byte { key_rules.is_allowed(namings, symbol) }
     }
@@ -133,8 +134,6 @@ simd fn retype_blocks(key: Key, text: [u8], edit out: [u8]) {
   // A shuffle reads a table of at most one block.
   (low, high) = (block_at(key.usual, 0), block_at(key.usual, lanes))
   for at in 0..text.size by lanes {
-    invariant every done in 0..min(at, text.size) { out[done] == key_rules.usual(key, text[done]) }
-
     block = retype_block(block_at(text, at), low, high)
     for k in 0..lanes { out[at + k] = block[k] }
   }

@@ -50,7 +50,6 @@ pub proof fn levels_are_drawn_alike(text: [u8], key: Key, from: Int, to: Int, st
   levels_stand_apart(text, from, to)
   levels_are_retyped_alike(text, key, from, to)
   levels_stand_apart(retyped(text, key), from, to)
-  rules.cells_stay_in_place(text, key, text.size)
   rules.cells_stay_in_place(text, key, from)
   rules.cells_stay_in_place(text[from..to], key, to - from)
   prove every at in 0..own.size { own_picture[at] == picture[first + at] } by {

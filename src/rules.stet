@@ -368,8 +368,6 @@ pub proof fn tidying_again_changes_nothing(text: [u8], key: Key, style: Style) {
   (typed, cells) = (cells_of(text), read_as(text, key))
   (picture, again) = (picture_of(typed, cells, style), read_as(once, key))
   cells_stay_in_place(text, key, text.size)
-  text_starts_empty(text)
-  text_starts_empty(once)
   rest_is_read_back(text, key, picture, 0)
   prove every at in 0..picture.size { picture_of(picture, again, style)[at] == picture[at] } by {
     cell_is_drawn_again(typed[at], cells, again, at, style)

@@ -2,7 +2,6 @@
 import ./board { Board }
 import ./draw { Painter }
 import ./key { Key }
-import ./key_rules
 import ./leaks { Leak, Tracer }
 import ./room_rules
 import ./rules
@@ -68,7 +67,6 @@ pub fn Tidier.tidy(edit self, text: [u8], key: Key, style: Style?, edit out: Lis
   if has_key { key.retype(text, edit @retyped) }
   usual = if has_key { @retyped[..text.size] } else { text }
   proof rules.no_key_retypes_nothing(text, key)
-  prove usual == key_rules.retyped(text, key)
 
   @specials.clear()
   is_raw = @map.lay_out_raw(usual)

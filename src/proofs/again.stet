@@ -37,7 +37,6 @@ proof fn next_byte_is_alike(text: [u8], key: Key, picture: [u8], at: Int) {
 
   if at == text.size { return }
   printed_text_grows(text, key, picture, at + 1, text.size)
-  piece_has_bytes(text, at)
 }
 
 proof fn other_char_is_kept(text: [u8], key: Key, picture: [u8], at: Int) {
@@ -130,7 +129,6 @@ proof fn one_more_other(text: [u8], key: Key, at: Int) {
   char_is_retyped_alike(text, key, at - 1)
   char_is_retyped_alike(text, key, at - 2)
   char_is_retyped_alike(text, key, at - 3)
-  cell_is_retyped_alike(text, key, at)
   one_more_char(text, at)
   one_more_char(usual, at)
 }
@@ -192,7 +190,6 @@ proof fn rest_is_read_back(text: [u8], key: Key, picture: [u8], at: Int) {
 
   if at == text.size { return }
   char_is_read_back(text, key, picture, at)
-  if text[at] == '\t' { one_more_ascii(text, at) } else { one_more_char(text, at) }
   rest_is_read_back(text, key, picture, at + char_size(text, at))
 }
 
@@ -207,11 +204,6 @@ proof fn wall_stays_in_place(cells: [u8], again: [u8], line: Int, x: Int) {
   claim line_start(again, line) == line_start(cells, line)
   claim is_solid_at(again, line, x) == is_solid_at(cells, line, x)
   claim is_wall(symbol_at(again, line, x)) == is_wall(symbol_at(cells, line, x))
-
-  newlines_are_alike(cells, again, cells.size)
-  prove line_start(again, line) == line_start(cells, line)
-  prove line_start(again, line + 1) == line_start(cells, line + 1)
-  prove is_comment(again, line) == is_comment(cells, line)
 }
 
 proof fn join_stays(cells: [u8], again: [u8], line: Int, x: Int, down: Int, right: Int) {
@@ -250,6 +242,4 @@ proof fn cell_is_drawn_again(typed: u8, cells: [u8], again: [u8], at: Int, style
   join_stays(cells, again, line, x, 0, -1)
   join_stays(cells, again, line, x, 0, 1)
   piece_is_kept(cells[at], up, down, left, right, style)
-  unfold drawn(typed, cells, at, style)
-  unfold drawn(drawn(typed, cells, at, style), again, at, style)
 }

@@ -16,12 +16,9 @@ proof fn cell_is_retyped_alike(text: [u8], key: Key, at: Int) {
   claim cells_at(retyped(text, key), at) == cells_at(text, at)
 
   char_is_retyped_alike(text, key, at)
-  char_is_retyped_alike(text, key, at - 1)
-  char_is_retyped_alike(text, key, at - 2)
-  char_is_retyped_alike(text, key, at - 3)
 }
 
-pub spec fn have_same_newlines(a: [u8], b: [u8]) -> Bool {
+spec fn have_same_newlines(a: [u8], b: [u8]) -> Bool {
   a.size == b.size and every at in 0..a.size { (a[at] == '\n') == (b[at] == '\n') }
 }
 
@@ -33,7 +30,7 @@ proof fn rows_are_alike(typed: [u8], cells: [u8], end: Int) {
   if end > 0 { rows_are_alike(typed, cells, end - 1) }
 }
 
-pub proof fn newlines_are_alike(typed: [u8], cells: [u8], end: Int) {
+proof fn newlines_are_alike(typed: [u8], cells: [u8], end: Int) {
   require have_same_newlines(typed, cells), 0 <= end <= cells.size
   decreases end
   claim after_newlines(cells, end) == after_newlines(typed, end)

@@ -269,9 +269,7 @@ proof fn cut_is_retyped_alike(text: [u8], key: Key, at: Int) {
   spec usual = retyped(text, key)
   claim is_between_levels(usual, at) and rules.line_of(usual, at) == rules.line_of(text, at)
 
-  rules.newlines_are_alike(text, usual, at)
-  rules.newlines_are_alike(text, usual, max(at - 1, 0))
-  rules.newlines_are_alike(text, usual, text.size)
+  // The break is the line after the cut, or the one before it.
   break_is_retyped_alike(text, key, at)
   break_is_retyped_alike(text, key, rules.line_start(text, rules.line_of(text, at - 1)))
 }
