@@ -1,7 +1,7 @@
 # Notes
 
 ## Open questions
-None.
+- Should several files be printed with an empty line between them? Today they aren't, and answers with no key mustn't change. So if their output is tidied again as one file, walls can join where two files meet, and rule 11 only holds a file at a time.
 
 ## Rules that must always hold
 1. Every wall gets the piece that a plain cell-by-cell version gives it, even at the map's edges and on rows of uneven length.

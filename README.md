@@ -42,7 +42,7 @@ The maps go to standard output and the report to standard error, or with `--chec
 | `;` with only spaces and tabs before it | A comment. Use it for a title that has a dash or a dot |
 | anything else | Something that stands on the floor, or a label |
 
-The report has a line for each gap. It starts with the place of the floor cell that's open to the outside, which is the top or left one if the gap is wide, and it names the room by its first dot. Columns and the widths of gaps are in cells, so they count all of a tab's.
+The report has a line for each gap. It starts with the place of the floor cell that's open to the outside, which is the top or left one if the gap is wide, and it names the room by its first floor symbol. Columns and the widths of gaps are in cells, so they count all of a tab's.
 
 A file that would be misread is refused, going by its first line, which is all that comes before its first LF:
 - If that starts with the bytes FF FE or FE FF, or holds a zero byte, as UTF-16 does, you're told to save the file as UTF-8.
@@ -50,10 +50,53 @@ A file that would be misread is refused, going by its first line, which is all t
 
 None of a refused file is printed or reported. The other files are still done, and the exit code is 2.
 
+## Your own symbols
+Five options say what your symbols mean, and together they're the map's *key*.
+
+```
+$ cat examples/cave.txt
+###########
+#.....#####
+#..#..#####
+#.....#####
+###+#######
+$ tmp/walltidy --wall '#' examples/cave.txt
+┌─────┬───┐
+│.....│###│
+│..#..│###│
+│.....│###│
+└──+──┴───┘
+$ cat examples/store.txt
+; Crypt + Store
++---+---+
+|...S.$.|
++-/-+-S-+
+$ tmp/walltidy --wall + --door S examples/store.txt
+; Crypt + Store
+┌───┬───┐
+│...S.$.│
+└─/─┴─S─┘
+```
+
+| Option | Its symbols are |
+|-|-|
+| `--wall` | Walls, which are redrawn, and join every other kind of wall |
+| `--door` | Doors, like `/` |
+| `--floor` | Floor, like `.` |
+| `--blank` | Nothing, like `#`. They can't indent a comment |
+| `--thing` | Things that stand on the floor or are part of a label, like `@` |
+
+Each takes one or more symbols, as in `--wall '#+'`, and can be repeated. A named symbol has that meaning in place of its usual one, and every other character keeps its own. Capitals and small letters differ. Comments, doors, floors, blanks and things are printed as you typed them. So is a wall in a symbol of your own that joins nothing, such as a pillar or the inside of solid rock.
+
+A key is refused if it names a symbol for two meanings, has an empty value or a `;`, or changes the meaning of `-`, `|`, `.` or a space. Then no map is read, and the exit code is 2.
+
 ## Limits
+- Only ASCII symbols can be named, from space to `~`. A key with any other is refused.
+- Each symbol has one meaning in a run, for all the files. So with `--wall '#'`, corridors need another symbol, and with `--wall +`, so do doors.
+- Several files are printed with no empty line between them. If that output is tidied again as one file, walls can join where the files meet.
 - Tab stops are eight columns apart, and there's no option for another width.
 - A wide character or a combining accent is one cell, however it's shown. So a room with an emoji in it can look sealed, and yet be flagged or get the wrong corners.
-- `+` is always a door, so a room typed as `+--+` keeps its `+` corners.
+- `+` is a door unless the key says otherwise, so a room typed as `+--+` needs `--wall +`.
 - Leaks don't pass diagonally, so a room that only lacks a corner is sealed.
 - Walls that lie side by side join only where one of them ends.
 - Blank space that's closed in isn't the outside. So a pit is no leak, and a level with a frame of walls around it never leaks, however many walls its rooms lack.
@@ -72,6 +115,8 @@ These times are for 5,000 levels repeated 50 times, which is 2.8 billion cells. 
 | Already tidy | 0.65 s | 8 MB | 1.3 s |
 | `--check` | 0.3 s | 6 MB | 0.4 s |
 
+With a key, each batch is first retyped in the usual symbols (src/key.stet). The same levels walled with `#` take about 1.2 times as long, or 1.4 for `--check` with only AVX2. Maps that are already tidy, or are full of tabs, are decoded twice, and take about 1.6 times as long as with no key.
+
 Through a pipe, the pipe sets the pace. To try it:
 
     bench/load.py > tmp/levels.txt
@@ -79,31 +124,36 @@ Through a pipe, the pipe sets the pace. To try it:
     tmp/walltidy tmp/typed.txt > tmp/tidy.txt 2> /dev/null
     bench/time.py tmp/typed.txt tmp/tidy.txt tmp/walltidy
 
-Levels are streamed, but each is held whole, at about 3.5 bytes a cell, 35 a row and 32 for each run of tabs. Maps with a tab wherever one fits take about three times as long.
+Levels are streamed, but each is held whole, at about 3.5 bytes a cell, 35 a row and 32 for each run of tabs. A key adds a byte a cell, or about 2.5 if the level is already tidy. Maps with a tab wherever one fits take about three times as long.
 
 ## What's proved, and what's tested
-Most claims are about a *batch*, which is some whole levels that one core works on. `Tidier.tidy` in src/tidy.stet states the main ones. The words that they use are defined a cell at a time, apart from the program's code, in src/rules.stet, src/room_rules.stet and src/level_rules.stet. The lemmas in src/proofs/ can be skipped.
+Most claims are about a *batch*, which is some whole levels that one core works on. `Tidier.tidy` in src/tidy.stet states the main ones. The words that they use are defined a cell at a time, apart from the program's code, in src/rules.stet, src/key_rules.stet, src/room_rules.stet and src/level_rules.stet. The lemmas in src/proofs/ can be skipped.
 
-These are proved for any bytes, from the text that a batch is given to the text and the leaks that it gives back:
-1. Every wall gets the piece that the cell-by-cell rule gives it, in each style, even at the map's edges and on rows of uneven length. A wall that joins nothing keeps its direction.
-2. Only walls change. Every other byte is kept in its place, even one that isn't UTF-8.
+These are proved for any bytes and any key, from the text that a batch is given to the text and the leaks that it gives back. A *dot* is any floor symbol.
+1. Every wall gets the piece that the cell-by-cell rule gives it, in each style, even at the map's edges and on rows of uneven length. A wall that joins nothing keeps its direction, or stays as typed if it's a symbol of your own.
+2. Only walls change. Every other byte is kept in its place, even one that the key names or that isn't UTF-8.
 3. Each leak names a dot and at least one gap. Every cell of a gap is in that dot's room, and has the outside on the side that's named.
 4. A sealed room is never flagged: one can walk off the map from a flagged room's dot, without crossing a wall or a door.
 5. No leak is missed: with the reported gaps closed, one can't walk off the map from any dot. A gap into space that's closed in, as by a frame around the level, isn't a leak.
 6. Levels are drawn the same alone as in a collection, and the same sides of the same cells are reported as open.
 7. A map with tabs has the same cells as that map with each tab typed out as spaces, and the rules for pieces and leaks go by the cells alone.
+8. With a key, the gaps are those of the map retyped in the usual symbols, and every wall that joins something gets the piece that it would there.
+9. Tidying a batch's result again, with the same key and style, changes nothing.
 
 It's also proved that input is only cut at an empty line or a comment, and that the batches have each of its bytes once, given that each read returns the file's bytes. A batch that's large enough ends at the next such line, however the input arrives, unless that line's indent has a byte-order mark in it, or in a file, is over 12 KB. In the code that cuts up input and tidies a batch, no index or slice is out of range. The build checks every row of the three large shuffle tables, and the proofs rely on that.
 
 Whether a file is to be refused, and why, is proved to follow the rule above, however its bytes are split into reads (src/first_line.stet, src/file_rules.stet).
 
-The proofs stop at the batch and at that decision, and don't say that a call ends or how long it takes. These are only tested:
+It's proved that a key is refused in just the cases above, and that otherwise each named symbol has its new meaning and every other byte keeps its own.
+
+The proofs stop at the batch and at those decisions, and don't say that a call ends or how long it takes. These are only tested:
 - Reading the files, sharing batches among the cores, and printing them in order. Several generated levels go through the whole tool, and are compared with a plain cell-by-cell version (src/plain.tests). The built program gives exactly the right maps and report for 5,000 more (test/collection.py).
 - That each file's first line is checked, and that a refused file is never printed and never passes as sealed. That's tried with small and large files, pipes and redirected input.
 - That only a few batches are held at once, and that a stream's are printed before it ends.
 - The report's wording, its line numbers after the first batch, the count of rooms, the options and the exit codes. These are also tried with reads and writes that fail.
-- That a room is reported once and named by its *first* dot, that a straight run of open cells is one gap, and that the report is in reading order. These are compared with the plain version.
+- That the key's options reach every file, and that a refused key is explained before any map is read.
+- That a room is reported once and named by its *first* dot, that a straight run of open cells is one gap, and that the report is in reading order. These are compared with the plain version, and with a key, the whole report is compared with that of the retyped map.
 
-The tests also try the seven rules themselves, with code that shares nothing with the claims. They use ragged maps, tabs, Unicode spaces, byte-order marks, bytes that aren't UTF-8, and dungeons of up to 150 rows.
+The tests also try the nine rules themselves, with code that shares nothing with the claims. They use ragged maps, random keys, tabs, Unicode spaces, byte-order marks, bytes that aren't UTF-8, and dungeons of up to 150 rows.
 
 A few things are checked at run time, and stop the tool if they fail: that a batch's rows fit in memory, that counts don't overflow, and the indexes and arithmetic outside the code above, as in src/pipeline.stet.

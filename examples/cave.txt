@@ -1,0 +1,5 @@
+###########
+#.....#####
+#..#..#####
+#.....#####
+###+#######

@@ -1,0 +1,4 @@
+; Crypt + Store
++---+---+
+|...S.$.|
++-/-+-S-+
