@@ -131,7 +131,16 @@ test "bytes with no walls come out as they went in" (text: List<u8>) {
 
 test "a tidied map can be tidied again, in any style" (seed: u32, first: Style, second: Style) {
   text = random_maps.scribble(seed, "---|||+. é")
-  expect tidy(tidy(text, first), second) == tidy(text, second)
+  once = tidy(text, first)
+
+  // The ascii style's corners are read back as doors, and so they stay.
+  var expected = ""
+  (drawn, direct) = (once.char_list(), tidy(text, second).char_list())
+  for at, symbol in direct {
+    expected.push_char(if first is :ascii and drawn[at] == '+' { '+' } else { symbol })
+  }
+
+  expect tidy(once, second) == expected
 }
 
 test "every pattern of walls in a group is written out in order" {
@@ -156,8 +165,12 @@ test "an edit far into a tidied map is drawn, with all that came before it" {
   expect tidy(tidied + "----\u{FEFF}") == tidied + "└──┘\u{FEFF}"
 }
 
-test "each piece is read back as a wall, and only a bar as a bar" {
+test "each piece but + is read back as a wall, and only a bar as a bar" {
   style = each(Style.all)
   piece = style.pieces.char_list()[each(0..16)]
-  expect tidy("{piece}") == if piece is '│' | '┃' | '║' { "│" } else { "─" }
+  expect tidy("{piece}") == match piece {
+    '+' => "+"
+    '|' | '│' | '┃' | '║' => "│"
+    else => "─"
+  }
 }

@@ -102,6 +102,77 @@ test "styles" with scenarios {
   })
 }
 
+test "the ascii style draws every corner, T and crossing as +" with scenarios {
+  typed = "---------\n|...|...|\n|-/-|---|\n|.@.+.$.|\n---------\n"
+  tidied = "+---+---+\n|...|...|\n+-/-+---+\n|.@.+.$.|\n+---+---+\n"
+  with_tool(() => {
+    for map in [typed, tidied] {
+      expect run_command("--style ascii", input: map) == CommandResult { stdout: tidied }
+    }
+  })
+}
+
+test "the ascii style redraws box pieces, and nothing else that's beyond ASCII" with scenarios {
+  title = "; Crypte ─ étage 1\n"
+  typed = "{title}╔══╤══╗\n\n╔══╦══╗ ╭─╮ ┏━┓\n║.é║..║ │.│ ┃.┃ Café\n╚══╩══╝ ╰─╯ ┗━┛\n"
+  tidied = "{title}---╤---\n\n+--+--+ +-+ +-+\n|.é|..| |.| |.| Café\n+--+--+ +-+ +-+\n"
+  with_tool(() => {
+    expect run_command("-s ascii", input: typed) == CommandResult { stdout: tidied }
+  })
+}
+
+test "in the ascii style, a wall with one neighbor or none is straight" with scenarios {
+  with_tool(() => {
+    expect run_command("--style ascii", input: "║ ═ ┼ | -  ||  -\n               -\n")
+      == CommandResult { stdout: "| - - | -  --  |\n               |\n" }
+  })
+}
+
+test "the ascii style works with a key" with scenarios {
+  cave = "###########\n#.....#####\n#..#..#####\n#.....#####\n###/#######\n"
+  store = "; Crypt + Store\n--+-----+\n|...|.+.|\n+-S-+---|\n"
+  with_tool(() => {
+    expect run_command("--wall '#' --style ascii", input: cave) == CommandResult {
+      stdout: "+-----+---+\n|.....|###|\n|..#..|###|\n|.....|###|\n+--/--+---+\n",
+    }
+
+    expect run_command("--style ascii --wall + --door S", input: store)
+      == CommandResult { stdout: "; Crypt + Store\n+---+-+-+\n|...|.|.|\n+-S-+-+-+\n" }
+  })
+}
+
+test "the ascii style reports leaks, and makes no difference to --check" with scenarios {
+  with_tool(() => {
+    expect run_command("--style ascii", input: "\t-----\r\n        |... \r\n\t-----\r\n")
+      == CommandResult {
+        exit_code: 1,
+        stdout: "\t+----\r\n        |... \r\n\t+----\r\n",
+        stderr: "stdin:2:12: the room at 2:10 is open to the east\n1 room leaks\n",
+      }
+
+    expect run_command("--check --style ascii", input: "┌──  ┐\n│....│\n└────┘\n")
+      == CommandResult {
+        exit_code: 1,
+        stdout: "stdin:2:4: the room at 2:2 is open to the north for 2 cells\n1 room leaks\n",
+      }
+  })
+}
+
+test "the ascii style covers every file" with scenarios {
+  a = "----\n|..|\n----"
+  scenarios.run(main, autostart: false, files: [("a.txt", a), ("b.txt", sealed_tidy)], () => {
+    expect run_command("--style ascii a.txt b.txt")
+      == CommandResult { stdout: "+--+\n|..|\n+--+\n+-+\n|.|\n+-+\n" }
+  })
+}
+
+test "--help lists the styles" with scenarios {
+  with_tool(() => {
+    expect run_command("--help").stdout
+      .contains("(one of light, rounded, heavy, double, ascii) (light by default)")
+  })
+}
+
 test "a room typed as +---+, with secret doors" with scenarios {
   typed = "; Crypt + Store\n+---+---+\n|...S.$.|\n+-/-+-S-+\n"
   with_tool(() => {

@@ -68,19 +68,19 @@ fn Plan.joins(self, x: Int, y: Int, dx: Int, dy: Int) -> Bool {
   @is_solid(x + dx, y + dy) and not is_side_by_side
 }
 
-// Each row lists a piece in the light, rounded, heavy and double styles.
+// Each row lists a piece in the light, rounded, heavy, double and ascii styles.
 table piece_for(up: Bool, down: Bool, left: Bool, right: Bool) -> Str {
-  false | false | _     | _     => "──━═"
-  _     | _     | false | false => "││┃║"
-  false | true  | false | true  => "┌╭┏╔"
-  false | true  | true  | false => "┐╮┓╗"
-  true  | false | false | true  => "└╰┗╚"
-  true  | false | true  | false => "┘╯┛╝"
-  true  | true  | false | true  => "├├┣╠"
-  true  | true  | true  | false => "┤┤┫╣"
-  false | true  | true  | true  => "┬┬┳╦"
-  true  | false | true  | true  => "┴┴┻╩"
-  true  | true  | true  | true  => "┼┼╋╬"
+  false | false | _     | _     => "──━═-"
+  _     | _     | false | false => "││┃║|"
+  false | true  | false | true  => "┌╭┏╔+"
+  false | true  | true  | false => "┐╮┓╗+"
+  true  | false | false | true  => "└╰┗╚+"
+  true  | false | true  | false => "┘╯┛╝+"
+  true  | true  | false | true  => "├├┣╠+"
+  true  | true  | true  | false => "┤┤┫╣+"
+  false | true  | true  | true  => "┬┬┳╦+"
+  true  | false | true  | true  => "┴┴┻╩+"
+  true  | true  | true  | true  => "┼┼╋╬+"
 }
 
 fn Plan.piece(self, x: Int, y: Int, style: Str) -> Char {
@@ -89,7 +89,7 @@ fn Plan.piece(self, x: Int, y: Int, style: Str) -> Char {
   (typed, is_lone) = (@rows[y][x], not (up or down or left or right))
   if is_lone and not walls.has(typed) { return typed }
   is_lone_bar = is_lone and typed is '|' | '│' | '┃' | '║'
-  column = ["light", "rounded", "heavy", "double"].find(style) else panic("no such style")
+  column = ["light", "rounded", "heavy", "double", "ascii"].find(style) else panic("no such style")
   piece_for(up or is_lone_bar, down, left, right).char_list()[column]
 }
 

@@ -31,7 +31,7 @@ pub spec fn encoded(cells: [u8]) -> [u8] {
   encoded(cells[..cells.size - 1]) + bytes_of(last)
 }
 
-// The pieces of all the styles.
+// The pieces of all the box styles.
 pub spec fn is_piece(point: Int) -> Bool {
   point is '─' | '│' | '┌' | '┐' | '└' | '┘' | '├' | '┤' | '┬' | '┴' | '┼' | '╭' | '╮' | '╰' | '╯'
     or point is '━' | '┃' | '┏' | '┓' | '┗' | '┛' | '┣' | '┫' | '┳' | '┻' | '╋'
@@ -211,20 +211,20 @@ pub spec fn symbol_at(cells: [u8], line: Int, x: Int) -> u8 {
   }
 }
 
-// A piece in the light, rounded, heavy and double styles.
-spec fn shape(up: Bool, down: Bool, left: Bool, right: Bool) -> (Char, Char, Char, Char) {
+// A piece in the light, rounded, heavy, double and ascii styles.
+spec fn shape(up: Bool, down: Bool, left: Bool, right: Bool) -> (Char, Char, Char, Char, Char) {
   match (up, down, left, right) {
-    (false, false, _, _) => ('─', '─', '━', '═')
-    (_, _, false, false) => ('│', '│', '┃', '║')
-    (false, true, false, true) => ('┌', '╭', '┏', '╔')
-    (false, true, true, false) => ('┐', '╮', '┓', '╗')
-    (true, false, false, true) => ('└', '╰', '┗', '╚')
-    (true, false, true, false) => ('┘', '╯', '┛', '╝')
-    (true, true, false, true) => ('├', '├', '┣', '╠')
-    (true, true, true, false) => ('┤', '┤', '┫', '╣')
-    (false, true, true, true) => ('┬', '┬', '┳', '╦')
-    (true, false, true, true) => ('┴', '┴', '┻', '╩')
-    (true, true, true, true) => ('┼', '┼', '╋', '╬')
+    (false, false, _, _) => ('─', '─', '━', '═', '-')
+    (_, _, false, false) => ('│', '│', '┃', '║', '|')
+    (false, true, false, true) => ('┌', '╭', '┏', '╔', '+')
+    (false, true, true, false) => ('┐', '╮', '┓', '╗', '+')
+    (true, false, false, true) => ('└', '╰', '┗', '╚', '+')
+    (true, false, true, false) => ('┘', '╯', '┛', '╝', '+')
+    (true, true, false, true) => ('├', '├', '┣', '╠', '+')
+    (true, true, true, false) => ('┤', '┤', '┫', '╣', '+')
+    (false, true, true, true) => ('┬', '┬', '┳', '╦', '+')
+    (true, false, true, true) => ('┴', '┴', '┻', '╩', '+')
+    (true, true, true, true) => ('┼', '┼', '╋', '╬', '+')
   }
 }
 
@@ -232,15 +232,20 @@ spec fn shape(up: Bool, down: Bool, left: Bool, right: Bool) -> (Char, Char, Cha
 pub spec fn piece(typed: u8, up: Bool, down: Bool, left: Bool, right: Bool, style: Style) -> u8 {
   opaque
 
-  claim is_wall(result) and is_piece(code_point(result))
+  claim if style is :ascii {
+    result is '-' | '|' | '+'
+  } else {
+    is_wall(result) and is_piece(code_point(result))
+  }
 
   is_lone_bar = not (up or down or left or right) and code_point(typed) is '|' | '│' | '┃' | '║'
-  (light, rounded, heavy, double) = shape(up or is_lone_bar, down, left, right)
+  (light, rounded, heavy, double, ascii) = shape(up or is_lone_bar, down, left, right)
   cell_for(Int(match style {
     :light => light
     :rounded => rounded
     :heavy => heavy
     :double => double
+    :ascii => ascii
   }))
 }
 
@@ -265,8 +270,9 @@ pub spec fn drawn(typed: u8, cells: [u8], at: Int, style: Style) -> u8 {
 
   require 0 <= at < cells.size
 
-  // Only walls change, and they're still walls.
-  claim result == typed or (is_wall(cells[at]) and is_wall(result) and is_cell(result))
+  // Only walls change, and they're still walls, or else the ascii style's corners.
+  claim result == typed or (is_wall(cells[at]) and is_cell(result))
+  claim result == typed or is_wall(result) or (style is :ascii and result == '+')
 
   line = line_of(cells, at)
   x = at - line_start(cells, line)

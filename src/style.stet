@@ -12,12 +12,13 @@ pub table Style | pieces: Str {
   rounded       | "─│─╰││╭├─╯─┴╮┤┬┼"
   heavy         | "━┃━┗┃┃┏┣━┛━┻┓┫┳╋"
   double        | "═║═╚║║╔╠═╝═╩╗╣╦╬"
+  ascii         | "-|-+||++-+-+++++"
 }
 
 // Unicode has 128 characters for drawing boxes, so a piece fits in a byte that's not ASCII. That's
 // its *code*: `first_code` plus its place among them, with the bits of `scramble` flipped. That
 // keeps its low six bits from being a door's or a bar's, so they're enough to tell what's been
-// typed.
+// typed. A piece that's ASCII is its own code.
 pub const first_code: u8 = 0x80
 pub const scramble: u8 = 0x0A
 const first_box_char = 0x2500
@@ -25,13 +26,18 @@ const first_box_char = 0x2500
 pub fn Style.codes(self) -> [u8; 16] {
   var codes = [first_code; 16]
   for arms, piece in @pieces.char_list() {
-    codes[arms] += u8(Int(piece) - first_box_char) ^ scramble
+    point = Int(piece)
+    codes[arms] = if point < first_code {
+      u8(point)
+    } else {
+      first_code + (u8(point - first_box_char) ^ scramble)
+    }
   }
 
   codes
 }
 
-// The three bytes of a piece in UTF-8.
+// The three bytes of a box piece in UTF-8.
 pub const lead_byte: u8 = 0xE2
 
 pub inline fn middle_byte(code: u8) -> u8 {
@@ -44,6 +50,14 @@ pub inline fn code_of(middle: u8, last: u8) -> u8 { (middle <<% 6) ^ last ^ scra
 
 test "a code gives its piece's bytes" {
   style = each(Style.all)
-  bytes = style.codes().flat_map(code => [lead_byte, middle_byte(code), last_byte(code)])
+  var bytes = List<u8>()
+  for code in style.codes() {
+    if code < first_code {
+      bytes.push(code)
+    } else {
+      bytes.extend([lead_byte, middle_byte(code), last_byte(code)])
+    }
+  }
+
   expect bytes == style.pieces.bytes
 }

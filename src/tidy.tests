@@ -204,7 +204,38 @@ test "tidying again with the same key and style changes nothing" (seeds: (u32, u
   stray: List<u8> = each([0xC3, 0xA9], [0x80], [0xE2, 0x94])
   text = own_map(seeds.1, legend).bytes.replace("é", stray)
   once = tidy_all([text], key_for(legend), style)
+  if style is :ascii and plain.meaning_of('+', legend) is not :wall | :door { return }
   expect tidy_all([copy once.0], key_for(legend), style) == once
+}
+
+test "if the key makes + neither a wall nor a door, an ascii result can change again" {
+  legend: Legend = Map.of_pairs([('+', each(plain.Meaning.floor, :blank, :thing))])
+  once = tidy_with(legend, "--------\n|..||..|\n--------\n", :ascii).0
+  expect once == "+--++--+\n|..||..|\n+--++--+\n"
+  expect tidy_with(legend, once, :ascii).0 == "+--++--+\n|..--..|\n+--++--+\n"
+}
+
+test "the ascii style makes each wall one ASCII character, and changes no report" (
+  seeds: (u32, u32),
+) {
+  legend = random_maps.legend(seeds.0)
+  text = own_map(seeds.1, legend)
+  ((ascii, described), (light, light_described)) =
+    (tidy_with(legend, text, :ascii), tidy_with(legend, text))
+  expect described == light_described
+
+  // A wall that's redrawn is a light piece in one of these, and a heavy one in the other.
+  (drawn, as_light) = (ascii.char_list(), light.char_list())
+  as_heavy = tidy_with(legend, text, :heavy).0.char_list()
+  expect drawn.size == as_light.size
+  for at, symbol in text.char_list() {
+    expect drawn[at] == match as_light[at] {
+      _ if as_light[at] == as_heavy[at] => symbol
+      '─' => '-'
+      '│' => '|'
+      else => '+'
+    }
+  }
 }
 
 test "with any key, batches give the same result as the whole" (seeds: [u32; 4], size: u8) {
