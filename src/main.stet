@@ -82,7 +82,7 @@ fn run(options: Options) -> u8 {
     return io.report(exit_trouble, "walltidy: the report is incomplete")
   }
 
-  if totals.has_unread_file { exit_trouble } else if has_leaks { exit_leaks } else { 0 }
+  if totals.has_failed_file { exit_trouble } else if has_leaks { exit_leaks } else { 0 }
 }
 
 fn main() -> u8 {

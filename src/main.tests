@@ -166,6 +166,59 @@ test "the ascii style covers every file" with scenarios {
   })
 }
 
+const twin_rooms = "--------\n|..||..|\n--------\n"
+
+fn withheld(name: Str) -> Text {
+  "walltidy: {name}: not printed, since with + as neither a wall nor a door, "
+    + "tidying again would change it\n"
+}
+
+test "a result that would change again is withheld whole, but still reported" with scenarios {
+  key = each("--floor +", "--blank +", "--thing +")
+
+  // With the long title, the rooms before the clash would be a batch of their own.
+  title = "; {"x".repeat(each(0, 200_000))}\n"
+  typed = leaky + title + sealed + title + twin_rooms
+  with_tool(() => {
+    scenarios.write_file("twins", typed)
+    for (name, result) in [
+      ("twins", run_command("-s ascii {key} sealed twins sealed")),
+      ("stdin", run_command("-s ascii {key} sealed - sealed", input: typed)),
+    ] {
+      expect result == CommandResult {
+        exit_code: 2,
+        stdout: "+-+\n|.|\n+-+\n".repeat(2),
+        stderr: leaky_report.replace("leaky", name) + withheld(name) + "1 room leaks\n",
+      }
+    }
+
+    expect run_command("--check -s ascii {key} twins") == CommandResult {
+      exit_code: 1,
+      stdout: leaky_report.replace("leaky", "twins") + "1 room leaks\n",
+    }
+  })
+}
+
+test "an ascii result is withheld only if the plain version would change it again" (
+  seed: u32,
+  meaning: plain.Meaning,
+) with scenarios {
+  legend: plain.Legend = Map.of_pairs([('+', meaning)])
+  typed = random_maps.scribble(seed, each("---|||+. é┼", "-|+..    "))
+  once = plain.redraw(typed, "ascii", legend)
+  with_tool(() => {
+    light = run_command("--{meaning.name} +", input: typed)
+    ascii = run_command("--{meaning.name} + -s ascii", input: typed)
+    if plain.redraw(once, "ascii", legend) == once {
+      expect ascii == CommandResult { ..light, stdout: once }
+    } else {
+      expect ascii.exit_code == 2 and ascii.stdout == ""
+      expect ascii.stderr.cut_text(withheld("stdin")) is (before, some(after))
+        and before + after == light.stderr
+    }
+  })
+}
+
 test "--help lists the styles" with scenarios {
   with_tool(() => {
     expect run_command("--help").stdout

@@ -15,6 +15,9 @@ import ./tidy { Tidied }
 // With no path, it reads standard input. With no style, it only checks for leaks.
 pub data Job { path: Path?, file_name: Text, key: Key, style: Style? }
 
+// A file whose result may have to be withheld is done as one batch, so that no part is printed.
+fn Job.is_held_whole(self) -> Bool { @style is some(style) and tidy.misreads_corners(@key, style) }
+
 pub data OutputLost { cause: io.Error }
 
 pub fn print(bytes: [u8]) {
@@ -30,7 +33,13 @@ pub fn print_report(text: Str, style: Style?) -> Bool {
 }
 
 // The maps to print are `output.bytes[start..end]`.
-data Done { tidied: Tidied, output: Output, start: Size = 0, end: Size = 0 }
+data Done {
+  tidied: Tidied,
+  output: Output,
+  start: Size = 0,
+  end: Size = 0,
+  is_withheld: Bool = false,
+}
 
 // Tidies a batch on this core. `fill` puts it in a buffer, and returns where it starts and ends.
 fn work(job: Job, take output: Output, fill: fn(edit List<u8>) -> (Size, Size)) -> Done {
@@ -40,7 +49,11 @@ fn work(job: Job, take output: Output, fill: fn(edit List<u8>) -> (Size, Size)) 
   var done = Done { tidied, output }
   match done.tidied.maps {
     :not_drawn => {}
-    :redrawn(size) => done.end = size
+    :redrawn(size) => {
+      done.is_withheld = job.style is some(style)
+        and desk.tidier.would_change(done.output.bytes[..size], job.key, style)
+      if not done.is_withheld { done.end = size }
+    }
     :unchanged => {
       swap(edit done.output.bytes, edit desk.input)
       (done.start, done.end) = (start, end)
@@ -54,9 +67,12 @@ fn work(job: Job, take output: Output, fill: fn(edit List<u8>) -> (Size, Size)) 
 // A huge level's report would otherwise take more memory than the level.
 const leaks_per_print = 256
 
-type Failure = unreadable(io.Error) | refused(Refusal)
+type Failure = unreadable(io.Error) | refused(Refusal) | withheld
 
-// What has been printed of one file. `failure` says why the rest of it couldn't be read.
+const why_withheld: LogLine =
+  "not printed, since with + as neither a wall nor a door, tidying again would change it"
+
+// What has been printed of one file. `failure` says why the rest of it wasn't.
 data Printed {
   lines: Int = 0,
   leaking_rooms: Int = 0,
@@ -72,6 +88,7 @@ fn Printed.add(edit self, job: Job, take done: Done) {
     @ends_mid_line = byte != '\n'
   }
 
+  if done.is_withheld { @failure = :withheld }
   leaks = done.tidied.leaks
   for some_leaks in leaks.chunks(leaks_per_print) {
     text = report.describe(job.file_name, @lines, some_leaks)
@@ -87,7 +104,7 @@ fn Printed.add(edit self, job: Job, take done: Done) {
 pub data Totals {
   files_left: Int,
   leaking_rooms: Int = 0,
-  has_unread_file: Bool = false,
+  has_failed_file: Bool = false,
   has_lost_report: Bool = false,
 }
 
@@ -98,10 +115,11 @@ fn Totals.add(edit self, job: Job, printed: Printed) {
 
   // The other files are still worth doing.
   if printed.failure is some(failure) {
-    @has_unread_file = true
+    @has_failed_file = true
     _ = io.report(0, match failure {
       :unreadable(cause) => "walltidy: {cause}"
       :refused(refusal) => "walltidy: {system.unquoted_line(job.file_name)}: {refusal.message}"
+      :withheld => "walltidy: {system.unquoted_line(job.file_name)}: {why_withheld}"
     })
   }
 
@@ -136,6 +154,7 @@ const max_open_files = 32
 fn open_large_files(jobs: [Job]) -> List<LargeFile> {
   var found = List<LargeFile>()
   for job in jobs.first_items(max_open_files) {
+    if job.is_held_whole() { break }
     large = open_if_large(job.path) catch _ { break }
     found.push(large else break)
   }
@@ -278,7 +297,7 @@ fn tidy_stream(job: Job, later: [Job]) -> Printed {
     return Printed { failure: :unreadable(cause) }
   }
 
-  splitter = Splitter.new(batches.usual_size)
+  splitter = Splitter.new(if job.is_held_whole() { Size.largest() } else { batches.usual_size })
   var stream = Stream { reader, first_line: FirstLine.new(), splitter }, first = Printed {}
 
   // Most maps are one batch, which is done before other cores could be started.
@@ -287,7 +306,10 @@ fn tidy_stream(job: Job, later: [Job]) -> Printed {
     stream.discard_rest(later) catch _ {}  // The refusal is the trouble to report.
   }
 
-  if stream.has_ended { return Printed { ..first, failure: stream.failure } }
+  if stream.has_ended {
+    return Printed { ..first, failure: stream.failure else first.failure }
+  }
+
   (all_printed, ended) = cores.fold_stream(
     stream,
     Stream.next,

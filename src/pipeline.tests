@@ -31,5 +31,5 @@ test "wherever a pipe fails, each room that was reported is counted"
   totals = tidy_files([Job { path: none, file_name: "stdin", key: Key.empty(), style: none }])
   reported = Stdout.out.count(byte => byte == '\n')
   expect totals.leaking_rooms == reported and reported >= levels - 2
-  expect totals.has_unread_file and Log.lines.size == 1
+  expect totals.has_failed_file and Log.lines.size == 1
 }

@@ -88,3 +88,15 @@ pub fn Tidier.tidy(edit self, text: [u8], key: Key, style: Style?, edit out: Lis
   leaks = @tracer.find(edit @map, cells)
   Tidied { maps, lines: @map.line_count(), leaks }
 }
+
+// The ascii style's corners are read back as gaps if the key makes `+` neither a wall nor a door.
+pub fn misreads_corners(key: Key, style: Style) -> Bool {
+  style is :ascii and key.usual[Int('+')] is not '-' | '+' | '/'
+}
+
+// Says whether tidying a result again would change it.
+pub fn Tidier.would_change(edit self, maps: [u8], key: Key, style: Style) -> Bool {
+  if not misreads_corners(key, style) { return false }
+  var again = List<u8>()
+  @tidy(maps, key, style, edit again).maps is :redrawn(size) and again[..size] != maps
+}

@@ -199,13 +199,15 @@ test "a map gets the report and the pieces that it would in the usual symbols, a
   }
 }
 
-test "tidying again with the same key and style changes nothing" (seeds: (u32, u32), style: Style) {
+test "tidying again changes nothing, or else that's foreseen" (seeds: (u32, u32), style: Style) {
   legend = random_maps.legend(seeds.0)
   stray: List<u8> = each([0xC3, 0xA9], [0x80], [0xE2, 0x94])
   text = own_map(seeds.1, legend).bytes.replace("é", stray)
   once = tidy_all([text], key_for(legend), style)
-  if style is :ascii and plain.meaning_of('+', legend) is not :wall | :door { return }
-  expect tidy_all([copy once.0], key_for(legend), style) == once
+  again = tidy_all([copy once.0], key_for(legend), style)
+  var tidier = Tidier.new()
+  expect tidier.would_change(once.0, key_for(legend), style) == (again.0 != once.0)
+  if style is not :ascii or plain.meaning_of('+', legend) is :wall | :door { expect again == once }
 }
 
 test "if the key makes + neither a wall nor a door, an ascii result can change again" {
