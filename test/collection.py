@@ -84,14 +84,14 @@ def make_collection():
     return typed, tidy, text.encode()
 
 
-def check(label, maps, stdout, stderr, options=(), piped=False):
+def check(label, maps, stdout, stderr, options=(), piped=False, exit_code=1):
     with open(FILE_NAME, "wb") as file:
         file.write(maps)
     start = time.monotonic()
     run = subprocess.run([os.environ["PROGRAM"], *options, "-" if piped else FILE_NAME],
                          input=maps if piped else b"", capture_output=True, timeout=60)
     print(f"{label}: {time.monotonic() - start:.2f} s")
-    assert run.returncode == 1, f"{label}: exit code {run.returncode}: {run.stderr[-200:]}"
+    assert run.returncode == exit_code, f"{label}: exit code {run.returncode}: {run.stderr[-200:]}"
     assert run.stdout == stdout, f"{label}: standard output differs"
     assert run.stderr == stderr, f"{label}: standard error differs"
 
@@ -134,6 +134,24 @@ def main():
     check("from a pipe with the key", own(indented(typed)), own(indented(tidy)),
           moved.replace(FILE_NAME.encode(), b"stdin"), options=key, piped=True)
     check("as one huge level with the key", own(joined(typed)), own(joined(tidy)), report, options=key)
+
+    def in_ascii(maps):
+        for piece, symbol in zip("─│┌┐└┘┬┴", "-|++++++"):
+            maps = maps.replace(piece.encode(), symbol.encode())
+        return maps
+
+    style = ["--style", "ascii"]
+    check("in ASCII", typed, in_ascii(tidy), report, options=style)
+    check("from box pieces to ASCII", tidy, in_ascii(tidy), report, options=style)
+    check("already in ASCII", in_ascii(tidy), in_ascii(tidy), report, options=style)
+
+    # This key makes + a thing. Only the last level's result would change if it were tidied again.
+    check("in ASCII with the key", own(typed), in_ascii(own(tidy)), report, options=style + key)
+    *gaps, count = report.splitlines(keepends=True)
+    why = (f"walltidy: {FILE_NAME}: not printed, since with + as neither a wall nor a door, "
+           "tidying again would change it\n")
+    check("withheld for its last level", own(typed) + b"\n------\n|.||.|\n------\n", b"",
+          b"".join([*gaps, why.encode(), count]), options=style + key, exit_code=2)
 
 
 main()
