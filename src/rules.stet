@@ -366,8 +366,15 @@ pub proof fn own_symbols_are_read_as_usual(
   cells_stay_in_place(text, key, text.size)
 }
 
-// Rule 11.
+// Whatever the style draws is read back as a wall or a door.
+pub spec fn is_read_as_solid(key: Key, style: Style) -> Bool {
+  style is not :ascii or is_solid(key_rules.usual(key, '+'))
+}
+
+// Rule 11. With any other key and style, `Tidier.would_change` has to be asked.
 pub proof fn tidying_again_changes_nothing(text: [u8], key: Key, style: Style) {
+  require is_read_as_solid(key, style)
+
   spec once = tidied(text, key, style)
   claim tidied(once, key, style) == once
 
@@ -376,9 +383,24 @@ pub proof fn tidying_again_changes_nothing(text: [u8], key: Key, style: Style) {
   cells_stay_in_place(text, key, text.size)
   rest_is_read_back(text, key, picture, 0)
   prove every at in 0..picture.size { picture_of(picture, again, style)[at] == picture[at] } by {
-    cell_is_drawn_again(typed[at], cells, again, at, style)
+    cell_is_drawn_again(typed[at], key, cells, again, at, style)
   }
 
   prove picture_of(cells_of(once), again, style) == cells_of(once)
   own_walls_change_nothing(once, key, once.size)
+}
+
+// Rule 12. What's printed for a wall is its cell in the picture.
+pub proof fn walls_are_drawn_in_ascii(text: [u8], key: Key, at: Int) {
+  spec cells = read_as(text, key)
+
+  require 0 <= at < cells.size
+
+  spec line = line_of(cells, at)
+  spec printed = bytes_of(picture_of(cells_of(text), cells, :ascii)[at])
+  claim if is_wall(symbol_at(cells, line, at - line_start(cells, line))) {
+    printed.size == 1 and ' ' < printed[0] <= '~'
+  }
+
+  cells_stay_in_place(text, key, text.size)
 }

@@ -91,11 +91,19 @@ pub fn Tidier.tidy(edit self, text: [u8], key: Key, style: Style?, edit out: Lis
 
 // The ascii style's corners are read back as gaps if the key makes `+` neither a wall nor a door.
 pub fn misreads_corners(key: Key, style: Style) -> Bool {
+  claim result == not rules.is_read_as_solid(key, style)
+
   style is :ascii and key.usual[Int('+')] is not '-' | '+' | '/'
 }
 
 // Says whether tidying a result again would change it.
 pub fn Tidier.would_change(edit self, maps: [u8], key: Key, style: Style) -> Bool {
+  claim every text: List<u8> {
+    if maps == rules.tidied(text, key, style) { result == (rules.tidied(maps, key, style) != maps) }
+  } by {
+    if rules.is_read_as_solid(key, style) { rules.tidying_again_changes_nothing(text, key, style) }
+  }
+
   if not misreads_corners(key, style) { return false }
   var again = List<u8>()
   @tidy(maps, key, style, edit again).maps is :redrawn(size) and again[..size] != maps

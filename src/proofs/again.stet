@@ -63,12 +63,12 @@ spec fn is_picture_for(text: [u8], key: Key, picture: [u8]) -> Bool {
   (typed, cells) = (cells_of(text), read_as(text, key))
   picture.size == typed.size and are_retyped(typed, cells) and every at in 0..typed.size {
     picture[at] == typed[at]
-      or (is_wall(cells[at]) and picture[at] >= 0x80 and is_cell(picture[at]))
+      or (is_wall(cells[at]) and is_solid(picture[at]) and is_cell(picture[at]))
   }
 }
 
-// What's printed for the text before `end` has the picture's cells. The key gives a new piece no
-// other meaning, and every other cell the one that it had.
+// What's printed for the text before `end` has the picture's cells. A new piece is read by the key,
+// and every other cell has the meaning that it had.
 spec fn is_read_back(text: [u8], key: Key, picture: [u8], end: Int) -> Bool {
   (out, place) = (with_walls(text, key, picture, text.size), printed_size(text, key, picture, end))
   (typed, cells) = (cells_before(text, end), cells_before(retyped(text, key), end))
@@ -79,7 +79,8 @@ spec fn is_read_back(text: [u8], key: Key, picture: [u8], end: Int) -> Bool {
     and again.size == typed.size
     and cells_before(out, place) == picture[..typed.size]
     and every at in 0..typed.size {
-      again[at] == if picture[at] == typed[at] { cells[at] } else { picture[at] }
+      again[at]
+        == if picture[at] == typed[at] { cells[at] } else { key_rules.usual(key, picture[at]) }
     }
 }
 
@@ -193,9 +194,10 @@ proof fn rest_is_read_back(text: [u8], key: Key, picture: [u8], at: Int) {
   rest_is_read_back(text, key, picture, at + char_size(text, at))
 }
 
+// A wall may have become a door, if it was drawn as `+`.
 spec fn have_same_walls(cells: [u8], again: [u8]) -> Bool {
   again.size == cells.size and every at in 0..cells.size {
-    again[at] == cells[at] or (is_wall(cells[at]) and is_wall(again[at]))
+    again[at] == cells[at] or (is_wall(cells[at]) and is_solid(again[at]))
   }
 }
 
@@ -203,7 +205,7 @@ proof fn wall_stays_in_place(cells: [u8], again: [u8], line: Int, x: Int) {
   require have_same_walls(cells, again)
   claim line_start(again, line) == line_start(cells, line)
   claim is_solid_at(again, line, x) == is_solid_at(cells, line, x)
-  claim is_wall(symbol_at(again, line, x)) == is_wall(symbol_at(cells, line, x))
+  claim if is_wall(symbol_at(again, line, x)) { is_wall(symbol_at(cells, line, x)) }
 }
 
 proof fn join_stays(cells: [u8], again: [u8], line: Int, x: Int, down: Int, right: Int) {
@@ -220,14 +222,19 @@ proof fn join_stays(cells: [u8], again: [u8], line: Int, x: Int, down: Int, righ
 proof fn piece_is_kept(typed: u8, up: Bool, down: Bool, left: Bool, right: Bool, style: Style) {
   spec once = piece(typed, up, down, left, right, style)
   claim piece(once, up, down, left, right, style) == once
+
+  // With `--wall +`, a corner is read back as a dash.
+  claim if once == '+' {
+    (up or down or left or right) and piece('-', up, down, left, right, style) == once
+  }
 }
 
-proof fn cell_is_drawn_again(typed: u8, cells: [u8], again: [u8], at: Int, style: Style) {
+proof fn cell_is_drawn_again(typed: u8, key: Key, cells: [u8], again: [u8], at: Int, style: Style) {
   require have_same_walls(cells, again), 0 <= at < cells.size
 
   spec once = drawn(typed, cells, at, style)
 
-  require again[at] == if once == typed { cells[at] } else { once }
+  require again[at] == if once == typed { cells[at] } else { key_rules.usual(key, once) }
 
   claim drawn(once, again, at, style) == once
 
