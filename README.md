@@ -27,14 +27,14 @@ examples/crypt.txt:6:22: the room at 3:19 is open to the south for 2 cells
 1 room leaks
 ```
 
-    tmp/walltidy --style double < examples/crypt.txt    # light, rounded, heavy or double
+    tmp/walltidy --style double < examples/crypt.txt    # light, rounded, heavy, double or ascii
     tmp/walltidy --check examples/*.txt                 # only the report
 
 The maps go to standard output and the report to standard error, or with `--check` to standard output. It exits with 0 if every room is sealed, 1 if any leaks, and 2 if something went wrong. A file can hold any number of levels, with an empty line or a comment between them.
 
 | Type | For |
 |-|-|
-| `-` and `\|`, or a piece of any style | A wall. A tidied map can be edited and tidied again |
+| `-` and `\|`, or a piece of any box style | A wall. A tidied map can be edited and tidied again |
 | `.` | Floor |
 | `+` and `/` | A door. It seals a room, and walls line up with it |
 | a space, or `#` for a corridor | Nothing. A room that opens onto a corridor with no walls needs a door |
@@ -49,6 +49,18 @@ A file that would be misread is refused, going by its first line, which is all t
 - Otherwise, if it has a CR that's followed by anything but another CR, you're told that lines can't end in CR alone.
 
 None of a refused file is printed or reported. The other files are still done, and the exit code is 2.
+
+## Plain ASCII
+`--style ascii` draws straight pieces as `-` and `|`, and every corner, T and crossing as `+`. It redraws box pieces too, so it works on a map that's already tidy.
+
+```
+$ printf '┌──┬──┐\n│..│.@│\n└──┴─/┘\n' | tmp/walltidy --style ascii
++--+--+
+|..|.@|
++--+-/+
+```
+
+Only walls change, so comments, labels and things stay as typed, even where they aren't ASCII.
 
 ## Your own symbols
 Five options say what your symbols mean, and together they're the map's *key*.
@@ -97,11 +109,13 @@ A key is refused if it names a symbol for two meanings, has an empty value or a 
 - Tab stops are eight columns apart, and there's no option for another width.
 - A wide character or a combining accent is one cell, however it's shown. So a room with an emoji in it can look sealed, and yet be flagged or get the wrong corners.
 - `+` is a door unless the key says otherwise, so a room typed as `+--+` needs `--wall +`.
+- That goes for the `ascii` style's corners too, so keep the original if it has `+` doors. Without `--wall +`, another style leaves those corners as `+`, and with it, the doors become walls.
+- If the key makes `+` floor, blank or a thing, the `ascii` style's corners are read back as that, and may be reported as leaks. A file whose result would then change if it were tidied again, as where two walls lie side by side, isn't printed. You're told why, its leaks are still reported, and the exit code is 2. Use another style, or leave `+` a door or a wall.
 - Leaks don't pass diagonally, so a room that only lacks a corner is sealed.
 - Walls that lie side by side join only where one of them ends.
 - Blank space that's closed in isn't the outside. So a pit is no leak, and a level with a frame of walls around it never leaks, however many walls its rooms lack.
 - Text that isn't a comment is part of the map. Without a `;`, the title `Level 1. Orc-hold` has its dot flagged and its dash redrawn.
-- Box characters outside the four styles, such as `╤` and `╌`, aren't walls, so a room with one in its outer wall is flagged.
+- Box characters outside the four box styles, such as `╤` and `╌`, aren't walls, so a room with one in its outer wall is flagged.
 - Only the first line can get a file refused. On later lines, a CR or a zero byte is a blank cell.
 
 ## Speed
@@ -126,6 +140,8 @@ Through a pipe, the pipe sets the pace. To try it:
 
 Levels are streamed, but each is held whole, at about 3.5 bytes a cell, 35 a row and 32 for each run of tabs. A key adds a byte a cell, or about 2.5 if the level is already tidy. Maps with a tab wherever one fits take about three times as long.
 
+The `ascii` style is streamed like the others, unless the key makes `+` floor, blank or a thing. Then each file is held whole, at about 7 bytes a cell, and is tidied twice on one core. The 5,000 levels take 0.8 s and 400 MB.
+
 ## What's proved, and what's tested
 Most claims are about a *batch*, which is some whole levels that one core works on. `Tidier.tidy` in src/tidy.stet states the main ones. The words that they use are defined a cell at a time, apart from the program's code, in src/rules.stet, src/key_rules.stet, src/room_rules.stet and src/level_rules.stet. The lemmas in src/proofs/ can be skipped.
 
@@ -138,7 +154,8 @@ These are proved for any bytes and any key, from the text that a batch is given 
 6. Levels are drawn the same alone as in a collection, and the same sides of the same cells are reported as open.
 7. A map with tabs has the same cells as that map with each tab typed out as spaces, and the rules for pieces and leaks go by the cells alone.
 8. With a key, the gaps are those of the map retyped in the usual symbols, and every wall that joins something gets the piece that it would there.
-9. Tidying a batch's result again, with the same key and style, changes nothing.
+9. Tidying a batch's result again, with the same key and style, changes nothing. The exception is the `ascii` style with a key that makes `+` floor, blank or a thing. There it's checked on every call, and that check is proved to find just the results that would change.
+10. In the `ascii` style, every wall comes out as one ASCII character. Rules 3 to 5 don't depend on the style, so the same sides of the same cells are reported as open.
 
 It's also proved that input is only cut at an empty line or a comment, and that the batches have each of its bytes once, given that each read returns the file's bytes. A batch that's large enough ends at the next such line, however the input arrives, unless that line's indent has a byte-order mark in it, or in a file, is over 12 KB. In the code that cuts up input and tidies a batch, no index or slice is out of range. The build checks every row of the three large shuffle tables, and the proofs rely on that.
 
@@ -149,11 +166,12 @@ It's proved that a key is refused in just the cases above, and that otherwise ea
 The proofs stop at the batch and at those decisions, and don't say that a call ends or how long it takes. These are only tested:
 - Reading the files, sharing batches among the cores, and printing them in order. Several generated levels go through the whole tool, and are compared with a plain cell-by-cell version (src/plain.tests). The built program gives exactly the right maps and report for 5,000 more (test/collection.py).
 - That each file's first line is checked, and that a refused file is never printed and never passes as sealed. That's tried with small and large files, pipes and redirected input.
-- That only a few batches are held at once, and that a stream's are printed before it ends.
+- That a file isn't printed, even in part, if that check finds that its result would change.
+- That only a few batches are held at once, and that a stream's are printed before it ends, unless it has to be held whole for that check.
 - The report's wording, its line numbers after the first batch, the count of rooms, the options and the exit codes. These are also tried with reads and writes that fail.
 - That the key's options reach every file, and that a refused key is explained before any map is read.
-- That a room is reported once and named by its *first* dot, that a straight run of open cells is one gap, and that the report is in reading order. These are compared with the plain version, and with a key, the whole report is compared with that of the retyped map.
+- That a room is reported once and named by its *first* dot, that a straight run of open cells is one gap, and that the report is in reading order. These are compared with the plain version, and with a key, the whole report is compared with that of the retyped map. In the `ascii` style, it's compared with the `light` style's.
 
-The tests also try the nine rules themselves, with code that shares nothing with the claims. They use ragged maps, random keys, tabs, Unicode spaces, byte-order marks, bytes that aren't UTF-8, and dungeons of up to 150 rows.
+The tests also try the ten rules themselves, with code that shares nothing with the claims. They use ragged maps, random keys, tabs, Unicode spaces, byte-order marks, bytes that aren't UTF-8, and dungeons of up to 150 rows.
 
 A few things are checked at run time, and stop the tool if they fail: that a batch's rows fit in memory, that counts don't overflow, and the indexes and arithmetic outside the code above, as in src/pipeline.stet.
