@@ -111,6 +111,7 @@ A key is refused if it names a symbol for two meanings, has an empty value or a 
 - `+` is a door unless the key says otherwise, so a room typed as `+--+` needs `--wall +`.
 - That goes for the `ascii` style's corners too, so keep the original if it has `+` doors. Without `--wall +`, another style leaves those corners as `+`, and with it, the doors become walls.
 - If the key makes `+` floor, blank or a thing, the `ascii` style's corners are read back as that, and may be reported as leaks. A file whose result would then change if it were tidied again, as where two walls lie side by side, isn't printed. You're told why, its leaks are still reported, and the exit code is 2. Use another style, or leave `+` a door or a wall.
+- An area with no floor symbol isn't a room, and is never flagged. So a room floored with only spaces or `·` passes as sealed, however many walls it lacks.
 - Leaks don't pass diagonally, so a room that only lacks a corner is sealed.
 - Walls that lie side by side join only where one of them ends.
 - Blank space that's closed in isn't the outside. So a pit is no leak, and a level with a frame of walls around it never leaks, however many walls its rooms lack.
@@ -143,34 +144,39 @@ Levels are streamed, but each is held whole, at about 3.5 bytes a cell, 35 a row
 The `ascii` style is streamed like the others, unless the key makes `+` floor, blank or a thing. Then each file is held whole, at about 7 bytes a cell, and is tidied twice on one core. The 5,000 levels take 0.8 s and 400 MB.
 
 ## What's proved, and what's tested
-Most claims are about a *batch*, which is some whole levels that one core works on. `Tidier.tidy` in src/tidy.stet states the main ones. The words that they use are defined a cell at a time, apart from the program's code, in src/rules.stet, src/key_rules.stet, src/room_rules.stet and src/level_rules.stet. The lemmas in src/proofs/ can be skipped.
-
-These are proved for any bytes and any key, from the text that a batch is given to the text and the leaks that it gives back. A *dot* is any floor symbol.
+The tool cuts its input into *batches* of whole levels. These rules are proved for each batch, whatever its bytes and the key:
 1. Every wall gets the piece that the cell-by-cell rule gives it, in each style, even at the map's edges and on rows of uneven length. A wall that joins nothing keeps its direction, or stays as typed if it's a symbol of your own.
-2. Only walls change. Every other byte is kept in its place, even one that the key names or that isn't UTF-8.
-3. Each leak names a dot and at least one gap. Every cell of a gap is in that dot's room, and has the outside on the side that's named.
-4. A sealed room is never flagged: one can walk off the map from a flagged room's dot, without crossing a wall or a door.
-5. No leak is missed: with the reported gaps closed, one can't walk off the map from any dot. A gap into space that's closed in, as by a frame around the level, isn't a leak.
-6. Levels are drawn the same alone as in a collection, and the same sides of the same cells are reported as open.
-7. A map with tabs has the same cells as that map with each tab typed out as spaces, and the rules for pieces and leaks go by the cells alone.
-8. With a key, the gaps are those of the map retyped in the usual symbols, and every wall that joins something gets the piece that it would there.
-9. Tidying a batch's result again, with the same key and style, changes nothing. The exception is the `ascii` style with a key that makes `+` floor, blank or a thing. There it's checked on every call, and that check is proved to find just the results that would change.
-10. In the `ascii` style, every wall comes out as one ASCII character. Rules 3 to 5 don't depend on the style, so the same sides of the same cells are reported as open.
+2. Only walls change. Everything else is kept in its place, even a byte that isn't UTF-8.
+3. Each leak points to a real gap: every cell of it is in the room that's named, and has the outside on the side that's named.
+4. A sealed room is never flagged. You can always walk off the map from a flagged room, without crossing a wall or a door.
+5. No leak is missed in a room that has a floor symbol. With the reported gaps closed, you can't walk off the map from any floor symbol.
+6. A level gets the same pieces and gaps alone as in a collection, if empty lines or comments set it apart.
+7. A map with tabs gets the same pieces and gaps as it would with the tabs typed out as spaces.
+8. With a key, a map gets the same gaps as it would in the usual symbols, and every wall that joins something gets the same piece.
+9. Tidying the result again, with the same key and style, leaves the maps as they are. For the `ascii` style with a key that makes `+` floor, blank or a thing, this is checked on every call instead. That check is proved to find just the results that would change.
+10. In the `ascii` style, every wall comes out as one ASCII character. A map gets the same gaps in every style.
 
-It's also proved that input is only cut at an empty line or a comment, and that the batches have each of its bytes once, given that each read returns the file's bytes. A batch that's large enough ends at the next such line, however the input arrives, unless that line's indent has a byte-order mark in it, or in a file, is over 12 KB. In the code that cuts up input and tidies a batch, no index or slice is out of range. The build checks every row of the three large shuffle tables, and the proofs rely on that.
+Here, "the same gaps" means that the same sides of the same cells are reported as open. How they're grouped into the report's lines is only tested.
 
-Whether a file is to be refused, and why, is proved to follow the rule above, however its bytes are split into reads (src/first_line.stet, src/file_rules.stet).
+These rules are about the map as the tool reads it, which isn't always how it looks (see [Limits](#limits)). So a dash in a title is a wall, `╤` isn't one, a room with an emoji can be flagged though it looks sealed, and a gap into closed-in space isn't a leak.
 
-It's proved that a key is refused in just the cases above, and that otherwise each named symbol has its new meaning and every other byte keeps its own.
+These are proved too:
+- Input is only cut at an empty line or a comment, and no byte is lost or repeated, given that each read returns the file's bytes.
+- Once a batch is large enough, it ends at the next empty line or comment. It may run past one whose indent has a byte-order mark, or in a file, is over 12 KB.
+- The decision to refuse a file, and its reason, follow the rule for first lines above, however the bytes arrive.
+- A key is refused in just the cases given above. Otherwise each named symbol has its new meaning, and every other keeps its own.
+- No index or slice is out of range in the code that cuts up input and tidies a batch.
 
-The proofs stop at the batch and at those decisions, and don't say that a call ends or how long it takes. These are only tested:
+To read the claims, start at `Tidier.tidy` in src/tidy.stet. Their terms are defined apart from the program's code, in src/rules.stet and the four files src/*_rules.stet. The lemmas in src/proofs/ can be skipped. The proofs rely on three large shuffle tables, whose every row the build checks.
+
+Nothing is proved about how long a run takes, or that it ends. These are only tested:
 - Reading the files, sharing batches among the cores, and printing them in order. Several generated levels go through the whole tool, and are compared with a plain cell-by-cell version (src/plain.tests). The built program gives exactly the right maps and report for 5,000 more (test/collection.py).
 - That each file's first line is checked, and that a refused file is never printed and never passes as sealed. That's tried with small and large files, pipes and redirected input.
-- That a file isn't printed, even in part, if that check finds that its result would change.
-- That only a few batches are held at once, and that a stream's are printed before it ends, unless it has to be held whole for that check.
+- That a file isn't printed, even in part, if it fails the check in rule 9.
+- That only a few batches are held at once, and that piped input is printed before it ends, unless it has to be held whole for rule 9's check.
 - The report's wording, its line numbers after the first batch, the count of rooms, the options and the exit codes. These are also tried with reads and writes that fail.
 - That the key's options reach every file, and that a refused key is explained before any map is read.
-- That a room is reported once and named by its *first* dot, that a straight run of open cells is one gap, and that the report is in reading order. These are compared with the plain version, and with a key, the whole report is compared with that of the retyped map. In the `ascii` style, it's compared with the `light` style's.
+- That a room is reported once and named by its *first* floor symbol, that a straight run of open cells is one gap, and that the report is in reading order. These are compared with the plain version, and with a key, the whole report is compared with that of the retyped map. In the `ascii` style, it's compared with the `light` style's.
 
 The tests also try the ten rules themselves, with code that shares nothing with the claims. They use ragged maps, random keys, tabs, Unicode spaces, byte-order marks, bytes that aren't UTF-8, and dungeons of up to 150 rows.
 
