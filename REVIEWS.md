@@ -32,3 +32,27 @@ Each of these follows README.md or NOTES.md, but could hurt a user. The inputs a
 - With `ulimit -n 32`, a run on 100 large files stops with exit code 102 and advice to raise the limit. It works with 48, so that isn't counted as a bug.
 
 Only the AVX-512 build was run.
+
+## 2027-01-07, a second review, at ca5c899
+No new bug. The code hasn't changed, so the bug and the nine cases above still stand.
+
+### For the owner to decide
+The inputs are for `printf`.
+1. **A `/` or `+` in a title is a door, and can hide a leak.** `Level 1/3\n------- ---\n|.........|\n-----------\n` has a hole in its north wall, and exits with 0 and no report. With the title `Level 1`, the hole is reported. If the wall is whole, it gets a `┴` under the slash. README.md only advises a `;` for a title that has a dash or a dot.
+2. **If a file has no final newline, its report starts in the map's last row.** In a terminal, or with `2>&1`, `---\n|. \n---` ends with `└──stdin:2:2: the room at 2:2 is open to the east`. Each stream is right by itself, but many editors save files that way.
+3. **A comment between a room's rows gets a sealed room flagged.** `-----\n|...|\n; altar here\n|...|\n-----\n` gives `2 rooms leak`, since a comment separates levels.
+4. **A row that has lost its west wall is a comment if a `;` then comes first.** `----\n ;.|\n----\n` exits with 0, and its `|` isn't redrawn. It takes a map that uses `;` as a thing.
+5. **Lines that end in U+2028 aren't refused, as those that end in CR are.** `; t\xe2\x80\xa8---\xe2\x80\xa8|. \xe2\x80\xa8---` is read as one comment, and exits with 0.
+6. **Leaks take memory that README.md doesn't count.** It gives about 3.5 bytes a cell, but a level of 25 million cells with 4 million leaking rooms took 670 MB, or 27 a cell. That level was made for the purpose.
+
+### What was tried
+- The builds that the first review didn't run: AVX2, the release, and the code for processors without AVX2, which was forced by patching a copy's processor test. About 20,000 random files were shared among them, in groups of up to 25, with all five styles and random keys. Their rows ended around the vectors' edges, and some were over 400 KB. The maps, reports and exit codes matched a new cell-by-cell version.
+- 2,000 runs on one mix of small, large, piped and missing files, with 2 to 16 threads on one, two or four processors. All gave the same bytes, with the map and the report in one stream.
+- 294 files that end at or near the edge of a part, with tidy and untidy levels mixed, by pipe and by redirection.
+- 840 runs with refused standard input named twice, as a pipe, a file, a partly read file and one open for writing. None of it was printed or reported.
+- Counts past 32 bits: 4.4 billion lines, a file of over 4 GB, one level of 4.5 billion cells, and a column past 2.4 billion. Also 80,000 files in one run, which took 1.4 s.
+- Eleven signals in mid-run, and a stall of 130 s on each of the three streams. Output that fails while piped input is idle, limits on file size, stack and address space, and a working folder that has been removed.
+- Maps typed at a terminal, links to files and folders, a link loop, process substitution, and files in /proc and /sys.
+- Thick walls, double doors and rooms cut into rock, checked by eye.
+
+Only x86-64 Linux was run.
