@@ -1,7 +1,7 @@
 # Notes
 
 ## Open questions
-- What should `--style ascii` do if the key makes `+` floor, blank or a thing? Its corners are then read back as gaps, so tidying again can redraw the walls beside them, against rule 11. Another corner would break rule 9. For now, just the files that would change are withheld, as below. Dropping rule 11 for these keys would let every file be printed, and streamed.
+None.
 
 ## Rules that must always hold
 1. Every wall gets the piece that a plain cell-by-cell version gives it, even at the map's edges and on rows of uneven length.
