@@ -402,6 +402,17 @@ test "naming refused input again doesn't print the rest of it" with scenarios {
   })
 }
 
+test "refused input that stays open doesn't hold up a missing file or the next" with scenarios {
+  with_tool(() => {
+    process = start_command("- missing.txt sealed")
+    process.type_text("-\u{0}-\u{0}-\u{0}\n\u{0}")
+    expect process.wait_for_exit(1m) == 2
+    expect process.stdout() == sealed_tidy
+    expect process.stderr()
+      == "walltidy: stdin: {not_utf8}\nwalltidy: \"missing.txt\": no such file or folder\n"
+  })
+}
+
 test "a reader that goes away ends the tool with 141" with scenarios {
   with_tool(() => {
     process = start_command("sealed")

@@ -70,6 +70,14 @@ expect_text out '2 rooms leak'
 expect_exit 2 timeout 20 "$PROGRAM" - in < /dev/zero
 diff expected out
 
+mkdir folder
+for operand in missing folder; do
+  expect_exit 2 timeout 20 "$PROGRAM" - "$operand" in < /dev/zero
+  diff expected out
+  expect_text err 'stdin: it looks like UTF-16'
+  expect_text err "$operand"
+done
+
 expect_exit 0 "$PROGRAM" --help
 expect_text out usage
 
