@@ -35,5 +35,5 @@ None.
 - A word with no floor, wall or door in it and a blank at each end is a label, and counts as blank. Any other unknown symbol stands on the floor. An area with no floor symbol isn't a room, and is never flagged.
 - Apart from a tab's, a cell is one Unicode code point, even a wide character or a combining accent, or one byte that isn't UTF-8. A byte-order mark is kept, and takes up no cell.
 - Several files are printed one after another, each starting on a new line, with no empty line between them. One that can't be read is reported, and the rest are still done. If it fails partway, the rooms that were reported from it are counted.
-- A refused pipe is read no further, unless a later operand could be the same pipe, as in `walltidy - -`. Then the rest of it is read and discarded.
+- A refused pipe is read no further, unless a later operand is the same pipe, as in `walltidy - -` or `walltidy - /dev/stdin`. Then the rest of it is read and discarded, so the run waits for it to end.
 - If the report can't be written to standard error, the maps are still finished, and the exit code is 2. It isn't trouble if the report's reader just went away.

@@ -18,6 +18,20 @@ pub data Job { path: Path?, file_name: Text, key: Key, style: Style? }
 // A file whose result may have to be withheld is done as one batch, so that no part is printed.
 fn Job.is_held_whole(self) -> Bool { @style is some(style) and tidy.misreads_corners(@key, style) }
 
+// Describes what the job reads. Returns none if that can't be found out, as for a missing file.
+fn Job.stat(self) -> io.Stat? {
+  io.stat(@path else "/dev/stdin") catch _ { none }
+}
+
+// Says whether a later job could read what this one leaves in a pipe.
+fn Job.may_share_pipe(self, later: Job) -> Bool {
+  match (@stat(), later.stat()) {
+    (some(own), some(other)) => own.is_same_file(other)
+    (none, some(other)) => other.kind is not :file | :folder
+    (_, none) => later.path is none
+  }
+}
+
 pub data OutputLost { cause: io.Error }
 
 pub fn print(bytes: [u8]) {
@@ -286,9 +300,8 @@ fn Stream.next_text(edit self) -> List<u8>? {
 
 // If a refused pipe were named again, as in `walltidy - -`, what's left of it would pass for a new
 // file. Otherwise it's left unread, since it may never end.
-fn Stream.discard_rest(edit self, later: [Job]) {
-  if @reader.size() is not none { return }
-  if later.all(job => (regular_size(job.path) catch _ { none }) is not none) { return }
+fn Stream.discard_rest(edit self, job: Job, later: [Job]) {
+  if @reader.size() is not none or not later.any(other => job.may_share_pipe(other)) { return }
   while @reader.fill(1) > 0 { @reader.skip(@reader.buffered().size) }
 }
 
@@ -303,7 +316,7 @@ fn tidy_stream(job: Job, later: [Job]) -> Printed {
   // Most maps are one batch, which is done before other cores could be started.
   if stream.next() is some(batch) { first.add(job, work_on_batch(job, batch)) }
   if stream.failure is some(:refused(_)) {
-    stream.discard_rest(later) catch _ {}  // The refusal is the trouble to report.
+    stream.discard_rest(job, later) catch _ {}  // The refusal is the trouble to report.
   }
 
   if stream.has_ended {
