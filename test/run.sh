@@ -78,6 +78,12 @@ for operand in missing folder; do
   expect_text err "$operand"
 done
 
+# Output that's appended to partly read input isn't read back. The limit keeps a failure small.
+{ echo '; header'; yes -- "$(cat in)
+" | head -n 400000; } > growing
+expect_exit 0 sh -c 'ulimit -f 40000; { read x; "$PROGRAM" >> growing; } < growing'
+[ "$(wc -c < growing)" -eq 4200009 ]
+
 expect_exit 0 "$PROGRAM" --help
 expect_text out usage
 
