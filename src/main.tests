@@ -1,7 +1,7 @@
 // These tests run the real main on a simulated machine.
-import system { FakeLog, FakeStdin, FakeStdout, FsError, Stdin, Stdout }
+import system { Disk, FakeDisk, FakeLog, FakeStdin, FakeStdout, Fs, FsError, Stdin, Stdout }
 import tasks
-import unix { FakeStderr, Stderr }
+import unix { FakeStderr, FileControl, FileInfo, Stderr }
 import server/scenarios { CommandResult, main_host, run_command, start_command }
 import ./plain
 import ./random_maps
@@ -498,6 +498,7 @@ test "whichever write of the report fails, the maps are finished and the exit co
       Stdout = FakeStdout.new(),
       Stderr = FakeStderr.new(),
       Log = FakeLog.new(),
+      Fs, Disk, FileInfo, FileControl = FakeDisk.new(),
       Spares = Shelf.new() {
   // There's a write for each of the three batches, and one for the count.
   title = "; {"x".repeat(200_000)}\n"

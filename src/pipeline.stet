@@ -18,10 +18,12 @@ pub data Job { path: Path?, file_name: Text, key: Key, style: Style? }
 // A file whose result may have to be withheld is done as one batch, so that no part is printed.
 fn Job.is_held_whole(self) -> Bool { @style is some(style) and tidy.misreads_corners(@key, style) }
 
-// Describes what the job reads. Returns none if that can't be found out, as for a missing file.
-fn Job.stat(self) -> io.Stat? {
-  io.stat(@path else "/dev/stdin") catch _ { none }
+// Returns none if there's nothing to describe, or it can't be looked at.
+fn stat_of(path: Path) -> io.Stat? {
+  io.stat(path) catch _ { none }
 }
+
+fn Job.stat(self) -> io.Stat? { stat_of(@path else "/dev/stdin") }
 
 // Says whether a later job could read what this one leaves in a pipe.
 fn Job.may_share_pipe(self, later: Job) -> Bool {
@@ -143,11 +145,12 @@ fn Totals.add(edit self, job: Job, printed: Printed) {
 
 pub fn tidy_files(jobs: [Job]) -> Totals {
   var totals = Totals { files_left: jobs.size }
+  stdin_end = size_if_written_to(jobs)
   while totals.files_left > 0 {
     rest = jobs.last_items(totals.files_left)
     large = open_large_files(rest)
     if large.is_empty() {
-      totals.add(rest[0], tidy_stream(rest[0], rest[1..]))
+      totals.add(rest[0], tidy_stream(rest[0], rest[1..], stdin_end))
     } else {
       totals = tidy_parts(large, rest, totals)
     }
@@ -305,8 +308,43 @@ fn Stream.discard_rest(edit self, job: Job, later: [Job]) {
   while @reader.fill(1) > 0 { @reader.skip(@reader.buffered().size) }
 }
 
-fn tidy_stream(job: Job, later: [Job]) -> Printed {
-  reader = io.reader_or_stdin(job.path) catch cause {
+// Returns the size of standard input, if a job reads it and it's a file that this run prints to.
+fn size_if_written_to(jobs: [Job]) -> Int? {
+  input = try (try jobs.first_where(job => job.path is none)).stat()
+  if input.kind is not :file { return none }
+  outputs = [stat_of("/dev/stdout"), stat_of("/dev/stderr")]
+  if outputs.any(output => output is some(stat) and stat.is_same_file(input)) {
+    input.size
+  } else {
+    none
+  }
+}
+
+// A file's reader stops at the size that the file had. But once standard input has been partly
+// read, or if it's open for writing too, its reader is like a pipe's, and would go on into whatever
+// this run appends. So that one is made to stop at `stdin_end`. It only works while its file is
+// open.
+fn Job.open(self, stdin_end: Int?) -> (io.Reader, io.File?) {
+  if @path is none and stdin_end is some(end) and Stdin.stat_file() is :stream {
+    file = io.open("/dev/stdin")
+    at = stdin_position(file)
+    return (file.reader(at, max(end - at, 0)), file)
+  }
+
+  (io.reader_or_stdin(@path), none)
+}
+
+// Standard input can't be asked how far into its file it is, so this counts what's left of it.
+fn stdin_position(file: io.File) -> Size {
+  size = file.size()
+  var at: Int = size
+  while at >= 0 and io.read_stdin_chunk() is some(chunk) { at -= chunk.size }
+  if at < 0 or file.size() != size { fail file.error(:busy) }
+  at
+}
+
+fn tidy_stream(job: Job, later: [Job], stdin_end: Int?) -> Printed {
+  (reader, _file) = job.open(stdin_end) catch cause {
     return Printed { failure: :unreadable(cause) }
   }
 

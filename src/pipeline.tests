@@ -1,4 +1,5 @@
-import system { FakeLog, FakeStdout, Stdout }
+import system { Disk, FakeDisk, FakeLog, FakeStdout, Fs, Stdout }
+import unix { FileControl, FileInfo }
 import ./spares { Shelf }
 
 // A pipe that fails where it should have ended.
@@ -22,6 +23,7 @@ BrokenPipe is Stdin {
 }
 
 with Spares = Shelf.new(), Stdout = FakeStdout.new(), Log = FakeLog.new()
+with Fs, Disk, FileInfo, FileControl = FakeDisk.new()
 
 test "wherever a pipe fails, each room that was reported is counted"
     with Stdin = BrokenPipe { input: [] } {
