@@ -44,6 +44,23 @@ test "leaks are reported beside the map" with scenarios {
   })
 }
 
+test "the report starts on a new line after a map that has no last newline" with scenarios {
+  (a, b) = ("---\n|. \n---\n", "---\n|.|\n---")
+  scenarios.run(main, autostart: false, files: [("a.txt", a), ("b.txt", b)], () => {
+    expect run_command("", input: "---\n|. \n---") == CommandResult {
+      exit_code: 1,
+      stdout: "┌──\n│. \n└──",
+      stderr: "\nstdin:2:2: the room at 2:2 is open to the east\n1 room leaks\n",
+    }
+
+    expect run_command("a.txt b.txt") == CommandResult {
+      exit_code: 1,
+      stdout: "┌──\n│. \n└──\n┌─┐\n│.│\n└─┘",
+      stderr: "a.txt:2:2: the room at 2:2 is open to the east\n\n1 room leaks\n",
+    }
+  })
+}
+
 test "a name that isn't ASCII is reported too" with scenarios {
   scenarios.run(main, autostart: false, files: [("é", leaky)], () => {
     expect run_command("é").stderr == leaky_report.replace("leaky", "é") + "1 room leaks\n"
