@@ -61,6 +61,58 @@ test "the report starts on a new line after a map that has no last newline" with
   })
 }
 
+// Each is a file that gets a different kind of report or message, or none.
+table Sample | text: Str {
+  closed     | sealed
+  open       | leaky
+  floorless  | "---\n|@|\n---\n"
+  empty      | ""
+  refused    | "-\r-\n"
+  twins      | twin_rooms
+  missing    | ""
+}
+
+test "with both streams together, a map's rows and the report's lines are all whole"
+    with scenarios {
+  set_time_limit(120s)
+  files = List.filled_by(each(1, 2), _ => (each(Sample.all), each(true, false)))
+
+  // With the title, a file is shared among the cores. Only the ascii style withholds the twins.
+  title = each("", "; {"x".repeat(200_000)}\n")
+  style = if files.any(file => file.0 is :twins) { "ascii" } else { "light" }
+  with_tool(() => {
+    var command = "-s {style} --thing +", maps = "", unfinished = List<Int>()
+    for n, (sample, has_last_newline) in files {
+      typed = sample.text.trim_suffix(if has_last_newline { "" } else { "\n" })
+      whole = if sample is :refused { typed + title } else { title + typed }
+      if sample is not :missing { scenarios.write_file("file{n}", whole) }
+      command.add(" file{n}")
+
+      if not maps.is_empty() and not maps.ends_with("\n") { maps.push('\n') }
+      if sample is :twins | :refused | :missing { continue }
+      maps.add(title + plain.redraw(typed, style))
+      if typed != "" and not has_last_newline { unfinished.push(n) }
+    }
+
+    apart = run_command(command)
+    expect apart.stdout == maps
+
+    process = start_command(command, has_terminal: true)
+    expect process.wait_for_exit(1m) == apart.exit_code
+    together = process.terminal_output().lines()
+    said = apart.stderr.lines().filter(line => line != "")
+    expect together.filter(line => line != "" and not said.has(line)) == maps.lines()
+    expect together.filter(line => said.has(line)) == said
+
+    // There's one break for each unfinished map that something is said after, and no other.
+    breaks = unfinished.count(n => {
+      apart.stderr.contains("file{n}") or (n == files.size - 1 and apart.stderr.contains(" leak"))
+    })
+
+    expect apart.stderr.count("\n") == said.size + breaks
+  })
+}
+
 test "a name that isn't ASCII is reported too" with scenarios {
   scenarios.run(main, autostart: false, files: [("é", leaky)], () => {
     expect run_command("é").stderr == leaky_report.replace("leaky", "é") + "1 room leaks\n"
