@@ -18,6 +18,7 @@ None.
 12. In the `ascii` style, every wall comes out as one ASCII character.
 13. A map gets the same report in every style.
 14. Appending to a file that the tool itself reads never makes it grow without end.
+15. With both streams together, nothing but the map is ever on a map's row.
 
 ## Other rules
 - A symbol that the key names has that meaning in place of its usual one. Every other character keeps its own, and so does all that's beyond ASCII.
@@ -36,6 +37,7 @@ None.
 - A word with no floor, wall or door in it and a blank at each end is a label, and counts as blank. Any other unknown symbol stands on the floor. An area with no floor symbol isn't a room, and is never flagged.
 - Apart from a tab's, a cell is one Unicode code point, even a wide character or a combining accent, or one byte that isn't UTF-8. A byte-order mark is kept, and takes up no cell.
 - Several files are printed one after another, each starting on a new line, with no empty line between them. One that can't be read is reported, and the rest are still done. If it fails partway, the rooms that were reported from it are counted.
+- If a printed map's last line has no newline, the next report line or message has a line break before it, on standard error. If another file follows, standard output still gets its newline after that, so the two streams together show an empty line.
 - A file is read up to the size that it has when it's opened, so one that comes after others can include what the run has appended by then. If the maps or the report go to the file that is standard input, and that's partly read, named again or open for writing too, just what was left of it when the run started is read.
 - A refused pipe is read no further, unless a later operand is the same pipe, as in `walltidy - -` or `walltidy - /dev/stdin`. Then the rest of it is read and discarded, so the run waits for it to end.
 - If the report can't be written to standard error, the maps are still finished, and the exit code is 2. It isn't trouble if the report's reader just went away.

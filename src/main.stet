@@ -6,7 +6,7 @@ import io
 import printf
 import system
 import ./key { Key, Meaning, Naming }
-import ./pipeline { Job, print_report }
+import ./pipeline { Job }
 import ./report
 import ./spares { Shelf, Spares }
 import ./style { Style }
@@ -69,7 +69,7 @@ fn run(options: Options) -> u8 {
   if files.is_empty() { files.push(none) }
 
   style = if options.check { none } else { some(options.style) }
-  totals = pipeline.tidy_files(files.map(file => Job {
+  var totals = pipeline.tidy_files(files.map(file => Job {
     path: file?.path(),
     file_name: printf.replace_control_chars(file?.text() else "stdin"),
     key,
@@ -77,9 +77,11 @@ fn run(options: Options) -> u8 {
   }))
 
   has_leaks = totals.leaking_rooms > 0
-  has_lost_summary = has_leaks and not print_report(report.summary(totals.leaking_rooms), style)
+  has_lost_summary =
+    has_leaks and not totals.printer.print_report(report.summary(totals.leaking_rooms), style)
   if totals.has_lost_report or has_lost_summary {
-    return io.report(exit_trouble, "walltidy: the report is incomplete")
+    totals.printer.print_message("walltidy: the report is incomplete")
+    return exit_trouble
   }
 
   if totals.has_failed_file { exit_trouble } else if has_leaks { exit_leaks } else { 0 }
@@ -91,6 +93,8 @@ fn main() -> u8 {
     // A closed pipe, as with `| head`, ends the program quietly, with the code that its signal
     // would.
     if lost.cause.reason is :closed { return 141 }
-    io.report(exit_trouble, "walltidy: the output is incomplete: {lost.cause}")
+    var printer = copy lost.printer
+    printer.print_message("walltidy: the output is incomplete: {lost.cause}")
+    exit_trouble
   }
 }

@@ -281,9 +281,10 @@ test "an ascii result is withheld only if the plain version would change it agai
     if plain.redraw(once, "ascii", legend) == once {
       expect ascii == CommandResult { ..light, stdout: once }
     } else {
+      // No map is printed, so there's no line to break.
       expect ascii.exit_code == 2 and ascii.stdout == ""
       expect ascii.stderr.cut_text(withheld("stdin")) is (before, some(after))
-        and before + after == light.stderr
+        and before + after == light.stderr.trim_prefix("\n")
     }
   })
 }
@@ -543,7 +544,7 @@ test "large files that are shared out together each start afresh" with scenarios
       stderr: report.repeat(2)
         + "walltidy: \"x\": no such file or folder\n"
         + report.repeat(2)
-        + "4 rooms leak\n",
+        + "\n4 rooms leak\n",
     }
   })
 }

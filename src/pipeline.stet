@@ -3,10 +3,10 @@ import cores
 import io
 import net { ThisCore }
 import system { Stdin }
-import unix { Stderr }
 import ./batches { Splitter }
 import ./first_line { FirstLine, Refusal }
 import ./key { Key }
+import ./printer { Printer }
 import ./report
 import ./spares { Output, Spares }
 import ./style { Style }
@@ -32,20 +32,6 @@ fn Job.may_share_pipe(self, later: Job) -> Bool {
     (none, some(other)) => other.kind is not :file | :folder
     (_, none) => later.path is none
   }
-}
-
-pub data OutputLost { cause: io.Error }
-
-pub fn print(bytes: [u8]) {
-  io.write_stdout(bytes) catch cause { fail OutputLost { cause } }
-}
-
-// The report stays out of standard output if the map is going there. Returns false if standard
-// error lost it, since the maps are still worth finishing. A reader that went away didn't want it.
-pub fn print_report(text: Str, style: Style?) -> Bool {
-  if style is not none { return Stderr.write(text) is :done | :failed(:closed) }
-  print(text)
-  true
 }
 
 // The maps to print are `output.bytes[start..end]`.
@@ -92,23 +78,18 @@ const why_withheld: LogLine =
 data Printed {
   lines: Int = 0,
   leaking_rooms: Int = 0,
-  ends_mid_line: Bool = false,
+  printer: Printer = Printer.new(),
   has_lost_report: Bool = false,
   failure: Failure? = none,
 }
 
 fn Printed.add(edit self, job: Job, take done: Done) {
-  maps = done.output.bytes[done.start..done.end]
-  if maps.last() is some(byte) {
-    print(maps)
-    @ends_mid_line = byte != '\n'
-  }
-
+  @printer.print(done.output.bytes[done.start..done.end])
   if done.is_withheld { @failure = :withheld }
   leaks = done.tidied.leaks
   for some_leaks in leaks.chunks(leaks_per_print) {
     text = report.describe(job.file_name, @lines, some_leaks)
-    if not print_report(text, job.style) { @has_lost_report = true }
+    if not @printer.print_report(text, job.style) { @has_lost_report = true }
   }
 
   @lines += done.tidied.lines
@@ -119,6 +100,7 @@ fn Printed.add(edit self, job: Job, take done: Done) {
 // What has been printed of the files that are finished.
 pub data Totals {
   files_left: Int,
+  printer: Printer = Printer.new(),
   leaking_rooms: Int = 0,
   has_failed_file: Bool = false,
   has_lost_report: Bool = false,
@@ -126,13 +108,14 @@ pub data Totals {
 
 fn Totals.add(edit self, job: Job, printed: Printed) {
   @files_left -= 1
+  @printer = printed.printer
   @leaking_rooms += printed.leaking_rooms
   if printed.has_lost_report { @has_lost_report = true }
 
   // The other files are still worth doing.
   if printed.failure is some(failure) {
     @has_failed_file = true
-    _ = io.report(0, match failure {
+    @printer.print_message(match failure {
       :unreadable(cause) => "walltidy: {cause}"
       :refused(refusal) => "walltidy: {system.unquoted_line(job.file_name)}: {refusal.message}"
       :withheld => "walltidy: {system.unquoted_line(job.file_name)}: {why_withheld}"
@@ -140,10 +123,14 @@ fn Totals.add(edit self, job: Job, printed: Printed) {
   }
 
   // Without this, the next file's first row would be pushed to the right.
-  if printed.ends_mid_line and @files_left > 0 { print("\n") }
+  if @files_left > 0 { @printer.finish_row() }
 }
 
 pub fn tidy_files(jobs: [Job]) -> Totals {
+  // Any other write could put its text on a map's row. `Log` covers all of standard error.
+  claim never uses Stdout except [Printer.print]
+  claim never uses Log except [Printer.print_report, Printer.print_message]
+
   var totals = Totals { files_left: jobs.size }
   stdin_end = size_if_written_to(jobs)
   while totals.files_left > 0 {

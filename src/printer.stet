@@ -1,0 +1,47 @@
+// Prints the maps, the report and the messages. Where standard output and standard error go to the
+// same place, nothing else is ever on a map's row.
+import io
+import unix { Stderr }
+import ./style { Style }
+
+// The last row that was printed. Standard output only has the newlines that were typed, so one
+// that's unfinished may be broken off on standard error.
+type Row = finished | unfinished | broken_off
+
+pub type Printer { row: Row }
+
+pub data OutputLost { cause: io.Error, printer: Printer }
+
+// Any row that was printed before has to have been finished.
+pub fn Printer.new() -> Printer { Printer { row: :finished } }
+
+pub fn Printer.print(edit self, bytes: [u8]) {
+  last = bytes.last() else return
+  io.write_stdout(bytes) catch cause { fail OutputLost { cause, printer: self } }
+  @row = if last == '\n' { :finished } else { :unfinished }
+}
+
+pub fn Printer.finish_row(edit self) {
+  if @row is not :finished { @print("\n") }
+}
+
+// The report stays out of standard output if the map is going there. Returns false if standard
+// error lost it, since the maps are still worth finishing. A reader that went away didn't want it.
+pub fn Printer.print_report(edit self, text: Str, style: Style?) -> Bool {
+  if style is not none { return @write_stderr(text) is :done | :failed(:closed) }
+  @print(text)
+  true
+}
+
+pub fn Printer.print_message(edit self, message: LogLine) {
+  if @row is :unfinished { _ = @write_stderr("") }  // There's nowhere to report a failure.
+  Log.line(message)
+}
+
+// Starts on a line of its own.
+fn Printer.write_stderr(edit self, text: Str) -> Stderr.write {
+  if @row is not :unfinished { return Stderr.write(text) }
+  written = Stderr.write("\n{text}")
+  if written is :done { @row = :broken_off }
+  written
+}
