@@ -61,6 +61,28 @@ test "the report starts on a new line after a map that has no last newline" with
   })
 }
 
+fn no_floor(name: Str) -> Text {
+  "walltidy: {name}: no floor was found, so no room was checked\n"
+}
+
+test "a file with walls and no floor gets a warning, which changes nothing else" with scenarios {
+  (cellar, hall) = ("; Level 1. The cellar\n-- --\n|···|\n-----\n", "---\n|. \n---\n")
+  scenarios.run(main, autostart: false, files: [("cellar.txt", cellar), ("hall.txt", hall)], () => {
+    expect run_command("--check", input: "--  -\n| @ |\n-----\n")
+      == CommandResult { stderr: no_floor("stdin") }
+
+    expect run_command("cellar.txt hall.txt") == CommandResult {
+      exit_code: 1,
+      stdout: "; Level 1. The cellar\n┌─ ─┐\n│···│\n└───┘\n┌──\n│. \n└──\n",
+      stderr: no_floor("cellar.txt")
+        + "hall.txt:2:2: the room at 2:2 is open to the east\n1 room leaks\n",
+    }
+
+    expect run_command("--wall '#'", input: "####\n#,,#\n####")
+      == CommandResult { stdout: "┌──┐\n│,,│\n└──┘", stderr: "\n" + no_floor("stdin") }
+  })
+}
+
 // Each is a file that gets a different kind of report or message, or none.
 table Sample | text: Str {
   closed     | sealed
