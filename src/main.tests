@@ -83,6 +83,35 @@ test "a file with walls and no floor gets a warning, which changes nothing else"
   })
 }
 
+// With the key below, the third and fourth have a wall, and only the last has any floor.
+const warning_levels: List<Text> = [
+  " \t; a-b. ,#┼\n",
+  "+/@· ~\n",
+  "x; #\n",
+  "\t┼\n",
+  " ~,\n",
+]
+
+test "just the files with a wall and no floor are warned of, once, at any size" with scenarios {
+  set_time_limit(120s)
+  legend: plain.Legend = Map.of_pairs([('#', :wall), (',', :floor), ('~', :blank)])
+  levels = List.filled_by(2, _ => warning_levels[each(0..warning_levels.size)])
+  is_warned = plain.lacks_floor(levels.join(""), legend)
+
+  // The long title puts the levels in different batches, with one between them that has neither.
+  typed = levels.join(each("", "; {"x".repeat(200_000)}\n".repeat(2) + "\n"))
+  options = "--wall '#' --floor , --blank '~' {each("", "--check", "-s ascii --thing +")}"
+  with_tool(() => {
+    scenarios.write_file("map", typed)
+    result = run_command("{options} map sealed - map", input: typed)
+    expect result.stderr.lines()
+        .filter(line => line.starts_with("walltidy"))
+        .map(line => line + "\n")
+      == if is_warned { [no_floor("map"), no_floor("stdin"), no_floor("map")] } else { [] }
+    expect result.exit_code == Int(not plain.leaks(levels.join("\n"), legend).is_empty())
+  })
+}
+
 // Each is a file that gets a different kind of report or message, or none.
 table Sample | text: Str {
   closed     | sealed

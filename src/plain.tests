@@ -181,6 +181,14 @@ pub fn Plan.dots(self) -> List<Cell> {
   dots
 }
 
+pub fn Plan.has(self, meaning: Meaning) -> Bool { @meanings.any(row => row.has(meaning)) }
+
+// Says whether a file has to get the warning that no room was checked.
+pub fn lacks_floor(text: Str, legend: Legend = Map()) -> Bool {
+  plan = Plan.new(text, legend)
+  plan.has(:wall) and not plan.has(:floor)
+}
+
 // Describes each gap as "ROOM START SIDE WIDTH", with the rooms and their gaps in reading order.
 pub fn leaks(text: Str, legend: Legend = Map()) -> List<Text> {
   plan = Plan.new(text, legend)
