@@ -93,7 +93,13 @@ def check(label, maps, stdout, stderr, options=(), piped=False, exit_code=1):
     print(f"{label}: {time.monotonic() - start:.2f} s")
     assert run.returncode == exit_code, f"{label}: exit code {run.returncode}: {run.stderr[-200:]}"
     assert run.stdout == stdout, f"{label}: standard output differs"
-    assert run.stderr == stderr, f"{label}: standard error differs"
+
+    # Maps with no last newline get one line break, before whatever is reported after their last batch.
+    said = run.stderr.splitlines(keepends=True)
+    if stdout and not stdout.endswith(b"\n"):
+        assert b"\n" in said, f"{label}: the last row isn't broken off"
+        said.remove(b"\n")
+    assert b"".join(said) == stderr, f"{label}: standard error differs"
 
 
 def main():
