@@ -19,6 +19,7 @@ None.
 13. A map gets the same report in every style.
 14. Appending to a file that the tool itself reads never makes it grow without end.
 15. With both streams together, nothing but the map is ever on a map's row.
+16. A file with walls and no floor never passes in silence, and a file with floor never gets that warning.
 
 ## Other rules
 - A symbol that the key names has that meaning in place of its usual one. Every other character keeps its own, and so does all that's beyond ASCII.

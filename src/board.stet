@@ -747,7 +747,7 @@ inline fn starts_solid(solid: u64, filled: u64) -> Bool {
   (solid & filled & ~masks.clear_first_set_bit(filled)) != 0
 }
 
-fn is_comment(cells: [u8], line_start: Offset) -> Bool {
+pub fn is_comment(cells: [u8], line_start: Offset) -> Bool {
   proved require line_start <= cells.size
   claim result == rules.is_comment_from(cells, line_start)
 

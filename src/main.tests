@@ -24,7 +24,8 @@ test "it redraws files, or standard input" with scenarios {
   with_tool(() => {
     expect run_command("sealed") == CommandResult { stdout: sealed_tidy }
     expect run_command("", input: sealed) == CommandResult { stdout: sealed_tidy }
-    expect run_command("- sealed", input: "|\n") == CommandResult { stdout: "│\n" + sealed_tidy }
+    expect run_command("- sealed", input: "|\n")
+      == CommandResult { stdout: "│\n" + sealed_tidy, stderr: no_floor("stdin") }
     expect run_command("- sealed", input: sealed_tidy).stdout == sealed_tidy + sealed_tidy
     expect run_command("", input: "") == CommandResult {}
   })
@@ -244,7 +245,7 @@ test "the ascii style redraws box pieces, and nothing else that's beyond ASCII" 
 test "in the ascii style, a wall with one neighbor or none is straight" with scenarios {
   with_tool(() => {
     expect run_command("--style ascii", input: "║ ═ ┼ | -  ||  -\n               -\n")
-      == CommandResult { stdout: "| - - | -  --  |\n               |\n" }
+      == CommandResult { stdout: "| - - | -  --  |\n               |\n", stderr: no_floor("stdin") }
   })
 }
 
@@ -293,6 +294,13 @@ fn withheld(name: Str) -> Text {
     + "tidying again would change it\n"
 }
 
+test "a file that's withheld isn't warned of as well" with scenarios {
+  with_tool(() => {
+    expect run_command("-s ascii --thing +", input: twin_rooms.replace(".", " "))
+      == CommandResult { exit_code: 2, stderr: withheld("stdin") }
+  })
+}
+
 test "a result that would change again is withheld whole, but still reported" with scenarios {
   key = each("--floor +", "--blank +", "--thing +")
 
@@ -332,10 +340,10 @@ test "an ascii result is withheld only if the plain version would change it agai
     if plain.redraw(once, "ascii", legend) == once {
       expect ascii == CommandResult { ..light, stdout: once }
     } else {
-      // No map is printed, so there's no line to break.
+      // No map is printed, so there's no line to break, and no warning.
       expect ascii.exit_code == 2 and ascii.stdout == ""
       expect ascii.stderr.cut_text(withheld("stdin")) is (before, some(after))
-        and before + after == light.stderr.trim_prefix("\n")
+        and before + after == light.stderr.trim_prefix("\n").trim_suffix(no_floor("stdin"))
     }
   })
 }
@@ -653,6 +661,7 @@ test "each level of a collection comes out as the plain version has it alone" (
   set_time_limit(120s)
   name = if is_piped { "stdin" } else { "levels" }
   var typed = "", maps = "", gaps = List<Text>(), rooms = Set<Text>()
+  var has_wall = false, has_floor = false
   for n, seed in seeds {
     // The long titles put the levels in different batches, and the ends of batches anywhere.
     long_title = "; é{"x".repeat(100_000 + Int(seed % 100_000))}\n"
@@ -664,6 +673,8 @@ test "each level of a collection comes out as the plain version has it alone" (
       rooms.add("{n} {gap.cut(' ').0}")
     }
 
+    if plain.Plan.new(level).has(:wall) { has_wall = true }
+    if plain.Plan.new(level).has(:floor) { has_floor = true }
     typed.add(title + level)
     maps.add(title + plain.redraw(level, "heavy"))
   }
@@ -678,7 +689,9 @@ test "each level of a collection comes out as the plain version has it alone" (
     expect result == CommandResult {
       exit_code: u8(Int(not rooms.is_empty())),
       stdout: maps,
-      stderr: gaps.join("") + if rooms.is_empty() { "" } else { report.summary(rooms.size) },
+      stderr: gaps.join("")
+        + (if has_wall and not has_floor { no_floor(name) } else { "" })
+        + if rooms.is_empty() { "" } else { report.summary(rooms.size) },
     }
   })
 }

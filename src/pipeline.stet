@@ -4,6 +4,7 @@ import io
 import net { ThisCore }
 import system { Stdin }
 import ./batches { Splitter }
+import ./contents { Contents }
 import ./first_line { FirstLine, Refusal }
 import ./key { Key }
 import ./printer { Printer }
@@ -74,9 +75,12 @@ type Failure = unreadable(io.Error) | refused(Refusal) | withheld
 const why_withheld: LogLine =
   "not printed, since with + as neither a wall nor a door, tidying again would change it"
 
+const why_unchecked: LogLine = "no floor was found, so no room was checked"
+
 // What has been printed of one file. `failure` says why the rest of it wasn't.
 data Printed {
   lines: Int = 0,
+  contents: Contents = :neither,
   leaking_rooms: Int = 0,
   printer: Printer = Printer.new(),
   has_lost_report: Bool = false,
@@ -93,6 +97,7 @@ fn Printed.add(edit self, job: Job, take done: Done) {
   }
 
   @lines += done.tidied.lines
+  @contents = @contents.plus(done.tidied.contents)
   @leaking_rooms += leaks.size
   Spares.keep_output(done.output)
 }
@@ -120,6 +125,8 @@ fn Totals.add(edit self, job: Job, printed: Printed) {
       :refused(refusal) => "walltidy: {system.unquoted_line(job.file_name)}: {refusal.message}"
       :withheld => "walltidy: {system.unquoted_line(job.file_name)}: {why_withheld}"
     })
+  } else if printed.contents is :only_walls {
+    @printer.print_message("walltidy: {system.unquoted_line(job.file_name)}: {why_unchecked}")
   }
 
   // Without this, the next file's first row would be pushed to the right.

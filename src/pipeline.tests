@@ -35,3 +35,10 @@ test "wherever a pipe fails, each room that was reported is counted"
   expect totals.leaking_rooms == reported and reported >= levels - 2
   expect totals.has_failed_file and Log.lines.size == 1
 }
+
+test "a pipe that fails before any floor is found isn't warned of as well"
+    with Stdin = BrokenPipe { input: [] } {
+  Stdin.input = "; {"x".repeat(100_000)}\n---\n".repeat(each(1, 3, 9)).into_bytes()
+  totals = tidy_files([Job { path: none, file_name: "stdin", key: Key.empty(), style: none }])
+  expect totals.has_failed_file and Log.lines.size == 1 and not Log.lines[0].contains("floor")
+}

@@ -24,6 +24,14 @@ pub spec fn symbol(cells: [u8], cell: Cell) -> u8 { rules.symbol_at(cells, cell.
 pub spec fn is_solid(cells: [u8], cell: Cell) -> Bool { rules.is_solid(symbol(cells, cell)) }
 pub spec fn is_on_map(cells: [u8], cell: Cell) -> Bool { rules.is_on_map(cells, cell.line, cell.x) }
 
+pub spec fn has_wall(cells: [u8]) -> Bool {
+  any cell: Cell { rules.is_wall(symbol(cells, cell)) }
+}
+
+pub spec fn has_floor(cells: [u8]) -> Bool {
+  any cell: Cell { symbol(cells, cell) == '.' }
+}
+
 pub spec fn is_thing(cells: [u8], line: Int, x: Int) -> Bool {
   typed = rules.symbol_at(cells, line, x)
   not rules.is_solid(typed) and not rules.is_blank(typed) and typed != '.'

@@ -1,5 +1,6 @@
 // Does all the work on one batch of levels.
 import ./board { Board }
+import ./contents { Contents, contents_for }
 import ./draw { Painter }
 import ./key { Key }
 import ./leaks { Leak, Tracer }
@@ -13,7 +14,7 @@ must only panic explicitly
 pub type Maps = not_drawn | unchanged | redrawn(size: Size)
 
 // The leaks' lines count from the start of the batch.
-pub data Tidied { maps: Maps, lines: Size, leaks: List<Leak> }
+pub data Tidied { maps: Maps, lines: Size, contents: Contents, leaks: List<Leak> }
 
 // All the memory that the work needs. Using it for one batch after another saves clearing it.
 pub type Tidier {
@@ -60,6 +61,8 @@ pub fn Tidier.tidy(edit self, text: [u8], key: Key, style: Style?, edit out: Lis
     room_rules.closing_the_gaps_seals_the_map(map, result.leaks, dot)
   }
 
+  // Any floor is found, and if there's none, so is any wall. Comments have neither.
+  claim result.contents == contents_for(room_rules.has_wall(map), room_rules.has_floor(map))
   claim result.lines == rules.line_count(map)
 
   // The text is retyped before it's decoded, so that the key can't change a stand-in's meaning.
@@ -85,8 +88,9 @@ pub fn Tidier.tidy(edit self, text: [u8], key: Key, style: Style?, edit out: Lis
     maps = if drawn is some(size) { :redrawn(size) } else { :unchanged }
   }
 
+  found = Contents.of(@map, cells)
   leaks = @tracer.find(edit @map, cells)
-  Tidied { maps, lines: @map.line_count(), leaks }
+  Tidied { maps, lines: @map.line_count(), contents: found, leaks }
 }
 
 // The ascii style's corners are read back as gaps if the key makes `+` neither a wall nor a door.

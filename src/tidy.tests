@@ -164,6 +164,21 @@ test "with any key, the maps and the gaps match the plain version" (
   }))
 }
 
+test "with any key, floor and walls are found just where the plain version has them" (
+  seeds: (u32, u32),
+) {
+  // Many rows are comments, and few cells are floor or wall.
+  legend = random_maps.legend(seeds.0)
+  rare = each(".", "-", "|┼", ".|", "é╤+")
+  usual = random_maps.scribble(seeds.1, rare + ";;;;  \t@".repeat(12))
+  text = random_maps.in_own_symbols(seeds.1, usual, legend)
+  plan = plain.Plan.new(text, legend)
+  var tidier = Tidier.new(), out = List<u8>()
+  found = tidier.tidy(text, key_for(legend), each(none, some(Style.light)), edit out).contents
+  expect (found is :floor) == plan.has(:floor)
+  expect (found is :only_walls) == plain.lacks_floor(text, legend)
+}
+
 test "a map gets the report and the pieces that it would in the usual symbols, and keeps the rest" (
   seeds: (u32, u32),
 ) {

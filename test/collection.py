@@ -116,6 +116,16 @@ def main():
     check("from a pipe", typed, tidy, report.replace(FILE_NAME.encode(), b"stdin"), piped=True)
     check("with one level edited", tidy[:-9999] + tidy[-9999:].replace("│".encode(), b"|"), tidy, report)
 
+    def floorless(maps):
+        return maps.replace(b".", b" ").replace(b"; Level", b"; No.")
+
+    warning = f"walltidy: {FILE_NAME}: no floor was found, so no room was checked\n".encode()
+    check("with no floor", floorless(typed), floorless(tidy), warning, exit_code=0)
+    check("from a pipe with no floor", floorless(tidy), b"", warning.replace(FILE_NAME.encode(), b"stdin"),
+          options=["--check"], piped=True, exit_code=0)
+    check("with floor in only the last level", floorless(typed) + b"\n---\n|.|\n---\n", b"", b"",
+          options=["--check"], exit_code=0)
+
     def joined(maps):
         return maps.replace(b"\n\n; ", b"\n#\n# ")  # Each title becomes a label.
 

@@ -97,4 +97,8 @@ if [ -w /dev/full ]; then
     expect_exit 2 sh -c '"$PROGRAM" "$0" in 2> /dev/full' "$name"
     tail -n 3 out | diff expected -
   done
+
+  # A warning isn't part of the report, and nor is the line break before it.
+  printf '|' > floorless
+  expect_exit 0 sh -c '"$PROGRAM" floorless 2> /dev/full'
 fi
