@@ -214,6 +214,19 @@ test "an indented comment is kept as typed, and separates levels" with scenarios
   })
 }
 
+test "--help advises a ; for every title, since a door in one can hide a gap" with scenarios {
+  room = "------- ---\n|.........|\n-----------"
+  with_tool(() => {
+    expect run_command("--check", input: "Level 1/3\n" + room) == CommandResult {}
+    expect run_command("--check", input: "; Level 1/3\n" + room) == CommandResult {
+      exit_code: 1,
+      stdout: "stdin:3:8: the room at 3:2 is open to the north\n1 room leaks\n",
+    }
+
+    expect run_command("--help").stdout.contains("Start every title with ;")
+  })
+}
+
 test "styles" with scenarios {
   with_tool(() => {
     expect run_command("--style double sealed").stdout == "╔═╗\n║.║\n╚═╝\n"
