@@ -74,6 +74,15 @@ test "a comment is left alone after any indent, and after nothing else" (runs: L
   expect as_map == "{indent}{other} ; a─b.".bytes and as_room != ""
 }
 
+test "whatever a title holds, with a ; it changes no piece and no gap" (seeds: (u32, u32)) {
+  legend = random_maps.legend(seeds.0)
+  map = own_map(seeds.1, legend)
+  symbols = random_maps.scribble(seeds.0, "-|+/.#@ ;é┼").replace("\n", "")
+  title = "; {random_maps.in_own_symbols(seeds.0, symbols, legend)}"
+  (maps, described) = tidy_with(legend, "\n" + map)
+  expect tidy_with(legend, "{title}\n{map}") == (title + maps, described)
+}
+
 table Separator | text: Str {
   empty_line    | "\n\n"
   windows       | "\r\n\r\n"
