@@ -39,7 +39,7 @@ The maps go to standard output and the report to standard error, or with `--chec
 | `+` and `/` | A door. It seals a room, and walls line up with it |
 | a space, or `#` for a corridor | Nothing. A room that opens onto a corridor with no walls needs a door |
 | a tab | One to eight blank cells, so that the next character is in column 9, 17, 25 and so on. It's printed as the tab that you typed |
-| `;` with only spaces and tabs before it | A comment. Use it for a title that has a dash or a dot |
+| `;` with only spaces and tabs before it | A comment. Use it for every title |
 | anything else | Something that stands on the floor, or a label |
 
 The report has a line for each gap. It starts with the place of the floor cell that's open to the outside, which is the top or left one if the gap is wide, and it names the room by its first floor symbol. Columns and the widths of gaps are in cells, so they count all of a tab's.
@@ -115,7 +115,7 @@ A key is refused if it names a symbol for two meanings, has an empty value or a 
 - Leaks don't pass diagonally, so a room that only lacks a corner is sealed.
 - Walls that lie side by side join only where one of them ends.
 - Blank space that's closed in isn't the outside. So a pit is no leak, and a level with a frame of walls around it never leaks, however many walls its rooms lack.
-- Text that isn't a comment is part of the map. Without a `;`, the title `Level 1. Orc-hold` has its dot flagged and its dash redrawn.
+- Text that isn't a comment is part of the map, so start every title with a `;`. Without one, `Level 1. Orc-hold` has its dot flagged and its dash redrawn. A door symbol in a title is a door, so the `/` in `Level 1/3` can hide a gap in the wall under it, or bend that wall.
 - Box characters outside the four box styles, such as `╤` and `╌`, aren't walls, so a room with one in its outer wall is flagged.
 - Only the first line can get a file refused. On later lines, a CR or a zero byte is a blank cell.
 
@@ -158,7 +158,7 @@ The tool cuts its input into *batches* of whole levels. These rules are proved f
 
 Here, "the same gaps" means that the same sides of the same cells are reported as open. How they're grouped into the report's lines is only tested.
 
-These rules are about the map as the tool reads it, which isn't always how it looks (see [Limits](#limits)). So a dash in a title is a wall, `╤` isn't one, a room with an emoji can be flagged though it looks sealed, and a gap into closed-in space isn't a leak.
+These rules are about the map as the tool reads it, which isn't always how it looks (see [Limits](#limits)). So in a title with no `;` a dash is a wall and a slash is a door, `╤` isn't one, a room with an emoji can be flagged though it looks sealed, and a gap into closed-in space isn't a leak.
 
 These are proved too:
 - Input is only cut at an empty line or a comment, and no byte is lost or repeated, given that each read returns the file's bytes.

@@ -17,6 +17,7 @@ const exit_trouble: u8 = 2
 // Redraws dungeon maps with neatly joined walls, and reports rooms that leak into the void.
 // Type walls as - and |, floor as dots, and doors as + or /, or name your own symbols, as in
 // --wall '#+' --door SD. A line that starts with ;, after any spaces and tabs, is a comment.
+// Start every title with ;, or its symbols are read as part of the map.
 // Exits with 0 if every room is sealed, 1 if any leaks, and 2 if something went wrong.
 data Options {
   // the maps to read, or else standard input
