@@ -44,6 +44,14 @@ The maps go to standard output and the report to standard error, or with `--chec
 
 The report has a line for each gap. It starts with the place of the floor cell that's open to the outside, which is the top or left one if the gap is wide, and it names the room by its first floor symbol. Columns and the widths of gaps are in cells, so they count all of a tab's.
 
+If a file has a wall but no floor symbol, going by the key and leaving out comments, this follows its maps on standard error, even with `--check`. It doesn't change the exit code, and a file that's refused, withheld or can't be read doesn't get it.
+
+    walltidy: NAME: no floor was found, so no room was checked
+
+If a file has no final newline, nor has its result. A line break then goes to standard error before the next report line or message, so that in a terminal it starts on a line of its own. That break isn't part of the report.
+
+You can append to a file that's being read, as in `walltidy f >> f` or `{ read title; walltidy >> f; } < f`.
+
 A file that would be misread is refused, going by its first line, which is all that comes before its first LF:
 - If that starts with the bytes FF FE or FE FF, or holds a zero byte, as UTF-16 does, you're told to save the file as UTF-8.
 - Otherwise, if it has a CR that's followed by anything but another CR, you're told that lines can't end in CR alone.
@@ -111,13 +119,15 @@ A key is refused if it names a symbol for two meanings, has an empty value or a 
 - `+` is a door unless the key says otherwise, so a room typed as `+--+` needs `--wall +`.
 - That goes for the `ascii` style's corners too, so keep the original if it has `+` doors. Without `--wall +`, another style leaves those corners as `+`, and with it, the doors become walls.
 - If the key makes `+` floor, blank or a thing, the `ascii` style's corners are read back as that, and may be reported as leaks. A file whose result would then change if it were tidied again, as where two walls lie side by side, isn't printed. You're told why, its leaks are still reported, and the exit code is 2. Use another style, or leave `+` a door or a wall.
-- An area with no floor symbol isn't a room, and is never flagged. So a room floored with only spaces or `·` passes as sealed, however many walls it lacks.
+- An area with no floor symbol isn't a room, and is never flagged. So a room floored with only spaces or `·` isn't checked, however many walls it lacks. You're only warned if the whole file has no floor: one floor symbol anywhere in it, outside a comment, is enough to prevent the warning, even a dot in a title with no `;`.
 - Leaks don't pass diagonally, so a room that only lacks a corner is sealed.
 - Walls that lie side by side join only where one of them ends.
 - Blank space that's closed in isn't the outside. So a pit is no leak, and a level with a frame of walls around it never leaks, however many walls its rooms lack.
 - Text that isn't a comment is part of the map, so start every title with a `;`. Without one, `Level 1. Orc-hold` has its dot flagged and its dash redrawn. A door symbol in a title is a door, so the `/` in `Level 1/3` can hide a gap in the wall under it, or bend that wall.
 - Box characters outside the four box styles, such as `╤` and `╌`, aren't walls, so a room with one in its outer wall is flagged.
 - Only the first line can get a file refused. On later lines, a CR or a zero byte is a blank cell.
+- A refused pipe that's named twice, as in `walltidy - -`, is read to its end, so the run waits for that.
+- The tool can't tell that a pipe comes from the file that it appends to, so `cat f | walltidy >> f` can grow without end. So can standard input that's partly read or open for writing too, on a system with no /dev/stdin or /dev/stdout.
 
 ## Speed
 A map is laid out as rows of bits (src/board.stet). Walls' arms are found 512 cells at a time, by comparing each row with those above and below, shifted left and right, and their pieces are looked up 64 at a time (src/pieces.stet). Vector shuffles read and write the UTF-8 (src/symbols.stet, src/utf8.stet). Leaks are traced by a flood fill that starts only where floor touches a blank (src/leaks.stet). Each core reads its own part of a file (src/pipeline.stet).
@@ -164,6 +174,7 @@ These are proved too:
 - Input is only cut at an empty line or a comment, and no byte is lost or repeated, given that each read returns the file's bytes.
 - Once a batch is large enough, it ends at the next empty line or comment. It may run past one whose indent has a byte-order mark, or in a file, is over 12 KB.
 - The decision to refuse a file, and its reason, follow the rule for first lines above, however the bytes arrive.
+- In each batch, floor is found just if there's a floor symbol outside the comments, going by the key. If there's none, the same goes for walls.
 - A key is refused in just the cases given above. Otherwise each named symbol has its new meaning, and every other keeps its own.
 - No index or slice is out of range in the code that cuts up input and tidies a batch.
 
@@ -173,6 +184,9 @@ Nothing is proved about how long a run takes, or that it ends. These are only te
 - Reading the files, sharing batches among the cores, and printing them in order. Several generated levels go through the whole tool, and are compared with a plain cell-by-cell version (src/plain.tests). The built program gives exactly the right maps and report for 5,000 more (test/collection.py).
 - That each file's first line is checked, and that a refused file is never printed and never passes as sealed. That's tried with small and large files, pipes and redirected input.
 - That a file isn't printed, even in part, if it fails the check in rule 9.
+- That a file gets the warning about floor just if its batches have a wall and no floor, and gets it once.
+- That with both streams on one terminal, nothing but the map is on a map's row.
+- That a file that's appended to grows by just what would have been printed elsewhere (test/appending.py), and that a refused pipe holds up no other operand (test/refused_pipes.py).
 - That only a few batches are held at once, and that piped input is printed before it ends, unless it has to be held whole for rule 9's check.
 - The report's wording, its line numbers after the first batch, the count of rooms, the options and the exit codes. These are also tried with reads and writes that fail.
 - That the key's options reach every file, and that a refused key is explained before any map is read.

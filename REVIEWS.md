@@ -1,4 +1,5 @@
 # Reviews
+Nothing below is still open. The bug has been fixed, and so have the first review's case 1 and the second's cases 1 and 2. The owner has settled the other cases as the tool behaves.
 
 ## 2027-01-07, at 955b196
 One small bug. No wrong map or report was found, going by the rules in README.md and NOTES.md.
