@@ -69,7 +69,6 @@ fn has(map: Board, cells: [u8], sought: Sought) -> Bool {
     next = find(cells, end, sought) else return false
   }
 
-  proof rules.line_is_beyond(cells, map.line_count() + 1)
   false
 }
 
