@@ -339,7 +339,7 @@ pub spec fn tidied(text: [u8], key: Key, style: Style) -> [u8] {
   with_walls(text, key, picture_of(cells_of(text), read_as(text, key), style), text.size)
 }
 
-// Rule 9. The leaks are defined by the cells that a text is read as.
+// Rule 8. The leaks are defined by the cells that a text is read as.
 pub proof fn own_symbols_are_read_as_usual(
   text: [u8],
   key: Key,
@@ -371,7 +371,7 @@ pub spec fn is_read_as_solid(key: Key, style: Style) -> Bool {
   style is not :ascii or is_solid(key_rules.usual(key, '+'))
 }
 
-// Rule 11. With any other key and style, `Tidier.would_change` has to be asked.
+// Rule 9. With any other key and style, `Tidier.would_change` has to be asked.
 pub proof fn tidying_again_changes_nothing(text: [u8], key: Key, style: Style) {
   require is_read_as_solid(key, style)
 
@@ -390,7 +390,7 @@ pub proof fn tidying_again_changes_nothing(text: [u8], key: Key, style: Style) {
   own_walls_change_nothing(once, key, once.size)
 }
 
-// Rule 12. What's printed for a wall is its cell in the picture.
+// Rule 10. What's printed for a wall is its cell in the picture.
 pub proof fn walls_are_drawn_in_ascii(text: [u8], key: Key, at: Int) {
   spec cells = read_as(text, key)
 
