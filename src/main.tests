@@ -16,8 +16,9 @@ const leaky_report = """
 
   """
 
-fn with_tool(scene: fn()) {
-  scenarios.run(main, autostart: false, files: [("sealed", sealed), ("leaky", leaky)], scene)
+// The disk starts with `files`, which are `sealed` and `leaky` unless a test needs others.
+fn with_tool(files: [(Str, [u8])] = [("sealed", sealed), ("leaky", leaky)], scene: fn()) {
+  scenarios.run(main, autostart: false, files: files, scene)
 }
 
 test "it redraws files, or standard input" with scenarios {
@@ -47,7 +48,7 @@ test "leaks are reported beside the map" with scenarios {
 
 test "the report starts on a new line after a map that has no last newline" with scenarios {
   (a, b) = ("---\n|. \n---\n", "---\n|.|\n---")
-  scenarios.run(main, autostart: false, files: [("a.txt", a), ("b.txt", b)], () => {
+  with_tool(files: [("a.txt", a), ("b.txt", b)], () => {
     expect run_command("", input: "---\n|. \n---") == CommandResult {
       exit_code: 1,
       stdout: "┌──\n│. \n└──",
@@ -68,7 +69,7 @@ fn no_floor(name: Str) -> Text {
 
 test "a file with walls and no floor gets a warning, which changes nothing else" with scenarios {
   (cellar, hall) = ("; Level 1. The cellar\n-- --\n|···|\n-----\n", "---\n|. \n---\n")
-  scenarios.run(main, autostart: false, files: [("cellar.txt", cellar), ("hall.txt", hall)], () => {
+  with_tool(files: [("cellar.txt", cellar), ("hall.txt", hall)], () => {
     expect run_command("--check", input: "--  -\n| @ |\n-----\n")
       == CommandResult { stderr: no_floor("stdin") }
 
@@ -166,7 +167,7 @@ test "with both streams together, a map's rows and the report's lines are all wh
 }
 
 test "a name that isn't ASCII is reported too" with scenarios {
-  scenarios.run(main, autostart: false, files: [("é", leaky)], () => {
+  with_tool(files: [("é", leaky)], () => {
     expect run_command("é").stderr == leaky_report.replace("leaky", "é") + "1 room leaks\n"
   })
 }
@@ -294,7 +295,7 @@ test "the ascii style reports leaks, and makes no difference to --check" with sc
 
 test "the ascii style covers every file" with scenarios {
   a = "----\n|..|\n----"
-  scenarios.run(main, autostart: false, files: [("a.txt", a), ("b.txt", sealed_tidy)], () => {
+  with_tool(files: [("a.txt", a), ("b.txt", sealed_tidy)], () => {
     expect run_command("--style ascii a.txt b.txt")
       == CommandResult { stdout: "+--+\n|..|\n+--+\n+-+\n|.|\n+-+\n" }
   })
@@ -408,7 +409,7 @@ test "a lone dash is drawn even if it's named, and a value can start with one" w
 
 test "the key covers every file, but not comments or what's beyond ASCII" with scenarios {
   (a, b) = ("\t#?##\u{A0}\n        #é.?\n\t####\n", " ; ## ??\n┏━━#\n|..#\n#--┛\n")
-  scenarios.run(main, autostart: false, files: [("a.txt", a), ("b.txt", b)], () => {
+  with_tool(files: [("a.txt", a), ("b.txt", b)], () => {
     expect run_command("--wall '#?' a.txt b.txt") == CommandResult {
       stdout: "\t┌──┐\u{A0}\n        │é.│\n\t└──┘\n ; ## ??\n┌──┐\n│..│\n└──┘\n",
     }
@@ -488,7 +489,7 @@ test "a file whose lines end in CR alone is refused" with scenarios {
 
 test "UTF-16 is refused, and the other files are still done" with scenarios {
   wide = "----\r\n|..|\r\n----\r\n".char_list().map(symbol => "{symbol}\u{0}").join("")
-  scenarios.run(main, autostart: false, files: [("wide.txt", wide), ("good.txt", sealed)], () => {
+  with_tool(files: [("wide.txt", wide), ("good.txt", sealed)], () => {
     expect run_command("wide.txt good.txt") == CommandResult {
       exit_code: 2,
       stdout: sealed_tidy,
@@ -574,7 +575,7 @@ test "a collection that several cores share comes out in order" with scenarios {
   }
 
   typed = (title + leaky).repeat(12)
-  scenarios.run(main, autostart: false, files: [("levels", typed)], () => {
+  with_tool(files: [("levels", typed)], () => {
     for (name, result) in [
       ("levels", run_command("levels")),
       ("stdin", run_command("", input: typed)),
@@ -609,7 +610,7 @@ test "large files that are shared out together each start afresh" with scenarios
   (typed, tidied) = (title + leaky + "\n|", title + leaky_tidy + "\n│")
   report =
     leaky_report.replace("leaky:3", "big:4").replace("leaky:2", "big:3").replace("2:2", "3:2")
-  scenarios.run(main, autostart: false, files: [("big", typed), ("sealed", sealed)], () => {
+  with_tool(files: [("big", typed), ("sealed", sealed)], () => {
     expect run_command("big big x big sealed big") == CommandResult {
       exit_code: 2,
       stdout: [tidied, tidied, tidied, sealed_tidy + tidied].join("\n"),
@@ -625,7 +626,7 @@ test "whichever file call fails, the report covers just the maps that are printe
   set_time_limit(120s)
   level = "; {"x".repeat(100_000)}\n" + leaky
   calls_that_work = each(0..16)
-  scenarios.run(main, autostart: false, files: [("big", level.repeat(5)), ("leaky", leaky)], () => {
+  with_tool(files: [("big", level.repeat(5)), ("leaky", leaky)], () => {
     main_host().edit_disk(disk => { disk.failing_calls = [calls_that_work] })
     result = run_command("big leaky")
     rooms = result.stdout.count(leaky_tidy)
@@ -692,7 +693,7 @@ test "each level of a collection comes out as the plain version has it alone" (
     maps.add(title + plain.redraw(level, "heavy"))
   }
 
-  scenarios.run(main, autostart: false, files: [("levels", typed)], () => {
+  with_tool(files: [("levels", typed)], () => {
     result = if is_piped {
       run_command("-s heavy", input: typed)
     } else {
