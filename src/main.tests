@@ -183,6 +183,32 @@ test "--check prints only the report" with scenarios {
   })
 }
 
+test "a gap is reported, but not a missing corner or a closed-in space" with scenarios {
+  typed = "Crypt\n-- --\n|.D.|\n|...|\n-----\n\n --\n|..|\n --\n\n"
+    + "-------\n|     |\n| .-- |\n|     |\n-------\n"
+  with_tool(() => {
+    expect run_command("--check", input: typed) == CommandResult {
+      exit_code: 1,
+      stdout: "stdin:3:3: the room at 3:2 is open to the north\n1 room leaks\n",
+    }
+  })
+}
+
+test "a file that's named twice is reported and counted twice" with scenarios {
+  with_tool(files: [("a.txt", "----\n...|\n...|\n----\n")], () => {
+    expect run_command("-c a.txt - a.txt", input: "---\n|.##\n---\n") == CommandResult {
+      exit_code: 1,
+      stdout: """
+        a.txt:2:1: the room at 2:1 is open to the west for 2 cells
+        stdin:2:2: the room at 2:2 is open to the east
+        a.txt:2:1: the room at 2:1 is open to the west for 2 cells
+        3 rooms leak
+
+        """,
+    }
+  })
+}
+
 test "a tab reaches to the next tab stop, and is printed as typed" with scenarios {
   with_tool(() => {
     expect run_command("", input: "        ----\n\t|..|\n        ----\n")
@@ -234,6 +260,15 @@ test "styles" with scenarios {
     expect run_command("-s rounded sealed").stdout == "╭─╮\n│.│\n╰─╯\n"
     expect run_command("-s heavy sealed").stdout == "┏━┓\n┃.┃\n┗━┛\n"
     expect run_command("-s wavy sealed").exit_code == 2
+  })
+}
+
+test "rooms that touch are joined in the rounded and heavy styles" with scenarios {
+  with_tool(() => {
+    expect run_command("--style rounded", input: "--------\n|..||..|\n|..||..|\n--------\n")
+      == CommandResult { stdout: "╭──┬┬──╮\n│..││..│\n│..││..│\n╰──┴┴──╯\n" }
+    expect run_command("-s heavy", input: "\u{FEFF}-----\n|.|.|\n-----\n|. .|\n-----\n")
+      == CommandResult { stdout: "\u{FEFF}┏━┳━┓\n┃.┃.┃\n┣━┻━┫\n┃. .┃\n┗━━━┛\n" }
   })
 }
 
@@ -308,6 +343,13 @@ fn withheld(name: Str) -> Text {
     + "tidying again would change it\n"
 }
 
+test "the file after one that's withheld is still printed" with scenarios {
+  with_tool(files: [("twins.txt", twin_rooms), ("cell.txt", sealed)], () => {
+    expect run_command("--style ascii --thing + twins.txt cell.txt")
+      == CommandResult { exit_code: 2, stdout: "+-+\n|.|\n+-+\n", stderr: withheld("twins.txt") }
+  })
+}
+
 test "a file that's withheld isn't warned of as well" with scenarios {
   with_tool(() => {
     expect run_command("-s ascii --thing +", input: twin_rooms.replace(".", " "))
@@ -374,6 +416,13 @@ test "a room typed as +---+, with secret doors" with scenarios {
   with_tool(() => {
     expect run_command("--wall + --door S", input: typed)
       == CommandResult { stdout: "; Crypt + Store\n┌───┬───┐\n│...S.$.│\n└─/─┴─S─┘\n" }
+  })
+}
+
+test "a room typed as +--+ can have both its symbols named" with scenarios {
+  with_tool(() => {
+    expect run_command("--wall -+", input: "+--+\n|..|\n+--+\n")
+      == CommandResult { stdout: "┌──┐\n│..│\n└──┘\n" }
   })
 }
 
@@ -447,6 +496,7 @@ test "a refused key is explained, and no map is read" with scenarios {
       ("--thing '|'", "--thing can't name '|', which always means wall"),
       ("--wall '# '", "--wall can't name ' ', which always means blank"),
       ("--floor , --floor ''", "--floor needs at least one symbol"),
+      ("--floor ''", "--floor needs at least one symbol"),
       ("--door=", "--door needs at least one symbol"),
       ("--thing 'a;'", "--thing {not_a_symbol}"),
       ("--wall '█'", "--wall {not_a_symbol}"),
@@ -473,6 +523,19 @@ test "a file that can't be read is reported, and the others are still done" with
       exit_code: 2,
       stdout: sealed_tidy,
       stderr: "walltidy: \"x\": no such file or folder\n",
+    }
+  })
+}
+
+test "a missing file and an empty one add no line between the other files' maps" with scenarios {
+  (open, cell) = ("---\n|. \n---", "---\n|.|\n---")
+  with_tool(files: [("open.txt", open), ("empty.txt", ""), ("cell.txt", cell)], () => {
+    expect run_command("open.txt missing.txt empty.txt cell.txt") == CommandResult {
+      exit_code: 2,
+      stdout: "┌──\n│. \n└──\n┌─┐\n│.│\n└─┘",
+      stderr: "\nopen.txt:2:2: the room at 2:2 is open to the east\n"
+        + "walltidy: \"missing.txt\": no such file or folder\n"
+        + "\n1 room leaks\n",
     }
   })
 }
