@@ -11,7 +11,8 @@ must only panic explicitly
 
 part proofs/batches
 
-// A batch of about this size is worked on within a core's cache.
+// A batch of about this size is worked on within a core's cache. The scripts in test/ can't name
+// it, so if it grows, their large files have to grow too.
 pub const usual_size = 192 * 1024
 
 // A part's *window* runs this far into the next part, so that a break where the two meet is seen.

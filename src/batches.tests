@@ -1,4 +1,8 @@
-// The same, a line at a time.
+// Returns a comment of a little over `size` bytes. Other modules' tests work the size out from
+// `usual_size`, to spread a few small levels over several batches.
+pub fn long_title(size: Size) -> Text { "; {"x".repeat(size)}\n" }
+
+// Does what `find_break` does, a line at a time.
 fn plainly_find_break(chunk: [u8]) -> Int? {
   var start = 0
   while chunk[start..].find('\n') is some(distance) {

@@ -3,6 +3,7 @@ import system { Disk, FakeDisk, FakeLog, FakeStdin, FakeStdout, Fs, FsError, Std
 import tasks
 import unix { FakeStderr, FileControl, FileInfo, Stderr }
 import server/scenarios { CommandResult, main_host, run_command, start_command }
+import ./batches { long_title }
 import ./plain
 import ./random_maps
 
@@ -101,7 +102,7 @@ test "just the files with a wall and no floor are warned of, once, at any size" 
   is_warned = plain.lacks_floor(levels.join(""), legend)
 
   // The long title puts the levels in different batches, with one between them that has neither.
-  typed = levels.join(each("", "; {"x".repeat(200_000)}\n".repeat(2) + "\n"))
+  typed = levels.join(each("", long_title(batches.usual_size).repeat(2) + "\n"))
   options = "--wall '#' --floor , --blank '~' {each("", "--check", "-s ascii --thing +")}"
   with_tool(() => {
     scenarios.write_file("map", typed)
@@ -131,7 +132,7 @@ test "with both streams together, a map's rows and the report's lines are all wh
   files = List.filled_by(each(1, 2), _ => (each(Sample.all), each(true, false)))
 
   // With the title, a file is shared among the cores. Only the ascii style withholds the twins.
-  title = each("", "; {"x".repeat(200_000)}\n")
+  title = each("", long_title(batches.usual_size))
   style = if files.any(file => file.0 is :twins) { "ascii" } else { "light" }
   with_tool(() => {
     var command = "-s {style} --thing +", maps = "", unfinished = List<Int>()
@@ -361,7 +362,7 @@ test "a result that would change again is withheld whole, but still reported" wi
   key = each("--floor +", "--blank +", "--thing +")
 
   // With the long title, the rooms before the clash would be a batch of their own.
-  title = "; {"x".repeat(each(0, 200_000))}\n"
+  title = long_title(each(0, batches.usual_size))
   typed = leaky + title + sealed + title + twin_rooms
   with_tool(() => {
     scenarios.write_file("twins", typed)
@@ -574,7 +575,8 @@ test "a file is refused whole or read whole, by its first line alone" with scena
   tails: List<List<u8>> = [[0], ['\r', 'x'], ['\r', '\r'], ['\n', 0, '\r', 'x']]
 
   // The filler puts the tail across the end of a read, or beyond the first part of a file.
-  start = concat([heads[each(0..4)], "x".repeat(each(0, 4095, 250_000)), tails[each(0..4)], "\n\n"])
+  filler = "x".repeat(each(0, 4095, batches.usual_size * 5 / 4))
+  start = concat([heads[each(0..4)], filler, tails[each(0..4)], "\n\n"])
   typed = concat([start, sealed])
   with_tool(() => {
     scenarios.write_file("odd", typed)
@@ -599,8 +601,9 @@ test "a file is refused whole or read whole, by its first line alone" with scena
 }
 
 test "naming refused input again doesn't print the rest of it" with scenarios {
+  rest = sealed.repeat(2 * batches.usual_size / sealed.size)
   with_tool(() => {
-    expect run_command("- sealed -", input: "\u{0}\n" + sealed.repeat(30_000)) == CommandResult {
+    expect run_command("- sealed -", input: "\u{0}\n" + rest) == CommandResult {
       exit_code: 2,
       stdout: sealed_tidy,
       stderr: "walltidy: stdin: {not_utf8}\n",
@@ -629,7 +632,7 @@ test "a reader that goes away ends the tool with 141" with scenarios {
 
 test "a collection that several cores share comes out in order" with scenarios {
   // With this title, there are more batches than outputs to hold them.
-  title = "; {"x".repeat(150_000)}\n"
+  title = long_title(batches.usual_size * 3 / 4)
   var expected = ""
   for level in 0..12 {
     (room, line) = ("the room at {5 * level + 3}:2", 5 * level)
@@ -653,7 +656,8 @@ test "a collection that several cores share comes out in order" with scenarios {
 }
 
 test "levels that come one at a time are printed before the input ends" with scenarios {
-  title = "; {"x".repeat(1000)}\n"
+  // The 300 levels come to a batch and a half.
+  title = long_title(batches.usual_size / 200)
   with_tool(() => {
     process = start_command("")
     for _ in 0..300 {
@@ -669,7 +673,7 @@ test "levels that come one at a time are printed before the input ends" with sce
 }
 
 test "large files that are shared out together each start afresh" with scenarios {
-  title = "; {"x".repeat(200_000)}\n"
+  title = long_title(batches.usual_size)
   (typed, tidied) = (title + leaky + "\n|", title + leaky_tidy + "\n│")
   report =
     leaky_report.replace("leaky:3", "big:4").replace("leaky:2", "big:3").replace("2:2", "3:2")
@@ -687,7 +691,7 @@ test "large files that are shared out together each start afresh" with scenarios
 
 test "whichever file call fails, the report covers just the maps that are printed" with scenarios {
   set_time_limit(120s)
-  level = "; {"x".repeat(100_000)}\n" + leaky
+  level = long_title(batches.usual_size / 2) + leaky
   calls_that_work = each(0..16)
   with_tool(files: [("big", level.repeat(5)), ("leaky", leaky)], () => {
     main_host().edit_disk(disk => { disk.failing_calls = [calls_that_work] })
@@ -707,7 +711,7 @@ test "whichever write of the report fails, the maps are finished and the exit co
       Fs, Disk, FileInfo, FileControl = FakeDisk.new(),
       Spares = Shelf.new() {
   // There's a write for each of the three batches, and one for the count.
-  title = "; {"x".repeat(200_000)}\n"
+  title = long_title(batches.usual_size)
   Stdin.input = (title + leaky).repeat(3).into_bytes()
   for _ in 0..each(0..4) { Stderr.write.answer_next(:done) }
   reason = each(FsError.full, FsError.other, FsError.closed)
@@ -741,8 +745,9 @@ test "each level of a collection comes out as the plain version has it alone" (
   var has_wall = false, has_floor = false
   for n, seed in seeds {
     // The long titles put the levels in different batches, and the ends of batches anywhere.
-    long_title = "; é{"x".repeat(100_000 + Int(seed % 100_000))}\n"
-    title = if n % 2 == 0 { long_title } else if n == 1 { "\r\n" } else { " \t\n" }
+    half = batches.usual_size / 2
+    comment = "; é{"x".repeat(half + Int(seed) % half)}\n"
+    title = if n % 2 == 0 { comment } else if n == 1 { "\r\n" } else { " \t\n" }
     level = random_maps.scribble(seed, "---|||+...  @é┼\u{FEFF}\u{A0}") + "\n"
     lines_before = typed.count("\n") + 1
     for gap in plain.leaks(level) {

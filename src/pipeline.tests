@@ -1,5 +1,6 @@
 import system { Disk, FakeDisk, FakeLog, FakeStdout, Fs, Stdout }
 import unix { FileControl, FileInfo }
+import ./batches { long_title }
 import ./spares { Shelf }
 
 // A pipe that fails where it should have ended.
@@ -29,7 +30,8 @@ test "wherever a pipe fails, each room that was reported is counted"
     with Stdin = BrokenPipe { input: [] } {
   // Each level has one gap, and two make a batch.
   levels = each(0..10)
-  Stdin.input = "; {"x".repeat(100_000)}\n---\n|.\n---\n".repeat(levels).into_bytes()
+  level = long_title(batches.usual_size / 2) + "---\n|.\n---\n"
+  Stdin.input = level.repeat(levels).into_bytes()
   totals = tidy_files([Job { path: none, file_name: "stdin", key: Key.empty(), style: none }])
   reported = Stdout.out.count(byte => byte == '\n')
   expect totals.leaking_rooms == reported and reported >= levels - 2
@@ -38,7 +40,8 @@ test "wherever a pipe fails, each room that was reported is counted"
 
 test "a pipe that fails before any floor is found isn't warned of as well"
     with Stdin = BrokenPipe { input: [] } {
-  Stdin.input = "; {"x".repeat(100_000)}\n---\n".repeat(each(1, 3, 9)).into_bytes()
+  level = long_title(batches.usual_size / 2) + "---\n"
+  Stdin.input = level.repeat(each(1, 3, 9)).into_bytes()
   totals = tidy_files([Job { path: none, file_name: "stdin", key: Key.empty(), style: none }])
   expect totals.has_failed_file and Log.lines.size == 1 and not Log.lines[0].contains("floor")
 }
