@@ -10,12 +10,21 @@ fn find(text: Str) -> List<Leak> {
   tracer.find(edit map, cells)
 }
 
-// Describes each gap as "ROOM START SIDE WIDTH".
-fn gaps_in(text: Str) -> List<Text> {
-  find(text).flat_map(leak => leak.gaps.map(gap => {
-    room = "{leak.room.line}:{leak.room.column}"
-    "{room} {gap.start.line}:{gap.start.column} {gap.side.name} {gap.width}"
+// Lists the program's gaps in the form that the plain version does, so that they can be compared.
+pub fn as_plain_gaps(leaks: [Leak]) -> List<plain.Gap> {
+  leaks.flat_map(leak => leak.gaps.map(gap => plain.Gap {
+    room: (leak.room.line, leak.room.column),
+    start: (gap.start.line, gap.start.column),
+    side: gap.side.name,
+    width: gap.width,
   }))
+}
+
+// Describes each gap as "ROOM START SIDE WIDTH", which is short enough to write out in a test.
+fn gaps_in(text: Str) -> List<Text> {
+  as_plain_gaps(find(text)).map(gap => {
+    "{gap.room.0}:{gap.room.1} {gap.start.0}:{gap.start.1} {gap.side} {gap.width}"
+  })
 }
 
 test "doors seal a room" { expect gaps_in("-+--\n|../\n----") == [] }
@@ -63,7 +72,7 @@ test "each kind of blank is a gap in a wall, and nothing else is" {
   symbol =
     Char.of(u32(each(0..0x100) + each(0, 0x1600, 0x2000, 0x3000))) else panic("no such symbol")
   text = "-{symbol}-\n|.|\n---"
-  expect gaps_in(text) == plain.leaks(text)
+  expect as_plain_gaps(find(text)) == plain.leaks(text)
 }
 
 test "a byte-order mark isn't a gap, and doesn't hide a comment" {
@@ -79,17 +88,17 @@ table Palette   | symbols: Str {
 
 test "ragged maps match the plain version" (seed: u32, palette: Palette) {
   text = random_maps.scribble(seed, palette.symbols)
-  expect gaps_in(text) == plain.leaks(text)
+  expect as_plain_gaps(find(text)) == plain.leaks(text)
 }
 
 test "a map of several bands matches the plain version" (seed: u32, palette: Palette) {
   text = random_maps.sprawl(seed, palette.symbols)
-  expect gaps_in(text) == plain.leaks(text)
+  expect as_plain_gaps(find(text)) == plain.leaks(text)
 }
 
 test "a large dungeon matches the plain version" (seed: u32) {
   text = random_maps.dungeon(seed)
-  expect gaps_in(text) == plain.leaks(text)
+  expect as_plain_gaps(find(text)) == plain.leaks(text)
 }
 
 // The next tests know nothing of rooms, labels or pits, but only how to walk off the map.

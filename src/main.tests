@@ -723,16 +723,11 @@ test "whichever write of the report fails, the maps are finished and the exit co
 }
 
 // Words one of the plain version's gaps as the tool would, if its level came after some lines.
-fn report_line(name: Str, lines_before: Int, gap: Str) -> Text {
-  [room, start, side, width] = gap.words().list() else panic("a gap has four parts")
-  (room_at, start_at) = (moved_down(room, lines_before), moved_down(start, lines_before))
-  length = if width == "1" { "" } else { " for {width} cells" }
-  "{name}:{start_at}: the room at {room_at} is open to the {side}{length}\n"
-}
-
-fn moved_down(place: Str, lines: Int) -> Text {
-  (line, some(column)) = place.cut(':') else panic("a place has a column")
-  "{lines + (line.to_int() else panic("a line is a number"))}:{column}"
+fn report_line(name: Str, lines_before: Int, gap: plain.Gap) -> Text {
+  room = "{lines_before + gap.room.0}:{gap.room.1}"
+  start = "{lines_before + gap.start.0}:{gap.start.1}"
+  length = if gap.width == 1 { "" } else { " for {gap.width} cells" }
+  "{name}:{start}: the room at {room} is open to the {gap.side}{length}\n"
 }
 
 test "each level of a collection comes out as the plain version has it alone" (
@@ -741,7 +736,7 @@ test "each level of a collection comes out as the plain version has it alone" (
 ) with scenarios {
   set_time_limit(120s)
   name = if is_piped { "stdin" } else { "levels" }
-  var typed = "", maps = "", gaps = List<Text>(), rooms = Set<Text>()
+  var typed = "", maps = "", gaps = List<Text>(), rooms = Set<(Int, (Int, Int))>()
   var has_wall = false, has_floor = false
   for n, seed in seeds {
     // The long titles put the levels in different batches, and the ends of batches anywhere.
@@ -752,7 +747,7 @@ test "each level of a collection comes out as the plain version has it alone" (
     lines_before = typed.count("\n") + 1
     for gap in plain.leaks(level) {
       gaps.push(report_line(name, lines_before, gap))
-      rooms.add("{n} {gap.cut(' ').0}")
+      rooms.add((n, gap.room))
     }
 
     if plain.Plan.new(level).has(:wall) { has_wall = true }

@@ -189,11 +189,14 @@ pub fn lacks_floor(text: Str, legend: Legend = Map()) -> Bool {
   plan.has(:wall) and not plan.has(:floor)
 }
 
-// Describes each gap as "ROOM START SIDE WIDTH", with the rooms and their gaps in reading order.
-pub fn leaks(text: Str, legend: Legend = Map()) -> List<Text> {
+// `room` and `start` are a line and a column, which count from 1.
+pub data Gap { room: (Int, Int), start: (Int, Int), side: Text, width: Int }
+
+// Returns each gap, with the rooms and their gaps in reading order.
+pub fn leaks(text: Str, legend: Legend = Map()) -> List<Gap> {
   plan = Plan.new(text, legend)
   outside = plan.walk(plan.beyond_edge(), (_, to) => plan.is_blank(to.0, to.1))
-  var done = Set<Cell>(), found = List<Text>()
+  var done = Set<Cell>(), found = List<Gap>()
   for (dot_x, dot_y) in plan.dots() {
     if done.has((dot_x, dot_y)) { continue }
     room = plan.walk([(dot_x, dot_y)], (_, to) => not outside.has(to))
@@ -205,7 +208,7 @@ pub fn leaks(text: Str, legend: Legend = Map()) -> List<Text> {
         var width = 0
         while plan.is_open(room, x + width * along_x, y + width * along_y, dx, dy) { width += 1 }
         if width > 0 {
-          found.push("{dot_y + 1}:{dot_x + 1} {y + 1}:{x + 1} {side} {width}")
+          found.push(Gap { room: (dot_y + 1, dot_x + 1), start: (y + 1, x + 1), side, width })
         }
       }
     }

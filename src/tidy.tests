@@ -1,5 +1,6 @@
 import ./batches { Splitter }
 import ./key { Meaning, Naming }
+import ./leaks { as_plain_gaps }
 import ./plain { Legend }
 import ./random_maps
 import ./report
@@ -167,10 +168,7 @@ test "with any key, the maps and the gaps match the plain version" (
 
   var tidier = Tidier.new(), out = List<u8>()
   found = tidier.tidy(text, key_for(legend), each(none, some(style)), edit out).leaks
-  expect plain.leaks(text, legend) == found.flat_map(leak => leak.gaps.map(gap => {
-    room = "{leak.room.line}:{leak.room.column}"
-    "{room} {gap.start.line}:{gap.start.column} {gap.side.name} {gap.width}"
-  }))
+  expect as_plain_gaps(found) == plain.leaks(text, legend)
 }
 
 test "with any key, floor and walls are found just where the plain version has them" (
