@@ -4,21 +4,15 @@ import tasks
 import unix { FakeStderr, FileControl, FileInfo, Stderr }
 import server/scenarios { CommandResult, main_host, run_command, start_command }
 import ./batches { long_title }
+import ./end_to_end/samples {
+  leaky, leaky_report, leaky_tidy, lone_cr, no_floor, not_utf8, sealed, sealed_tidy, twin_rooms,
+  withheld,
+}
 import ./plain
 import ./random_maps
 
-const sealed = "---\n|.|\n---\n"
-const sealed_tidy = "┌─┐\n│.│\n└─┘\n"
-const leaky = "--  -\n|...|\n|...\n-----\n"
-const leaky_tidy = "┌─  │\n│...│\n│...\n└────\n"
-const leaky_report = """
-  leaky:2:3: the room at 2:2 is open to the north for 2 cells
-  leaky:3:4: the room at 2:2 is open to the east
-
-  """
-
 // The disk starts with `files`, which are `sealed` and `leaky` unless a test needs others.
-fn with_tool(files: [(Str, [u8])] = [("sealed", sealed), ("leaky", leaky)], scene: fn()) {
+pub fn with_tool(files: [(Str, [u8])] = [("sealed", sealed), ("leaky", leaky)], scene: fn()) {
   scenarios.run(main, autostart: false, files: files, scene)
 }
 
@@ -61,57 +55,6 @@ test "the report starts on a new line after a map that has no last newline" with
       stdout: "┌──\n│. \n└──\n┌─┐\n│.│\n└─┘",
       stderr: "a.txt:2:2: the room at 2:2 is open to the east\n\n1 room leaks\n",
     }
-  })
-}
-
-fn no_floor(name: Str) -> Text {
-  "walltidy: {name}: no floor was found, so no room was checked\n"
-}
-
-test "a file with walls and no floor gets a warning, which changes nothing else" with scenarios {
-  (cellar, hall) = ("; Level 1. The cellar\n-- --\n|···|\n-----\n", "---\n|. \n---\n")
-  with_tool(files: [("cellar.txt", cellar), ("hall.txt", hall)], () => {
-    expect run_command("--check", input: "--  -\n| @ |\n-----\n")
-      == CommandResult { stderr: no_floor("stdin") }
-
-    expect run_command("cellar.txt hall.txt") == CommandResult {
-      exit_code: 1,
-      stdout: "; Level 1. The cellar\n┌─ ─┐\n│···│\n└───┘\n┌──\n│. \n└──\n",
-      stderr: no_floor("cellar.txt")
-        + "hall.txt:2:2: the room at 2:2 is open to the east\n1 room leaks\n",
-    }
-
-    expect run_command("--wall '#'", input: "####\n#,,#\n####")
-      == CommandResult { stdout: "┌──┐\n│,,│\n└──┘", stderr: "\n" + no_floor("stdin") }
-  })
-}
-
-// With the key below, the third and fourth have a wall, and only the last has any floor.
-const warning_levels: List<Text> = [
-  " \t; a-b. ,#┼\n",
-  "+/@· ~\n",
-  "x; #\n",
-  "\t┼\n",
-  " ~,\n",
-]
-
-test "just the files with a wall and no floor are warned of, once, at any size" with scenarios {
-  set_time_limit(120s)
-  legend: plain.Legend = Map.of_pairs([('#', :wall), (',', :floor), ('~', :blank)])
-  levels = List.filled_by(2, _ => warning_levels[each(0..warning_levels.size)])
-  is_warned = plain.lacks_floor(levels.join(""), legend)
-
-  // The long title puts the levels in different batches, with one between them that has neither.
-  typed = levels.join(each("", long_title(batches.usual_size).repeat(2) + "\n"))
-  options = "--wall '#' --floor , --blank '~' {each("", "--check", "-s ascii --thing +")}"
-  with_tool(() => {
-    scenarios.write_file("map", typed)
-    result = run_command("{options} map sealed - map", input: typed)
-    expect result.stderr.lines()
-        .filter(line => line.starts_with("walltidy"))
-        .map(line => line + "\n")
-      == if is_warned { [no_floor("map"), no_floor("stdin"), no_floor("map")] } else { [] }
-    expect result.exit_code == Int(not plain.leaks(levels.join("\n"), legend).is_empty())
   })
 }
 
@@ -337,24 +280,10 @@ test "the ascii style covers every file" with scenarios {
   })
 }
 
-const twin_rooms = "--------\n|..||..|\n--------\n"
-
-fn withheld(name: Str) -> Text {
-  "walltidy: {name}: not printed, since with + as neither a wall nor a door, "
-    + "tidying again would change it\n"
-}
-
 test "the file after one that's withheld is still printed" with scenarios {
   with_tool(files: [("twins.txt", twin_rooms), ("cell.txt", sealed)], () => {
     expect run_command("--style ascii --thing + twins.txt cell.txt")
       == CommandResult { exit_code: 2, stdout: "+-+\n|.|\n+-+\n", stderr: withheld("twins.txt") }
-  })
-}
-
-test "a file that's withheld isn't warned of as well" with scenarios {
-  with_tool(() => {
-    expect run_command("-s ascii --thing +", input: twin_rooms.replace(".", " "))
-      == CommandResult { exit_code: 2, stderr: withheld("stdin") }
   })
 }
 
@@ -538,87 +467,6 @@ test "a missing file and an empty one add no line between the other files' maps"
         + "walltidy: \"missing.txt\": no such file or folder\n"
         + "\n1 room leaks\n",
     }
-  })
-}
-
-const not_utf8 = "it looks like UTF-16 or binary data, so save it as UTF-8"
-const lone_cr = "lines can't end in CR alone, so save it with LF or CR LF"
-
-test "a file whose lines end in CR alone is refused" with scenarios {
-  with_tool(() => {
-    expect run_command("--check", input: "; Crypt\r----\r|.. \r----\r")
-      == CommandResult { exit_code: 2, stderr: "walltidy: stdin: {lone_cr}\n" }
-  })
-}
-
-test "UTF-16 is refused, and the other files are still done" with scenarios {
-  wide = "----\r\n|..|\r\n----\r\n".char_list().map(symbol => "{symbol}\u{0}").join("")
-  with_tool(files: [("wide.txt", wide), ("good.txt", sealed)], () => {
-    expect run_command("wide.txt good.txt") == CommandResult {
-      exit_code: 2,
-      stdout: sealed_tidy,
-      stderr: "walltidy: wide.txt: {not_utf8}\n",
-    }
-  })
-}
-
-test "after the first line, a CR or a zero byte is a blank" with scenarios {
-  with_tool(() => {
-    expect run_command("", input: " ----\r\r\n\r|..|\r\n\u{0}----\r\n")
-      == CommandResult { stdout: " ┌──┐\r\r\n\r│..│\r\n\u{0}└──┘\r\n" }
-  })
-}
-
-test "a file is refused whole or read whole, by its first line alone" with scenarios {
-  set_time_limit(120s)
-  heads: List<List<u8>> = [[], [0xFF, 0xFE], [0xFE, 0xFF], ['\r']]
-  tails: List<List<u8>> = [[0], ['\r', 'x'], ['\r', '\r'], ['\n', 0, '\r', 'x']]
-
-  // The filler puts the tail across the end of a read, or beyond the first part of a file.
-  filler = "x".repeat(each(0, 4095, batches.usual_size * 5 / 4))
-  start = concat([heads[each(0..4)], filler, tails[each(0..4)], "\n\n"])
-  typed = concat([start, sealed])
-  with_tool(() => {
-    scenarios.write_file("odd", typed)
-    for (name, is_drawn, result) in [
-      ("odd", true, run_command("sealed odd sealed")),
-      ("odd", false, run_command("--check odd")),
-      ("stdin", true, run_command("sealed - sealed", input: typed)),
-      ("stdin", false, run_command("--check", input: typed)),
-    ] {
-      if plain.refusal(typed) is some(word) {
-        expect result == CommandResult {
-          exit_code: 2,
-          stdout: if is_drawn { sealed_tidy + sealed_tidy } else { "" },
-          stderr: "walltidy: {name}: {if word == "CR" { lone_cr } else { not_utf8 }}\n",
-        }
-      } else {
-        tidied = concat([sealed_tidy, start, sealed_tidy, sealed_tidy]).utf8_lossy()
-        expect result == CommandResult { stdout: if is_drawn { tidied } else { "" } }
-      }
-    }
-  })
-}
-
-test "naming refused input again doesn't print the rest of it" with scenarios {
-  rest = sealed.repeat(2 * batches.usual_size / sealed.size)
-  with_tool(() => {
-    expect run_command("- sealed -", input: "\u{0}\n" + rest) == CommandResult {
-      exit_code: 2,
-      stdout: sealed_tidy,
-      stderr: "walltidy: stdin: {not_utf8}\n",
-    }
-  })
-}
-
-test "refused input that stays open doesn't hold up a missing file or the next" with scenarios {
-  with_tool(() => {
-    process = start_command("- missing.txt sealed")
-    process.type_text("-\u{0}-\u{0}-\u{0}\n\u{0}")
-    expect process.wait_for_exit(1m) == 2
-    expect process.stdout() == sealed_tidy
-    expect process.stderr()
-      == "walltidy: stdin: {not_utf8}\nwalltidy: \"missing.txt\": no such file or folder\n"
   })
 }
 
