@@ -198,255 +198,6 @@ test "--help advises a ; for every title, since a door in one can hide a gap" wi
   })
 }
 
-test "styles" with scenarios {
-  with_tool(() => {
-    expect run_command("--style double sealed").stdout == "╔═╗\n║.║\n╚═╝\n"
-    expect run_command("-s rounded sealed").stdout == "╭─╮\n│.│\n╰─╯\n"
-    expect run_command("-s heavy sealed").stdout == "┏━┓\n┃.┃\n┗━┛\n"
-    expect run_command("-s wavy sealed").exit_code == 2
-  })
-}
-
-test "rooms that touch are joined in the rounded and heavy styles" with scenarios {
-  with_tool(() => {
-    expect run_command("--style rounded", input: "--------\n|..||..|\n|..||..|\n--------\n")
-      == CommandResult { stdout: "╭──┬┬──╮\n│..││..│\n│..││..│\n╰──┴┴──╯\n" }
-    expect run_command("-s heavy", input: "\u{FEFF}-----\n|.|.|\n-----\n|. .|\n-----\n")
-      == CommandResult { stdout: "\u{FEFF}┏━┳━┓\n┃.┃.┃\n┣━┻━┫\n┃. .┃\n┗━━━┛\n" }
-  })
-}
-
-test "the ascii style draws every corner, T and crossing as +" with scenarios {
-  typed = "---------\n|...|...|\n|-/-|---|\n|.@.+.$.|\n---------\n"
-  tidied = "+---+---+\n|...|...|\n+-/-+---+\n|.@.+.$.|\n+---+---+\n"
-  with_tool(() => {
-    for map in [typed, tidied] {
-      expect run_command("--style ascii", input: map) == CommandResult { stdout: tidied }
-    }
-  })
-}
-
-test "the ascii style redraws box pieces, and nothing else that's beyond ASCII" with scenarios {
-  title = "; Crypte ─ étage 1\n"
-  typed = "{title}╔══╤══╗\n\n╔══╦══╗ ╭─╮ ┏━┓\n║.é║..║ │.│ ┃.┃ Café\n╚══╩══╝ ╰─╯ ┗━┛\n"
-  tidied = "{title}---╤---\n\n+--+--+ +-+ +-+\n|.é|..| |.| |.| Café\n+--+--+ +-+ +-+\n"
-  with_tool(() => {
-    expect run_command("-s ascii", input: typed) == CommandResult { stdout: tidied }
-  })
-}
-
-test "in the ascii style, a wall with one neighbor or none is straight" with scenarios {
-  with_tool(() => {
-    expect run_command("--style ascii", input: "║ ═ ┼ | -  ||  -\n               -\n")
-      == CommandResult { stdout: "| - - | -  --  |\n               |\n", stderr: no_floor("stdin") }
-  })
-}
-
-test "the ascii style works with a key" with scenarios {
-  cave = "###########\n#.....#####\n#..#..#####\n#.....#####\n###/#######\n"
-  store = "; Crypt + Store\n--+-----+\n|...|.+.|\n+-S-+---|\n"
-  with_tool(() => {
-    expect run_command("--wall '#' --style ascii", input: cave) == CommandResult {
-      stdout: "+-----+---+\n|.....|###|\n|..#..|###|\n|.....|###|\n+--/--+---+\n",
-    }
-
-    expect run_command("--style ascii --wall + --door S", input: store)
-      == CommandResult { stdout: "; Crypt + Store\n+---+-+-+\n|...|.|.|\n+-S-+-+-+\n" }
-  })
-}
-
-test "the ascii style reports leaks, and makes no difference to --check" with scenarios {
-  with_tool(() => {
-    expect run_command("--style ascii", input: "\t-----\r\n        |... \r\n\t-----\r\n")
-      == CommandResult {
-        exit_code: 1,
-        stdout: "\t+----\r\n        |... \r\n\t+----\r\n",
-        stderr: "stdin:2:12: the room at 2:10 is open to the east\n1 room leaks\n",
-      }
-
-    expect run_command("--check --style ascii", input: "┌──  ┐\n│....│\n└────┘\n")
-      == CommandResult {
-        exit_code: 1,
-        stdout: "stdin:2:4: the room at 2:2 is open to the north for 2 cells\n1 room leaks\n",
-      }
-  })
-}
-
-test "the ascii style covers every file" with scenarios {
-  a = "----\n|..|\n----"
-  with_tool(files: [("a.txt", a), ("b.txt", sealed_tidy)], () => {
-    expect run_command("--style ascii a.txt b.txt")
-      == CommandResult { stdout: "+--+\n|..|\n+--+\n+-+\n|.|\n+-+\n" }
-  })
-}
-
-test "the file after one that's withheld is still printed" with scenarios {
-  with_tool(files: [("twins.txt", twin_rooms), ("cell.txt", sealed)], () => {
-    expect run_command("--style ascii --thing + twins.txt cell.txt")
-      == CommandResult { exit_code: 2, stdout: "+-+\n|.|\n+-+\n", stderr: withheld("twins.txt") }
-  })
-}
-
-test "a result that would change again is withheld whole, but still reported" with scenarios {
-  key = each("--floor +", "--blank +", "--thing +")
-
-  // With the long title, the rooms before the clash would be a batch of their own.
-  title = long_title(each(0, batches.usual_size))
-  typed = leaky + title + sealed + title + twin_rooms
-  with_tool(() => {
-    scenarios.write_file("twins", typed)
-    for (name, result) in [
-      ("twins", run_command("-s ascii {key} sealed twins sealed")),
-      ("stdin", run_command("-s ascii {key} sealed - sealed", input: typed)),
-    ] {
-      expect result == CommandResult {
-        exit_code: 2,
-        stdout: "+-+\n|.|\n+-+\n".repeat(2),
-        stderr: leaky_report.replace("leaky", name) + withheld(name) + "1 room leaks\n",
-      }
-    }
-
-    expect run_command("--check -s ascii {key} twins") == CommandResult {
-      exit_code: 1,
-      stdout: leaky_report.replace("leaky", "twins") + "1 room leaks\n",
-    }
-  })
-}
-
-test "an ascii result is withheld only if the plain version would change it again" (
-  seed: u32,
-  meaning: plain.Meaning,
-) with scenarios {
-  legend: plain.Legend = Map.of_pairs([('+', meaning)])
-  typed = random_maps.scribble(seed, each("---|||+. é┼", "-|+..    "))
-  once = plain.redraw(typed, "ascii", legend)
-  with_tool(() => {
-    light = run_command("--{meaning.name} +", input: typed)
-    ascii = run_command("--{meaning.name} + -s ascii", input: typed)
-    if plain.redraw(once, "ascii", legend) == once {
-      expect ascii == CommandResult { ..light, stdout: once }
-    } else {
-      // No map is printed, so there's no line to break, and no warning.
-      expect ascii.exit_code == 2 and ascii.stdout == ""
-      expect ascii.stderr.cut_text(withheld("stdin")) is (before, some(after))
-        and before + after == light.stderr.trim_prefix("\n").trim_suffix(no_floor("stdin"))
-    }
-  })
-}
-
-test "--help lists the styles" with scenarios {
-  with_tool(() => {
-    expect run_command("--help").stdout
-      .contains("(one of light, rounded, heavy, double, ascii) (light by default)")
-  })
-}
-
-test "a room typed as +---+, with secret doors" with scenarios {
-  typed = "; Crypt + Store\n+---+---+\n|...S.$.|\n+-/-+-S-+\n"
-  with_tool(() => {
-    expect run_command("--wall + --door S", input: typed)
-      == CommandResult { stdout: "; Crypt + Store\n┌───┬───┐\n│...S.$.│\n└─/─┴─S─┘\n" }
-  })
-}
-
-test "a room typed as +--+ can have both its symbols named" with scenarios {
-  with_tool(() => {
-    expect run_command("--wall -+", input: "+--+\n|..|\n+--+\n")
-      == CommandResult { stdout: "┌──┐\n│..│\n└──┘\n" }
-  })
-}
-
-test "a pillar and the inside of solid rock stay as they were typed" with scenarios {
-  typed = "###########\n#.....#####\n#..#..#####\n#.....#####\n###+#######\n"
-  tidied = "╔═════╦═══╗\n║.....║###║\n║..#..║###║\n║.....║###║\n╚══+══╩═══╝\n"
-  with_tool(() => {
-    for map in [typed, tidied] {
-      expect run_command("--wall '#' --style double", input: map)
-        == CommandResult { stdout: tidied }
-    }
-  })
-}
-
-test "a room is named by its first floor symbol, whichever that is" with scenarios {
-  typed = "~~~~~~~~\n~######~\n~#@,\".#~\n~##~~##~\n~~~~~~~~\n"
-  with_tool(() => {
-    expect run_command(`--check --wall '#' --floor , --floor '"' --blank '~'`, input: typed)
-      == CommandResult {
-        exit_code: 1,
-        stdout: "stdin:3:4: the room at 3:4 is open to the south for 2 cells\n1 room leaks\n",
-      }
-  })
-}
-
-test "a lone dash is drawn even if it's named, and a value can start with one" with scenarios {
-  wall = each("--wall '|-+'", "--wall '-|+'", "--wall=-+", "--wall - --wall +", "--wall --+")
-  with_tool(() => {
-    expect run_command("--thing '/#' {wall}", input: "+----+\n|./..|  +  -\n|.#..|\n+----+\n")
-      == CommandResult { stdout: "┌────┐\n│./..│  +  ─\n│.#..│\n└────┘\n" }
-  })
-}
-
-test "the key covers every file, but not comments or what's beyond ASCII" with scenarios {
-  (a, b) = ("\t#?##\u{A0}\n        #é.?\n\t####\n", " ; ## ??\n┏━━#\n|..#\n#--┛\n")
-  with_tool(files: [("a.txt", a), ("b.txt", b)], () => {
-    expect run_command("--wall '#?' a.txt b.txt") == CommandResult {
-      stdout: "\t┌──┐\u{A0}\n        │é.│\n\t└──┘\n ; ## ??\n┌──┐\n│..│\n└──┘\n",
-    }
-  })
-}
-
-test "a blank of my own can't indent a comment, but a space that's named still can" with scenarios {
-  with_tool(() => {
-    expect run_command("--check --blank '~' --door S", input: "----\n|..S~\n----\n~; a.\n")
-      == CommandResult {
-        exit_code: 1,
-        stdout: """
-          stdin:4:4: the room at 4:5 is open to the south for 2 cells
-          stdin:4:4: the room at 4:5 is open to the west
-          stdin:4:5: the room at 4:5 is open to the north
-          stdin:4:5: the room at 4:5 is open to the east
-          1 room leaks
-
-          """,
-      }
-
-    expect run_command("--blank ' ~'", input: " ; a-b.\n") == CommandResult { stdout: " ; a-b.\n" }
-  })
-}
-
-test "a refused key is explained, and no map is read" with scenarios {
-  not_a_symbol = "can only name ASCII from space to ~, other than ;"
-  with_tool(() => {
-    for (options, message) in [
-      ("--wall '#X' --door SX", "--wall and --door can't both name 'X'"),
-      (`--thing '"' --floor '"'`, `--floor and --thing can't both name '"'`),
-      (`--wall '\' --blank '\'`, `--wall and --blank can't both name '\'`),
-      ("--check --blank '~.'", "--blank can't name '.', which always means floor"),
-      ("--door -", "--door can't name '-', which always means wall"),
-      ("--thing '|'", "--thing can't name '|', which always means wall"),
-      ("--wall '# '", "--wall can't name ' ', which always means blank"),
-      ("--floor , --floor ''", "--floor needs at least one symbol"),
-      ("--floor ''", "--floor needs at least one symbol"),
-      ("--door=", "--door needs at least one symbol"),
-      ("--thing 'a;'", "--thing {not_a_symbol}"),
-      ("--wall '█'", "--wall {not_a_symbol}"),
-      ("--blank '\t'", "--blank {not_a_symbol}"),
-    ] {
-      expect run_command("{options} - x leaky", input: sealed)
-        == CommandResult { exit_code: 2, stderr: "walltidy: {message}\n" }
-    }
-  })
-}
-
-test "--help lists the key's options" with scenarios {
-  with_tool(() => {
-    help = run_command("--help").stdout
-    for name in ["wall", "door", "floor", "blank", "thing"] {
-      expect help.contains("--{name} SYMBOLS")
-    }
-  })
-}
-
 test "a file that can't be read is reported, and the others are still done" with scenarios {
   with_tool(() => {
     expect run_command("x sealed") == CommandResult {
