@@ -2,11 +2,11 @@
 //
 // Prints dungeon maps with their walls neatly joined, and reports the rooms that leak.
 import cli
-import io
 import printf
 import system
 import ./key { Key, Meaning, Naming }
 import ./pipeline { Job }
+import ./printer { Printer }
 import ./report
 import ./spares { Shelf, Spares }
 import ./style { Style }
@@ -63,7 +63,9 @@ fn Options.namings(self) -> List<Naming> {
 
 fn run(options: Options) -> u8 {
   key = Key.new(options.namings()) catch refusal {
-    return io.report(exit_trouble, "walltidy: {system.unquoted_line(refusal.message())}")
+    var printer = Printer.new()
+    printer.print_message(system.unquoted_line(refusal.message()))
+    return exit_trouble
   }
 
   var files = options.files.map(file => file.file())
@@ -81,7 +83,7 @@ fn run(options: Options) -> u8 {
   has_lost_summary =
     has_leaks and not totals.printer.print_report(report.summary(totals.leaking_rooms), style)
   if totals.has_lost_report or has_lost_summary {
-    totals.printer.print_message("walltidy: the report is incomplete")
+    totals.printer.print_message("the report is incomplete")
     return exit_trouble
   }
 
@@ -95,7 +97,7 @@ fn main() -> u8 {
     // would.
     if lost.cause.reason is :closed { return 141 }
     var printer = copy lost.printer
-    printer.print_message("walltidy: the output is incomplete: {lost.cause}")
+    printer.print_message("the output is incomplete: {lost.cause}")
     exit_trouble
   }
 }

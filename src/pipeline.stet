@@ -121,12 +121,12 @@ fn Totals.add(edit self, job: Job, printed: Printed) {
   if printed.failure is some(failure) {
     @has_failed_file = true
     @printer.print_message(match failure {
-      :unreadable(cause) => "walltidy: {cause}"
-      :refused(refusal) => "walltidy: {system.unquoted_line(job.file_name)}: {refusal.message}"
-      :withheld => "walltidy: {system.unquoted_line(job.file_name)}: {why_withheld}"
+      :unreadable(cause) => "{cause}"
+      :refused(refusal) => "{system.unquoted_line(job.file_name)}: {refusal.message}"
+      :withheld => "{system.unquoted_line(job.file_name)}: {why_withheld}"
     })
   } else if printed.contents is :only_walls {
-    @printer.print_message("walltidy: {system.unquoted_line(job.file_name)}: {why_unchecked}")
+    @printer.print_message("{system.unquoted_line(job.file_name)}: {why_unchecked}")
   }
 
   // Without this, the next file's first row would be pushed to the right.

@@ -33,9 +33,10 @@ pub fn Printer.print_report(edit self, text: Str, style: Style?) -> Bool {
   true
 }
 
+// Tells the user of some trouble, or warns them, under the program's name.
 pub fn Printer.print_message(edit self, message: LogLine) {
   if @row is :unfinished { _ = @write_stderr("") }  // There's nowhere to report a failure.
-  Log.line(message)
+  Log.line("walltidy: {message}")
 }
 
 // Starts on a line of its own.
