@@ -7,7 +7,6 @@ import system
 import ./key { Key, Meaning, Naming }
 import ./pipeline { Job }
 import ./printer { Printer }
-import ./report
 import ./spares { Shelf, Spares }
 import ./style { Style }
 
@@ -62,8 +61,8 @@ fn Options.namings(self) -> List<Naming> {
 }
 
 fn run(options: Options) -> u8 {
+  var printer = Printer.new()
   key = Key.new(options.namings()) catch refusal {
-    var printer = Printer.new()
     printer.print_message(system.unquoted_line(refusal.message()))
     return exit_trouble
   }
@@ -72,22 +71,22 @@ fn run(options: Options) -> u8 {
   if files.is_empty() { files.push(none) }
 
   style = if options.check { none } else { some(options.style) }
-  var totals = pipeline.tidy_files(files.map(file => Job {
+  jobs = files.map(file => Job {
     path: file?.path(),
     file_name: printf.replace_control_chars(file?.text() else "stdin"),
     key,
     style,
-  }))
+  })
 
-  has_leaks = totals.leaking_rooms > 0
-  has_lost_summary =
-    has_leaks and not totals.printer.print_report(report.summary(totals.leaking_rooms), style)
-  if totals.has_lost_report or has_lost_summary {
-    totals.printer.print_message("the report is incomplete")
-    return exit_trouble
+  var ledger = pipeline.tidy_files(jobs, printer)
+  ledger.print_summary(style)
+  if ledger.has_trouble() {
+    exit_trouble
+  } else if ledger.leaking_rooms > 0 {
+    exit_leaks
+  } else {
+    0
   }
-
-  if totals.has_failed_file { exit_trouble } else if has_leaks { exit_leaks } else { 0 }
 }
 
 fn main() -> u8 {

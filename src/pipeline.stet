@@ -4,11 +4,11 @@ import io
 import net { ThisCore }
 import system { Stdin }
 import ./batches { Splitter }
-import ./contents { Contents }
+import ./failure { Failure }
 import ./first_line { FirstLine, Refusal }
 import ./key { Key }
+import ./ledger { Ledger }
 import ./printer { Printer }
-import ./report
 import ./spares { Output, Spares }
 import ./style { Style }
 import ./tidy { Tidied }
@@ -67,90 +67,31 @@ fn work(job: Job, take output: Output, fill: fn(edit List<u8>) -> (Size, Size)) 
   done
 }
 
-// A huge level's report would otherwise take more memory than the level.
-const leaks_per_print = 256
-
-type Failure = unreadable(io.Error) | refused(Refusal) | withheld
-
-const why_withheld: LogLine =
-  "not printed, since with + as neither a wall nor a door, tidying again would change it"
-
-const why_unchecked: LogLine = "no floor was found, so no room was checked"
-
-// What has been printed of one file. `failure` says why the rest of it wasn't.
-data Printed {
-  lines: Int = 0,
-  contents: Contents = :neither,
-  leaking_rooms: Int = 0,
-  printer: Printer = Printer.new(),
-  has_lost_report: Bool = false,
-  failure: Failure? = none,
-}
-
-fn Printed.add(edit self, job: Job, take done: Done) {
-  @printer.print(done.output.bytes[done.start..done.end])
-  if done.is_withheld { @failure = :withheld }
-  leaks = done.tidied.leaks
-  for some_leaks in leaks.chunks(leaks_per_print) {
-    text = report.describe(job.file_name, @lines, some_leaks)
-    if not @printer.print_report(text, job.style) { @has_lost_report = true }
-  }
-
-  @lines += done.tidied.lines
-  @contents = @contents.plus(done.tidied.contents)
-  @leaking_rooms += leaks.size
+fn print_batch(edit ledger: Ledger, job: Job, take done: Done) {
+  ledger.add_batch(job.file_name, done.output.bytes[done.start..done.end], done.tidied, job.style)
+  if done.is_withheld { ledger.fail_file(:withheld) }
   Spares.keep_output(done.output)
 }
 
-// What has been printed of the files that are finished.
-pub data Totals {
-  files_left: Int,
-  printer: Printer = Printer.new(),
-  leaking_rooms: Int = 0,
-  has_failed_file: Bool = false,
-  has_lost_report: Bool = false,
-}
-
-fn Totals.add(edit self, job: Job, printed: Printed) {
-  @files_left -= 1
-  @printer = printed.printer
-  @leaking_rooms += printed.leaking_rooms
-  if printed.has_lost_report { @has_lost_report = true }
-
-  // The other files are still worth doing.
-  if printed.failure is some(failure) {
-    @has_failed_file = true
-    @printer.print_message(match failure {
-      :unreadable(cause) => "{cause}"
-      :refused(refusal) => "{system.unquoted_line(job.file_name)}: {refusal.message}"
-      :withheld => "{system.unquoted_line(job.file_name)}: {why_withheld}"
-    })
-  } else if printed.contents is :only_walls {
-    @printer.print_message("{system.unquoted_line(job.file_name)}: {why_unchecked}")
-  }
-
-  // Without this, the next file's first row would be pushed to the right.
-  if @files_left > 0 { @printer.finish_row() }
-}
-
-pub fn tidy_files(jobs: [Job]) -> Totals {
+pub fn tidy_files(jobs: [Job], printer: Printer) -> Ledger {
   // Any other write could put its text on a map's row. `Log` covers all of standard error.
   claim never uses Stdout except [Printer.print]
   claim never uses Log except [Printer.print_report, Printer.print_message]
 
-  var totals = Totals { files_left: jobs.size }
+  var ledger = Ledger.new(printer, jobs.size)
   stdin_end = size_if_written_to(jobs)
-  while totals.files_left > 0 {
-    rest = jobs.last_items(totals.files_left)
+  while ledger.files_left > 0 {
+    rest = jobs.last_items(ledger.files_left)
     large = open_large_files(rest)
     if large.is_empty() {
-      totals.add(rest[0], tidy_stream(rest[0], rest[1..], stdin_end))
+      ledger = tidy_stream(rest[0], rest[1..], stdin_end, ledger)
+      ledger.finish_file(rest[0].file_name)
     } else {
-      totals = tidy_parts(large, rest, totals)
+      ledger = tidy_parts(large, rest, ledger)
     }
   }
 
-  totals
+  ledger
 }
 
 // With a failure, none of it is to be read, and its size counts as 0.
@@ -207,8 +148,8 @@ fn refusal_of(file: io.File) -> Refusal? {
 data Part { index: Size, number: Size, is_last: Bool }
 
 // Reading takes about as long as tidying, so each core reads its own parts of the files.
-fn tidy_parts(files: [LargeFile], jobs: [Job], before: Totals) -> Totals {
-  (progress, _) = cores.fold_stream(
+fn tidy_parts(files: [LargeFile], jobs: [Job], take before: Ledger) -> Ledger {
+  (after, _) = cores.fold_stream(
     (0, 0),
     (edit next) => {
       (index, number) = next
@@ -217,15 +158,15 @@ fn tidy_parts(files: [LargeFile], jobs: [Job], before: Totals) -> Totals {
       some((Part { index, number, is_last }, try spares.wait_for_output(ThisCore.me())))
     },
     :in_order,
-    Progress { totals: before },
+    before,
     (take lent) => {
       (part, output) = take lent
       work_on_part(jobs[part.index], files[part.index], part, output)
     },
-    (edit progress, take done) => progress.add(jobs[done.part.index], done),
+    (edit ledger, take done) => print_part(edit ledger, jobs[done.part.index], done),
   )
 
-  progress.totals
+  after
 }
 
 // A failure is passed along in its turn, so that it doesn't stop the other files.
@@ -247,13 +188,11 @@ fn work_on_part(job: Job, large: LargeFile, part: Part, take output: Output) -> 
   PartDone { part, done, failure }
 }
 
-type Progress { totals: Totals, current: Printed = Printed {} }
-
-fn Progress.add(edit self, job: Job, take finished: PartDone) {
+fn print_part(edit ledger: Ledger, job: Job, take finished: PartDone) {
   PartDone { part, done, failure } = take finished
-  if @current.failure is none { @current.failure = failure }
-  if @current.failure is none { @current.add(job, done) } else { Spares.keep_output(done.output) }
-  if part.is_last { @totals.add(job, replace(edit @current, Printed {})) }
+  if failure is some(cause) { ledger.fail_file(cause) }
+  print_batch(edit ledger, job, done)
+  if part.is_last { ledger.finish_file(job.file_name) }
 }
 
 // A failure just ends the stream, since a fold that fails would drop the count of what it printed.
@@ -337,34 +276,35 @@ fn stdin_position(file: io.File) -> Size {
   at
 }
 
-fn tidy_stream(job: Job, later: [Job], stdin_end: Int?) -> Printed {
+fn tidy_stream(job: Job, later: [Job], stdin_end: Int?, take before: Ledger) -> Ledger {
+  var ledger = before
   (reader, _file) = job.open(stdin_end) catch cause {
-    return Printed { failure: :unreadable(cause) }
+    ledger.fail_file(:unreadable(cause))
+    return ledger
   }
 
   splitter = Splitter.new(if job.is_held_whole() { Size.largest() } else { batches.usual_size })
-  var stream = Stream { reader, first_line: FirstLine.new(), splitter }, first = Printed {}
+  var stream = Stream { reader, first_line: FirstLine.new(), splitter }
 
   // Most maps are one batch, which is done before other cores could be started.
-  if stream.next() is some(batch) { first.add(job, work_on_batch(job, batch)) }
+  if stream.next() is some(batch) { print_batch(edit ledger, job, work_on_batch(job, batch)) }
   if stream.failure is some(:refused(_)) {
     stream.discard_rest(job, later) catch _ {}  // The refusal is the trouble to report.
   }
 
-  if stream.has_ended {
-    return Printed { ..first, failure: stream.failure else first.failure }
+  if not stream.has_ended {
+    (ledger, stream) = cores.fold_stream(
+      stream,
+      Stream.next,
+      :in_order,
+      ledger,
+      (take batch) => work_on_batch(job, batch),
+      (edit so_far, take done) => print_batch(edit so_far, job, done),
+    )
   }
 
-  (all_printed, ended) = cores.fold_stream(
-    stream,
-    Stream.next,
-    :in_order,
-    first,
-    (take batch) => work_on_batch(job, batch),
-    (edit printed, take done) => printed.add(job, done),
-  )
-
-  Printed { ..all_printed, failure: ended.failure }
+  if stream.failure is some(failure) { ledger.fail_file(failure) }
+  ledger
 }
 
 fn work_on_batch(job: Job, take batch: Batch) -> Done {

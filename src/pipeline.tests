@@ -26,22 +26,27 @@ BrokenPipe is Stdin {
 with Spares = Shelf.new(), Stdout = FakeStdout.new(), Log = FakeLog.new()
 with Fs, Disk, FileInfo, FileControl = FakeDisk.new()
 
+fn check_stdin() -> Ledger {
+  job = Job { path: none, file_name: "stdin", key: Key.empty(), style: none }
+  tidy_files([job], Printer.new())
+}
+
 test "wherever a pipe fails, each room that was reported is counted"
     with Stdin = BrokenPipe { input: [] } {
   // Each level has one gap, and two make a batch.
   levels = each(0..10)
   level = long_title(batches.usual_size / 2) + "---\n|.\n---\n"
   Stdin.input = level.repeat(levels).into_bytes()
-  totals = tidy_files([Job { path: none, file_name: "stdin", key: Key.empty(), style: none }])
+  ledger = check_stdin()
   reported = Stdout.out.count(byte => byte == '\n')
-  expect totals.leaking_rooms == reported and reported >= levels - 2
-  expect totals.has_failed_file and Log.lines.size == 1
+  expect ledger.leaking_rooms == reported and reported >= levels - 2
+  expect ledger.has_trouble() and Log.lines.size == 1
 }
 
 test "a pipe that fails before any floor is found isn't warned of as well"
     with Stdin = BrokenPipe { input: [] } {
   level = long_title(batches.usual_size / 2) + "---\n"
   Stdin.input = level.repeat(each(1, 3, 9)).into_bytes()
-  totals = tidy_files([Job { path: none, file_name: "stdin", key: Key.empty(), style: none }])
-  expect totals.has_failed_file and Log.lines.size == 1 and not Log.lines[0].contains("floor")
+  ledger = check_stdin()
+  expect ledger.has_trouble() and Log.lines.size == 1 and not Log.lines[0].contains("floor")
 }

@@ -8,12 +8,12 @@ import ./style { Style }
 // that's unfinished may be broken off on standard error.
 type Row = finished | unfinished | broken_off
 
-pub type Printer { row: Row }
+// A run has one printer, since it has to know how the last row ended.
+pub type Printer { row: Row = :finished, pub readonly has_lost_report: Bool = false }
 
 pub data OutputLost { cause: io.Error, printer: Printer }
 
-// Any row that was printed before has to have been finished.
-pub fn Printer.new() -> Printer { Printer { row: :finished } }
+pub fn Printer.new() -> Printer { Printer {} }
 
 pub fn Printer.print(edit self, bytes: [u8]) {
   last = bytes.last() else return
@@ -25,12 +25,15 @@ pub fn Printer.finish_row(edit self) {
   if @row is not :finished { @print("\n") }
 }
 
-// The report stays out of standard output if the map is going there. Returns false if standard
-// error lost it, since the maps are still worth finishing. A reader that went away didn't want it.
-pub fn Printer.print_report(edit self, text: Str, style: Style?) -> Bool {
-  if style is not none { return @write_stderr(text) is :done | :failed(:closed) }
-  @print(text)
-  true
+// The report stays out of standard output if the map is going there. If standard error loses it,
+// that's only noted, since the maps are still worth finishing. A reader that went away didn't want
+// it.
+pub fn Printer.print_report(edit self, text: Str, style: Style?) {
+  if style is none {
+    @print(text)
+  } else if @write_stderr(text) is not :done | :failed(:closed) {
+    @has_lost_report = true
+  }
 }
 
 // Tells the user of some trouble, or warns them, under the program's name.
