@@ -4,7 +4,6 @@ import ./contents { Contents }
 import ./failure { Failure }
 import ./printer { Printer }
 import ./report
-import ./style { Style }
 import ./tidy { Tidied }
 
 // A huge level's report would otherwise take more memory than the level.
@@ -29,11 +28,11 @@ pub fn Ledger.new(printer: Printer, file_count: Int) -> Ledger {
 }
 
 // Prints the maps and the leaks of the current file's next batch, unless that file has failed.
-pub fn Ledger.add_batch(edit self, file_name: Str, maps: [u8], tidied: Tidied, style: Style?) {
+pub fn Ledger.add_batch(edit self, file_name: Str, maps: [u8], tidied: Tidied) {
   if @current.failure is not none { return }
   @printer.print(maps)
   for leaks in tidied.leaks.chunks(leaks_per_print) {
-    @printer.print_report(report.describe(file_name, @current.lines, leaks), style)
+    @printer.print_report(report.describe(file_name, @current.lines, leaks))
   }
 
   @current.lines += tidied.lines
@@ -62,8 +61,8 @@ pub fn Ledger.finish_file(edit self, file_name: Str) {
 }
 
 // Ends the report, once all the files are finished.
-pub fn Ledger.print_summary(edit self, style: Style?) {
-  if @leaking_rooms > 0 { @printer.print_report(report.summary(@leaking_rooms), style) }
+pub fn Ledger.print_summary(edit self) {
+  if @leaking_rooms > 0 { @printer.print_report(report.summary(@leaking_rooms)) }
   if @printer.has_lost_report { @printer.print_message("the report is incomplete") }
 }
 

@@ -5,7 +5,7 @@ import cli
 import printf
 import system
 import ./key { Key, Meaning, Naming }
-import ./pipeline { Job }
+import ./pipeline { Input, Job }
 import ./printer { Printer }
 import ./spares { Shelf, Spares }
 import ./style { Style }
@@ -60,26 +60,26 @@ fn Options.namings(self) -> List<Naming> {
   })
 }
 
+fn Options.inputs(self) -> List<Input> {
+  var files = @files.map(file => file.file())
+  if files.is_empty() { files.push(none) }
+  files.map(file => Input {
+    path: file?.path(),
+    name: printf.replace_control_chars(file?.text() else "stdin"),
+  })
+}
+
 fn run(options: Options) -> u8 {
-  var printer = Printer.new()
+  // The report stays out of standard output if the maps are going there.
+  var printer = Printer.new(report_to: if options.check { :stdout } else { :stderr })
   key = Key.new(options.namings()) catch refusal {
     printer.print_message(system.unquoted_line(refusal.message()))
     return exit_trouble
   }
 
-  var files = options.files.map(file => file.file())
-  if files.is_empty() { files.push(none) }
-
-  style = if options.check { none } else { some(options.style) }
-  jobs = files.map(file => Job {
-    path: file?.path(),
-    file_name: printf.replace_control_chars(file?.text() else "stdin"),
-    key,
-    style,
-  })
-
-  var ledger = pipeline.tidy_files(jobs, printer)
-  ledger.print_summary(style)
+  job = Job { key, mode: if options.check { :check_only } else { :redraw(options.style) } }
+  var ledger = pipeline.tidy_files(job, options.inputs(), printer)
+  ledger.print_summary()
   if ledger.has_trouble() {
     exit_trouble
   } else if ledger.leaking_rooms > 0 {

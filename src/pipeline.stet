@@ -10,24 +10,28 @@ import ./key { Key }
 import ./ledger { Ledger }
 import ./printer { Printer }
 import ./spares { Output, Spares }
-import ./style { Style }
-import ./tidy { Tidied }
+import ./tidy { Mode, Tidied }
 
-// With no path, it reads standard input. With no style, it only checks for leaks.
-pub data Job { path: Path?, file_name: Text, key: Key, style: Style? }
+// What a run does to each of its files.
+pub data Job { key: Key, mode: Mode }
+
+// A file to read. With no path, it's standard input.
+pub data Input { path: Path?, name: Text }
 
 // A file whose result may have to be withheld is done as one batch, so that no part is printed.
-fn Job.is_held_whole(self) -> Bool { @style is some(style) and tidy.misreads_corners(@key, style) }
+fn Job.is_held_whole(self) -> Bool {
+  @mode is :redraw(style) and tidy.misreads_corners(@key, style)
+}
 
 // Returns none if there's nothing to describe, or it can't be looked at.
 fn stat_of(path: Path) -> io.Stat? {
   io.stat(path) catch _ { none }
 }
 
-fn Job.stat(self) -> io.Stat? { stat_of(@path else "/dev/stdin") }
+fn Input.stat(self) -> io.Stat? { stat_of(@path else "/dev/stdin") }
 
-// Says whether a later job could read what this one leaves in a pipe.
-fn Job.may_share_pipe(self, later: Job) -> Bool {
+// Says whether a later input could read what this one leaves in a pipe.
+fn Input.may_share_pipe(self, later: Input) -> Bool {
   match (@stat(), later.stat()) {
     (some(own), some(other)) => own.is_same_file(other)
     (none, some(other)) => other.kind is not :file | :folder
@@ -48,12 +52,12 @@ data Done {
 fn work(job: Job, take output: Output, fill: fn(edit List<u8>) -> (Size, Size)) -> Done {
   var desk = Spares.take_desk(ThisCore.me())
   (start, end) = fill(edit desk.input)
-  tidied = desk.tidier.tidy(desk.input[start..end], job.key, job.style, edit output.bytes)
+  tidied = desk.tidier.tidy(desk.input[start..end], job.key, job.mode, edit output.bytes)
   var done = Done { tidied, output }
   match done.tidied.maps {
     :not_drawn => {}
     :redrawn(size) => {
-      done.is_withheld = job.style is some(style)
+      done.is_withheld = job.mode is :redraw(style)
         and desk.tidier.would_change(done.output.bytes[..size], job.key, style)
       if not done.is_withheld { done.end = size }
     }
@@ -67,27 +71,27 @@ fn work(job: Job, take output: Output, fill: fn(edit List<u8>) -> (Size, Size)) 
   done
 }
 
-fn print_batch(edit ledger: Ledger, job: Job, take done: Done) {
-  ledger.add_batch(job.file_name, done.output.bytes[done.start..done.end], done.tidied, job.style)
+fn print_batch(edit ledger: Ledger, input: Input, take done: Done) {
+  ledger.add_batch(input.name, done.output.bytes[done.start..done.end], done.tidied)
   if done.is_withheld { ledger.fail_file(:withheld) }
   Spares.keep_output(done.output)
 }
 
-pub fn tidy_files(jobs: [Job], printer: Printer) -> Ledger {
+pub fn tidy_files(job: Job, inputs: [Input], printer: Printer) -> Ledger {
   // Any other write could put its text on a map's row. `Log` covers all of standard error.
   claim never uses Stdout except [Printer.print]
   claim never uses Log except [Printer.print_report, Printer.print_message]
 
-  var ledger = Ledger.new(printer, jobs.size)
-  stdin_end = size_if_written_to(jobs)
+  var ledger = Ledger.new(printer, inputs.size)
+  stdin_end = size_if_written_to(inputs)
   while ledger.files_left > 0 {
-    rest = jobs.last_items(ledger.files_left)
-    large = open_large_files(rest)
+    rest = inputs.last_items(ledger.files_left)
+    large = if job.is_held_whole() { [] } else { open_large_files(rest) }
     if large.is_empty() {
-      ledger = tidy_stream(rest[0], rest[1..], stdin_end, ledger)
-      ledger.finish_file(rest[0].file_name)
+      ledger = tidy_stream(job, rest[0], rest[1..], stdin_end, ledger)
+      ledger.finish_file(rest[0].name)
     } else {
-      ledger = tidy_parts(large, rest, ledger)
+      ledger = tidy_parts(job, large, rest, ledger)
     }
   }
 
@@ -101,13 +105,12 @@ data LargeFile { file: io.File, size: Size, failure: Failure? }
 // takes as long as tidying many megabytes. This many are open at once.
 const max_open_files = 32
 
-// Opens the jobs' files, up to the first that isn't a regular file of several parts. That one is
+// Opens the files, up to the first that isn't a regular file of several parts. That one is
 // left to be read as a stream, which also reports any trouble with it.
-fn open_large_files(jobs: [Job]) -> List<LargeFile> {
+fn open_large_files(inputs: [Input]) -> List<LargeFile> {
   var found = List<LargeFile>()
-  for job in jobs.first_items(max_open_files) {
-    if job.is_held_whole() { break }
-    large = open_if_large(job.path) catch _ { break }
+  for input in inputs.first_items(max_open_files) {
+    large = open_if_large(input.path) catch _ { break }
     found.push(large else break)
   }
 
@@ -148,7 +151,7 @@ fn refusal_of(file: io.File) -> Refusal? {
 data Part { index: Size, number: Size, is_last: Bool }
 
 // Reading takes about as long as tidying, so each core reads its own parts of the files.
-fn tidy_parts(files: [LargeFile], jobs: [Job], take before: Ledger) -> Ledger {
+fn tidy_parts(job: Job, files: [LargeFile], inputs: [Input], take before: Ledger) -> Ledger {
   (after, _) = cores.fold_stream(
     (0, 0),
     (edit next) => {
@@ -161,9 +164,9 @@ fn tidy_parts(files: [LargeFile], jobs: [Job], take before: Ledger) -> Ledger {
     before,
     (take lent) => {
       (part, output) = take lent
-      work_on_part(jobs[part.index], files[part.index], part, output)
+      work_on_part(job, files[part.index], part, output)
     },
-    (edit ledger, take done) => print_part(edit ledger, jobs[done.part.index], done),
+    (edit ledger, take done) => print_part(edit ledger, inputs[done.part.index], done),
   )
 
   after
@@ -188,11 +191,11 @@ fn work_on_part(job: Job, large: LargeFile, part: Part, take output: Output) -> 
   PartDone { part, done, failure }
 }
 
-fn print_part(edit ledger: Ledger, job: Job, take finished: PartDone) {
+fn print_part(edit ledger: Ledger, input: Input, take finished: PartDone) {
   PartDone { part, done, failure } = take finished
   if failure is some(cause) { ledger.fail_file(cause) }
-  print_batch(edit ledger, job, done)
-  if part.is_last { ledger.finish_file(job.file_name) }
+  print_batch(edit ledger, input, done)
+  if part.is_last { ledger.finish_file(input.name) }
 }
 
 // A failure just ends the stream, since a fold that fails would drop the count of what it printed.
@@ -236,18 +239,18 @@ fn Stream.next_text(edit self) -> List<u8>? {
 
 // If a refused pipe were named again, as in `walltidy - -`, what's left of it would pass for a new
 // file. Otherwise it's left unread, since it may never end.
-fn Stream.discard_rest(edit self, job: Job, later: [Job]) {
-  if @reader.size() is not none or not later.any(other => job.may_share_pipe(other)) { return }
+fn Stream.discard_rest(edit self, input: Input, later: [Input]) {
+  if @reader.size() is not none or not later.any(other => input.may_share_pipe(other)) { return }
   while @reader.fill(1) > 0 { @reader.skip(@reader.buffered().size) }
 }
 
-// Returns the size of standard input, if a job reads it and it's a file that this run prints to.
-fn size_if_written_to(jobs: [Job]) -> Int? {
-  input = try (try jobs.first_where(job => job.path is none)).stat()
-  if input.kind is not :file { return none }
+// Returns the size of standard input, if the run reads it and it's a file that this run prints to.
+fn size_if_written_to(inputs: [Input]) -> Int? {
+  stdin = try (try inputs.first_where(input => input.path is none)).stat()
+  if stdin.kind is not :file { return none }
   outputs = [stat_of("/dev/stdout"), stat_of("/dev/stderr")]
-  if outputs.any(output => output is some(stat) and stat.is_same_file(input)) {
-    input.size
+  if outputs.any(output => output is some(stat) and stat.is_same_file(stdin)) {
+    stdin.size
   } else {
     none
   }
@@ -257,7 +260,7 @@ fn size_if_written_to(jobs: [Job]) -> Int? {
 // read, or if it's open for writing too, its reader is like a pipe's, and would go on into whatever
 // this run appends. So that one is made to stop at `stdin_end`. It only works while its file is
 // open.
-fn Job.open(self, stdin_end: Int?) -> (io.Reader, io.File?) {
+fn Input.open(self, stdin_end: Int?) -> (io.Reader, io.File?) {
   if @path is none and stdin_end is some(end) and Stdin.stat_file() is :stream {
     file = io.open("/dev/stdin")
     at = stdin_position(file)
@@ -276,9 +279,15 @@ fn stdin_position(file: io.File) -> Size {
   at
 }
 
-fn tidy_stream(job: Job, later: [Job], stdin_end: Int?, take before: Ledger) -> Ledger {
+fn tidy_stream(
+  job: Job,
+  input: Input,
+  later: [Input],
+  stdin_end: Int?,
+  take before: Ledger,
+) -> Ledger {
   var ledger = before
-  (reader, _file) = job.open(stdin_end) catch cause {
+  (reader, _file) = input.open(stdin_end) catch cause {
     ledger.fail_file(:unreadable(cause))
     return ledger
   }
@@ -287,9 +296,9 @@ fn tidy_stream(job: Job, later: [Job], stdin_end: Int?, take before: Ledger) -> 
   var stream = Stream { reader, first_line: FirstLine.new(), splitter }
 
   // Most maps are one batch, which is done before other cores could be started.
-  if stream.next() is some(batch) { print_batch(edit ledger, job, work_on_batch(job, batch)) }
+  if stream.next() is some(batch) { print_batch(edit ledger, input, work_on_batch(job, batch)) }
   if stream.failure is some(:refused(_)) {
-    stream.discard_rest(job, later) catch _ {}  // The refusal is the trouble to report.
+    stream.discard_rest(input, later) catch _ {}  // The refusal is the trouble to report.
   }
 
   if not stream.has_ended {
@@ -299,7 +308,7 @@ fn tidy_stream(job: Job, later: [Job], stdin_end: Int?, take before: Ledger) -> 
       :in_order,
       ledger,
       (take batch) => work_on_batch(job, batch),
-      (edit so_far, take done) => print_batch(edit so_far, job, done),
+      (edit so_far, take done) => print_batch(edit so_far, input, done),
     )
   }
 

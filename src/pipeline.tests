@@ -27,8 +27,8 @@ with Spares = Shelf.new(), Stdout = FakeStdout.new(), Log = FakeLog.new()
 with Fs, Disk, FileInfo, FileControl = FakeDisk.new()
 
 fn check_stdin() -> Ledger {
-  job = Job { path: none, file_name: "stdin", key: Key.empty(), style: none }
-  tidy_files([job], Printer.new())
+  job = Job { key: Key.empty(), mode: :check_only }
+  tidy_files(job, [Input { path: none, name: "stdin" }], Printer.new(report_to: :stdout))
 }
 
 test "wherever a pipe fails, each room that was reported is counted"

@@ -2,18 +2,23 @@
 // same place, nothing else is ever on a map's row.
 import io
 import unix { Stderr }
-import ./style { Style }
 
 // The last row that was printed. Standard output only has the newlines that were typed, so one
 // that's unfinished may be broken off on standard error.
 type Row = finished | unfinished | broken_off
 
+pub type Destination = stdout | stderr
+
 // A run has one printer, since it has to know how the last row ended.
-pub type Printer { row: Row = :finished, pub readonly has_lost_report: Bool = false }
+pub type Printer {
+  report_to: Destination,
+  row: Row = :finished,
+  pub readonly has_lost_report: Bool = false,
+}
 
 pub data OutputLost { cause: io.Error, printer: Printer }
 
-pub fn Printer.new() -> Printer { Printer {} }
+pub fn Printer.new(report_to: Destination) -> Printer { Printer { report_to } }
 
 pub fn Printer.print(edit self, bytes: [u8]) {
   last = bytes.last() else return
@@ -25,14 +30,12 @@ pub fn Printer.finish_row(edit self) {
   if @row is not :finished { @print("\n") }
 }
 
-// The report stays out of standard output if the map is going there. If standard error loses it,
-// that's only noted, since the maps are still worth finishing. A reader that went away didn't want
-// it.
-pub fn Printer.print_report(edit self, text: Str, style: Style?) {
-  if style is none {
-    @print(text)
-  } else if @write_stderr(text) is not :done | :failed(:closed) {
-    @has_lost_report = true
+// If standard error loses the report, that's only noted, since the maps are still worth finishing.
+// A reader that went away didn't want it.
+pub fn Printer.print_report(edit self, text: Str) {
+  match @report_to {
+    :stdout => @print(text)
+    :stderr => if @write_stderr(text) is not :done | :failed(:closed) { @has_lost_report = true }
   }
 }
 

@@ -11,6 +11,9 @@ import ./symbols { Special }
 
 must only panic explicitly
 
+// Leaks are found in either mode.
+pub type Mode = check_only | redraw(Style)
+
 pub type Maps = not_drawn | unchanged | redrawn(size: Size)
 
 // The leaks' lines count from the start of the batch.
@@ -31,16 +34,16 @@ pub fn Tidier.new() -> Tidier {
   Tidier { map: Board.new(""), painter: Painter.new(), tracer: Tracer.new() }
 }
 
-// Writes any redrawn maps to the start of `out`. With no style, it only checks for leaks.
-pub fn Tidier.tidy(edit self, text: [u8], key: Key, style: Style?, edit out: List<u8>) -> Tidied {
+// Writes any redrawn maps to the start of `out`.
+pub fn Tidier.tidy(edit self, text: [u8], key: Key, mode: Mode, edit out: List<u8>) -> Tidied {
   spec map = rules.read_as(text, key)
 
   // Each wall gets the piece that the plain rule gives it, and every other byte is kept.
-  claim match (style, result.maps) {
-    (none, :not_drawn) => true
-    (some(chosen), :unchanged) => text == rules.tidied(text, key, chosen)
-    (some(chosen), :redrawn(size)) =>
-      size <= out.size and out[..size] == rules.tidied(text, key, chosen)
+  claim match (mode, result.maps) {
+    (:check_only, :not_drawn) => true
+    (:redraw(style), :unchanged) => text == rules.tidied(text, key, style)
+    (:redraw(style), :redrawn(size)) =>
+      size <= out.size and out[..size] == rules.tidied(text, key, style)
     else => false
   }
 
@@ -79,12 +82,12 @@ pub fn Tidier.tidy(edit self, text: [u8], key: Key, style: Style?, edit out: Lis
   proof if is_raw { rules.raw_text_is_its_cells(usual, text.size) }
 
   var maps = Maps.not_drawn
-  if style is some(chosen) {
+  if mode is :redraw(style) {
     if has_key and not is_raw { _ = symbols.decode(text, edit @typed_cells, edit @specials) }
     proof rules.cells_stay_in_place(text, key, text.size)
     proof if is_raw { rules.raw_text_is_its_cells(text, text.size) }
     typed = if is_raw { text } else if has_key { @typed_cells[..count] } else { cells }
-    drawn = @painter.redraw(text, key, typed, @specials, cells, @map, chosen, edit out)
+    drawn = @painter.redraw(text, key, typed, @specials, cells, @map, style, edit out)
     maps = if drawn is some(size) { :redrawn(size) } else { :unchanged }
   }
 
@@ -110,5 +113,5 @@ pub fn Tidier.would_change(edit self, maps: [u8], key: Key, style: Style) -> Boo
 
   if not misreads_corners(key, style) { return false }
   var again = List<u8>()
-  @tidy(maps, key, style, edit again).maps is :redrawn(size) and again[..size] != maps
+  @tidy(maps, key, :redraw(style), edit again).maps is :redrawn(size) and again[..size] != maps
 }

@@ -30,7 +30,7 @@ fn parts(text: [u8], part_size: Int) -> List<List<u8>> {
 fn tidy_all(texts: [List<u8>], key: Key = Key.empty(), style: Style = :light) -> (List<u8>, Text) {
   var tidier = Tidier.new(), out = List<u8>(), maps = List<u8>(), described = "", lines = 0
   for text in texts {
-    tidied = tidier.tidy(text, key, style, edit out)
+    tidied = tidier.tidy(text, key, :redraw(style), edit out)
     maps.extend(if tidied.maps is :redrawn(size) { out[..size] } else { text[..] })
     described.add(report.describe("map", lines, tidied.leaks))
     lines += tidied.lines
@@ -167,7 +167,8 @@ test "with any key, the maps and the gaps match the plain version" (
   expect tidy_with(legend, text, style).0 == plain.redraw(text, style.name, legend)
 
   var tidier = Tidier.new(), out = List<u8>()
-  found = tidier.tidy(text, key_for(legend), each(none, some(style)), edit out).leaks
+  mode = each(Mode.check_only, :redraw(style))
+  found = tidier.tidy(text, key_for(legend), mode, edit out).leaks
   expect as_plain_gaps(found) == plain.leaks(text, legend)
 }
 
@@ -181,7 +182,8 @@ test "with any key, floor and walls are found just where the plain version has t
   text = random_maps.in_own_symbols(seeds.1, usual, legend)
   plan = plain.Plan.new(text, legend)
   var tidier = Tidier.new(), out = List<u8>()
-  found = tidier.tidy(text, key_for(legend), each(none, some(Style.light)), edit out).contents
+  mode = each(Mode.check_only, :redraw(:light))
+  found = tidier.tidy(text, key_for(legend), mode, edit out).contents
   expect (found is :floor) == plan.has(:floor)
   expect (found is :only_walls) == plain.lacks_floor(text, legend)
 }
