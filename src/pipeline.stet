@@ -9,6 +9,7 @@ import ./first_line { FirstLine, Refusal }
 import ./key { Key }
 import ./ledger { Ledger }
 import ./printer { Printer }
+import ./same_file
 import ./spares { Output, Spares }
 import ./tidy { Mode, Tidied }
 
@@ -21,22 +22,6 @@ pub data Input { path: Path?, name: Text }
 // A file whose result may have to be withheld is done as one batch, so that no part is printed.
 fn Job.is_held_whole(self) -> Bool {
   @mode is :redraw(style) and tidy.misreads_corners(@key, style)
-}
-
-// Returns none if there's nothing to describe, or it can't be looked at.
-fn stat_of(path: Path) -> io.Stat? {
-  io.stat(path) catch _ { none }
-}
-
-fn Input.stat(self) -> io.Stat? { stat_of(@path else "/dev/stdin") }
-
-// Says whether a later input could read what this one leaves in a pipe.
-fn Input.may_share_pipe(self, later: Input) -> Bool {
-  match (@stat(), later.stat()) {
-    (some(own), some(other)) => own.is_same_file(other)
-    (none, some(other)) => other.kind is not :file | :folder
-    (_, none) => later.path is none
-  }
 }
 
 // The maps to print are `output.bytes[start..end]`.
@@ -83,12 +68,14 @@ pub fn tidy_files(job: Job, inputs: [Input], printer: Printer) -> Ledger {
   claim never uses Log except [Printer.print_report, Printer.print_message]
 
   var ledger = Ledger.new(printer, inputs.size)
-  stdin_end = size_if_written_to(inputs)
+  paths = inputs.map(input => input.path)
+  stdin_end = same_file.stdin_size_if_appended_to(paths)
   while ledger.files_left > 0 {
     rest = inputs.last_items(ledger.files_left)
     large = if job.is_held_whole() { [] } else { open_large_files(rest) }
     if large.is_empty() {
-      ledger = tidy_stream(job, rest[0], rest[1..], stdin_end, ledger)
+      later = paths.last_items(rest.size - 1)
+      ledger = tidy_stream(job, rest[0], later, stdin_end, ledger)
       ledger.finish_file(rest[0].name)
     } else {
       ledger = tidy_parts(job, large, rest, ledger)
@@ -237,57 +224,15 @@ fn Stream.next_text(edit self) -> List<u8>? {
   none
 }
 
-// If a refused pipe were named again, as in `walltidy - -`, what's left of it would pass for a new
-// file. Otherwise it's left unread, since it may never end.
-fn Stream.discard_rest(edit self, input: Input, later: [Input]) {
-  if @reader.size() is not none or not later.any(other => input.may_share_pipe(other)) { return }
-  while @reader.fill(1) > 0 { @reader.skip(@reader.buffered().size) }
-}
-
-// Returns the size of standard input, if the run reads it and it's a file that this run prints to.
-fn size_if_written_to(inputs: [Input]) -> Int? {
-  stdin = try (try inputs.first_where(input => input.path is none)).stat()
-  if stdin.kind is not :file { return none }
-  outputs = [stat_of("/dev/stdout"), stat_of("/dev/stderr")]
-  if outputs.any(output => output is some(stat) and stat.is_same_file(stdin)) {
-    stdin.size
-  } else {
-    none
-  }
-}
-
-// A file's reader stops at the size that the file had. But once standard input has been partly
-// read, or if it's open for writing too, its reader is like a pipe's, and would go on into whatever
-// this run appends. So that one is made to stop at `stdin_end`. It only works while its file is
-// open.
-fn Input.open(self, stdin_end: Int?) -> (io.Reader, io.File?) {
-  if @path is none and stdin_end is some(end) and Stdin.stat_file() is :stream {
-    file = io.open("/dev/stdin")
-    at = stdin_position(file)
-    return (file.reader(at, max(end - at, 0)), file)
-  }
-
-  (io.reader_or_stdin(@path), none)
-}
-
-// Standard input can't be asked how far into its file it is, so this counts what's left of it.
-fn stdin_position(file: io.File) -> Size {
-  size = file.size()
-  var at: Int = size
-  while at >= 0 and io.read_stdin_chunk() is some(chunk) { at -= chunk.size }
-  if at < 0 or file.size() != size { fail file.error(:busy) }
-  at
-}
-
 fn tidy_stream(
   job: Job,
   input: Input,
-  later: [Input],
+  later: [Path?],
   stdin_end: Int?,
   take before: Ledger,
 ) -> Ledger {
   var ledger = before
-  (reader, _file) = input.open(stdin_end) catch cause {
+  (reader, _file) = same_file.open_reader(input.path, stdin_end) catch cause {
     ledger.fail_file(:unreadable(cause))
     return ledger
   }
@@ -298,7 +243,8 @@ fn tidy_stream(
   // Most maps are one batch, which is done before other cores could be started.
   if stream.next() is some(batch) { print_batch(edit ledger, input, work_on_batch(job, batch)) }
   if stream.failure is some(:refused(_)) {
-    stream.discard_rest(input, later) catch _ {}  // The refusal is the trouble to report.
+    // If this fails too, the refusal is still the trouble to report.
+    same_file.discard_if_named_again(edit stream.reader, input.path, later) catch _ {}
   }
 
   if not stream.has_ended {
