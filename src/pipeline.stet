@@ -2,11 +2,11 @@
 import cores
 import io
 import net { ThisCore }
-import system { Stdin }
 import ./batches { Splitter }
 import ./failure { Failure }
-import ./first_line { FirstLine, Refusal }
+import ./first_line { FirstLine }
 import ./key { Key }
+import ./large_file { LargeFile }
 import ./ledger { Ledger }
 import ./printer { Printer }
 import ./same_file
@@ -71,67 +71,17 @@ pub fn tidy_files(job: Job, inputs: [Input], printer: Printer) -> Ledger {
   paths = inputs.map(input => input.path)
   stdin_end = same_file.stdin_size_if_appended_to(paths)
   while ledger.files_left > 0 {
-    rest = inputs.last_items(ledger.files_left)
-    large = if job.is_held_whole() { [] } else { open_large_files(rest) }
+    next = inputs.size - ledger.files_left
+    large = if job.is_held_whole() { [] } else { large_file.open_leading(paths[next..]) }
     if large.is_empty() {
-      later = paths.last_items(rest.size - 1)
-      ledger = tidy_stream(job, rest[0], later, stdin_end, ledger)
-      ledger.finish_file(rest[0].name)
+      ledger = tidy_stream(job, inputs[next], paths[next + 1..], stdin_end, ledger)
+      ledger.finish_file(inputs[next].name)
     } else {
-      ledger = tidy_parts(job, large, rest, ledger)
+      ledger = tidy_parts(job, large, inputs[next..], ledger)
     }
   }
 
   ledger
-}
-
-// With a failure, none of it is to be read, and its size counts as 0.
-data LargeFile { file: io.File, size: Size, failure: Failure? }
-
-// Large files that come together are shared out together, since stopping and starting the cores
-// takes as long as tidying many megabytes. This many are open at once.
-const max_open_files = 32
-
-// Opens the files, up to the first that isn't a regular file of several parts. That one is
-// left to be read as a stream, which also reports any trouble with it.
-fn open_large_files(inputs: [Input]) -> List<LargeFile> {
-  var found = List<LargeFile>()
-  for input in inputs.first_items(max_open_files) {
-    large = open_if_large(input.path) catch _ { break }
-    found.push(large else break)
-  }
-
-  found
-}
-
-// Returns none for a pipe, or anything else that isn't a regular file.
-fn regular_size(path: Path?) -> Int? {
-  stat = if path is some(named) {
-    try io.stat(named)
-  } else {
-    :ok(redirected) = Stdin.stat_file() else return none
-    redirected
-  }
-
-  if stat.kind is :file { stat.size } else { none }
-}
-
-fn open_if_large(path: Path?) -> LargeFile? {
-  if (try regular_size(path)) <= batches.usual_size { return none }
-  file = if path is some(named) { io.open(named) } else { try io.open_stdin() }
-
-  // This trouble can't be left to a stream, since opening standard input has used it up.
-  failure = refusal_of(file).map(refusal => Failure.refused(refusal)) catch cause {
-    Failure.unreadable(cause)
-  }
-
-  LargeFile { size: if failure is none { file.size() } else { 0 }, file, failure }
-}
-
-fn refusal_of(file: io.File) -> Refusal? {
-  var line = FirstLine.new(), at: Size = 0
-  while not line.is_decided() and file.next_at(edit at) is some(chunk) { line.add(chunk) }
-  line.refusal
 }
 
 // `index` is the file's place among those that are open.
@@ -143,7 +93,7 @@ fn tidy_parts(job: Job, files: [LargeFile], inputs: [Input], take before: Ledger
     (0, 0),
     (edit next) => {
       (index, number) = next
-      is_last = (number + 1) * batches.usual_size >= (try files.get(index)).size
+      is_last = (try files.get(index)).is_last_part(number)
       next = if is_last { (index + 1, 0) } else { (index, number + 1) }
       some((Part { index, number, is_last }, try spares.wait_for_output(ThisCore.me())))
     },
@@ -163,14 +113,10 @@ fn tidy_parts(job: Job, files: [LargeFile], inputs: [Input], take before: Ledger
 data PartDone { part: Part, done: Done, failure: Failure? }
 
 fn work_on_part(job: Job, large: LargeFile, part: Part, take output: Output) -> PartDone {
-  var failure = copy large.failure
+  var failure: Failure? = none
   done = work(job, output, (edit buffer) => {
-    if large.size == 0 { return (0, 0) }  // It failed, or was emptied as it was being opened.
-    batches.read_part(part.number, batches.usual_size, large.size, edit buffer, (at, edit into) => {
-      // As with a stream, it's an error for the file to get shorter while it's being read.
-      if large.file.read_at(at, edit into) < into.size { fail large.file.error(:busy) }
-    }) catch cause {
-      failure = :unreadable(cause)
+    large.read_part(part.number, edit buffer) catch cause {
+      failure = cause
       (0, 0)
     }
   })
