@@ -1,66 +1,30 @@
-// Reads the files' levels, tidies them on all cores, and prints them in order.
+// Shares the files' batches among the cores, and hands the results to the ledger in order.
+//
+// A large file is read in parts (src/large_file.stet), and anything else as a stream
+// (src/stream.stet).
 import cores
-import io
 import net { ThisCore }
-import ./batches { Splitter }
+import ./batches
 import ./failure { Failure }
-import ./first_line { FirstLine }
 import ./key { Key }
 import ./large_file { LargeFile }
 import ./ledger { Ledger }
 import ./printer { Printer }
 import ./same_file
 import ./spares { Output, Spares }
+import ./stream { Stream }
 import ./tidy { Mode, Tidied }
 
 // What a run does to each of its files.
 pub data Job { key: Key, mode: Mode }
-
-// A file to read. With no path, it's standard input.
-pub data Input { path: Path?, name: Text }
 
 // A file whose result may have to be withheld is done as one batch, so that no part is printed.
 fn Job.is_held_whole(self) -> Bool {
   @mode is :redraw(style) and tidy.misreads_corners(@key, style)
 }
 
-// The maps to print are `output.bytes[start..end]`.
-data Done {
-  tidied: Tidied,
-  output: Output,
-  start: Size = 0,
-  end: Size = 0,
-  is_withheld: Bool = false,
-}
-
-// Tidies a batch on this core. `fill` puts it in a buffer, and returns where it starts and ends.
-fn work(job: Job, take output: Output, fill: fn(edit List<u8>) -> (Size, Size)) -> Done {
-  var desk = Spares.take_desk(ThisCore.me())
-  (start, end) = fill(edit desk.input)
-  tidied = desk.tidier.tidy(desk.input[start..end], job.key, job.mode, edit output.bytes)
-  var done = Done { tidied, output }
-  match done.tidied.maps {
-    :not_drawn => {}
-    :redrawn(size) => {
-      done.is_withheld = job.mode is :redraw(style)
-        and desk.tidier.would_change(done.output.bytes[..size], job.key, style)
-      if not done.is_withheld { done.end = size }
-    }
-    :unchanged => {
-      swap(edit done.output.bytes, edit desk.input)
-      (done.start, done.end) = (start, end)
-    }
-  }
-
-  Spares.keep_desk(desk)
-  done
-}
-
-fn print_batch(edit ledger: Ledger, input: Input, take done: Done) {
-  ledger.add_batch(input.name, done.output.bytes[done.start..done.end], done.tidied)
-  if done.is_withheld { ledger.fail_file(:withheld) }
-  Spares.keep_output(done.output)
-}
+// A file to read. With no path, it's standard input.
+pub data Input { path: Path?, name: Text }
 
 pub fn tidy_files(job: Job, inputs: [Input], printer: Printer) -> Ledger {
   // Any other write could put its text on a map's row. `Log` covers all of standard error.
@@ -131,45 +95,7 @@ fn print_part(edit ledger: Ledger, input: Input, take finished: PartDone) {
   if part.is_last { ledger.finish_file(input.name) }
 }
 
-// A failure just ends the stream, since a fold that fails would drop the count of what it printed.
-type Stream {
-  reader: io.Reader,
-  first_line: FirstLine,
-  splitter: Splitter,
-  has_ended: Bool = false,
-  failure: Failure? = none,
-}
-
-data Batch { text: List<u8>, output: Output }
-
-fn Stream.next(edit self) -> Batch? {
-  text = @next_text() catch cause {
-    @has_ended = true
-    @failure = :unreadable(cause)
-    return none
-  }
-
-  Batch { text: try text, output: try spares.wait_for_output(ThisCore.me()) }
-}
-
-fn Stream.next_text(edit self) -> List<u8>? {
-  while not @has_ended and @reader.fill(1) > 0 {
-    @first_line.add(@reader.buffered())
-    is_refused = @first_line.refusal is not none
-    if is_refused and @first_line.is_decided() { break }
-    batch = if is_refused { none } else { @splitter.add(@reader.buffered()) }
-    @reader.skip(@reader.buffered().size)
-
-    // No batch is complete before the first line is.
-    if batch is not none { return batch }
-  }
-
-  @has_ended = true
-  refusal = @first_line.refusal else return @splitter.finish()
-  @failure = :refused(refusal)
-  none
-}
-
+// Input that can only be read in order is read by one core at a time, which then tidies that batch.
 fn tidy_stream(
   job: Job,
   input: Input,
@@ -178,25 +104,22 @@ fn tidy_stream(
   take before: Ledger,
 ) -> Ledger {
   var ledger = before
-  (reader, _file) = same_file.open_reader(input.path, stdin_end) catch cause {
+  min_batch_size = if job.is_held_whole() { Size.largest() } else { batches.usual_size }
+  var stream = Stream.open(input.path, stdin_end, min_batch_size) catch cause {
     ledger.fail_file(:unreadable(cause))
     return ledger
   }
 
-  splitter = Splitter.new(if job.is_held_whole() { Size.largest() } else { batches.usual_size })
-  var stream = Stream { reader, first_line: FirstLine.new(), splitter }
-
   // Most maps are one batch, which is done before other cores could be started.
-  if stream.next() is some(batch) { print_batch(edit ledger, input, work_on_batch(job, batch)) }
-  if stream.failure is some(:refused(_)) {
-    // If this fails too, the refusal is still the trouble to report.
-    same_file.discard_if_named_again(edit stream.reader, input.path, later) catch _ {}
+  if next_batch(edit stream) is some(batch) {
+    print_batch(edit ledger, input, work_on_batch(job, batch))
   }
 
+  stream.discard_if_refused(later)
   if not stream.has_ended {
     (ledger, stream) = cores.fold_stream(
       stream,
-      Stream.next,
+      next_batch,
       :in_order,
       ledger,
       (take batch) => work_on_batch(job, batch),
@@ -208,10 +131,54 @@ fn tidy_stream(
   ledger
 }
 
+data Batch { text: List<u8>, output: Output }
+
+fn next_batch(edit stream: Stream) -> Batch? {
+  Batch { text: try stream.next_batch(), output: try spares.wait_for_output(ThisCore.me()) }
+}
+
 fn work_on_batch(job: Job, take batch: Batch) -> Done {
   var text = take batch.text
   work(job, take batch.output, (edit buffer) => {
     swap(edit buffer, edit text)
     (0, buffer.size)
   })
+}
+
+// The maps to print are `output.bytes[start..end]`.
+data Done {
+  tidied: Tidied,
+  output: Output,
+  start: Size = 0,
+  end: Size = 0,
+  is_withheld: Bool = false,
+}
+
+// Tidies a batch on this core. `fill` puts it in a buffer, and returns where it starts and ends.
+fn work(job: Job, take output: Output, fill: fn(edit List<u8>) -> (Size, Size)) -> Done {
+  var desk = Spares.take_desk(ThisCore.me())
+  (start, end) = fill(edit desk.input)
+  tidied = desk.tidier.tidy(desk.input[start..end], job.key, job.mode, edit output.bytes)
+  var done = Done { tidied, output }
+  match done.tidied.maps {
+    :not_drawn => {}
+    :redrawn(size) => {
+      done.is_withheld = job.mode is :redraw(style)
+        and desk.tidier.would_change(done.output.bytes[..size], job.key, style)
+      if not done.is_withheld { done.end = size }
+    }
+    :unchanged => {
+      swap(edit done.output.bytes, edit desk.input)
+      (done.start, done.end) = (start, end)
+    }
+  }
+
+  Spares.keep_desk(desk)
+  done
+}
+
+fn print_batch(edit ledger: Ledger, input: Input, take done: Done) {
+  ledger.add_batch(input.name, done.output.bytes[done.start..done.end], done.tidied)
+  if done.is_withheld { ledger.fail_file(:withheld) }
+  Spares.keep_output(done.output)
 }

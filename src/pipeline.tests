@@ -1,4 +1,4 @@
-import system { Disk, FakeDisk, FakeLog, FakeStdout, Fs, Stdout }
+import system { Disk, FakeDisk, FakeLog, FakeStdout, Fs, Stdin, Stdout }
 import unix { FileControl, FileInfo }
 import ./batches { long_title }
 import ./spares { Shelf }
