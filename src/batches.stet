@@ -3,9 +3,10 @@
 // It cuts only before an empty line or a comment. No wall joins across such a line and all of it is
 // outside, just as beyond the map's edge, so the cuts change nothing in the result.
 import masks
-import ./board { block_at, comment_mark, indent, lanes }
+import ./board { comment_mark, indent }
 import ./level_rules
 import ./rules
+import ./vectors { block_at, lanes }
 
 must only panic explicitly
 

@@ -5,17 +5,11 @@
 // neighbors can be read with no test for an edge.
 import masks
 import ./rules
+import ./vectors { Block, block_at, is_set, lanes, low_bits, vector_words }
 
 must only panic explicitly
 
 part proofs/board
-
-// The number of cells in a word of bits, and in a block of bytes.
-pub const lanes = 64
-pub type Block = [u8; lanes]
-
-// The number of words in a vector.
-pub const vector_words = 8
 
 // A row is copied a span at a time. One span is enough for most maps.
 const span_words = 4
@@ -257,68 +251,14 @@ pub inline fn Board.ground(self, word: Int) -> u64 { @filled[word] & ~@solid[wor
 
 // `x` counts from 0. The cell can be any on the map, or a neighbor of one.
 pub inline fn Board.is_solid(self, line: Int, x: Int) -> Bool {
-  is_set(@solid, @starts[line] * lanes + x)
+  bit_at(@solid, @starts[line] * lanes + x)
 }
 
 pub inline fn Board.is_filled(self, line: Int, x: Int) -> Bool {
-  is_set(@filled, @starts[line] * lanes + x)
+  bit_at(@filled, @starts[line] * lanes + x)
 }
 
-inline fn is_set(words: [u64], at: Size) -> Bool { ((words[at / lanes] >> (at % lanes)) & 1) == 1 }
-
-// A word's bits, shifted so that each cell has its neighbor's. The first cell is the lowest bit.
-pub inline fn to_west(before: u64, word: u64) -> u64 {
-  claim every k in 0..64 {
-    has_bit(result, k) == if k == 0 { has_bit(before, 63) } else { has_bit(word, k - 1) }
-  }
-
-  (word <<% 1) | (before >> 63)
-}
-
-pub inline fn to_east(word: u64, after: u64) -> u64 {
-  claim every k in 0..64 {
-    has_bit(result, k) == if k == 63 { has_bit(after, 0) } else { has_bit(word, k + 1) }
-  }
-
-  (word >> 1) | (after <<% 63)
-}
-
-// Returns a word whose lowest `count` bits are set. Any count is allowed.
-pub inline fn low_bits(count: Int) -> u64 {
-  claim every k in 0..64 { has_bit(result, k) == (k < count) }
-
-  if count >= lanes { u64.max_value() } else { (u64(1) << max(count, 0)) - 1 }
-}
-
-pub fn block_of(byte_for: fn(Int) -> u8) -> Block {
-  var block = [u8(0); lanes]
-  for k in 0..lanes { block[k] = byte_for(k) }
-  block
-}
-
-// Returns the block that starts at `at`, with blanks for whatever is past the end.
-pub inline fn block_at(bytes: [u8], at: Size) -> Block {
-  claim every k in 0..lanes {
-    result[k] == if at + k < bytes.size { bytes[at + k] } else { ' ' }
-  }
-
-  var block = [u8(0); lanes]
-  if at + lanes <= bytes.size {
-    for k in 0..lanes { block[k] = bytes[at + k] }
-  } else {
-    block = padded(bytes[min(at, bytes.size)..])
-  }
-
-  block
-}
-
-fn padded(rest: [u8]) -> Block {
-  require rest.size <= lanes
-
-  var block = [u8(' '); lanes]
-  block[..rest.size].copy_from(rest)
-  block
-}
+inline fn bit_at(words: [u64], at: Size) -> Bool { is_set(words[at / lanes], at % lanes) }
 
 // No two ASCII symbols that are solid or blank have the same low six bits. So those bits look up
 // the only such symbol that a cell could be, with a bit flipped for each class that it isn't in.

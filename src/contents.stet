@@ -1,8 +1,9 @@
 // Finds out whether some maps have any floor, or failing that, any wall.
 import masks
-import ./board { Board, block_at, lanes }
+import ./board { Board }
 import ./room_rules
 import ./rules
+import ./vectors { block_at, lanes }
 
 must only panic explicitly
 

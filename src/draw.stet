@@ -6,6 +6,7 @@ import ./rules
 import ./style { Style }
 import ./symbols { Special }
 import ./utf8
+import ./vectors { lanes }
 
 must only panic explicitly
 
@@ -13,7 +14,7 @@ part proofs/draw
 
 // Rows are drawn and written out about this many words at a time, which fit in the nearest cache.
 const slab_words = 128
-const part_size = slab_words * board.lanes
+const part_size = slab_words * lanes
 
 // The lists that drawing needs, which are kept from one batch to the next.
 pub type Painter { chooser: Chooser }

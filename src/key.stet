@@ -1,7 +1,7 @@
 // A map's *key* says what its own symbols mean. The map is read as if it had been retyped in the
 // usual ones.
-import ./board { Block, block_at, lanes }
 import ./key_rules
+import ./vectors { Block, block_at, lanes }
 
 must only panic explicitly
 

@@ -6,9 +6,10 @@
 // 2. Blanks that are closed in are filled, so that a pit in a room isn't mistaken for its gap.
 // 3. Any ground that's still next to a blank is next to the outside, and its room is traced.
 import masks
-import ./board { Band, Board, block_at, lanes, low_bits, to_east, to_west, vector_words }
+import ./board { Band, Board }
 import ./room_rules { Cell, cell_at, is_label, is_on_map, is_outside, is_void, share_room }
 import ./rules
+import ./vectors { block_at, lanes, low_bits, to_east, to_west, vector_words }
 
 must only panic explicitly
 

@@ -1,10 +1,9 @@
 // Chooses each wall's piece, for many cells at a time.
 import masks
-import ./board {
-  Band, Block, Board, Offset, block_at, block_of, lanes, to_east, to_west, vector_words,
-}
+import ./board { Band, Board, Offset }
 import ./rules
 import ./style { Style, east, north, south, west }
+import ./vectors { Block, block_at, block_of, is_set, lanes, to_east, to_west, vector_words }
 
 must only panic explicitly
 
@@ -417,10 +416,4 @@ inline fn code_for(
   index = if down { index + south } else { index }
   index = if left { index + west } else { index }
   codes[Int(index & 63)]
-}
-
-inline fn is_set(bits: u64, k: Int) -> Bool {
-  require 0 <= k < lanes
-
-  ((bits >> k) & 1) != 0
 }

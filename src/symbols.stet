@@ -4,9 +4,9 @@
 // can be edited and tidied again. A tab becomes spaces, and any other character has an ASCII
 // stand-in.
 import masks
-import ./board { Block, block_at, block_of, lanes, low_bits }
 import ./rules
 import ./style { Style, code_of, last_byte, lead_byte, middle_byte }
+import ./vectors { Block, block_at, block_of, lanes, low_bits }
 
 must only panic explicitly
 

@@ -1,8 +1,8 @@
 // Turns cells back into UTF-8, where each is ASCII or the code of a piece.
 import masks
-import ./board { Block, block_at, block_of, lanes }
 import ./rules
 import ./style { lead_byte, scramble }
+import ./vectors { Block, block_at, block_of, lanes }
 
 must only panic explicitly
 
