@@ -1,9 +1,9 @@
 // The reasons for giving up on one file, after which the others are still done.
 import io
 import system
-import ./first_line { Refusal }
+import ./first_line { FileRefusal }
 
-pub type Failure = unreadable(io.Error) | refused(Refusal) | withheld
+pub type Failure = unreadable(io.Error) | refused(FileRefusal) | withheld
 
 const why_withheld: LogLine =
   "not printed, since with + as neither a wall nor a door, tidying again would change it"

@@ -3,14 +3,14 @@ import ./file_rules
 
 must only panic explicitly
 
-pub table Refusal | message: LogLine {
-  not_utf8        | "it looks like UTF-16 or binary data, so save it as UTF-8"
-  lone_cr         | "lines can't end in CR alone, so save it with LF or CR LF"
+pub table FileRefusal | message: LogLine {
+  not_utf8            | "it looks like UTF-16 or binary data, so save it as UTF-8"
+  lone_cr             | "lines can't end in CR alone, so save it with LF or CR LF"
 }
 
 // What's known of the first line so far. The line isn't kept, since it may be all of a huge file.
 pub type FirstLine {
-  pub readonly refusal: Refusal? = none,
+  pub readonly refusal: FileRefusal? = none,
   has_ended: Bool = false,
   first_two: List<u8> = [],
   ends_with_cr: Bool = false,
@@ -22,9 +22,9 @@ pub type FirstLine {
   claim @first_two == @file[..min(file_rules.first_line(@file).size, 2)]
   claim @ends_with_cr == (file_rules.first_line(@file).last() == '\r')
 
-pub spec fn refusal_for(line: [u8]) -> Refusal? {
-  if file_rules.is_not_utf8(line) { return Refusal.not_utf8 }
-  if file_rules.has_lone_cr(line) { Refusal.lone_cr } else { none }
+pub spec fn refusal_for(line: [u8]) -> FileRefusal? {
+  if file_rules.is_not_utf8(line) { return FileRefusal.not_utf8 }
+  if file_rules.has_lone_cr(line) { FileRefusal.lone_cr } else { none }
 }
 
 pub fn FirstLine.new() -> FirstLine {

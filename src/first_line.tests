@@ -12,7 +12,7 @@ test "every short file is judged as by the plain version, however it arrives" {
     }
 
     expect line.refusal == plain.refusal(file).map(word => {
-      if word == "CR" { Refusal.lone_cr } else { Refusal.not_utf8 }
+      if word == "CR" { FileRefusal.lone_cr } else { FileRefusal.not_utf8 }
     })
   }
 }

@@ -16,13 +16,13 @@ pub table Meaning | usual_symbol: u8 {
 // One use of an option, such as `--wall '#+'`.
 pub data Naming { meaning: Meaning, symbols: List<u8> }
 
-pub type Refusal =
+pub type KeyRefusal =
   | no_symbols(Meaning)
   | not_a_symbol(Meaning)
   | fixed_meaning(symbol: u8, named: Meaning, fixed: Meaning)
   | two_meanings(symbol: u8, first: Meaning, second: Meaning)
 
-pub fn Refusal.message(self) -> Text {
+pub fn KeyRefusal.message(self) -> Text {
   match self {
     :no_symbols(named) => "--{named.name} needs at least one symbol"
     :not_a_symbol(named) => "--{named.name} can only name ASCII from space to ~, other than ;"
@@ -65,7 +65,7 @@ pub fn Key.new(namings: [Naming]) -> Key {
   claim if succeeds { key_rules.is_key_for(namings, result) }
 
   if namings.first_where(naming => naming.symbols.is_empty()) is some(empty) {
-    fail Refusal.no_symbols(empty.meaning)
+    fail KeyRefusal.no_symbols(empty.meaning)
   }
 
   var usual = unchanged
@@ -101,13 +101,13 @@ fn meaning_of(namings: [Naming], symbol: u8) -> Meaning? {
   }
 
   named = (try namings.first_where(naming => naming.symbols.has(symbol))).meaning
-  if symbol is not ' '..='~' or symbol == ';' { fail Refusal.not_a_symbol(named) }
+  if symbol is not ' '..='~' or symbol == ';' { fail KeyRefusal.not_a_symbol(named) }
   if fixed_meaning(symbol) is some(fixed) and fixed != named {
-    fail Refusal.fixed_meaning(symbol, named, fixed)
+    fail KeyRefusal.fixed_meaning(symbol, named, fixed)
   }
 
   rival = namings.first_where(naming => naming.meaning != named and naming.symbols.has(symbol))
-  if rival is some(other) { fail Refusal.two_meanings(symbol, named, other.meaning) }
+  if rival is some(other) { fail KeyRefusal.two_meanings(symbol, named, other.meaning) }
   named
 }
 

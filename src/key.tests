@@ -16,13 +16,13 @@ test "a symbol can't have two meanings, but a capital isn't its small letter" {
   (first, second) = (each(Meaning.all), each(Meaning.all))
   _ = key_of([(first, "#x"), (second, "SX")])
   if first != second {
-    expect key_of([(first, "#X"), (second, "SX")]) fails Refusal.two_meanings('X', first, second)
+    expect key_of([(first, "#X"), (second, "SX")]) fails KeyRefusal.two_meanings('X', first, second)
   }
 }
 
 test "a value can't be empty" {
   meaning = each(Meaning.all)
-  expect key_of([(meaning, "#"), (meaning, "")]) fails Refusal.no_symbols(meaning)
+  expect key_of([(meaning, "#"), (meaning, "")]) fails KeyRefusal.no_symbols(meaning)
 }
 
 test "which bytes each option can name" {

@@ -3,7 +3,7 @@ import io
 import system { Stdin }
 import ./batches { usual_size }
 import ./failure { Failure }
-import ./first_line { FirstLine, Refusal }
+import ./first_line { FirstLine, FileRefusal }
 
 // One that failed as it was opened is kept with the others, so that it's reported in its turn.
 pub type LargeFile = readable(file: io.File, size: Size) | failed(Failure)
@@ -47,7 +47,7 @@ fn regular_size(path: Path?) -> Int? {
   if stat.kind is :file { stat.size } else { none }
 }
 
-fn refusal_of(file: io.File) -> Refusal? {
+fn refusal_of(file: io.File) -> FileRefusal? {
   var line = FirstLine.new(), at: Size = 0
   while not line.is_decided() and file.next_at(edit at) is some(chunk) { line.add(chunk) }
   line.refusal
