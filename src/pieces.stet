@@ -1,4 +1,7 @@
 // Chooses each wall's piece, for many cells at a time.
+//
+// `typed` is always the cells as they were typed, and `cells` is the same ones in the usual
+// symbols. One of those, or a block of them, is `usual`. With no key, the two are equal.
 import masks
 import ./board { Band, Board, Offset }
 import ./rules
@@ -27,13 +30,12 @@ pub type Chooser {
 pub fn Chooser.new() -> Chooser { Chooser {} }
 
 // Writes the cells of a band to the start of `picture`, with each wall replaced by the code of its
-// piece. Returns whether that changed any. `original` has the cells as they were before a key
-// retyped them, and the picture keeps those that aren't replaced.
+// piece. Returns whether that changed any. The picture has the rest as they were typed.
 //
 // `keys` is 0 or 1. It's a size, so that a map with no key gets a loop of its own, with no test.
 pub fn Chooser.choose<keys>(
   edit self,
-  original: [u8],
+  typed: [u8],
   cells: [u8],
   map: Board,
   band: Band,
@@ -42,9 +44,9 @@ pub fn Chooser.choose<keys>(
   spec from = rules.line_start(cells, band.first)
   spec to = rules.line_start(cells, band.end)
   proved require map.shows(cells), board.is_band(band, map.starts)
-  proved require rules.are_retyped(original, cells), keys > 0 or original == cells
-  claim rules.is_drawn(original, cells, from, to, style, @picture)
-  claim result or rules.is_tidy(original, cells, from, to, style)
+  proved require rules.are_retyped(typed, cells), keys > 0 or typed == cells
+  claim rules.is_drawn(typed, cells, from, to, style, @picture)
+  claim result or rules.is_tidy(typed, cells, from, to, style)
 
   proof {
     board.band_has_margin(cells, map, band)
@@ -89,12 +91,12 @@ pub fn Chooser.choose<keys>(
     @padded_cells.grow_to(size, ' ')
   }
 
-  typed = if rest.size < size { @padded_cells[..] } else { rest[..size] }
+  band_cells = if rest.size < size { @padded_cells[..] } else { rest[..size] }
   @picture.grow_to(size, 0)
   prove every line in band.first..band.end { rules.width(cells, line) < band.stride * lanes }
   choose_rows<keys>(
-    original,
     typed,
+    band_cells,
     typed_at,
     band.stride,
     map.solid[start..end],
@@ -186,77 +188,77 @@ spec fn joins(k: Int, neighbor: u64, flanks: [u64; 4]) -> Bool {
   has_bit(neighbor, k) and any flank in flanks { not has_bit(flank, k) }
 }
 
-// A solid cell is drawn by looking up how it was typed plus its arms, in its style's results.
-const typed_as_dash: u8 = 0
-const typed_as_bar: u8 = 16
-const typed_as_plus: u8 = 32
-const typed_as_slash: u8 = 48
+// A solid cell is drawn by looking up its kind plus its arms, in its style's results.
+const dash_kind: u8 = 0
+const bar_kind: u8 = 16
+const plus_kind: u8 = 32
+const slash_kind: u8 = 48
 
-// No two solid symbols have the same low six bits, unless they count as typed in the same way.
-const typed_as: Block = block_of(how_typed)
+// No two solid symbols have the same low six bits, unless they're of the same kind.
+const symbol_kinds: Block = block_of(kind_of)
 
 // Dashes, bars and doors are told apart, and so are the pieces that were drawn for them.
 pub proof fn typing_is_told_apart(symbol: u8) {
   require rules.is_solid(symbol), rules.is_cell(symbol)
-  claim typed_as[Int(symbol & 63)] == match rules.code_point(symbol) {
-    '|' | '│' | '┃' | '║' => typed_as_bar
-    '+' => typed_as_plus
-    '/' => typed_as_slash
-    else => typed_as_dash
+  claim symbol_kinds[Int(symbol & 63)] == match rules.code_point(symbol) {
+    '|' | '│' | '┃' | '║' => bar_kind
+    '+' => plus_kind
+    '/' => slash_kind
+    else => dash_kind
   }
 }
 
-fn how_typed(low_six: Int) -> u8 {
-  if low_six == Int('+') { return typed_as_plus }
-  if low_six == Int('/') { return typed_as_slash }
+fn kind_of(low_six: Int) -> u8 {
+  if low_six == Int('+') { return plus_kind }
+  if low_six == Int('/') { return slash_kind }
   is_piece_of_bar = Style.all.any(known => Int(known.codes()[Int(north | south)] & 63) == low_six)
-  if is_piece_of_bar or low_six == (Int('|') & 63) { typed_as_bar } else { typed_as_dash }
+  if is_piece_of_bar or low_six == (Int('|') & 63) { bar_kind } else { dash_kind }
 }
 
 const results: List<Block> = Style.all.map(known => block_of(index => result_for(known, u8(index))))
 
 fn result_for(style: Style, index: u8) -> u8 {
-  if index >= typed_as_slash { return '/' }
-  if index >= typed_as_plus { return '+' }
+  if index >= slash_kind { return '/' }
+  if index >= plus_kind { return '+' }
 
   // A wall that joins nothing keeps its direction.
-  style.codes()[Int(if index == typed_as_bar { north | south } else { index & 15 })]
+  style.codes()[Int(if index == bar_kind { north | south } else { index & 15 })]
 }
 
 // A row's last block runs on into the cells of later rows. It leaves them as they were typed, so
-// the rows have to be done from the top down.
+// the rows have to be done from the top down. `band_cells` has the band's share of `cells`.
 simd fn choose_rows<keys>(
-  original: [u8],
-  cells: [u8],
+  typed: [u8],
+  band_cells: [u8],
   typed_at: [Offset],
   stride: Size,
   solid: [u64],
   arms: Arms,
   style: Style,
   edit picture: [u8],
-  map: ProofOnly<List<u8>>,
+  cells: ProofOnly<List<u8>>,
   first_line: ProofOnly<Size>,
 ) -> Bool {
   spec end_line = first_line + typed_at.size
-  spec offset = rules.line_start(map, first_line)
-  spec limit = rules.line_start(map, end_line)
-  require picture.size == cells.size, typed_at.size > 0
-  proved require rules.are_retyped(original, map), keys > 0 or original == map
-  proved require 1 <= first_line, end_line <= rules.line_count(map) + 1
+  spec offset = rules.line_start(cells, first_line)
+  spec limit = rules.line_start(cells, end_line)
+  require picture.size == band_cells.size, typed_at.size > 0
+  proved require rules.are_retyped(typed, cells), keys > 0 or typed == cells
+  proved require 1 <= first_line, end_line <= rules.line_count(cells) + 1
   proved require has_room_for(arms, solid.size)
-  proved require cells.size == typed_at[typed_at.size - 1] - offset + stride * lanes
-  proved require every row, at in typed_at { at == rules.line_start(map, first_line + row) }
-  proved require every i in 0..cells.size {
-    map.get(offset + i) is not some(symbol) or cells[i] == symbol
+  proved require band_cells.size == typed_at[typed_at.size - 1] - offset + stride * lanes
+  proved require every row, at in typed_at { at == rules.line_start(cells, first_line + row) }
+  proved require every i in 0..band_cells.size {
+    cells.get(offset + i) is not some(symbol) or band_cells[i] == symbol
   }
 
   proved require every line in first_line..end_line {
-    rules.width(map, line) < stride * lanes
-      and is_row_ready(map, line, (line - first_line) * stride, stride, solid, arms)
+    rules.width(cells, line) < stride * lanes
+      and is_row_ready(cells, line, (line - first_line) * stride, stride, solid, arms)
   }
 
-  claim rules.is_drawn(original, map, offset, limit, style, picture)
-  claim result or rules.is_tidy(original, map, offset, limit, style)
+  claim rules.is_drawn(typed, cells, offset, limit, style, picture)
+  claim result or rules.is_tidy(typed, cells, offset, limit, style)
 
   codes = results[Int(style)]
   (to_north, to_east) = (arms.north[..solid.size], arms.east[..solid.size])
@@ -267,42 +269,41 @@ simd fn choose_rows<keys>(
     spec line = first_line + row
 
     invariant word == row * stride
-    invariant rules.is_drawn(original, map, offset, rules.line_start(map, line), style, picture)
+    invariant rules.is_drawn(typed, cells, offset, rules.line_start(cells, line), style, picture)
     invariant has_any(changes)
-      or rules.is_tidy(original, map, offset, rules.line_start(map, line), style)
+      or rules.is_tidy(typed, cells, offset, rules.line_start(cells, line), style)
 
-    proof rules.lines_are_in_order(map, first_line, line)
-    proof rules.lines_are_in_order(map, line, end_line - 1)
+    proof rules.lines_are_in_order(cells, first_line, line)
+    proof rules.lines_are_in_order(cells, line, end_line - 1)
     var at: Size = row_at - first
     end = word + stride
-    prove is_row_ready(map, line, word, stride, solid, arms)
+    prove is_row_ready(cells, line, word, stride, solid, arms)
 
     // This never fails, but it takes the guards out of the loop below.
     prove end <= solid.size
     if end > solid.size { panic("a band has a stride of words for each row") }
     spec row_word = word
     while word < end {
-      spec done = min(offset + at, rules.line_start(map, line + 1))
+      spec done = min(offset + at, rules.line_start(cells, line + 1))
 
       invariant row_word <= word <= end and offset + at == row_at + (word - row_word) * lanes
-      invariant rules.is_drawn(original, map, offset, done, style, picture)
-      invariant has_any(changes) or rules.is_tidy(original, map, offset, done, style)
+      invariant rules.is_drawn(typed, cells, offset, done, style, picture)
+      invariant has_any(changes) or rules.is_tidy(typed, cells, offset, done, style)
 
-      var typed = [u8(0); lanes]
-      from = cells[at..at + lanes]
-      for k in 0..lanes { typed[k] = from[k] }
+      var usual = [u8(0); lanes]
+      from = band_cells[at..at + lanes]
+      for k in 0..lanes { usual[k] = from[k] }
       word_arms = [to_north[word], to_east[word], to_south[word], to_west[word]]
-      var block = choose_block(typed, solid[word], word_arms, codes, proof_only(style))
-      spec (usual, chosen) = (typed, block)
+      var block = choose_block(usual, solid[word], word_arms, codes, proof_only(style))
+      spec chosen = block
+      typed_block = if keys > 0 { block_at(typed, first + at) } else { usual }
       if keys > 0 {
-        own = block_at(original, first + at)
-        block = with_own_symbols(block, typed, own, solid[word], word_arms)
-        typed = copy own
+        block = with_own_symbols(block, usual, typed_block, solid[word], word_arms)
       }
 
       proof block_is_drawn(
-        original,
-        map,
+        typed,
+        cells,
         line,
         word - row_word,
         usual,
@@ -313,7 +314,7 @@ simd fn choose_rows<keys>(
         block,
       )
       for k in 0..lanes { picture[at + k] = block[k] }
-      changes = with_changes(changes, block, typed)
+      changes = with_changes(changes, block, typed_block)
       at += lanes
       word += 1
     }
@@ -326,19 +327,19 @@ simd fn choose_rows<keys>(
 inline fn with_own_symbols(
   chosen: Block,
   usual: Block,
-  own: Block,
+  typed: Block,
   solid: u64,
   arms: [u64; 4],
 ) -> Block {
   claim every k in 0..lanes {
-    result[k] == if stays_own(own[k], usual[k], solid, arms, k) { own[k] } else { chosen[k] }
+    result[k] == if stays_own(typed[k], usual[k], solid, arms, k) { typed[k] } else { chosen[k] }
   }
 
   joined = solid & (arms[0] | arms[1] | arms[2] | arms[3])
   var block = [u8(0); lanes]
   for k in 0..lanes {
-    is_chosen = (own[k] == usual[k]) | ((usual[k] == '-') & is_set(joined, k))
-    block[k] = if is_chosen { chosen[k] } else { own[k] }
+    is_chosen = (typed[k] == usual[k]) | ((usual[k] == '-') & is_set(joined, k))
+    block[k] = if is_chosen { chosen[k] } else { typed[k] }
   }
 
   block
@@ -357,7 +358,7 @@ inline fn with_changes(changes: Block, block: Block, typed: Block) -> Block {
 }
 
 inline fn choose_block(
-  typed: Block,
+  usual: Block,
   solid: u64,
   arms: [u64; 4],
   codes: Block,
@@ -367,16 +368,16 @@ inline fn choose_block(
 
   // Only walls change.
   claim every k in 0..lanes {
-    if not has_bit(solid, k) or typed[k] is '+' | '/' { result[k] == typed[k] }
+    if not has_bit(solid, k) or usual[k] is '+' | '/' { result[k] == usual[k] }
   }
 
   // A wall gets the piece that has its arms.
-  claim has_pieces(typed, solid, arms, style, result)
+  claim has_pieces(usual, solid, arms, style, result)
 
   var block = [u8(0); lanes]
   for k in 0..lanes {
     code = code_for(
-      typed[k],
+      usual[k],
       up: is_set(arms[0], k),
       down: is_set(arms[2], k),
       left: is_set(arms[3], k),
@@ -385,7 +386,7 @@ inline fn choose_block(
       style,
     )
 
-    block[k] = if is_set(solid, k) { code } else { typed[k] }
+    block[k] = if is_set(solid, k) { code } else { usual[k] }
   }
 
   block
@@ -393,7 +394,7 @@ inline fn choose_block(
 
 // Looks up what a solid cell is drawn as.
 inline fn code_for(
-  typed: u8,
+  usual: u8,
   up: Bool,
   down: Bool,
   left: Bool,
@@ -402,15 +403,15 @@ inline fn code_for(
   style: ProofOnly<Style>,
 ) -> u8 {
   proved require codes == results[Int(style)]
-  claim if typed is '+' | '/' { result == typed }
-  claim if rules.is_wall(typed) and rules.is_cell(typed) {
-    result == rules.piece(typed, up, down, left, right, style)
+  claim if usual is '+' | '/' { result == usual }
+  claim if rules.is_wall(usual) and rules.is_cell(usual) {
+    result == rules.piece(usual, up, down, left, right, style)
   } by {
-    typing_is_told_apart(typed)
-    unfold rules.piece(typed, up, down, left, right, style)
+    typing_is_told_apart(usual)
+    unfold rules.piece(usual, up, down, left, right, style)
   }
 
-  var index = typed_as[Int(typed & 63)]
+  var index = symbol_kinds[Int(usual & 63)]
   index = if up { index + north } else { index }
   index = if right { index + east } else { index }
   index = if down { index + south } else { index }

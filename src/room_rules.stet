@@ -33,8 +33,8 @@ pub spec fn has_floor(cells: [u8]) -> Bool {
 }
 
 pub spec fn is_thing(cells: [u8], line: Int, x: Int) -> Bool {
-  typed = rules.symbol_at(cells, line, x)
-  not rules.is_solid(typed) and not rules.is_blank(typed) and typed != '.'
+  usual = rules.symbol_at(cells, line, x)
+  not rules.is_solid(usual) and not rules.is_blank(usual) and usual != '.'
 }
 
 // Where the run of things around `x` starts and ends.

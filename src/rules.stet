@@ -229,7 +229,7 @@ spec fn shape(up: Bool, down: Bool, left: Bool, right: Bool) -> (Char, Char, Cha
 }
 
 // The piece for a wall that has these arms. One that has none keeps its direction.
-pub spec fn piece(typed: u8, up: Bool, down: Bool, left: Bool, right: Bool, style: Style) -> u8 {
+pub spec fn piece(usual: u8, up: Bool, down: Bool, left: Bool, right: Bool, style: Style) -> u8 {
   opaque
 
   claim if style is :ascii {
@@ -238,7 +238,7 @@ pub spec fn piece(typed: u8, up: Bool, down: Bool, left: Bool, right: Bool, styl
     is_wall(result) and is_piece(code_point(result))
   }
 
-  is_lone_bar = not (up or down or left or right) and code_point(typed) is '|' | '│' | '┃' | '║'
+  is_lone_bar = not (up or down or left or right) and code_point(usual) is '|' | '│' | '┃' | '║'
   (light, rounded, heavy, double, ascii) = shape(up or is_lone_bar, down, left, right)
   cell_for(Int(match style {
     :light => light

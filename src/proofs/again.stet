@@ -219,8 +219,8 @@ proof fn join_stays(cells: [u8], again: [u8], line: Int, x: Int, down: Int, righ
   wall_stays_in_place(cells, again, line + down - right, x + right - down)
 }
 
-proof fn piece_is_kept(typed: u8, up: Bool, down: Bool, left: Bool, right: Bool, style: Style) {
-  spec once = piece(typed, up, down, left, right, style)
+proof fn piece_is_kept(usual: u8, up: Bool, down: Bool, left: Bool, right: Bool, style: Style) {
+  spec once = piece(usual, up, down, left, right, style)
   claim piece(once, up, down, left, right, style) == once
 
   // With `--wall +`, a corner is read back as a dash.

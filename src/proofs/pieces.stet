@@ -9,11 +9,11 @@ spec fn has_room_for(arms: Arms, words: Int) -> Bool {
   words <= min(min(arms.north.size, arms.east.size), min(arms.south.size, arms.west.size))
 }
 
-spec fn has_pieces(typed: Block, solid: u64, arms: [u64; 4], style: Style, block: Block) -> Bool {
+spec fn has_pieces(usual: Block, solid: u64, arms: [u64; 4], style: Style, block: Block) -> Bool {
   every k in 0..lanes {
-    if has_bit(solid, k) and rules.is_wall(typed[k]) and rules.is_cell(typed[k]) {
+    if has_bit(solid, k) and rules.is_wall(usual[k]) and rules.is_cell(usual[k]) {
       block[k] == rules.piece(
-        typed[k],
+        usual[k],
         up: has_bit(arms[0], k),
         down: has_bit(arms[2], k),
         left: has_bit(arms[3], k),
@@ -187,17 +187,17 @@ proof fn word_is_ready(cells: [u8], map: Board, line: Int, word: Int, arms: [u64
 }
 
 // Cell k was retyped, and isn't a wall that has an arm.
-spec fn stays_own(own: u8, usual: u8, solid: u64, arms: [u64; 4], k: Int) -> Bool {
+spec fn stays_own(typed: u8, usual: u8, solid: u64, arms: [u64; 4], k: Int) -> Bool {
   has_arm = has_bit(arms[0], k) or has_bit(arms[1], k) or has_bit(arms[2], k) or has_bit(arms[3], k)
-  own != usual and not (usual == '-' and has_bit(solid, k) and has_arm)
+  typed != usual and not (usual == '-' and has_bit(solid, k) and has_arm)
 }
 
 proof fn block_is_drawn(
-  original: [u8],
+  typed: [u8],
   cells: [u8],
   line: Int,
   word: Int,
-  typed: Block,
+  usual: Block,
   solid: u64,
   arms: [u64; 4],
   style: Style,
@@ -208,22 +208,20 @@ proof fn block_is_drawn(
   spec to = min(min(from + lanes, rules.line_start(cells, line + 1)), cells.size)
 
   require word >= 0, from >= 0, is_word_ready(cells, line, word, solid, arms)
-  require every at in from..to { typed[at - from] == cells[at] }
-  require has_pieces(typed, solid, arms, style, chosen)
+  require every at in from..to { usual[at - from] == cells[at] }
+  require has_pieces(usual, solid, arms, style, chosen)
   require every k in 0..lanes {
-    if not has_bit(solid, k) or typed[k] is '+' | '/' { chosen[k] == typed[k] }
+    if not has_bit(solid, k) or usual[k] is '+' | '/' { chosen[k] == usual[k] }
   }
 
-  require rules.are_retyped(original, cells)
+  require rules.are_retyped(typed, cells)
   require every at in from..to {
-    is_own = stays_own(original[at], cells[at], solid, arms, at - from)
-    block[at - from] == if is_own { original[at] } else { chosen[at - from] }
+    is_own = stays_own(typed[at], cells[at], solid, arms, at - from)
+    block[at - from] == if is_own { typed[at] } else { chosen[at - from] }
   }
 
   claim every at in from..to {
-    if rules.is_cell(cells[at]) {
-      block[at - from] == rules.drawn(original[at], cells, at, style)
-    }
+    if rules.is_cell(cells[at]) { block[at - from] == rules.drawn(typed[at], cells, at, style) }
   } by {
     rules.line_has_cell(cells, line, at)
   }
