@@ -1,4 +1,5 @@
 // Decides from a file's first line whether the file would be misread, and so has to be refused.
+// The claims here are the proved part of rule 11.
 import ./file_rules
 
 must only panic explicitly

@@ -27,7 +27,8 @@ fn Job.is_held_whole(self) -> Bool {
 pub data Input { path: Path?, name: Text }
 
 pub fn tidy_files(job: Job, inputs: [Input], printer: Printer) -> Ledger {
-  // Any other write could put its text on a map's row. `Log` covers all of standard error.
+  // For rule 13: any other write could put its text on a map's row. `Log` covers all of standard
+  // error.
   claim never uses Stdout except [Printer.print]
   claim never uses Log except [Printer.print_report, Printer.print_message]
 

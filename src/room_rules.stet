@@ -174,7 +174,7 @@ pub spec fn can_escape(cells: [u8], closed: [Leak], cell: Cell) -> Bool {
   any steps: Steps { escapes(cells, closed, cell, steps.count) }
 }
 
-// Rule 4.
+// Rule 4: a sealed room is never flagged, since one can walk off the map from any that is.
 pub proof fn sealed_room_is_never_flagged(cells: [u8], leak: Leak) {
   require is_real_leak(cells, leak)
   claim can_escape(cells, [], cell_at(leak.room))
@@ -186,7 +186,8 @@ pub proof fn sealed_room_is_never_flagged(cells: [u8], leak: Leak) {
   whole_room_escapes(cells, cell_at(leak.room), start)
 }
 
-// Rule 5.
+// Rule 5: no leak is missed, since with the reported gaps closed, one can't walk off the map from
+// any floor symbol.
 pub proof fn closing_the_gaps_seals_the_map(cells: [u8], leaks: [Leak], dot: Cell) {
   require has_every_gap(cells, leaks), symbol(cells, dot) == '.'
   claim not can_escape(cells, leaks, dot)

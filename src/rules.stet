@@ -139,7 +139,8 @@ spec fn with_spaces_at(text: [u8], at: Int) -> [u8] {
   text[..at] + tab_after(cells_before(text, at)) + text[at + 1..]
 }
 
-// Rule 7. The pieces and the leaks are defined by the cells alone.
+// Rule 7: a map with tabs is read as it would be with them typed out as spaces. That's enough,
+// since the pieces and the leaks are defined by the cells alone.
 pub proof fn tabs_are_read_as_spaces(text: [u8], key: Key) {
   spec spaced = typed_out(text, text.size)
   claim cells_of(spaced) == cells_of(text) and read_as(spaced, key) == read_as(text, key)
@@ -339,7 +340,8 @@ pub spec fn tidied(text: [u8], key: Key, style: Style) -> [u8] {
   with_walls(text, key, picture_of(cells_of(text), read_as(text, key), style), text.size)
 }
 
-// Rule 8. The leaks are defined by the cells that a text is read as.
+// Rule 8: with a key, a map is read as it would be in the usual symbols, so it has the same leaks,
+// and each wall that joins something gets the same piece.
 pub proof fn own_symbols_are_read_as_usual(
   text: [u8],
   key: Key,
@@ -371,7 +373,8 @@ pub spec fn is_read_as_solid(key: Key, style: Style) -> Bool {
   style is not :ascii or is_solid(key_rules.usual(key, '+'))
 }
 
-// Rule 9. With any other key and style, `Tidier.would_change` has to be asked.
+// Rule 9: tidying a result again changes nothing, if its walls are read back as solid. With any
+// other key and style, `Tidier.would_change` has to be asked.
 pub proof fn tidying_again_changes_nothing(text: [u8], key: Key, style: Style) {
   require is_read_as_solid(key, style)
 
@@ -390,7 +393,8 @@ pub proof fn tidying_again_changes_nothing(text: [u8], key: Key, style: Style) {
   own_walls_change_nothing(once, key, once.size)
 }
 
-// Rule 10. What's printed for a wall is its cell in the picture.
+// Rule 10: in the ascii style, each wall comes out as one ASCII character. What's printed for a
+// wall is its cell in the picture.
 pub proof fn walls_are_drawn_in_ascii(text: [u8], key: Key, at: Int) {
   spec cells = read_as(text, key)
 

@@ -1,4 +1,4 @@
-// Does all the work on one batch of levels.
+// Does all the work on one batch of levels. The rules are numbered as in README.md and NOTES.md.
 import ./board { Board }
 import ./contents { Contents, contents_for }
 import ./draw { Painter }
@@ -35,7 +35,8 @@ pub fn Tidier.new() -> Tidier {
 pub fn Tidier.tidy(edit self, text: [u8], key: Key, mode: Mode, edit out: List<u8>) -> Tidied {
   spec cells = rules.read_as(text, key)
 
-  // Each wall gets the piece that the plain rule gives it, and every other byte is kept.
+  // Rules 1 and 2: each wall gets the piece that the plain rule gives it, and every other byte is
+  // kept.
   claim match (mode, result.maps) {
     (:check_only, :not_drawn) => true
     (:redraw(style), :unchanged) => text == rules.tidied(text, key, style)
@@ -44,24 +45,26 @@ pub fn Tidier.tidy(edit self, text: [u8], key: Key, mode: Mode, edit out: List<u
     else => false
   }
 
-  // Each leak that's reported points to real gaps, and no gap is missed.
+  // Rule 3: each leak that's reported points to real gaps. No gap is missed either, so the gaps
+  // depend on the cells alone, and are the same in every style, as rule 10 says.
   claim every leak in result.leaks { room_rules.is_real_leak(cells, leak) }
   claim room_rules.has_every_gap(cells, result.leaks)
 
-  // A sealed room is never flagged, and closing the reported gaps seals the map.
+  // Rule 4: a sealed room is never flagged.
   claim every leak in result.leaks {
     room_rules.can_escape(cells, [], room_rules.cell_at(leak.room))
   } by {
     room_rules.sealed_room_is_never_flagged(cells, leak)
   }
 
+  // Rule 5: closing the reported gaps seals the map.
   claim every dot: room_rules.Cell {
     if room_rules.symbol(cells, dot) == '.' { not room_rules.can_escape(cells, result.leaks, dot) }
   } by {
     room_rules.closing_the_gaps_seals_the_map(cells, result.leaks, dot)
   }
 
-  // Any floor is found, and if there's none, so is any wall. Comments have neither.
+  // For rule 12: any floor is found, and if there's none, so is any wall. Comments have neither.
   claim result.contents == contents_for(room_rules.has_wall(cells), room_rules.has_floor(cells))
   claim result.lines == rules.line_count(cells)
 
@@ -97,7 +100,7 @@ pub fn misreads_corners(key: Key, style: Style) -> Bool {
   style is :ascii and key.usual[Int('+')] is not '-' | '+' | '/'
 }
 
-// Says whether tidying a result again would change it.
+// Says whether tidying a result again would change it, which rule 9 forbids.
 pub fn Tidier.would_change(edit self, maps: [u8], key: Key, style: Style) -> Bool {
   claim every text: List<u8> {
     if maps == rules.tidied(text, key, style) { result == (rules.tidied(maps, key, style) != maps) }
