@@ -130,11 +130,6 @@ pub fn read_part<E>(
   for later in part_size..available by part_size {
     invariant searched == later
       and min(later, available) <= size <= min(min(later + window, available), buffer.size)
-    invariant every file: List<u8> {
-      if file.size == file_size and is_read_from(file) {
-        is_searched(file, part_size, offset, buffer[..size], start, searched)
-      }
-    }
 
     later_end = min(later + window, available)
     loop {

@@ -228,7 +228,6 @@ fn Board.find_lines(edit self, cells: [u8], only_raw: Bool) -> Size? {
   @typed_at[0] = 0
   @typed_at[1] = 0
   @typed_at[lines + 2] = @typed_at[lines + 1]
-  proof rules.last_line_ends(cells)
   prove lines == rules.line_count(cells)
   prove every line in 0..lines + 3 { @typed_at[line] == rules.line_start(cells, line) }
 
@@ -463,7 +462,6 @@ simd fn Board.place_rows(edit self, lines: Size, cells: ProofOnly<List<u8>>) -> 
     }
 
     invariant every line in 1..placed { @starts[line] - @starts[line - 1] <= widest }
-    invariant has_room(cells, placed - 1, start - @starts[placed - 1])
     invariant every earlier in 0..n {
       @bands[earlier].end <= placed and is_placed(@bands[earlier], @starts, placed, start)
     }
@@ -489,7 +487,6 @@ inline fn place_band(first_word: Size, stride: Size, edit starts: [Size]) -> Siz
   end = fitting(i128(stride) * starts.size + first_word)
   var start = first_word
   for row in 0..starts.size {
-    invariant start == first_word + row * stride
     invariant row == 0 or start == starts[row - 1] + stride
 
     starts[row] = start

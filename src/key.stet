@@ -70,11 +70,12 @@ pub fn Key.new(namings: [Naming]) -> Key {
 
   var usual = unchanged
   for byte in 0..256 {
-    // The bytes so far are allowed and have their usual symbols, and the rest are untouched.
+    // The bytes so far are allowed.
     invariant every symbol: u8 {
       if symbol < byte { key_rules.is_allowed(namings, symbol) }
     }
 
+    // They have their usual symbols, and the rest are untouched.
     invariant every symbol: u8 {
       if symbol < min(byte, ascii_size) {
         key_rules.is_usual_for(namings, symbol, usual[Int(symbol)])

@@ -118,8 +118,6 @@ fn Tracer.list_suspects(edit self, edit map: Board, cells: [u8]) {
           and is_exposed(cells, map, cell) {
         covers(@suspects, cell)
       }
-    } by {
-      neighbors_have_places(cells, map.starts, map.solid.size, cell)
     }
 
     find_suspects(map, band, edit @suspects, proof_only(cells))
@@ -322,11 +320,7 @@ fn Tracer.erase_labels(edit self, edit map: Board, cells: [u8], suspect: Patch) 
 
     from = starts.x()
     spec start = Cell { line, x: from }
-    spec starts_before = starts
     starts.bits = masks.clear_first_set_bit(starts.bits)
-    prove every cell: Cell {
-      starts.has(cell) == (starts_before.has(cell) and cell != start)
-    }
 
     prove all_starts.has(start) and is_open(cells, old map, start, :west)
     end = cells.skip(typed_at + from, things) - typed_at
@@ -563,11 +557,7 @@ fn Tracer.fill_if_closed_in(edit self, edit map: Board, start: Patch, cells: Pro
 
   spec flood = flood_of_blanks(cells, map, start)
   spec var open = flood.open
-  proof {
-    flipped_words_are_read(map.filled, flood.open, map.starts)
-    patch_has_one_cell(start)
-    flood_starts(flood, start)
-  }
+  proof flipped_words_are_read(map.filled, flood.open, map.starts)
 
   @visited.clear()
   @pending.push(start)
@@ -770,15 +760,12 @@ fn Tracer.trace_room(edit self, map: Board, cells: [u8], start: Patch) -> Leak? 
     prove flood.has_gaps(map, open, gaps)
     proof patch_has_margin(cells, map, patch)
     add_neighbors(map, patch, near => map.ground(near) & ~@marked[near], edit @pending)
-    prove @pending == with_neighbors(waiting, map.starts, open, patch)
     spec waiting = @pending
   }
 
   proof room_is_traced(flood, map, open, old @marked, @marked)
   spec unsorted = gaps
   gaps.sort_by(gap => (gap.start, Int(gap.side)))
-  prove every gap in unsorted { gaps.has(gap) }
-  prove every gap in gaps { unsorted.has(gap) }
   prove every cell: Cell, side: Side {
     if flood.took(open, cell) and is_open(cells, map, cell, side) {
       room_rules.has_gap_at(gaps, cell, side)
@@ -799,8 +786,6 @@ fn Tracer.trace_room(edit self, map: Board, cells: [u8], start: Patch) -> Leak? 
       } by {
         room_has_no_other_cell(flood, map, open, dot, cell)
       }
-
-      unfold has_no_dot(cells, cell)
     }
   }
 

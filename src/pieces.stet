@@ -408,7 +408,6 @@ inline fn code_for(
     result == rules.piece(usual, up, down, left, right, style)
   } by {
     typing_is_told_apart(usual)
-    unfold rules.piece(usual, up, down, left, right, style)
   }
 
   var index = symbol_kinds[Int(usual & 63)]

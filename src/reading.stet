@@ -55,6 +55,7 @@ pub fn CellReader.read(edit self, text: [u8], key: Key, edit map: Board) {
   proof rules.no_key_retypes_nothing(text, key)
 
   if map.lay_out_raw(usual) {
+    // Both texts are raw, so each is its own cells.
     proof rules.raw_text_is_its_cells(usual, text.size)
     proof rules.raw_text_is_its_cells(text, text.size)
     @specials.clear()

@@ -165,7 +165,6 @@ simd fn decode_usual(
   // `spilled` has the bytes of a piece that began in the block before.
   var at = from, size = count, spilled: u64 = 0
   stop = if from == 0 { 0 } else { min(end, text.size - lanes - 1) }
-  proof nothing_spills(text, from)
   while at < stop {
     invariant from <= at <= text.size and spilled == spilled_at(text, at)
     invariant rules.is_usual_run(text, from, read_up_to(text, at, 0))
@@ -185,7 +184,6 @@ simd fn decode_usual(
 
   // A piece whose last byte is all that spilled hasn't been written yet.
   spec resumed = read_up_to(text, at, 0)
-  proof rules.piece_stands_alone(text, at - 2)
   if spilled == 1 { at -= 2 } else { at += spilled.count_ones() }
   prove at == resumed
   if at >= end { return (at, size) }
@@ -248,11 +246,6 @@ inline fn decode_block(
 
   prove every k in 0..lanes {
     rules.are_piece_bytes(here[k], next[k], after[k]) == rules.is_piece_at(whole_text, place + k)
-  } by {
-    prove here[k] == byte_at(whole_text, place + k)
-    prove next[k] == byte_at(whole_text, place + (k + 1))
-    prove after[k] == byte_at(whole_text, place + (k + 2))
-    rules.piece_has_bytes(whole_text, place + k)
   }
 
   Decoded {

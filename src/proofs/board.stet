@@ -193,22 +193,6 @@ proof fn span_is_cut(
       has_bit(solid[index], k) == rules.is_solid(typed_symbol(cells, line, (word + j) * lanes + k))
         and has_bit(filled[index], k)
           == not rules.is_blank(typed_symbol(cells, line, (word + j) * lanes + k))
-    } by {
-      prove has_bit(mask[j], k) == ((word + j) * lanes + k < rules.width(cells, line))
-      prove solid[index] == solid[start + word..start + word + span_words][j]
-      prove filled[index] == filled[start + word..start + word + span_words][j]
-      if has_bit(mask[j], k) {
-        place = from + j * lanes + k
-        prove has_bit(solid[index], k) == has_bit(typed_solid[place / lanes], place % lanes)
-        prove has_bit(filled[index], k) == has_bit(typed_filled[place / lanes], place % lanes)
-        prove is_classified(
-          cells,
-          place / lanes * lanes,
-          cells.size,
-          typed_solid[place / lanes],
-          typed_filled[place / lanes],
-        )
-      }
     }
   }
 }

@@ -76,8 +76,6 @@ pub proof fn one_more_char(text: [u8], at: Int) {
   claim end <= text.size and is_between_chars(text, end)
   claim cells_before(text, end) == cells_before(text, at) + cells_at(text, at)
   claim every later in at + 1..end { 0x80 <= text[later] < 0xC0 }
-
-  prove every later in at + 1..end { cells_at(text, later) == [] }
 }
 
 pub proof fn one_more_ascii(text: [u8], at: Int) {
@@ -198,7 +196,6 @@ pub proof fn own_walls_change_nothing(text: [u8], key: Key, end: Int) {
   if is_piece_at(text, end - 3) {
     own_walls_change_nothing(text, key, end - 3)
     last_usual_char(text, end - 3, end)
-    usual_run_is_encoded(text, key, cells_of(text), end - 3, end)
   } else {
     own_walls_change_nothing(text, key, end - 1)
   }

@@ -267,6 +267,8 @@ proof fn neighbors_are_added(
   below = with_open(pending, starts, open, patch.below())
   above = with_open(below, starts, open, patch.above())
   before = with_open(above, starts, open, patch.before())
+
+  // Each of the four neighbors is added in turn.
   open_patch_is_added(pending, starts, open, patch.below())
   open_patch_is_added(below, starts, open, patch.above())
   open_patch_is_added(above, starts, open, patch.before())

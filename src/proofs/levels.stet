@@ -282,7 +282,7 @@ proof fn levels_are_retyped_alike(text: [u8], key: Key, from: Int, to: Int) {
   claim retyped(text[from..to], key) == usual[from..to]
 
   cut_is_retyped_alike(text, key, from)
-  cut_is_retyped_alike(text, key, to)
+  cut_is_retyped_alike(text, key, to)  // The same goes for the other end.
 }
 
 spec fn moved(cell: Cell, lines: Int) -> Cell { Cell { line: cell.line + lines, x: cell.x } }
@@ -497,7 +497,6 @@ proof fn reports_are_alike(
     if room_rules.has_gap_at(leak.gaps, cell, side) { room_rules.is_reported(all, there, side) }
   } by {
     dot = room_rules.cell_at(leak.room)
-    unfold room_rules.is_real_leak(own, leak)
     room_is_in_whole(whole, own, skipped, dot, cell)
     step_is_alike(whole, own, skipped, cell, side)
     line_is_alike(whole, own, skipped, dot.line, dot.x)

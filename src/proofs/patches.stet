@@ -176,9 +176,6 @@ proof fn board_is_read(cells: [u8], map: Board) {
       and is_filled(map, cell) == not rules.is_blank(room_rules.symbol(cells, cell))
   } by {
     unfold has(map.filled, map.starts, cell)
-    if is_on_map(cells, cell) {
-      neighbors_have_places(cells, map.starts, map.solid.size, cell)
-    }
   }
 }
 

@@ -218,7 +218,6 @@ proof fn opening_is_in_gap(
   decreases max(cell.line + cell.x, 0)
   claim room_rules.has_gap_at(gaps, cell, side)
 
-  neighbors_have_places(flood.cells, map.starts, map.solid.size, cell)
   before = along(cell, side, -1)
   if is_open(flood.cells, map, before, side) {
     opening_is_in_gap(flood, map, open, gaps, before, side)
